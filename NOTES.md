@@ -1,0 +1,36 @@
+# Notes
+
+## Open questions
+- **Do the pauses around a song that someone sits out count as sitting out?** We say yes. A player is free from the end of the last song that they played, so they also get on with a change while the band waits for somebody else.
+- **What about a part that hasn't been entered?** We assume that the player is on stage with whatever they already hold. That needs no change and gives them no time off. The set list says whose parts are missing, since its figures may move.
+- **When is a list outdated?** When its songs or their order differ from what's saved. A suggested move is also outdated if it's no longer the best one, or saves a different time than was shown.
+
+## Rules that always hold
+Who may see and do what:
+- A visitor can only sign in or create an account. Anyone with an account can start a band, and leads it.
+- Only a band's players can see anything of it, apart from its name and its leader's, which its invitation link shows. The site's staff and admins look after accounts, and see no more of a band than any stranger.
+- Nobody is put in a band by someone else. They join by the band's link, which only the leader is shown.
+- A band has one leader, who is one of its players. Only the leader changes the band, its songs, its shows and their order, or removes another player.
+- Players alone edit their own instruments, change times and parts. Not even the leader can, though a part goes when its song is deleted, and everything goes with the band.
+
+The set list:
+- A pause equals the longest unfinished change among the players, after counting any time they've spent sitting out.
+- No song starts before everyone who plays it has had the time that they asked for.
+- A reordering made from an outdated list is refused.
+- A move never loses or repeats a song. A set list has only the band's songs, each at most once.
+- The suggested move saves just what it says, and no other single move saves more. If none saves anything, none is suggested.
+
+## Other rules
+- A *setup* is an instrument or a tuning. Its player says how long it takes to change to it, and may give another time for coming from a particular setup.
+- Everyone's first setup is ready before the show, so it needs no change, even if they sit out the opening songs.
+- If several players tie for the longest unfinished change, each is named, and the pause counts toward each one's total.
+- A move takes one song to another place. Of moves that save the same, the shortest is suggested, and then the one whose song comes first.
+- The leader can keep the opener or the closer in place. That limits what's suggested, and not what the leader may drag.
+- Undo takes back the last change to a set list, and a second Undo puts it back. It doesn't bring back a song that has been deleted.
+- Deleting a song takes it off every set list, including those of past shows. A setup can't be deleted while a part uses it.
+- Parts belong to the song, so every show uses the current ones. A show whose date has passed is listed apart, and can still be edited or copied.
+- Every player can read and print the others' sheets.
+- Removing a player replaces the invitation link. The parts of someone who has left stop counting, and are there again if they rejoin.
+- A leader has to hand the band over before leaving it.
+- Within a band no two songs have the same title, and no player has two setups with the same name, whatever the capitals.
+- The limits are 30 bands for a person; 20 players, 300 songs and 200 shows for a band; 12 setups for a player; and 60 songs for a set list. A song lasts up to 59:59, and a change up to 900 seconds.
