@@ -1,0 +1,45 @@
+// The first screen has the bands that a person plays in, and a form to start another.
+import icons { Icon }
+import ../../src/bands { ListedBand }
+import ./layout { Shell }
+
+view HomeScreen() at "/" in Shell {
+  live my_bands = await Server.bands.mine()
+
+  <title>"Your bands"</title>
+  <h1>"Your bands"</h1>
+  if @my_bands.is_empty() {
+    <div class="empty">
+      <Icon name={icons.guitar}/>
+      <h2>"You aren't in a band yet"</h2>
+      <p>"To join one, ask its leader for the invitation link. Or start your own below."</p>
+    </div>
+  } else {
+    <ul class="tiles">
+      for band in @my_bands { <BandTile band={band}/> }
+    </ul>
+  }
+  <section>
+    <h2>"Start a band"</h2>
+    <form
+      class="row short-form"
+      on.submit={
+        _ = await Server.bands.start(form)
+        form.reset()
+      }
+    >
+      <div><input name="name" aria-label="Band name" placeholder="Band name" required/></div>
+      <button class="primary">"Start the band"</button>
+    </form>
+  </section>
+}
+
+view BandTile(band: ListedBand) {
+  <li class="card tile">
+    <h2>{band.name}</h2>
+    <p class="row muted">
+      {band.player_count.with_noun("player", "players")}
+      if band.is_leader { <span class="badge primary">"You lead"</span> }
+    </p>
+  </li>
+}

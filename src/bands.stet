@@ -1,0 +1,33 @@
+// Starting a band, and listing a person's own.
+import calls
+import server/backend { Tx, User }
+import ./access
+import ./limits
+import ./state { Band, State }
+
+pub type Name = state.Name
+
+pub data ListedBand { key id: Text, name: Text, player_count: Int, is_leader: Bool }
+
+export query mine(user: User, db: State) -> List<ListedBand> {
+  access.bands_of(db, user).map(((id, band)) => ListedBand {
+    id,
+    name: band.name,
+    player_count: band.player_ids.size,
+    is_leader: band.leader_id == user.id,
+  })
+}
+
+// Returns the new band's id.
+export mutation start(user: User, edit db: State, edit tx: Tx, name: Name) -> Text {
+  check_room_for_band(db, user)
+  id = tx.new_id()
+  db.bands.insert(id, Band { name, leader_id: user.id, player_ids: [user.id] })
+  id
+}
+
+pub fn check_room_for_band(db: State, user: User) {
+  if access.bands_of(db, user).size >= limits.bands_per_person {
+    fail calls.invalid("You can be in up to {limits.bands_per_person} bands. Leave one first.")
+  }
+}

@@ -1,0 +1,27 @@
+import test_tabs { css, open_tab }
+import server/scenarios { anonymous }
+import ./account { join_by_form, joined }
+import ./main { play }
+
+test "someone joins the site and starts a band, which only they see" with scenarios, test_tabs {
+  play(() => {
+    tab = open_tab("/")
+    join_by_form(tab, "ann")
+    expect tab.is_visible("You aren't in a band yet")
+    tab.type("Band name", "Night Owls")
+    tab.click("Start the band")
+    tab.visit("/")
+    expect tab.texts(css(".tile h2")) == ["Night Owls"]
+    expect tab.has_text(css(".tile"), "1 player") and tab.is_visible("You lead")
+    expect joined("bo").send(Server.bands.mine()).is_empty()
+    expect anonymous().send(Server.bands.mine()) fails e and e.kind is :signed_out
+  })
+}
+
+test "nobody is in more than 30 bands" with scenarios {
+  play(() => {
+    ann = joined("ann")
+    for number in 1..=30 { _ = ann.send(Server.bands.start("Band {number}")) }
+    expect ann.send(Server.bands.start("One more")) fails e and e.message.contains("up to 30 bands")
+  })
+}

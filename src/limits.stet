@@ -1,0 +1,2 @@
+// These keep one band from filling the server, and are well above what a real one needs.
+pub const bands_per_person = 30
