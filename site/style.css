@@ -15,3 +15,12 @@ fieldset[name=code] { display: contents }
 
 .tiles { display: grid; grid-template-columns: repeat(auto-fill, minmax(min(19rem, 100%), 1fr)); gap: 1rem; padding: 0; list-style: none }
 .tile { position: relative; display: flex; flex-direction: column; gap: .5rem; margin: 0; overflow-wrap: anywhere }
+.tile:hover { border-color: var(--primary) }
+.tile :is(h2, h3) a { color: inherit; text-decoration: none }
+.tile :is(h2, h3) a::after { content: ""; position: absolute; inset: 0 }
+
+/* A main column, and a narrower one that drops below it on a small screen. */
+.with-side { display: grid; grid-template-columns: minmax(0, 1fr) 21rem; gap: 2rem; align-items: start }
+@media (max-width: 56rem) {
+  .with-side { grid-template-columns: minmax(0, 1fr) }
+}

@@ -1,9 +1,59 @@
 // Who may see and do what. Queries and mutations get their rows from these functions, and don't
 // test the user themselves.
+import calls
 import server/backend { User }
+import server/private_rows { Private, Reader }
 import ./state { Band, State }
 
 // The bands that the user plays in, each with its id.
 pub fn bands_of(db: State, user: User) -> List<(Text, Band)> {
   db.bands.all_with_key(it => it.player, user.id).to_list()
+}
+
+// A caller who plays in a band. Only this module can make one, so an export can't skip the check.
+pub check Viewer {
+  reader: Reader,
+  pub readonly id: Text,
+  pub readonly band_id: Text,
+  pub readonly band: Band,
+}
+
+// A stranger gets the same answer whether or not the band exists.
+pub fn as_player(db: State, user: User, band_id: Str) -> Viewer {
+  claim succeeds == db.is_player(user.id, band_id)
+  claim if succeeds { result.reader.owner == band_id }
+
+  if db.bands.get(band_id) is some(band) and band.player_ids.has(user.id) {
+    return Viewer { reader: private_rows.read_as(band_id), id: user.id, band_id, band }
+  }
+
+  fail calls.not_found("You aren't in that band, or it has been deleted.")
+}
+
+pub fn Viewer.is_leader(self) -> Bool { @band.leader_id == @id }
+
+fn Viewer.open<T: Copy + Owned>(self, stored: Private<T>) -> T {
+  stored.read(@reader) else panic("a row that's under a band's id belongs to that band")
+}
+
+// ## Invitations
+
+// Only the leader is shown the code, so that they decide who gets it.
+pub fn invitation_code(db: State, viewer: Viewer) -> Text? {
+  claim if result is not none { viewer.band.leader_id == viewer.id }
+
+  if not viewer.is_leader() { return none }
+  viewer.open(try db.invitations.get(viewer.band_id)).code
+}
+
+// Returns the band that a link leads to. This opens a private row for a stranger, but only to
+// compare its code with theirs.
+pub fn band_by_link(db: State, band_id: Str, code: Str) -> Band {
+  if db.invitations.get(band_id) is some(stored)
+      and stored.read(private_rows.read_as(band_id))?.code == code
+      and db.bands.get(band_id) is some(band) {
+    return band
+  }
+
+  fail calls.not_found("This invitation link no longer works. Ask the bandleader for a new one.")
 }

@@ -1,9 +1,11 @@
 import server/access_test { Customer }
-import server/scenarios { anonymous }
+import server/scenarios { TestClient, anonymous }
 import server/two_worlds
 import ./account { joined, signed_in }
 import ./main { play }
 import ./people { invited }
+import ./bands
+import ./players
 
 // This fails if a user can see or change what's another's, or use what's only for staff. It finds
 // each export by itself. If the app is meant to share something, list that here.
@@ -12,6 +14,9 @@ test "each route keeps users apart" with scenarios {
   access_test.run(play, set_up_users, [
     :shared("/_calls/account/join"),
     :shared("/_calls/reset/*"),
+    // An invitation link works for whoever has it.
+    :shared_input("POST /_calls/players/welcome", "code"),
+    :shared_input("POST /_calls/players/join", "code"),
   ])
 }
 
@@ -44,11 +49,20 @@ fn set_up_users(name: Str) -> Customer {
   expect signed_out.post("/_calls/sign_out", "").status() == 204
   ((clerk, _), (leaver, leaver_id)) =
     (invited("clerk-{name}", :staff), invited("left-{name}", :staff))
+  bandmate = joined("mate-{name}")
+  set_up_band(name, user, bandmate)
   Customer {
-    people: [user],
-    staff: [copy admin, copy clerk],  // They may see every user's data.
+    people: [user, bandmate],
+    staff: [copy admin, copy clerk],  // They may see every user's account.
     staff_only: ["/_calls/people/*"],
     refused: [(signed_out, "/_calls/account/my_name"), (clerk, only_for_admins)],
     leavers: [(leaver, admin.new_call(Server.people.set_disabled(leaver_id, true)))],
   }
+}
+
+fn set_up_band(name: Str, leader: TestClient, bandmate: TestClient) {
+  band_id = leader.send(Server.bands.start("The {name}s"))
+  code = leader.send(Server.players.invitation_code(band_id)) else never
+  _ = bandmate.send(Server.players.welcome(band_id, code))
+  bandmate.send(Server.players.join(band_id, code))
 }

@@ -1,21 +1,30 @@
 // Starting a band, and listing a person's own.
 import calls
 import server/backend { Tx, User }
+import server/private_rows { Private }
 import ./access
 import ./limits
-import ./state { Band, State }
+import ./state { Band, Invitation, State }
 
 pub type Name = state.Name
 
 pub data ListedBand { key id: Text, name: Text, player_count: Int, is_leader: Bool }
 
-export query mine(user: User, db: State) -> List<ListedBand> {
-  access.bands_of(db, user).map(((id, band)) => ListedBand {
+fn listed(id: Str, band: Band, user: User) -> ListedBand {
+  ListedBand {
     id,
     name: band.name,
     player_count: band.player_ids.size,
     is_leader: band.leader_id == user.id,
-  })
+  }
+}
+
+export query mine(user: User, db: State) -> List<ListedBand> {
+  access.bands_of(db, user).map(((id, band)) => listed(id, band, user))
+}
+
+export query one(user: User, db: State, band_id: Text) -> ListedBand {
+  listed(band_id, access.as_player(db, user, band_id).band, user)
 }
 
 // Returns the new band's id.
@@ -23,7 +32,13 @@ export mutation start(user: User, edit db: State, edit tx: Tx, name: Name) -> Te
   check_room_for_band(db, user)
   id = tx.new_id()
   db.bands.insert(id, Band { name, leader_id: user.id, player_ids: [user.id] })
+  make_link(edit db, edit tx, id)
   id
+}
+
+// Any earlier link stops working.
+pub fn make_link(edit db: State, edit tx: Tx, band_id: Str) {
+  db.invitations.put(band_id, Private(band_id, Invitation { code: tx.new_id() }))
 }
 
 pub fn check_room_for_band(db: State, user: User) {

@@ -1,6 +1,7 @@
 // What the server saves, and the rules that it follows. Rows are held in memory, and each change is
 // synced to a log on disk before the reply is sent.
 import server/members
+import server/private_rows { Private }
 import server/saved_state
 import server/store
 import ./roles { Role }
@@ -24,10 +25,15 @@ pub BandIndexes is store.Indexes<Text, Band> {
   }
 }
 
+// Whoever has the code may join the band.
+pub data Invitation { code: Text }
+
+// A private row's owner is its band, and so is the first part of every key after `bands`.
 pub type State {
   // By user id. Show these to others, and not email addresses.
   pub names: store.Table<Text, UserName> = store.Table(),
   pub bands: store.Table<Text, Band, store.InMemory, BandIndexes> = store.Table(),
+  pub invitations: store.Table<Text, Private<Invitation>> = store.Table(),
 }
 
 pub State is store.Tables
@@ -54,7 +60,7 @@ pub State is saved_state.Stored {
   // nothing is saved. To add a rule, copy one of these, and test it in state.tests.
   fn rules(before: State, after: State, edit tx: saved_state.Tx) {
     // A new table won't compile until it's listed here. Give it a rule, or write `name: _`.
-    State { names, bands } = after
+    State { names, bands, invitations } = after
 
     only_own_name = names.all_changes(before.names, (member_id, _, _) => member_id == tx.user_id)
     tx.guard_rule(
@@ -78,7 +84,18 @@ pub State is saved_state.Stored {
 
     kept_joining = tx.keeps_rule("nobody is put in a band by someone else", joined_freely)
     proved require kept_joining
+
+    leader_invites = invitations.all_changes(before.invitations, (band_id, _, _) => {
+      before.is_leader(tx.user_id, band_id) or after.is_leader(tx.user_id, band_id)
+    })
+
+    kept_invitations = tx.keeps_rule("only the leader makes an invitation link", leader_invites)
+    proved require kept_invitations
   }
+}
+
+pub fn State.is_leader(self, user_id: Str, band_id: Str) -> Bool {
+  @bands.get(band_id) is some(band) and band.leader_id == user_id
 }
 
 pub fn State.is_player(self, user_id: Text, band_id: Str) -> Bool {

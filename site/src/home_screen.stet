@@ -1,5 +1,6 @@
 // The first screen has the bands that a person plays in, and a form to start another.
 import icons { Icon }
+import router
 import ../../src/bands { ListedBand }
 import ./layout { Shell }
 
@@ -24,8 +25,8 @@ view HomeScreen() at "/" in Shell {
     <form
       class="row short-form"
       on.submit={
-        _ = await Server.bands.start(form)
-        form.reset()
+        id = await Server.bands.start(form)
+        router.push("/bands/{id}/players")
       }
     >
       <div><input name="name" aria-label="Band name" placeholder="Band name" required/></div>
@@ -36,7 +37,7 @@ view HomeScreen() at "/" in Shell {
 
 view BandTile(band: ListedBand) {
   <li class="card tile">
-    <h2>{band.name}</h2>
+    <h2><a href="/bands/{band.id}/players">{band.name}</a></h2>
     <p class="row muted">
       {band.player_count.with_noun("player", "players")}
       if band.is_leader { <span class="badge primary">"You lead"</span> }

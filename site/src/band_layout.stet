@@ -1,0 +1,21 @@
+// Goes around a band's screens, with its name and the links between them.
+import icons { Icon }
+import router
+import ../../src/bands
+import ./layout { Shell }
+
+pub view BandLayout(band_id: Text, children: view()) at "/bands/{band_id}" in Shell {
+  live band = await Server.bands.one(band_id)
+  live section = router.segments().get(2) else "shows"
+
+  <div class="band-bar">
+    <strong>{@band.name}</strong>
+    <nav aria-label="Band">
+      <a href="/bands/{band_id}/players" aria-current={if @section == "players" { "page" }}>
+        <Icon name={icons.users}/>
+        "Players"
+      </a>
+    </nav>
+  </div>
+  children()
+}

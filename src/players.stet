@@ -1,0 +1,48 @@
+// Who is in a band, and how they come and go.
+import calls
+import server/backend { User }
+import ./access
+import ./account
+import ./bands
+import ./limits
+import ./state { State }
+
+pub data ListedPlayer { key id: Text, name: Text, is_leader: Bool, is_me: Bool }
+
+export query list(user: User, db: State, band_id: Text) -> List<ListedPlayer> {
+  viewer = access.as_player(db, user, band_id)
+  viewer.band.player_ids.map(id => ListedPlayer {
+    id,
+    name: account.name_of(db, id),
+    is_leader: id == viewer.band.leader_id,
+    is_me: id == viewer.id,
+  })
+}
+
+export query invitation_code(user: User, db: State, band_id: Text) -> Text? {
+  access.invitation_code(db, access.as_player(db, user, band_id))
+}
+
+// What someone is shown when they open a band's link.
+pub data Welcome { band_name: Text, leader_name: Text, has_joined: Bool }
+
+export query welcome(user: User, db: State, band_id: Text, code: Text) -> Welcome {
+  band = access.band_by_link(db, band_id, code)
+  Welcome {
+    band_name: band.name,
+    leader_name: account.name_of(db, band.leader_id),
+    has_joined: band.player_ids.has(user.id),
+  }
+}
+
+export mutation join(user: User, edit db: State, band_id: Text, code: Text) {
+  var band = access.band_by_link(db, band_id, code)
+  if band.player_ids.has(user.id) { return }
+  if band.player_ids.size >= limits.players_per_band {
+    fail calls.invalid("This band is full. It can have up to {limits.players_per_band} players.")
+  }
+
+  bands.check_room_for_band(db, user)
+  band.player_ids.push(user.id)
+  db.bands.put(band_id, band)
+}

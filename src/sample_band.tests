@@ -1,0 +1,29 @@
+// The band that the scenes share.
+import test_tabs { BrowserTab }
+import server/scenarios { TestClient }
+import ./account { joined }
+import ./bands
+import ./players
+
+pub data SampleBand { id: Text, ann: TestClient, bo: TestClient, cy: TestClient }
+
+// Ann leads the Night Owls, and Bo and Cy play in it.
+pub fn night_owls() -> SampleBand {
+  (ann, bo, cy) = (joined("Ann"), joined("Bo"), joined("Cy"))
+  band = SampleBand { id: ann.send(Server.bands.start("Night Owls")), ann, bo, cy }
+  band.admit(band.bo)
+  band.admit(band.cy)
+  band
+}
+
+pub fn SampleBand.code(self) -> Text {
+  @ann.send(Server.players.invitation_code(@id)) else panic("the leader is shown the code")
+}
+
+pub fn SampleBand.admit(self, newcomer: TestClient) {
+  newcomer.send(Server.players.join(@id, @code()))
+}
+
+pub fn SampleBand.open(self, person: TestClient, section: Str) -> BrowserTab {
+  person.open_tab("/bands/{@id}/{section}")
+}
