@@ -30,6 +30,14 @@ pub fn as_player(db: State, user: User, band_id: Str) -> Viewer {
   fail calls.not_found("You aren't in that band, or it has been deleted.")
 }
 
+pub fn as_leader(db: State, user: User, band_id: Str) -> Viewer {
+  claim succeeds == db.is_leader(user.id, band_id)
+
+  viewer = as_player(db, user, band_id)
+  if not viewer.is_leader() { fail calls.forbidden("Only the bandleader can do that.") }
+  viewer
+}
+
 pub fn Viewer.is_leader(self) -> Bool { @band.leader_id == @id }
 
 fn Viewer.open<T: Copy + Owned>(self, stored: Private<T>) -> T {

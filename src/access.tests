@@ -11,18 +11,37 @@ import ./players
 // each export by itself. If the app is meant to share something, list that here.
 test "each route keeps users apart" with scenarios {
   set_time_limit(5m)
-  access_test.run(play, set_up_users, [
+  access_test.run(play, set_up_users, shared_routes())
+}
+
+// This is a test of its own because the staff in the one above may disable the leader, who then
+// couldn't remove anyone. That test covers the staff's routes.
+test "no route works for a player who has been removed" with scenarios {
+  set_time_limit(5m)
+  access_test.run(
+    play,
+    set_up_removal,
+    shared_routes() + [
+      :untested("/_calls/people/*"),
+      // Links to the leader's other bands rightly go on working. players.tests tries this band's.
+      :outlives_removal("POST /_calls/players/welcome"),
+      :outlives_removal("POST /_calls/players/join"),
+    ],
+  )
+}
+
+fn shared_routes() -> List<access_test.Exception> {
+  [
     :shared("/_calls/account/join"),
     :shared("/_calls/reset/*"),
     // An invitation link works for whoever has it.
     :shared_input("POST /_calls/players/welcome", "code"),
     :shared_input("POST /_calls/players/join", "code"),
-  ])
+  ]
 }
 
-// The test above lets a `:shared` route send anything. This one plays a scene twice, changing only
-// a secret, and fails if any route then sends an outsider something different. Copy it for each
-// thing that your app hides, such as a private title or a bid.
+// The tests above let a `:shared` route send anything. This one plays a scene twice, changing only
+// a secret, and fails if any route then sends an outsider something different.
 test "only staff can tell what a member's email address is" with scenarios {
   set_time_limit(5m)
   two_worlds.run(play, worlds => {
@@ -50,7 +69,7 @@ fn set_up_users(name: Str) -> Customer {
   ((clerk, _), (leaver, leaver_id)) =
     (invited("clerk-{name}", :staff), invited("left-{name}", :staff))
   bandmate = joined("mate-{name}")
-  set_up_band(name, user, bandmate)
+  _ = set_up_band(name, user, [copy bandmate, copy leaver])
   Customer {
     people: [user, bandmate],
     staff: [copy admin, copy clerk],  // They may see every user's account.
@@ -60,9 +79,21 @@ fn set_up_users(name: Str) -> Customer {
   }
 }
 
-fn set_up_band(name: Str, leader: TestClient, bandmate: TestClient) {
+fn set_up_removal(name: Str) -> Customer {
+  (leader, (dropped, dropped_id)) = (joined(name), invited("dropped-{name}"))
+  band_id = set_up_band(name, leader, [copy dropped])
+  removal = leader.new_call(Server.players.remove(band_id, dropped_id))
+  Customer { people: [leader], leavers: [(dropped, removal)] }
+}
+
+// Returns the band's id.
+fn set_up_band(name: Str, leader: TestClient, bandmates: [TestClient]) -> Text {
   band_id = leader.send(Server.bands.start("The {name}s"))
   code = leader.send(Server.players.invitation_code(band_id)) else never
-  _ = bandmate.send(Server.players.welcome(band_id, code))
-  bandmate.send(Server.players.join(band_id, code))
+  for bandmate in bandmates {
+    _ = bandmate.send(Server.players.welcome(band_id, code))
+    bandmate.send(Server.players.join(band_id, code))
+  }
+
+  band_id
 }

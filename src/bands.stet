@@ -1,5 +1,5 @@
-// Starting a band, and listing a person's own.
-import calls
+// A person's bands, and what a leader does to a band as a whole.
+import calls { Edit }
 import server/backend { Tx, User }
 import server/private_rows { Private }
 import ./access
@@ -8,7 +8,7 @@ import ./state { Band, Invitation, State }
 
 pub type Name = state.Name
 
-pub data ListedBand { key id: Text, name: Text, player_count: Int, is_leader: Bool }
+pub data ListedBand { key id: Text, name: Name, player_count: Int, is_leader: Bool }
 
 fn listed(id: Str, band: Band, user: User) -> ListedBand {
   ListedBand {
@@ -34,6 +34,13 @@ export mutation start(user: User, edit db: State, edit tx: Tx, name: Name) -> Te
   db.bands.insert(id, Band { name, leader_id: user.id, player_ids: [user.id] })
   make_link(edit db, edit tx, id)
   id
+}
+
+export mutation rename(user: User, edit db: State, band_id: Text, change: Edit<Name>) -> Name {
+  band = access.as_leader(db, user, band_id).band
+  name = change.over(band.name)
+  db.bands.put(band_id, Band { ..band, name })
+  name
 }
 
 // Any earlier link stops working.

@@ -1,11 +1,11 @@
 // Who is in a band, and how they come and go.
 import calls
-import server/backend { User }
+import server/backend { Tx, User }
 import ./access
 import ./account
 import ./bands
 import ./limits
-import ./state { State }
+import ./state { Band, State }
 
 pub data ListedPlayer { key id: Text, name: Text, is_leader: Bool, is_me: Bool }
 
@@ -45,4 +45,34 @@ export mutation join(user: User, edit db: State, band_id: Text, code: Text) {
   bands.check_room_for_band(db, user)
   band.player_ids.push(user.id)
   db.bands.put(band_id, band)
+}
+
+export mutation replace_link(user: User, edit db: State, edit tx: Tx, band_id: Text) {
+  _ = access.as_leader(db, user, band_id)
+  bands.make_link(edit db, edit tx, band_id)
+}
+
+export mutation leave(user: User, edit db: State, band_id: Text) {
+  band = access.as_player(db, user, band_id).band
+  db.bands.put(band_id, without_player(band, user.id))
+}
+
+export mutation remove(user: User, edit db: State, edit tx: Tx, band_id: Text, player_id: Text) {
+  band = access.as_leader(db, user, band_id).band
+  db.bands.put(band_id, without_player(band, player_id))
+  bands.make_link(edit db, edit tx, band_id)  // Otherwise they could walk straight back in.
+}
+
+fn without_player(band: Band, player_id: Str) -> Band {
+  if player_id == band.leader_id {
+    fail calls.invalid("Make someone else the bandleader before you leave.")
+  }
+
+  Band { ..band, player_ids: band.player_ids.filter(id => id != player_id) }
+}
+
+export mutation hand_over(user: User, edit db: State, band_id: Text, player_id: Text) {
+  band = access.as_leader(db, user, band_id).band
+  if not band.player_ids.has(player_id) { fail calls.invalid("They're no longer in the band.") }
+  db.bands.put(band_id, Band { ..band, leader_id: player_id })
 }

@@ -1,3 +1,4 @@
+import calls { Edit }
 import test_tabs { css, open_tab }
 import server/scenarios { becomes_true }
 import ./account { join_by_form, joined }
@@ -41,5 +42,60 @@ test "joining twice counts once, and a band has up to 20 players" {
     band.admit(band.bo)
     for number in 4..=20 { band.admit(joined("player{number}")) }
     expect band.admit(joined("late")) fails e and e.message.contains("This band is full.")
+  })
+}
+
+test "a removed player loses the band at once, and their old link doesn't work" with test_tabs {
+  play(() => {
+    band = night_owls()
+    (old_code, leader, bo) =
+      (band.code(), band.open(band.ann, "players"), band.open(band.bo, "players"))
+    leader.click("More for Bo")
+    leader.click("Remove from the band")
+    leader.click("Remove")
+    expect becomes_true(5s, () => bo.is_visible("You aren't in that band, or it has been deleted."))
+    expect band.bo.send(Server.players.welcome(band.id, old_code)) fails _
+    expect band.bo.send(Server.players.join(band.id, old_code)) fails e
+      and e.message.contains("no longer works")
+  })
+}
+
+test "a leader renames the band, and can leave once they've handed it over" with test_tabs {
+  play(() => {
+    band = night_owls()
+    (tab, ann_id) = (band.open(band.ann, "players"), band.player_id("Ann"))
+    tab.type("Band name", "Early Birds")
+    tab.click("Rename")
+    expect band.ann.send(Server.players.leave(band.id)) fails e
+      and e.message == "Make someone else the bandleader before you leave."
+
+    tab.click("More for Bo")
+    tab.click("Make bandleader")
+    tab.click("Hand over")
+    expect not tab.is_visible("Copy link") and not tab.is_visible("More for Cy")
+    tab.click("Leave the band")
+    tab.click("Leave")
+    expect tab.is_visible("You aren't in a band yet")
+
+    left = band.bo.send(Server.bands.one(band.id))
+    expect left.is_leader and left.player_count == 2 and left.name == "Early Birds"
+    expect band.bo.send(Server.players.hand_over(band.id, ann_id)) fails e
+      and e.message == "They're no longer in the band."
+  })
+}
+
+test "a player can't run the band" {
+  play(() => {
+    band = night_owls()
+    for call in [
+      Server.players.remove(band.id, band.player_id("Cy")),
+      Server.players.hand_over(band.id, band.player_id("Bo")),
+      Server.players.replace_link(band.id),
+    ] {
+      expect band.bo.send(call) fails e and e.message == "Only the bandleader can do that."
+    }
+
+    renaming = Server.bands.rename(band.id, Edit.of("Night Owls", "Bo's Band"))
+    expect band.bo.send(renaming) fails e and e.kind is :forbidden
   })
 }

@@ -24,6 +24,10 @@ pub fn SampleBand.admit(self, newcomer: TestClient) {
   newcomer.send(Server.players.join(@id, @code()))
 }
 
+pub fn SampleBand.player_id(self, name: Str) -> Text {
+  @ann.send(Server.players.list(@id)).first_where(it => it.name == name)?.id else never
+}
+
 pub fn SampleBand.open(self, person: TestClient, section: Str) -> BrowserTab {
   person.open_tab("/bands/{@id}/{section}")
 }

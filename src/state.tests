@@ -44,3 +44,8 @@ test "nobody is put in a band by someone else" {
 
   expect is_allowed(user, db => db.bands.put(band_id, with_cy)) == (user == "cy")
 }
+
+test "only the leader makes an invitation link" {
+  (user, link) = (each("ann", "bo", "mal"), Private("owls", Invitation { code: "abc" }))
+  expect is_allowed(user, db => db.invitations.put("owls", link)) == (user == "ann")
+}

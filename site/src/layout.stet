@@ -59,3 +59,8 @@ view Brand() {
 // An input and its label. If what's typed is refused, Stet puts the reason after the label, inside
 // the div.
 pub view Field(label: Str, ...input) {<div><label>{label} <input .../></label></div>}
+
+// Asks before something that can't be undone.
+pub fn confirm_loss(question: Str, detail: Str, accept: Str) -> Bool {
+  await dialog.confirm(question, detail, accept, is_destructive: true)
+}
