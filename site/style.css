@@ -24,3 +24,15 @@ fieldset[name=code] { display: contents }
 @media (max-width: 56rem) {
   .with-side { grid-template-columns: minmax(0, 1fr) }
 }
+
+/* A form whose fields and button share a line. */
+.field-row { display: flex; flex-flow: row wrap; align-items: start; gap: .75rem; max-width: none }
+.field-row > div { flex: 1 1 9rem }
+.field-row > button { margin-top: 1.65rem }
+
+/* A title with a line of small print under it. */
+.titled { display: grid; min-width: 0; overflow-wrap: anywhere }
+.titled small { color: var(--muted-foreground); font-weight: 400 }
+
+/* A dialog may be drawn inside a table's cell, and would inherit from that. */
+dialog { text-align: start; white-space: normal }

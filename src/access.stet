@@ -1,9 +1,10 @@
 // Who may see and do what. Queries and mutations get their rows from these functions, and don't
 // test the user themselves.
 import calls
+import extra/text_order
 import server/backend { User }
 import server/private_rows { Private, Reader }
-import ./state { Band, State }
+import ./state { Band, Song, State }
 
 // The bands that the user plays in, each with its id.
 pub fn bands_of(db: State, user: User) -> List<(Text, Band)> {
@@ -64,4 +65,20 @@ pub fn band_by_link(db: State, band_id: Str, code: Str) -> Band {
   }
 
   fail calls.not_found("This invitation link no longer works. Ask the bandleader for a new one.")
+}
+
+// ## What every player may read
+
+// The band's songs, each with its id, in the order of their titles.
+pub fn songs(db: State, viewer: Viewer) -> List<(Text, Song)> {
+  var found =
+    db.songs.all().under(viewer.band_id).map(row => (row.key().1, viewer.open(row.value())))
+  text_order.sort_by(edit found, ((_, song)) => song.title)
+  found
+}
+
+pub fn song(db: State, viewer: Viewer, id: Str) -> Song {
+  viewer.open(
+    db.songs.get((viewer.band_id, id)) else fail calls.not_found("That song has been deleted.")
+  )
 }

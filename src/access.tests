@@ -6,6 +6,8 @@ import ./main { play }
 import ./people { invited }
 import ./bands
 import ./players
+import ./sample_band { song_details }
+import ./songs
 
 // This fails if a user can see or change what's another's, or use what's only for staff. It finds
 // each export by itself. If the app is meant to share something, list that here.
@@ -80,10 +82,11 @@ fn set_up_users(name: Str) -> Customer {
 }
 
 fn set_up_removal(name: Str) -> Customer {
-  (leader, (dropped, dropped_id)) = (joined(name), invited("dropped-{name}"))
-  band_id = set_up_band(name, leader, [copy dropped])
+  (leader, bandmate) = (joined(name), joined("mate-{name}"))
+  (dropped, dropped_id) = invited("dropped-{name}")
+  band_id = set_up_band(name, leader, [copy bandmate, copy dropped])
   removal = leader.new_call(Server.players.remove(band_id, dropped_id))
-  Customer { people: [leader], leavers: [(dropped, removal)] }
+  Customer { people: [leader, bandmate], leavers: [(dropped, removal)] }
 }
 
 // Returns the band's id.
@@ -95,5 +98,6 @@ fn set_up_band(name: Str, leader: TestClient, bandmates: [TestClient]) -> Text {
     bandmate.send(Server.players.join(band_id, code))
   }
 
+  _ = leader.send(Server.songs.add(band_id, song_details("Ode to {name}", "3:00")))
   band_id
 }

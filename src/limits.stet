@@ -1,3 +1,4 @@
 // These keep one band from filling the server, and are well above what a real one needs.
 pub const bands_per_person = 30
 pub const players_per_band = 20
+pub const songs_per_band = 300

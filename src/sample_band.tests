@@ -1,6 +1,8 @@
 // The band that the scenes share.
 import test_tabs { BrowserTab }
 import server/scenarios { TestClient }
+import ../share/clock { Length }
+import ./songs { SongDetails }
 import ./account { joined }
 import ./bands
 import ./players
@@ -30,4 +32,16 @@ pub fn SampleBand.player_id(self, name: Str) -> Text {
 
 pub fn SampleBand.open(self, person: TestClient, section: Str) -> BrowserTab {
   person.open_tab("/bands/{@id}/{section}")
+}
+
+pub fn song_details(title: Str, length: Str) -> SongDetails {
+  SongDetails { title, length: Length.read(length) else never }
+}
+
+pub fn SampleBand.add_song(self, title: Str, length: Str = "3:00") -> Text {
+  @ann.send(Server.songs.add(@id, song_details(title, length)))
+}
+
+pub fn SampleBand.song(self, title: Str) -> songs.ListedSong {
+  @ann.send(Server.songs.list(@id)).first_where(it => it.details.title == title) else never
 }

@@ -4,6 +4,7 @@ import server/members
 import server/private_rows { Private }
 import server/saved_state
 import server/store
+import ../share/clock { SongSeconds }
 import ./roles { Role }
 
 // A form shows the message that follows each `where`.
@@ -12,6 +13,8 @@ pub type UserName = Text
 
 pub type Name = Text
   where not it.is_blank() and it.char_count() <= 80, "Enter a name of up to 80 characters."
+
+pub type Note = Text where it.char_count() <= 120, "Keep this to 120 characters."
 
 // The players are in the order that they joined.
 pub data Band { name: Name, leader_id: Text, player_ids: List<Text> }
@@ -28,12 +31,15 @@ pub BandIndexes is store.Indexes<Text, Band> {
 // Whoever has the code may join the band.
 pub data Invitation { code: Text }
 
+pub data Song { title: Name, seconds: SongSeconds, note: Note }
+
 // A private row's owner is its band, and so is the first part of every key after `bands`.
 pub type State {
   // By user id. Show these to others, and not email addresses.
   pub names: store.Table<Text, UserName> = store.Table(),
   pub bands: store.Table<Text, Band, store.InMemory, BandIndexes> = store.Table(),
   pub invitations: store.Table<Text, Private<Invitation>> = store.Table(),
+  pub songs: store.Table<(Text, Text), Private<Song>> = store.Table(),  // by band and song
 }
 
 pub State is store.Tables
@@ -60,7 +66,7 @@ pub State is saved_state.Stored {
   // nothing is saved. To add a rule, copy one of these, and test it in state.tests.
   fn rules(before: State, after: State, edit tx: saved_state.Tx) {
     // A new table won't compile until it's listed here. Give it a rule, or write `name: _`.
-    State { names, bands, invitations } = after
+    State { names, bands, invitations, songs } = after
 
     only_own_name = names.all_changes(before.names, (member_id, _, _) => member_id == tx.user_id)
     tx.guard_rule(
@@ -91,6 +97,11 @@ pub State is saved_state.Stored {
 
     kept_invitations = tx.keeps_rule("only the leader makes an invitation link", leader_invites)
     proved require kept_invitations
+
+    leader_edits_songs =
+      songs.all_changes(before.songs, (key, _, _) => before.is_leader(tx.user_id, key.0))
+    kept_songs = tx.keeps_rule("only the leader changes a band's songs", leader_edits_songs)
+    proved require kept_songs
   }
 }
 

@@ -49,3 +49,9 @@ test "only the leader makes an invitation link" {
   (user, link) = (each("ann", "bo", "mal"), Private("owls", Invitation { code: "abc" }))
   expect is_allowed(user, db => db.invitations.put("owls", link)) == (user == "ann")
 }
+
+test "only the leader changes a band's songs" {
+  (user, song) =
+    (each("ann", "bo", "mal"), Private("owls", Song { title: "Dawn", seconds: 90, note: "" }))
+  expect is_allowed(user, db => db.songs.put(("owls", "dawn"), song)) == (user == "ann")
+}

@@ -11,6 +11,10 @@ pub view BandLayout(band_id: Text, children: view()) at "/bands/{band_id}" in Sh
   <div class="band-bar">
     <strong>{@band.name}</strong>
     <nav aria-label="Band">
+      <a href="/bands/{band_id}/songs" aria-current={if @section == "songs" { "page" }}>
+        <Icon name={icons.music}/>
+        "Songs"
+      </a>
       <a href="/bands/{band_id}/players" aria-current={if @section == "players" { "page" }}>
         <Icon name={icons.users}/>
         "Players"
