@@ -4,7 +4,7 @@ import calls
 import extra/text_order
 import server/backend { User }
 import server/private_rows { Private, Reader }
-import ./state { Band, Song, State }
+import ./state { Band, Setup, Song, State }
 
 // The bands that the user plays in, each with its id.
 pub fn bands_of(db: State, user: User) -> List<(Text, Band)> {
@@ -70,7 +70,7 @@ pub fn band_by_link(db: State, band_id: Str, code: Str) -> Band {
 // ## What every player may read
 
 // The band's songs, each with its id, in the order of their titles.
-pub fn songs(db: State, viewer: Viewer) -> List<(Text, Song)> {
+pub fn repertoire(db: State, viewer: Viewer) -> List<(Text, Song)> {
   var found =
     db.songs.all().under(viewer.band_id).map(row => (row.key().1, viewer.open(row.value())))
   text_order.sort_by(edit found, ((_, song)) => song.title)
@@ -81,4 +81,11 @@ pub fn song(db: State, viewer: Viewer, id: Str) -> Song {
   viewer.open(
     db.songs.get((viewer.band_id, id)) else fail calls.not_found("That song has been deleted.")
   )
+}
+
+// One player's setups, each with its id, oldest first.
+pub fn setups_of(db: State, viewer: Viewer, player_id: Text) -> List<(Text, Setup)> {
+  db.setups.all()
+    .under((viewer.band_id, player_id))
+    .map(row => (row.key().2, viewer.open(row.value())))
 }

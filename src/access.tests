@@ -8,6 +8,7 @@ import ./bands
 import ./players
 import ./sample_band { song_details }
 import ./songs
+import ./setups
 
 // This fails if a user can see or change what's another's, or use what's only for staff. It finds
 // each export by itself. If the app is meant to share something, list that here.
@@ -99,5 +100,9 @@ fn set_up_band(name: Str, leader: TestClient, bandmates: [TestClient]) -> Text {
   }
 
   _ = leader.send(Server.songs.add(band_id, song_details("Ode to {name}", "3:00")))
+  banjo = setups.SetupDetails { name: "{name}'s banjo", seconds: 30 }
+  banjo_id = leader.send(Server.setups.add(band_id, banjo.name, banjo.seconds))
+  quicker = calls.Edit.of(banjo, setups.SetupDetails { ..banjo, seconds: 20 })
+  _ = leader.send(Server.setups.update(band_id, banjo_id, quicker))
   band_id
 }

@@ -7,6 +7,7 @@ import ./bands
 import ./people
 import ./players
 import ./reset
+import ./setups
 import ./songs
 import ./state { database }
 
@@ -24,6 +25,7 @@ pub fn add(edit router: backend.Router) {
   people.add_routes(edit router)
   players.add_routes(edit router)
   reset.add_routes(edit router)
+  setups.add_routes(edit router)
   songs.add_routes(edit router)
   backend.add_sign_out(edit router, database)
   router.background(() => account_mail.send_codes(database))

@@ -17,7 +17,7 @@ pub fn SongDetails.new(song: Song) -> SongDetails {
 
 export query list(user: User, db: State, band_id: Text) -> List<ListedSong> {
   viewer = access.as_player(db, user, band_id)
-  access.songs(db, viewer).map(((id, song)) => ListedSong { id, details: SongDetails(song) })
+  access.repertoire(db, viewer).map(((id, song)) => ListedSong { id, details: SongDetails(song) })
 }
 
 // Returns the new song's id.
@@ -53,7 +53,7 @@ export mutation update(
 
 fn save(edit db: State, leader: Viewer, id: Str, details: SongDetails) {
   SongDetails { title, length, note } = details
-  for (other_id, other) in access.songs(db, leader) {
+  for (other_id, other) in access.repertoire(db, leader) {
     if other_id != id and unicode.name_key(other.title) == unicode.name_key(title) {
       fail calls.invalid("The band already has a song called {other.title}.")
     }

@@ -33,6 +33,19 @@ pub data Invitation { code: Text }
 
 pub data Song { title: Name, seconds: SongSeconds, note: Note }
 
+pub type SetupName = Text
+  where not it.is_blank() and it.char_count() <= 30, "Enter a name of up to 30 characters."
+
+pub type ChangeSeconds = Int where 0 <= it <= 900, "Enter from 0 to 900 seconds."
+
+// An instrument or a tuning. `seconds` is how long its player takes to change to it, unless
+// `exceptions` has a time under the id of the setup that they're coming from.
+pub data Setup {
+  name: SetupName,
+  seconds: ChangeSeconds,
+  exceptions: Map<Text, ChangeSeconds> = Map(),
+}
+
 // A private row's owner is its band, and so is the first part of every key after `bands`.
 pub type State {
   // By user id. Show these to others, and not email addresses.
@@ -40,6 +53,9 @@ pub type State {
   pub bands: store.Table<Text, Band, store.InMemory, BandIndexes> = store.Table(),
   pub invitations: store.Table<Text, Private<Invitation>> = store.Table(),
   pub songs: store.Table<(Text, Text), Private<Song>> = store.Table(),  // by band and song
+
+  // By band, player and setup.
+  pub setups: store.Table<(Text, Text, Text), Private<Setup>> = store.Table(),
 }
 
 pub State is store.Tables
@@ -66,7 +82,7 @@ pub State is saved_state.Stored {
   // nothing is saved. To add a rule, copy one of these, and test it in state.tests.
   fn rules(before: State, after: State, edit tx: saved_state.Tx) {
     // A new table won't compile until it's listed here. Give it a rule, or write `name: _`.
-    State { names, bands, invitations, songs } = after
+    State { names, bands, invitations, songs, setups } = after
 
     only_own_name = names.all_changes(before.names, (member_id, _, _) => member_id == tx.user_id)
     tx.guard_rule(
@@ -102,6 +118,14 @@ pub State is saved_state.Stored {
       songs.all_changes(before.songs, (key, _, _) => before.is_leader(tx.user_id, key.0))
     kept_songs = tx.keeps_rule("only the leader changes a band's songs", leader_edits_songs)
     proved require kept_songs
+
+    own_setups = setups.all_changes(before.setups, (key, _, _) => {
+      (band_id, player_id, _) = key
+      player_id == tx.user_id and before.is_player(player_id, band_id)
+    })
+
+    kept_setups = tx.keeps_rule("players alone edit their own setups", own_setups)
+    proved require kept_setups
   }
 }
 

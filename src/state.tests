@@ -55,3 +55,9 @@ test "only the leader changes a band's songs" {
     (each("ann", "bo", "mal"), Private("owls", Song { title: "Dawn", seconds: 90, note: "" }))
   expect is_allowed(user, db => db.songs.put(("owls", "dawn"), song)) == (user == "ann")
 }
+
+test "players alone edit their own setups" {
+  (user, banjo) = (each("ann", "bo", "mal"), Private("owls", Setup { name: "Banjo", seconds: 5 }))
+  expect is_allowed(user, db => db.setups.put(("owls", "bo", "banjo"), banjo)) == (user == "bo")
+  expect not is_allowed("mal", db => db.setups.put(("owls", "mal", "banjo"), banjo))
+}

@@ -15,6 +15,10 @@ pub view BandLayout(band_id: Text, children: view()) at "/bands/{band_id}" in Sh
         <Icon name={icons.music}/>
         "Songs"
       </a>
+      <a href="/bands/{band_id}/parts" aria-current={if @section == "parts" { "page" }}>
+        <Icon name={icons.guitar}/>
+        "My parts"
+      </a>
       <a href="/bands/{band_id}/players" aria-current={if @section == "players" { "page" }}>
         <Icon name={icons.users}/>
         "Players"

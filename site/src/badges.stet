@@ -1,0 +1,8 @@
+// Small labels that mean the same on every screen.
+
+// `number` is the setup's place in its player's list, which gives it the same color everywhere.
+pub view SetupBadge(name: Str, number: Int) {
+  <span class="badge setup hue-{hue(number)}">{name}</span>
+}
+
+pub fn hue(setup_number: Int) -> Int { setup_number % 6 + 1 }

@@ -1,0 +1,93 @@
+// A player's own instruments and tunings, and how long they take to change to each.
+import calls { Edit, Seen }
+import unicode
+import server/backend { Tx, User }
+import server/private_rows { Private }
+import ./access { Viewer }
+import ./limits
+import ./state { ChangeSeconds, Setup, SetupName, State }
+
+// Another of the player's setups. If `seconds` is none, a change from it takes the usual time.
+pub data Origin { key id: Text, seconds: ChangeSeconds? }
+
+pub data SetupDetails { name: SetupName, seconds: ChangeSeconds, origins: List<Origin> = [] }
+pub data ListedSetup { key id: Text, details: SetupDetails }
+
+fn listed(db: State, viewer: Viewer) -> List<ListedSetup> {
+  own = access.setups_of(db, viewer, viewer.id)
+  own.map(((id, setup)) => {
+    others = own.map(other => other.0).filter(other_id => other_id != id)
+    origins = others.map(from => Origin { id: from, seconds: setup.exceptions.get(from) })
+    ListedSetup { id, details: SetupDetails { name: setup.name, seconds: setup.seconds, origins } }
+  })
+}
+
+fn find(db: State, viewer: Viewer, id: Str) -> ListedSetup {
+  listed(db, viewer).first_where(setup => setup.id == id)
+    else fail calls.not_found("That isn't one of your instruments or tunings.")
+}
+
+export query mine(user: User, db: State, band_id: Text) -> List<ListedSetup> {
+  listed(db, access.as_player(db, user, band_id))
+}
+
+// Returns the new setup's id.
+export mutation add(
+  user: User,
+  edit db: State,
+  edit tx: Tx,
+  band_id: Text,
+  name: SetupName,
+  seconds: ChangeSeconds,
+) -> Text {
+  viewer = access.as_player(db, user, band_id)
+  if db.setups.count_under((band_id, user.id)) >= limits.setups_per_player {
+    fail calls.invalid("You can have up to {limits.setups_per_player} instruments and tunings.")
+  }
+
+  id = tx.new_id()
+  save(edit db, viewer, id, SetupDetails { name, seconds })
+  id
+}
+
+export mutation update(
+  user: User,
+  edit db: State,
+  band_id: Text,
+  id: Text,
+  change: Edit<SetupDetails>,
+) -> SetupDetails {
+  viewer = access.as_player(db, user, band_id)
+  save(edit db, viewer, id, change.over(find(db, viewer, id).details))
+  find(db, viewer, id).details
+}
+
+fn save(edit db: State, viewer: Viewer, id: Str, details: SetupDetails) {
+  var setup = Setup { name: details.name, seconds: details.seconds }
+  for (other_id, other) in access.setups_of(db, viewer, viewer.id) {
+    if other_id == id { continue }
+    if unicode.name_key(other.name) == unicode.name_key(details.name) {
+      fail calls.invalid("You already have one called {other.name}.")
+    }
+
+    if details.origins.first_where(origin => origin.id == other_id)?.seconds is some(seconds) {
+      setup.exceptions[other_id] = seconds
+    }
+  }
+
+  db.setups.put((viewer.band_id, viewer.id, id), Private(viewer.band_id, setup))
+}
+
+// Other setups may still have a time for changing from this one. Nothing looks that up any more,
+// and it goes when they're next saved.
+export mutation delete(
+  user: User,
+  edit db: State,
+  band_id: Text,
+  id: Text,
+  seen_name: Seen<SetupName>,
+) {
+  viewer = access.as_player(db, user, band_id)
+  seen_name.check_unchanged(find(db, viewer, id).details.name)
+  db.setups.remove((band_id, user.id, id))
+}
