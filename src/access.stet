@@ -4,7 +4,7 @@ import calls
 import extra/text_order
 import server/backend { User }
 import server/private_rows { Private, Reader }
-import ./state { Band, Setup, Song, State }
+import ./state { Band, Part, Setup, Song, State }
 
 // The bands that the user plays in, each with its id.
 pub fn bands_of(db: State, user: User) -> List<(Text, Band)> {
@@ -88,4 +88,8 @@ pub fn setups_of(db: State, viewer: Viewer, player_id: Text) -> List<(Text, Setu
   db.setups.all()
     .under((viewer.band_id, player_id))
     .map(row => (row.key().2, viewer.open(row.value())))
+}
+
+pub fn part(db: State, viewer: Viewer, player_id: Str, song_id: Str) -> Part? {
+  db.parts.get((viewer.band_id, player_id, song_id))
 }

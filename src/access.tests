@@ -9,6 +9,7 @@ import ./players
 import ./sample_band { song_details }
 import ./songs
 import ./setups
+import ./parts
 
 // This fails if a user can see or change what's another's, or use what's only for staff. It finds
 // each export by itself. If the app is meant to share something, list that here.
@@ -99,10 +100,11 @@ fn set_up_band(name: Str, leader: TestClient, bandmates: [TestClient]) -> Text {
     bandmate.send(Server.players.join(band_id, code))
   }
 
-  _ = leader.send(Server.songs.add(band_id, song_details("Ode to {name}", "3:00")))
+  song_id = leader.send(Server.songs.add(band_id, song_details("Ode to {name}", "3:00")))
   banjo = setups.SetupDetails { name: "{name}'s banjo", seconds: 30 }
   banjo_id = leader.send(Server.setups.add(band_id, banjo.name, banjo.seconds))
   quicker = calls.Edit.of(banjo, setups.SetupDetails { ..banjo, seconds: 20 })
   _ = leader.send(Server.setups.update(band_id, banjo_id, quicker))
+  leader.send(Server.parts.set(song_id, band_id, :plays(banjo_id)))
   band_id
 }

@@ -4,6 +4,7 @@ import server/http
 import ./account
 import ./account_mail
 import ./bands
+import ./parts
 import ./people
 import ./players
 import ./reset
@@ -22,6 +23,7 @@ pub fn config() -> http.Config {
 pub fn add(edit router: backend.Router) {
   account.add_routes(edit router)
   bands.add_routes(edit router)
+  parts.add_routes(edit router)
   people.add_routes(edit router)
   players.add_routes(edit router)
   reset.add_routes(edit router)

@@ -88,6 +88,13 @@ export mutation delete(
   seen_name: Seen<SetupName>,
 ) {
   viewer = access.as_player(db, user, band_id)
-  seen_name.check_unchanged(find(db, viewer, id).details.name)
+  name = find(db, viewer, id).details.name
+  seen_name.check_unchanged(name)
+  uses = db.parts.count_by(it => it.setup, (band_id, user.id, id))
+  if uses > 0 {
+    songs = uses.with_noun("song", "songs")
+    fail calls.invalid("You play {name} on {songs}. Pick something else there first.")
+  }
+
   db.setups.remove((band_id, user.id, id))
 }

@@ -66,5 +66,6 @@ fn save(edit db: State, leader: Viewer, id: Str, details: SongDetails) {
 export mutation delete(user: User, edit db: State, band_id: Text, seen: Seen<ListedSong>) {
   (leader, id) = (access.as_leader(db, user, band_id), seen.value.id)
   seen.check_unchanged(ListedSong { id, details: SongDetails(access.song(db, leader, id)) })
+  for key in db.parts.all_with_key(it => it.song, (band_id, id)).keys() { db.parts.remove(key) }
   db.songs.remove((band_id, id))
 }

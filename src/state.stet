@@ -46,6 +46,19 @@ pub data Setup {
   exceptions: Map<Text, ChangeSeconds> = Map(),
 }
 
+pub type Part = plays(setup_id: Text) | sits_out
+
+// Each index goes by the key of the row that a part refers to.
+pub data PartIndexes { song: store.Index<(Text, Text)>, setup: store.Index<(Text, Text, Text)> }
+
+pub PartIndexes is store.Indexes<(Text, Text, Text), Part> {
+  fn add_keys(edit self, key: (Text, Text, Text), part: Part) {
+    (band_id, player_id, song_id) = key
+    @song.add((band_id, song_id))
+    if part is :plays(setup_id) { @setup.add((band_id, player_id, setup_id)) }
+  }
+}
+
 // A private row's owner is its band, and so is the first part of every key after `bands`.
 pub type State {
   // By user id. Show these to others, and not email addresses.
@@ -56,6 +69,9 @@ pub type State {
 
   // By band, player and setup.
   pub setups: store.Table<(Text, Text, Text), Private<Setup>> = store.Table(),
+
+  // By band, player and song.
+  pub parts: store.Table<(Text, Text, Text), Part, store.InMemory, PartIndexes> = store.Table(),
 }
 
 pub State is store.Tables
@@ -82,7 +98,7 @@ pub State is saved_state.Stored {
   // nothing is saved. To add a rule, copy one of these, and test it in state.tests.
   fn rules(before: State, after: State, edit tx: saved_state.Tx) {
     // A new table won't compile until it's listed here. Give it a rule, or write `name: _`.
-    State { names, bands, invitations, songs, setups } = after
+    State { names, bands, invitations, songs, setups, parts } = after
 
     only_own_name = names.all_changes(before.names, (member_id, _, _) => member_id == tx.user_id)
     tx.guard_rule(
@@ -126,6 +142,44 @@ pub State is saved_state.Stored {
 
     kept_setups = tx.keeps_rule("players alone edit their own setups", own_setups)
     proved require kept_setups
+
+    own_parts = parts.all_changes(before.parts, (key, _, new_part) => {
+      (band_id, player_id, song_id) = key
+      goes_with_song = new_part is none and not songs.has((band_id, song_id))
+      goes_with_song or (player_id == tx.user_id and before.is_player(player_id, band_id))
+    })
+
+    kept_parts = tx.keeps_rule("players alone edit their own parts", own_parts)
+    proved require kept_parts
+  }
+
+  // A reference takes two rules, since it can be broken from either end.
+  fn invariants(before: State, after: State, edit checks: saved_state.Checks) {
+    State { songs, setups, parts, .. } = after
+
+    parts_are_real = parts.all_changes(before.parts, (key, _, new_part) => {
+      (band_id, player_id, song_id) = key
+      part = new_part else return true
+      if part is :plays(setup_id) and not setups.has((band_id, player_id, setup_id)) {
+        return false
+      }
+
+      songs.has((band_id, song_id))
+    })
+
+    checks.guard_rule("a part's song and setup exist", parts_are_real)
+
+    setups_stay = setups.all_changes(before.setups, (key, _, setup) => {
+      setup is not none or parts.count_by(it => it.setup, key) == 0
+    })
+
+    checks.guard_rule("a setup that's in use isn't deleted", setups_stay)
+
+    parts_go = songs.all_changes(before.songs, (key, _, song) => {
+      song is not none or parts.count_by(it => it.song, key) == 0
+    })
+
+    checks.guard_rule("a deleted song leaves no parts behind", parts_go)
   }
 }
 

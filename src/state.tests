@@ -1,10 +1,22 @@
 // These tests break each rule in `State.rules` on purpose. The mutations never do, so nothing else
 // would notice if a rule were weakened or removed. The same works for a rule that you add.
 
-// Ann leads a band, and Bo plays in it.
+// Ann leads a band, and Bo plays the banjo on its one song.
 fn sample_state() -> State {
   var sample = State {}
   sample.bands.insert("owls", band_of("ann", ["ann", "bo"]))
+  sample.songs.insert(("owls", "dusk"), Private("owls", Song {
+    title: "Dusk",
+    seconds: 60,
+    note: "",
+  }))
+
+  sample.setups.insert(("owls", "bo", "banjo"), Private("owls", Setup {
+    name: "Banjo",
+    seconds: 40,
+  }))
+
+  sample.parts.insert(("owls", "bo", "dusk"), :plays("banjo"))
   sample
 }
 
@@ -60,4 +72,18 @@ test "players alone edit their own setups" {
   (user, banjo) = (each("ann", "bo", "mal"), Private("owls", Setup { name: "Banjo", seconds: 5 }))
   expect is_allowed(user, db => db.setups.put(("owls", "bo", "banjo"), banjo)) == (user == "bo")
   expect not is_allowed("mal", db => db.setups.put(("owls", "mal", "banjo"), banjo))
+}
+
+test "players alone edit their own parts" {
+  user = each("ann", "bo", "mal")
+  expect is_allowed(user, db => db.parts.put(("owls", "bo", "dusk"), :sits_out)) == (user == "bo")
+  expect is_allowed(user, db => db.parts.remove(("owls", "bo", "dusk"))) == (user == "bo")
+  expect not is_allowed("mal", db => db.parts.put(("owls", "mal", "dusk"), :sits_out))
+}
+
+test "a part's song and setup exist" {
+  expect not is_allowed("bo", db => db.parts.put(("owls", "bo", "noon"), :sits_out))
+  expect not is_allowed("ann", db => db.parts.put(("owls", "ann", "dusk"), :plays("banjo")))
+  expect not is_allowed("bo", db => db.setups.remove(("owls", "bo", "banjo")))
+  expect not is_allowed("ann", db => db.songs.remove(("owls", "dusk")))
 }

@@ -3,9 +3,11 @@ import icons { Icon }
 import router
 import ../../src/bands
 import ./layout { Shell }
+import ../../src/parts
 
 pub view BandLayout(band_id: Text, children: view()) at "/bands/{band_id}" in Shell {
   live band = await Server.bands.one(band_id)
+  live missing = await Server.parts.missing_count(band_id)
   live section = router.segments().get(2) else "shows"
 
   <div class="band-bar">
@@ -18,6 +20,9 @@ pub view BandLayout(band_id: Text, children: view()) at "/bands/{band_id}" in Sh
       <a href="/bands/{band_id}/parts" aria-current={if @section == "parts" { "page" }}>
         <Icon name={icons.guitar}/>
         "My parts"
+        if @missing > 0 {
+          <span class="badge warning" title="Songs still to enter">"{@missing}"</span>
+        }
       </a>
       <a href="/bands/{band_id}/players" aria-current={if @section == "players" { "page" }}>
         <Icon name={icons.users}/>

@@ -20,7 +20,7 @@ view JoinScreen(band_id: Text, code: Text) at "/join/{band_id}/{code}" in Shell 
         class="primary"
         on.click={
           await Server.players.join(band_id, code)
-          router.push("/bands/{band_id}/players")
+          router.push("/bands/{band_id}/parts")
         }
       >
         "Join the band"
