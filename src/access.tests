@@ -106,5 +106,7 @@ fn set_up_band(name: Str, leader: TestClient, bandmates: [TestClient]) -> Text {
   quicker = calls.Edit.of(banjo, setups.SetupDetails { ..banjo, seconds: 20 })
   _ = leader.send(Server.setups.update(band_id, banjo_id, quicker))
   leader.send(Server.parts.set(song_id, band_id, :plays(banjo_id)))
+  kazoo_id = leader.send(Server.setups.add(band_id, "Kazoo", 1))
+  leader.send(Server.setups.delete(band_id, kazoo_id, calls.Seen.of("Kazoo")))
   band_id
 }

@@ -12,8 +12,8 @@ pub view SetupList(band_id: Str, own: List<ListedSetup>) {
     <h2>"Instruments and tunings"</h2>
     <p class="muted">"List each one that you use, and how long it takes you to change to it."</p>
     <ul class="list setups">
-      for number, setup in own {
-        <SetupRow band_id={band_id} setup={setup} number={number} own={own}/>
+      for setup in own {
+        <SetupRow band_id={band_id} setup={setup} own={own}/>
       }
     </ul>
     <form
@@ -45,14 +45,14 @@ fn name_of(own: [ListedSetup], id: Str) -> Text {
   own.first_where(setup => setup.id == id)?.details.name else ""
 }
 
-view SetupRow(band_id: Str, setup: ListedSetup, number: Int, own: List<ListedSetup>) {
+view SetupRow(band_id: Str, setup: ListedSetup, own: List<ListedSetup>) {
   live name = setup.details.name
   live decision = calls.deciding_on(setup.details.name)
   var is_editing = false
 
   <li>
     <div>
-      <SetupBadge name={@name} number={number}/>
+      <SetupBadge name={@name} number={own.find(setup) else 0}/>
       <small>"{setup.details.seconds} s to change to"</small>
       for origin in setup.details.origins {
         if origin.seconds is some(seconds) {
