@@ -4,7 +4,7 @@ import calls
 import extra/text_order
 import server/backend { User }
 import server/private_rows { Private, Reader }
-import ./state { Band, Part, Setup, Song, State }
+import ./state { Band, Part, Setup, Show, Song, State }
 
 // The bands that the user plays in, each with its id.
 pub fn bands_of(db: State, user: User) -> List<(Text, Band)> {
@@ -92,4 +92,15 @@ pub fn setups_of(db: State, viewer: Viewer, player_id: Text) -> List<(Text, Setu
 
 pub fn part(db: State, viewer: Viewer, player_id: Str, song_id: Str) -> Part? {
   db.parts.get((viewer.band_id, player_id, song_id))
+}
+
+pub fn shows_by_date(db: State, viewer: Viewer) -> List<(Text, Show)> {
+  found = db.shows.all().under(viewer.band_id).map(row => (row.key().1, viewer.open(row.value())))
+  found.sorted_by(((_, show)) => show.date)
+}
+
+pub fn show(db: State, viewer: Viewer, id: Str) -> Show {
+  stored =
+    db.shows.get((viewer.band_id, id)) else fail calls.not_found("That show has been deleted.")
+  viewer.open(stored)
 }

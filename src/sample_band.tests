@@ -1,11 +1,13 @@
 // The band that the scenes share.
 import test_tabs { BrowserTab }
+import time
 import server/scenarios { TestClient }
 import ../share/clock { Length }
 import ./songs { SongDetails }
 import ./account { joined }
 import ./bands
 import ./players
+import ./shows
 
 pub data SampleBand { id: Text, ann: TestClient, bo: TestClient, cy: TestClient }
 
@@ -44,4 +46,8 @@ pub fn SampleBand.add_song(self, title: Str, length: Str = "3:00") -> Text {
 
 pub fn SampleBand.song(self, title: Str) -> songs.ListedSong {
   @ann.send(Server.songs.list(@id)).first_where(it => it.details.title == title) else never
+}
+
+pub fn show_details(name: Str, date: Str = "2027-03-05") -> shows.ShowDetails {
+  shows.ShowDetails { name, date: time.Date.parse(date) else never }
 }

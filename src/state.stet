@@ -1,5 +1,6 @@
 // What the server saves, and the rules that it follows. Rows are held in memory, and each change is
 // synced to a log on disk before the reply is sent.
+import time
 import server/members
 import server/private_rows { Private }
 import server/saved_state
@@ -59,6 +60,10 @@ pub PartIndexes is store.Indexes<(Text, Text, Text), Part> {
   }
 }
 
+pub type SlotMinutes = Int where 1 <= it <= 600, "Enter from 1 to 600 minutes, or leave it blank."
+
+pub data Show { name: Name, date: time.Date, slot_minutes: SlotMinutes? }
+
 // A private row's owner is its band, and so is the first part of every key after `bands`.
 pub type State {
   // By user id. Show these to others, and not email addresses.
@@ -66,6 +71,7 @@ pub type State {
   pub bands: store.Table<Text, Band, store.InMemory, BandIndexes> = store.Table(),
   pub invitations: store.Table<Text, Private<Invitation>> = store.Table(),
   pub songs: store.Table<(Text, Text), Private<Song>> = store.Table(),  // by band and song
+  pub shows: store.Table<(Text, Text), Private<Show>> = store.Table(),  // by band and show
 
   // By band, player and setup.
   pub setups: store.Table<(Text, Text, Text), Private<Setup>> = store.Table(),
@@ -98,7 +104,7 @@ pub State is saved_state.Stored {
   // nothing is saved. To add a rule, copy one of these, and test it in state.tests.
   fn rules(before: State, after: State, edit tx: saved_state.Tx) {
     // A new table won't compile until it's listed here. Give it a rule, or write `name: _`.
-    State { names, bands, invitations, songs, setups, parts } = after
+    State { names, bands, invitations, songs, shows, setups, parts } = after
 
     only_own_name = names.all_changes(before.names, (member_id, _, _) => member_id == tx.user_id)
     tx.guard_rule(
@@ -134,6 +140,11 @@ pub State is saved_state.Stored {
       songs.all_changes(before.songs, (key, _, _) => before.is_leader(tx.user_id, key.0))
     kept_songs = tx.keeps_rule("only the leader changes a band's songs", leader_edits_songs)
     proved require kept_songs
+
+    leader_edits_shows =
+      shows.all_changes(before.shows, (key, _, _) => before.is_leader(tx.user_id, key.0))
+    kept_shows = tx.keeps_rule("only the leader changes a band's shows", leader_edits_shows)
+    proved require kept_shows
 
     own_setups = setups.all_changes(before.setups, (key, _, _) => {
       (band_id, player_id, _) = key

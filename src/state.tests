@@ -87,3 +87,10 @@ test "a part's song and setup exist" {
   expect not is_allowed("bo", db => db.setups.remove(("owls", "bo", "banjo")))
   expect not is_allowed("ann", db => db.songs.remove(("owls", "dusk")))
 }
+
+test "only the leader changes a band's shows" {
+  user = each("ann", "bo", "mal")
+  show = Show { name: "The Attic", date: time.date(Moment.epoch()), slot_minutes: none }
+  expect is_allowed(user, db => db.shows.put(("owls", "attic"), Private("owls", show)))
+    == (user == "ann")
+}

@@ -10,6 +10,8 @@ import ./parts_screen
 import ./people_screen
 import ./players_screen
 import ./reset_screens
+import ./show_screen
+import ./shows_screen
 import ./sign_in { SignInForm }
 import ./songs_screen
 

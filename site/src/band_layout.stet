@@ -13,6 +13,10 @@ pub view BandLayout(band_id: Text, children: view()) at "/bands/{band_id}" in Sh
   <div class="band-bar">
     <strong>{@band.name}</strong>
     <nav aria-label="Band">
+      <a href="/bands/{band_id}" aria-current={if @section == "shows" { "page" }}>
+        <Icon name={icons.list_music}/>
+        "Shows"
+      </a>
       <a href="/bands/{band_id}/songs" aria-current={if @section == "songs" { "page" }}>
         <Icon name={icons.music}/>
         "Songs"

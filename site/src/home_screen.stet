@@ -37,7 +37,7 @@ view HomeScreen() at "/" in Shell {
 
 view BandTile(band: ListedBand) {
   <li class="card tile">
-    <h2><a href="/bands/{band.id}/players">{band.name}</a></h2>
+    <h2><a href="/bands/{band.id}">{band.name}</a></h2>
     <p class="row muted">
       {band.player_count.with_noun("player", "players")}
       if band.is_leader { <span class="badge primary">"You lead"</span> }

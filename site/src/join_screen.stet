@@ -13,7 +13,7 @@ view JoinScreen(band_id: Text, code: Text) at "/join/{band_id}/{code}" in Shell 
     <h1>{@welcome.band_name}</h1>
     if @welcome.has_joined {
       <p>"You're in this band."</p>
-      <a class="button primary" href="/bands/{band_id}/players">"Go to the band"</a>
+      <a class="button primary" href="/bands/{band_id}">"Go to the band"</a>
     } else {
       <p>"{@welcome.leader_name} has invited you to play."</p>
       <button

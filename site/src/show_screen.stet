@@ -1,0 +1,55 @@
+// One show and its set list.
+import calls
+import icons { Icon }
+import locale
+import router
+import widgets/menus
+import ../../src/bands
+import ../../src/shows { ShowDetails }
+import ./band_layout { BandLayout }
+import ./layout { confirm_loss }
+import ./show_forms { ShowEditor }
+
+view ShowScreen(band_id: Text, show_id: Text) at "/bands/{band_id}/shows/{show_id}" in BandLayout {
+  live band = await Server.bands.one(band_id)
+  live details = await Server.shows.one(band_id, show_id)
+
+  <title>{@details.name}</title>
+  <header>
+    <hgroup>
+      <h1>{@details.name}</h1>
+      <p>{locale.date(@details.date, :full)}</p>
+    </hgroup>
+    if @band.is_leader {
+      <ShowMenu band_id={band_id} show_id={show_id} details={@details}/>
+    }
+  </header>
+}
+
+view ShowMenu(band_id: Str, show_id: Str, details: ShowDetails) {
+  live decision = calls.deciding_on(details)
+  var is_editing = false
+
+  action delete() {
+    skip if running
+
+    if await confirm_loss("Delete {details.name}?", "The songs and parts will stay.", "Delete") {
+      await Server.shows.delete(band_id, show_id, @decision.seen)
+      router.push("/bands/{band_id}")
+    }
+  }
+
+  <menus.Menu class="icon" aria-label="More for this show">
+    view label() { <Icon name={icons.ellipsis}/> }
+    <menus.MenuItem on.click={@is_editing = true}>"Edit details"</menus.MenuItem>
+    <menus.MenuItem on.click={delete()}>"Delete show"</menus.MenuItem>
+  </menus.Menu>
+  if @is_editing {
+    <ShowEditor
+      band_id={band_id}
+      show_id={show_id}
+      details={details}
+      on.close={@is_editing = false}
+    />
+  }
+}

@@ -1,0 +1,57 @@
+// A band's shows, with those that are still to come first.
+import icons { Icon }
+import locale
+import ../../src/bands
+import ../../src/shows { ListedShow }
+import ./band_layout { BandLayout }
+import ./show_forms { NewShowDialog }
+
+view ShowsScreen(band_id: Text) at "/bands/{band_id}" in BandLayout {
+  live band = await Server.bands.one(band_id)
+  live all_shows = await Server.shows.list(band_id)
+  var opened_at = Clock.now()
+  var is_adding = false
+
+  // A show is still to come for the whole of its day, by the reader's own calendar.
+  live today = locale.local_date(@opened_at)
+  live past_count = @all_shows.count(show => @today is some(today) and show.details.date < today)
+
+  <title>"Shows"</title>
+  <header>
+    <h1>"Shows"</h1>
+    if @band.is_leader {
+      <button class="primary" on.click={@is_adding = true}>
+        <Icon name={icons.plus}/>"New show"
+      </button>
+    }
+  </header>
+  if @past_count == @all_shows.size {
+    <div class="empty">
+      <Icon name={icons.mic_vocal}/>
+      <p>"No shows are coming up."</p>
+    </div>
+  }
+  <ul class="tiles upcoming">
+    for show in @all_shows[@past_count..] { <ShowTile band_id={band_id} show={show}/> }
+  </ul>
+  if @past_count > 0 {
+    <section>
+      <h2>"Past shows"</h2>
+      <ul class="tiles past">
+        for show in @all_shows[..@past_count].reversed() {
+          <ShowTile band_id={band_id} show={show}/>
+        }
+      </ul>
+    </section>
+  }
+  if @is_adding {
+    <NewShowDialog band_id={band_id} on.close={@is_adding = false}/>
+  }
+}
+
+view ShowTile(band_id: Str, show: ListedShow) {
+  <li class="card tile">
+    <h3><a href="/bands/{band_id}/shows/{show.id}">{show.details.name}</a></h3>
+    <p class="muted">{locale.date(show.details.date, :full)}</p>
+  </li>
+}

@@ -1,0 +1,72 @@
+// A band's shows: where and when it plays, and for how long.
+import calls { Edit, Seen }
+import time
+import server/backend { Tx, User }
+import server/private_rows { Private }
+import ./access
+import ./limits
+import ./state { Name, Show, SlotMinutes, State }
+
+pub data ShowDetails { name: Name, date: time.Date, slot_minutes: SlotMinutes? = none }
+
+pub fn ShowDetails.new(show: Show) -> ShowDetails {
+  ShowDetails { name: show.name, date: show.date, slot_minutes: show.slot_minutes }
+}
+
+pub data ListedShow { key id: Text, details: ShowDetails }
+
+// Gives the earliest show first.
+export query list(user: User, db: State, band_id: Text) -> List<ListedShow> {
+  viewer = access.as_player(db, user, band_id)
+  access.shows_by_date(db, viewer)
+    .map(((id, show)) => ListedShow { id, details: ShowDetails(show) })
+}
+
+export query one(user: User, db: State, band_id: Text, id: Text) -> ShowDetails {
+  ShowDetails(access.show(db, access.as_player(db, user, band_id), id))
+}
+
+// Returns the new show's id.
+export mutation add(
+  user: User,
+  edit db: State,
+  edit tx: Tx,
+  band_id: Text,
+  details: ShowDetails,
+) -> Text {
+  _ = access.as_leader(db, user, band_id)
+  if db.shows.count_under(band_id) >= limits.shows_per_band {
+    fail calls.invalid("A band can have up to {limits.shows_per_band} shows. Delete an old one.")
+  }
+
+  ShowDetails { name, date, slot_minutes } = details
+  id = tx.new_id()
+  db.shows.insert((band_id, id), Private(band_id, Show { name, date, slot_minutes }))
+  id
+}
+
+export mutation update(
+  user: User,
+  edit db: State,
+  band_id: Text,
+  id: Text,
+  change: Edit<ShowDetails>,
+) -> ShowDetails {
+  saved = access.show(db, access.as_leader(db, user, band_id), id)
+  ShowDetails { name, date, slot_minutes } = change.over(ShowDetails(saved))
+  edited = Show { name, date, slot_minutes }
+  db.shows.put((band_id, id), Private(band_id, edited))
+  ShowDetails(edited)
+}
+
+export mutation delete(
+  user: User,
+  edit db: State,
+  band_id: Text,
+  id: Text,
+  seen: Seen<ShowDetails>,
+) {
+  saved = access.show(db, access.as_leader(db, user, band_id), id)
+  seen.check_unchanged(ShowDetails(saved))
+  db.shows.remove((band_id, id))
+}
