@@ -4,7 +4,7 @@ import calls
 import extra/text_order
 import server/backend { User }
 import server/private_rows { Private, Reader }
-import ./state { Band, Part, Setup, Show, Song, State }
+import ./state { Band, Part, RunningOrder, Setup, Show, Song, State }
 
 // The bands that the user plays in, each with its id.
 pub fn bands_of(db: State, user: User) -> List<(Text, Band)> {
@@ -103,4 +103,8 @@ pub fn show(db: State, viewer: Viewer, id: Str) -> Show {
   stored =
     db.shows.get((viewer.band_id, id)) else fail calls.not_found("That show has been deleted.")
   viewer.open(stored)
+}
+
+pub fn order(db: State, viewer: Viewer, show_id: Str) -> RunningOrder {
+  db.orders.get((viewer.band_id, show_id)) else fail calls.not_found("That show has been deleted.")
 }

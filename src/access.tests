@@ -6,10 +6,13 @@ import ./main { play }
 import ./people { invited }
 import ./bands
 import ./players
-import ./sample_band { song_details }
+import ./sample_band { show_details, song_details }
+import ../share/moves { Move }
 import ./songs
 import ./setups
 import ./parts
+import ./shows
+import ./orders
 
 // This fails if a user can see or change what's another's, or use what's only for staff. It finds
 // each export by itself. If the app is meant to share something, list that here.
@@ -108,5 +111,18 @@ fn set_up_band(name: Str, leader: TestClient, bandmates: [TestClient]) -> Text {
   leader.send(Server.parts.set(song_id, band_id, :plays(banjo_id)))
   kazoo_id = leader.send(Server.setups.add(band_id, "Kazoo", 1))
   leader.send(Server.setups.delete(band_id, kazoo_id, calls.Seen.of("Kazoo")))
+  set_up_show(name, leader, band_id, song_id)
   band_id
+}
+
+fn set_up_show(name: Str, leader: TestClient, band_id: Text, song_id: Text) {
+  show_id = leader.send(Server.shows.add(band_id, none, show_details("Club {name}")))
+  leader.send(Server.orders.add_song(show_id, band_id, song_id))
+  (full, empty): (List<Text>, List<Text>) = ([song_id], [])
+  leader.send(Server.orders.undo(show_id, band_id, calls.Seen.of(full)))
+  leader.send(Server.orders.undo(show_id, band_id, calls.Seen.of(empty)))
+  leader.send(Server.orders.move_song(show_id, band_id, calls.Seen.of(full), Move {
+    from: 0,
+    to: 0,
+  }))
 }

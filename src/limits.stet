@@ -4,3 +4,4 @@ pub const players_per_band = 20
 pub const songs_per_band = 300
 pub const setups_per_player = 12
 pub const shows_per_band = 200
+pub const songs_per_show = 60

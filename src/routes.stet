@@ -4,10 +4,12 @@ import server/http
 import ./account
 import ./account_mail
 import ./bands
+import ./orders
 import ./parts
 import ./people
 import ./players
 import ./reset
+import ./set_lists
 import ./setups
 import ./shows
 import ./songs
@@ -24,10 +26,12 @@ pub fn config() -> http.Config {
 pub fn add(edit router: backend.Router) {
   account.add_routes(edit router)
   bands.add_routes(edit router)
+  orders.add_routes(edit router)
   parts.add_routes(edit router)
   people.add_routes(edit router)
   players.add_routes(edit router)
   reset.add_routes(edit router)
+  set_lists.add_routes(edit router)
   setups.add_routes(edit router)
   shows.add_routes(edit router)
   songs.add_routes(edit router)

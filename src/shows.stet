@@ -5,7 +5,7 @@ import server/backend { Tx, User }
 import server/private_rows { Private }
 import ./access
 import ./limits
-import ./state { Name, Show, SlotMinutes, State }
+import ./state { Name, RunningOrder, Show, SlotMinutes, State }
 
 pub data ShowDetails { name: Name, date: time.Date, slot_minutes: SlotMinutes? = none }
 
@@ -26,15 +26,16 @@ export query one(user: User, db: State, band_id: Text, id: Text) -> ShowDetails 
   ShowDetails(access.show(db, access.as_player(db, user, band_id), id))
 }
 
-// Returns the new show's id.
+// Returns the new show's id. It starts with the set list of `copy_of`, or else an empty one.
 export mutation add(
   user: User,
   edit db: State,
   edit tx: Tx,
   band_id: Text,
+  copy_of: Text?,
   details: ShowDetails,
 ) -> Text {
-  _ = access.as_leader(db, user, band_id)
+  leader = access.as_leader(db, user, band_id)
   if db.shows.count_under(band_id) >= limits.shows_per_band {
     fail calls.invalid("A band can have up to {limits.shows_per_band} shows. Delete an old one.")
   }
@@ -42,6 +43,13 @@ export mutation add(
   ShowDetails { name, date, slot_minutes } = details
   id = tx.new_id()
   db.shows.insert((band_id, id), Private(band_id, Show { name, date, slot_minutes }))
+  song_ids: List<Text> = if copy_of is some(other) {
+    access.order(db, leader, other).song_ids
+  } else {
+    []
+  }
+
+  db.orders.insert((band_id, id), RunningOrder { song_ids, made_from: song_ids })
   id
 }
 
@@ -69,4 +77,5 @@ export mutation delete(
   saved = access.show(db, access.as_leader(db, user, band_id), id)
   seen.check_unchanged(ShowDetails(saved))
   db.shows.remove((band_id, id))
+  db.orders.remove((band_id, id))
 }

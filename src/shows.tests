@@ -36,7 +36,7 @@ test "today's show is still to come, and yesterday's has passed" with test_tabs 
       ("Far off", "9999-12-31"), ("Long ago", "1999-01-01"), ("Today", "2027-03-01"),
       ("Yesterday", "2027-02-28"),
     ] {
-      _ = band.ann.send(Server.shows.add(band.id, show_details(name, date)))
+      _ = band.ann.send(Server.shows.add(band.id, none, show_details(name, date)))
     }
 
     tab = band.bo.open_tab("/bands/{band.id}")
@@ -49,9 +49,9 @@ test "today's show is still to come, and yesterday's has passed" with test_tabs 
 test "a player can't add, edit or delete a show" {
   play(() => {
     (band, cellar) = (night_owls(), show_details("The Cellar"))
-    id = band.ann.send(Server.shows.add(band.id, cellar))
+    id = band.ann.send(Server.shows.add(band.id, none, cellar))
     change = Edit.of(cellar, show_details("The Attic"))
-    expect band.bo.send(Server.shows.add(band.id, cellar)) fails e and e.kind is :forbidden
+    expect band.bo.send(Server.shows.add(band.id, none, cellar)) fails e and e.kind is :forbidden
     expect band.bo.send(Server.shows.update(band.id, id, change)) fails e and e.kind is :forbidden
     expect band.bo.send(Server.shows.delete(band.id, id, Seen.of(cellar))) fails e
       and e.kind is :forbidden

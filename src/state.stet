@@ -64,6 +64,10 @@ pub type SlotMinutes = Int where 1 <= it <= 600, "Enter from 1 to 600 minutes, o
 
 pub data Show { name: Name, date: time.Date, slot_minutes: SlotMinutes? }
 
+// A show's songs. `made_from` is the list that the leader changed to get this one.
+pub data RunningOrder { song_ids: List<Text>, made_from: List<Text> }
+  where Set.of(song_ids).size == song_ids.size
+
 // A private row's owner is its band, and so is the first part of every key after `bands`.
 pub type State {
   // By user id. Show these to others, and not email addresses.
@@ -72,6 +76,7 @@ pub type State {
   pub invitations: store.Table<Text, Private<Invitation>> = store.Table(),
   pub songs: store.Table<(Text, Text), Private<Song>> = store.Table(),  // by band and song
   pub shows: store.Table<(Text, Text), Private<Show>> = store.Table(),  // by band and show
+  pub orders: store.Table<(Text, Text), RunningOrder> = store.Table(),  // by band and show
 
   // By band, player and setup.
   pub setups: store.Table<(Text, Text, Text), Private<Setup>> = store.Table(),
@@ -104,7 +109,7 @@ pub State is saved_state.Stored {
   // nothing is saved. To add a rule, copy one of these, and test it in state.tests.
   fn rules(before: State, after: State, edit tx: saved_state.Tx) {
     // A new table won't compile until it's listed here. Give it a rule, or write `name: _`.
-    State { names, bands, invitations, songs, shows, setups, parts } = after
+    State { names, bands, invitations, songs, shows, orders, setups, parts } = after
 
     only_own_name = names.all_changes(before.names, (member_id, _, _) => member_id == tx.user_id)
     tx.guard_rule(
@@ -146,6 +151,19 @@ pub State is saved_state.Stored {
     kept_shows = tx.keeps_rule("only the leader changes a band's shows", leader_edits_shows)
     proved require kept_shows
 
+    leader_orders =
+      orders.all_changes(before.orders, (key, _, _) => before.is_leader(tx.user_id, key.0))
+    kept_orders = tx.keeps_rule("only the leader changes a set list", leader_orders)
+    proved require kept_orders
+
+    up_to_date = orders.all_changes(before.orders, (_, old_order, new_order) => {
+      (some(previous), some(order)) = (old_order, new_order) else return true
+      order == previous or order.made_from == previous.song_ids
+    })
+
+    kept_up_to_date = tx.keeps_rule("no reordering is made from an outdated list", up_to_date)
+    proved require kept_up_to_date
+
     own_setups = setups.all_changes(before.setups, (key, _, _) => {
       (band_id, player_id, _) = key
       player_id == tx.user_id and before.is_player(player_id, band_id)
@@ -166,7 +184,7 @@ pub State is saved_state.Stored {
 
   // A reference takes two rules, since it can be broken from either end.
   fn invariants(before: State, after: State, edit checks: saved_state.Checks) {
-    State { songs, setups, parts, .. } = after
+    State { songs, orders, setups, parts, .. } = after
 
     parts_are_real = parts.all_changes(before.parts, (key, _, new_part) => {
       (band_id, player_id, song_id) = key
@@ -191,6 +209,20 @@ pub State is saved_state.Stored {
     })
 
     checks.guard_rule("a deleted song leaves no parts behind", parts_go)
+
+    orders_are_real = orders.all_changes(before.orders, (key, _, new_order) => {
+      order = new_order else return true
+      order.song_ids.all(song_id => songs.has((key.0, song_id)))
+    })
+
+    checks.guard_rule("a set list has only the band's songs", orders_are_real)
+
+    songs_come_off = songs.all_changes(before.songs, (key, _, song) => {
+      song is not none
+        or not orders.all().under(key.0).values().any(order => order.song_ids.has(key.1))
+    })
+
+    checks.guard_rule("a deleted song is on no set list", songs_come_off)
   }
 }
 

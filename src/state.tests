@@ -17,6 +17,7 @@ fn sample_state() -> State {
   }))
 
   sample.parts.insert(("owls", "bo", "dusk"), :plays("banjo"))
+  sample.orders.insert(("owls", "cellar"), RunningOrder { song_ids: ["dusk"], made_from: [] })
   sample
 }
 
@@ -85,7 +86,15 @@ test "a part's song and setup exist" {
   expect not is_allowed("bo", db => db.parts.put(("owls", "bo", "noon"), :sits_out))
   expect not is_allowed("ann", db => db.parts.put(("owls", "ann", "dusk"), :plays("banjo")))
   expect not is_allowed("bo", db => db.setups.remove(("owls", "bo", "banjo")))
-  expect not is_allowed("ann", db => db.songs.remove(("owls", "dusk")))
+}
+
+test "a deleted song leaves nothing that refers to it" {
+  (clears_part, clears_order) = (each(false, true), each(false, true))
+  expect is_allowed("ann", db => {
+    db.songs.remove(("owls", "dusk"))
+    if clears_part { db.parts.remove(("owls", "bo", "dusk")) }
+    if clears_order { db.orders.remove(("owls", "cellar")) }
+  }) == (clears_part and clears_order)
 }
 
 test "only the leader changes a band's shows" {
@@ -93,4 +102,15 @@ test "only the leader changes a band's shows" {
   show = Show { name: "The Attic", date: time.date(Moment.epoch()), slot_minutes: none }
   expect is_allowed(user, db => db.shows.put(("owls", "attic"), Private("owls", show)))
     == (user == "ann")
+}
+
+fn may_order(user_id: Str, song_ids: List<Text>, made_from: List<Text>) -> Bool {
+  is_allowed(user_id, db => db.orders.put(("owls", "cellar"), RunningOrder { song_ids, made_from }))
+}
+
+test "a set list is changed only by the leader, from the current list, to the band's songs" {
+  expect may_order("ann", [], ["dusk"])
+  expect not may_order("bo", [], ["dusk"])
+  expect not may_order("ann", [], [])
+  expect not may_order("ann", ["dusk", "noon"], ["dusk"])
 }

@@ -5,7 +5,7 @@ import widgets/dialog
 import ../../src/shows { ShowDetails }
 import ./layout { Field }
 
-pub view NewShowDialog(band_id: Str, on.close) {
+pub view NewShowDialog(band_id: Str, copy_of: Text? = none, on.close) {
   var draft = Draft<ShowDetails>.blank()
 
   <dialog.Dialog aria-label="Add a show" on.close={on.close()}>
@@ -13,11 +13,14 @@ pub view NewShowDialog(band_id: Str, on.close) {
       edits={edit @draft}
       key={band_id}
       on.submit={
-        id = await Server.shows.add(band_id, form)
+        id = await Server.shows.add(band_id, copy_of, form)
         router.push("/bands/{band_id}/shows/{id}")
       }
     >
       <h2>"Add a show"</h2>
+      if copy_of is not none {
+        <p class="muted">"It will start with a copy of this set list."</p>
+      }
       <ShowFields show={edit @draft}/>
       <footer>
         <button type="button" on.click={on.close()}>"Cancel"</button>

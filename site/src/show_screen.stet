@@ -8,7 +8,7 @@ import ../../src/bands
 import ../../src/shows { ShowDetails }
 import ./band_layout { BandLayout }
 import ./layout { confirm_loss }
-import ./show_forms { ShowEditor }
+import ./show_forms { NewShowDialog, ShowEditor }
 
 view ShowScreen(band_id: Text, show_id: Text) at "/bands/{band_id}/shows/{show_id}" in BandLayout {
   live band = await Server.bands.one(band_id)
@@ -29,6 +29,7 @@ view ShowScreen(band_id: Text, show_id: Text) at "/bands/{band_id}/shows/{show_i
 view ShowMenu(band_id: Str, show_id: Str, details: ShowDetails) {
   live decision = calls.deciding_on(details)
   var is_editing = false
+  var is_copying = false
 
   action delete() {
     skip if running
@@ -42,8 +43,12 @@ view ShowMenu(band_id: Str, show_id: Str, details: ShowDetails) {
   <menus.Menu class="icon" aria-label="More for this show">
     view label() { <Icon name={icons.ellipsis}/> }
     <menus.MenuItem on.click={@is_editing = true}>"Edit details"</menus.MenuItem>
+    <menus.MenuItem on.click={@is_copying = true}>"Copy to a new show"</menus.MenuItem>
     <menus.MenuItem on.click={delete()}>"Delete show"</menus.MenuItem>
   </menus.Menu>
+  if @is_copying {
+    <NewShowDialog band_id={band_id} copy_of={Text(show_id)} on.close={@is_copying = false}/>
+  }
   if @is_editing {
     <ShowEditor
       band_id={band_id}

@@ -1,0 +1,80 @@
+// The show that the scenes share. Its figures were worked out by hand:
+//
+//     Song           Ann           Bo              Cy                 Pause before it
+//     Anchor  3:00   Piano         Tele            Bass
+//     Bramble 0:50   Piano         Banjo (40 s)    sits out           40, for Bo
+//     Cinder  4:00   Organ (10 s)  Tele (20 s)     Upright (120 s)    30, for Cy (120 - 40 - 50)
+//     Dusk    2:30   Piano (8 s)   Drop D (8 s)    Upright            8, for Ann and Bo
+//     Ember   3:20   sits out      Banjo (40 s)    Upright            40, for Bo
+import calls { Edit, ExportCall, Seen }
+import test_tabs { BrowserTab }
+import server/scenarios { TestClient }
+import ../share/moves { Move }
+import ./orders
+import ./parts
+import ./sample_band { SampleBand, night_owls, show_details }
+import ./set_lists { SetList }
+import ./setups
+import ./shows
+
+pub data SampleShow { id: Text, band: SampleBand }
+
+pub fn the_cellar() -> SampleShow {
+  band = night_owls()
+  details = shows.ShowDetails { ..show_details("The Cellar"), slot_minutes: 15 }
+  show = SampleShow { id: band.ann.send(Server.shows.add(band.id, none, details)), band }
+  for (title, length) in [
+    ("Anchor", "3:00"), ("Bramble", "0:50"), ("Cinder", "4:00"), ("Dusk", "2:30"),
+    ("Ember", "3:20"),
+  ] {
+    show.add_new_song(title, length)
+  }
+
+  show.enter(band.ann, [("Piano", 8), ("Organ", 10)], "0010-")
+  show.enter(band.bo, [("Tele", 20), ("Banjo", 40), ("Drop D", 35)], "01021")
+  show.enter(band.cy, [("Bass", 15), ("Upright", 120)], "0-111")
+
+  drop_d = copy band.bo.send(Server.setups.mine(band.id))[2]
+  var retuned = copy drop_d.details
+  retuned.origins[0].seconds = 8
+  _ = band.bo.send(Server.setups.update(band.id, drop_d.id, Edit.of(drop_d.details, retuned)))
+  show
+}
+
+pub fn SampleShow.add_new_song(self, title: Str, length: Str = "3:00") {
+  @band.ann.send(Server.orders.add_song(@id, @band.id, @band.add_song(title, length)))
+}
+
+// `choices` has a character for each song, which is a setup's number or a dash for sitting out.
+fn SampleShow.enter(self, player: TestClient, own: [(Str, Int)], choices: Str) {
+  ids = own.map(((name, seconds)) => player.send(Server.setups.add(@band.id, name, seconds)))
+  for at, song_id in @song_ids() {
+    part: parts.Part = if choices[at].to_digit(10) is some(number) {
+      :plays(ids[number])
+    } else {
+      :sits_out
+    }
+
+    player.send(Server.parts.set(song_id, @band.id, part))
+  }
+}
+
+pub fn SampleShow.set_list(self) -> SetList {
+  @band.ann.send(Server.set_lists.of_show(@band.id, @id))
+}
+
+pub fn SampleShow.song_ids(self) -> List<Text> { @set_list().entries.map(entry => entry.song_id) }
+
+// The first letter of each title, as in "ABCDE".
+pub fn SampleShow.initials(self) -> Text {
+  @set_list().entries.map(entry => Text(entry.song.title.first_bytes(1))).join("")
+}
+
+// A move that's made from the list as it is now.
+pub fn SampleShow.moving(self, from: Size, to: Size) -> ExportCall<()> {
+  Server.orders.move_song(@id, @band.id, Seen.of(@song_ids()), Move { from, to })
+}
+
+pub fn SampleShow.open(self, person: TestClient) -> BrowserTab {
+  person.open_tab("/bands/{@band.id}/shows/{@id}")
+}
