@@ -3,6 +3,15 @@
 /* The build works out the page's colors from this one. `stet doc PAGE-PARTS.look` has the other settings, and the classes. */
 @palette { color: #6d3fd1; gray: warm }
 
+/* Red means silence on every screen. */
+:root {
+  --silence: light-dark(#c2261c, #ff8a7a);
+  --silence-tint: light-dark(#fdece9, #3a1a17);
+}
+.silence { color: var(--silence) }
+
+.running-order { display: grid; gap: 0; margin: 0; padding: 0; list-style: none }
+
 .sign-in { width: 100%; max-width: 24rem; margin-inline: auto }
 .signed-out { visibility: hidden }
 .sign-in-again { width: 26rem; border: 0; background: none; box-shadow: none }

@@ -1,20 +1,125 @@
-// A show's set list, as the whole band sees it.
+// A show's set list as the whole band sees it, with every pause and change worked out.
 import server/backend { User }
 import ./access
+import ./lineup { Lineup, Member }
 import ./orders
 import ./songs { SongDetails }
 import ./state { State }
+import ./timing { Slot }
 
-pub data Entry { key song_id: Text, song: SongDetails }
-pub data SetList { entries: List<Entry>, can_undo: Bool }
+// `number` is the setup's place in its player's list.
+pub data ShownSetup { name: Text, number: Int }
+
+pub type ShownPart = plays(ShownSetup) | sits_out | not_entered
+
+// The change can begin when the song at position `free_after` ends. By the time that the band is
+// ready to go on, the player has had `time_off` seconds for it, and `unfinished` are left.
+pub data ShownChange {
+  from: ShownSetup,
+  to: ShownSetup,
+  seconds: Int,
+  free_after: Int,
+  time_off: Int,
+  unfinished: Int,
+}
+
+// What one player does in one song, and the change that they make for it.
+pub data Cue {
+  key player_id: Text,
+  player_name: Text,
+  part: ShownPart,
+  change: ShownChange?,
+  causes_pause: Bool,
+}
+
+// `cues` is in the same order as the set list's `players`.
+pub data Entry { key song_id: Text, song: SongDetails, pause: Int, start: Int, cues: List<Cue> }
+
+pub data PlayerTotals {
+  key id: Text,
+  name: Text,
+  is_me: Bool,
+  change_count: Int,
+  silence_caused: Int,
+  missing_count: Int,
+}
+
+pub data SetList {
+  entries: List<Entry>,
+  players: List<PlayerTotals>,
+  silence: Int,
+  running_time: Int,
+  can_undo: Bool,
+}
 
 export query of_show(user: User, db: State, band_id: Text, show_id: Text) -> SetList {
   viewer = access.as_player(db, user, band_id)
-  order = access.order(db, viewer, show_id)
-  var entries = List<Entry>()
-  for song_id in order.song_ids {
-    entries.push(Entry { song_id, song: SongDetails(access.song(db, viewer, song_id)) })
+  saved = access.order(db, viewer, show_id)
+  band = lineup.load(db, viewer, saved.song_ids)
+  order = band.in_order(saved.song_ids)
+  slots = timing.schedule(band.players, order)
+
+  var entries = List<Entry>(), players = List<PlayerTotals>()
+  for at, song_id in saved.song_ids {
+    Slot { pause, start, .. } = slots[at]
+    song = SongDetails(access.song(db, viewer, song_id))
+    cues = List.filled_by(band.members.size, who => cue(band, who, order, slots, at))
+    entries.push(Entry { song_id, song, pause, start, cues })
   }
 
-  SetList { entries, can_undo: orders.undone(db, band_id, order) is not none }
+  for who, member in band.members {
+    players.push(totals(entries, who, member, is_me: member.id == user.id))
+  }
+
+  SetList {
+    entries,
+    players,
+    silence: slots.sum(slot => slot.pause),
+    running_time: slots.last()?.end else 0,
+    can_undo: orders.undone(db, band_id, saved) is not none,
+  }
+}
+
+// `who` is the player's place in the lineup, and `at` is the song's in the order.
+fn cue(band: Lineup, who: Size, order: [timing.Song], slots: [Slot], at: Size) -> Cue {
+  member = band.members[who]
+  player = band.players[who]
+  unfinished = player.unfinished(order, slots, at)
+  Cue {
+    player_id: member.id,
+    player_name: member.name,
+    part: match player.part(order[at]) {
+      :plays(number) => :plays(shown_setup(member, number))
+      :sits_out => :sits_out
+      :not_entered => :not_entered
+    },
+    change: player.change_for(order, at).map(change => ShownChange {
+      from: shown_setup(member, change.from),
+      to: shown_setup(member, change.to),
+      seconds: change.seconds,
+      free_after: change.free_after,
+      time_off: change.time_off(slots, at),
+      unfinished,
+    }),
+    causes_pause: unfinished > 0 and unfinished == slots[at].pause,
+  }
+}
+
+fn shown_setup(member: Member, number: Size) -> ShownSetup {
+  ShownSetup { name: member.setup_names[number], number }
+}
+
+fn totals(entries: [Entry], who: Size, member: Member, is_me: Bool) -> PlayerTotals {
+  PlayerTotals {
+    id: member.id,
+    name: member.name,
+    is_me,
+    change_count: entries.count(entry => entry.cues[who].change is not none),
+    silence_caused: entries.sum(entry => if entry.cues[who].causes_pause {
+      entry.pause
+    } else {
+      0
+    }),
+    missing_count: entries.count(entry => entry.cues[who].part is :not_entered),
+  }
 }

@@ -1,4 +1,5 @@
 // Small labels that mean the same on every screen.
+import ../../src/set_lists { ShownChange }
 
 // `number` is the setup's place in its player's list, which gives it the same color everywhere.
 pub view SetupBadge(name: Str, number: Int) {
@@ -6,3 +7,11 @@ pub view SetupBadge(name: Str, number: Int) {
 }
 
 pub fn hue(setup_number: Int) -> Int { setup_number % 6 + 1 }
+
+pub view ChangeBadges(change: ShownChange) {
+  <span class="from-to">
+    <SetupBadge name={change.from.name} number={change.from.number}/>
+    " → "
+    <SetupBadge name={change.to.name} number={change.to.number}/>
+  </span>
+}

@@ -5,14 +5,18 @@ import locale
 import router
 import widgets/menus
 import ../../src/bands
+import ../../src/set_lists
 import ../../src/shows { ShowDetails }
 import ./band_layout { BandLayout }
+import ./entry_row { EntryRow }
 import ./layout { confirm_loss }
 import ./show_forms { NewShowDialog, ShowEditor }
+import ./show_summary { MissingParts, Totals, WhoWeWaitFor }
 
 view ShowScreen(band_id: Text, show_id: Text) at "/bands/{band_id}/shows/{show_id}" in BandLayout {
   live band = await Server.bands.one(band_id)
   live details = await Server.shows.one(band_id, show_id)
+  live list = await Server.set_lists.of_show(band_id, show_id)
 
   <title>{@details.name}</title>
   <header>
@@ -24,6 +28,14 @@ view ShowScreen(band_id: Text, show_id: Text) at "/bands/{band_id}/shows/{show_i
       <ShowMenu band_id={band_id} show_id={show_id} details={@details}/>
     }
   </header>
+  <MissingParts band_id={band_id} players={@list.players}/>
+  <Totals list={@list} slot_minutes={@details.slot_minutes}/>
+  <div class="with-side">
+    <ol class="running-order">
+      for at, entry in @list.entries { <li><EntryRow entry={entry} number={at + 1}/></li> }
+    </ol>
+    <aside class="stack"><WhoWeWaitFor list={@list}/></aside>
+  </div>
 }
 
 view ShowMenu(band_id: Str, show_id: Str, details: ShowDetails) {

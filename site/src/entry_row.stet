@@ -1,0 +1,60 @@
+// One song of a set list, with the silence before it and the changes that are made for it.
+import icons { Icon }
+import locale
+import ../../share/clock { as_clock }
+import ../../src/set_lists { Cue, Entry, ShownChange }
+import ./badges { ChangeBadges }
+
+// `children` are the leader's buttons.
+pub view EntryRow(entry: Entry, number: Int, children: view()) {
+  live sitting_out = names(entry.cues.filter(cue => cue.part is :sits_out))
+
+  <div class="entry">
+    if number > 1 { <Gap entry={entry}/> }
+    <div class="song">
+      <span class="position">"{number}"</span>
+      <div class="titled">
+        <strong>{entry.song.title}</strong>
+        <small>{entry.song.note}</small>
+      </div>
+      if not @sitting_out.is_empty() { <small class="sitting-out">"Without {@sitting_out}"</small> }
+      <span class="length">"{entry.song.length}"</span>
+      children()
+    </div>
+  </div>
+}
+
+pub fn names(cues: [Cue]) -> Text { locale.list(cues.map(cue => cue.player_name)) }
+
+view Gap(entry: Entry) {
+  live slowest_first = entry.cues.sorted_by(cue => -(cue.change?.unfinished else 0))
+
+  <div class="gap" class.silent={entry.pause > 0}>
+    <p class="pause">
+      if entry.pause > 0 {
+        <Icon name={icons.volume_x}/>
+        <span>
+          <b>"{as_clock(entry.pause)} silence"</b>
+          ", waiting for {names(entry.cues.filter(cue => cue.causes_pause))}"
+        </span>
+      } else {
+        <Icon name={icons.arrow_down}/>
+        "Straight in"
+      }
+    </p>
+    for cue in @slowest_first {
+      change = cue.change else continue
+      <p class="change">
+        <span class="who">{cue.player_name}</span>
+        <ChangeBadges change={change}/>
+        <span class="takes">{time_taken(change)}</span>
+      </p>
+    }
+  </div>
+}
+
+fn time_taken(change: ShownChange) -> Text {
+  if change.time_off == 0 { return "{change.seconds} s" }
+  if change.unfinished == 0 { return "{change.seconds} s, done while sitting out" }
+  "{change.seconds} s, with {change.unfinished} s left after sitting out"
+}

@@ -1,0 +1,75 @@
+// The figures for a whole show.
+import avatar { Avatar }
+import locale
+import ../../share/clock { as_clock }
+import ../../src/set_lists { PlayerTotals, SetList }
+
+pub view Totals(list: SetList, slot_minutes: Int?) {
+  live pauses = list.entries.filter(entry => entry.pause > 0)
+  live longest = @pauses.max_by(entry => entry.pause)
+
+  <dl class="stats">
+    <div>
+      <dt>"Silence"</dt>
+      <dd class.silence={list.silence > 0}>{as_clock(list.silence)}</dd>
+      <dd>"in {@pauses.size.with_noun("pause", "pauses")}"</dd>
+    </div>
+    <div>
+      <dt>"Longest pause"</dt>
+      <dd>{as_clock(@longest?.pause else 0)}</dd>
+      if @longest is some(entry) { <dd>"before {entry.song.title}"</dd> }
+    </div>
+    <div>
+      <dt>"Music"</dt>
+      <dd>{as_clock(list.running_time - list.silence)}</dd>
+      <dd>"in {list.entries.size.with_noun("song", "songs")}"</dd>
+    </div>
+    <div>
+      <dt>"Running time"</dt>
+      <dd>{as_clock(list.running_time)}</dd>
+      if slot_minutes is some(minutes) {
+        spare = minutes * 60 - list.running_time
+        if spare < 0 {
+          <dd class="danger">"{as_clock(-spare)} over the {minutes}-minute slot"</dd>
+        } else {
+          <dd>"{as_clock(spare)} left of the {minutes}-minute slot"</dd>
+        }
+      }
+    </div>
+  </dl>
+}
+
+pub view MissingParts(band_id: Str, players: List<PlayerTotals>) {
+  live behind = players.filter(player => player.missing_count > 0)
+  live who = locale.list(@behind.map(player => "{player.name} ({player.missing_count})"))
+
+  if @behind.is_empty() { return }
+  <div class="alert warning">
+    <p>
+      <span>"Parts are missing from {@who}, so these figures may change."</span>
+      if @behind.any(player => player.is_me) {
+        " " <a href="/bands/{band_id}/parts">"Enter yours"</a>
+      }
+    </p>
+  </div>
+}
+
+pub view WhoWeWaitFor(list: SetList) {
+  <div class="card stack">
+    <h2>"Who the band waits for"</h2>
+    <ul class="list waits">
+      for player in list.players.sorted_by(it => -it.silence_caused) {
+        <li>
+          <Avatar name={player.name}/>
+          <div>
+            <strong>{player.name}</strong>
+            <small>{player.change_count.with_noun("change", "changes")}</small>
+          </div>
+          <b class="number" class.silence={player.silence_caused > 0}>
+            {as_clock(player.silence_caused)}
+          </b>
+        </li>
+      }
+    </ul>
+  </div>
+}

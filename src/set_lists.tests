@@ -1,0 +1,89 @@
+// sample_show.tests shows how these figures were worked out.
+import calls { Edit }
+import test_tabs { css }
+import server/scenarios { becomes_true }
+import ./main { play }
+import ./sample_band { song_details }
+import ./sample_show { the_cellar }
+import ./parts
+import ./players
+
+with scenarios
+
+test "the set list shows each silence, who causes it and why" with test_tabs {
+  play(() => {
+    show = the_cellar()
+    tab = show.open(if each(true, false) { show.band.ann } else { show.band.cy })
+    expect tab.texts(css(".song strong")) == ["Anchor", "Bramble", "Cinder", "Dusk", "Ember"]
+    expect tab.texts(css(".song .position")) == ["1", "2", "3", "4", "5"]
+    expect tab.texts(css(".song .length")) == ["3:00", "0:50", "4:00", "2:30", "3:20"]
+    expect tab.texts(css(".sitting-out")) == ["Without Cy", "Without Ann"]
+    expect tab.texts(css(".gap .pause")) == [
+      "0:40 silence, waiting for Bo",
+      "0:30 silence, waiting for Cy",
+      "0:08 silence, waiting for Ann and Bo",
+      "0:40 silence, waiting for Bo",
+    ]
+    expect tab.texts(css(".gap .who")).join(" ") == "Bo Cy Bo Ann Ann Bo Bo"
+    expect tab.texts(css(".gap .setup"))[..4] == ["Tele", "Banjo", "Bass", "Upright"]
+    expect tab.texts(css(".gap .takes"))
+      == ["40 s", "120 s, with 30 s left after sitting out", "20 s", "10 s", "8 s", "8 s", "40 s"]
+  })
+}
+
+test "the totals add up, for the show and for each player" with test_tabs {
+  play(() => {
+    show = the_cellar()
+    tab = show.open(show.band.bo)
+    expect tab.texts(css(".stats dd")) == [
+      "1:58",
+      "in 4 pauses",
+      "0:40",
+      "before Bramble",
+      "13:40",
+      "in 5 songs",
+      "15:38",
+      "0:38 over the 15-minute slot",
+    ]
+    expect tab.texts(css(".waits strong")) == ["Bo", "Cy", "Ann"]
+    expect tab.texts(css(".waits small")) == ["4 changes", "1 change", "2 changes"]
+    expect tab.texts(css(".waits b")) == ["1:28", "0:30", "0:08"]
+  })
+}
+
+test "a longer song covers a change, and everyone's screen follows" with test_tabs {
+  play(() => {
+    show = the_cellar()
+    band = show.band
+    (tab, bramble) = (show.open(band.cy), band.song("Bramble"))
+    longer = Edit.of(bramble.details, song_details("Bramble", "1:20"))
+    _ = band.ann.send(Server.songs.update(band.id, bramble.id, longer))
+    expect becomes_true(5s, () => tab.is_visible("120 s, done while sitting out"))
+    expect tab.texts(css(".gap .pause"))[1] == "0:20 silence, waiting for Bo"
+  })
+}
+
+test "missing parts are pointed out, and cause no pause" with test_tabs {
+  play(() => {
+    show = the_cellar()
+    band = show.band
+    show.add_new_song("Fable")
+    band.bo.send(Server.parts.fill_in(band.id, :sits_out))
+    (ann, bo) = (show.open(band.ann), show.open(band.bo))
+    expect bo.is_visible("Parts are missing from Ann (1) and Cy (1), so these figures may change.")
+    expect ann.is_visible("Enter yours") and not bo.is_visible("Enter yours")
+    expect bo.texts(css(".gap .pause"))[4] == "Straight in"
+  })
+}
+
+test "someone who has left isn't waited for, until they rejoin" with test_tabs {
+  play(() => {
+    show = the_cellar()
+    band = show.band
+    band.bo.send(Server.players.leave(band.id))
+    expect show.set_list().entries.map(entry => entry.pause) == [0, 0, 70, 8, 0]
+    expect show.open(band.ann).is_visible("0:02 left of the 15-minute slot")
+    band.admit(band.bo)
+    expect show.set_list().entries.map(entry => entry.pause) == [0, 40, 30, 8, 40]
+  })
+}
