@@ -11,6 +11,9 @@
 .silence { color: var(--silence) }
 
 .running-order { display: grid; gap: 0; margin: 0; padding: 0; list-style: none }
+.recounting .gap { opacity: .35 }
+.order-toolbar { display: grid; grid-template-columns: 1fr auto; gap: .5rem }
+.order-toolbar input { width: 100% }
 
 .sign-in { width: 100%; max-width: 24rem; margin-inline: auto }
 .signed-out { visibility: hidden }

@@ -1,5 +1,6 @@
 import calls { ExportCall }
-import server/scenarios
+import test_tabs { BrowserTab, css }
+import server/scenarios { wait }
 import ./main { play }
 import ./sample_band { show_details, song_details }
 import ./sample_show { SampleShow, the_cellar }
@@ -83,5 +84,76 @@ test "a copy of a show starts with its set list, and then goes its own way" {
     second = SampleShow { ..show, id }
     show.band.ann.send(second.moving(4, 0))
     expect second.initials() == "EABCD" and show.initials() == "ABCDE"
+  })
+}
+
+// ## Through the page
+
+fn shown_initials(tab: BrowserTab) -> Text {
+  tab.texts(css(".song strong")).map(title => Text(title.first_bytes(1))).join("")
+}
+
+fn move_down(tab: BrowserTab, title: Str) {
+  tab.press_in("Move {title}", "space")
+  tab.press("down")
+  tab.press("space")
+}
+
+test "the leader moves, removes and adds songs, and the pauses follow" with test_tabs {
+  play(() => {
+    show = the_cellar()
+    tab = show.open(show.band.ann)
+    move_down(tab, "Anchor")
+    expect shown_initials(tab) == "BACDE"
+    expect tab.texts(css(".pause b"))
+      == ["0:20 silence", "2:00 silence", "0:08 silence", "0:40 silence"]
+
+    tab.click("Take Cinder off the list")
+    tab.type("Add a song", "cin")
+    tab.click("Cinder (4:00)")
+    expect shown_initials(tab) == "BADEC"
+    tab.click("Undo")
+    expect shown_initials(tab) == "BADE" and show.initials() == "BADE"
+
+    player = show.open(show.band.bo)
+    expect not player.is_visible("Move Anchor") and not player.is_visible("Undo")
+  })
+}
+
+test "two quick moves on a slow connection both show at once, and are both saved" with test_tabs {
+  play(() => {
+    show = the_cellar()
+    tab = show.open(show.band.ann)
+    tab.set_network(:late_request(5s))
+    move_down(tab, "Anchor")
+    move_down(tab, "Dusk")
+    expect shown_initials(tab) == "BACED" and show.initials() == "ABCDE"
+    wait(20s)
+    expect shown_initials(tab) == "BACED" and show.initials() == "BACED"
+  })
+}
+
+test "a move that another has overtaken goes back, and the leader is told" with test_tabs {
+  play(() => {
+    show = the_cellar()
+    tab = show.open(show.band.ann)
+    tab.set_network(:late_request(2s))
+    move_down(tab, "Anchor")
+    show.band.ann.send(show.moving(4, 0))
+    wait(6s)
+    expect tab.has_text(css("body"), "The set list has changed since you saw it")
+    expect shown_initials(tab) == "EABCD" and show.initials() == "EABCD"
+  })
+}
+
+test "a move is made once, whatever the network does" with test_tabs {
+  play(() => {
+    show = the_cellar()
+    tab = show.open(show.band.ann)
+    tab.set_network(each(:lost_request(1), :lost_reply(1), :repeat(5s)))
+    move_down(tab, "Anchor")
+    wait(45s)
+    expect shown_initials(tab) == "BACDE" and show.initials() == "BACDE"
+    expect not tab.has_text(css("body"), "has changed since")
   })
 }

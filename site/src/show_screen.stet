@@ -8,15 +8,17 @@ import ../../src/bands
 import ../../src/set_lists
 import ../../src/shows { ShowDetails }
 import ./band_layout { BandLayout }
-import ./entry_row { EntryRow }
 import ./layout { confirm_loss }
+import ./running_order { EditableOrder, FixedOrder, OrderToolbar }
 import ./show_forms { NewShowDialog, ShowEditor }
 import ./show_summary { MissingParts, Totals, WhoWeWaitFor }
+import ../../src/songs
 
 view ShowScreen(band_id: Text, show_id: Text) at "/bands/{band_id}/shows/{show_id}" in BandLayout {
   live band = await Server.bands.one(band_id)
   live details = await Server.shows.one(band_id, show_id)
   live list = await Server.set_lists.of_show(band_id, show_id)
+  live repertoire = await Server.songs.list(band_id)
 
   <title>{@details.name}</title>
   <header>
@@ -31,9 +33,24 @@ view ShowScreen(band_id: Text, show_id: Text) at "/bands/{band_id}/shows/{show_i
   <MissingParts band_id={band_id} players={@list.players}/>
   <Totals list={@list} slot_minutes={@details.slot_minutes}/>
   <div class="with-side">
-    <ol class="running-order">
-      for at, entry in @list.entries { <li><EntryRow entry={entry} number={at + 1}/></li> }
-    </ol>
+    <div class="stack">
+      if @band.is_leader {
+        <OrderToolbar band_id={band_id} show_id={show_id} list={@list} repertoire={@repertoire}/>
+      }
+      if @list.entries.is_empty() {
+        <div class="empty">
+          <Icon name={icons.list_music}/>
+          <p>"This set list has no songs yet."</p>
+          if @band.is_leader and @repertoire.is_empty() {
+            <a class="button primary" href="/bands/{band_id}/songs">"Add the band's songs"</a>
+          }
+        </div>
+      } else if @band.is_leader {
+        <EditableOrder band_id={band_id} show_id={show_id} list={@list}/>
+      } else {
+        <FixedOrder list={@list}/>
+      }
+    </div>
     <aside class="stack"><WhoWeWaitFor list={@list}/></aside>
   </div>
 }

@@ -1,0 +1,90 @@
+// A show's songs in order. The leader can drag them, add and remove them, and undo.
+import calls { Seen }
+import icons { Icon }
+import text_search
+import extra/sortable { Sortable }
+import widgets/combobox
+import ../../share/moves { Move, moved }
+import ../../src/orders
+import ../../src/set_lists { SetList }
+import ../../src/songs { ListedSong }
+import ./entry_row { EntryRow }
+
+pub view FixedOrder(list: SetList) {
+  <ol class="running-order">
+    for at, entry in list.entries { <li><EntryRow entry={entry} number={at + 1}/></li> }
+  </ol>
+}
+
+pub view EditableOrder(band_id: Str, show_id: Str, list: SetList) {
+  // A move shows at once, and the next one is made from the list as it's shown. So if the first is
+  // refused, the second is too.
+  live pending = Server.orders.move_song.pending_for(show_id)
+  live shown_ids = match @pending {
+    some(sent) => moved(sent.seen.value, sent.move.from, sent.move.to)
+    none => list.entries.map(entry => entry.song_id)
+  }
+
+  live shown = @shown_ids.filter_map(id => list.entries.first_where(entry => entry.song_id == id))
+
+  <Sortable
+    class="running-order"
+    class.recounting={@pending is not none}
+    items={@shown}
+    id={entry => entry.song_id}
+    name={entry => entry.song.title}
+    label="Set list"
+    on.move={
+      move = Move { from: value.from.index, to: value.to.index }
+      Server.orders.move_song(show_id, band_id, Seen.of(@shown_ids), move)
+    }
+  >
+    view row(entry) {
+      <EntryRow entry={entry} number={(@shown_ids.find(entry.song_id) else 0) + 1}>
+        <button
+          class="ghost icon small"
+          aria-label="Take {entry.song.title} off the list"
+          on.click={await Server.orders.remove_song(show_id, band_id, entry.song_id)}
+        >
+          <Icon name={icons.x}/>
+        </button>
+      </EntryRow>
+    }
+  </Sortable>
+}
+
+pub view OrderToolbar(band_id: Str, show_id: Str, list: SetList, repertoire: List<ListedSong>) {
+  var typed = ""
+  live song_ids = list.entries.map(entry => entry.song_id)
+  live offered = repertoire.filter(song => {
+    not @song_ids.has(song.id) and text_search.contains(song.details.title, @typed)
+  })
+
+  <div class="order-toolbar">
+    <div>
+      <combobox.Combobox
+        aria-label="Add a song"
+        placeholder="Add a song to the end…"
+        text={@typed}
+        options={@offered}
+        mode={:auto_highlight}
+        no_options="Nothing to add. New songs go in under Songs."
+        on.input={@typed = value}
+        on.pick={
+          @typed = ""
+          Server.orders.add_song(show_id, band_id, value.id)
+        }
+      >
+        view row(song) { "{song.details.title} ({song.details.length})" }
+      </combobox.Combobox>
+    </div>
+    <button
+      class="ghost"
+      disabled={not list.can_undo}
+      on.click={await Server.orders.undo(show_id, band_id, Seen.of(@song_ids))}
+    >
+      <Icon name={icons.undo_2}/>
+      "Undo"
+    </button>
+  </div>
+}
