@@ -62,7 +62,7 @@ export mutation update(
 ) -> ShowDetails {
   saved = access.show(db, access.as_leader(db, user, band_id), id)
   ShowDetails { name, date, slot_minutes } = change.over(ShowDetails(saved))
-  edited = Show { name, date, slot_minutes }
+  edited = Show { ..saved, name, date, slot_minutes }
   db.shows.put((band_id, id), Private(band_id, edited))
   ShowDetails(edited)
 }

@@ -62,7 +62,15 @@ pub PartIndexes is store.Indexes<(Text, Text, Text), Part> {
 
 pub type SlotMinutes = Int where 1 <= it <= 600, "Enter from 1 to 600 minutes, or leave it blank."
 
-pub data Show { name: Name, date: time.Date, slot_minutes: SlotMinutes? }
+// The ends of a set list that no suggestion may disturb.
+pub data Pinned { opener: Bool = false, closer: Bool = false }
+
+pub data Show {
+  name: Name,
+  date: time.Date,
+  slot_minutes: SlotMinutes?,
+  pinned: Pinned = Pinned {},
+}
 
 // A show's songs. `made_from` is the list that the leader changed to get this one.
 pub data RunningOrder { song_ids: List<Text>, made_from: List<Text> }

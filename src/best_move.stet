@@ -1,0 +1,86 @@
+// Finds the single move that saves the most silence. It times the whole show for each move, since
+// one can alter pauses far from either of its ends, through the players who are sitting out.
+import ../share/moves { Move, moved }
+import ./state { Pinned }
+import ./timing { Player, Song, silence }
+
+pub data BestMove { move: Move, saving: Int }
+
+// Returns none if no move saves anything.
+pub fn find(players: [Player], order: [Song], pinned: Pinned) -> BestMove? {
+  claim if result is some(found) { found.saving > 0 and is_sound(players, order, pinned, found) }
+  claim every from in 0..order.size {
+    none_saves_more(players, order, pinned, from, order.size, result?.saving else 0)
+  }
+
+  current = silence(players, order)
+  var best = BestMove { move: Move { from: 0, to: 0 }, saving: 0 }
+  for from in 0..order.size {
+    invariant is_sound(players, order, pinned, best)
+    invariant every done in 0..from {
+      none_saves_more(players, order, pinned, done, order.size, best.saving)
+    }
+
+    spec saving_so_far = best.saving
+    for to in 0..order.size {
+      invariant is_sound(players, order, pinned, best) and best.saving >= saving_so_far
+      invariant none_saves_more(players, order, pinned, from, to, best.saving)
+
+      if is_pinned(pinned, from, order.size) or is_pinned(pinned, to, order.size) { continue }
+      tried = BestMove {
+        move: Move { from, to },
+        saving: current - silence(players, moved(order, from, to)),
+      }
+
+      if tried.beats(best) { best = tried }
+    }
+  }
+
+  if best.saving > 0 { best } else { none }
+}
+
+fn is_pinned(pinned: Pinned, at: Size, song_count: Size) -> Bool {
+  (pinned.opener and at == 0) or (pinned.closer and at == song_count - 1)
+}
+
+// Of two moves that save the same, the shorter disturbs the set less.
+fn BestMove.beats(self, other: BestMove) -> Bool {
+  @saving > other.saving or (@saving == other.saving and @distance() < other.distance())
+}
+
+fn BestMove.distance(self) -> Int { (@move.from - @move.to).abs() }
+
+// ## What's proved
+
+spec fn is_allowed(order: [Song], pinned: Pinned, from: Size, to: Size) -> Bool {
+  first = if pinned.opener { 1 } else { 0 }
+  end = if pinned.closer { order.size - 1 } else { order.size }
+  first <= from < end and first <= to < end
+}
+
+spec fn saving_of(players: [Player], order: [Song], from: Size, to: Size) -> Int {
+  silence(players, order) - silence(players, moved(order, from, to))
+}
+
+// No move from `from` to a place before `end` saves more than `most`.
+spec fn none_saves_more(
+  players: [Player],
+  order: [Song],
+  pinned: Pinned,
+  from: Size,
+  end: Size,
+  most: Int,
+) -> Bool {
+  every to in 0..end {
+    if is_allowed(order, pinned, from, to) { saving_of(players, order, from, to) <= most }
+  }
+}
+
+// Unless it's the placeholder that saves nothing, the move is allowed, and saves what it says.
+spec fn is_sound(players: [Player], order: [Song], pinned: Pinned, best: BestMove) -> Bool {
+  Move { from, to } = best.move
+  best.saving == 0
+    or (best.saving > 0
+      and is_allowed(order, pinned, from, to)
+      and best.saving == saving_of(players, order, from, to))
+}

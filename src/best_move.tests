@@ -1,0 +1,40 @@
+import ./timing { played_out, random_show, songs_lasting }
+
+// One player, who takes 30 seconds for any change. `setups` has theirs for each song.
+fn best_for(setups: [Size], pinned: Pinned = Pinned {}) -> BestMove? {
+  parts = setups.map(setup => timing.Part.plays(setup))
+  player = Player { parts, change_seconds: [[0, 30], [30, 0]] }
+  find([player], songs_lasting(List.filled(setups.size, 60)), pinned)
+}
+
+fn saves(saving: Int, from: Size, to: Size) -> BestMove {
+  BestMove { move: Move { from, to }, saving }
+}
+
+test "nothing is suggested unless it saves time" {
+  expect best_for([]) is none and best_for([0]) is none and best_for([0, 0, 1, 1]) is none
+}
+
+test "of equal moves, the shortest is suggested, and then the first" {
+  expect best_for([0, 0, 0, 1, 0]) == saves(30, from: 3, to: 4)
+}
+
+test "a pinned opener or closer stays where it is" {
+  expect best_for([0, 0, 0, 1, 0], Pinned { closer: true }) == saves(30, from: 3, to: 0)
+  expect best_for([0, 1, 0, 0, 0], Pinned { opener: true }) == saves(30, from: 1, to: 4)
+  expect best_for([0, 0, 0, 1, 0], Pinned { opener: true, closer: true }) is none
+}
+
+test "when every move is played out, the best saves what the suggestion says" (seed: u64) {
+  (players, order) = random_show(seed, 6)
+  var least = played_out(players, order).sum()
+  for song in order {
+    others = order.filter(other => other != song)
+    for at in 0..=others.size {
+      least = min(least, played_out(players, others[..at] + [song] + others[at..]).sum())
+    }
+  }
+
+  expect (find(players, order, Pinned {})?.saving else 0)
+    == played_out(players, order).sum() - least
+}
