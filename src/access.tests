@@ -1,3 +1,4 @@
+import calls { Edit, Seen }
 import server/access_test { Customer }
 import server/scenarios { TestClient, anonymous }
 import server/two_worlds
@@ -7,12 +8,13 @@ import ./people { invited }
 import ./bands
 import ./players
 import ./sample_band { show_details, song_details }
-import ../share/moves { Move }
+import ../share/moves { moved }
 import ./songs
 import ./setups
 import ./parts
 import ./shows
 import ./orders
+import ./suggestions
 
 // This fails if a user can see or change what's another's, or use what's only for staff. It finds
 // each export by itself. If the app is meant to share something, list that here.
@@ -103,26 +105,40 @@ fn set_up_band(name: Str, leader: TestClient, bandmates: [TestClient]) -> Text {
     bandmate.send(Server.players.join(band_id, code))
   }
 
-  song_id = leader.send(Server.songs.add(band_id, song_details("Ode to {name}", "3:00")))
-  banjo = setups.SetupDetails { name: "{name}'s banjo", seconds: 30 }
-  banjo_id = leader.send(Server.setups.add(band_id, banjo.name, banjo.seconds))
-  quicker = calls.Edit.of(banjo, setups.SetupDetails { ..banjo, seconds: 20 })
-  _ = leader.send(Server.setups.update(band_id, banjo_id, quicker))
-  leader.send(Server.parts.set(song_id, band_id, :plays(banjo_id)))
-  kazoo_id = leader.send(Server.setups.add(band_id, "Kazoo", 1))
-  leader.send(Server.setups.delete(band_id, kazoo_id, calls.Seen.of("Kazoo")))
-  set_up_show(name, leader, band_id, song_id)
+  set_up_show(name, leader, band_id, set_up_parts(name, leader, band_id))
   band_id
 }
 
-fn set_up_show(name: Str, leader: TestClient, band_id: Text, song_id: Text) {
+// The leader plays banjo, fiddle and banjo on three songs, whose ids this returns.
+fn set_up_parts(name: Str, leader: TestClient, band_id: Text) -> List<Text> {
+  kazoo = setups.SetupDetails { name: "Kazoo", seconds: 3 }
+  kazoo_id = leader.send(Server.setups.add(band_id, kazoo.name, kazoo.seconds))
+  quicker = Edit.of(kazoo, setups.SetupDetails { ..kazoo, seconds: 2 })
+  _ = leader.send(Server.setups.update(band_id, kazoo_id, quicker))
+  leader.send(Server.setups.delete(band_id, kazoo_id, Seen.of("Kazoo")))
+
+  setup_ids =
+    ["banjo", "fiddle"].map(it => leader.send(Server.setups.add(band_id, "{name} {it}", 30)))
+  var song_ids = List<Text>()
+  for number in 0..3 {
+    song_id = leader.send(Server.songs.add(band_id, song_details("Ode {number} to {name}", "3:00")))
+    leader.send(Server.parts.set(song_id, band_id, :plays(setup_ids[number % 2])))
+    song_ids.push(song_id)
+  }
+
+  song_ids
+}
+
+fn set_up_show(name: Str, leader: TestClient, band_id: Text, song_ids: List<Text>) {
   show_id = leader.send(Server.shows.add(band_id, none, show_details("Club {name}")))
-  leader.send(Server.orders.add_song(show_id, band_id, song_id))
-  (full, empty): (List<Text>, List<Text>) = ([song_id], [])
-  leader.send(Server.orders.undo(show_id, band_id, calls.Seen.of(full)))
-  leader.send(Server.orders.undo(show_id, band_id, calls.Seen.of(empty)))
-  leader.send(Server.orders.move_song(show_id, band_id, calls.Seen.of(full), Move {
-    from: 0,
-    to: 0,
-  }))
+  for song_id in song_ids {
+    leader.send(Server.orders.add_song(show_id, band_id, song_id))
+  }
+
+  suggested = leader.send(Server.suggestions.for_show(band_id, show_id)).suggestion else never
+  leader.send(Server.suggestions.accept(band_id, show_id, Seen.of(suggested)))
+  afterward = moved(song_ids, suggested.move.from, suggested.move.to)
+  leader.send(Server.orders.undo(show_id, band_id, Seen.of(afterward)))
+  leader.send(Server.orders.move_song(show_id, band_id, Seen.of(song_ids), suggested.move))
+  leader.send(Server.orders.undo(show_id, band_id, Seen.of(afterward)))
 }

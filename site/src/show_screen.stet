@@ -12,12 +12,15 @@ import ./layout { confirm_loss }
 import ./running_order { EditableOrder, FixedOrder, OrderToolbar }
 import ./show_forms { NewShowDialog, ShowEditor }
 import ./show_summary { MissingParts, Totals, WhoWeWaitFor }
+import ./suggestion_card { SuggestionCard }
 import ../../src/songs
+import ../../src/suggestions
 
 view ShowScreen(band_id: Text, show_id: Text) at "/bands/{band_id}/shows/{show_id}" in BandLayout {
   live band = await Server.bands.one(band_id)
   live details = await Server.shows.one(band_id, show_id)
   live list = await Server.set_lists.of_show(band_id, show_id)
+  live advice = await Server.suggestions.for_show(band_id, show_id)
   live repertoire = await Server.songs.list(band_id)
 
   <title>{@details.name}</title>
@@ -34,6 +37,15 @@ view ShowScreen(band_id: Text, show_id: Text) at "/bands/{band_id}/shows/{show_i
   <Totals list={@list} slot_minutes={@details.slot_minutes}/>
   <div class="with-side">
     <div class="stack">
+      if @list.entries.size > 1 {
+        <SuggestionCard
+          band_id={band_id}
+          show_id={show_id}
+          advice={@advice}
+          silence={@list.silence}
+          is_leader={@band.is_leader}
+        />
+      }
       if @band.is_leader {
         <OrderToolbar band_id={band_id} show_id={show_id} list={@list} repertoire={@repertoire}/>
       }

@@ -1,0 +1,77 @@
+// Only three moves save anything in the sample show, whose pauses come to 118 seconds:
+//
+//     BCDEA  20 +  8 + 40 + 20 = 88
+//     ABECD  40 + 30 + 20 +  8 = 98
+//     EABCD  20 + 40 + 30 +  8 = 98
+import calls { ExportCall }
+import test_tabs { css }
+import server/scenarios
+import ./main { play }
+import ./sample_show { SampleShow, the_cellar }
+import ./parts
+
+with scenarios
+
+test "the leader makes the suggested move, and it saves what it said" with test_tabs {
+  play(() => {
+    show = the_cellar()
+    tab = show.open(show.band.ann)
+    expect tab.is_visible("Move “Anchor” down to number 5, after “Ember”")
+    expect tab.is_visible("The best single move saves 0:30, and leaves 1:28 of silence.")
+    tab.click("Make this move")
+    expect show.initials() == "BCDEA" and tab.texts(css(".stats dd"))[0] == "1:28"
+
+    // Next comes BECDA, with 0 + 20 + 8 + 20.
+    expect tab.is_visible("The best single move saves 0:40, and leaves 0:48 of silence.")
+    tab.click("Make this move")
+    expect show.initials() == "BECDA"
+  })
+}
+
+test "the suggestion leaves the opener and the closer alone if it's asked to" with test_tabs {
+  play(() => {
+    show = the_cellar()
+    tab = show.open(show.band.ann)
+    tab.click("Keep the opener")
+    expect tab.is_visible("Move “Ember” up to number 3, after “Bramble”")
+    expect tab.is_visible("The best single move saves 0:20, and leaves 1:38 of silence.")
+    tab.click("Keep the closer")
+    expect tab.is_visible("No single move saves any time")
+    tab.click("Keep the opener")
+    tab.reload()
+    expect tab.is_checked("Keep the closer") and not tab.is_checked("Keep the opener")
+  })
+}
+
+fn accepting(show: SampleShow) -> ExportCall<()> {
+  advice = show.band.ann.send(Server.suggestions.for_show(show.band.id, show.id))
+  Server.suggestions.accept(show.band.id, show.id, Seen.of(advice.suggestion else never))
+}
+
+test "a suggestion is refused once the order or a part has changed" {
+  play(() => {
+    show = the_cellar()
+    (band, late) = (copy show.band, accepting(show))
+    if each(true, false) {
+      band.ann.send(show.moving(2, 3))
+    } else {
+      band.bo.send(Server.parts.set(show.song_ids()[0], band.id, :sits_out))
+    }
+
+    before = show.initials()
+    expect band.ann.send(late) fails e and e.message.contains("changed since that was suggested")
+    expect show.initials() == before
+  })
+}
+
+test "a player sees the suggestion, but can't act on it" with test_tabs {
+  play(() => {
+    show = the_cellar()
+    (bo, tab) = (copy show.band.bo, show.open(show.band.bo))
+    expect tab.is_visible("Move “Anchor” down to number 5, after “Ember”")
+    expect not tab.is_visible("Make this move") and tab.is_disabled("Keep the opener")
+    expect bo.send(accepting(show)) fails e and e.kind is :forbidden
+    expect bo.send(Server.suggestions.pin(show.band.id, show.id, :opener, true)) fails e
+      and e.kind is :forbidden
+  })
+}
