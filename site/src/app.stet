@@ -10,6 +10,7 @@ import ./parts_screen
 import ./people_screen
 import ./players_screen
 import ./reset_screens
+import ./sheet_screen
 import ./show_screen
 import ./shows_screen
 import ./sign_in { SignInForm }

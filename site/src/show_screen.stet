@@ -29,9 +29,16 @@ view ShowScreen(band_id: Text, show_id: Text) at "/bands/{band_id}/shows/{show_i
       <h1>{@details.name}</h1>
       <p>{locale.date(@details.date, :full)}</p>
     </hgroup>
-    if @band.is_leader {
-      <ShowMenu band_id={band_id} show_id={show_id} details={@details}/>
-    }
+    <div class="row">
+      if @list.players.first_where(player => player.is_me) is some(me) {
+        <a class="button" href="/bands/{band_id}/shows/{show_id}/sheets/{me.id}">
+          <Icon name={icons.file_music}/>"My sheet"
+        </a>
+      }
+      if @band.is_leader {
+        <ShowMenu band_id={band_id} show_id={show_id} details={@details}/>
+      }
+    </div>
   </header>
   <MissingParts band_id={band_id} players={@list.players}/>
   <Totals list={@list} slot_minutes={@details.slot_minutes}/>
@@ -63,7 +70,7 @@ view ShowScreen(band_id: Text, show_id: Text) at "/bands/{band_id}/shows/{show_i
         <FixedOrder list={@list}/>
       }
     </div>
-    <aside class="stack"><WhoWeWaitFor list={@list}/></aside>
+    <aside class="stack"><WhoWeWaitFor band_id={band_id} show_id={show_id} list={@list}/></aside>
   </div>
 }
 

@@ -1,5 +1,6 @@
 // The figures for a whole show.
 import avatar { Avatar }
+import icons { Icon }
 import locale
 import ../../share/clock { as_clock }
 import ../../src/set_lists { PlayerTotals, SetList }
@@ -54,7 +55,7 @@ pub view MissingParts(band_id: Str, players: List<PlayerTotals>) {
   </div>
 }
 
-pub view WhoWeWaitFor(list: SetList) {
+pub view WhoWeWaitFor(band_id: Str, show_id: Str, list: SetList) {
   <div class="card stack">
     <h2>"Who the band waits for"</h2>
     <ul class="list waits">
@@ -68,6 +69,14 @@ pub view WhoWeWaitFor(list: SetList) {
           <b class="number" class.silence={player.silence_caused > 0}>
             {as_clock(player.silence_caused)}
           </b>
+          <a
+            class="button ghost icon small"
+            href="/bands/{band_id}/shows/{show_id}/sheets/{player.id}"
+            aria-label="{player.name}'s sheet"
+            data-tip="{player.name}'s sheet"
+          >
+            <Icon name={icons.file_music}/>
+          </a>
         </li>
       }
     </ul>

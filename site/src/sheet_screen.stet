@@ -1,0 +1,106 @@
+// One player's sheet for a show, to print or to keep on a phone. Each change is marked where they
+// can begin it, which may be some songs before they need it.
+import icons { Icon }
+import locale
+import ../../share/clock { as_clock }
+import ../../src/set_lists { Cue, Entry, SetList, ShownChange }
+import ../../src/shows
+import ./badges { SetupBadge }
+import ./band_layout { BandLayout }
+
+view SheetScreen(
+  band_id: Text,
+  show_id: Text,
+  player_id: Text,
+) at "/bands/{band_id}/shows/{show_id}/sheets/{player_id}" in BandLayout {
+  live details = await Server.shows.one(band_id, show_id)
+  live list = await Server.set_lists.of_show(band_id, show_id)
+
+  <nav class="row sheet-tools" aria-label="Sheets">
+    <a class="button ghost" href="/bands/{band_id}/shows/{show_id}">
+      <Icon name={icons.arrow_left}/>"Set list"
+    </a>
+    <div class="row others">
+      for player in @list.players {
+        <a
+          class="button ghost small"
+          href="/bands/{band_id}/shows/{show_id}/sheets/{player.id}"
+          aria-current={if player.id == player_id { "page" }}
+        >
+          {player.name}
+        </a>
+      }
+    </div>
+    <button class="end" on.click={Window.print()}><Icon name={icons.printer}/>"Print"</button>
+  </nav>
+  if @list.players.find_where(player => player.id == player_id) is some(who) {
+    <title>"{@list.players[who].name}'s sheet for {@details.name}"</title>
+    <Sheet list={@list} who={who} occasion="{@details.name} · {locale.date(@details.date, :long)}"/>
+  } else {
+    <p class="empty">"That player is no longer in the band."</p>
+  }
+}
+
+// `who` is the player's place among the set list's players.
+view Sheet(list: SetList, who: Size, occasion: Str) {
+  live player = list.players[who]
+  live first_part =
+    list.entries.map(entry => entry.cues[who].part).first_where(part => part is :plays(_))
+
+  <article class="stage-sheet">
+    <header>
+      <hgroup><h1>"{@player.name}'s sheet"</h1><p>{occasion}</p></hgroup>
+      <p class="summary">
+        if @first_part is some(:plays(setup)) { "Start with " <b>{setup.name}</b> " · " }
+        {@player.change_count.with_noun("change", "changes")}
+      </p>
+    </header>
+    <ol>
+      for at, entry in list.entries {
+        <li>
+          <SongLine entry={entry} cue={entry.cues[who]} number={at + 1}/>
+          for later in list.entries[at + 1..] {
+            if later.cues[who].change is some(change) and change.free_after == at {
+              <ChangeMark entry={later} cue={later.cues[who]} change={change}/>
+            }
+          }
+        </li>
+      }
+    </ol>
+  </article>
+}
+
+view SongLine(entry: Entry, cue: Cue, number: Int) {
+  <div class="line" class.resting={cue.part is :sits_out}>
+    <span class="position">"{number}"</span>
+    <div class="titled"><strong>{entry.song.title}</strong><small>{entry.song.note}</small></div>
+    <span class="part">
+      match cue.part {
+        :plays(setup) => <SetupBadge name={setup.name} number={setup.number}/>
+        :sits_out => "Sit out for {entry.song.length}"
+        :not_entered => <span class="warning">"Not entered"</span>
+      }
+    </span>
+  </div>
+}
+
+// `entry` is the song that the change is for.
+view ChangeMark(entry: Entry, cue: Cue, change: ShownChange) {
+  live spare = change.time_off + entry.pause - change.seconds
+
+  <div class="mark" class.holds-up={cue.causes_pause}>
+    <Icon name={icons.repeat_2}/>
+    <div>
+      <b>"Change from {change.from.name} to {change.to.name}"</b>
+      <p>
+        if change.time_off > 0 { "Start now, for “{entry.song.title}”. " }
+        "Takes {change.seconds} s, "
+        if cue.causes_pause {
+          "and the band waits {as_clock(entry.pause)} for you."
+        } else {
+          "with {as_clock(@spare)} to spare."
+        }
+      </p>
+    </div>
+  </div>
+}

@@ -1,0 +1,76 @@
+// sample_show.tests shows how these figures were worked out.
+import test_tabs { css }
+import server/scenarios
+import ./main { play }
+import ./sample_show { the_cellar }
+
+with scenarios, test_tabs
+
+test "a change is marked where it can begin, before the song that's sat out" {
+  play(() => {
+    show = the_cellar()
+    tab = show.open(show.band.cy)
+    tab.click("My sheet")
+    expect tab.is_visible("Cy's sheet") and tab.is_visible("Start with Bass · 1 change")
+    expect tab.texts(css(".line strong, .part, .mark b, .mark p")) == [
+      "Anchor",
+      "Bass",
+      "Change from Bass to Upright",
+      "Start now, for “Cinder”. Takes 120 s, and the band waits 0:30 for you.",
+      "Bramble",
+      "Sit out for 0:50",
+      "Cinder",
+      "Upright",
+      "Dusk",
+      "Upright",
+      "Ember",
+      "Upright",
+    ]
+  })
+}
+
+test "every change is marked, whether or not the band waits for it" {
+  play(() => {
+    show = the_cellar()
+    tab = show.open(show.band.ann)
+    tab.click("Bo's sheet")
+    expect tab.texts(css(".mark b")) == [
+      "Change from Tele to Banjo",
+      "Change from Banjo to Tele",
+      "Change from Tele to Drop D",
+      "Change from Drop D to Banjo",
+    ]
+    expect tab.texts(css(".mark p")) == [
+      "Takes 40 s, and the band waits 0:40 for you.",
+      "Takes 20 s, with 0:10 to spare.",
+      "Takes 8 s, and the band waits 0:08 for you.",
+      "Takes 40 s, and the band waits 0:40 for you.",
+    ]
+  })
+}
+
+test "someone who sits out the opener starts with the setup for their first song" {
+  play(() => {
+    show = the_cellar()
+    show.band.ann.send(show.moving(0, 4))
+    show.add_new_song("Fable")
+    tab = show.open(show.band.cy)
+    tab.click("My sheet")
+    expect tab.is_visible("Start with Upright · 1 change")
+    expect tab.texts(css(".part"))
+      == ["Sit out for 0:50", "Upright", "Upright", "Upright", "Bass", "Not entered"]
+  })
+}
+
+test "the time to spare counts the song that's sat out, and the pauses on both sides of it" {
+  play(() => {
+    show = the_cellar()
+    show.band.ann.send(show.moving(4, 2))
+    tab = show.open(show.band.ann)
+    tab.click("My sheet")
+
+    // That's 30 + 200 + 20 seconds, less the 10 that the change takes.
+    expect tab.texts(css(".mark p"))[0]
+      == "Start now, for “Cinder”. Takes 10 s, with 4:00 to spare."
+  })
+}
