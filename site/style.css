@@ -3,14 +3,26 @@
 /* The build works out the page's colors from this one. `stet doc PAGE-PARTS.look` has the other settings, and the classes. */
 @palette { color: #6d3fd1; gray: warm }
 
-/* Red means silence on every screen. */
 :root {
+  --stage: #191527;
+
+  /* Red means silence on every screen. */
   --silence: light-dark(#c2261c, #ff8a7a);
   --silence-tint: light-dark(#fdece9, #3a1a17);
 }
 .silence { color: var(--silence) }
 
+/* A setup's colors, for the things other than badges that wear them. */
+.hue-1 { --setup-tint: var(--tint-1); --setup-ink: var(--ink-1) }
+.hue-2 { --setup-tint: var(--tint-2); --setup-ink: var(--ink-2) }
+.hue-3 { --setup-tint: var(--tint-3); --setup-ink: var(--ink-3) }
+.hue-4 { --setup-tint: var(--tint-4); --setup-ink: var(--ink-4) }
+.hue-5 { --setup-tint: var(--tint-5); --setup-ink: var(--ink-5) }
+.hue-6 { --setup-tint: var(--tint-6); --setup-ink: var(--ink-6) }
+
 .running-order { display: grid; gap: 0; margin: 0; padding: 0; list-style: none }
+.running-order > li { align-items: end; margin: 0; padding: 0; border: 0; background: none; box-shadow: none }
+.running-order > li > button { margin-bottom: .625rem }
 .recounting .gap { opacity: .35 }
 .order-toolbar { display: grid; grid-template-columns: 1fr auto; gap: .5rem }
 .order-toolbar input { width: 100% }
@@ -32,7 +44,7 @@ fieldset[name=code] { display: contents }
 .tile :is(h2, h3) a::after { content: ""; position: absolute; inset: 0 }
 
 /* A main column, and a narrower one that drops below it on a small screen. */
-.with-side { display: grid; grid-template-columns: minmax(0, 1fr) 21rem; gap: 2rem; align-items: start }
+.with-side { display: grid; grid-template-columns: minmax(0, 1fr) 21rem; gap: 2rem; margin-top: 1.5rem; align-items: start }
 @media (max-width: 56rem) {
   .with-side { grid-template-columns: minmax(0, 1fr) }
 }
@@ -44,6 +56,7 @@ fieldset[name=code] { display: contents }
 
 /* A title with a line of small print under it. */
 .titled { display: grid; min-width: 0; overflow-wrap: anywhere }
+.titled small:empty { display: none }
 .titled small { color: var(--muted-foreground); font-weight: 400 }
 
 /* A dialog may be drawn inside a table's cell, and would inherit from that. */

@@ -1,6 +1,6 @@
 // sample_show.tests shows how these figures were worked out.
 import calls { Edit }
-import test_tabs { css }
+import test_tabs { BrowserTab, css }
 import server/scenarios { becomes_true }
 import ./main { play }
 import ./sample_band { song_details }
@@ -24,8 +24,15 @@ test "the set list shows each silence, who causes it and why" with test_tabs {
       "0:08 silence, waiting for Ann and Bo",
       "0:40 silence, waiting for Bo",
     ]
+    expect tab.texts(css(".gap .count")) == ["1 change", "3 changes", "2 changes", "1 change"]
+    expect tab.texts(css("summary .setup"))[..4] == ["Tele", "Banjo", "Bass", "Upright"]
+
+    for number in 2..=5 {
+      tab.click(css(".running-order > :nth-child({number}) summary"))
+    }
+
     expect tab.texts(css(".gap .who")).join(" ") == "Bo Cy Bo Ann Ann Bo Bo"
-    expect tab.texts(css(".gap .setup"))[..4] == ["Tele", "Banjo", "Bass", "Upright"]
+    expect tab.texts(css(".change .setup"))[..4] == ["Tele", "Banjo", "Bass", "Upright"]
     expect tab.texts(css(".gap .takes"))
       == ["40 s", "120 s, with 30 s left after sitting out", "20 s", "10 s", "8 s", "8 s", "40 s"]
   })
@@ -56,6 +63,7 @@ test "a longer song covers a change, and everyone's screen follows" with test_ta
     show = the_cellar()
     band = show.band
     (tab, bramble) = (show.open(band.cy), band.song("Bramble"))
+    tab.click(css(".running-order > :nth-child(3) summary"))
     longer = Edit.of(bramble.details, song_details("Bramble", "1:20"))
     _ = band.ann.send(Server.songs.update(band.id, bramble.id, longer))
     expect becomes_true(5s, () => tab.is_visible("120 s, done while sitting out"))
@@ -85,5 +93,27 @@ test "someone who has left isn't waited for, until they rejoin" with test_tabs {
     expect show.open(band.ann).is_visible("0:02 left of the 15-minute slot")
     band.admit(band.bo)
     expect show.set_list().entries.map(entry => entry.pause) == [0, 40, 30, 8, 40]
+  })
+}
+
+// Measures what's drawn in Cy's lane, and gives the second at which each span starts and ends.
+fn drawn_for_cy(tab: BrowserTab, kind: Str) -> List<(Int, Int)> {
+  lane = tab.bounding_box(css(".lane:last-child"))
+  tab.bounding_boxes(css(".lane:last-child .{kind}")).map(box => {
+    (second_at((box.x - lane.x) / lane.width), second_at((box.x + box.width - lane.x) / lane.width))
+  })
+}
+
+fn second_at(fraction: F64) -> Int { (fraction * 938.0).round().to_int() else never }
+
+test "the timeline draws the songs, silences and changes to scale" with test_tabs {
+  play(() => {
+    show = the_cellar()
+    tab = show.open(show.band.cy)
+    expect tab.texts(css(".lane:last-child .playing")) == ["Bass", "Upright", "Upright", "Upright"]
+    expect drawn_for_cy(tab, "playing") == [(0, 180), (300, 540), (548, 698), (738, 938)]
+    expect drawn_for_cy(tab, "out") == [(220, 270)]
+    expect drawn_for_cy(tab, "changing") == [(180, 300)]
+    expect drawn_for_cy(tab, "hush") == [(180, 220), (270, 300), (540, 548), (698, 738)]
   })
 }

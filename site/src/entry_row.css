@@ -7,9 +7,16 @@
 .position, .length { font-variant-numeric: tabular-nums }
 .sitting-out { max-width: 35%; color: var(--muted-foreground); text-align: end }
 
-.gap { display: grid; gap: .25rem; margin-inline-start: 1.3rem; padding: .375rem .75rem; border-inline-start: 3px solid var(--border); color: var(--muted-foreground); font-size: .8125rem }
-.gap p { display: flex; align-items: center; gap: .125rem .5rem; margin: 0 }
-.change { flex-wrap: wrap; padding-inline-start: 1.5rem }
-.who { color: var(--foreground); font-weight: 500 }
-.silent { padding-block: .5rem; border-color: var(--silence); background: linear-gradient(to right, var(--silence-tint), transparent) }
-.silent .pause { color: var(--silence); font-size: .875rem }
+.gap { margin: 0 0 0 1.3rem; padding: .375rem .75rem; border: 0; border-inline-start: 3px solid var(--success-mark); border-radius: 0; color: var(--muted-foreground); font-size: .8125rem }
+summary { display: flex; align-items: center; gap: .75rem; min-height: 0; margin: 0; padding: 0; font-weight: 400 }
+.pause { color: var(--success); font-size: .875rem }
+.count { flex: 1; text-align: end; white-space: nowrap }
+.change { display: flex; flex-wrap: wrap; align-items: center; gap: .125rem .5rem; margin: .375rem 0 0 }
+.who { min-width: 5rem; color: var(--foreground); font-weight: 500 }
+.silent { border-color: var(--silence); background: linear-gradient(to right, var(--silence-tint), transparent) }
+.silent .pause { color: var(--silence) }
+
+@media (max-width: 40rem) {
+  .song { gap: .5rem; padding-inline: .5rem }
+  .sitting-out { max-width: 28% }
+}

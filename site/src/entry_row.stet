@@ -1,5 +1,4 @@
 // One song of a set list, with the silence before it and the changes that are made for it.
-import icons { Icon }
 import locale
 import ../../share/clock { as_clock }
 import ../../src/set_lists { Cue, Entry, ShownChange }
@@ -24,33 +23,45 @@ pub view EntryRow(entry: Entry, number: Int, children: view()) {
   </div>
 }
 
-pub fn names(cues: [Cue]) -> Text { locale.list(cues.map(cue => cue.player_name)) }
+fn names(cues: [Cue]) -> Text { locale.list(cues.map(cue => cue.player_name)) }
 
+// This is one line, which opens to show everyone's changes.
 view Gap(entry: Entry) {
-  live slowest_first = entry.cues.sorted_by(cue => -(cue.change?.unfinished else 0))
+  live changing = entry.cues.filter(cue => cue.change is not none)
+  live slowest_first = @changing.sorted_by(cue => -(cue.change?.unfinished else 0))
 
-  <div class="gap" class.silent={entry.pause > 0}>
-    <p class="pause">
-      if entry.pause > 0 {
-        <Icon name={icons.volume_x}/>
-        <span>
-          <b>"{as_clock(entry.pause)} silence"</b>
-          ", waiting for {names(entry.cues.filter(cue => cue.causes_pause))}"
-        </span>
-      } else {
-        <Icon name={icons.arrow_down}/>
-        "Straight in"
+  if @changing.is_empty() {
+    <div class="gap"><Pause entry={entry}/></div>
+  } else {
+    <details class="gap" class.silent={entry.pause > 0}>
+      <summary>
+        <Pause entry={entry}/>
+        if entry.pause > 0 and @slowest_first.first()?.change is some(slowest) {
+          <span class="wide-only"><ChangeBadges change={slowest}/></span>
+        }
+        <span class="count">{@changing.size.with_noun("change", "changes")}</span>
+      </summary>
+      for cue in @slowest_first {
+        change = cue.change else continue
+        <p class="change">
+          <span class="who">{cue.player_name}</span>
+          <ChangeBadges change={change}/>
+          <span class="takes">{time_taken(change)}</span>
+        </p>
       }
-    </p>
-    for cue in @slowest_first {
-      change = cue.change else continue
-      <p class="change">
-        <span class="who">{cue.player_name}</span>
-        <ChangeBadges change={change}/>
-        <span class="takes">{time_taken(change)}</span>
-      </p>
+    </details>
+  }
+}
+
+view Pause(entry: Entry) {
+  <span class="pause">
+    if entry.pause > 0 {
+      <b>"{as_clock(entry.pause)} silence"</b>
+      ", waiting for {names(entry.cues.filter(cue => cue.causes_pause))}"
+    } else {
+      "Straight in"
     }
-  </div>
+  </span>
 }
 
 fn time_taken(change: ShownChange) -> Text {

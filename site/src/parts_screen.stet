@@ -68,7 +68,7 @@ view PartRow(band_id: Str, row: OwnPart, own: List<ListedSetup>) {
       for number, setup in own {
         is_chosen = @chosen == some(Part.plays(setup.id))
         <button
-          class="plain badge setup hue-{hue(number)}"
+          class="plain hue-{hue(number)}"
           aria-label="{setup.details.name} on {row.song.title}"
           aria-pressed={is_chosen}
           on.click={Server.parts.set(row.song_id, band_id, :plays(setup.id))}
@@ -77,7 +77,7 @@ view PartRow(band_id: Str, row: OwnPart, own: List<ListedSetup>) {
         </button>
       }
       <button
-        class="plain badge"
+        class="plain"
         aria-label="Sit out {row.song.title}"
         aria-pressed={@chosen is some(:sits_out)}
         on.click={Server.parts.set(row.song_id, band_id, :sits_out)}

@@ -13,6 +13,7 @@ import ./running_order { EditableOrder, FixedOrder, OrderToolbar }
 import ./show_forms { NewShowDialog, ShowEditor }
 import ./show_summary { MissingParts, Totals, WhoWeWaitFor }
 import ./suggestion_card { SuggestionCard }
+import ./timeline { Timeline }
 import ../../src/songs
 import ../../src/suggestions
 
@@ -42,6 +43,7 @@ view ShowScreen(band_id: Text, show_id: Text) at "/bands/{band_id}/shows/{show_i
   </header>
   <MissingParts band_id={band_id} players={@list.players}/>
   <Totals list={@list} slot_minutes={@details.slot_minutes}/>
+  <Timeline list={@list}/>
   <div class="with-side">
     <div class="stack">
       if @list.entries.size > 1 {
