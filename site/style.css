@@ -61,3 +61,8 @@ fieldset[name=code] { display: contents }
 
 /* A dialog may be drawn inside a table's cell, and would inherit from that. */
 dialog { text-align: start; white-space: normal }
+
+/* A show in miniature. */
+.strip { display: flex; gap: 1px; height: 1.25rem; margin-block: .25rem; overflow: hidden; border-radius: 4px; background: var(--secondary) }
+.strip i { background: color-mix(in srgb, var(--primary) 40%, var(--card)) }
+.strip .hush { background: var(--silence) }

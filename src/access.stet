@@ -77,6 +77,10 @@ pub fn repertoire(db: State, viewer: Viewer) -> List<(Text, Song)> {
   found
 }
 
+pub fn song_ids(db: State, viewer: Viewer) -> List<Text> {
+  db.songs.all().under(viewer.band_id).keys().map(key => key.1)
+}
+
 pub fn song(db: State, viewer: Viewer, id: Str) -> Song {
   viewer.open(
     db.songs.get((viewer.band_id, id)) else fail calls.not_found("That song has been deleted.")

@@ -25,8 +25,7 @@ export query missing_count(user: User, db: State, band_id: Text) -> Int {
 }
 
 fn songs_without_part(db: State, viewer: Viewer) -> List<Text> {
-  song_ids = db.songs.all().under(viewer.band_id).keys().map(key => key.1)
-  song_ids.filter(song_id => access.part(db, viewer, viewer.id, song_id) is none)
+  access.song_ids(db, viewer).filter(song_id => access.part(db, viewer, viewer.id, song_id) is none)
 }
 
 // The song comes first, since that's what the page finds a pending call by.

@@ -5,6 +5,7 @@ import ./account
 import ./account_mail
 import ./bands
 import ./orders
+import ./overviews
 import ./parts
 import ./people
 import ./players
@@ -28,6 +29,7 @@ pub fn add(edit router: backend.Router) {
   account.add_routes(edit router)
   bands.add_routes(edit router)
   orders.add_routes(edit router)
+  overviews.add_routes(edit router)
   parts.add_routes(edit router)
   people.add_routes(edit router)
   players.add_routes(edit router)

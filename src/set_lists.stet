@@ -88,11 +88,7 @@ fn cue(band: Lineup, who: Size, order: [timing.Song], slots: [Slot], at: Size) -
   Cue {
     player_id: member.id,
     player_name: member.name,
-    part: match player.part(order[at]) {
-      :plays(number) => :plays(shown_setup(member, number))
-      :sits_out => :sits_out
-      :not_entered => :not_entered
-    },
+    part: shown_part(member, player.part(order[at])),
     change: player.change_for(order, at).map(change => ShownChange {
       from: shown_setup(member, change.from),
       to: shown_setup(member, change.to),
@@ -102,6 +98,14 @@ fn cue(band: Lineup, who: Size, order: [timing.Song], slots: [Slot], at: Size) -
       unfinished,
     }),
     causes_pause: unfinished > 0 and unfinished == slots[at].pause,
+  }
+}
+
+pub fn shown_part(member: Member, part: timing.Part) -> ShownPart {
+  match part {
+    :plays(number) => :plays(shown_setup(member, number))
+    :sits_out => :sits_out
+    :not_entered => :not_entered
   }
 }
 

@@ -13,15 +13,6 @@ pub fn ShowDetails.new(show: Show) -> ShowDetails {
   ShowDetails { name: show.name, date: show.date, slot_minutes: show.slot_minutes }
 }
 
-pub data ListedShow { key id: Text, details: ShowDetails }
-
-// Gives the earliest show first.
-export query list(user: User, db: State, band_id: Text) -> List<ListedShow> {
-  viewer = access.as_player(db, user, band_id)
-  access.shows_by_date(db, viewer)
-    .map(((id, show)) => ListedShow { id, details: ShowDetails(show) })
-}
-
 export query one(user: User, db: State, band_id: Text, id: Text) -> ShowDetails {
   ShowDetails(access.show(db, access.as_player(db, user, band_id), id))
 }

@@ -1,14 +1,15 @@
 // A band's shows, with those that are still to come first.
 import icons { Icon }
 import locale
+import ../../share/clock { as_clock }
 import ../../src/bands
-import ../../src/shows { ListedShow }
+import ../../src/overviews { ListedShow }
 import ./band_layout { BandLayout }
 import ./show_forms { NewShowDialog }
 
 view ShowsScreen(band_id: Text) at "/bands/{band_id}" in BandLayout {
   live band = await Server.bands.one(band_id)
-  live all_shows = await Server.shows.list(band_id)
+  live all_shows = await Server.overviews.of_shows(band_id)
   var opened_at = Clock.now()
   var is_adding = false
 
@@ -50,8 +51,22 @@ view ShowsScreen(band_id: Text) at "/bands/{band_id}" in BandLayout {
 }
 
 view ShowTile(band_id: Str, show: ListedShow) {
+  live silence = show.stretches.sum(stretch => stretch.pause)
+  live running_time = show.stretches.sum(stretch => stretch.pause + stretch.music)
+
   <li class="card tile">
     <h3><a href="/bands/{band_id}/shows/{show.id}">{show.details.name}</a></h3>
     <p class="muted">{locale.date(show.details.date, :full)}</p>
+    <div class="strip" aria-hidden="true">
+      for at, stretch in show.stretches key at {
+        if stretch.pause > 0 { <i class="hush" style.flex-grow="{stretch.pause}"></i> }
+        <i style.flex-grow="{stretch.music}"></i>
+      }
+    </div>
+    <p class="row figures">
+      <span>"{show.stretches.size.with_noun("song", "songs")} · {as_clock(@running_time)}"</span>
+      if @silence > 0 { <b class="silence">"{as_clock(@silence)} of silence"</b> }
+      if show.lacks_parts { <span class="badge warning">"Parts missing"</span> }
+    </p>
   </li>
 }

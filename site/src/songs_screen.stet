@@ -5,7 +5,10 @@ import icons { Icon }
 import extra/data_table
 import ../../share/clock { as_clock }
 import ../../src/bands
+import ../../src/overviews { PlayerParts }
+import ../../src/set_lists { ShownPart }
 import ../../src/songs { ListedSong }
+import ./badges { SetupBadge }
 import ./band_layout { BandLayout }
 import ./layout { confirm_loss }
 import ./song_forms { NewSongForm, SongEditor }
@@ -19,11 +22,15 @@ fn SongRow.new(song: ListedSong) -> SongRow {
   SongRow { title: details.title, seconds: details.length.seconds, note: details.note, id: song.id }
 }
 
-fn columns(is_leader: Bool) -> List<data_table.Column> {
+fn columns(players: [PlayerParts], is_leader: Bool) -> List<data_table.Column> {
   var all: List<data_table.Column> = [
     data_table.column("title", "Song", cell_class: "wrap", also_shows: ["note"]),
     data_table.column("seconds", "Length", searchable: false),
   ]
+  for player in players {
+    all.push(data_table.column(player.id, player.name, has_data: false))
+  }
+
   if is_leader { all.push(data_table.actions_column("Actions", width: 96)) }
   all
 }
@@ -31,8 +38,9 @@ fn columns(is_leader: Bool) -> List<data_table.Column> {
 view SongsScreen(band_id: Text) at "/bands/{band_id}/songs" in BandLayout {
   live band = await Server.bands.one(band_id)
   live repertoire = await Server.songs.list(band_id)
+  live players = await Server.overviews.of_parts(band_id)
   live rows = @repertoire.map(song => SongRow(song))
-  live table = data_table.table(@rows, row => row.id, columns(@band.is_leader))
+  live table = data_table.table(@rows, row => row.id, columns(@players, @band.is_leader))
 
   <title>"Songs"</title>
   <header>
@@ -40,7 +48,7 @@ view SongsScreen(band_id: Text) at "/bands/{band_id}/songs" in BandLayout {
       <h1>"Songs"</h1>
       <p>"A song's length is time to change for whoever sits it out."</p>
     </hgroup>
-    <data_table.Search table={@table} label="Search songs"/>
+    <div><data_table.Search table={@table} label="Search songs"/></div>
   </header>
   if @band.is_leader { <NewSongForm band_id={band_id}/> }
   <data_table.Table
@@ -54,11 +62,20 @@ view SongsScreen(band_id: Text) at "/bands/{band_id}/songs" in BandLayout {
       match field {
         "title" => <div class="titled"><strong>{row.title}</strong><small>{row.note}</small></div>
         "seconds" => "{as_clock(row.seconds)}"
-        else => <SongButtons band_id={band_id} song={song}/>
+        "actions" => <SongButtons band_id={band_id} song={song}/>
+        else => <PartCell part={@players.first_where(it => it.id == field)?.parts.get(row.id)}/>
       }
     }
   </data_table.Table>
   <data_table.Footer table={@table}/>
+}
+
+view PartCell(part: ShownPart?) {
+  match part {
+    some(:plays(setup)) => <SetupBadge name={setup.name} number={setup.number}/>
+    some(:sits_out) => <span class="muted">"Sits out"</span>
+    else => <span class="warning">"Not entered"</span>
+  }
 }
 
 view SongButtons(band_id: Str, song: ListedSong) {

@@ -1,0 +1,56 @@
+// What a band's lists of songs and shows say about each one.
+import server/backend { User }
+import ./access
+import ./lineup
+import ./set_lists { ShownPart }
+import ./shows { ShowDetails }
+import ./state { State }
+import ./timing
+
+// `parts` goes by song id.
+pub data PlayerParts { key id: Text, name: Text, parts: Map<Text, ShownPart> }
+
+export query of_parts(user: User, db: State, band_id: Text) -> List<PlayerParts> {
+  band = load_whole_band(db, access.as_player(db, user, band_id))
+  var everyone = List<PlayerParts>()
+  for who, member in band.members {
+    var parts = Map<Text, ShownPart>()
+    for id, song in band.songs {
+      parts[id] = set_lists.shown_part(member, band.players[who].part(song))
+    }
+
+    everyone.push(PlayerParts { id: member.id, name: member.name, parts })
+  }
+
+  everyone
+}
+
+// A song's length, and the pause before it.
+pub data Stretch { pause: Int, music: Int }
+
+pub data ListedShow {
+  key id: Text,
+  details: ShowDetails,
+  stretches: List<Stretch>,
+  lacks_parts: Bool,
+}
+
+// Gives the earliest show first.
+export query of_shows(user: User, db: State, band_id: Text) -> List<ListedShow> {
+  viewer = access.as_player(db, user, band_id)
+  band = load_whole_band(db, viewer)
+  access.shows_by_date(db, viewer).map(((id, show)) => {
+    order = band.in_order(access.order(db, viewer, id).song_ids)
+    slots = timing.schedule(band.players, order)
+    ListedShow {
+      id,
+      details: ShowDetails(show),
+      stretches: slots.map(slot => Stretch { pause: slot.pause, music: slot.end - slot.start }),
+      lacks_parts: band.players.any(player => order.any(song => player.part(song) is :not_entered)),
+    }
+  })
+}
+
+fn load_whole_band(db: State, viewer: access.Viewer) -> lineup.Lineup {
+  lineup.load(db, viewer, access.song_ids(db, viewer))
+}

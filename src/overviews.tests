@@ -1,0 +1,36 @@
+// sample_show.tests shows how these figures were worked out.
+import test_tabs { css }
+import server/scenarios
+import ./main { play }
+import ./sample_band { show_details }
+import ./sample_show { the_cellar }
+
+with scenarios, test_tabs
+
+test "the list of songs says who plays what" {
+  play(() => {
+    band = the_cellar().band
+    _ = band.add_song("Ace")
+    tab = band.open(band.bo, "songs")
+    expect tab.texts(css("th")) == ["Song", "Length", "Ann", "Bo", "Cy"]
+    expect tab.texts(css("td"))[..15] == [
+      "Ace", "3:00", "Not entered", "Not entered", "Not entered",
+      "Anchor", "3:00", "Piano", "Tele", "Bass",
+      "Bramble", "0:50", "Piano", "Banjo", "Sits out",
+    ]
+  })
+}
+
+test "the list of shows gives each one's own length and silence" {
+  play(() => {
+    show = the_cellar()
+    band = show.band
+    _ = band.ann.send(Server.shows.add(band.id, show.id, show_details("The Attic", "2027-04-01")))
+    band.ann.send(show.moving(0, 4))
+    show.add_new_song("Ace")
+    tab = band.bo.open_tab("/bands/{band.id}")
+    expect tab.texts(css(".figures > *")) == [
+      "6 songs · 18:08", "1:28 of silence", "Parts missing", "5 songs · 15:38", "1:58 of silence",
+    ]
+  })
+}
