@@ -1,5 +1,5 @@
 // A person's bands, and what a leader does to a band as a whole.
-import calls { Edit }
+import calls { Edit, Seen }
 import server/backend { Tx, User }
 import server/private_rows { Private }
 import ./access
@@ -52,4 +52,16 @@ pub fn check_room_for_band(db: State, user: User) {
   if access.bands_of(db, user).size >= limits.bands_per_person {
     fail calls.invalid("You can be in up to {limits.bands_per_person} bands. Leave one first.")
   }
+}
+
+export mutation delete(user: User, edit db: State, seen: Seen<ListedBand>) {
+  id = seen.value.id
+  seen.check_unchanged(listed(id, access.as_leader(db, user, id).band, user))
+  _ = db.parts.remove_range(:under(id))
+  _ = db.setups.remove_range(:under(id))
+  _ = db.orders.remove_range(:under(id))
+  _ = db.shows.remove_range(:under(id))
+  _ = db.songs.remove_range(:under(id))
+  db.invitations.remove(id)
+  db.bands.remove(id)
 }

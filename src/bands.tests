@@ -2,6 +2,7 @@ import test_tabs { css, open_tab }
 import server/scenarios { anonymous }
 import ./account { join_by_form, joined }
 import ./main { play }
+import ./sample_show { the_cellar }
 
 test "someone joins the site and starts a band, which only they see" with scenarios, test_tabs {
   play(() => {
@@ -23,5 +24,20 @@ test "nobody is in more than 30 bands" with scenarios {
     ann = joined("ann")
     for number in 1..=30 { _ = ann.send(Server.bands.start("Band {number}")) }
     expect ann.send(Server.bands.start("One more")) fails e and e.message.contains("up to 30 bands")
+  })
+}
+
+test "only its leader can delete a band, and their other bands stay" with scenarios, test_tabs {
+  play(() => {
+    band = the_cellar().band
+    _ = band.ann.send(Server.bands.start("Side Project"))
+    seen = Seen.of(band.bo.send(Server.bands.one(band.id)))
+    expect band.bo.send(Server.bands.delete(seen)) fails e and e.kind is :forbidden
+
+    tab = band.open(band.ann, "players")
+    tab.click("Delete the band")
+    tab.click("Delete")
+    expect tab.texts(css(".tile h2")) == ["Side Project"]
+    expect band.bo.send(Server.bands.mine()).is_empty()
   })
 }

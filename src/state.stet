@@ -172,9 +172,10 @@ pub State is saved_state.Stored {
     kept_up_to_date = tx.keeps_rule("no reordering is made from an outdated list", up_to_date)
     proved require kept_up_to_date
 
-    own_setups = setups.all_changes(before.setups, (key, _, _) => {
+    own_setups = setups.all_changes(before.setups, (key, _, new_setup) => {
       (band_id, player_id, _) = key
-      player_id == tx.user_id and before.is_player(player_id, band_id)
+      goes_with_band = new_setup is none and not bands.has(band_id)
+      goes_with_band or (player_id == tx.user_id and before.is_player(player_id, band_id))
     })
 
     kept_setups = tx.keeps_rule("players alone edit their own setups", own_setups)

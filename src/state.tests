@@ -16,6 +16,11 @@ fn sample_state() -> State {
     seconds: 40,
   }))
 
+  sample.setups.insert(("owls", "bo", "kazoo"), Private("owls", Setup {
+    name: "Kazoo",
+    seconds: 1,
+  }))
+
   sample.parts.insert(("owls", "bo", "dusk"), :plays("banjo"))
   sample.orders.insert(("owls", "cellar"), RunningOrder { song_ids: ["dusk"], made_from: [] })
   sample
@@ -72,6 +77,7 @@ test "only the leader changes a band's songs" {
 test "players alone edit their own setups" {
   (user, banjo) = (each("ann", "bo", "mal"), Private("owls", Setup { name: "Banjo", seconds: 5 }))
   expect is_allowed(user, db => db.setups.put(("owls", "bo", "banjo"), banjo)) == (user == "bo")
+  expect is_allowed(user, db => db.setups.remove(("owls", "bo", "kazoo"))) == (user == "bo")
   expect not is_allowed("mal", db => db.setups.put(("owls", "mal", "banjo"), banjo))
 }
 

@@ -1,4 +1,5 @@
 // What someone can do about the band as a whole.
+import calls
 import editing { Draft }
 import router
 import ../../src/bands { ListedBand }
@@ -7,6 +8,17 @@ import ./layout { confirm_loss, Field }
 
 pub view LeaderSettings(band: ListedBand) {
   var draft = Draft.of(band.name)
+  live decision = calls.deciding_on(band)
+
+  action delete() {
+    skip if running
+
+    detail = "Its songs, its shows and everyone's parts will be deleted for good."
+    if await confirm_loss("Delete {band.name}?", detail, "Delete") {
+      await Server.bands.delete(@decision.seen)
+      router.push("/")
+    }
+  }
 
   <form
     class="card"
@@ -17,6 +29,7 @@ pub view LeaderSettings(band: ListedBand) {
     <Field label="Band name" value={edit @draft} required/>
     <div class="row">
       <button>"Rename"</button>
+      <button type="button" class="ghost end" on.click={delete()}>"Delete the band"</button>
     </div>
   </form>
 }
