@@ -146,6 +146,21 @@ test "a move that another has overtaken goes back, and the leader is told" with 
   })
 }
 
+test "a move is refused once if the list changed while the song was held" with test_tabs {
+  play(() => {
+    show = the_cellar()
+    tab = show.open(show.band.ann)
+    tab.press_in("Move Anchor", "space")
+    tab.press("down")
+    show.band.ann.send(show.moving(4, 1))
+    wait(2s)
+    tab.press("space")
+    expect tab.has_text(css("body"), "has changed since") and show.initials() == "AEBCD"
+    move_down(tab, "Anchor")
+    expect show.initials() == "EABCD"
+  })
+}
+
 test "a move is made once, whatever the network does" with test_tabs {
   play(() => {
     show = the_cellar()

@@ -1,5 +1,5 @@
 // A show's songs in order. The leader can drag them, add and remove them, and undo.
-import calls { Seen }
+import calls
 import icons { Icon }
 import text_search
 import extra/sortable { Sortable }
@@ -26,6 +26,7 @@ pub view EditableOrder(band_id: Str, show_id: Str, list: SetList) {
   }
 
   live shown = @shown_ids.filter_map(id => list.entries.first_where(entry => entry.song_id == id))
+  live decision = calls.deciding_on(@shown_ids)
 
   <Sortable
     class="running-order"
@@ -36,7 +37,7 @@ pub view EditableOrder(band_id: Str, show_id: Str, list: SetList) {
     label="Set list"
     on.move={
       move = Move { from: value.from.index, to: value.to.index }
-      Server.orders.move_song(show_id, band_id, Seen.of(@shown_ids), move)
+      Server.orders.move_song(show_id, band_id, @decision.seen, move)
     }
   >
     view row(entry) {
@@ -56,6 +57,7 @@ pub view EditableOrder(band_id: Str, show_id: Str, list: SetList) {
 pub view OrderToolbar(band_id: Str, show_id: Str, list: SetList, repertoire: List<ListedSong>) {
   var typed = ""
   live song_ids = list.entries.map(entry => entry.song_id)
+  live decision = calls.deciding_on(@song_ids)
   live offered = repertoire.filter(song => {
     not @song_ids.has(song.id) and text_search.contains(song.details.title, @typed)
   })
@@ -81,7 +83,7 @@ pub view OrderToolbar(band_id: Str, show_id: Str, list: SetList, repertoire: Lis
     <button
       class="ghost"
       disabled={not list.can_undo}
-      on.click={await Server.orders.undo(show_id, band_id, Seen.of(@song_ids))}
+      on.click={await Server.orders.undo(show_id, band_id, @decision.seen)}
     >
       <Icon name={icons.undo_2}/>
       "Undo"
