@@ -27,6 +27,7 @@
 .order-toolbar { display: grid; grid-template-columns: 1fr auto; gap: .5rem }
 .order-toolbar input { width: 100% }
 
+main.narrow:has(.welcome) { max-width: 72rem }
 .sign-in { width: 100%; max-width: 24rem; margin-inline: auto }
 .signed-out { visibility: hidden }
 .sign-in-again { width: 26rem; border: 0; background: none; box-shadow: none }

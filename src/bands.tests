@@ -2,6 +2,7 @@ import test_tabs { css, open_tab }
 import server/scenarios { anonymous }
 import ./account { join_by_form, joined }
 import ./main { play }
+import ./sample_band { night_owls }
 import ./sample_show { the_cellar }
 
 test "someone joins the site and starts a band, which only they see" with scenarios, test_tabs {
@@ -39,5 +40,20 @@ test "only its leader can delete a band, and their other bands stay" with scenar
     tab.click("Delete")
     expect tab.texts(css(".tile h2")) == ["Side Project"]
     expect band.bo.send(Server.bands.mine()).is_empty()
+  })
+}
+
+test "a new band's leader is shown which first steps are done" with scenarios, test_tabs {
+  play(() => {
+    band = night_owls()
+    tab = band.ann.open_tab("/bands/{band.id}")
+    expect tab.texts(css(".done a")) == ["Invite your players"]
+    _ = band.add_song("Anchor")
+    tab.reload()
+    expect tab.texts(css(".done a")) == ["Invite your players", "Add your songs"]
+    tab.click("Enter your parts")
+    tab.click("Sit out Anchor")
+    tab.click("Shows")
+    expect tab.count(css(".done")) == 3
   })
 }

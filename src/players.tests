@@ -16,6 +16,7 @@ test "a newcomer opens the leader's link, makes an account and joins" with test_
     expect leader.copied() is some(link) and link.starts_with("http") and link.ends_with(path)
 
     newcomer = open_tab(path, browser: "phone")
+    expect newcomer.has_text(css(".alert"), "You've been invited to a band.")
     join_by_form(newcomer, "Di")
     expect newcomer.is_visible("Ann has invited you to play.")
     newcomer.click("Join the band")

@@ -2,7 +2,7 @@
 // import that file here.
 import calls { CallError }
 import site
-import ./layout { VisitorLayout }
+import ./layout { Layout, VisitorFrame }
 import ./account_screen
 import ./home_screen
 import ./join_screen
@@ -13,20 +13,22 @@ import ./reset_screens
 import ./sheet_screen
 import ./show_screen
 import ./shows_screen
-import ./sign_in { SignInForm }
 import ./songs_screen
+import ./welcome { Welcome }
 
 // The page's settings, which an ordinary app leaves as they are.
 const config = site.Config {}
 
 // This takes a screen's place if there's no such address, or if a query that the screen awaits is
 // refused.
-view ErrorPage(error: CallError) at else in VisitorLayout {
-  // If a session has just ended, the layout is already offering a sign-in.
-  if error.kind is :signed_out and not Server.session_ended {
-    <SignInForm/>
-  } else {
-    <h1>{error.message}</h1>
-    <a href="/">"Go to your bands"</a>
-  }
+view ErrorPage(error: CallError) at else in Layout {
+  <VisitorFrame>
+    // If a session has just ended, the layout is already offering a sign-in.
+    if error.kind is :signed_out and not Server.session_ended {
+      <Welcome/>
+    } else {
+      <h1>{error.message}</h1>
+      <p><a href="/">"Go to your bands"</a></p>
+    }
+  </VisitorFrame>
 }

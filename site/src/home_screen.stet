@@ -26,7 +26,7 @@ view HomeScreen() at "/" in Shell {
       class="row short-form"
       on.submit={
         id = await Server.bands.start(form)
-        router.push("/bands/{id}/players")
+        router.push("/bands/{id}")
       }
     >
       <div><input name="name" aria-label="Band name" placeholder="Band name" required/></div>

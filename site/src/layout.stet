@@ -8,7 +8,7 @@ import ../../src/account
 import ./sign_in { SignInAgain }
 
 // Goes around every screen.
-view Layout(children: view()) {
+pub view Layout(children: view()) {
   <title>"Set List Without Silences"</title>
   if Server.session_ended { <SignInAgain/> }
 
@@ -23,7 +23,9 @@ view Layout(children: view()) {
 }
 
 // Goes around the screens that need no account.
-pub view VisitorLayout(children: view()) in Layout {
+pub view VisitorLayout(children: view()) in Layout { <VisitorFrame>children()</VisitorFrame> }
+
+pub view VisitorFrame(children: view()) {
   <div class="shell">
     <header><Brand/></header>
     <main class="flow narrow">children()</main>

@@ -5,6 +5,7 @@ import ../../share/clock { as_clock }
 import ../../src/bands
 import ../../src/overviews { ListedShow }
 import ./band_layout { BandLayout }
+import ./first_steps { FirstSteps }
 import ./show_forms { NewShowDialog }
 
 view ShowsScreen(band_id: Text) at "/bands/{band_id}" in BandLayout {
@@ -26,6 +27,7 @@ view ShowsScreen(band_id: Text) at "/bands/{band_id}" in BandLayout {
       </button>
     }
   </header>
+  if @band.is_leader and @all_shows.is_empty() { <FirstSteps band={@band}/> }
   if @past_count == @all_shows.size {
     <div class="empty">
       <Icon name={icons.mic_vocal}/>
