@@ -21,12 +21,13 @@
 .hue-6 { --setup-tint: var(--tint-6); --setup-ink: var(--ink-6) }
 
 .running-order { display: grid; gap: 0; margin: 0; padding: 0; list-style: none }
-.running-order > li { align-items: end; margin: 0; padding: 0; border: 0; background: none; box-shadow: none }
+.running-order > li { align-items: end; margin: 0; padding: 0; border: 0; background: var(--background) }
 .running-order > li > button { margin-bottom: .625rem }
 .recounting .gap { opacity: .35 }
 .order-toolbar { display: grid; grid-template-columns: 1fr auto; gap: .5rem }
 .order-toolbar input { width: 100% }
 
+.shell > header > .brand { margin-inline: 0 auto }
 main.narrow:has(.welcome) { max-width: 72rem }
 .sign-in { width: 100%; max-width: 24rem; margin-inline: auto }
 .signed-out { visibility: hidden }
@@ -36,10 +37,13 @@ main.narrow:has(.welcome) { max-width: 72rem }
 .sign-in-again::backdrop { background: var(--background) }
 fieldset[name=code] { display: contents }
 
+.list > li { align-items: center }
 .short-form { max-width: 32rem }
 
 .tiles { display: grid; grid-template-columns: repeat(auto-fill, minmax(min(19rem, 100%), 1fr)); gap: 1rem; padding: 0; list-style: none }
 .tile { position: relative; display: flex; flex-direction: column; gap: .5rem; margin: 0; overflow-wrap: anywhere }
+.tile > * { margin: 0 }
+.tile :is(h2, h3) { font-size: 1.125rem }
 .tile:hover { border-color: var(--primary) }
 .tile :is(h2, h3) a { color: inherit; text-decoration: none }
 .tile :is(h2, h3) a::after { content: ""; position: absolute; inset: 0 }
@@ -67,3 +71,10 @@ dialog { text-align: start; white-space: normal }
 .strip { display: flex; gap: 1px; height: 1.25rem; margin-block: .25rem; overflow: hidden; border-radius: 4px; background: var(--secondary) }
 .strip i { background: color-mix(in srgb, var(--primary) 40%, var(--card)) }
 .strip .hush { background: var(--silence) }
+
+.row-buttons { display: flex; justify-content: end }
+.row-buttons > button { margin-inline: 0 }
+
+@media print {
+  .shell > header, .sheet-tools, .order-toolbar, main :is(button, .button) { display: none }
+}

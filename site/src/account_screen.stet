@@ -13,7 +13,7 @@ view AccountScreen() at "/account" in Shell {
   </nav>
   <h1>"Your account"</h1>
   <form
-    class="card"
+    class="card short-form"
     on.submit={
       @is_changed = false
       await Server.account.change_password(form)

@@ -20,15 +20,15 @@ import ./welcome { Welcome }
 const config = site.Config {}
 
 // This takes a screen's place if there's no such address, or if a query that the screen awaits is
-// refused.
+// refused. It's drawn inside whichever of that screen's layouts weren't refused themselves.
 view ErrorPage(error: CallError) at else in Layout {
-  <VisitorFrame>
-    // If a session has just ended, the layout is already offering a sign-in.
-    if error.kind is :signed_out and not Server.session_ended {
-      <Welcome/>
-    } else {
+  // If a session has just ended, the layout is already offering a sign-in.
+  if error.kind is :signed_out and not Server.session_ended {
+    <VisitorFrame><Welcome/></VisitorFrame>
+  } else {
+    <div class="empty">
       <h1>{error.message}</h1>
-      <p><a href="/">"Go to your bands"</a></p>
-    }
-  </VisitorFrame>
+      <a href="/">"Go to your bands"</a>
+    </div>
+  }
 }

@@ -1,11 +1,11 @@
 .entry { flex: 1; min-width: 0 }
 
 .song { display: flex; align-items: center; gap: .75rem; min-height: 3.25rem; padding: .375rem .75rem; border: 1px solid var(--border); border-radius: var(--radius); background: var(--card) }
-.song .titled { flex: 1 }
-.song strong { font-size: 1.0625rem }
+.song .titled { display: flex; flex: 1; flex-wrap: wrap; column-gap: .75rem }
+.song strong { width: 100%; font-size: 1.0625rem }
 .position { min-width: 1.25rem; color: var(--primary-text); font-weight: 700; text-align: center }
 .position, .length { font-variant-numeric: tabular-nums }
-.sitting-out { max-width: 35%; color: var(--muted-foreground); text-align: end }
+.sitting-out { font-style: italic }
 
 .gap { margin: 0 0 0 1.3rem; padding: .375rem .75rem; border: 0; border-inline-start: 3px solid var(--success-mark); border-radius: 0; color: var(--muted-foreground); font-size: .8125rem }
 summary { display: flex; align-items: center; gap: .75rem; min-height: 0; margin: 0; padding: 0; font-weight: 400 }
@@ -18,5 +18,4 @@ summary { display: flex; align-items: center; gap: .75rem; min-height: 0; margin
 
 @media (max-width: 40rem) {
   .song { gap: .5rem; padding-inline: .5rem }
-  .sitting-out { max-width: 28% }
 }

@@ -15,8 +15,10 @@ pub view EntryRow(entry: Entry, number: Int, children: view()) {
       <div class="titled">
         <strong>{entry.song.title}</strong>
         <small>{entry.song.note}</small>
+        if not @sitting_out.is_empty() {
+          <small class="sitting-out">"Without {@sitting_out}"</small>
+        }
       </div>
-      if not @sitting_out.is_empty() { <small class="sitting-out">"Without {@sitting_out}"</small> }
       <span class="length">"{entry.song.length}"</span>
       children()
     </div>
@@ -36,7 +38,8 @@ view Gap(entry: Entry) {
     <details class="gap" class.silent={entry.pause > 0}>
       <summary>
         <Pause entry={entry}/>
-        if entry.pause > 0 and @slowest_first.first()?.change is some(slowest) {
+        if @changing.count(cue => cue.causes_pause) == 1
+            and @slowest_first.first()?.change is some(slowest) {
           <span class="wide-only"><ChangeBadges change={slowest}/></span>
         }
         <span class="count">{@changing.size.with_noun("change", "changes")}</span>

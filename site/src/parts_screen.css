@@ -1,4 +1,4 @@
-.parts > li { flex-wrap: wrap; align-items: center }
+.parts > li { flex-wrap: wrap }
 .parts .titled { flex: 1 1 11rem }
 .missing strong::after { content: ""; display: inline-block; width: .5rem; height: .5rem; margin-inline-start: .5rem; border-radius: 50%; background: var(--warning) }
 

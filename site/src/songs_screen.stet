@@ -62,7 +62,7 @@ view SongsScreen(band_id: Text) at "/bands/{band_id}/songs" in BandLayout {
       match field {
         "title" => <div class="titled"><strong>{row.title}</strong><small>{row.note}</small></div>
         "seconds" => "{as_clock(row.seconds)}"
-        "actions" => <SongButtons band_id={band_id} song={song}/>
+        "actions" => <div class="row-buttons"><SongButtons band_id={band_id} song={song}/></div>
         else => <PartCell part={@players.first_where(it => it.id == field)?.parts.get(row.id)}/>
       }
     }
