@@ -1,10 +1,11 @@
 // What a band's lists of songs and shows say about each one.
+import time
 import server/backend { User }
-import ./access
+import ./access { Viewer }
 import ./lineup
 import ./set_lists { ShownPart }
 import ./shows { ShowDetails }
-import ./state { State }
+import ./state { Show, State }
 import ./timing
 
 // `parts` goes by song id.
@@ -30,6 +31,8 @@ pub data Stretch { pause: Int, music: Int }
 
 pub data ListedShow {
   key id: Text,
+  band_id: Text,
+  band_name: Text,
   details: ShowDetails,
   stretches: List<Stretch>,
   lacks_parts: Bool,
@@ -38,12 +41,30 @@ pub data ListedShow {
 // Gives the earliest show first.
 export query of_shows(user: User, db: State, band_id: Text) -> List<ListedShow> {
   viewer = access.as_player(db, user, band_id)
+  listed_shows(db, viewer, access.shows_by_date(db, viewer))
+}
+
+// The shows that are still to come in all of the user's bands. The page says which day it is there.
+export query coming_up(user: User, db: State, today: time.Date) -> List<ListedShow> {
+  var found = List<ListedShow>()
+  for (band_id, _) in access.bands_of(db, user) {
+    viewer = access.as_player(db, user, band_id)
+    upcoming = access.shows_by_date(db, viewer).filter(((_, show)) => show.date >= today)
+    found.append(listed_shows(db, viewer, upcoming))
+  }
+
+  found.sorted_by(show => show.details.date)
+}
+
+fn listed_shows(db: State, viewer: Viewer, wanted: [(Text, Show)]) -> List<ListedShow> {
   band = load_whole_band(db, viewer)
-  access.shows_by_date(db, viewer).map(((id, show)) => {
+  wanted.map(((id, show)) => {
     order = band.in_order(access.order(db, viewer, id).song_ids)
     slots = timing.schedule(band.players, order)
     ListedShow {
       id,
+      band_id: viewer.band_id,
+      band_name: viewer.band.name,
       details: ShowDetails(show),
       stretches: slots.map(slot => Stretch { pause: slot.pause, music: slot.end - slot.start }),
       lacks_parts: band.players.any(player => order.any(song => player.part(song) is :not_entered)),
@@ -51,6 +72,6 @@ export query of_shows(user: User, db: State, band_id: Text) -> List<ListedShow> 
   })
 }
 
-fn load_whole_band(db: State, viewer: access.Viewer) -> lineup.Lineup {
+fn load_whole_band(db: State, viewer: Viewer) -> lineup.Lineup {
   lineup.load(db, viewer, access.song_ids(db, viewer))
 }

@@ -4,6 +4,7 @@ import server/scenarios
 import ./main { play }
 import ./sample_band { show_details }
 import ./sample_show { the_cellar }
+import ./bands
 
 with scenarios, test_tabs
 
@@ -32,5 +33,20 @@ test "the list of shows gives each one's own length and silence" {
     expect tab.texts(css(".figures > *")) == [
       "6 songs · 18:08", "1:28 of silence", "Parts missing", "5 songs · 15:38", "1:58 of silence",
     ]
+  })
+}
+
+// A scene starts on March 1.
+test "the first screen has the coming shows of all of a person's bands, soonest first" {
+  play(() => {
+    band = the_cellar().band
+    duo = band.bo.send(Server.bands.start("Bo's Duo"))
+    for (name, date) in [("Tonight", "2027-03-01"), ("Last night", "2027-02-28")] {
+      _ = band.bo.send(Server.shows.add(duo, none, show_details(name, date)))
+    }
+
+    expect band.bo.open_tab("/").texts(css(".tile small, .tile h3"))
+      == ["Bo's Duo", "Tonight", "Night Owls", "The Cellar"]
+    expect band.cy.open_tab("/").texts(css(".tile h3")) == ["The Cellar"]
   })
 }

@@ -1,11 +1,17 @@
-// The first screen has the bands that a person plays in, and a form to start another.
+// The first screen has a person's bands and their coming shows, and a form to start another band.
 import icons { Icon }
+import locale
 import router
+import time
 import ../../src/bands { ListedBand }
 import ./layout { Shell }
+import ./show_tile { ShowTile }
+import ../../src/overviews
 
 view HomeScreen() at "/" in Shell {
   live my_bands = await Server.bands.mine()
+  var today = locale.local_date(Clock.now()) else time.date(Clock.now())
+  live coming_up = Server.overviews.coming_up(@today)
 
   <title>"Your bands"</title>
   <h1>"Your bands"</h1>
@@ -19,6 +25,14 @@ view HomeScreen() at "/" in Shell {
     <ul class="tiles">
       for band in @my_bands { <BandTile band={band}/> }
     </ul>
+  }
+  if @coming_up is some(shows) and not shows.is_empty() {
+    <section>
+      <h2>"Coming up"</h2>
+      <ul class="tiles">
+        for show in shows { <ShowTile show={show} names_band={true}/> }
+      </ul>
+    </section>
   }
   <section>
     <h2>"Start a band"</h2>

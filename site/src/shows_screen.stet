@@ -1,12 +1,12 @@
 // A band's shows, with those that are still to come first.
 import icons { Icon }
 import locale
-import ../../share/clock { as_clock }
 import ../../src/bands
-import ../../src/overviews { ListedShow }
+import ../../src/overviews
 import ./band_layout { BandLayout }
 import ./first_steps { FirstSteps }
 import ./show_forms { NewShowDialog }
+import ./show_tile { ShowTile }
 
 view ShowsScreen(band_id: Text) at "/bands/{band_id}" in BandLayout {
   live band = await Server.bands.one(band_id)
@@ -35,14 +35,14 @@ view ShowsScreen(band_id: Text) at "/bands/{band_id}" in BandLayout {
     </div>
   }
   <ul class="tiles upcoming">
-    for show in @all_shows[@past_count..] { <ShowTile band_id={band_id} show={show}/> }
+    for show in @all_shows[@past_count..] { <ShowTile show={show}/> }
   </ul>
   if @past_count > 0 {
     <section>
       <h2>"Past shows"</h2>
       <ul class="tiles past">
         for show in @all_shows[..@past_count].reversed() {
-          <ShowTile band_id={band_id} show={show}/>
+          <ShowTile show={show}/>
         }
       </ul>
     </section>
@@ -50,25 +50,4 @@ view ShowsScreen(band_id: Text) at "/bands/{band_id}" in BandLayout {
   if @is_adding {
     <NewShowDialog band_id={band_id} on.close={@is_adding = false}/>
   }
-}
-
-view ShowTile(band_id: Str, show: ListedShow) {
-  live silence = show.stretches.sum(stretch => stretch.pause)
-  live running_time = show.stretches.sum(stretch => stretch.pause + stretch.music)
-
-  <li class="card tile">
-    <h3><a href="/bands/{band_id}/shows/{show.id}">{show.details.name}</a></h3>
-    <p class="muted">{locale.date(show.details.date, :full)}</p>
-    <div class="strip" aria-hidden="true">
-      for at, stretch in show.stretches key at {
-        if stretch.pause > 0 { <i class="hush" style.flex-grow="{stretch.pause}"></i> }
-        <i style.flex-grow="{stretch.music}"></i>
-      }
-    </div>
-    <p class="row figures">
-      <span>"{show.stretches.size.with_noun("song", "songs")} · {as_clock(@running_time)}"</span>
-      if @silence > 0 { <b class="silence">"{as_clock(@silence)} of silence"</b> }
-      if show.lacks_parts { <span class="badge warning">"Parts missing"</span> }
-    </p>
-  </li>
 }
