@@ -1,5 +1,6 @@
 import calls { Edit, Seen }
 import server/access_test { Customer }
+import server/request_search
 import server/scenarios { TestClient, anonymous }
 import server/two_worlds
 import ./account { joined, signed_in }
@@ -62,6 +63,12 @@ test "only staff can tell what a member's email address is" with scenarios {
       () => admin.post_call(Server.people.invite("Ann", "amy@example.com", :member)),
     )
   })
+}
+
+// This sends generated requests as a band's leader and player, and fails if one gets a 500.
+test "no request panics or breaks a rule" (seed: request_search.Seed) with scenarios {
+  set_time_limit(5m)
+  request_search.run(play, seed, set_up_removal)
 }
 
 // List what a lower role may use after `except`, so that a route that's added later is refused too.

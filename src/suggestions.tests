@@ -25,6 +25,8 @@ test "the leader makes the suggested move, and it saves what it said" with test_
     expect tab.is_visible("The best single move saves 0:40, and leaves 0:48 of silence.")
     tab.click("Make this move")
     expect show.initials() == "BECDA"
+    tab.click("Undo")
+    expect show.initials() == "BCDEA"
   })
 }
 

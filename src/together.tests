@@ -1,0 +1,113 @@
+// What happens between people: several acting at once, a stranger, and a server that crashes.
+import calls { Seen }
+import tasks
+import server/scenarios { anonymous, kill, start }
+import server/two_worlds
+import ./account { joined, signed_in }
+import ./main { play }
+import ./sample_band { song_details }
+import ./sample_show { the_cellar }
+import ./parts
+import ./set_lists
+import ./suggestions
+import ./overviews
+import ./players
+import ./songs
+import ./bands
+
+with scenarios
+
+test "of three moves made at once from the same list, exactly one is saved" {
+  set_time_limit(2m)
+  play(() => {
+    show = the_cellar()
+    moves = [show.moving(0, 4), show.moving(3, 1), show.moving(2, 0)]
+    replies =
+      simulate(only: [], () => tasks.map_index(moves.size, i => show.band.ann.post_call(moves[i])))
+    expect replies.count(reply => reply.status() == 200) == 1
+    winner = replies.find_where(reply => reply.status() == 200) else never
+    expect show.initials() == ["BCDEA", "ADBCE", "CABDE"][winner]
+  })
+}
+
+test "two players edit their parts while the leader moves that song, and nothing is lost" {
+  set_time_limit(2m)
+  play(() => {
+    show = the_cellar()
+    band = show.band
+    sitting_out = Server.parts.set(show.song_ids()[0], band.id, :sits_out)
+    (people, sent) = (
+      [copy band.ann, copy band.bo, copy band.cy],
+      [show.moving(0, 4), copy sitting_out, sitting_out],
+    )
+    _ = simulate(only: [], () => tasks.map_index(3, i => people[i].post_call(sent[i])))
+    expect show.initials() == "BCDEA"
+    expect show.set_list().entries[4].cues.map(cue => cue.part is :sits_out) == [false, true, true]
+  })
+}
+
+test "a move is saved once, even if the server crashes or its disk fails" {
+  set_time_limit(5m)
+  play(() => {
+    show = the_cellar()
+    (ann, move) = (show.band.ann.with_header("idempotency-key", "first-move"), show.moving(0, 2))
+    _ = simulate(() => ann.post_call(move))
+    ann.send(move)
+    expect show.initials() == "BCADE"
+  })
+}
+
+test "after a restart the set list is the same, and an outdated move is still refused" {
+  play(() => {
+    show = the_cellar()
+    late = show.moving(0, 1)
+    show.band.ann.send(show.moving(4, 0))
+    before = show.set_list()
+    kill()
+    start([])
+    expect show.band.ann.send(late) fails e and e.code == "changed_elsewhere"
+    expect show.set_list() == before
+  })
+}
+
+test "a stranger gets nothing from a band, and nor does the site's admin" {
+  play(() => {
+    show = the_cellar()
+    (id, outsider) =
+      (copy show.band.id, if each(true, false) { joined("Mal") } else { signed_in("admin") })
+    for reply in [
+      outsider.post_call(Server.set_lists.of_show(id, show.id)),
+      outsider.post_call(Server.suggestions.for_show(id, show.id)),
+      outsider.post_call(Server.overviews.of_parts(id)),
+      outsider.post_call(Server.overviews.of_shows(id)),
+      outsider.post_call(Server.players.list(id)),
+      outsider.post_call(Server.players.invitation_code(id)),
+      outsider.post_call(Server.songs.list(id)),
+      outsider.post_call(Server.parts.fill_in(id, :sits_out)),
+      outsider.post_call(show.moving(0, 1)),
+    ] {
+      expect reply.status() == 404 and reply.contains("You aren't in that band")
+    }
+  })
+}
+
+test "nothing that a stranger calls tells them what a band plays" {
+  set_time_limit(5m)
+  two_worlds.run(play, worlds => {
+    (ann, mal) = (joined("Ann"), joined("Mal"))
+    band_id = ann.send(Server.bands.start("Night Owls"))
+    (anchor, zephyr) = (song_details("Anchor", "3:00"), song_details("Zephyr", "4:10"))
+    _ = worlds.secretly_either(
+      owner: ann,
+      outsiders: [copy mal, anonymous()],
+      () => ann.post_call(Server.songs.add(band_id, anchor)),
+      () => ann.post_call(Server.songs.add(band_id, zephyr)),
+    )
+
+    // A right guess mustn't be refused in other words than a wrong one.
+    guess = songs.ListedSong { id: ann.send(Server.songs.list(band_id))[0].id, details: anchor }
+    _ = mal.post_call(Server.songs.add(band_id, anchor))
+    _ = mal.post_call(Server.songs.update(band_id, guess.id, calls.Edit.of(anchor, anchor)))
+    _ = mal.post_call(Server.songs.delete(band_id, Seen.of(guess)))
+  })
+}
