@@ -1,0 +1,99 @@
+#!/usr/bin/env node
+// Starts the built server, fills one band to every limit, and checks that its
+// screens' queries still give the right answers. It prints how long each takes.
+import assert from "node:assert/strict";
+import { spawn } from "node:child_process";
+import { setTimeout as sleep } from "node:timers/promises";
+
+const server = spawn(process.env.PROGRAM, { env: { ...process.env, SMTP: "log" }, timeout: 300_000 });
+let log = "";
+for (const stream of [server.stdout, server.stderr]) stream.on("data", (text) => (log += text));
+
+async function waitFor(what, find) {
+  for (let tries = 0; tries < 1200; tries++) {
+    const found = await find();
+    if (found) return found;
+    await sleep(50);
+  }
+  throw new Error(`Gave up waiting for ${what}:\n${log.slice(-2000)}`);
+}
+
+function client() {
+  let cookie = "";
+  return async (name, args) => {
+    const reply = await fetch(`${process.env.URL}/_calls/${name}`, {
+      method: "POST",
+      headers: { "content-type": "application/json", "idempotency-key": crypto.randomUUID(), cookie },
+      body: JSON.stringify(args),
+    });
+    if (!reply.ok) throw new Error(`${name}: ${await reply.text()}`);
+    cookie = reply.headers.get("set-cookie")?.split(";")[0] ?? cookie;
+    return reply.json();
+  };
+}
+
+// With SMTP=log, the server prints each code that it would have mailed.
+async function signUp(name) {
+  const call = client();
+  const account = { name, email: `${name}@example.com`, password: "a-long-password" };
+  const since = log.length;
+  await call("account/join", account);
+  const [, code] = await waitFor("a code", () => log.slice(since).match(/mail: +(\w{4}-\w{4}-\w{4})/));
+  await call("account/join", { ...account, code });
+  return call;
+}
+
+async function inTurn(count, make) {
+  const results = [];
+  for (let number = 0; number < count; number++) results.push(await make(number));
+  return results;
+}
+
+async function fillToLimit(limit, make) {
+  const ids = await inTurn(limit, make);
+  await assert.rejects(make(limit), new RegExp(`up to ${limit} `));
+  return ids;
+}
+
+async function timed(call, name, args) {
+  const start = performance.now();
+  const result = await call(name, args);
+  console.log(`${name}: ${Math.round(performance.now() - start)} ms`);
+  return result;
+}
+
+try {
+  await waitFor("the server", () => fetch(`${process.env.URL}/healthz`).catch(() => null));
+  const players = await inTurn(20, (number) => signUp(`player${number}`));
+  const [leader] = players;
+  const band_id = await leader("bands/start", { name: "Big Band" });
+  const code = await leader("players/invitation_code", { band_id });
+  const songs = await fillToLimit(300, (number) =>
+    leader("songs/add", { band_id, details: { title: `Song ${number}`, length: "3:00", note: "" } }),
+  );
+
+  // Everyone goes round their twelve setups, so there's a 30-second change before each song.
+  await Promise.all(players.map(async (player) => {
+    await player("players/join", { band_id, code });
+    const setups = await fillToLimit(12, (number) =>
+      player("setups/add", { band_id, name: `Horn ${number}`, seconds: 30 }),
+    );
+    await inTurn(60, (at) => player("parts/set", { band_id, song_id: songs[at], part: { plays: setups[at % 12] } }));
+    await player("parts/fill_in", { band_id, part: { plays: setups[0] } });
+  }));
+
+  const details = { name: "The Ballroom", date: "2030-01-01" };
+  const show = { band_id, show_id: await leader("shows/add", { band_id, details }) };
+  await fillToLimit(60, (at) => leader("orders/add_song", { ...show, song_id: songs[at] }));
+  const copyShow = () => leader("shows/add", { band_id, copy_of: show.show_id, details });
+  await inTurn(199, copyShow);
+  await assert.rejects(copyShow(), /up to 200 shows/);
+
+  assert.equal((await timed(leader, "set_lists/of_show", show)).silence, 59 * 30);
+  assert.equal((await timed(leader, "suggestions/for_show", show)).suggestion.saving, 30);
+  assert.equal((await timed(leader, "overviews/of_shows", { band_id })).length, 200);
+  assert.equal((await timed(leader, "overviews/of_parts", { band_id })).length, 20);
+  await timed(leader, "bands/delete", { seen: await leader("bands/one", { band_id }) });
+} finally {
+  server.kill();
+}
