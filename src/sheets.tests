@@ -56,7 +56,7 @@ test "someone who sits out the opener starts with the setup for their first song
     show.add_new_song("Fable")
     tab = show.open(show.band.cy)
     tab.click("My sheet")
-    expect tab.is_visible("Start with Upright · 1 change")
+    expect tab.is_visible("Start with Upright · 1 change") and tab.is_visible("Enter yours")
     expect tab.texts(css(".part"))
       == ["Sit out for 0:50", "Upright", "Upright", "Upright", "Bass", "Not entered"]
   })

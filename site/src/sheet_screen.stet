@@ -7,6 +7,7 @@ import ../../src/set_lists { Cue, Entry, SetList, ShownChange }
 import ../../src/shows
 import ./badges { SetupBadge }
 import ./band_layout { BandLayout }
+import ./show_summary { MissingParts }
 
 view SheetScreen(
   band_id: Text,
@@ -34,6 +35,7 @@ view SheetScreen(
     <button class="end" on.click={Window.print()}><Icon name={icons.printer}/>"Print"</button>
   </nav>
   if @list.players.find_where(player => player.id == player_id) is some(who) {
+    <MissingParts band_id={band_id} players={@list.players}/>
     <title>"{@list.players[who].name}'s sheet for {@details.name}"</title>
     <Sheet list={@list} who={who} occasion="{@details.name} · {locale.date(@details.date, :long)}"/>
   } else {
