@@ -16,6 +16,7 @@ pub fn find(players: [Player], order: [Song], pinned: Pinned) -> BestMove? {
   current = silence(players, order)
   var best = BestMove { move: Move { from: 0, to: 0 }, saving: 0 }
   for from in 0..order.size {
+    // The best so far is a real move, and none that has been tried saves more.
     invariant is_sound(players, order, pinned, best)
     invariant every done in 0..from {
       none_saves_more(players, order, pinned, done, order.size, best.saving)
