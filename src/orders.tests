@@ -172,3 +172,17 @@ test "a move is made once, whatever the network does" with test_tabs {
     expect not tab.has_text(css("body"), "has changed since")
   })
 }
+
+test "the leader copies a show from its menu" with test_tabs {
+  play(() => {
+    show = the_cellar()
+    tab = show.open(show.band.ann)
+    tab.click("More for this show")
+    tab.click("Copy to a new show")
+    tab.type("Venue or occasion", "The Attic")
+    tab.type("Date", "2027-04-01")
+    tab.click("Add show")
+    expect tab.texts(css("h1")) == ["The Attic"] and shown_initials(tab) == "ABCDE"
+    expect not tab.is_visible("Add show")
+  })
+}

@@ -30,6 +30,8 @@ test "the list of shows gives each one's own length and silence" {
     band.ann.send(show.moving(0, 4))
     show.add_new_song("Ace")
     tab = band.bo.open_tab("/bands/{band.id}")
+    widths = tab.bounding_boxes(css(".tile:last-child .hush")).map(box => box.width)
+    expect widths.map(width => (width / widths[0] * 40.0).round()) == [40.0, 30.0, 8.0, 40.0]
     expect tab.texts(css(".figures > *")) == [
       "6 songs · 18:08", "1:28 of silence", "Parts missing", "5 songs · 15:38", "1:58 of silence",
     ]

@@ -100,3 +100,14 @@ test "a player can't run the band" {
     expect band.bo.send(renaming) fails e and e.kind is :forbidden
   })
 }
+
+test "replacing the link ends the old one" with test_tabs {
+  play(() => {
+    (band, di) = (night_owls(), joined("Di"))
+    old_code = band.code()
+    band.open(band.ann, "players").click("Replace link")
+    tab = di.open_tab("/join/{band.id}/{old_code}")
+    expect tab.is_visible("This invitation link no longer works. Ask the bandleader for a new one.")
+    band.admit(di)
+  })
+}

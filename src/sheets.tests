@@ -3,6 +3,8 @@ import test_tabs { css }
 import server/scenarios
 import ./main { play }
 import ./sample_show { the_cellar }
+import ./players
+import ./parts
 
 with scenarios, test_tabs
 
@@ -72,5 +74,21 @@ test "the time to spare counts the song that's sat out, and the pauses on both s
     // That's 30 + 200 + 20 seconds, less the 10 that the change takes.
     expect tab.texts(css(".mark p"))[0]
       == "Start now, for “Cinder”. Takes 10 s, with 4:00 to spare."
+  })
+}
+
+test "a change that's finished while sitting out is marked, and holds nobody up" {
+  play(() => {
+    show = the_cellar()
+    band = show.band
+    for player in [copy band.bo, copy band.cy] { player.send(Server.players.leave(band.id)) }
+    for at in [1, 3] {
+      band.ann.send(Server.parts.set(show.song_ids()[at], band.id, :sits_out))
+    }
+
+    tab = show.open(band.ann)
+    expect tab.is_visible("No silences")
+    tab.click("My sheet")
+    expect tab.texts(css(".mark p")) == ["Start now, for “Cinder”. Takes 10 s, with 0:40 to spare."]
   })
 }

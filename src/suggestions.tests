@@ -77,3 +77,27 @@ test "a player sees the suggestion, but can't act on it" with test_tabs {
       and e.kind is :forbidden
   })
 }
+
+// DABCE has 20 + 40 + 30 + 40, and CDABE has 8 + 20 + 40 + 30.
+test "a move to the top is put as a new opener" with test_tabs {
+  play(() => {
+    show = the_cellar()
+    show.band.ann.send(show.moving(3, 0))
+    tab = show.open(show.band.ann)
+    expect tab.is_visible("Open with “Cinder”")
+    expect tab.is_visible("The best single move saves 0:32, and leaves 1:38 of silence.")
+  })
+}
+
+test "a kept opener stays kept when the show's details are edited" with test_tabs {
+  play(() => {
+    show = the_cellar()
+    tab = show.open(show.band.ann)
+    tab.click("Keep the opener")
+    tab.click("More for this show")
+    tab.click("Edit details")
+    tab.type("Venue or occasion", "The Attic")
+    tab.click("Save")
+    expect tab.is_visible("The Attic") and tab.is_checked("Keep the opener")
+  })
+}
