@@ -86,7 +86,7 @@ pub State is saved_state.Stored {
 
   // A reference takes two rules, since it can be broken from either end.
   fn invariants(before: State, after: State, edit checks: saved_state.Checks) {
-    State { songs, orders, setups, parts, .. } = after
+    State { bands, invitations, songs, shows, orders, setups, parts, names: _ } = after
 
     parts_are_real = parts.all_changes(before.parts, (key, _, new_part) => {
       (band_id, player_id, song_id) = key
@@ -125,6 +125,20 @@ pub State is saved_state.Stored {
     })
 
     checks.guard_rule("a deleted song is on no set list", songs_come_off)
+
+    // The parts go with the songs.
+    rows_go = bands.all_changes(before.bands, (id, _, band) => {
+      if band is not none { return true }
+      counts = [
+        songs.count_under(id),
+        shows.count_under(id),
+        orders.count_under(id),
+        setups.count_under(id),
+      ]
+      counts.all(count => count == 0) and not invitations.has(id)
+    })
+
+    checks.guard_rule("a deleted band leaves nothing behind", rows_go)
   }
 }
 

@@ -120,3 +120,7 @@ test "a set list is changed only by the leader, from the current list, to the ba
   expect not may_order("ann", [], [])
   expect not may_order("ann", ["dusk", "noon"], ["dusk"])
 }
+
+test "a deleted band leaves nothing behind" {
+  expect not is_allowed("ann", db => db.bands.remove("owls"))
+}
