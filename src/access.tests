@@ -65,8 +65,11 @@ test "only staff can tell what a member's email address is" with scenarios {
   })
 }
 
+// Each search takes about half a minute.
+type SearchSeed = u8 where it < 8
+
 // This sends generated requests as a band's leader and player, and fails if one gets a 500.
-test "no request panics or breaks a rule" (seed: request_search.Seed) with scenarios {
+test "no request panics or breaks a rule" (seed: SearchSeed) with scenarios {
   set_time_limit(5m)
   request_search.run(play, seed, set_up_removal)
 }
