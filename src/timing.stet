@@ -12,7 +12,12 @@ pub data Player { parts: List<Part>, change_seconds: List<List<ChangeSeconds>> }
   where change_seconds.all(row => row.size == change_seconds.size)
     and parts.all(part => if part is :plays(setup) { setup < change_seconds.size } else { true })
 
-pub fn Player.part(self, song: Song) -> Part { @parts.get(song.number) else :not_entered }
+pub fn Player.part(self, song: Song) -> Part {
+  // The claims below read parts through this, so only its own would notice a mistake in it.
+  claim result == if song.number < @parts.size { @parts[song.number] } else { Part.not_entered }
+
+  @parts.get(song.number) else :not_entered
+}
 
 // A change of setup, which can begin when the song at position `free_after` ends.
 pub data Change { from: Size, to: Size, seconds: ChangeSeconds, free_after: Size }
@@ -88,6 +93,9 @@ fn longest_unfinished(players: [Player], order: [Song], slots: [Slot], at: Size)
 
 // The total of the pauses.
 pub fn silence(players: [Player], order: [Song]) -> Int {
+  // The claims about the best move rest on this.
+  claim result == schedule(players, order).map(slot => slot.pause).sum()
+
   schedule(players, order).sum(slot => slot.pause)
 }
 
