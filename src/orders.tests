@@ -120,6 +120,20 @@ test "the leader moves, removes and adds songs, and the pauses follow" with test
   })
 }
 
+test "a song can be dragged to the top with the mouse" with test_tabs {
+  play(() => {
+    show = the_cellar()
+    tab = show.open(show.band.ann)
+    tab.resize(1280, 1400)
+    tab.point_at("Move Cinder", 5.0, 5.0)
+    tab.pointer_down()
+    for y in [100.0, 40.0, 2.0] { tab.point_at(css(".running-order"), 10.0, y) }
+    tab.pointer_up()
+    wait(1s)
+    expect show.initials() == "CABDE"
+  })
+}
+
 test "two quick moves on a slow connection both show at once, and are both saved" with test_tabs {
   play(() => {
     show = the_cellar()

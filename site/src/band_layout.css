@@ -9,6 +9,10 @@ a[aria-current] { border-color: var(--primary); color: var(--primary-text) }
   nav { width: 100%; justify-content: space-between; gap: .5rem }
 }
 
+@media (max-width: 24rem) {
+  a :global(svg) { display: none }
+}
+
 @media print {
   .band-bar { display: none }
 }
