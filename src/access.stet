@@ -4,7 +4,8 @@ import calls
 import extra/text_order
 import server/backend { User }
 import server/private_rows { Private, Reader }
-import ./state { Band, Part, RunningOrder, Setup, Show, Song, State }
+import ./running_order { RunningOrder }
+import ./state { Band, Part, Setup, Show, Song, State }
 
 // The bands that the user plays in, each with its id.
 pub fn bands_of(db: State, user: User) -> List<(Text, Band)> {

@@ -1,6 +1,7 @@
 // Starts the server, which embeds the built page. Its settings are HOST, PORT, HOSTS, DATA,
 // STET_BEHIND_PROXY, ADMIN_EMAIL, ADMIN_PASSWORD and those in mail_settings.stet.
 
+import calls
 import cores
 import settings
 import system
@@ -16,9 +17,13 @@ import ./access
 import ./people
 import ./routes
 import ./state { database }
+import ./suggestions
 
 // Only these two functions can open a band's private rows.
 claim never uses private_rows.read_as except [access.as_player, access.band_by_link]
+
+// What someone saw can only come from their request, and never from what's saved.
+claim never uses calls.Seen.of except [suggestions.list_seen_in]
 
 fn main() {
   system.private_file_modes()  // so that this machine's other users can't read what it saves

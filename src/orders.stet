@@ -5,7 +5,8 @@ import server/backend { User }
 import ../share/moves { Move, moved }
 import ./access
 import ./limits
-import ./state { RunningOrder, State }
+import ./running_order { RunningOrder }
+import ./state { State }
 
 const outdated =
   "The set list has changed since you saw it, so nothing was moved. Have another look."
@@ -19,10 +20,7 @@ export mutation add_song(user: User, edit db: State, show_id: Text, band_id: Tex
     fail calls.invalid("A set list can have up to {limits.songs_per_show} songs.")
   }
 
-  db.orders.put((band_id, show_id), RunningOrder {
-    song_ids: current + [song_id],
-    made_from: current,
-  })
+  db.orders.put((band_id, show_id), RunningOrder.in_same_order(current, current + [song_id]))
 }
 
 export mutation remove_song(
@@ -44,7 +42,7 @@ pub fn remove_from_every_show(edit db: State, band_id: Text, song_id: Text) {
 
 fn without(order: RunningOrder, song_id: Text) -> RunningOrder {
   if not order.song_ids.has(song_id) { return order }
-  RunningOrder { song_ids: order.song_ids.filter(id => id != song_id), made_from: order.song_ids }
+  RunningOrder.in_same_order(order.song_ids, order.song_ids.filter(id => id != song_id))
 }
 
 // `seen` is the list that the leader was looking at.
@@ -56,24 +54,28 @@ export mutation move_song(
   seen: Seen<List<Text>>,
   move: Move,
 ) {
+  spec is_current = (old db).has_list(band_id, show_id, seen.value)
+  spec fits = move.from < seen.value.size and move.to < seen.value.size
+  claim succeeds == ((old db).is_leader(user.id, band_id) and is_current and fits)
+  claim if succeeds {
+    db.has_list(band_id, show_id, moved(seen.value, move.from, move.to))
+  }
+
   saved = access.order(db, access.as_leader(db, user, band_id), show_id)
-  db.orders.put((band_id, show_id), reordered(saved, seen.value, move))
+  db.orders.put((band_id, show_id), with_move(saved, seen, move))
 }
 
-pub fn reordered(saved: RunningOrder, seen: List<Text>, move: Move) -> RunningOrder {
-  claim succeeds == (seen == saved.song_ids and move.from < seen.size and move.to < seen.size)
+pub fn with_move(saved: RunningOrder, seen: Seen<List<Text>>, move: Move) -> RunningOrder {
+  spec fits = move.from < seen.value.size and move.to < seen.value.size
+  claim succeeds == (seen.value == saved.song_ids and fits)
   claim if succeeds { is_permutation(result.song_ids, saved.song_ids) }
 
-  check_up_to_date(saved, seen)
-  if max(move.from, move.to) >= seen.size {
+  seen.check_unchanged(saved.song_ids, outdated)
+  if max(move.from, move.to) >= seen.value.size {
     fail calls.invalid("There's no such place in the set list.")
   }
 
-  RunningOrder { song_ids: moved(seen, move.from, move.to), made_from: seen }
-}
-
-fn check_up_to_date(saved: RunningOrder, seen: List<Text>) {
-  Seen.of(seen).check_unchanged(saved.song_ids, outdated)
+  RunningOrder.reordered(seen, moved(seen.value, move.from, move.to))
 }
 
 export mutation undo(
@@ -83,10 +85,12 @@ export mutation undo(
   band_id: Text,
   seen: Seen<List<Text>>,
 ) {
+  claim if succeeds { (old db).has_list(band_id, show_id, seen.value) }
+
   saved = access.order(db, access.as_leader(db, user, band_id), show_id)
-  check_up_to_date(saved, seen.value)
+  seen.check_unchanged(saved.song_ids, outdated)
   song_ids = undone(db, band_id, saved) else fail calls.invalid("There's nothing to undo.")
-  db.orders.put((band_id, show_id), RunningOrder { song_ids, made_from: seen.value })
+  db.orders.put((band_id, show_id), RunningOrder.reordered(seen, song_ids))
 }
 
 // The list as it was before its last change, without any songs that have since been deleted.

@@ -57,6 +57,7 @@ pub State is saved_state.Stored {
     kept_orders = tx.keeps_rule("only the leader changes a set list", leader_orders)
     proved require kept_orders
 
+    // For a reordering, `made_from` is the list that the leader sent (running_order.stet).
     up_to_date = orders.all_changes(before.orders, (_, old_order, new_order) => {
       (some(previous), some(order)) = (old_order, new_order) else return true
       order == previous or order.made_from == previous.song_ids
@@ -148,6 +149,10 @@ pub fn State.is_leader(self, user_id: Str, band_id: Str) -> Bool {
 
 pub fn State.is_player(self, user_id: Text, band_id: Str) -> Bool {
   @bands.get(band_id) is some(band) and band.player_ids.has(user_id)
+}
+
+pub spec fn State.has_list(self, band_id: Text, show_id: Text, song_ids: [Text]) -> Bool {
+  @orders.row((band_id, show_id)) is some(order) and order.song_ids == song_ids
 }
 
 // Whether all that has happened is that this player has joined or left.

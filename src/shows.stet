@@ -5,7 +5,8 @@ import server/backend { Tx, User }
 import server/private_rows { Private }
 import ./access
 import ./limits
-import ./state { Name, RunningOrder, Show, SlotMinutes, State }
+import ./running_order { RunningOrder }
+import ./state { Name, Show, SlotMinutes, State }
 
 pub data ShowDetails { name: Name, date: time.Date, slot_minutes: SlotMinutes? = none }
 
@@ -40,7 +41,7 @@ export mutation add(
     []
   }
 
-  db.orders.insert((band_id, id), RunningOrder { song_ids, made_from: song_ids })
+  db.orders.insert((band_id, id), RunningOrder.in_same_order(song_ids, song_ids))
   id
 }
 

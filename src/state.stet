@@ -9,6 +9,7 @@ import server/saved_state
 import server/store
 import ../share/clock { SongSeconds }
 import ./roles { Role }
+import ./running_order { RunningOrder }
 
 // A form shows the message that follows each `where`.
 pub type UserName = Text
@@ -73,10 +74,6 @@ pub data Show {
   slot_minutes: SlotMinutes?,
   pinned: Pinned = Pinned {},
 }
-
-// A show's songs. `made_from` is the list that the leader changed to get this one.
-pub data RunningOrder { song_ids: List<Text>, made_from: List<Text> }
-  where Set.of(song_ids).size == song_ids.size
 
 // A private row's owner is its band, and so is the first part of every key after `bands`.
 pub type State {

@@ -1,5 +1,6 @@
 // These tests break each rule in `State.rules` on purpose. The mutations never do, so nothing else
 // would notice if a rule were weakened or removed. The same works for a rule that you add.
+import calls { Seen }
 
 // Ann leads a band, and Bo plays the banjo on its one song.
 fn sample_state() -> State {
@@ -22,7 +23,7 @@ fn sample_state() -> State {
   }))
 
   sample.parts.insert(("owls", "bo", "dusk"), :plays("banjo"))
-  sample.orders.insert(("owls", "cellar"), RunningOrder { song_ids: ["dusk"], made_from: [] })
+  sample.orders.insert(("owls", "cellar"), RunningOrder.in_same_order([], ["dusk"]))
   sample
 }
 
@@ -111,7 +112,8 @@ test "only the leader changes a band's shows" {
 }
 
 fn may_order(user_id: Str, song_ids: List<Text>, made_from: List<Text>) -> Bool {
-  is_allowed(user_id, db => db.orders.put(("owls", "cellar"), RunningOrder { song_ids, made_from }))
+  order = RunningOrder.reordered(Seen.of(made_from), song_ids)
+  is_allowed(user_id, db => db.orders.put(("owls", "cellar"), order))
 }
 
 test "a set list is changed only by the leader, from the current list, to the band's songs" {

@@ -52,12 +52,26 @@ export mutation accept(
   show_id: Text,
   seen: Seen<Suggestion>,
 ) {
+  spec song_ids = seen.value.song_ids
+  spec move = seen.value.move
+  claim if succeeds { (old db).has_list(band_id, show_id, song_ids) }
+  claim if succeeds {
+    db.has_list(band_id, show_id, moved(song_ids, move.from, move.to))
+  }
+
   leader = access.as_leader(db, user, band_id)
   outdated =
     "The set list or someone's parts have changed since that was suggested, so nothing was moved."
   seen.check_unchanged(suggest(db, leader, show_id) else fail calls.invalid(outdated), outdated)
   saved = access.order(db, leader, show_id)
-  db.orders.put((band_id, show_id), orders.reordered(saved, seen.value.song_ids, seen.value.move))
+  db.orders.put((band_id, show_id), orders.with_move(saved, list_seen_in(seen), seen.value.move))
+}
+
+// Whoever saw a suggestion saw the list that it was for.
+fn list_seen_in(seen: Seen<Suggestion>) -> Seen<List<Text>> {
+  claim result.value == seen.value.song_ids
+
+  Seen.of(seen.value.song_ids)
 }
 
 pub type End = opener | closer

@@ -1,0 +1,28 @@
+// A show's saved set list. `State.rules` only lets it be replaced by one that was made from it.
+// That would mean little if a mutation could put what it liked in `made_from`, so the two functions
+// here are the only ways to make one.
+import calls { Seen }
+import server/store
+
+// `made_from` is the list that the leader changed to get this one.
+pub type RunningOrder { pub readonly song_ids: List<Text>, pub readonly made_from: List<Text> }
+  where Set.of(song_ids).size == song_ids.size
+
+pub RunningOrder is store.Row
+
+// For adding and removing songs, which needn't be done from an up-to-date screen. Each caller has
+// to prove that it reorders nothing.
+pub fn RunningOrder.in_same_order(made_from: List<Text>, song_ids: List<Text>) -> RunningOrder {
+  proved require song_ids.filter(id => made_from.has(id))
+    == made_from.filter(id => song_ids.has(id))
+
+  RunningOrder { song_ids, made_from }
+}
+
+// For any other change. A claim in main.stet stops the server from making up a `Seen`, so this is
+// the list that the leader sent.
+pub fn RunningOrder.reordered(seen: Seen<List<Text>>, song_ids: List<Text>) -> RunningOrder {
+  claim result.made_from == seen.value
+
+  RunningOrder { song_ids, made_from: seen.value }
+}
