@@ -175,6 +175,33 @@ test "a move is refused once if the list changed while the song was held" with t
   })
 }
 
+test "a drop below a song that was added meanwhile is refused, and the list stays" with test_tabs {
+  play(() => {
+    show = the_cellar()
+    tab = show.open(show.band.ann)
+    tab.press_in("Move Ember", "space")
+    show.add_new_song("Fable")
+    wait(2s)
+    tab.press("down")
+    tab.press("space")
+    expect tab.has_text(css("body"), "has changed since")
+    expect shown_initials(tab) == "ABCDEF" and show.initials() == "ABCDEF"
+  })
+}
+
+test "an Undo that another change has overtaken is refused" with test_tabs {
+  play(() => {
+    show = the_cellar()
+    tab = show.open(show.band.ann)
+    tab.set_network(:late_request(2s))
+    tab.click("Undo")
+    show.band.ann.send(show.moving(4, 0))
+    wait(6s)
+    expect tab.has_text(css("body"), "The set list has changed since you saw it")
+    expect shown_initials(tab) == "EABCD" and show.initials() == "EABCD"
+  })
+}
+
 test "a move is made once, whatever the network does" with test_tabs {
   play(() => {
     show = the_cellar()
