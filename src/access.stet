@@ -18,7 +18,7 @@ pub check Viewer {
   pub readonly id: Text,
   pub readonly band_id: Text,
   pub readonly band: Band,
-}
+} where reader.owner == band_id
 
 // A stranger gets the same answer whether or not the band exists.
 pub fn as_player(db: State, user: User, band_id: Str) -> Viewer {
@@ -96,7 +96,11 @@ pub fn setups_of(db: State, viewer: Viewer, player_id: Text) -> List<(Text, Setu
 }
 
 pub fn part(db: State, viewer: Viewer, player_id: Str, song_id: Str) -> Part? {
-  db.parts.get((viewer.band_id, player_id, song_id))
+  db.part(viewer.reader, player_id, song_id)
+}
+
+pub fn count_own_parts_using(db: State, viewer: Viewer, setup_id: Str) -> Int {
+  db.count_parts_using(viewer.reader, viewer.id, setup_id)
 }
 
 pub fn shows_by_date(db: State, viewer: Viewer) -> List<(Text, Show)> {
@@ -111,5 +115,5 @@ pub fn show(db: State, viewer: Viewer, id: Str) -> Show {
 }
 
 pub fn order(db: State, viewer: Viewer, show_id: Str) -> RunningOrder {
-  db.orders.get((viewer.band_id, show_id)) else fail calls.not_found("That show has been deleted.")
+  db.order(viewer.reader, show_id) else fail calls.not_found("That show has been deleted.")
 }

@@ -57,9 +57,8 @@ pub fn check_room_for_band(db: State, user: User) {
 export mutation delete(user: User, edit db: State, seen: Seen<ListedBand>) {
   id = seen.value.id
   seen.check_unchanged(listed(id, access.as_leader(db, user, id).band, user))
-  _ = db.parts.remove_range(:under(id))
+  db.remove_parts_and_orders(id)
   _ = db.setups.remove_range(:under(id))
-  _ = db.orders.remove_range(:under(id))
   _ = db.shows.remove_range(:under(id))
   _ = db.songs.remove_range(:under(id))
   db.invitations.remove(id)

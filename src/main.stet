@@ -19,7 +19,7 @@ import ./routes
 import ./state { database }
 import ./suggestions
 
-// Only these two functions can open a band's private rows.
+// Only these two functions can open a band's private rows and tables.
 claim never uses private_rows.read_as except [access.as_player, access.band_by_link]
 
 // What someone saw can only come from their request, and never from what's saved.

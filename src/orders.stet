@@ -20,7 +20,7 @@ export mutation add_song(user: User, edit db: State, show_id: Text, band_id: Tex
     fail calls.invalid("A set list can have up to {limits.songs_per_show} songs.")
   }
 
-  db.orders.put((band_id, show_id), RunningOrder.in_same_order(current, current + [song_id]))
+  db.put_order(band_id, show_id, RunningOrder.in_same_order(current, current + [song_id]))
 }
 
 export mutation remove_song(
@@ -31,18 +31,7 @@ export mutation remove_song(
   song_id: Text,
 ) {
   order = access.order(db, access.as_leader(db, user, band_id), show_id)
-  db.orders.put((band_id, show_id), without(order, song_id))
-}
-
-pub fn remove_from_every_show(edit db: State, band_id: Text, song_id: Text) {
-  for (key, order) in db.orders.all().under(band_id).to_list() {
-    if order.song_ids.has(song_id) { db.orders.put(key, without(order, song_id)) }
-  }
-}
-
-fn without(order: RunningOrder, song_id: Text) -> RunningOrder {
-  if not order.song_ids.has(song_id) { return order }
-  RunningOrder.in_same_order(order.song_ids, order.song_ids.filter(id => id != song_id))
+  db.put_order(band_id, show_id, order.without(song_id))
 }
 
 // `seen` is the list that the leader was looking at.
@@ -62,7 +51,7 @@ export mutation move_song(
   }
 
   saved = access.order(db, access.as_leader(db, user, band_id), show_id)
-  db.orders.put((band_id, show_id), with_move(saved, seen, move))
+  db.put_order(band_id, show_id, with_move(saved, seen, move))
 }
 
 pub fn with_move(saved: RunningOrder, seen: Seen<List<Text>>, move: Move) -> RunningOrder {
@@ -90,7 +79,7 @@ export mutation undo(
   saved = access.order(db, access.as_leader(db, user, band_id), show_id)
   seen.check_unchanged(saved.song_ids, outdated)
   song_ids = undone(db, band_id, saved) else fail calls.invalid("There's nothing to undo.")
-  db.orders.put((band_id, show_id), RunningOrder.reordered(seen, song_ids))
+  db.put_order(band_id, show_id, RunningOrder.reordered(seen, song_ids))
 }
 
 // The list as it was before its last change, without any songs that have since been deleted.

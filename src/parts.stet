@@ -45,5 +45,5 @@ fn save(edit db: State, viewer: Viewer, song_id: Str, part: Part) {
     fail calls.invalid("That isn't one of your instruments or tunings.")
   }
 
-  db.parts.put((viewer.band_id, viewer.id, song_id), part)
+  db.put_part(viewer.band_id, viewer.id, song_id, part)
 }

@@ -151,10 +151,6 @@ pub fn State.is_player(self, user_id: Text, band_id: Str) -> Bool {
   @bands.get(band_id) is some(band) and band.player_ids.has(user_id)
 }
 
-pub spec fn State.has_list(self, band_id: Text, show_id: Text, song_ids: [Text]) -> Bool {
-  @orders.row((band_id, show_id)) is some(order) and order.song_ids == song_ids
-}
-
 // Whether all that has happened is that this player has joined or left.
 fn Band.differs_only_in_player(self, other: Band, player_id: Str) -> Bool {
   @name == other.name

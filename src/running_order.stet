@@ -1,6 +1,6 @@
 // A show's saved set list. `State.rules` only lets it be replaced by one that was made from it.
-// That would mean little if a mutation could put what it liked in `made_from`, so the two functions
-// here are the only ways to make one.
+// That would mean little if a mutation could put what it liked in `made_from`, so
+// `in_same_order` and `reordered` are the only ways to make one.
 import calls { Seen }
 import server/store
 
@@ -25,4 +25,9 @@ pub fn RunningOrder.reordered(seen: Seen<List<Text>>, song_ids: List<Text>) -> R
   claim result.made_from == seen.value
 
   RunningOrder { song_ids, made_from: seen.value }
+}
+
+pub fn RunningOrder.without(self, song_id: Text) -> RunningOrder {
+  if not @song_ids.has(song_id) { return self }
+  RunningOrder.in_same_order(@song_ids, @song_ids.filter(id => id != song_id))
 }

@@ -90,7 +90,7 @@ export mutation delete(
   viewer = access.as_player(db, user, band_id)
   name = find(db, viewer, id).details.name
   seen_name.check_unchanged(name)
-  uses = db.parts.count_by(it => it.setup, (band_id, user.id, id))
+  uses = access.count_own_parts_using(db, viewer, id)
   if uses > 0 {
     songs = uses.with_noun("song", "songs")
     fail calls.invalid("You play {name} on {songs}. Pick something else there first.")

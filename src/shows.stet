@@ -41,7 +41,7 @@ export mutation add(
     []
   }
 
-  db.orders.insert((band_id, id), RunningOrder.in_same_order(song_ids, song_ids))
+  db.insert_order(band_id, id, RunningOrder.in_same_order(song_ids, song_ids))
   id
 }
 
@@ -69,5 +69,5 @@ export mutation delete(
   saved = access.show(db, access.as_leader(db, user, band_id), id)
   seen.check_unchanged(ShowDetails(saved))
   db.shows.remove((band_id, id))
-  db.orders.remove((band_id, id))
+  db.remove_order(band_id, id)
 }

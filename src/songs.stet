@@ -7,7 +7,6 @@ import ../share/clock { Length }
 import ./access { Viewer }
 import ./limits
 import ./state { Name, Note, Song, State }
-import ./orders
 
 pub data SongDetails { title: Name, length: Length, note: Note = "" }
 pub data ListedSong { key id: Text, details: SongDetails }
@@ -67,7 +66,6 @@ fn save(edit db: State, leader: Viewer, id: Str, details: SongDetails) {
 export mutation delete(user: User, edit db: State, band_id: Text, seen: Seen<ListedSong>) {
   (leader, id) = (access.as_leader(db, user, band_id), seen.value.id)
   seen.check_unchanged(ListedSong { id, details: SongDetails(access.song(db, leader, id)) })
-  for key in db.parts.all_with_key(it => it.song, (band_id, id)).keys() { db.parts.remove(key) }
-  orders.remove_from_every_show(edit db, band_id, id)
+  db.remove_uses_of_song(band_id, id)
   db.songs.remove((band_id, id))
 }

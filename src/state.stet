@@ -1,10 +1,11 @@
 // What the server saves. Rows are held in memory, and each change is synced to a log on disk before
 // the reply is sent.
+part private_tables
 part rules
 
 import time
 import server/members
-import server/private_rows { Private }
+import server/private_rows { Private, Reader }
 import server/saved_state
 import server/store
 import ../share/clock { SongSeconds }
@@ -83,13 +84,13 @@ pub type State {
   pub invitations: store.Table<Text, Private<Invitation>> = store.Table(),
   pub songs: store.Table<(Text, Text), Private<Song>> = store.Table(),  // by band and song
   pub shows: store.Table<(Text, Text), Private<Show>> = store.Table(),  // by band and show
-  pub orders: store.Table<(Text, Text), RunningOrder> = store.Table(),  // by band and show
 
   // By band, player and setup.
   pub setups: store.Table<(Text, Text, Text), Private<Setup>> = store.Table(),
 
-  // By band, player and song.
-  pub parts: store.Table<(Text, Text, Text), Part, store.InMemory, PartIndexes> = store.Table(),
+  // Keep these two private (private_tables.stet). Parts go by band, player and song.
+  parts: store.Table<(Text, Text, Text), Part, store.InMemory, PartIndexes> = store.Table(),
+  orders: store.Table<(Text, Text), RunningOrder> = store.Table(),  // by band and show
 }
 
 pub State is store.Tables

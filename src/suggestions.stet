@@ -64,7 +64,7 @@ export mutation accept(
     "The set list or someone's parts have changed since that was suggested, so nothing was moved."
   seen.check_unchanged(suggest(db, leader, show_id) else fail calls.invalid(outdated), outdated)
   saved = access.order(db, leader, show_id)
-  db.orders.put((band_id, show_id), orders.with_move(saved, list_seen_in(seen), seen.value.move))
+  db.put_order(band_id, show_id, orders.with_move(saved, list_seen_in(seen), seen.value.move))
 }
 
 // Whoever saw a suggestion saw the list that it was for.
