@@ -24,6 +24,9 @@ pub check Viewer {
 pub fn as_player(db: State, user: User, band_id: Str) -> Viewer {
   claim succeeds == db.is_player(user.id, band_id)
   claim if succeeds { result.reader.owner == band_id }
+  claim if succeeds {
+    result.id == user.id and db.bands.row(band_id) == result.band
+  }
 
   if db.bands.get(band_id) is some(band) and band.player_ids.has(user.id) {
     return Viewer { reader: private_rows.read_as(band_id), id: user.id, band_id, band }
@@ -59,6 +62,8 @@ pub fn invitation_code(db: State, viewer: Viewer) -> Text? {
 // Returns the band that a link leads to. This opens a private row for a stranger, but only to
 // compare its code with theirs.
 pub fn band_by_link(db: State, band_id: Str, code: Str) -> Band {
+  claim succeeds == is_current_link(db, band_id, code)
+
   if db.invitations.get(band_id) is some(stored)
       and stored.read(private_rows.read_as(band_id))?.code == code
       and db.bands.get(band_id) is some(band) {
@@ -66,6 +71,13 @@ pub fn band_by_link(db: State, band_id: Str, code: Str) -> Band {
   }
 
   fail calls.not_found("This invitation link no longer works. Ask the bandleader for a new one.")
+}
+
+pub spec fn is_current_link(db: State, band_id: Text, code: Text) -> Bool {
+  stored = db.invitations.row(band_id) else return false
+  db.bands.row(band_id) is not none
+    and stored.read(private_rows.read_as(band_id)) is some(invitation)
+    and invitation.code == code
 }
 
 // ## What every player may read

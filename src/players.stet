@@ -36,6 +36,9 @@ export query welcome(user: User, db: State, band_id: Text, code: Text) -> Welcom
 }
 
 export mutation join(user: User, edit db: State, band_id: Text, code: Text) {
+  claim if succeeds { access.is_current_link(old db, band_id, code) }
+  claim if succeeds { db.is_player(user.id, band_id) }
+
   var band = access.band_by_link(db, band_id, code)
   if band.player_ids.has(user.id) { return }
   if band.player_ids.size >= limits.players_per_band {

@@ -83,6 +83,15 @@ pub State is saved_state.Stored {
 
     kept_parts = tx.keeps_rule("players alone edit their own parts", own_parts)
     proved require kept_parts
+
+    // Otherwise another band's players could open it.
+    owned_by_band = invitations.all_changes(before.invitations, (id, _, row) => is_owned(row, id))
+      and songs.all_changes(before.songs, (key, _, row) => is_owned(row, key.0))
+      and shows.all_changes(before.shows, (key, _, row) => is_owned(row, key.0))
+      and setups.all_changes(before.setups, (key, _, row) => is_owned(row, key.0))
+
+    kept_owners = tx.keeps_rule("a private row belongs to the band in its key", owned_by_band)
+    proved require kept_owners
   }
 
   // A reference takes two rules, since it can be broken from either end.
@@ -150,6 +159,8 @@ pub fn State.is_leader(self, user_id: Str, band_id: Str) -> Bool {
 pub fn State.is_player(self, user_id: Text, band_id: Str) -> Bool {
   @bands.get(band_id) is some(band) and band.player_ids.has(user_id)
 }
+
+fn is_owned<T>(row: Private<T>?, band_id: Str) -> Bool { row is none or row?.owner == band_id }
 
 // Whether all that has happened is that this player has joined or left.
 fn Band.differs_only_in_player(self, other: Band, player_id: Str) -> Bool {

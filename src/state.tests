@@ -104,9 +104,12 @@ test "a deleted song leaves nothing that refers to it" {
   }) == (clears_part and clears_order)
 }
 
+fn the_attic() -> Show {
+  Show { name: "The Attic", date: time.date(Moment.epoch()), slot_minutes: none }
+}
+
 test "only the leader changes a band's shows" {
-  user = each("ann", "bo", "mal")
-  show = Show { name: "The Attic", date: time.date(Moment.epoch()), slot_minutes: none }
+  (user, show) = (each("ann", "bo", "mal"), the_attic())
   expect is_allowed(user, db => db.shows.put(("owls", "attic"), Private("owls", show)))
     == (user == "ann")
 }
@@ -125,4 +128,18 @@ test "a set list is changed only by the leader, from the current list, to the ba
 
 test "a deleted band leaves nothing behind" {
   expect not is_allowed("ann", db => db.bands.remove("owls"))
+}
+
+test "a private row belongs to the band in its key" {
+  owner = each("owls", "larks")
+  link = Private(owner, Invitation { code: "abc" })
+  song = Private(owner, Song { title: "Dawn", seconds: 90, note: "" })
+  show = Private(owner, the_attic())
+  setup = Private(owner, Setup { name: "Harp", seconds: 5 })
+  expect [
+    is_allowed("ann", db => db.invitations.put("owls", link)),
+    is_allowed("ann", db => db.songs.put(("owls", "dawn"), song)),
+    is_allowed("ann", db => db.shows.put(("owls", "attic"), show)),
+    is_allowed("ann", db => db.setups.put(("owls", "ann", "harp"), setup)),
+  ] == [owner == "owls"; 4]
 }
