@@ -1,0 +1,144 @@
+// Everything that a band keeps to itself is changed in one of two worlds. A test fails if anything
+// that an outsider is sent then differs, even a refusal.
+import calls { Edit, Seen }
+import server/scenarios { Reply, TestClient, anonymous }
+import server/two_worlds
+import ../share/moves { Move }
+import ./account { joined, signed_in }
+import ./main { play }
+import ./bands
+import ./orders
+import ./parts
+import ./players
+import ./sample_band { show_details, song_details }
+import ./sample_show { SampleShow, the_cellar }
+import ./setups
+import ./shows
+import ./songs
+import ./suggestions
+import ./set_lists
+
+// What the band had before the secret, and so still has in just one of the worlds.
+data Known {
+  show: SampleShow,
+  song_ids: List<Text>,
+  band: bands.ListedBand,
+  details: shows.ShowDetails,
+  song: songs.ListedSong,
+  setup: setups.ListedSetup,
+  suggestion: suggestions.Suggestion,
+  bo_id: Text,
+}
+
+fn Known.of(show: SampleShow) -> Known {
+  (ann, id) = (copy show.band.ann, copy show.band.id)
+  Known {
+    show,
+    song_ids: show.song_ids(),
+    band: ann.send(Server.bands.one(id)),
+    details: ann.send(Server.shows.one(id, show.id)),
+    song: show.band.song("Anchor"),
+    setup: ann.send(Server.setups.mine(id))[0],
+    suggestion: ann.send(Server.suggestions.for_show(id, show.id)).suggestion else never,
+    bo_id: show.band.player_id("Bo"),
+  }
+}
+
+// These share a pair of worlds, since each pair takes about a hundred runs.
+fn Known.change_secrets(self, leaver: TestClient) -> Reply {
+  (ann, id) = (copy @show.band.ann, copy @band.id)
+  slower = Edit.of(@setup.details, setups.SetupDetails { name: "Harp", seconds: 300 })
+  retitled = Edit.of(@song.details, song_details("Zephyr", "4:10"))
+  postponed = Edit.of(@details, show_details("The Attic", "2027-04-01"))
+  _ = ann.send(Server.setups.update(id, @setup.id, slower))
+  _ = ann.send(Server.songs.update(id, @song.id, retitled))
+  _ = ann.send(Server.shows.update(id, @show.id, postponed))
+  ann.send(Server.parts.set(@song.id, id, :sits_out))
+  ann.send(@show.moving(0, 4))
+  ann.send(Server.suggestions.pin(id, @show.id, :opener, true))
+
+  // A count can leak too, so each table gets another row.
+  _ = ann.send(Server.setups.add(id, "Kazoo", 1))
+  _ = ann.send(Server.shows.add(id, @show.id, show_details("The Barn")))
+  @show.add_new_song("Fable")
+  ann.send(Server.parts.fill_in(id, :sits_out))
+  leaver.post_call(Server.players.leave(id))
+}
+
+// A right guess mustn't be refused in other words than a wrong one. two_worlds can't make these
+// calls up, since several of their arguments have to agree.
+fn Known.guess(self, outsider: TestClient, band_id: Text) {
+  (seen, show_id) = (Seen.of(@song_ids), copy @show.id)
+  for call in [
+    Server.orders.move_song(show_id, band_id, seen, Move { from: 0, to: 1 }),
+    Server.orders.undo(show_id, band_id, seen),
+    Server.suggestions.accept(band_id, show_id, Seen.of(@suggestion)),
+    Server.parts.set(@song.id, band_id, :plays(@setup.id)),
+    Server.setups.delete(band_id, @setup.id, Seen.of(@setup.details.name)),
+    Server.songs.delete(band_id, Seen.of(@song)),
+    Server.shows.delete(band_id, show_id, Seen.of(@details)),
+    Server.players.hand_over(band_id, @bo_id),
+    Server.bands.delete(Seen.of(@band)),
+  ] {
+    expect outsider.send(call) fails _
+  }
+
+  expect outsider.send(Server.set_lists.of_show(band_id, show_id)) fails _
+  expect outsider.send(Server.shows.one(band_id, show_id)) fails _
+  expect outsider.send(Server.suggestions.for_show(band_id, show_id)) fails _
+
+  (song, setup) = (copy @song.details, copy @setup.details)
+  _ = outsider.post_call(Server.songs.add(band_id, song))
+  _ = outsider.post_call(Server.songs.update(band_id, @song.id, Edit.of(song, song)))
+  _ = outsider.post_call(Server.setups.update(band_id, @setup.id, Edit.of(setup, setup)))
+  _ = outsider.post_call(Server.shows.add(band_id, show_id, @details))
+  _ = outsider.post_call(Server.shows.update(band_id, show_id, Edit.of(@details, @details)))
+  _ = outsider.post_call(Server.bands.rename(@band.id, Edit.of(@band.name, @band.name)))
+}
+
+test "a stranger, an admin or a removed player can't tell what a band has changed" with scenarios {
+  set_time_limit(10m)
+  two_worlds.run(play, worlds => {
+    (show, di, mal) = (the_cellar(), joined("Di"), joined("Mal"))
+    (band, magpies) = (copy show.band, mal.send(Server.bands.start("Magpies")))
+    old_code = band.code()
+    band.admit(di)
+    band.ann.send(Server.players.remove(band.id, band.player_id("Cy")))
+    known = Known.of(show)
+
+    // Outsiders try whatever the owner is shown. Bo isn't shown the link, so they only have the old
+    // one.
+    outsiders = [copy mal, signed_in("admin"), copy band.cy, anonymous()]
+    _ = worlds.secretly(owner: band.bo, outsiders: outsiders, () => {
+      _ = band.ann.send(Server.bands.rename(band.id, Edit.of("Night Owls", "Early Birds")))
+      known.change_secrets(di)
+    })
+
+    for outsider in outsiders {
+      known.guess(outsider, band.id)
+      expect outsider.send(Server.players.welcome(band.id, old_code)) fails _
+    }
+
+    known.guess(mal, magpies)  // Mal tries the Owls' ids in a band of their own.
+  })
+}
+
+test "a link tells someone who hasn't joined no more than its two names" with scenarios {
+  set_time_limit(10m)
+  two_worlds.run(
+    play,
+    worlds => {
+      (show, di, mal) = (the_cellar(), joined("Di"), joined("Mal"))
+      show.band.admit(di)
+      known = Known.of(show)
+      _ = worlds.secretly(
+        owner: show.band.ann,
+        outsiders: [copy mal],
+        () => known.change_secrets(di),
+      )
+      _ = mal.send(Server.players.welcome(show.band.id, show.band.code()))
+      known.guess(mal, show.band.id)
+    },
+    except: ["POST /_calls/players/join"],
+  )
+}
