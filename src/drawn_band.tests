@@ -1,0 +1,125 @@
+// A band that's made up from a seed. Each step is taken both on the server and in the model.
+import calls { Edit }
+import random
+import server/scenarios { TestClient }
+import ../share/clock { Length }
+import ./model_band { ModelBand, ModelPlayer, ModelSetup }
+import ./orders
+import ./parts { Part }
+import ./sample_band { SampleBand, show_details }
+import ./setups
+import ./shows
+import ./songs { SongDetails }
+
+// `earlier` is the list before its last change.
+pub data DrawnShow { id: Text, song_ids: List<Text> = [], earlier: List<Text> = [] }
+
+pub fn DrawnShow.change_to(edit self, take song_ids: List<Text>) {
+  @earlier = replace(edit @song_ids, song_ids)
+}
+
+pub data DrawnBand {
+  real: SampleBand,
+  rng: random.Rng,
+  model: ModelBand = ModelBand {},
+  shows: List<DrawnShow> = [],
+  names_used: Int = 0,
+}
+
+// Gives the band some songs, setups and parts, and two shows.
+pub fn DrawnBand.new(real: SampleBand, seed: u64) -> DrawnBand {
+  var band = DrawnBand { real, rng: random.new(seed) }
+  for _ in 0..band.rng.below(8) + 2 { band.add_song() }
+  for who, name in ["Ann", "Bo", "Cy"] {
+    band.model.players.push(ModelPlayer { id: real.player_id(name), name })
+    for _ in 0..band.pick([0, 2, 2, 3, 3, 4]) { band.add_setup(who) }
+    for number in 0..band.model.players[who].setups.size { band.retime_setup(who, number) }
+    for song_id in band.model.songs.keys() {
+      if band.rng.below(8) > 0 { band.set_part(who, song_id) }
+    }
+  }
+
+  for _ in 0..2 { band.add_show() }
+  band
+}
+
+pub fn DrawnBand.client(self, name: Str) -> TestClient {
+  match name {
+    "Ann" => @real.ann
+    "Bo" => @real.bo
+    else => @real.cy
+  }
+}
+
+pub fn DrawnBand.pick<T: Copy + Owned>(edit self, choices: [T]) -> T {
+  choices[@rng.below(choices.size)]
+}
+
+// There are few times, so that players often tie, or finish just as a song that they sit out ends.
+fn DrawnBand.change_seconds(edit self) -> Int { @pick([0, 1, 10, 10, 11, 20, 20, 45]) }
+
+// Names don't sort in the order that they're made, as ids do.
+fn DrawnBand.new_name(edit self) -> Text {
+  @names_used += 1
+  "{@pick(['A', 'M', 'Z'])}{@names_used}"
+}
+
+pub fn DrawnBand.new_song(edit self) -> SongDetails {
+  SongDetails { title: @new_name(), length: Length { seconds: @pick([1, 9, 10, 10, 20, 180]) } }
+}
+
+pub fn DrawnBand.add_song(edit self) {
+  details = @new_song()
+  @model.songs[@real.ann.send(Server.songs.add(@real.id, details))] = details
+}
+
+pub fn DrawnBand.add_setup(edit self, who: Size) {
+  (name, seconds) = (@new_name(), @change_seconds())
+  id = @client(@model.players[who].name).send(Server.setups.add(@real.id, name, seconds))
+  @model.players[who].setups.push(ModelSetup { id, name, seconds })
+}
+
+pub fn DrawnBand.retime_setup(edit self, who: Size, number: Size) {
+  player = @client(@model.players[who].name)
+  id = copy @model.players[who].setups[number].id
+  seen =
+    player.send(Server.setups.mine(@real.id)).first_where(it => it.id == id)?.details else never
+  var setup = ModelSetup { id, name: @new_name(), seconds: @change_seconds() }
+  var typed = setups.SetupDetails { name: setup.name, seconds: setup.seconds }
+  for other in copy @model.players[who].setups {
+    if other.id == id or @rng.below(2) == 0 { continue }
+    seconds = @change_seconds()
+    setup.seconds_from[other.id] = seconds
+    typed.origins.push(setups.Origin { id: other.id, seconds })
+  }
+
+  _ = player.send(Server.setups.update(@real.id, id, Edit.of(seen, typed)))
+  @model.players[who].setups[number] = setup
+}
+
+pub fn DrawnBand.new_part(edit self, who: Size) -> Part {
+  @pick(@model.players[who].setups.map(setup => Part.plays(setup.id)) + [Part.sits_out])
+}
+
+pub fn DrawnBand.set_part(edit self, who: Size, song_id: Str) {
+  part = @new_part(who)
+  @client(@model.players[who].name).send(Server.parts.set(song_id, @real.id, part))
+  @model.players[who].parts[song_id] = part
+}
+
+fn DrawnBand.add_show(edit self) {
+  var show = DrawnShow { id: @real.ann.send(Server.shows.add(@real.id, none, show_details("Gig"))) }
+  var song_ids = @model.songs.keys()
+  @rng.shuffle(edit song_ids)
+  for song_id in song_ids[@rng.below(3)..] {
+    @real.ann.send(Server.orders.add_song(show.id, @real.id, song_id))
+    show.change_to(show.song_ids + [song_id])
+  }
+
+  @shows.push(show)
+}
+
+// What Undo would make of the show's list.
+pub fn DrawnBand.undone(self, show: DrawnShow) -> List<Text> {
+  show.earlier.filter(id => @model.songs.has(id))
+}

@@ -1,0 +1,125 @@
+// A band as NOTES.md describes it, which plays a show out a second at a time. It shares only types
+// with the server, so don't call the server's helpers from here.
+import ./set_lists { Cue, Entry, PlayerTotals, SetList, ShownChange, ShownPart, ShownSetup }
+import ./songs { SongDetails }
+import ./state { Part }
+
+// `seconds_from` goes by the id of the setup that's being put down.
+pub data ModelSetup { id: Text, name: Text, seconds: Int, seconds_from: Map<Text, Int> = Map() }
+
+// `parts` goes by song id.
+pub data ModelPlayer {
+  id: Text,
+  name: Text,
+  has_left: Bool = false,
+  setups: List<ModelSetup> = [],
+  parts: Map<Text, Part> = Map(),
+}
+
+pub data ModelBand { players: List<ModelPlayer> = [], songs: Map<Text, SongDetails> = Map() }
+
+pub fn ModelBand.present(self) -> List<ModelPlayer> { @players.filter(it => not it.has_left) }
+
+fn ModelPlayer.shown_setup(self, id: Str) -> ShownSetup {
+  number = @setups.find_where(setup => setup.id == id) else never
+  ShownSetup { name: @setups[number].name, number }
+}
+
+pub fn ModelPlayer.shown_part(self, song_id: Str) -> ShownPart {
+  match @parts.get(song_id) {
+    some(:plays(id)) => :plays(@shown_setup(id))
+    some(:sits_out) => :sits_out
+    none => :not_entered
+  }
+}
+
+data OnStage {
+  player: ModelPlayer,
+  totals: PlayerTotals,
+  holding: Text? = none,
+  last_on_stage: Int = 0,
+  free_seconds: Int = 0,
+}
+
+fn OnStage.new(player: ModelPlayer, is_me: Bool) -> OnStage {
+  ModelPlayer { id, name, .. } = player
+  totals = PlayerTotals { id, name, is_me, change_count: 0, silence_caused: 0, missing_count: 0 }
+  OnStage { player, totals }
+}
+
+// What the player has to do for the next song, before the band has waited for anyone.
+fn OnStage.cue_for(self, song_id: Str) -> Cue {
+  var change: ShownChange? = none
+  if (@holding, @player.parts.get(song_id)) is (some(from), some(:plays(to))) and from != to {
+    wanted = @player.setups.first_where(setup => setup.id == to) else never
+    change = ShownChange {
+      from: @player.shown_setup(from),
+      to: @player.shown_setup(to),
+      seconds: wanted.seconds_from.get(from) else wanted.seconds,
+      free_after: @last_on_stage,
+      time_off: @free_seconds,
+      unfinished: 0,
+    }
+  }
+
+  part = @player.shown_part(song_id)
+  Cue { player_id: @player.id, player_name: @player.name, part, change, causes_pause: false }
+}
+
+// Returns how long the band waits. Whoever is still changing in its last second has caused that.
+fn wait_until_ready(edit stage: List<OnStage>, edit cues: List<Cue>) -> Int {
+  var waited = 0
+  loop {
+    is_changing =
+      List.filled_by(cues.size, who => stage[who].free_seconds < (cues[who].change?.seconds else 0))
+    if not is_changing.has(true) { return waited }
+    waited += 1
+    for who in 0..cues.size {
+      stage[who].free_seconds += 1
+      cues[who].causes_pause = is_changing[who]
+      if is_changing[who] and edit cues[who].change is some(change) { change.unfinished += 1 }
+    }
+  }
+}
+
+fn OnStage.go_through(edit self, entry: Entry, cue: Cue, at: Int) {
+  if cue.change is not none { @totals.change_count += 1 }
+  if cue.causes_pause { @totals.silence_caused += entry.pause }
+  if cue.part is :not_entered { @totals.missing_count += 1 }
+  if @player.parts.get(entry.song_id) is some(:plays(id)) { @holding = id }
+  if cue.part is :sits_out {
+    @free_seconds += entry.song.length.seconds
+  } else {
+    @free_seconds = 0
+    @last_on_stage = at
+  }
+}
+
+// The set list that `viewer` should be shown for these songs.
+pub fn ModelBand.play_out(
+  self,
+  song_ids: [Text],
+  viewer: Str = "",
+  can_undo: Bool = false,
+) -> SetList {
+  var stage = @present().map(player => OnStage(player, is_me: player.name == viewer))
+  var entries = List<Entry>(), clock = 0, silence = 0
+  for at, song_id in song_ids {
+    var cues = stage.map(person => person.cue_for(song_id))
+    pause = wait_until_ready(edit stage, edit cues)
+    entry = Entry {
+      song_id,
+      song: @songs.get(song_id) else never,
+      pause,
+      start: clock + pause,
+      cues,
+    }
+
+    for who in 0..stage.size { stage[who].go_through(entry, entry.cues[who], at) }
+    silence += pause
+    clock += pause + entry.song.length.seconds
+    entries.push(entry)
+  }
+
+  SetList { entries, players: stage.map(it => it.totals), silence, running_time: clock, can_undo }
+}
