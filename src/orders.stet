@@ -64,6 +64,7 @@ pub fn with_move(saved: RunningOrder, seen: Seen<List<Text>>, move: Move) -> Run
     fail calls.invalid("There's no such place in the set list.")
   }
 
+  if move.from == move.to { return saved }  // Undo should still take back the last real change.
   RunningOrder.reordered(seen, moved(seen.value, move.from, move.to))
 }
 

@@ -45,6 +45,16 @@ test "undo takes back the last change, but doesn't bring back a deleted song" {
   })
 }
 
+test "moving a song to where it is leaves the last change to be undone" {
+  play(() => {
+    show = the_cellar()
+    show.band.ann.send(show.moving(0, 2))
+    show.band.ann.send(show.moving(1, 1))
+    show.band.ann.send(undoing(show))
+    expect show.initials() == "ABCDE"
+  })
+}
+
 test "a set list takes up to 60 of the band's own songs, once each" {
   play(() => {
     show = the_cellar()
