@@ -1,11 +1,13 @@
 // Compares what the server says of a drawn band with what model_band.tests makes of it.
 import server/scenarios
 import ./drawn_band { DrawnBand }
+import ./drawn_edits { Step, take_step }
 import ./main { play }
 import ./overviews { PlayerParts, Stretch }
 import ./sample_band { SampleBand, night_owls }
 import ./set_lists
 import ./bands
+import ./suggestions
 
 with scenarios
 
@@ -16,6 +18,8 @@ fn expect_agreement(band: DrawnBand, viewer: Str) {
   for number, show in band.shows {
     list = band.model.play_out(show.song_ids, viewer, can_undo: band.undone(show) != show.song_ids)
     expect client.send(Server.set_lists.of_show(band_id, show.id)) == list
+    expect client.send(Server.suggestions.for_show(band_id, show.id)).suggestion
+      == band.model.best_move(show.song_ids, show.pinned)
     expect listed[number].lacks_parts == list.players.any(player => player.missing_count > 0)
     expect listed[number].stretches
       == list.entries.map(entry => Stretch { pause: entry.pause, music: entry.song.length.seconds })
@@ -40,5 +44,18 @@ test "two bands of the same people each get their own pauses, causes and totals"
     (first, second) = (DrawnBand(owls, seed), DrawnBand(larks, ~seed))
     expect_agreement(first, "Ann")
     expect_agreement(second, "Cy")
+  })
+}
+
+type Steps = List<Step> where it.size <= 12
+
+test "the figures and the suggestion follow every kind of edit" (seed: u64, steps: Steps) {
+  set_time_limit(5m)
+  play(() => {
+    var band = DrawnBand(night_owls(), seed)
+    for step in steps {
+      take_step(edit band, step)
+      expect_agreement(band, "Ann")
+    }
   })
 }

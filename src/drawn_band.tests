@@ -10,9 +10,15 @@ import ./sample_band { SampleBand, show_details }
 import ./setups
 import ./shows
 import ./songs { SongDetails }
+import ./state { Pinned }
 
 // `earlier` is the list before its last change.
-pub data DrawnShow { id: Text, song_ids: List<Text> = [], earlier: List<Text> = [] }
+pub data DrawnShow {
+  id: Text,
+  song_ids: List<Text> = [],
+  earlier: List<Text> = [],
+  pinned: Pinned = Pinned {},
+}
 
 pub fn DrawnShow.change_to(edit self, take song_ids: List<Text>) {
   @earlier = replace(edit @song_ids, song_ids)

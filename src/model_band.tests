@@ -1,8 +1,10 @@
 // A band as NOTES.md describes it, which plays a show out a second at a time. It shares only types
 // with the server, so don't call the server's helpers from here.
+import ../share/moves { Move }
 import ./set_lists { Cue, Entry, PlayerTotals, SetList, ShownChange, ShownPart, ShownSetup }
 import ./songs { SongDetails }
-import ./state { Part }
+import ./state { Part, Pinned }
+import ./suggestions { Suggestion }
 
 // `seconds_from` goes by the id of the setup that's being put down.
 pub data ModelSetup { id: Text, name: Text, seconds: Int, seconds_from: Map<Text, Int> = Map() }
@@ -122,4 +124,30 @@ pub fn ModelBand.play_out(
   }
 
   SetList { entries, players: stage.map(it => it.totals), silence, running_time: clock, can_undo }
+}
+
+pub fn with_song_moved(song_ids: [Text], move: Move) -> List<Text> {
+  others = song_ids.filter(id => id != song_ids[move.from])
+  others[..move.to] + [song_ids[move.from]] + others[move.to..]
+}
+
+// Plays the show out again after every move.
+pub fn ModelBand.best_move(self, song_ids: [Text], pinned: Pinned) -> Suggestion? {
+  silence = @play_out(song_ids).silence
+  var savers = List<Suggestion>()
+  for from in 0..song_ids.size {
+    for to in 0..song_ids.size {
+      move = Move { from, to }
+      afterward = with_song_moved(song_ids, move)
+      if pinned.opener and afterward.first() != song_ids.first() { continue }
+      if pinned.closer and afterward.last() != song_ids.last() { continue }
+      list = @play_out(afterward)
+      if list.silence >= silence { continue }
+      title = list.entries[to].song.title
+      follows = list.entries[..to].last().map(entry => Text(entry.song.title))
+      savers.push(Suggestion { song_ids, move, saving: silence - list.silence, title, follows })
+    }
+  }
+
+  savers.min_by(it => (-it.saving, (it.move.from - it.move.to).abs(), it.move.from, it.move.to))
 }

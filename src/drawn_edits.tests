@@ -1,0 +1,138 @@
+// Everything that can alter a drawn band's figures, done both on the server and in the model.
+import calls { Edit, Seen }
+import ../share/moves { Move }
+import ./drawn_band { DrawnBand }
+import ./model_band { ModelPlayer, with_song_moved }
+import ./orders
+import ./parts
+import ./players
+import ./setups
+import ./songs { ListedSong }
+import ./suggestions
+
+pub type Step = by_player(PlayerStep) | to_songs(SongStep) | to_show(ShowStep)
+pub type PlayerStep = set_part | fill_in | add_setup | retime_setup | delete_setup | leave
+pub type SongStep = add | update | delete
+pub type ShowStep = add_or_remove | move | undo | accept | pin
+
+pub fn take_step(edit band: DrawnBand, step: Step) {
+  match step {
+    :by_player(kind) => player_step(edit band, kind)
+    :to_songs(kind) => song_step(edit band, kind)
+    :to_show(kind) => show_step(edit band, kind)
+  }
+}
+
+fn any_song(edit band: DrawnBand) -> Text {
+  if band.model.songs.is_empty() { band.add_song() }
+  band.pick(band.model.songs.keys())
+}
+
+fn player_step(edit band: DrawnBand, step: PlayerStep) {
+  who = band.rng.below(band.model.players.size)
+  player = copy band.model.players[who]
+  (client, band_id) = (band.client(player.name), copy band.real.id)
+
+  // All that they can do is rejoin, which makes them the newest player.
+  if player.has_left {
+    band.real.admit(client)
+    _ = band.model.players.remove(who)
+    band.model.players.push(ModelPlayer { ..player, has_left: false })
+    return
+  }
+
+  match step {
+    :set_part => {
+      song_id = any_song(edit band)
+      band.set_part(who, song_id)
+    }
+    :fill_in => {
+      part = band.new_part(who)
+      client.send(Server.parts.fill_in(band_id, part))
+      for id in band.model.songs.keys() {
+        if not player.parts.has(id) { band.model.players[who].parts[id] = part }
+      }
+    }
+    :add_setup => if player.setups.size < 12 { band.add_setup(who) }
+    :retime_setup => if not player.setups.is_empty() {
+      number = band.rng.below(player.setups.size)
+      band.retime_setup(who, number)
+    }
+    :delete_setup => if not player.setups.is_empty() { delete_first_setup(edit band, who) }
+    :leave => if player.name != "Ann" {
+      client.send(Server.players.leave(band_id))
+      band.model.players[who].has_left = true
+    }
+  }
+}
+
+// This renumbers the rest, which may still have a time for changing from it.
+fn delete_first_setup(edit band: DrawnBand, who: Size) {
+  client = band.client(band.model.players[who].name)
+  setup = band.model.players[who].setups.remove(0)
+  for song_id, part in copy band.model.players[who].parts {
+    if part == :plays(setup.id) { band.set_part(who, song_id) }
+  }
+
+  client.send(Server.setups.delete(band.real.id, setup.id, Seen.of(setup.name)))
+}
+
+fn song_step(edit band: DrawnBand, step: SongStep) {
+  id = any_song(edit band)
+  details = copy band.model.songs.get(id) else never
+  match step {
+    :add => band.add_song()
+    :update => {
+      edited = band.new_song()
+      _ = band.real.ann.send(Server.songs.update(band.real.id, id, Edit.of(details, edited)))
+      band.model.songs[id] = edited
+    }
+    :delete => {
+      band.real.ann.send(Server.songs.delete(band.real.id, Seen.of(ListedSong { id, details })))
+      _ = band.model.songs.swap_remove(id)
+      for edit player in band.model.players { _ = player.parts.swap_remove(id) }
+      for edit show in band.shows {
+        if show.song_ids.has(id) { show.change_to(show.song_ids.filter(other => other != id)) }
+      }
+    }
+  }
+}
+
+fn show_step(edit band: DrawnBand, step: ShowStep) {
+  number = band.rng.below(band.shows.size)
+  var show = copy band.shows[number]
+  (ann, band_id, seen) = (copy band.real.ann, copy band.real.id, Seen.of(show.song_ids))
+  match step {
+    :add_or_remove => {
+      id = any_song(edit band)
+      if show.song_ids.has(id) {
+        ann.send(Server.orders.remove_song(show.id, band_id, id))
+        show.change_to(show.song_ids.filter(other => other != id))
+      } else {
+        ann.send(Server.orders.add_song(show.id, band_id, id))
+        show.change_to(show.song_ids + [id])
+      }
+    }
+    :move => if not show.song_ids.is_empty() {
+      move = Move { from: band.rng.below(seen.value.size), to: band.rng.below(seen.value.size) }
+      ann.send(Server.orders.move_song(show.id, band_id, seen, move))
+      if move.from != move.to { show.change_to(with_song_moved(show.song_ids, move)) }
+    }
+    :undo => if band.undone(show) != show.song_ids {
+      ann.send(Server.orders.undo(show.id, band_id, seen))
+      show.change_to(band.undone(show))
+    }
+    :accept => if band.model.best_move(show.song_ids, show.pinned) is some(best) {
+      ann.send(Server.suggestions.accept(band_id, show.id, Seen.of(best)))
+      show.change_to(with_song_moved(show.song_ids, best.move))
+    }
+    :pin => {
+      show.pinned.opener = band.pick([true, false])
+      show.pinned.closer = band.pick([true, false])
+      ann.send(Server.suggestions.pin(band_id, show.id, :opener, show.pinned.opener))
+      ann.send(Server.suggestions.pin(band_id, show.id, :closer, show.pinned.closer))
+    }
+  }
+
+  band.shows[number] = show
+}
