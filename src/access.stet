@@ -73,13 +73,6 @@ pub fn band_by_link(db: State, band_id: Str, code: Str) -> Band {
   fail calls.not_found("This invitation link no longer works. Ask the bandleader for a new one.")
 }
 
-pub spec fn is_current_link(db: State, band_id: Text, code: Text) -> Bool {
-  stored = db.invitations.row(band_id) else return false
-  db.bands.row(band_id) is not none
-    and stored.read(private_rows.read_as(band_id)) is some(invitation)
-    and invitation.code == code
-}
-
 // ## What every player may read
 
 // The band's songs, each with its id, in the order of their titles.
@@ -95,6 +88,8 @@ pub fn song_ids(db: State, viewer: Viewer) -> List<Text> {
 }
 
 pub fn song(db: State, viewer: Viewer, id: Str) -> Song {
+  claim if succeeds { saved_song(db, viewer.band_id, id) == result }
+
   viewer.open(
     db.songs.get((viewer.band_id, id)) else fail calls.not_found("That song has been deleted.")
   )
@@ -102,9 +97,12 @@ pub fn song(db: State, viewer: Viewer, id: Str) -> Song {
 
 // One player's setups, each with its id, oldest first.
 pub fn setups_of(db: State, viewer: Viewer, player_id: Text) -> List<(Text, Setup)> {
+  claim are_saved_setups(db, viewer.band_id, player_id, result)
+
   db.setups.all()
     .under((viewer.band_id, player_id))
-    .map(row => (row.key().2, viewer.open(row.value())))
+    .to_list()
+    .map(((key, stored)) => (key.2, viewer.open(stored)))
 }
 
 pub fn part(db: State, viewer: Viewer, player_id: Str, song_id: Str) -> Part? {
@@ -128,4 +126,35 @@ pub fn show(db: State, viewer: Viewer, id: Str) -> Show {
 
 pub fn order(db: State, viewer: Viewer, show_id: Str) -> RunningOrder {
   db.order(viewer.reader, show_id) else fail calls.not_found("That show has been deleted.")
+}
+
+// ## For claims, which never run
+
+pub spec fn is_current_link(db: State, band_id: Text, code: Text) -> Bool {
+  stored = db.invitations.row(band_id) else return false
+  db.bands.row(band_id) is not none
+    and stored.read(private_rows.read_as(band_id)) is some(invitation)
+    and invitation.code == code
+}
+
+pub spec fn saved_song(db: State, band_id: Text, id: Text) -> Song? {
+  (try db.songs.row((band_id, id))).read(private_rows.read_as(band_id))
+}
+
+pub spec fn saved_setup(db: State, band_id: Text, player_id: Text, id: Text) -> Setup? {
+  (try db.setups.row((band_id, player_id, id))).read(private_rows.read_as(band_id))
+}
+
+// Each is saved under its id for this player, and none comes twice.
+pub spec fn are_saved_setups(
+  db: State,
+  band_id: Text,
+  player_id: Text,
+  setups: [(Text, Setup)],
+) -> Bool {
+  every number in 0..setups.size {
+    (id, setup) = setups[number]
+    identical(saved_setup(db, band_id, player_id, id), some(setup))
+      and every earlier in 0..number { setups[earlier].0 != id }
+  }
 }

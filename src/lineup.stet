@@ -4,7 +4,8 @@ import ./account
 import ./state { Setup, State }
 import ./timing
 
-pub data Member { id: Text, name: Text, setup_names: List<Text> }
+// `setups` goes by setup number, and has each one with its id.
+pub data Member { id: Text, name: Text, setups: List<(Text, Setup)> }
 
 // `players` is in the same order as `members`, and `songs` goes by id.
 pub data Lineup {
@@ -15,24 +16,44 @@ pub data Lineup {
 
 // Has the band's current players, and their parts in these songs.
 pub fn load(db: State, viewer: Viewer, song_ids: [Text]) -> Lineup {
-  var loaded = Lineup {}
+  claim if succeeds {
+    result.members.map(member => member.id) == viewer.band.player_ids
+  }
+
+  claim if succeeds { result.is_as_saved(db, viewer.band_id) }
+
+  var songs = Map<Text, timing.Song>()
   for number, id in song_ids {
-    loaded.songs[id] = timing.Song { number, seconds: access.song(db, viewer, id).seconds }
+    invariant every done, song in songs { song.number < number and song_ids[song.number] == done }
+
+    songs[id] = timing.Song { number, seconds: access.song(db, viewer, id).seconds }
   }
 
-  for id in viewer.band.player_ids {
-    setups = access.setups_of(db, viewer, id)
-    setup_names = setups.map(((_, setup)) => Text(setup.name))
-    parts = song_ids.map(song_id => numbered(access.part(db, viewer, id, song_id), setups))
-    loaded.members.push(Member { id, name: account.name_of(db, id), setup_names })
-    loaded.players.push(timing.Player { parts, change_seconds: change_seconds(setups) })
-  }
+  members = viewer.band.player_ids.map(id => Member {
+    id,
+    name: account.name_of(db, id),
+    setups: access.setups_of(db, viewer, id),
+  })
 
-  loaded
+  players = members.map(member => load_player(db, viewer, member, song_ids))
+  Lineup { members, players, songs }
 }
 
 pub fn Lineup.in_order(self, song_ids: [Text]) -> List<timing.Song> {
+  claim result.size == song_ids.size
+  claim every at in 0..song_ids.size { @songs.get(song_ids[at]) == result[at] }
+
   song_ids.map(id => @songs.get(id) else panic("the lineup was loaded without this song"))
+}
+
+fn load_player(db: State, viewer: Viewer, member: Member, song_ids: [Text]) -> timing.Player {
+  claim member.has_times_of(result) and result.parts.size == song_ids.size
+  claim every number in 0..song_ids.size {
+    member.by_id(result.parts[number]) == db.saved_part(viewer.band_id, member.id, song_ids[number])
+  }
+
+  parts = song_ids.map(id => numbered(access.part(db, viewer, member.id, id), member.setups))
+  timing.Player { parts, change_seconds: change_seconds(member.setups) }
 }
 
 fn numbered(part: state.Part?, setups: [(Text, Setup)]) -> timing.Part {
@@ -46,4 +67,43 @@ fn numbered(part: state.Part?, setups: [(Text, Setup)]) -> timing.Part {
 
 fn change_seconds(setups: [(Text, Setup)]) -> List<List<state.ChangeSeconds>> {
   setups.map(((from_id, _)) => setups.map(((_, to)) => to.exceptions.get(from_id) else to.seconds))
+}
+
+// ## What's proved
+
+// Every length, part and change time is the one that the band has saved.
+pub spec fn Lineup.is_as_saved(self, db: State, band_id: Text) -> Bool {
+  @players.size == @members.size
+    and every id, song in @songs { access.saved_song(db, band_id, id)?.seconds == song.seconds }
+    and every who in 0..@members.size {
+      (member, player) = (@members[who], @players[who])
+      member.name == account.name_of(db, member.id)
+        and access.are_saved_setups(db, band_id, member.id, member.setups)
+        and member.has_times_of(player)
+        and every id, song in @songs {
+          member.by_id(player.part(song)) == db.saved_part(band_id, member.id, id)
+        }
+    }
+}
+
+// The saved part that a numbered one stands for.
+pub spec fn Member.by_id(self, part: timing.Part) -> state.Part? {
+  match part {
+    :plays(number) => some(:plays(@setups[number].0))
+    :sits_out => some(:sits_out)
+    :not_entered => none
+  }
+}
+
+pub spec fn Member.has_times_of(self, player: timing.Player) -> Bool {
+  player.change_seconds.size == @setups.size and every from in 0..@setups.size {
+    every to in 0..@setups.size {
+      player.change_seconds[from][to] == seconds_asked(@setups[from].0, @setups[to].1)
+    }
+  }
+}
+
+// A change takes the new setup's time, unless that has another for coming from this one.
+pub spec fn seconds_asked(from_id: Text, to: Setup) -> Int {
+  if to.exceptions.has(from_id) { to.exceptions[from_id] } else { to.seconds }
 }

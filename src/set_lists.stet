@@ -110,7 +110,7 @@ pub fn shown_part(member: Member, part: timing.Part) -> ShownPart {
 }
 
 fn shown_setup(member: Member, number: Size) -> ShownSetup {
-  ShownSetup { name: member.setup_names[number], number }
+  ShownSetup { name: member.setups[number].1.name, number }
 }
 
 fn totals(entries: [Entry], who: Size, member: Member, is_me: Bool) -> PlayerTotals {
