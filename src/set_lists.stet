@@ -1,6 +1,8 @@
 // A show's set list as the whole band sees it, with every pause and change worked out.
+part set_list_claims
+
 import server/backend { User }
-import ./access
+import ./access { Viewer }
 import ./lineup { Lineup, Member }
 import ./orders
 import ./songs { SongDetails }
@@ -53,31 +55,50 @@ pub data SetList {
 }
 
 export query of_show(user: User, db: State, band_id: Text, show_id: Text) -> SetList {
+  claim if succeeds { every_pause_is_right(result.entries) }
+  claim if succeeds { result.adds_up() }
+
   viewer = access.as_player(db, user, band_id)
   saved = access.order(db, viewer, show_id)
   band = lineup.load(db, viewer, saved.song_ids)
-  order = band.in_order(saved.song_ids)
-  slots = timing.schedule(band.players, order)
+  entries = entries_for(db, viewer, band, saved.song_ids)
+  with_totals(
+    entries,
+    band.members,
+    user.id,
+    can_undo: orders.undone(db, band_id, saved) is not none,
+  )
+}
 
-  var entries = List<Entry>(), players = List<PlayerTotals>()
-  for at, song_id in saved.song_ids {
+fn entries_for(db: State, viewer: Viewer, band: Lineup, song_ids: [Text]) -> List<Entry> {
+  proved require band.is_as_saved(db, viewer.band_id)
+  claim if succeeds { every_pause_is_right(result) }
+  claim if succeeds { have_cues_for(result, band.members) }
+
+  order = band.in_order(song_ids)
+  slots = timing.schedule(band.players, order)
+  var entries = List<Entry>()
+  for at, song_id in song_ids {
+    invariant entries.size == at
+    invariant every done in 0..at { entries[done].end() == slots[done].end }
+    invariant every_pause_is_right(entries)
+    invariant have_cues_for(entries, band.members)
+
     Slot { pause, start, .. } = slots[at]
     song = SongDetails(access.song(db, viewer, song_id))
-    cues = List.filled_by(band.members.size, who => cue(band, who, order, slots, at))
-    entries.push(Entry { song_id, song, pause, start, cues })
+    entries.push(Entry { song_id, song, pause, start, cues: cues_for(band, order, slots, at) })
   }
 
-  for who, member in band.members {
-    players.push(totals(entries, who, member, is_me: member.id == user.id))
-  }
+  entries
+}
 
-  SetList {
-    entries,
-    players,
-    silence: slots.sum(slot => slot.pause),
-    running_time: slots.last()?.end else 0,
-    can_undo: orders.undone(db, band_id, saved) is not none,
-  }
+fn cues_for(band: Lineup, order: [timing.Song], slots: [Slot], at: Size) -> List<Cue> {
+  proved require band.players.size == band.members.size and at < order.size and at < slots.size
+  proved require timing.pause_is_longest_change(band.players, order, slots, at)
+  claim name_the_slowest(result, slots[at].pause)
+  claim explain_the_silence(result, slots[at].pause)
+
+  List.filled_by(band.members.size, who => cue(band, who, order, slots, at))
 }
 
 // `who` is the player's place in the lineup, and `at` is the song's in the order.
@@ -111,6 +132,26 @@ pub fn shown_part(member: Member, part: timing.Part) -> ShownPart {
 
 fn shown_setup(member: Member, number: Size) -> ShownSetup {
   ShownSetup { name: member.setups[number].1.name, number }
+}
+
+fn with_totals(
+  take entries: List<Entry>,
+  members: [Member],
+  user_id: Str,
+  can_undo: Bool,
+) -> SetList {
+  proved require every_pause_is_right(entries) and have_cues_for(entries, members)
+  claim result.entries == old entries
+  claim result.adds_up()
+
+  players = List.filled_by(
+    members.size,
+    who => totals(entries, who, members[who], is_me: members[who].id == user_id),
+  )
+  silence = entries.sum(entry => entry.pause)
+  running_time = entries.last().map(last => last.start + last.song.length.seconds) else 0
+  proof if entries.size > 0 { ends_after_its_pauses_and_songs(entries, entries.size) }
+  SetList { entries, players, silence, running_time, can_undo }
 }
 
 fn totals(entries: [Entry], who: Size, member: Member, is_me: Bool) -> PlayerTotals {

@@ -110,7 +110,12 @@ spec fn follows_on(order: [Song], slots: [Slot], at: Int) -> Bool {
 
 // Nobody has more of a change left than the pause, and unless that's 0, someone has exactly as
 // much.
-spec fn pause_is_longest_change(players: [Player], order: [Song], slots: [Slot], at: Int) -> Bool {
+pub spec fn pause_is_longest_change(
+  players: [Player],
+  order: [Song],
+  slots: [Slot],
+  at: Int,
+) -> Bool {
   pause = slots[at].pause
   pause >= 0
     and every player in players { left_to_do(player, order, slots, at) <= pause }
