@@ -59,6 +59,76 @@ spec fn SetList.adds_up(self) -> Bool {
     and every who in 0..@players.size { @players[who].add_up(@entries, who) }
 }
 
+// ## From the saved rows
+// These go by ids, and not by the numbered form, so a mistake there can't be in them too.
+
+// Each entry has its song as it's saved, and each cue what that player has saved.
+spec fn show_saved_rows(entries: [Entry], db: State, band_id: Text, song_ids: [Text]) -> Bool {
+  every at in 0..entries.size {
+    entry = entries[at]
+    entry.song_id == song_ids[at]
+      and access.saved_song(db, band_id, entry.song_id) is some(song)
+      and (entry.song.title, entry.song.length.seconds) == (song.title, song.seconds)
+      and every cue in entry.cues { cue.is_as_saved(db, band_id, song_ids, at) }
+  }
+}
+
+// The cue has a change just if the player has to make one.
+spec fn Cue.is_as_saved(self, db: State, band_id: Text, song_ids: [Text], at: Int) -> Bool {
+  rows = PlayerRows { db, band_id, player_id: @player_id, song_ids }
+  @player_name == account.name_of(db, @player_id) and rows.has_part(at, @part) and match @change {
+    some(change) => rows.is_free_after(change.free_after, at) and any last in 0..at {
+      rows.must_change(last, at) and rows.has_change(last, at, change)
+    }
+    none => every last in 0..at { not rows.must_change(last, at) }
+  }
+}
+
+// What one player has saved for a list of songs.
+data PlayerRows { db: State, band_id: Text, player_id: Text, song_ids: [Text] }
+
+spec fn PlayerRows.part(self, at: Int) -> state.Part? {
+  @db.saved_part(@band_id, @player_id, @song_ids[at])
+}
+
+spec fn PlayerRows.setup(self, id: Text) -> state.Setup? {
+  access.saved_setup(@db, @band_id, @player_id, id)
+}
+
+spec fn PlayerRows.has_part(self, at: Int, shown: ShownPart) -> Bool {
+  match shown {
+    :plays(named) =>
+      @part(at) is some(:plays(id)) and @setup(id) is some(setup) and setup.name == named.name
+    :sits_out => @part(at) is some(:sits_out)
+    :not_entered => @part(at) is none
+  }
+}
+
+// They use different setups at positions `last` and `at`, and none in between.
+spec fn PlayerRows.must_change(self, last: Int, at: Int) -> Bool {
+  @part(last) is some(:plays(from))
+    and @part(at) is some(:plays(to))
+    and from != to
+    and every between in last + 1..at { @part(between) is not some(:plays(_)) }
+}
+
+spec fn PlayerRows.has_change(self, last: Int, at: Int, change: ShownChange) -> Bool {
+  (some(:plays(from_id)), some(:plays(to_id))) = (@part(last), @part(at)) else return false
+  (some(from), some(to)) = (@setup(from_id), @setup(to_id)) else return false
+  change.from.name == from.name
+    and change.to.name == to.name
+    and change.seconds == lineup.seconds_asked(from_id, to)
+}
+
+// They're on stage at position `last`, and then sit out every song before `at`.
+spec fn PlayerRows.is_free_after(self, last: Int, at: Int) -> Bool {
+  0 <= last < at
+    and @part(last) is not some(:sits_out)
+    and every between in last + 1..at { @part(between) is some(:sits_out) }
+}
+
+// ## Steps of the proof
+
 spec fn have_cues_for(entries: [Entry], members: [Member]) -> Bool {
   every entry in entries {
     entry.cues.size == members.size
@@ -74,4 +144,60 @@ proof fn ends_after_its_pauses_and_songs(entries: [Entry], count: Int) {
     == played.sum(entry => entry.pause) + played.sum(entry => entry.song.length.seconds)
 
   if count > 1 { ends_after_its_pauses_and_songs(entries, count - 1) }
+}
+
+// The member and the player are the numbered form of these rows.
+spec fn PlayerRows.are_numbered_as(
+  self,
+  member: Member,
+  player: timing.Player,
+  order: [timing.Song],
+) -> Bool {
+  order.size == @song_ids.size
+    and access.are_saved_setups(@db, @band_id, @player_id, member.setups)
+    and member.has_times_of(player)
+    and every at in 0..order.size { member.by_id(player.part(order[at])) == @part(at) }
+}
+
+proof fn numbering_keeps_changes(
+  rows: PlayerRows,
+  member: Member,
+  player: timing.Player,
+  order: [timing.Song],
+  last: Int,
+  at: Int,
+) {
+  require rows.are_numbered_as(member, player, order) and 0 <= last < at < order.size
+  claim rows.must_change(last, at) == player.must_change(order, last, at)
+
+  prove every between in last + 1..at {
+    (rows.part(between) is some(:plays(_))) == (player.part(order[between]) is :plays(_))
+  }
+}
+
+proof fn cue_is_as_saved(
+  db: State,
+  band_id: Text,
+  song_ids: [Text],
+  band: Lineup,
+  who: Size,
+  order: [timing.Song],
+  slots: [Slot],
+  at: Size,
+) {
+  require band.is_as_saved(db, band_id) and who < band.members.size
+  require order.size == song_ids.size and at < order.size and at < slots.size
+  require every place in 0..order.size { band.songs.get(song_ids[place]) == order[place] }
+  claim if cue(band, who, order, slots, at) returns shown {
+    shown.is_as_saved(db, band_id, song_ids, at)
+  }
+
+  (member, player) = (band.members[who], band.players[who])
+  rows = PlayerRows { db, band_id, player_id: member.id, song_ids }
+  prove rows.are_numbered_as(member, player, order)
+  prove every last in 0..at {
+    rows.must_change(last, at) == player.must_change(order, last, at)
+  } by {
+    numbering_keeps_changes(rows, member, player, order, last, at)
+  }
 }

@@ -3,6 +3,7 @@ part set_list_claims
 
 import server/backend { User }
 import ./access { Viewer }
+import ./account
 import ./lineup { Lineup, Member }
 import ./orders
 import ./songs { SongDetails }
@@ -57,6 +58,15 @@ pub data SetList {
 export query of_show(user: User, db: State, band_id: Text, show_id: Text) -> SetList {
   claim if succeeds { every_pause_is_right(result.entries) }
   claim if succeeds { result.adds_up() }
+  claim if succeeds {
+    db.bands.row(band_id)?.player_ids == result.players.map(player => player.id)
+  }
+
+  claim if succeeds {
+    song_ids = result.entries.map(entry => entry.song_id)
+    db.has_list(band_id, show_id, song_ids)
+      and show_saved_rows(result.entries, db, band_id, song_ids)
+  }
 
   viewer = access.as_player(db, user, band_id)
   saved = access.order(db, viewer, show_id)
@@ -73,7 +83,11 @@ export query of_show(user: User, db: State, band_id: Text, show_id: Text) -> Set
 fn entries_for(db: State, viewer: Viewer, band: Lineup, song_ids: [Text]) -> List<Entry> {
   proved require band.is_as_saved(db, viewer.band_id)
   claim if succeeds { every_pause_is_right(result) }
-  claim if succeeds { have_cues_for(result, band.members) }
+  claim if succeeds {
+    have_cues_for(result, band.members) and result.size == song_ids.size
+  }
+
+  claim if succeeds { show_saved_rows(result, db, viewer.band_id, song_ids) }
 
   order = band.in_order(song_ids)
   slots = timing.schedule(band.players, order)
@@ -83,10 +97,16 @@ fn entries_for(db: State, viewer: Viewer, band: Lineup, song_ids: [Text]) -> Lis
     invariant every done in 0..at { entries[done].end() == slots[done].end }
     invariant every_pause_is_right(entries)
     invariant have_cues_for(entries, band.members)
+    invariant show_saved_rows(entries, db, viewer.band_id, song_ids)
 
     Slot { pause, start, .. } = slots[at]
     song = SongDetails(access.song(db, viewer, song_id))
-    entries.push(Entry { song_id, song, pause, start, cues: cues_for(band, order, slots, at) })
+    cues = cues_for(band, order, slots, at)
+    prove every who in 0..cues.size { cues[who].is_as_saved(db, viewer.band_id, song_ids, at) } by {
+      cue_is_as_saved(db, viewer.band_id, song_ids, band, who, order, slots, at)
+    }
+
+    entries.push(Entry { song_id, song, pause, start, cues })
   }
 
   entries
@@ -143,6 +163,7 @@ fn with_totals(
   proved require every_pause_is_right(entries) and have_cues_for(entries, members)
   claim result.entries == old entries
   claim result.adds_up()
+  claim result.players.map(player => player.id) == members.map(member => member.id)
 
   players = List.filled_by(
     members.size,

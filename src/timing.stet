@@ -128,7 +128,7 @@ spec fn left_to_do(player: Player, order: [Song], slots: [Slot], at: Int) -> Int
 }
 
 // The player uses different setups at positions `last` and `at`, and none in between.
-spec fn Player.must_change(self, order: [Song], last: Int, at: Int) -> Bool {
+pub spec fn Player.must_change(self, order: [Song], last: Int, at: Int) -> Bool {
   @part(order[last]) is :plays(from)
     and @part(order[at]) is :plays(to)
     and from != to
