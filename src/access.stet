@@ -119,6 +119,8 @@ pub fn shows_by_date(db: State, viewer: Viewer) -> List<(Text, Show)> {
 }
 
 pub fn show(db: State, viewer: Viewer, id: Str) -> Show {
+  claim if succeeds { saved_show(db, viewer.band_id, id) == result }
+
   stored =
     db.shows.get((viewer.band_id, id)) else fail calls.not_found("That show has been deleted.")
   viewer.open(stored)
@@ -139,6 +141,10 @@ pub spec fn is_current_link(db: State, band_id: Text, code: Text) -> Bool {
 
 pub spec fn saved_song(db: State, band_id: Text, id: Text) -> Song? {
   (try db.songs.row((band_id, id))).read(private_rows.read_as(band_id))
+}
+
+pub spec fn saved_show(db: State, band_id: Text, id: Text) -> Show? {
+  (try db.shows.row((band_id, id))).read(private_rows.read_as(band_id))
 }
 
 pub spec fn saved_setup(db: State, band_id: Text, player_id: Text, id: Text) -> Setup? {

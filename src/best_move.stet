@@ -64,7 +64,7 @@ spec fn saving_of(players: [Player], order: [Song], from: Size, to: Size) -> Int
 }
 
 // No move from `from` to a place before `end` saves more than `most`.
-spec fn none_saves_more(
+pub spec fn none_saves_more(
   players: [Player],
   order: [Song],
   pinned: Pinned,
@@ -78,7 +78,7 @@ spec fn none_saves_more(
 }
 
 // Unless it's the placeholder that saves nothing, the move is allowed, and saves what it says.
-spec fn is_sound(players: [Player], order: [Song], pinned: Pinned, best: BestMove) -> Bool {
+pub spec fn is_sound(players: [Player], order: [Song], pinned: Pinned, best: BestMove) -> Bool {
   Move { from, to } = best.move
   best.saving == 0
     or (best.saving > 0

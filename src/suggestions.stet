@@ -7,7 +7,8 @@ import ./access { Viewer }
 import ./best_move { BestMove }
 import ./lineup
 import ./orders
-import ./state { State }
+import ./state { Pinned, State }
+import ./timing
 
 // `song_ids` is the list that it was worked out for. `follows` is the title that the song would
 // come after, or none if it would open the show.
@@ -16,6 +17,11 @@ pub data Suggestion { song_ids: List<Text>, move: Move, saving: Int, title: Text
 pub data Advice { suggestion: Suggestion?, keeps_opener: Bool, keeps_closer: Bool }
 
 fn suggest(db: State, viewer: Viewer, show_id: Str) -> Suggestion? {
+  claim if succeeds { is_best_for_saved_rows(db, viewer, show_id, result) }
+  claim if succeeds and result is some(found) {
+    found.is_safe_to_accept(db, viewer.band_id, show_id)
+  }
+
   song_ids = access.order(db, viewer, show_id).song_ids
   band = lineup.load(db, viewer, song_ids)
   pinned = access.show(db, viewer, show_id).pinned
@@ -91,4 +97,46 @@ export mutation pin(
   }
 
   db.shows.put((band_id, show_id), Private(band_id, show))
+}
+
+// ## What's proved
+
+// `lineup.load` has its own claim that it gives what's saved.
+spec fn is_best_for_saved_rows(
+  db: State,
+  viewer: Viewer,
+  show_id: Text,
+  found: Suggestion?,
+) -> Bool {
+  show = access.saved_show(db, viewer.band_id, show_id) else return false
+  access.order(db, viewer, show_id) returns saved
+    and lineup.load(db, viewer, saved.song_ids) returns band
+    and is_best(band.players, band.in_order(saved.song_ids), show.pinned, found)
+}
+
+spec fn is_best(
+  players: [timing.Player],
+  order: [timing.Song],
+  pinned: Pinned,
+  found: Suggestion?,
+) -> Bool {
+  every from in 0..order.size {
+    best_move.none_saves_more(players, order, pinned, from, order.size, found?.saving else 0)
+  }
+    and if found is some(Suggestion { move, saving, .. }) {
+      saving > 0 and best_move.is_sound(players, order, pinned, BestMove { move, saving })
+    }
+}
+
+// The harms to rule out are moving another song than the one that's named, and losing an opener or
+// a closer that the leader has asked to keep.
+spec fn Suggestion.is_safe_to_accept(self, db: State, band_id: Text, show_id: Text) -> Bool {
+  show = access.saved_show(db, band_id, show_id) else return false
+  if max(@move.from, @move.to) >= @song_ids.size { return false }
+  afterward = moved(@song_ids, @move.from, @move.to)
+  db.has_list(band_id, show_id, @song_ids)
+    and access.saved_song(db, band_id, @song_ids[@move.from]) is some(song)
+    and song.title == @title
+    and if show.pinned.opener { afterward.first() == @song_ids.first() }
+    and if show.pinned.closer { afterward.last() == @song_ids.last() }
 }
