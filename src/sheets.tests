@@ -1,10 +1,11 @@
 // sample_show.tests shows how these figures were worked out.
 import test_tabs { css }
-import server/scenarios
+import server/scenarios { wait }
 import ./main { play }
 import ./sample_show { the_cellar }
 import ./players
 import ./parts
+import ./orders
 
 with scenarios, test_tabs
 
@@ -90,5 +91,20 @@ test "a change that's finished while sitting out is marked, and holds nobody up"
     expect tab.is_visible("No silences")
     tab.click("My sheet")
     expect tab.texts(css(".mark p")) == ["Start now, for “Cinder”. Takes 10 s, with 0:40 to spare."]
+  })
+}
+
+test "an open sheet stays its player's as others leave and songs come off" {
+  play(() => {
+    show = the_cellar()
+    band = show.band
+    tab = show.open(band.cy)
+    tab.click("My sheet")
+    band.bo.send(Server.players.leave(band.id))
+    band.ann.send(Server.orders.remove_song(show.id, band.id, show.song_ids()[1]))
+    wait(5s)
+    expect tab.is_visible("Cy's sheet")
+    expect tab.texts(css(".mark b, .mark p"))
+      == ["Change from Bass to Upright", "Takes 120 s, and the band waits 2:00 for you."]
   })
 }

@@ -7,6 +7,7 @@ import ../../src/set_lists { Cue, Entry, SetList, ShownChange }
 import ../../src/shows
 import ./badges { SetupBadge }
 import ./band_layout { BandLayout }
+import ./sheet_marks
 import ./show_summary { MissingParts }
 
 view SheetScreen(
@@ -46,6 +47,7 @@ view SheetScreen(
 // `who` is the player's place among the set list's players.
 view Sheet(list: SetList, who: Size, occasion: Str) {
   live player = list.players[who]
+  live marks = sheet_marks.marks(list.entries, who)
   live first_part =
     list.entries.map(entry => entry.cues[who].part).first_where(part => part is :plays(_))
 
@@ -61,10 +63,9 @@ view Sheet(list: SetList, who: Size, occasion: Str) {
       for at, entry in list.entries {
         <li>
           <SongLine entry={entry} cue={entry.cues[who]} number={at + 1}/>
-          for later in list.entries[at + 1..] {
-            if later.cues[who].change is some(change) and change.free_after == at {
-              <ChangeMark entry={later} cue={later.cues[who]} change={change}/>
-            }
+          for mark in @marks[at] {
+            later = list.entries[mark.needed_at]
+            <ChangeMark entry={later} cue={later.cues[who]} change={mark.change}/>
           }
         </li>
       }

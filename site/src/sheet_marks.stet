@@ -1,0 +1,55 @@
+// Where each of a player's changes is marked on their sheet.
+import ../../src/set_lists { Entry, ShownChange }
+
+// `needed_at` is the position of the song that the change is for.
+pub data Mark { key needed_at: Size, change: ShownChange }
+
+// Returns the marks that follow each song. `who` is the player's place in each entry's cues.
+pub fn marks(entries: [Entry], who: Size) -> List<List<Mark>> {
+  // set_lists.of_show is proved to meet both of these.
+  require entries.all(entry => who < entry.cues.size)
+  require every at in 0..entries.size {
+    if entries[at].cues[who].change is some(change) { 0 <= change.free_after < at }
+  }
+
+  claim result.size == entries.size
+  claim marks_each_change_once(entries, who, result)
+  claim marks_nothing_else(entries, who, result)
+
+  var placed = List.filled(entries.size, List<Mark>())
+  for needed_at, entry in entries {
+    invariant placed.size == entries.size
+    invariant marks_each_change_once(entries[..needed_at], who, placed)
+    invariant marks_nothing_else(entries[..needed_at], who, placed)
+
+    change = entry.cues[who].change else continue
+    placed[change.free_after].push(Mark { needed_at, change })
+  }
+
+  placed
+}
+
+// ## What's proved
+
+// Each change has one mark where it can begin, and none anywhere else.
+spec fn marks_each_change_once(entries: [Entry], who: Size, placed: [List<Mark>]) -> Bool {
+  every at in 0..entries.size {
+    if entries[at].cues[who].change is some(change) {
+      every line in 0..placed.size {
+        placed[line].count(mark => mark.needed_at == at)
+          == if line == change.free_after { 1 } else { 0 }
+      }
+    }
+  }
+}
+
+// The harms to rule out are a mark for a change that isn't this player's, and one that comes too
+// late.
+spec fn marks_nothing_else(entries: [Entry], who: Size, placed: [List<Mark>]) -> Bool {
+  every line in 0..placed.size {
+    every mark in placed[line] {
+      line < mark.needed_at < entries.size
+        and entries[mark.needed_at].cues[who].change == mark.change
+    }
+  }
+}
