@@ -4,6 +4,7 @@ import ./account { join_by_form, joined }
 import ./main { play }
 import ./sample_band { night_owls }
 import ./sample_show { the_cellar }
+import ./players
 
 test "someone joins the site and starts a band, which only they see" with scenarios, test_tabs {
   play(() => {
@@ -25,6 +26,11 @@ test "nobody is in more than 30 bands" with scenarios {
     ann = joined("ann")
     for number in 1..=30 { _ = ann.send(Server.bands.start("Band {number}")) }
     expect ann.send(Server.bands.start("One more")) fails e and e.message.contains("up to 30 bands")
+
+    bo = joined("bo")
+    id = bo.send(Server.bands.start("Bo's Duo"))
+    code = bo.send(Server.players.invitation_code(id)) else never
+    expect ann.send(Server.players.join(id, code)) fails e and e.message.contains("up to 30 bands")
   })
 }
 

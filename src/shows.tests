@@ -2,6 +2,7 @@ import test_tabs { css }
 import server/scenarios
 import ./main { play }
 import ./sample_band { night_owls, show_details }
+import ./set_lists
 
 with scenarios
 
@@ -43,6 +44,16 @@ test "today's show is still to come, and yesterday's has passed" with test_tabs 
     expect tab.texts(css(".upcoming h3")) == ["Today", "Far off"]
     expect tab.texts(css(".past h3")) == ["Yesterday", "Long ago"]
     expect not tab.is_visible("New show")
+  })
+}
+
+test "a deleted show's set list goes with it" {
+  play(() => {
+    (band, cellar) = (night_owls(), show_details("The Cellar"))
+    id = band.ann.send(Server.shows.add(band.id, none, cellar))
+    band.ann.send(Server.shows.delete(band.id, id, Seen.of(cellar)))
+    expect band.ann.send(Server.set_lists.of_show(band.id, id)) fails e
+      and e.message == "That show has been deleted."
   })
 }
 

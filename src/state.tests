@@ -22,6 +22,12 @@ fn sample_state() -> State {
     seconds: 1,
   }))
 
+  sample.invitations.insert("owls", Private("owls", Invitation { code: "xyz" }))
+  sample.shows.insert(("owls", "cellar"), Private("owls", Show {
+    ..the_attic(),
+    name: "The Cellar",
+  }))
+
   sample.parts.insert(("owls", "bo", "dusk"), :plays("banjo"))
   sample.orders.insert(("owls", "cellar"), RunningOrder.in_same_order([], ["dusk"]))
   sample
@@ -128,6 +134,23 @@ test "a set list is changed only by the leader, from the current list, to the ba
 
 test "a deleted band leaves nothing behind" {
   expect not is_allowed("ann", db => db.bands.remove("owls"))
+}
+
+test "only its leader deletes a band, and then from every table" {
+  user = each("ann", "bo")
+  forgotten = each("nothing", "invitations", "songs", "shows", "orders", "setups", "parts")
+  expect is_allowed(user, db => {
+    db.bands.remove("owls")
+    if forgotten != "invitations" { db.invitations.remove("owls") }
+    if forgotten != "songs" { _ = db.songs.remove_range(:under("owls")) }
+    if forgotten != "shows" { _ = db.shows.remove_range(:under("owls")) }
+    if forgotten != "setups" { _ = db.setups.remove_range(:under("owls")) }
+    if forgotten != "parts" { _ = db.parts.remove_range(:under("owls")) }
+
+    // A list that still had the song would break another rule too.
+    db.orders.put(("owls", "cellar"), RunningOrder.in_same_order(["dusk"], []))
+    if forgotten != "orders" { db.orders.remove(("owls", "cellar")) }
+  }) == (user == "ann" and forgotten == "nothing")
 }
 
 test "a private row belongs to the band in its key" {

@@ -14,6 +14,7 @@ import ./overviews
 import ./players
 import ./songs
 import ./bands
+import ./orders
 
 with scenarios
 
@@ -27,6 +28,28 @@ test "of three moves made at once from the same list, exactly one is saved" {
     expect replies.count(reply => reply.status() == 200) == 1
     winner = replies.find_where(reply => reply.status() == 200) else never
     expect show.initials() == ["BCDEA", "ADBCE", "CABDE"][winner]
+  })
+}
+
+test "of a move, an Undo and a suggestion taken at once, exactly one is saved" {
+  set_time_limit(2m)
+  play(() => {
+    show = the_cellar()
+    (ann, band_id) = (copy show.band.ann, copy show.band.id)
+    suggested = ann.send(Server.suggestions.for_show(band_id, show.id)).suggestion else never
+    sent = [
+      show.moving(2, 0),
+      Server.orders.undo(show.id, band_id, Seen.of(show.song_ids())),
+      Server.suggestions.accept(band_id, show.id, Seen.of(suggested)),
+    ]
+
+    // A simulation this long tries few orders, so each call has a turn at starting first.
+    first = each(0..3)
+    replies =
+      simulate(only: [], () => tasks.map_index(3, i => ann.post_call(sent[(first + i) % 3])))
+    expect replies.count(reply => reply.contains("changed since")) == 2
+    winner = replies.find_where(reply => reply.status() == 200) else never
+    expect show.initials() == ["CABDE", "ABCD", "BCDEA"][(first + winner) % 3]
   })
 }
 
