@@ -44,9 +44,11 @@ spec fn keeps_time(entries: [Entry], at: Int) -> Bool {
   }
 }
 
+spec fn Cue.is_for(self, id: Text, name: Text) -> Bool { @player_id == id and @player_name == name }
+
 // `who` is the player's place in each entry's cues.
 spec fn PlayerTotals.add_up(self, entries: [Entry], who: Int) -> Bool {
-  every entry in entries { who < entry.cues.size and entry.cues[who].player_id == @id }
+  every entry in entries { who < entry.cues.size and entry.cues[who].is_for(@id, @name) }
     and @change_count == entries.count(entry => entry.cues[who].change is not none)
     and @missing_count == entries.count(entry => entry.cues[who].part is :not_entered)
     and @silence_caused
@@ -131,8 +133,9 @@ spec fn PlayerRows.is_free_after(self, last: Int, at: Int) -> Bool {
 
 spec fn have_cues_for(entries: [Entry], members: [Member]) -> Bool {
   every entry in entries {
-    entry.cues.size == members.size
-      and every who in 0..members.size { entry.cues[who].player_id == members[who].id }
+    entry.cues.size == members.size and every who in 0..members.size {
+      entry.cues[who].is_for(members[who].id, members[who].name)
+    }
   }
 }
 
