@@ -12,25 +12,51 @@ It's written in Stet, and needs Node 22.15 or later.
 Create an account with the code that's printed, start a band, and send its link to your players. A server from `stet build` starts with no settings, but nobody can sign up until it has the mail settings below, or SMTP=log to print the mail.
 
 ## What's proved
-About the arithmetic, for any parts, change times and order that it's given:
-- Each pause equals the longest unfinished change, after counting time spent sitting out. No change is missed or made up, and no song starts before each player has had the time that they asked for (src/timing.stet).
-- The suggested move saves what it says, and no other single move saves more, apart from any that would disturb an opener or a closer that's being kept. If any such move saves time, one is suggested (src/best_move.stet).
+The proofs are about calls that return. They take it on trust that Stet's store and sign-in work as they say.
+
+### A show's set list
+This goes from the saved rows to the reply, whatever the band has saved (src/set_list_claims.stet).
+- It has the saved songs in their saved order, and each current player's saved part in each.
+- It has every change that a player has to make and no other, each taking as long as they said.
+- Each pause equals the longest unfinished change, after counting time spent sitting out. So no song starts before each player has had the time that they asked for.
+- Every silence names someone, and just those whose unfinished change is the longest. Nobody is named where there's no silence.
+- The show's silence and running time add up, as do each player's changes, missing parts and silence caused.
+- The page's list of marks for a sheet has each of its player's changes exactly once, where it can begin, and nothing else (site/src/sheet_marks.stet).
+
+These stop short of drawing it on the page, and don't say that a player's request is answered and not refused.
+
+### The suggested move
+- For the saved list and parts, it saves what it says, and no other single move saves more, apart from any that would disturb an opener or a closer that's being kept. If any such move saves time, one is suggested (src/best_move.stet, src/suggestions.stet).
+- It names the song that it moves, and leaves a kept opener or closer in place.
 - A move keeps every song, and leaves the others in order (share/moves.stet).
 
-About every mutation, including any that's added later (src/rules.stet):
+The first two are about the function `suggest`. That the query passes on its answer, and that accepting works it out again, is only tested.
+
+### Every mutation, including any that's added later
+These are in src/rules.stet, and are checked on every save as well.
 - Players alone edit their own instruments, change times and parts. Someone else can only remove them along with their song or their band.
 - Only the leader changes a band's name, link, songs, shows and set lists, or removes another player. Nobody is put in a band by someone else.
-- Each change to a set list records the list that it was made from, and that's always the one that was saved. That a reordering records the list that the leader was looking at is only tested.
+- A set list is only reordered by a request that brings the list as it's saved. A mutation that changes one without that has to prove that the songs which stay keep their order (src/running_order.stet).
+- A private row belongs to the band that it's saved under.
 
-A band's songs, show details and instruments are private rows. It's proved that the function that opens them does so for the band's players, and nobody else. The compiler checks that there's only one other way in, which compares an invitation's code and is only tested.
+The third rests on the compiler's check that the server never calls `Seen.of`, except to take the list out of a suggestion that it was sent. Code that set out to forge a `Seen`, by decoding one as a request's is, wouldn't be stopped. That the page sends the list that was on the screen is only tested.
+
+Refusing everything would meet those rules. So it's also proved that a leader's move within the current list is accepted, and that just that move is saved.
+
+### Who sees a band
+- Its songs, show details, instruments and link are private rows, and its parts and set lists are in private tables (src/private_tables.stet). Reading any of them takes that band's Reader, and the compiler checks that only two functions make one. It's proved that one lets in just the band's players, and the other just someone with its current link.
+- Someone who isn't a player gets one and the same refusal, whatever is saved, from each query that takes a band's id without a link, and from each mutation in orders.stet or parts.stet, or accepting a suggestion (src/privacy.stet).
+
+That last proof covers only the exports that it lists. A band's name and players need no Reader, and nor do the ids and counts of its songs, shows and instruments, so only tests would notice a new query that gave those away. Nothing checks how long a reply takes.
 
 ## What's only tested
-- Gathering the saved parts for the arithmetic, naming who causes a pause, the totals, and which of two equal moves is suggested.
-- Everything on the page. Tests compare its figures, sheets and timeline with a show that was worked out by hand (src/sample_show.tests).
-- That no query shows a stranger, an admin or a removed player anything of a band.
-- Outdated screens, people acting at once, lost replies, crashes and restarts.
+- What the page draws and says. The set list, the totals and every sheet are read for bands that are drawn at random, and compared with a model that plays the show out a second at a time (src/model_band.tests). The timeline and the suggestion's card are compared with one show that was worked out by hand (src/sample_show.tests).
+- The figures in the lists of shows and songs, what Undo restores, which of two equal moves is suggested, and which song it's said to follow. These are compared with that model too, through drawn edits (src/against_model.tests).
+- That no route at all tells a stranger, an admin, a removed player or a visitor anything of a band, and that a link tells only its name and its leader's. src/secrets.tests changes its parts, set lists, instruments, songs, shows, players and name in one of two worlds, and compares the replies.
+- The limits, repeated names, outdated screens, people acting at once, lost replies, crashes and restarts.
 
-That a set list repeats no song, and that parts and set lists refer only to songs and instruments that exist, is checked on every save.
+## What's only checked at run time
+Every save checks that a set list repeats no song, that parts and set lists refer only to songs and instruments that exist, that a deleted band leaves nothing behind, and that only staff set someone else's name.
 
 ## Finding your way
 src/ is the server: start with state.stet, rules.stet and access.stet. site/ is the page, which starts in site/src/app.stet, and share/ is what both use. After changing a saved type, run `stet accept`.
