@@ -212,6 +212,21 @@ test "an Undo that another change has overtaken is refused" with test_tabs {
   })
 }
 
+test "Undo of a move that's never saved doesn't take a song off instead" with test_tabs {
+  play(() => {
+    show = the_cellar()
+    tab = show.open(show.band.ann)
+    tab.set_network(:offline)
+    move_down(tab, "Anchor")
+    wait(20s)
+    if not tab.is_disabled("Undo") { tab.click("Undo") }
+    wait(13s)  // The page gives up on a call after 30 seconds.
+    tab.set_network(:ok)
+    wait(30s)
+    expect show.initials() == "ABCDE"
+  })
+}
+
 test "a move is made once, whatever the network does" with test_tabs {
   play(() => {
     show = the_cellar()
