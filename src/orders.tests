@@ -227,6 +227,42 @@ test "Undo of a move that's never saved doesn't take a song off instead" with te
   })
 }
 
+type PageChange = move | remove | add | accept
+
+fn make_change(tab: BrowserTab, change: PageChange) {
+  match change {
+    :move => move_down(tab, "Anchor")
+    :remove => tab.click("Take Cinder off the list")
+    :accept => tab.click("Make this move")
+    :add => {
+      tab.type("Add a song", "fab")
+      tab.click("Fable (3:00)")
+    }
+  }
+}
+
+test "Undo, pressed as soon as it's offered, takes back just the latest change" with test_tabs {
+  set_time_limit(2m)
+  play(() => {
+    show = the_cellar()
+    _ = show.band.add_song("Fable")
+    tab = show.open(show.band.ann)
+    tab.set_network(each(:late_request(5s), :late_reply(5s), :offline))
+    make_change(tab, each(:move, :remove, :add, :accept))
+    wait(1500ms)
+    is_offered = not tab.is_disabled("Undo")
+    if is_offered { tab.click("Undo") }
+
+    // An outage outlasts the change, which the page gives up on after 30 seconds.
+    wait(29s)
+    tab.set_network(:ok)
+    wait(10s)
+    if not is_offered and shown_initials(tab) != "ABCDE" { tab.click("Undo") }
+    expect shown_initials(tab) == "ABCDE" and show.initials() == "ABCDE"
+    expect not tab.has_text(css("body"), "has changed since") and not tab.is_disabled("Undo")
+  })
+}
+
 test "a move is made once, whatever the network does" with test_tabs {
   play(() => {
     show = the_cellar()
