@@ -26,7 +26,7 @@ The set list:
 - If several players tie for the longest unfinished change, each is named, and the pause counts toward each one's total.
 - A move takes one song to another place. Of moves that save the same, the shortest is suggested, and then the one whose song comes first.
 - The leader can keep the opener or the closer in place. That limits what's suggested, and not what the leader may drag.
-- Undo takes back the last change to a set list, and a second Undo puts it back. It doesn't bring back a song that has been deleted. Moving a song to where it already is doesn't count as a change.
+- Undo takes back the last change to a set list, and a second Undo puts it back. It isn't offered until that change has been saved or has failed, and it doesn't bring back a song that has been deleted. Moving a song to where it already is doesn't count as a change.
 - Adding or removing a song isn't a reordering, so it can be done from an outdated list.
 - Deleting a song takes it off every set list, including those of past shows. A setup can't be deleted while a part uses it.
 - Parts belong to the song, so every show uses the current ones. A show whose date has passed is listed apart, and can still be edited or copied.

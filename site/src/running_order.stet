@@ -8,6 +8,7 @@ import ../../share/moves { Move, moved }
 import ../../src/orders
 import ../../src/set_lists { SetList }
 import ../../src/songs { ListedSong }
+import ../../src/suggestions
 import ./entry_row { EntryRow }
 
 pub view FixedOrder(list: SetList) {
@@ -62,6 +63,12 @@ pub view OrderToolbar(band_id: Str, show_id: Str, list: SetList, repertoire: Lis
     not @song_ids.has(song.id) and text_search.contains(song.details.title, @typed)
   })
 
+  // Until a change is answered, an Undo would be for the one before it.
+  live is_saving = not (Server.orders.move_song.pending.is_empty()
+    and Server.orders.add_song.pending.is_empty()
+    and Server.orders.remove_song.pending.is_empty()
+    and Server.suggestions.accept.pending.is_empty())
+
   <div class="order-toolbar">
     <div>
       <combobox.Combobox
@@ -82,7 +89,7 @@ pub view OrderToolbar(band_id: Str, show_id: Str, list: SetList, repertoire: Lis
     </div>
     <button
       class="ghost"
-      disabled={not list.can_undo}
+      disabled={@is_saving or not list.can_undo}
       on.click={await Server.orders.undo(show_id, band_id, @decision.seen)}
     >
       <Icon name={icons.undo_2}/>
