@@ -212,6 +212,21 @@ test "an Undo that another change has overtaken is refused" with test_tabs {
   })
 }
 
+test "a late Undo doesn't take off a song that has just been put back" with test_tabs {
+  play(() => {
+    show = the_cellar()
+    ann = copy show.band.ann
+    ann.send(show.moving(0, 1))
+    tab = show.open(ann)
+    tab.set_network(:late_request(2s))
+    tab.click("Undo")
+    ann.send(Server.orders.remove_song(show.id, show.band.id, show.band.song("Dusk").id))
+    ann.send(undoing(show))
+    wait(6s)
+    expect show.initials() == "BACDE"
+  })
+}
+
 test "Undo of a move that's never saved doesn't take a song off instead" with test_tabs {
   play(() => {
     show = the_cellar()
