@@ -30,6 +30,36 @@ test "a reordering is refused once a song has been moved, added or removed" {
   })
 }
 
+fn make_change_elsewhere(show: SampleShow, change: Str) {
+  (band_id, ember) = (copy show.band.id, show.band.song("Ember").id)
+  show.band.ann.send(match change {
+    "move" => show.moving(2, 3)
+    "remove" => Server.orders.remove_song(show.id, band_id, ember)
+    "add" => Server.orders.add_song(show.id, band_id, ember)
+    else => undoing(show)
+  })
+}
+
+// Several of these pairs leave the list looking as it did.
+test "whatever overtakes an Undo, it does what it would have done, or else nothing" {
+  play(() => {
+    show = the_cellar()
+    show.band.ann.send(show.moving(0, 1))
+    late = undoing(show)
+    for _ in 0..2 {
+      make_change_elsewhere(show, each("move", "remove", "add", "undo"))
+    }
+
+    before = show.initials()
+    reply = show.band.ann.post_call(late)
+    if reply.status() == 200 {
+      expect show.initials() == "ABCDE"
+    } else {
+      expect reply.contains("has changed since you saw it") and show.initials() == before
+    }
+  })
+}
+
 test "undo takes back the last change, but doesn't bring back a deleted song" {
   play(() => {
     show = the_cellar()
