@@ -3,7 +3,7 @@
 ## Open questions
 - **Do the pauses around a song that someone sits out count as sitting out?** We say yes. A player is free from the end of the last song that they played, so they also get on with a change while the band waits for somebody else.
 - **What about a part that hasn't been entered?** We assume that the player is on stage with whatever they already hold. That needs no change and gives them no time off. The set list says whose parts are missing, since its figures may move.
-- **When is a list outdated?** When its songs or their order differ from what's saved. A suggested move is also outdated if it's no longer the best one, or saves a different time than was shown.
+- **When is a list outdated?** When its songs or their order differ from what's saved. A suggested move is also outdated if it's no longer the best one, or saves a different time than was shown, and an Undo if it would now give a different list than when it was pressed.
 
 ## Rules that always hold
 Who may see and do what:

@@ -41,7 +41,7 @@ These are in src/rules.stet, and are checked on every save as well.
 
 The third rests on the compiler's check that the server never calls `Seen.of`, except to take the list out of a suggestion that it was sent. Code that set out to forge a `Seen`, by decoding one as a request's is, wouldn't be stopped. That the page sends the list that was on the screen is only tested.
 
-Refusing everything would meet those rules. So it's also proved that a leader's move within the current list is accepted, and that just that move is saved.
+Refusing everything would meet those rules. So it's also proved that a leader's move within the current list is accepted, and that just that move is saved. An Undo that's accepted saves just the list that its request expected.
 
 ### Who sees a band
 - Its songs, show details, instruments and link are private rows, and its parts and set lists are in private tables (src/private_tables.stet). Reading any of them takes that band's Reader, and the compiler checks that only two functions make one. It's proved that one lets in just the band's players, and the other just someone with its current link.

@@ -148,7 +148,7 @@ fn set_up_show(name: Str, leader: TestClient, band_id: Text, song_ids: List<Text
   suggested = leader.send(Server.suggestions.for_show(band_id, show_id)).suggestion else never
   leader.send(Server.suggestions.accept(band_id, show_id, Seen.of(suggested)))
   afterward = moved(song_ids, suggested.move.from, suggested.move.to)
-  leader.send(Server.orders.undo(show_id, band_id, Seen.of(afterward)))
+  leader.send(Server.orders.undo(show_id, band_id, Seen.of(afterward), song_ids))
   leader.send(Server.orders.move_song(show_id, band_id, Seen.of(song_ids), suggested.move))
-  leader.send(Server.orders.undo(show_id, band_id, Seen.of(afterward)))
+  leader.send(Server.orders.undo(show_id, band_id, Seen.of(afterward), song_ids))
 }

@@ -16,7 +16,8 @@ fn expect_agreement(band: DrawnBand, viewer: Str) {
   listed = client.send(Server.overviews.of_shows(band_id))
   expect listed.map(show => show.id) == band.shows.map(show => show.id)
   for number, show in band.shows {
-    list = band.model.play_out(show.song_ids, viewer, can_undo: band.undone(show) != show.song_ids)
+    undo_to = if band.undone(show) == show.song_ids { none } else { some(band.undone(show)) }
+    list = band.model.play_out(show.song_ids, viewer, undo_to)
     expect client.send(Server.set_lists.of_show(band_id, show.id)) == list
     expect client.send(Server.suggestions.for_show(band_id, show.id)).suggestion
       == band.model.best_move(show.song_ids, show.pinned)

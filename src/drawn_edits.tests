@@ -119,7 +119,7 @@ fn show_step(edit band: DrawnBand, step: ShowStep) {
       if move.from != move.to { show.change_to(with_song_moved(show.song_ids, move)) }
     }
     :undo => if band.undone(show) != show.song_ids {
-      ann.send(Server.orders.undo(show.id, band_id, seen))
+      ann.send(Server.orders.undo(show.id, band_id, seen, band.undone(show)))
       show.change_to(band.undone(show))
     }
     :accept => if band.model.best_move(show.song_ids, show.pinned) is some(best) {

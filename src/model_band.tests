@@ -102,7 +102,7 @@ pub fn ModelBand.play_out(
   self,
   song_ids: [Text],
   viewer: Str = "",
-  can_undo: Bool = false,
+  undo_to: List<Text>? = none,
 ) -> SetList {
   var stage = @present().map(player => OnStage(player, is_me: player.name == viewer))
   var entries = List<Entry>(), clock = 0, silence = 0
@@ -123,7 +123,7 @@ pub fn ModelBand.play_out(
     entries.push(entry)
   }
 
-  SetList { entries, players: stage.map(it => it.totals), silence, running_time: clock, can_undo }
+  SetList { entries, players: stage.map(it => it.totals), silence, running_time: clock, undo_to }
 }
 
 pub fn with_song_moved(song_ids: [Text], move: Move) -> List<Text> {

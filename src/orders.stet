@@ -68,18 +68,23 @@ pub fn with_move(saved: RunningOrder, seen: Seen<List<Text>>, move: Move) -> Run
   RunningOrder.reordered(seen, moved(seen.value, move.from, move.to))
 }
 
+// A list that has been changed and changed back looks current, but has something else to undo. So
+// the leader also sends `undo_to`, the list that they expect to get.
 export mutation undo(
   user: User,
   edit db: State,
   show_id: Text,
   band_id: Text,
   seen: Seen<List<Text>>,
+  undo_to: List<Text>,
 ) {
   claim if succeeds { (old db).has_list(band_id, show_id, seen.value) }
+  claim if succeeds { db.has_list(band_id, show_id, undo_to) }
 
   saved = access.order(db, access.as_leader(db, user, band_id), show_id)
   seen.check_unchanged(saved.song_ids, outdated)
   song_ids = undone(db, band_id, saved) else fail calls.invalid("There's nothing to undo.")
+  if song_ids != undo_to { fail calls.invalid(outdated) }
   db.put_order(band_id, show_id, RunningOrder.reordered(seen, song_ids))
 }
 

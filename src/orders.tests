@@ -11,7 +11,8 @@ import ./shows
 with scenarios
 
 fn undoing(show: SampleShow) -> ExportCall<()> {
-  Server.orders.undo(show.id, show.band.id, Seen.of(show.song_ids()))
+  undo_to = show.set_list().undo_to else []
+  Server.orders.undo(show.id, show.band.id, Seen.of(show.song_ids()), undo_to)
 }
 
 test "a reordering is refused once a song has been moved, added or removed" {
@@ -70,7 +71,7 @@ test "undo takes back the last change, but doesn't bring back a deleted song" {
     expect show.initials() == "ABCDE"
 
     band.ann.send(Server.songs.delete(band.id, Seen.of(band.song("Cinder"))))
-    expect show.initials() == "ABDE" and not show.set_list().can_undo
+    expect show.initials() == "ABDE" and show.set_list().undo_to is none
     expect band.ann.send(undoing(show)) fails e and e.message == "There's nothing to undo."
   })
 }
@@ -157,6 +158,22 @@ test "the leader moves, removes and adds songs, and the pauses follow" with test
 
     player = show.open(show.band.bo)
     expect not player.is_visible("Move Anchor") and not player.is_visible("Undo")
+  })
+}
+
+test "Undo takes back a list's first song, and a second Undo puts it back" with test_tabs {
+  play(() => {
+    band = the_cellar().band
+    id = band.ann.send(Server.shows.add(band.id, none, show_details("The Attic")))
+    tab = band.open(band.ann, "shows/{id}")
+    expect tab.is_disabled("Undo")
+    tab.type("Add a song", "cin")
+    tab.click("Cinder (4:00)")
+    for initials in ["", "C"] {
+      wait(1s)
+      tab.click("Undo")
+      expect shown_initials(tab) == initials
+    }
   })
 }
 

@@ -71,7 +71,7 @@ fn Known.guess(self, outsider: TestClient, band_id: Text) {
   (seen, show_id) = (Seen.of(@song_ids), copy @show.id)
   for call in [
     Server.orders.move_song(show_id, band_id, seen, Move { from: 0, to: 1 }),
-    Server.orders.undo(show_id, band_id, seen),
+    Server.orders.undo(show_id, band_id, seen, @song_ids[..4]),
     Server.suggestions.accept(band_id, show_id, Seen.of(@suggestion)),
     Server.parts.set(@song.id, band_id, :plays(@setup.id)),
     Server.setups.delete(band_id, @setup.id, Seen.of(@setup.details.name)),

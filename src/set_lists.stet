@@ -52,7 +52,7 @@ pub data SetList {
   players: List<PlayerTotals>,
   silence: Int,
   running_time: Int,
-  can_undo: Bool,
+  undo_to: List<Text>?,  // The ids of the songs that Undo would leave, if it has anything to do.
 }
 
 export query of_show(user: User, db: State, band_id: Text, show_id: Text) -> SetList {
@@ -72,12 +72,7 @@ export query of_show(user: User, db: State, band_id: Text, show_id: Text) -> Set
   saved = access.order(db, viewer, show_id)
   band = lineup.load(db, viewer, saved.song_ids)
   entries = entries_for(db, viewer, band, saved.song_ids)
-  with_totals(
-    entries,
-    band.members,
-    user.id,
-    can_undo: orders.undone(db, band_id, saved) is not none,
-  )
+  with_totals(entries, band.members, user.id, undo_to: orders.undone(db, band_id, saved))
 }
 
 fn entries_for(db: State, viewer: Viewer, band: Lineup, song_ids: [Text]) -> List<Entry> {
@@ -158,7 +153,7 @@ fn with_totals(
   take entries: List<Entry>,
   members: [Member],
   user_id: Str,
-  can_undo: Bool,
+  take undo_to: List<Text>?,
 ) -> SetList {
   proved require every_pause_is_right(entries) and have_cues_for(entries, members)
   claim result.entries == old entries
@@ -172,7 +167,7 @@ fn with_totals(
   silence = entries.sum(entry => entry.pause)
   running_time = entries.last().map(last => last.start + last.song.length.seconds) else 0
   proof if entries.size > 0 { ends_after_its_pauses_and_songs(entries, entries.size) }
-  SetList { entries, players, silence, running_time, can_undo }
+  SetList { entries, players, silence, running_time, undo_to }
 }
 
 fn totals(entries: [Entry], who: Size, member: Member, is_me: Bool) -> PlayerTotals {

@@ -39,7 +39,7 @@ test "of a move, an Undo and a suggestion taken at once, exactly one is saved" {
     suggested = ann.send(Server.suggestions.for_show(band_id, show.id)).suggestion else never
     sent = [
       show.moving(2, 0),
-      Server.orders.undo(show.id, band_id, Seen.of(show.song_ids())),
+      Server.orders.undo(show.id, band_id, Seen.of(show.song_ids()), show.song_ids()[..4]),
       Server.suggestions.accept(band_id, show.id, Seen.of(suggested)),
     ]
 

@@ -89,8 +89,11 @@ pub view OrderToolbar(band_id: Str, show_id: Str, list: SetList, repertoire: Lis
     </div>
     <button
       class="ghost"
-      disabled={@is_saving or not list.can_undo}
-      on.click={await Server.orders.undo(show_id, band_id, @decision.seen)}
+      disabled={@is_saving or list.undo_to is none}
+      on.click={
+        undo_to = list.undo_to else return
+        await Server.orders.undo(show_id, band_id, @decision.seen, undo_to)
+      }
     >
       <Icon name={icons.undo_2}/>
       "Undo"
