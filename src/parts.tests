@@ -27,6 +27,20 @@ test "a player picks some parts, and fills in the rest without losing those" wit
   })
 }
 
+test "filling in the rest leaves out a song that the player hasn't seen" with test_tabs {
+  play(() => {
+    band = night_owls()
+    _ = band.add_song("Anchor")
+    tab = band.open(band.bo, "parts")
+    tab.set_network(:late_request(2s))
+    tab.click("Fill in the rest…")
+    tab.click("Sit them out")
+    _ = band.add_song("Bramble")
+    wait(6s)
+    expect chosen(tab) == ["Sit out"] and tab.is_visible("1 song still to enter")
+  })
+}
+
 test "a choice shows at once, and goes back if it can't be saved" with test_tabs {
   play(() => {
     band = night_owls()
