@@ -1,6 +1,8 @@
 import calls { Seen }
 import test_tabs { BrowserTab, css }
 import server/scenarios { wait }
+import ./drawn_band { DrawnBand }
+import ./drawn_edits { Step, take_step }
 import ./main { play }
 import ./sample_band { night_owls }
 import ./setups
@@ -38,6 +40,35 @@ test "filling in the rest leaves out a song that the player hasn't seen" with te
     _ = band.add_song("Bramble")
     wait(6s)
     expect chosen(tab) == ["Sit out"] and tab.is_visible("1 song still to enter")
+  })
+}
+
+type Steps = List<Step> where it.size <= 12
+
+test "a late fill-in enters just the parts that were shown as missing, and still are" (
+  seed: u64,
+  steps: Steps,
+) with test_tabs {
+  set_time_limit(5m)
+  play(() => {
+    var band = DrawnBand(night_owls(), seed)
+    band.add_song()  // So that there's something to fill in.
+    (ann, listing) = (copy band.real.ann, Server.parts.mine(band.real.id))
+    shown = ann.send(listing).filter(row => row.part is none).map(row => row.song_id)
+    tab = band.real.open(ann, "parts")
+    tab.set_network(:offline)
+    tab.click("Fill in the rest…")
+    tab.click("Sit them out")
+    for step in steps { take_step(edit band, step) }
+
+    var expected = ann.send(listing)
+    for edit row in expected {
+      if row.part is none and shown.has(row.song_id) { row.part = :sits_out }
+    }
+
+    tab.set_network(:ok)
+    wait(10s)
+    expect ann.send(listing) == expected
   })
 }
 
