@@ -23,6 +23,7 @@ The set list:
 ## Other rules
 - A *setup* is an instrument or a tuning. Its player says how long it takes to change to it, and may give another time for coming from a particular setup.
 - Everyone's first setup is ready before the show, so it needs no change, even if they sit out the opening songs.
+- "Fill in the rest" enters only the songs that the player's screen showed as missing. One that the leader has added since is still to enter.
 - If several players tie for the longest unfinished change, each is named, and the pause counts toward each one's total.
 - A move takes one song to another place. Of moves that save the same, the shortest is suggested, and then the one whose song comes first.
 - The leader can keep the opener or the closer in place. That limits what's suggested, and not what the leader may drag.

@@ -48,7 +48,7 @@ fn player_step(edit band: DrawnBand, step: PlayerStep) {
     }
     :fill_in => {
       part = band.new_part(who)
-      client.send(Server.parts.fill_in(band_id, part))
+      client.send(Server.parts.fill_in(band_id, band.model.songs.keys(), part))
       for id in band.model.songs.keys() {
         if not player.parts.has(id) { band.model.players[who].parts[id] = part }
       }

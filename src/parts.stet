@@ -33,10 +33,20 @@ export mutation set(user: User, edit db: State, song_id: Text, band_id: Text, pa
   save(edit db, access.as_player(db, user, band_id), song_id, part)
 }
 
-// For someone who plays the same thing on most songs. The parts that they've entered stay.
-export mutation fill_in(user: User, edit db: State, band_id: Text, part: Part) {
+// For someone who plays the same thing on most songs. `song_ids` are those that they were shown as
+// missing, since the leader may have added more. The parts that they've entered stay.
+export mutation fill_in(
+  user: User,
+  edit db: State,
+  band_id: Text,
+  song_ids: List<Text>,
+  part: Part,
+) {
   viewer = access.as_player(db, user, band_id)
-  for song_id in songs_without_part(db, viewer) { save(edit db, viewer, song_id, part) }
+  shown = Set.of(song_ids)
+  for song_id in songs_without_part(db, viewer) {
+    if shown.has(song_id) { save(edit db, viewer, song_id, part) }
+  }
 }
 
 fn save(edit db: State, viewer: Viewer, song_id: Str, part: Part) {

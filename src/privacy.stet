@@ -52,7 +52,7 @@ pub fn mutations_refuse_outsiders(
   show_id: Text,
   song_id: Text,
   list: Seen<List<Text>>,
-  undo_to: List<Text>,
+  song_ids: List<Text>,
   move: Move,
   suggestion: Seen<suggestions.Suggestion>,
   part: parts.Part,
@@ -63,8 +63,8 @@ pub fn mutations_refuse_outsiders(
   is_refused(() => orders.add_song(user, edit db, show_id, band_id, song_id))
     and is_refused(() => orders.remove_song(user, edit db, show_id, band_id, song_id))
     and is_refused(() => orders.move_song(user, edit db, show_id, band_id, list, move))
-    and is_refused(() => orders.undo(user, edit db, show_id, band_id, list, undo_to))
+    and is_refused(() => orders.undo(user, edit db, show_id, band_id, list, song_ids))
     and is_refused(() => suggestions.accept(user, edit db, band_id, show_id, suggestion))
     and is_refused(() => parts.set(user, edit db, song_id, band_id, part))
-    and is_refused(() => parts.fill_in(user, edit db, band_id, part))
+    and is_refused(() => parts.fill_in(user, edit db, band_id, song_ids, part))
 }

@@ -61,7 +61,7 @@ fn Known.change_secrets(self, leaver: TestClient) -> Reply {
   _ = ann.send(Server.setups.add(id, "Kazoo", 1))
   _ = ann.send(Server.shows.add(id, @show.id, show_details("The Barn")))
   @show.add_new_song("Fable")
-  ann.send(Server.parts.fill_in(id, :sits_out))
+  ann.send(Server.parts.fill_in(id, @show.song_ids(), :sits_out))
   leaver.post_call(Server.players.leave(id))
 }
 
@@ -88,6 +88,7 @@ fn Known.guess(self, outsider: TestClient, band_id: Text) {
   expect outsider.send(Server.suggestions.for_show(band_id, show_id)) fails _
 
   (song, setup) = (copy @song.details, copy @setup.details)
+  _ = outsider.post_call(Server.parts.fill_in(band_id, @song_ids, :sits_out))
   _ = outsider.post_call(Server.songs.add(band_id, song))
   _ = outsider.post_call(Server.songs.update(band_id, @song.id, Edit.of(song, song)))
   _ = outsider.post_call(Server.setups.update(band_id, @setup.id, Edit.of(setup, setup)))

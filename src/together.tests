@@ -106,7 +106,7 @@ test "a stranger gets nothing from a band, and nor does the site's admin" {
       outsider.post_call(Server.players.list(id)),
       outsider.post_call(Server.players.invitation_code(id)),
       outsider.post_call(Server.songs.list(id)),
-      outsider.post_call(Server.parts.fill_in(id, :sits_out)),
+      outsider.post_call(Server.parts.fill_in(id, show.song_ids(), :sits_out)),
       outsider.post_call(show.moving(0, 1)),
     ] {
       expect reply.status() == 404 and reply.contains("You aren't in that band")

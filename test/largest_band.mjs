@@ -79,7 +79,7 @@ try {
       player("setups/add", { band_id, name: `Horn ${number}`, seconds: 30 }),
     );
     await inTurn(60, (at) => player("parts/set", { band_id, song_id: songs[at], part: { plays: setups[at % 12] } }));
-    await player("parts/fill_in", { band_id, part: { plays: setups[0] } });
+    await player("parts/fill_in", { band_id, song_ids: songs, part: { plays: setups[0] } });
   }));
 
   const details = { name: "The Ballroom", date: "2030-01-01" };

@@ -9,7 +9,7 @@ import ./setup_list { SetupList }
 view PartsScreen(band_id: Text) at "/bands/{band_id}/parts" in BandLayout {
   live own = await Server.setups.mine(band_id)
   live my_parts = await Server.parts.mine(band_id)
-  live missing = @my_parts.count(row => row.part is none)
+  live missing = @my_parts.filter(row => row.part is none).map(row => row.song_id)
 
   <title>"My parts"</title>
   <hgroup>
@@ -26,7 +26,7 @@ view PartsScreen(band_id: Text) at "/bands/{band_id}/parts" in BandLayout {
       if @my_parts.is_empty() {
         <p class="empty">"The songs will be here once the bandleader has added them."</p>
       }
-      if @missing > 0 {
+      if not @missing.is_empty() {
         <FillIn band_id={band_id} own={@own} missing={@missing}/>
       }
       <ul class="list parts">
@@ -37,17 +37,18 @@ view PartsScreen(band_id: Text) at "/bands/{band_id}/parts" in BandLayout {
   </div>
 }
 
-view FillIn(band_id: Str, own: List<ListedSetup>, missing: Int) {
+// `missing` has the ids of the songs that are still to enter.
+view FillIn(band_id: Str, own: List<ListedSetup>, missing: List<Text>) {
   <div class="row">
-    <span class="status warning">"{missing.with_noun("song", "songs")} still to enter"</span>
+    <span class="status warning">"{missing.size.with_noun("song", "songs")} still to enter"</span>
     <menus.Menu class="small end">
       view label() { "Fill in the rest…" }
       for setup in own {
-        <menus.MenuItem on.click={Server.parts.fill_in(band_id, :plays(setup.id))}>
+        <menus.MenuItem on.click={Server.parts.fill_in(band_id, missing, :plays(setup.id))}>
           "With {setup.details.name}"
         </menus.MenuItem>
       }
-      <menus.MenuItem on.click={Server.parts.fill_in(band_id, :sits_out)}>
+      <menus.MenuItem on.click={Server.parts.fill_in(band_id, missing, :sits_out)}>
         "Sit them out"
       </menus.MenuItem>
     </menus.Menu>
