@@ -1,6 +1,6 @@
 // sample_show.tests shows how these figures were worked out.
 import test_tabs { css }
-import server/scenarios
+import server/scenarios { wait }
 import ./main { play }
 import ./sample_band { show_details }
 import ./sample_show { the_cellar }
@@ -50,5 +50,14 @@ test "the first screen has the coming shows of all of a person's bands, soonest 
     expect band.bo.open_tab("/").texts(css(".tile small, .tile h3"))
       == ["Bo's Duo", "Tonight", "Night Owls", "The Cellar"]
     expect band.cy.open_tab("/").texts(css(".tile h3")) == ["The Cellar"]
+  })
+}
+
+test "a screen that's left open stops saying that a past show is coming up" {
+  play(() => {
+    tab = the_cellar().band.bo.open_tab("/")
+    expect tab.is_visible("The Cellar")
+    wait(24h * 6)
+    expect not tab.is_visible("The Cellar")
   })
 }
