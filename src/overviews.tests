@@ -1,8 +1,8 @@
 // sample_show.tests shows how these figures were worked out.
-import test_tabs { css }
+import test_tabs { css, open_blank_tab }
 import server/scenarios { wait }
 import ./main { play }
-import ./sample_band { show_details }
+import ./sample_band { night_owls, show_details }
 import ./sample_show { the_cellar }
 import ./bands
 
@@ -59,5 +59,29 @@ test "a screen that's left open stops saying that a past show is coming up" {
     expect tab.is_visible("The Cellar")
     wait(24h * 6)
     expect not tab.is_visible("The Cellar")
+  })
+}
+
+// A scene starts just after 09:00 UTC.
+test "on each list of shows, one passes at the reader's own midnight" {
+  set_time_limit(2m)
+  play(() => {
+    band = night_owls()
+    for (name, date) in [("Monday", "2027-03-01"), ("Tuesday", "2027-03-02")] {
+      _ = band.ann.send(Server.shows.add(band.id, none, show_details(name, date)))
+    }
+
+    (zone, until_midnight) = each(("UTC", 15h), ("Asia/Tokyo", 6h), ("America/New_York", 20h))
+    band.bo.open_tab("/", browser: "phone").close()  // This signs the phone in.
+    tab = open_blank_tab(browser: "phone")
+    tab.set_time_zone(zone)
+    tab.visit(if each(true, false) { "/" } else { "/bands/{band.id}" })
+    coming_up = css(".tiles:not(.past) h3")
+    wait(until_midnight - 5m)
+    expect tab.texts(coming_up) == ["Monday", "Tuesday"]
+    wait(7m)
+    expect tab.texts(coming_up) == ["Tuesday"]
+    wait(24h)
+    expect tab.texts(coming_up).is_empty()
   })
 }
