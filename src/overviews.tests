@@ -1,6 +1,6 @@
 // sample_show.tests shows how these figures were worked out.
 import test_tabs { css, open_blank_tab }
-import server/scenarios { wait }
+import server/scenarios { move_clock, wait }
 import ./main { play }
 import ./sample_band { night_owls, show_details }
 import ./sample_show { the_cellar }
@@ -55,9 +55,11 @@ test "the first screen has the coming shows of all of a person's bands, soonest 
 
 test "a screen that's left open stops saying that a past show is coming up" {
   play(() => {
-    tab = the_cellar().band.bo.open_tab("/")
+    band = the_cellar().band
+    move_clock(24h * 4 + 15h - 2m)  // It's now 23:58 on the night of the show.
+    tab = band.bo.open_tab("/")
     expect tab.is_visible("The Cellar")
-    wait(24h * 6)
+    wait(3m)
     expect not tab.is_visible("The Cellar")
   })
 }
@@ -72,16 +74,19 @@ test "on each list of shows, one passes at the reader's own midnight" {
     }
 
     (zone, until_midnight) = each(("UTC", 15h), ("Asia/Tokyo", 6h), ("America/New_York", 20h))
+    move_clock(until_midnight - 2m)
     band.bo.open_tab("/", browser: "phone").close()  // This signs the phone in.
     tab = open_blank_tab(browser: "phone")
     tab.set_time_zone(zone)
     tab.visit(if each(true, false) { "/" } else { "/bands/{band.id}" })
     coming_up = css(".tiles:not(.past) h3")
-    wait(until_midnight - 5m)
+    wait(1m)
     expect tab.texts(coming_up) == ["Monday", "Tuesday"]
-    wait(7m)
+    wait(2m)
     expect tab.texts(coming_up) == ["Tuesday"]
-    wait(24h)
+    tab.hide()
+    wait(24h, jumps: 4)
+    tab.show()
     expect tab.texts(coming_up).is_empty()
   })
 }

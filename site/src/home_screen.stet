@@ -1,17 +1,16 @@
 // The first screen has a person's bands and their coming shows, and a form to start another band.
 import icons { Icon }
-import locale
 import router
-import time
 import ../../src/bands { ListedBand }
 import ./layout { Shell }
 import ./show_tile { ShowTile }
+import ./today { reader_today }
 import ../../src/overviews
 
 view HomeScreen() at "/" in Shell {
   live my_bands = await Server.bands.mine()
-  var today = locale.local_date(Clock.now()) else time.date(Clock.now())
-  live coming_up = Server.overviews.coming_up(@today)
+  live today = reader_today()
+  live coming_up = Server.overviews.coming_up(@today.date)
 
   <title>"Your bands"</title>
   <h1>"Your bands"</h1>

@@ -1,22 +1,21 @@
 // A band's shows, with those that are still to come first.
 import icons { Icon }
-import locale
 import ../../src/bands
 import ../../src/overviews
 import ./band_layout { BandLayout }
 import ./first_steps { FirstSteps }
 import ./show_forms { NewShowDialog }
 import ./show_tile { ShowTile }
+import ./today { reader_today }
 
 view ShowsScreen(band_id: Text) at "/bands/{band_id}" in BandLayout {
   live band = await Server.bands.one(band_id)
   live all_shows = await Server.overviews.of_shows(band_id)
-  var opened_at = Clock.now()
   var is_adding = false
 
-  // A show is still to come for the whole of its day, by the reader's own calendar.
-  live today = locale.local_date(@opened_at)
-  live past_count = @all_shows.count(show => @today is some(today) and show.details.date < today)
+  // A show is still to come for the whole of its day.
+  live today = reader_today()
+  live past_count = @all_shows.count(show => show.details.date < @today.date)
 
   <title>"Shows"</title>
   <header>
