@@ -117,3 +117,15 @@ test "the timeline draws the songs, silences and changes to scale" with test_tab
     expect drawn_for_cy(tab, "hush") == [(180, 220), (270, 300), (540, 548), (698, 738)]
   })
 }
+
+test "a long title before the longest pause stays on a phone's screen" with test_tabs {
+  play(() => {
+    show = the_cellar()
+    bramble = show.band.song("Bramble")
+    longer = Edit.of(bramble.details, song_details("Supercalifragilisticexpialidocious", "0:50"))
+    _ = show.band.ann.send(Server.songs.update(show.band.id, bramble.id, longer))
+    tab = show.open(show.band.bo)
+    tab.resize(360, 800)
+    expect not tab.overflows_horizontally(css("html"))
+  })
+}
