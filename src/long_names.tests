@@ -1,0 +1,50 @@
+// Every name is about as long as it may be, with nowhere to break.
+import test_tabs { css }
+import server/scenarios
+import ./account { joined }
+import ./bands
+import ./main { play }
+import ./orders
+import ./parts
+import ./players
+import ./sample_band { show_details, song_details }
+import ./setups
+import ./shows
+import ./songs { SongDetails }
+
+test "the longest names fit on a phone, on each of a band's screens" with scenarios, test_tabs {
+  set_time_limit(2m)
+  play(() => {
+    leader = joined("w".repeat(60))  // This is in their email address too, which limits it.
+    id = leader.send(Server.bands.start("W".repeat(80)))
+    show_id = leader.send(Server.shows.add(id, none, show_details("W".repeat(80))))
+    for letter in ["M", "O", "W"] {
+      song = SongDetails { ..song_details(letter.repeat(80), "3:00"), note: letter.repeat(120) }
+      song_id = leader.send(Server.songs.add(id, song))
+      setup_id = leader.send(Server.setups.add(id, letter.repeat(30), 900))
+      leader.send(Server.orders.add_song(show_id, id, song_id))
+      if letter != "O" { leader.send(Server.parts.set(song_id, id, :plays(setup_id))) }
+    }
+
+    code = leader.send(Server.players.invitation_code(id)) else never
+    player_id = leader.send(Server.players.list(id))[0].id
+    tab = leader.open_tab("/")
+    tab.resize(360, 800)
+    var too_wide = List<Text>()
+    for (screen, path) in [
+      ("home", Text("/")),
+      ("join", "/join/{id}/{code}"),
+      ("shows", "/bands/{id}"),
+      ("songs", "/bands/{id}/songs"),
+      ("parts", "/bands/{id}/parts"),
+      ("players", "/bands/{id}/players"),
+      ("show", "/bands/{id}/shows/{show_id}"),
+      ("sheet", "/bands/{id}/shows/{show_id}/sheets/{player_id}"),
+    ] {
+      tab.visit(path)
+      if tab.overflows_horizontally(css("html")) { too_wide.push(screen) }
+    }
+
+    expect too_wide == []
+  })
+}
