@@ -45,7 +45,7 @@ Refusing everything would meet those rules. So it's also proved that a leader's 
 
 ### Who sees a band
 - Its songs, show details, instruments and link are private rows, and its parts and set lists are in private tables (src/private_tables.stet). Reading any of them takes that band's Reader, and the compiler checks that only two functions make one. It's proved that one lets in just the band's players, and the other just someone with its current link.
-- Someone who isn't a player gets one and the same refusal, whatever is saved, from each query that takes a band's id without a link, and from each mutation in orders.stet or parts.stet, or accepting a suggestion (src/privacy.stet).
+- Someone who isn't a player gets one and the same refusal, whatever is saved, from each query and mutation that takes a band without its link (src/privacy.stet).
 
 That last proof covers only the exports that it lists. A band's name and players need no Reader, and nor do the ids and counts of its songs, shows and instruments, so only tests would notice a new query that gave those away. Nothing checks how long a reply takes.
 

@@ -1,8 +1,8 @@
 // Proves that someone who isn't in a band always gets the same refusal, whatever it has saved and
-// whatever they guess. Nothing calls this code. Add a line for each new query that takes a band.
-import calls { CallError, Seen }
+// whatever they guess. Nothing calls this code. Add a line for each new export that takes a band.
+import calls { CallError, Edit, Seen }
 import error
-import server/backend { User }
+import server/backend { Tx, User }
 import ../share/moves { Move }
 import ./bands
 import ./orders
@@ -44,8 +44,7 @@ pub fn queries_refuse_outsiders(user: User, db: State, band_id: Text, id: Text) 
     and is_refused(() => suggestions.for_show(user, db, band_id, id))
 }
 
-// These are the mutations that edit a set list or a part.
-pub fn mutations_refuse_outsiders(
+pub fn order_and_part_mutations_refuse_outsiders(
   user: User,
   edit db: State,
   band_id: Text,
@@ -67,4 +66,68 @@ pub fn mutations_refuse_outsiders(
     and is_refused(() => suggestions.accept(user, edit db, band_id, show_id, suggestion))
     and is_refused(() => parts.set(user, edit db, song_id, band_id, part))
     and is_refused(() => parts.fill_in(user, edit db, band_id, song_ids, part))
+}
+
+pub fn song_and_setup_mutations_refuse_outsiders(
+  user: User,
+  edit db: State,
+  edit tx: Tx,
+  band_id: Text,
+  id: Text,
+  song: Seen<songs.ListedSong>,
+  song_change: Edit<songs.SongDetails>,
+  setup_name: Seen<state.SetupName>,
+  seconds: state.ChangeSeconds,
+  setup_change: Edit<setups.SetupDetails>,
+) -> Bool fails nothing {
+  claim result
+
+  if db.is_player(user.id, band_id) { return true }
+  is_refused(() => songs.add(user, edit db, edit tx, band_id, song.value.details))
+    and is_refused(() => songs.update(user, edit db, band_id, id, song_change))
+    and is_refused(() => songs.delete(user, edit db, band_id, song))
+    and is_refused(() => setups.add(user, edit db, edit tx, band_id, setup_name.value, seconds))
+    and is_refused(() => setups.update(user, edit db, band_id, id, setup_change))
+    and is_refused(() => setups.delete(user, edit db, band_id, id, setup_name))
+}
+
+pub fn show_mutations_refuse_outsiders(
+  user: User,
+  edit db: State,
+  edit tx: Tx,
+  band_id: Text,
+  id: Text,
+  copy_of: Text?,
+  show: Seen<shows.ShowDetails>,
+  change: Edit<shows.ShowDetails>,
+  end: suggestions.End,
+  is_pinned: Bool,
+) -> Bool fails nothing {
+  claim result
+
+  if db.is_player(user.id, band_id) { return true }
+  is_refused(() => shows.add(user, edit db, edit tx, band_id, copy_of, show.value))
+    and is_refused(() => shows.update(user, edit db, band_id, id, change))
+    and is_refused(() => shows.delete(user, edit db, band_id, id, show))
+    and is_refused(() => suggestions.pin(user, edit db, band_id, id, end, is_pinned))
+}
+
+pub fn band_mutations_refuse_outsiders(
+  user: User,
+  edit db: State,
+  edit tx: Tx,
+  player_id: Text,
+  band: Seen<bands.ListedBand>,
+  change: Edit<bands.Name>,
+) -> Bool fails nothing {
+  claim result
+
+  band_id = band.value.id
+  if db.is_player(user.id, band_id) { return true }
+  is_refused(() => bands.rename(user, edit db, band_id, change))
+    and is_refused(() => bands.delete(user, edit db, band))
+    and is_refused(() => players.replace_link(user, edit db, edit tx, band_id))
+    and is_refused(() => players.leave(user, edit db, band_id))
+    and is_refused(() => players.remove(user, edit db, edit tx, band_id, player_id))
+    and is_refused(() => players.hand_over(user, edit db, band_id, player_id))
 }
