@@ -30,7 +30,7 @@ These stop short of drawing it on the page, and don't say that a player's reques
 - It names the song that it moves, and leaves a kept opener or closer in place.
 - A move keeps every song, and leaves the others in order (share/moves.stet).
 
-The first two are about the function `suggest`. That the query passes on its answer, and that accepting works it out again, is only tested.
+The first two hold for what the query answers, and for any suggestion at the moment that it's accepted. That a current suggestion is accepted and not refused is only tested.
 
 ### Every mutation, including any that's added later
 These are in src/rules.stet, and are checked on every save as well.

@@ -41,6 +41,8 @@ fn suggest(db: State, viewer: Viewer, show_id: Str) -> Suggestion? {
 }
 
 export query for_show(user: User, db: State, band_id: Text, show_id: Text) -> Advice {
+  claim if succeeds { is_right_for(db, user, band_id, show_id, result.suggestion) }
+
   viewer = access.as_player(db, user, band_id)
   pinned = access.show(db, viewer, show_id).pinned
   Advice {
@@ -61,6 +63,7 @@ export mutation accept(
   spec song_ids = seen.value.song_ids
   spec move = seen.value.move
   claim if succeeds { (old db).has_list(band_id, show_id, song_ids) }
+  claim if succeeds { is_right_for(old db, user, band_id, show_id, seen.value) }
   claim if succeeds {
     db.has_list(band_id, show_id, moved(song_ids, move.from, move.to))
   }
@@ -100,6 +103,18 @@ export mutation pin(
 }
 
 // ## What's proved
+
+spec fn is_right_for(
+  db: State,
+  user: User,
+  band_id: Text,
+  show_id: Text,
+  found: Suggestion?,
+) -> Bool {
+  access.as_player(db, user, band_id) returns viewer
+    and is_best_for_saved_rows(db, viewer, show_id, found)
+    and if found is some(suggestion) { suggestion.is_safe_to_accept(db, band_id, show_id) }
+}
 
 // `lineup.load` has its own claim that it gives what's saved.
 spec fn is_best_for_saved_rows(
