@@ -71,7 +71,7 @@ type SearchSeed = u8 where it < 8
 // This sends generated requests as a band's leader and player, and fails if one gets a 500.
 test "no request panics or breaks a rule" (seed: SearchSeed) with scenarios {
   set_time_limit(5m)
-  request_search.run(play, seed, set_up_removal)
+  request_search.run(play, seed, set_up_search)
 }
 
 // List what a lower role may use after `except`, so that a route that's added later is refused too.
@@ -104,6 +104,32 @@ fn set_up_removal(name: Str) -> Customer {
   band_id = set_up_band(name, leader, [copy bandmate, copy dropped])
   removal = leader.new_call(Server.players.remove(band_id, dropped_id))
   Customer { people: [leader, bandmate], leavers: [(dropped, removal)] }
+}
+
+// The search only gets these calls to save by replaying ones that did.
+fn set_up_search(name: Str) -> Customer {
+  customer = set_up_removal(name)
+  (leader, bandmate) = (copy customer.people[0], copy customer.people[1])
+  band = leader.send(Server.bands.mine())[0]
+  _ = leader.send(Server.bands.rename(band.id, Edit.of(band.name, "The New {name}s")))
+
+  bandmate_id = leader.send(Server.players.list(band.id))[1].id
+  for (person, going) in [
+    (copy bandmate, Server.players.leave(band.id)),
+    (copy leader, Server.players.remove(band.id, bandmate_id)),
+  ] {
+    person.send(going)
+    code = leader.send(Server.players.invitation_code(band.id)) else never
+    bandmate.send(Server.players.join(band.id, code))
+  }
+
+  repertoire = leader.send(Server.songs.list(band.id))
+  bandmate.send(Server.parts.fill_in(band.id, repertoire.map(song => song.id), :sits_out))
+  (first, details) = (song_details("Jam", "2:00"), song_details("Encore for {name}", "1:00"))
+  id = leader.send(Server.songs.add(band.id, first))
+  _ = leader.send(Server.songs.update(band.id, id, Edit.of(first, details)))
+  leader.send(Server.songs.delete(band.id, Seen.of(songs.ListedSong { id, details })))
+  customer
 }
 
 // Returns the band's id.
