@@ -4,6 +4,9 @@
 - **Do the pauses around a song that someone sits out count as sitting out?** We say yes. A player is free from the end of the last song that they played, so they also get on with a change while the band waits for somebody else.
 - **What about a part that hasn't been entered?** We assume that the player is on stage with whatever they already hold. That needs no change and gives them no time off. The set list says whose parts are missing, since its figures may move.
 - **When is a list outdated?** When its songs or their order differ from what's saved. A suggested move is also outdated if it's no longer the best one, or saves a different time than was shown, and an Undo if it would now give a different list than when it was pressed.
+- **Who leads a band whose leader's account is disabled or lost?** Nobody else can, so its songs and set lists are frozen. A leader can even hand the band to a disabled player, and can't take it back. The alternative is to refuse that, and to let a player take over.
+- **May two players in a band have the same name?** They may, and then "waiting for Sam" doesn't say which. Nobody can change their own name. The alternative is to let them, or to give each a name within the band.
+- **Does keeping the closer keep a song or a place?** We keep the place, and likewise the opener's. So a song that's added to the end becomes the kept closer, and the old one may be suggested for a move. A copy of a show keeps neither end.
 
 ## Rules that always hold
 Who may see and do what:
@@ -29,7 +32,7 @@ The set list:
 - The leader can keep the opener or the closer in place. That limits what's suggested, and not what the leader may drag.
 - Undo takes back the last change to a set list, and a second Undo puts it back. It isn't offered until that change has been saved or has failed, and it doesn't bring back a song that has been deleted. Moving a song to where it already is doesn't count as a change.
 - Adding or removing a song isn't a reordering, so it can be done from an outdated list.
-- Deleting a song takes it off every set list, including those of past shows. A setup can't be deleted while a part uses it.
+- Deleting a song takes it off every set list, including those of past shows, and leaves those lists with nothing to undo. A setup can't be deleted while a part uses it.
 - Parts belong to the song, so every show uses the current ones. A show whose date has passed is listed apart, and can still be edited or copied.
 - Every player can read and print the others' sheets.
 - Removing a player replaces the invitation link. The parts of someone who has left stop counting, and are there again if they rejoin.

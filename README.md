@@ -39,6 +39,8 @@ These are in src/rules.stet, and are checked on every save as well.
 - A set list is only reordered by a request that brings the list as it's saved. A mutation that changes one without that has to prove that the songs which stay keep their order (src/running_order.stet).
 - A private row belongs to the band that it's saved under.
 
+The second lets a mutation add its own caller to any band. It's proved that `players.join` needs the link, but only tests would notice a new way in that didn't.
+
 The third rests on the compiler's check that the server never calls `Seen.of`, except to take the list out of a suggestion that it was sent. Code that set out to forge a `Seen`, by decoding one as a request's is, wouldn't be stopped. That the page sends the list that was on the screen is only tested.
 
 Refusing everything would meet those rules. So it's also proved that a leader's move within the current list is accepted, and that just that move is saved. An Undo that's accepted saves just the list that its request expected.
@@ -53,7 +55,8 @@ That last proof covers only the exports that it lists. A band's name and players
 - What the page draws and says. The set list, the totals and every sheet are read for bands that are drawn at random, and compared with a model that plays the show out a second at a time (src/model_band.tests). The timeline and the suggestion's card are compared with one show that was worked out by hand (src/sample_show.tests).
 - The figures in the lists of shows and songs, what Undo restores, which of two equal moves is suggested, and which song it's said to follow. These are compared with that model too, through drawn edits (src/against_model.tests).
 - That no route at all tells a stranger, an admin, a removed player or a visitor anything of a band, and that a link tells only its name and its leader's. src/secrets.tests changes its parts, set lists, instruments, songs, shows, players and name in one of two worlds, and compares the replies.
-- The limits, repeated names, outdated screens, people acting at once, lost replies, crashes and restarts.
+- That Undo waits for the leader's latest change, and that "Fill in the rest" enters only what was shown.
+- The limits, long or repeated names, shows passing at midnight, outdated screens, people acting at once, lost replies, crashes and restarts.
 
 ## What's only checked at run time
 Every save checks that a set list repeats no song, that parts and set lists refer only to songs and instruments that exist, that a deleted band leaves nothing behind, and that only staff set someone else's name.
