@@ -44,6 +44,10 @@ export mutation fill_in(
 ) {
   viewer = access.as_player(db, user, band_id)
   shown = Set.of(song_ids)
+  if not song_ids.is_empty() and not access.song_ids(db, viewer).any(id => shown.has(id)) {
+    fail calls.not_found("Those songs have been deleted.")
+  }
+
   for song_id in songs_without_part(db, viewer) {
     if shown.has(song_id) { save(edit db, viewer, song_id, part) }
   }

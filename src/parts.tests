@@ -6,6 +6,7 @@ import ./drawn_edits { Step, take_step }
 import ./main { play }
 import ./sample_band { night_owls }
 import ./setups
+import ./bands
 
 with scenarios
 
@@ -40,6 +41,15 @@ test "filling in the rest leaves out a song that the player hasn't seen" with te
     _ = band.add_song("Bramble")
     wait(6s)
     expect chosen(tab) == ["Sit out"] and tab.is_visible("1 song still to enter")
+  })
+}
+
+test "filling in only songs that the band doesn't have is refused" {
+  play(() => {
+    band = night_owls()
+    (anchor, duo) = (band.add_song("Anchor"), band.bo.send(Server.bands.start("Bo's Duo")))
+    expect band.bo.send(Server.parts.fill_in(duo, [anchor], :sits_out)) fails e
+      and e.kind is :not_found
   })
 }
 
