@@ -1,11 +1,6 @@
 # Notes
 
 ## Open questions
-- **Do the pauses around a song that someone sits out count as sitting out?** We say yes. A player is free from the end of the last song that they played, so they also get on with a change while the band waits for somebody else.
-- **What about a part that hasn't been entered?** We assume that the player is on stage with whatever they already hold. That needs no change and gives them no time off. The set list says whose parts are missing, since its figures may move.
-- **When is a list outdated?** When its songs or their order differ from what's saved. A suggested move is also outdated if it's no longer the best one, or saves a different time than was shown, and an Undo if it would now give a different list than when it was pressed.
-- **Who leads a band whose leader's account is disabled or lost?** Nobody else can, so its songs and set lists are frozen. A leader can even hand the band to a disabled player, and can't take it back. The alternative is to refuse that, and to let a player take over.
-- **May two players in a band have the same name?** They may, and then "waiting for Sam" doesn't say which. Nobody can change their own name. The alternative is to let them, or to give each a name within the band.
 - **Does keeping the closer keep a song or a place?** We keep the place, and likewise the opener's. So a song that's added to the end becomes the kept closer, and the old one may be suggested for a move. A copy of a show keeps neither end.
 
 ## Rules that always hold
@@ -14,18 +9,22 @@ Who may see and do what:
 - Only a band's players can see anything of it, apart from its name and its leader's, which its invitation link shows. The site's staff and admins look after accounts, and see no more of a band than any stranger.
 - Nobody is put in a band by someone else. They join by the band's link, which only the leader is shown.
 - A band has one leader, who is one of its players. Only the leader changes the band, its songs, its shows and their order, or removes another player.
+- A band is never handed to a disabled account, and nobody can take one over, even if its leader is disabled.
+- No two players of a band are shown under the same name.
 - Players alone edit their own instruments, change times and parts. Not even the leader can, though a part goes when its song is deleted, and everything goes with the band.
 
 The set list:
-- A pause equals the longest unfinished change among the players, after counting any time they've spent sitting out.
+- A pause equals the longest unfinished change among the players, after counting any time they've spent sitting out. The pauses count toward that time, since a player is free from the end of the last song that they played.
+- A player whose part hasn't been entered is on stage with the setup that they already hold. That needs no change and gives them no time off.
 - No song starts before everyone who plays it has had the time that they asked for.
-- A reordering made from an outdated list is refused.
+- A reordering made from an outdated list is refused. A list is outdated when its songs or their order differ from what's saved. A suggested move is also outdated if it's no longer the best one, or saves a different time than was shown, and an Undo if it would now give a different list than when it was pressed.
 - A move never loses or repeats a song. A set list has only the band's songs, each at most once.
 - The suggested move saves just what it says, and no other single move saves more. If none saves anything, none is suggested.
 
 ## Other rules
 - A *setup* is an instrument or a tuning. Its player says how long it takes to change to it, and may give another time for coming from a particular setup.
 - Everyone's first setup is ready before the show, so it needs no change, even if they sit out the opening songs.
+- The set list says whose parts are missing, since its figures may move.
 - "Fill in the rest" enters only the songs that the player's screen showed as missing. One that the leader has added since is still to enter.
 - If several players tie for the longest unfinished change, each is named, and the pause counts toward each one's total.
 - A move takes one song to another place. Of moves that save the same, the shortest is suggested, and then the one whose song comes first.
@@ -37,5 +36,7 @@ The set list:
 - Every player can read and print the others' sheets.
 - Removing a player replaces the invitation link. The parts of someone who has left stop counting, and are there again if they rejoin.
 - A leader has to hand the band over before leaving it.
+- Anyone can change their own name, to any that isn't blank and has up to 100 characters, even if it's another's. It changes in all of their bands.
+- Of a band's players who have the same name, compared as titles are, the one who joined first is shown plainly. Each later one, in joining order, gets the lowest number from 2 that makes a name which no other current player has or has been given, as in "Bo (2)". The numbers follow the band as it is now, and someone who rejoins is its newest player.
 - Within a band no two songs have the same title, and no player has two setups with the same name, whatever the capitals.
 - The limits are 30 bands for a person; 20 players, 300 songs and 200 shows for a band; 12 setups for a player; and 60 songs for a set list. A song lasts up to 59:59, and a change up to 900 seconds.
