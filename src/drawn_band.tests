@@ -3,7 +3,7 @@ import calls { Edit }
 import random
 import server/scenarios { TestClient }
 import ../share/clock { Length }
-import ./model_band { ModelBand, ModelPlayer, ModelSetup }
+import ./model_band { ModelBand, ModelPlayer, ModelSetup, with_song_added }
 import ./orders
 import ./parts { Part }
 import ./sample_band { SampleBand, show_details }
@@ -11,6 +11,7 @@ import ./setups
 import ./shows
 import ./songs { SongDetails }
 import ./state { Pinned }
+import ./suggestions
 
 // `earlier` is the list before its last change.
 pub data DrawnShow {
@@ -45,7 +46,7 @@ pub fn DrawnBand.new(real: SampleBand, seed: u64) -> DrawnBand {
     }
   }
 
-  for _ in 0..2 { band.add_show() }
+  for may_keep_ends in [false, true] { band.add_show(may_keep_ends) }
   band
 }
 
@@ -113,13 +114,21 @@ pub fn DrawnBand.set_part(edit self, who: Size, song_id: Str) {
   @model.players[who].parts[song_id] = part
 }
 
-fn DrawnBand.add_show(edit self) {
+pub fn DrawnBand.pin_ends(edit self, show_id: Str) -> Pinned {
+  pinned = Pinned { opener: @pick([true, false]), closer: @pick([true, false]) }
+  @real.ann.send(Server.suggestions.pin(@real.id, show_id, :opener, pinned.opener))
+  @real.ann.send(Server.suggestions.pin(@real.id, show_id, :closer, pinned.closer))
+  pinned
+}
+
+fn DrawnBand.add_show(edit self, may_keep_ends: Bool) {
   var show = DrawnShow { id: @real.ann.send(Server.shows.add(@real.id, none, show_details("Gig"))) }
+  if may_keep_ends { show.pinned = @pin_ends(show.id) }
   var song_ids = @model.songs.keys()
   @rng.shuffle(edit song_ids)
   for song_id in song_ids[@rng.below(3)..] {
     @real.ann.send(Server.orders.add_song(show.id, @real.id, song_id))
-    show.change_to(show.song_ids + [song_id])
+    show.change_to(with_song_added(show.song_ids, song_id, show.pinned))
   }
 
   @shows.push(show)

@@ -1,19 +1,21 @@
 // Everything that can alter a drawn band's figures, done both on the server and in the model.
 import calls { Edit, Seen }
 import ../share/moves { Move }
-import ./drawn_band { DrawnBand }
-import ./model_band { ModelPlayer, with_song_moved }
+import ./drawn_band { DrawnBand, DrawnShow }
+import ./model_band { ModelPlayer, with_song_added, with_song_moved }
 import ./orders
 import ./parts
 import ./players
+import ./sample_band { show_details }
 import ./setups
+import ./shows
 import ./songs { ListedSong }
 import ./suggestions
 
 pub type Step = by_player(PlayerStep) | to_songs(SongStep) | to_show(ShowStep)
 pub type PlayerStep = set_part | fill_in | add_setup | retime_setup | delete_setup | leave
 pub type SongStep = add | update | delete
-pub type ShowStep = add_or_remove | move | undo | accept | pin
+pub type ShowStep = add_or_remove | move | undo | accept | pin | make_copy
 
 pub fn take_step(edit band: DrawnBand, step: Step) {
   match step {
@@ -110,7 +112,7 @@ fn show_step(edit band: DrawnBand, step: ShowStep) {
         show.change_to(show.song_ids.filter(other => other != id))
       } else {
         ann.send(Server.orders.add_song(show.id, band_id, id))
-        show.change_to(show.song_ids + [id])
+        show.change_to(with_song_added(show.song_ids, id, show.pinned))
       }
     }
     :move => if not show.song_ids.is_empty() {
@@ -126,11 +128,10 @@ fn show_step(edit band: DrawnBand, step: ShowStep) {
       ann.send(Server.suggestions.accept(band_id, show.id, Seen.of(best)))
       show.change_to(with_song_moved(show.song_ids, best.move))
     }
-    :pin => {
-      show.pinned.opener = band.pick([true, false])
-      show.pinned.closer = band.pick([true, false])
-      ann.send(Server.suggestions.pin(band_id, show.id, :opener, show.pinned.opener))
-      ann.send(Server.suggestions.pin(band_id, show.id, :closer, show.pinned.closer))
+    :pin => show.pinned = band.pin_ends(show.id)
+    :make_copy => {
+      id = ann.send(Server.shows.add(band_id, show.id, show_details("Gig")))
+      band.shows.push(DrawnShow { ..show, id, earlier: show.song_ids })
     }
   }
 

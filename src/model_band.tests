@@ -131,6 +131,13 @@ pub fn with_song_moved(song_ids: [Text], move: Move) -> List<Text> {
   others[..move.to] + [song_ids[move.from]] + others[move.to..]
 }
 
+pub fn with_song_added(song_ids: [Text], id: Text, pinned: Pinned) -> List<Text> {
+  closer = song_ids.last() else return [id]
+  is_kept_opener = pinned.opener and song_ids.first() == closer
+  if not pinned.closer or is_kept_opener { return song_ids + [id] }
+  song_ids.filter(other => other != closer) + [id, closer]
+}
+
 // Plays the show out again after every move.
 pub fn ModelBand.best_move(self, song_ids: [Text], pinned: Pinned) -> Suggestion? {
   silence = @play_out(song_ids).silence

@@ -6,12 +6,17 @@ import ../share/moves { Move, moved }
 import ./access
 import ./limits
 import ./running_order { RunningOrder }
-import ./state { State }
+import ./state { Pinned, State }
 
 const outdated =
   "The set list has changed since you saw it, so nothing was moved. Have another look."
 
 export mutation add_song(user: User, edit db: State, show_id: Text, band_id: Text, song_id: Text) {
+  spec before = (old db).saved_list(band_id, show_id)
+  spec pinned = access.saved_show(old db, band_id, show_id)?.pinned else Pinned {}
+  claim if succeeds { is_added(song_id, before, db.saved_list(band_id, show_id), pinned) }
+  claim if succeeds { keeps_its_ends(before, db.saved_list(band_id, show_id), pinned) }
+
   leader = access.as_leader(db, user, band_id)
   current = access.order(db, leader, show_id).song_ids
   _ = access.song(db, leader, song_id)
@@ -93,4 +98,21 @@ export mutation undo(
 pub fn undone(db: State, band_id: Str, order: RunningOrder) -> List<Text>? {
   earlier = order.made_from.filter(id => db.songs.has((band_id, id)))
   if earlier == order.song_ids { none } else { earlier }
+}
+
+// ## What's proved
+
+spec fn is_added(song_id: Text, before: [Text], after: [Text], pinned: Pinned) -> Bool {
+  if before.has(song_id) { return after == before }
+  goes_last = not pinned.closer or before.is_empty() or (before.size == 1 and pinned.opener)
+  if goes_last { return after == before + [song_id] }
+  after == before[..before.size - 1] + [song_id, before[before.size - 1]]
+}
+
+// The harm to rule out is losing an end that the leader has asked to keep. A lone song can't stay
+// at both ends, so it stays the opener.
+spec fn keeps_its_ends(before: [Text], after: [Text], pinned: Pinned) -> Bool {
+  if before.is_empty() { return true }
+  if pinned.opener and after.first() != before.first() { return false }
+  not pinned.closer or after.last() == before.last() or (pinned.opener and before.size == 1)
 }

@@ -62,3 +62,8 @@ pub spec fn State.saved_part(self, band_id: Text, player_id: Text, song_id: Text
 pub spec fn State.has_list(self, band_id: Text, show_id: Text, song_ids: [Text]) -> Bool {
   @orders.row((band_id, show_id)) is some(order) and order.song_ids == song_ids
 }
+
+pub spec fn State.saved_list(self, band_id: Text, show_id: Text) -> [Text] {
+  order = @orders.row((band_id, show_id)) else return []
+  order.song_ids
+}

@@ -27,6 +27,11 @@ export mutation add(
   copy_of: Text?,
   details: ShowDetails,
 ) -> Text {
+  claim if succeeds and copy_of is some(original) {
+    access.saved_show(db, band_id, result)?.pinned
+      == access.saved_show(old db, band_id, original)?.pinned
+  }
+
   leader = access.as_leader(db, user, band_id)
   if db.shows.count_under(band_id) >= limits.shows_per_band {
     fail calls.invalid("A band can have up to {limits.shows_per_band} shows. Delete an old one.")
