@@ -1,7 +1,7 @@
 # Notes
 
 ## Open questions
-- **Does keeping the closer keep a song or a place?** We keep the place, and likewise the opener's. So a song that's added to the end becomes the kept closer, and the old one may be suggested for a move. A copy of a show keeps neither end.
+None.
 
 ## Rules that always hold
 Who may see and do what:
@@ -19,6 +19,7 @@ The set list:
 - No song starts before everyone who plays it has had the time that they asked for.
 - A reordering made from an outdated list is refused. A list is outdated when its songs or their order differ from what's saved. A suggested move is also outdated if it's no longer the best one, or saves a different time than was shown, and an Undo if it would now give a different list than when it was pressed.
 - A move never loses or repeats a song. A set list has only the band's songs, each at most once.
+- Neither adding a song nor taking a suggestion ever displaces a kept opener or closer. The one exception is a lone song that's kept at both ends, which stays the opener when another is added.
 - The suggested move saves just what it says, and no other single move saves more. If none saves anything, none is suggested.
 
 ## Other rules
@@ -28,9 +29,10 @@ The set list:
 - "Fill in the rest" enters only the songs that the player's screen showed as missing. One that the leader has added since is still to enter.
 - If several players tie for the longest unfinished change, each is named, and the pause counts toward each one's total.
 - A move takes one song to another place. Of moves that save the same, the shortest is suggested, and then the one whose song comes first.
-- The leader can keep the opener or the closer in place. That limits what's suggested, and not what the leader may drag.
+- The leader can keep the opener or the closer in place. They may still drag or remove any song, and a tick then keeps whichever song is at that end. A copy of a show starts with the original's ticks.
+- While the closer is kept, an added song goes just before it, and the box for adding says so. It goes last only if the list is empty, or if its one song is also the kept opener.
 - Undo takes back the last change to a set list, and a second Undo puts it back. It isn't offered until that change has been saved or has failed, and it doesn't bring back a song that has been deleted. Moving a song to where it already is doesn't count as a change.
-- Adding or removing a song isn't a reordering, so it can be done from an outdated list.
+- Adding or removing a song isn't a reordering, so it can be done from an outdated list. It goes by the list and the ticks as they're saved.
 - Deleting a song takes it off every set list, including those of past shows, and leaves those lists with nothing to undo. A setup can't be deleted while a part uses it.
 - Parts belong to the song, so every show uses the current ones. A show whose date has passed is listed apart, and can still be edited or copied.
 - Every player can read and print the others' sheets.

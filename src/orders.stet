@@ -2,6 +2,7 @@
 // page finds a pending call by.
 import calls { Seen }
 import server/backend { User }
+import ../share/adding { goes_before_closer }
 import ../share/moves { Move, moved }
 import ./access
 import ./limits
@@ -14,18 +15,26 @@ const outdated =
 export mutation add_song(user: User, edit db: State, show_id: Text, band_id: Text, song_id: Text) {
   spec before = (old db).saved_list(band_id, show_id)
   spec pinned = access.saved_show(old db, band_id, show_id)?.pinned else Pinned {}
-  claim if succeeds { is_added(song_id, before, db.saved_list(band_id, show_id), pinned) }
-  claim if succeeds { keeps_its_ends(before, db.saved_list(band_id, show_id), pinned) }
+  claim if succeeds {
+    is_added(song_id, before, db.saved_list(band_id, show_id), pinned)
+  }
+
+  claim if succeeds {
+    keeps_its_ends(before, db.saved_list(band_id, show_id), pinned)
+  }
 
   leader = access.as_leader(db, user, band_id)
-  current = access.order(db, leader, show_id).song_ids
+  saved = access.order(db, leader, show_id)
+  current = saved.song_ids
   _ = access.song(db, leader, song_id)
   if current.has(song_id) { return }
   if current.size >= limits.songs_per_show {
     fail calls.invalid("A set list can have up to {limits.songs_per_show} songs.")
   }
 
-  db.put_order(band_id, show_id, RunningOrder.in_same_order(current, current + [song_id]))
+  Pinned { opener, closer } = access.show(db, leader, show_id).pinned
+  at = current.size - (if goes_before_closer(current.size, opener, closer) { 1 } else { 0 })
+  db.put_order(band_id, show_id, saved.with_song(song_id, at))
 }
 
 export mutation remove_song(

@@ -27,6 +27,21 @@ pub fn RunningOrder.reordered(seen: Seen<List<Text>>, song_ids: List<Text>) -> R
   RunningOrder { song_ids, made_from: seen.value }
 }
 
+pub fn RunningOrder.with_song(self, song_id: Text, at: Size) -> RunningOrder {
+  require at <= @song_ids.size and not @song_ids.has(song_id)
+  claim result.song_ids == @song_ids[..at] + [song_id] + @song_ids[at..]
+
+  (earlier, later) = (@song_ids[..at], @song_ids[at..])
+  song_ids = earlier + [song_id] + later
+  prove earlier.filter(id => @song_ids.has(id)) == earlier
+  prove later.filter(id => @song_ids.has(id)) == later
+  prove earlier + later == @song_ids
+  prove song_ids.filter(id => @song_ids.has(id)) == earlier + later
+  prove every id in @song_ids { song_ids.has(id) }
+  prove @song_ids.filter(id => song_ids.has(id)) == @song_ids
+  RunningOrder.in_same_order(@song_ids, song_ids)
+}
+
 pub fn RunningOrder.without(self, song_id: Text) -> RunningOrder {
   if not @song_ids.has(song_id) { return self }
   RunningOrder.in_same_order(@song_ids, @song_ids.filter(id => id != song_id))

@@ -6,7 +6,7 @@ import server/private_rows { Private }
 import ./access
 import ./limits
 import ./running_order { RunningOrder }
-import ./state { Name, Show, SlotMinutes, State }
+import ./state { Name, Pinned, Show, SlotMinutes, State }
 
 pub data ShowDetails { name: Name, date: time.Date, slot_minutes: SlotMinutes? = none }
 
@@ -18,7 +18,7 @@ export query one(user: User, db: State, band_id: Text, id: Text) -> ShowDetails 
   ShowDetails(access.show(db, access.as_player(db, user, band_id), id))
 }
 
-// Returns the new show's id. It starts with the set list of `copy_of`, or else an empty one.
+// Returns the new show's id. It starts with the set list and the kept ends of `copy_of`, if any.
 export mutation add(
   user: User,
   edit db: State,
@@ -37,15 +37,15 @@ export mutation add(
     fail calls.invalid("A band can have up to {limits.shows_per_band} shows. Delete an old one.")
   }
 
-  ShowDetails { name, date, slot_minutes } = details
-  id = tx.new_id()
-  db.shows.insert((band_id, id), Private(band_id, Show { name, date, slot_minutes }))
-  song_ids: List<Text> = if copy_of is some(other) {
-    access.order(db, leader, other).song_ids
-  } else {
-    []
+  var song_ids = List<Text>(), pinned = Pinned {}
+  if copy_of is some(original) {
+    song_ids = access.order(db, leader, original).song_ids
+    pinned = access.show(db, leader, original).pinned
   }
 
+  ShowDetails { name, date, slot_minutes } = details
+  id = tx.new_id()
+  db.shows.insert((band_id, id), Private(band_id, Show { name, date, slot_minutes, pinned }))
   db.insert_order(band_id, id, RunningOrder.in_same_order(song_ids, song_ids))
   id
 }

@@ -4,11 +4,12 @@ import icons { Icon }
 import text_search
 import extra/sortable { Sortable }
 import widgets/combobox
+import ../../share/adding { goes_before_closer }
 import ../../share/moves { Move, moved }
 import ../../src/orders
 import ../../src/set_lists { SetList }
 import ../../src/songs { ListedSong }
-import ../../src/suggestions
+import ../../src/suggestions { Advice }
 import ./entry_row { EntryRow }
 
 pub view FixedOrder(list: SetList) {
@@ -55,13 +56,19 @@ pub view EditableOrder(band_id: Str, show_id: Str, list: SetList) {
   </Sortable>
 }
 
-pub view OrderToolbar(band_id: Str, show_id: Str, list: SetList, repertoire: List<ListedSong>) {
+pub view OrderToolbar(band_id: Str, show_id: Str, list: SetList, advice: Advice, repertoire: List<ListedSong>) {
   var typed = ""
   live song_ids = list.entries.map(entry => entry.song_id)
   live decision = calls.deciding_on(@song_ids)
   live offered = repertoire.filter(song => {
     not @song_ids.has(song.id) and text_search.contains(song.details.title, @typed)
   })
+
+  live place = if goes_before_closer(@song_ids.size, advice.keeps_opener, advice.keeps_closer) {
+    "before the closer"
+  } else {
+    "to the end"
+  }
 
   // Until a change is answered, an Undo would be for the one before it.
   live is_saving = not (Server.orders.move_song.pending.is_empty()
@@ -73,7 +80,7 @@ pub view OrderToolbar(band_id: Str, show_id: Str, list: SetList, repertoire: Lis
     <div>
       <combobox.Combobox
         aria-label="Add a song"
-        placeholder="Add a song to the end…"
+        placeholder="Add a song {@place}…"
         text={@typed}
         options={@offered}
         mode={:auto_highlight}
