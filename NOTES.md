@@ -29,7 +29,7 @@ The set list:
 - "Fill in the rest" enters only the songs that the player's screen showed as missing. One that the leader has added since is still to enter.
 - If several players tie for the longest unfinished change, each is named, and the pause counts toward each one's total.
 - A move takes one song to another place. Of moves that save the same, the shortest is suggested, and then the one whose song comes first.
-- The leader can keep the opener or the closer in place. They may still drag or remove any song, and a tick then keeps whichever song is at that end. A copy of a show starts with the original's ticks.
+- The leader can keep the opener or the closer in place. They may still drag or remove any song, and a tick then keeps whichever song is at that end. Each tick names its song, and they're shown once the list has two songs. A copy of a show starts with the original's ticks.
 - While the closer is kept, an added song goes just before it, and the box for adding says so. It goes last only if the list is empty, or if its one song is also the kept opener.
 - Undo takes back the last change to a set list, and a second Undo puts it back. It isn't offered until that change has been saved or has failed, and it doesn't bring back a song that has been deleted. Moving a song to where it already is doesn't count as a change.
 - Adding or removing a song isn't a reordering, so it can be done from an outdated list. It goes by the list and the ticks as they're saved.

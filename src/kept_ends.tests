@@ -1,11 +1,13 @@
 // What "Keep the opener" and "Keep the closer" do as songs are added, and as a show is copied.
 import tasks
-import test_tabs { BrowserTab }
-import server/scenarios
+import test_tabs { BrowserTab, css }
+import server/scenarios { becomes_true }
 import ./main { play }
-import ./orders
+import ./orders { shown_initials }
+import ./parts
 import ./sample_band { show_details }
 import ./sample_show { SampleShow, the_cellar }
+import ./setups
 import ./shows
 import ./state { Pinned }
 import ./suggestions
@@ -89,5 +91,77 @@ test "two songs that are added at once both go before the closer" {
     sent = ["Fable", "Gale"].map(it => Server.orders.add_song(show.id, band.id, band.add_song(it)))
     _ = simulate(only: [], () => tasks.map_index(2, i => band.ann.post_call(sent[i])))
     expect show.initials() is "ABCDFGE" | "ABCDGFE"
+  })
+}
+
+// ABCDFE has 40 + 30 + 8 + 20 + 40 seconds of silence, and ABCFDE has 40 + 30 + 8 + 8 + 40.
+test "the closer stays through an added song, its suggestion and Undo" with test_tabs {
+  play(() => {
+    show = the_cellar()
+    band = show.band
+    fable = band.add_song("Fable", "3:00")
+    for (player, name) in [
+      (copy band.ann, "Piano"),
+      (copy band.bo, "Tele"),
+      (copy band.cy, "Upright"),
+    ] {
+      setup = player.send(Server.setups.mine(band.id)).first_where(it => it.details.name == name)
+      player.send(Server.parts.set(fable, band.id, :plays(setup?.id else never)))
+    }
+
+    tab = show.open(band.ann)
+    tab.click("Keep the closer (Ember)")
+    add_on_page(tab, "Fable")
+    expect shown_initials(tab) == "ABCDFE" and tab.texts(css(".stats dd"))[0] == "2:18"
+    expect tab.is_checked("Keep the closer (Ember)")
+    expect tab.is_visible("Move “Dusk” down to number 5, after “Fable”")
+    expect tab.is_visible("The best single move saves 0:12, and leaves 2:06 of silence.")
+    tab.click("Undo")
+    expect shown_initials(tab) == "ABCDE" and tab.texts(css(".stats dd"))[0] == "1:58"
+  })
+}
+
+test "a tick keeps whichever song is at its end, even for an outdated screen" with test_tabs {
+  set_time_limit(2m)
+  play(() => {
+    show = the_cellar()
+    _ = show.band.add_song("Fable")
+    tab = show.open(show.band.ann)
+    phone = show.band.ann.open_tab(tab.address(), browser: "phone")
+    phone.set_network(:offline)
+    tab.click("Keep the closer (Ember)")
+    tab.press_in("Move Ember", "space")
+    for _ in 0..4 { tab.press("up") }
+    tab.press("space")
+    expect tab.is_checked("Keep the closer (Dusk)")
+      and not tab.is_checked("Keep the opener (Ember)")
+
+    expect shown_initials(phone) == "ABCDE"
+    add_on_page(phone, "Fable")
+    phone.set_network(:ok)
+    expect becomes_true(20s, () => shown_initials(phone) == "EABCFD")
+    expect show.initials() == "EABCFD"
+  })
+}
+
+test "a copy's ticks can be cleared, and the original's stay" with test_tabs {
+  play(() => {
+    show = the_cellar()
+    keep(show, Pinned { opener: true, closer: true })
+    (tab, ticks) =
+      (show.open(show.band.ann), ["Keep the opener (Anchor)", "Keep the closer (Ember)"])
+    tab.click("More for this show")
+    tab.click("Copy to a new show")
+    tab.type("Venue or occasion", "The Attic")
+    tab.type("Date", "2027-04-01")
+    tab.click("Add show")
+    expect tab.texts(css("h1")) == ["The Attic"] and ticks.all(tick => tab.is_checked(tick))
+    expect tab.is_visible("No single move saves any time")
+
+    for tick in ticks { tab.click(tick) }
+    expect tab.is_visible("Move “Anchor” down to number 5, after “Ember”")
+    expect tab.is_visible("The best single move saves 0:30, and leaves 1:28 of silence.")
+    original = show.open(show.band.ann)
+    expect ticks.all(tick => original.is_checked(tick))
   })
 }

@@ -130,7 +130,7 @@ test "a copy of a show starts with its set list, and then goes its own way" {
 
 // ## Through the page
 
-fn shown_initials(tab: BrowserTab) -> Text {
+pub fn shown_initials(tab: BrowserTab) -> Text {
   tab.texts(css(".song strong")).map(title => Text(title.first_bytes(1))).join("")
 }
 

@@ -34,14 +34,15 @@ test "the suggestion leaves the opener and the closer alone if it's asked to" wi
   play(() => {
     show = the_cellar()
     tab = show.open(show.band.ann)
-    tab.click("Keep the opener")
+    tab.click("Keep the opener (Anchor)")
     expect tab.is_visible("Move “Ember” up to number 3, after “Bramble”")
     expect tab.is_visible("The best single move saves 0:20, and leaves 1:38 of silence.")
-    tab.click("Keep the closer")
+    tab.click("Keep the closer (Ember)")
     expect tab.is_visible("No single move saves any time")
-    tab.click("Keep the opener")
+    tab.click("Keep the opener (Anchor)")
     tab.reload()
-    expect tab.is_checked("Keep the closer") and not tab.is_checked("Keep the opener")
+    expect tab.is_checked("Keep the closer (Ember)")
+      and not tab.is_checked("Keep the opener (Anchor)")
   })
 }
 
@@ -71,7 +72,7 @@ test "a player sees the suggestion, but can't act on it" with test_tabs {
     show = the_cellar()
     (bo, tab) = (copy show.band.bo, show.open(show.band.bo))
     expect tab.is_visible("Move “Anchor” down to number 5, after “Ember”")
-    expect not tab.is_visible("Make this move") and tab.is_disabled("Keep the opener")
+    expect not tab.is_visible("Make this move") and tab.is_disabled("Keep the opener (Anchor)")
     expect bo.send(accepting(show)) fails e and e.kind is :forbidden
     expect bo.send(Server.suggestions.pin(show.band.id, show.id, :opener, true)) fails e
       and e.kind is :forbidden
@@ -93,11 +94,11 @@ test "a kept opener stays kept when the show's details are edited" with test_tab
   play(() => {
     show = the_cellar()
     tab = show.open(show.band.ann)
-    tab.click("Keep the opener")
+    tab.click("Keep the opener (Anchor)")
     tab.click("More for this show")
     tab.click("Edit details")
     tab.type("Venue or occasion", "The Attic")
     tab.click("Save")
-    expect tab.is_visible("The Attic") and tab.is_checked("Keep the opener")
+    expect tab.is_visible("The Attic") and tab.is_checked("Keep the opener (Anchor)")
   })
 }

@@ -51,7 +51,7 @@ view ShowScreen(band_id: Text, show_id: Text) at "/bands/{band_id}/shows/{show_i
           band_id={band_id}
           show_id={show_id}
           advice={@advice}
-          silence={@list.silence}
+          list={@list}
           is_leader={@band.is_leader}
         />
       }

@@ -2,18 +2,19 @@
 import calls
 import icons { Icon }
 import ../../share/clock { as_clock }
+import ../../src/set_lists { SetList }
 import ../../src/suggestions { Advice, End, Suggestion }
 
-pub view SuggestionCard(band_id: Str, show_id: Str, advice: Advice, silence: Int, is_leader: Bool) {
+pub view SuggestionCard(band_id: Str, show_id: Str, advice: Advice, list: SetList, is_leader: Bool) {
   <div class="suggestion">
     <Icon name={if advice.suggestion is none { icons.check } else { icons.lightbulb }}/>
     <div class="titled">
       if advice.suggestion is some(suggestion) {
         <strong>{instruction(suggestion)}</strong>
         <p>
-          "The best single move saves {as_clock(suggestion.saving)}, and leaves {as_clock(max(0, silence - suggestion.saving))} of silence."
+          "The best single move saves {as_clock(suggestion.saving)}, and leaves {as_clock(max(0, list.silence - suggestion.saving))} of silence."
         </p>
-      } else if silence == 0 {
+      } else if list.silence == 0 {
         <strong>"No silences"</strong>
         <p>"Every song can start as soon as the last one ends."</p>
       } else {
@@ -21,20 +22,26 @@ pub view SuggestionCard(band_id: Str, show_id: Str, advice: Advice, silence: Int
         <p>"It would take several moves, a quicker change, or sitting a song out."</p>
       }
       <div class="row pins">
-        <Pin
-          band_id={band_id}
-          show_id={show_id}
-          end={:opener}
-          is_pinned={advice.keeps_opener}
-          disabled={not is_leader}
-        />
-        <Pin
-          band_id={band_id}
-          show_id={show_id}
-          end={:closer}
-          is_pinned={advice.keeps_closer}
-          disabled={not is_leader}
-        />
+        if list.entries.first() is some(opener) {
+          <Pin
+            band_id={band_id}
+            show_id={show_id}
+            end={:opener}
+            song_title={opener.song.title}
+            is_pinned={advice.keeps_opener}
+            disabled={not is_leader}
+          />
+        }
+        if list.entries.last() is some(closer) {
+          <Pin
+            band_id={band_id}
+            show_id={show_id}
+            end={:closer}
+            song_title={closer.song.title}
+            is_pinned={advice.keeps_closer}
+            disabled={not is_leader}
+          />
+        }
       </div>
     </div>
     if is_leader and advice.suggestion is some(suggestion) {
@@ -60,7 +67,7 @@ view AcceptButton(band_id: Str, show_id: Str, suggestion: Suggestion) {
   </button>
 }
 
-view Pin(band_id: Str, show_id: Str, end: End, is_pinned: Bool, disabled: Bool) {
+view Pin(band_id: Str, show_id: Str, end: End, song_title: Str, is_pinned: Bool, disabled: Bool) {
   live sent = Server.suggestions.pin.pending.last_where(call => call.args.end == end)
 
   <label>
@@ -70,6 +77,6 @@ view Pin(band_id: Str, show_id: Str, end: End, is_pinned: Bool, disabled: Bool) 
       checked={@sent?.args.is_pinned else is_pinned}
       on.change={Server.suggestions.pin(band_id, show_id, end, checked)}
     />
-    "Keep the {end.name}"
+    "Keep the {end.name} ({song_title})"
   </label>
 }
