@@ -1,8 +1,8 @@
 // A player's own instruments and tunings, and how long they take to change to each.
 import calls { Edit, Seen }
-import unicode
 import server/backend { Tx, User }
 import server/private_rows { Private }
+import ../share/names
 import ./access { Viewer }
 import ./limits
 import ./state { ChangeSeconds, Setup, SetupName, State }
@@ -64,9 +64,13 @@ export mutation update(
 
 fn save(edit db: State, viewer: Viewer, id: Str, details: SetupDetails) {
   var setup = Setup { name: details.name, seconds: details.seconds }
-  for (other_id, other) in access.setups_of(db, viewer, viewer.id) {
+  own = access.setups_of(db, viewer, viewer.id)
+
+  // Older rows may have the same name, apart from its spacing. Each can keep the one that it has.
+  keeps_name = own.any(((saved_id, saved)) => saved_id == id and saved.name == details.name)
+  for (other_id, other) in own {
     if other_id == id { continue }
-    if unicode.name_key(other.name) == unicode.name_key(details.name) {
+    if not keeps_name and names.key(other.name) == names.key(details.name) {
       fail calls.invalid("You already have one called {other.name}.")
     }
 

@@ -1,9 +1,9 @@
 // The songs that a band knows. The leader keeps this list, and makes each set list from it.
 import calls { Edit, Seen }
-import unicode
 import server/backend { Tx, User }
 import server/private_rows { Private }
 import ../share/clock { Length }
+import ../share/names
 import ./access { Viewer }
 import ./limits
 import ./state { Name, Note, Song, State }
@@ -53,8 +53,13 @@ export mutation update(
 
 fn save(edit db: State, leader: Viewer, id: Str, details: SongDetails) {
   SongDetails { title, length, note } = details
-  for (other_id, other) in access.repertoire(db, leader) {
-    if other_id != id and unicode.name_key(other.title) == unicode.name_key(title) {
+  repertoire = access.repertoire(db, leader)
+
+  // Older rows may have the same title, apart from its spacing. Each can keep the one that it has.
+  keeps_title = repertoire.any(((saved_id, saved)) => saved_id == id and saved.title == title)
+  title_key = names.key(title)
+  for (other_id, other) in repertoire {
+    if other_id != id and not keeps_title and names.key(other.title) == title_key {
       fail calls.invalid("The band already has a song called {other.title}.")
     }
   }

@@ -1,12 +1,15 @@
 // Wherever titles or names are compared, a run of spaces counts as one.
-import calls { Edit }
+import calls { CallError, Edit }
 import test_tabs { css }
+import server/backend
+import server/private_rows { Private }
 import server/scenarios { Reply }
 import ./main { play }
 import ./sample_band { SampleBand, night_owls, song_details }
 import ./sample_show { the_cellar }
 import ./setups { SetupDetails }
 import ./songs
+import ./state { Setup, Song, sample_state }
 
 with scenarios
 
@@ -101,4 +104,34 @@ test "songs are sorted and found whatever their spacing" with test_tabs {
     adding.press_in("Add a song", "enter")
     expect show.set_list().entries.last()?.song.length.seconds == 62
   })
+}
+
+test "a pair that's already saved can still be edited, and told apart" {
+  (ann, pair) = (backend.fake_user("ann"), ["Blue Moon", "Blue  Moon"])
+  var db = sample_state()
+  for number, name in pair {
+    db.songs.insert(("owls", "{number}"), Private("owls", Song {
+      title: name,
+      seconds: 60,
+      note: "",
+    }))
+
+    db.setups.insert(("owls", "ann", "{number}"), Private("owls", Setup { name, seconds: 5 }))
+  }
+
+  number = each(0..2)
+  (id, name, twin) = ("{number}", pair[number], pair[1 - number])
+  typed = each(name, twin, "Blue   Moon", "Harvest Moon")
+  setup = setups.mine(ann, db, "owls")[number].details
+  longer = Edit.of(song_details(name, "1:00"), song_details(typed, "2:00"))
+  slower = Edit.of(setup, SetupDetails { ..setup, name: typed, seconds: 9 })
+  if typed == name or typed == "Harvest Moon" {
+    expect songs.update(ann, edit db, "owls", id, longer).length.seconds == 120
+    expect setups.update(ann, edit db, "owls", id, slower).seconds == 9
+  } else {
+    expect songs.update(ann, edit db, "owls", id, longer) fails CallError(e)
+      and e.message.contains("already")
+    expect setups.update(ann, edit db, "owls", id, slower) fails CallError(e)
+      and e.message.contains("already")
+  }
 }

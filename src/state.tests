@@ -3,7 +3,7 @@
 import calls { Seen }
 
 // Ann leads a band, and Bo plays the banjo on its one song.
-fn sample_state() -> State {
+pub fn sample_state() -> State {
   var sample = State {}
   sample.bands.insert("owls", band_of("ann", ["ann", "bo"]))
   sample.songs.insert(("owls", "dusk"), Private("owls", Song {

@@ -6,6 +6,7 @@ import extra/sortable { Sortable }
 import widgets/combobox
 import ../../share/adding { goes_before_closer }
 import ../../share/moves { Move, moved }
+import ../../share/names { single_spaced }
 import ../../src/orders
 import ../../src/set_lists { SetList }
 import ../../src/songs { ListedSong }
@@ -61,7 +62,7 @@ pub view OrderToolbar(band_id: Str, show_id: Str, list: SetList, advice: Advice,
   live song_ids = list.entries.map(entry => entry.song_id)
   live decision = calls.deciding_on(@song_ids)
   live offered = repertoire.filter(song => {
-    not @song_ids.has(song.id) and text_search.contains(song.details.title, @typed)
+    not @song_ids.has(song.id) and text_search.contains(single_spaced(song.details.title), single_spaced(@typed))
   })
 
   live place = if goes_before_closer(@song_ids.size, advice.keeps_opener, advice.keeps_closer) {

@@ -4,6 +4,7 @@ import fields
 import icons { Icon }
 import extra/data_table
 import ../../share/clock { as_clock }
+import ../../share/names { single_spaced }
 import ../../src/bands
 import ../../src/overviews { PlayerParts }
 import ../../src/set_lists { ShownPart }
@@ -19,7 +20,8 @@ SongRow is fields.Fields
 
 fn SongRow.new(song: ListedSong) -> SongRow {
   details = song.details
-  SongRow { title: details.title, seconds: details.length.seconds, note: details.note, id: song.id }
+  title = single_spaced(details.title)
+  SongRow { title, seconds: details.length.seconds, note: details.note, id: song.id }
 }
 
 fn columns(players: [PlayerParts], is_leader: Bool) -> List<data_table.Column> {
