@@ -3,7 +3,7 @@ import server/access_test { Customer }
 import server/request_search
 import server/scenarios { TestClient, anonymous }
 import server/two_worlds
-import ./account { joined, signed_in }
+import ./account { change_name, joined, signed_in }
 import ./main { play }
 import ./people { invited }
 import ./bands
@@ -134,6 +134,7 @@ fn set_up_search(name: Str) -> Customer {
 
 // Returns the band's id.
 fn set_up_band(name: Str, leader: TestClient, bandmates: [TestClient]) -> Text {
+  change_name(leader, "Maestro {name}")
   band_id = leader.send(Server.bands.start("The {name}s"))
   code = leader.send(Server.players.invitation_code(band_id)) else never
   for bandmate in bandmates {

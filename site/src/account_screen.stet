@@ -1,9 +1,12 @@
 // A user's own account.
-import ../../src/account
+import editing { Draft }
+import widgets/toasts
+import ../../src/account { UserName }
 import ./layout { Field, Shell }
 
 view AccountScreen() at "/account" in Shell {
   live is_staff = await Server.account.is_staff()
+  live name = await Server.account.my_name()
   var is_changed = false
 
   <title>"Your account"</title>
@@ -12,6 +15,7 @@ view AccountScreen() at "/account" in Shell {
     if @is_staff { <a href="/people">"People"</a> }
   </nav>
   <h1>"Your account"</h1>
+  <NameForm name={@name}/>
   <form
     class="card short-form"
     on.submit={
@@ -39,5 +43,22 @@ view AccountScreen() at "/account" in Shell {
     <p role="status">
       if @is_changed { "Your password has been changed." }
     </p>
+  </form>
+}
+
+view NameForm(name: UserName) {
+  var draft = Draft.of(name)
+
+  <form
+    class="card short-form"
+    edits={edit @draft}
+    key="own-name"
+    on.submit={
+      await Server.account.rename(form)
+      toasts.show("Your name has been changed.", kind: :success)
+    }
+  >
+    <Field label="Name" value={edit @draft} required autocomplete="name"/>
+    <button class="primary">"Change name"</button>
   </form>
 }
