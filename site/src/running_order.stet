@@ -57,12 +57,19 @@ pub view EditableOrder(band_id: Str, show_id: Str, list: SetList) {
   </Sortable>
 }
 
-pub view OrderToolbar(band_id: Str, show_id: Str, list: SetList, advice: Advice, repertoire: List<ListedSong>) {
+pub view OrderToolbar(
+  band_id: Str,
+  show_id: Str,
+  list: SetList,
+  advice: Advice,
+  repertoire: List<ListedSong>,
+) {
   var typed = ""
   live song_ids = list.entries.map(entry => entry.song_id)
   live decision = calls.deciding_on(@song_ids)
   live offered = repertoire.filter(song => {
-    not @song_ids.has(song.id) and text_search.contains(single_spaced(song.details.title), single_spaced(@typed))
+    not @song_ids.has(song.id)
+      and text_search.contains(single_spaced(song.details.title), single_spaced(@typed))
   })
 
   live place = if goes_before_closer(@song_ids.size, advice.keeps_opener, advice.keeps_closer) {

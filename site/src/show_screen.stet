@@ -56,7 +56,13 @@ view ShowScreen(band_id: Text, show_id: Text) at "/bands/{band_id}/shows/{show_i
         />
       }
       if @band.is_leader {
-        <OrderToolbar band_id={band_id} show_id={show_id} list={@list} advice={@advice} repertoire={@repertoire}/>
+        <OrderToolbar
+          band_id={band_id}
+          show_id={show_id}
+          list={@list}
+          advice={@advice}
+          repertoire={@repertoire}
+        />
       }
       if @list.entries.is_empty() {
         <div class="empty">

@@ -5,7 +5,13 @@ import ../../share/clock { as_clock }
 import ../../src/set_lists { SetList }
 import ../../src/suggestions { Advice, End, Suggestion }
 
-pub view SuggestionCard(band_id: Str, show_id: Str, advice: Advice, list: SetList, is_leader: Bool) {
+pub view SuggestionCard(
+  band_id: Str,
+  show_id: Str,
+  advice: Advice,
+  list: SetList,
+  is_leader: Bool,
+) {
   <div class="suggestion">
     <Icon name={if advice.suggestion is none { icons.check } else { icons.lightbulb }}/>
     <div class="titled">
