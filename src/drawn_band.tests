@@ -38,7 +38,7 @@ pub fn DrawnBand.new(real: SampleBand, seed: u64) -> DrawnBand {
   var band = DrawnBand { real, rng: random.new(seed) }
   for _ in 0..band.rng.below(8) + 2 { band.add_song() }
   for who, name in ["Ann", "Bo", "Cy"] {
-    band.model.players.push(ModelPlayer { id: real.player_id(name), name })
+    band.model.players.push(ModelPlayer { id: real.player_id(name), login: name, name })
     for _ in 0..band.pick([0, 2, 2, 3, 3, 4]) { band.add_setup(who) }
     for number in 0..band.model.players[who].setups.size { band.retime_setup(who, number) }
     for song_id in band.model.songs.keys() {
@@ -50,8 +50,8 @@ pub fn DrawnBand.new(real: SampleBand, seed: u64) -> DrawnBand {
   band
 }
 
-pub fn DrawnBand.client(self, name: Str) -> TestClient {
-  match name {
+pub fn DrawnBand.client(self, login: Str) -> TestClient {
+  match login {
     "Ann" => @real.ann
     "Bo" => @real.bo
     else => @real.cy
@@ -82,12 +82,12 @@ pub fn DrawnBand.add_song(edit self) {
 
 pub fn DrawnBand.add_setup(edit self, who: Size) {
   (name, seconds) = (@new_name(), @change_seconds())
-  id = @client(@model.players[who].name).send(Server.setups.add(@real.id, name, seconds))
+  id = @client(@model.players[who].login).send(Server.setups.add(@real.id, name, seconds))
   @model.players[who].setups.push(ModelSetup { id, name, seconds })
 }
 
 pub fn DrawnBand.retime_setup(edit self, who: Size, number: Size) {
-  player = @client(@model.players[who].name)
+  player = @client(@model.players[who].login)
   id = copy @model.players[who].setups[number].id
   seen =
     player.send(Server.setups.mine(@real.id)).first_where(it => it.id == id)?.details else never
@@ -110,7 +110,7 @@ pub fn DrawnBand.new_part(edit self, who: Size) -> Part {
 
 pub fn DrawnBand.set_part(edit self, who: Size, song_id: Str) {
   part = @new_part(who)
-  @client(@model.players[who].name).send(Server.parts.set(song_id, @real.id, part))
+  @client(@model.players[who].login).send(Server.parts.set(song_id, @real.id, part))
   @model.players[who].parts[song_id] = part
 }
 

@@ -1,6 +1,7 @@
 // Everything that can alter a drawn band's figures, done both on the server and in the model.
 import calls { Edit, Seen }
 import ../share/moves { Move }
+import ./account { change_name }
 import ./drawn_band { DrawnBand, DrawnShow }
 import ./model_band { ModelPlayer, with_song_added, with_song_moved }
 import ./orders
@@ -13,7 +14,7 @@ import ./songs { ListedSong }
 import ./suggestions
 
 pub type Step = by_player(PlayerStep) | to_songs(SongStep) | to_show(ShowStep)
-pub type PlayerStep = set_part | fill_in | add_setup | retime_setup | delete_setup | leave
+pub type PlayerStep = set_part | fill_in | add_setup | retime_setup | delete_setup | rename | leave
 pub type SongStep = add | update | delete
 pub type ShowStep = add_or_remove | move | undo | accept | pin | make_copy
 
@@ -33,7 +34,7 @@ fn any_song(edit band: DrawnBand) -> Text {
 fn player_step(edit band: DrawnBand, step: PlayerStep) {
   who = band.rng.below(band.model.players.size)
   player = copy band.model.players[who]
-  (client, band_id) = (band.client(player.name), copy band.real.id)
+  (client, band_id) = (band.client(player.login), copy band.real.id)
 
   // All that they can do is rejoin, which makes them the newest player.
   if player.has_left {
@@ -61,7 +62,12 @@ fn player_step(edit band: DrawnBand, step: PlayerStep) {
       band.retime_setup(who, number)
     }
     :delete_setup => if not player.setups.is_empty() { delete_first_setup(edit band, who) }
-    :leave => if player.name != "Ann" {
+    :rename => {
+      name = band.pick(["Ann", "Bo", "bo", "CY", "Bo (2)", "bo  (2)"])
+      change_name(client, name)
+      band.model.players[who].name = name
+    }
+    :leave => if player.login != "Ann" {
       client.send(Server.players.leave(band_id))
       band.model.players[who].has_left = true
     }
@@ -70,7 +76,7 @@ fn player_step(edit band: DrawnBand, step: PlayerStep) {
 
 // This renumbers the rest, which may still have a time for changing from it.
 fn delete_first_setup(edit band: DrawnBand, who: Size) {
-  client = band.client(band.model.players[who].name)
+  client = band.client(band.model.players[who].login)
   setup = band.model.players[who].setups.remove(0)
   for song_id, part in copy band.model.players[who].parts {
     if part == :plays(setup.id) { band.set_part(who, song_id) }

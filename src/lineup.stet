@@ -1,6 +1,6 @@
 // Gathers what a band has saved into the numbered form that timing.stet works on.
 import ./access { Viewer }
-import ./account
+import ./player_names
 import ./state { Setup, State }
 import ./timing
 
@@ -20,6 +20,10 @@ pub fn load(db: State, viewer: Viewer, song_ids: [Text]) -> Lineup {
     result.members.map(member => member.id) == viewer.band.player_ids
   }
 
+  claim if succeeds {
+    result.members.map(member => member.name) == player_names.in_band(db, viewer)
+  }
+
   claim if succeeds { result.is_as_saved(db, viewer.band_id) }
 
   var songs = Map<Text, timing.Song>()
@@ -29,10 +33,11 @@ pub fn load(db: State, viewer: Viewer, song_ids: [Text]) -> Lineup {
     songs[id] = timing.Song { number, seconds: access.song(db, viewer, id).seconds }
   }
 
-  members = viewer.band.player_ids.map(id => Member {
-    id,
-    name: account.name_of(db, id),
-    setups: access.setups_of(db, viewer, id),
+  (ids, names) = (viewer.band.player_ids, player_names.in_band(db, viewer))
+  members = List.filled_by(ids.size, who => Member {
+    id: ids[who],
+    name: names[who],
+    setups: access.setups_of(db, viewer, ids[who]),
   })
 
   players = members.map(member => load_player(db, viewer, member, song_ids))
@@ -77,8 +82,7 @@ pub spec fn Lineup.is_as_saved(self, db: State, band_id: Text) -> Bool {
     and every id, song in @songs { access.saved_song(db, band_id, id)?.seconds == song.seconds }
     and every who in 0..@members.size {
       (member, player) = (@members[who], @players[who])
-      member.name == account.name_of(db, member.id)
-        and access.are_saved_setups(db, band_id, member.id, member.setups)
+      access.are_saved_setups(db, band_id, member.id, member.setups)
         and member.has_times_of(player)
         and every id, song in @songs {
           member.by_id(player.part(song)) == db.saved_part(band_id, member.id, id)

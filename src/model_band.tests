@@ -9,9 +9,10 @@ import ./suggestions { Suggestion }
 // `seconds_from` goes by the id of the setup that's being put down.
 pub data ModelSetup { id: Text, name: Text, seconds: Int, seconds_from: Map<Text, Int> = Map() }
 
-// `parts` goes by song id.
+// `login` is the name that they signed up with, and `parts` goes by song id.
 pub data ModelPlayer {
   id: Text,
+  login: Text,
   name: Text,
   has_left: Bool = false,
   setups: List<ModelSetup> = [],
@@ -20,7 +21,26 @@ pub data ModelPlayer {
 
 pub data ModelBand { players: List<ModelPlayer> = [], songs: Map<Text, SongDetails> = Map() }
 
-pub fn ModelBand.present(self) -> List<ModelPlayer> { @players.filter(it => not it.has_left) }
+// The current players, under the names that they're shown by.
+pub fn ModelBand.present(self) -> List<ModelPlayer> {
+  current = @players.filter(it => not it.has_left)
+  var shown = List<ModelPlayer>()
+  for who, player in current {
+    var name = copy player.name, number = 2
+    while has_name(current[..who], player.name) and has_name(current + shown, name) {
+      name = "{player.name} ({number})"
+      number += 1
+    }
+
+    shown.push(ModelPlayer { ..player, name })
+  }
+
+  shown
+}
+
+fn has_name(players: [ModelPlayer], name: Str) -> Bool {
+  players.any(it => it.name.lower_ascii().words().list() == name.lower_ascii().words().list())
+}
 
 fn ModelPlayer.shown_setup(self, id: Str) -> ShownSetup {
   number = @setups.find_where(setup => setup.id == id) else never
@@ -104,7 +124,7 @@ pub fn ModelBand.play_out(
   viewer: Str = "",
   undo_to: List<Text>? = none,
 ) -> SetList {
-  var stage = @present().map(player => OnStage(player, is_me: player.name == viewer))
+  var stage = @present().map(player => OnStage(player, is_me: player.login == viewer))
   var entries = List<Entry>(), clock = 0, silence = 0
   for at, song_id in song_ids {
     var cues = stage.map(person => person.cue_for(song_id))

@@ -3,6 +3,7 @@ import time
 import server/backend { User }
 import ./access { Viewer }
 import ./lineup
+import ./player_names
 import ./set_lists { ShownPart }
 import ./shows { ShowDetails }
 import ./state { Show, State }
@@ -12,6 +13,14 @@ import ./timing
 pub data PlayerParts { key id: Text, name: Text, parts: Map<Text, ShownPart> }
 
 export query of_parts(user: User, db: State, band_id: Text) -> List<PlayerParts> {
+  claim if succeeds {
+    db.bands.row(band_id)?.player_ids == result.map(player => player.id)
+  }
+
+  claim if succeeds {
+    player_names.are_right(result.map(player => player.name), db, band_id)
+  }
+
   band = load_whole_band(db, access.as_player(db, user, band_id))
   var everyone = List<PlayerParts>()
   for who, member in band.members {

@@ -5,17 +5,27 @@ import ./access
 import ./account
 import ./bands
 import ./limits
+import ./player_names
 import ./state { Band, State }
 
 pub data ListedPlayer { key id: Text, name: Text, is_leader: Bool, is_me: Bool }
 
 export query list(user: User, db: State, band_id: Text) -> List<ListedPlayer> {
+  claim if succeeds {
+    db.bands.row(band_id)?.player_ids == result.map(player => player.id)
+  }
+
+  claim if succeeds {
+    player_names.are_right(result.map(player => player.name), db, band_id)
+  }
+
   viewer = access.as_player(db, user, band_id)
-  viewer.band.player_ids.map(id => ListedPlayer {
-    id,
-    name: account.name_of(db, id),
-    is_leader: id == viewer.band.leader_id,
-    is_me: id == viewer.id,
+  (ids, names) = (viewer.band.player_ids, player_names.in_band(db, viewer))
+  List.filled_by(ids.size, who => ListedPlayer {
+    id: ids[who],
+    name: names[who],
+    is_leader: ids[who] == viewer.band.leader_id,
+    is_me: ids[who] == viewer.id,
   })
 }
 
@@ -23,7 +33,8 @@ export query invitation_code(user: User, db: State, band_id: Text) -> Text? {
   access.invitation_code(db, access.as_player(db, user, band_id))
 }
 
-// What someone is shown when they open a band's link.
+// What someone is shown when they open a band's link. The leader's name has no number, since that
+// would tell a stranger what another player is called.
 pub data Welcome { band_name: Text, leader_name: Text, has_joined: Bool }
 
 export query welcome(user: User, db: State, band_id: Text, code: Text) -> Welcome {

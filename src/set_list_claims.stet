@@ -78,7 +78,7 @@ spec fn show_saved_rows(entries: [Entry], db: State, band_id: Text, song_ids: [T
 // The cue has a change just if the player has to make one.
 spec fn Cue.is_as_saved(self, db: State, band_id: Text, song_ids: [Text], at: Int) -> Bool {
   rows = PlayerRows { db, band_id, player_id: @player_id, song_ids }
-  @player_name == account.name_of(db, @player_id) and rows.has_part(at, @part) and match @change {
+  rows.has_part(at, @part) and match @change {
     some(change) => rows.is_free_after(change.free_after, at) and any last in 0..at {
       rows.must_change(last, at) and rows.has_change(last, at, change)
     }

@@ -3,9 +3,9 @@ part set_list_claims
 
 import server/backend { User }
 import ./access { Viewer }
-import ./account
 import ./lineup { Lineup, Member }
 import ./orders
+import ./player_names
 import ./songs { SongDetails }
 import ./state { State }
 import ./timing { Slot }
@@ -60,6 +60,10 @@ export query of_show(user: User, db: State, band_id: Text, show_id: Text) -> Set
   claim if succeeds { result.adds_up() }
   claim if succeeds {
     db.bands.row(band_id)?.player_ids == result.players.map(player => player.id)
+  }
+
+  claim if succeeds {
+    player_names.are_right(result.players.map(player => player.name), db, band_id)
   }
 
   claim if succeeds {
@@ -159,6 +163,7 @@ fn with_totals(
   claim result.entries == old entries
   claim result.adds_up()
   claim result.players.map(player => player.id) == members.map(member => member.id)
+  claim result.players.map(player => player.name) == members.map(member => member.name)
 
   players = List.filled_by(
     members.size,
