@@ -25,7 +25,7 @@ The set list:
 ## Other rules
 - A *setup* is an instrument or a tuning. Its player says how long it takes to change to it, and may give another time for coming from a particular setup.
 - Everyone's first setup is ready before the show, so it needs no change, even if they sit out the opening songs.
-- The set list says whose parts are missing, since its figures may move.
+- The set list says whose parts are missing, as in "Bo for 2 songs", since its figures may move.
 - "Fill in the rest" enters only the songs that the player's screen showed as missing. One that the leader has added since is still to enter.
 - If several players tie for the longest unfinished change, each is named, and the pause counts toward each one's total.
 - A move takes one song to another place. Of moves that save the same, the shortest is suggested, and then the one whose song comes first.

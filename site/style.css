@@ -65,7 +65,7 @@ fieldset[name=code] { display: contents }
 .titled small { color: var(--muted-foreground); font-weight: 400 }
 
 /* These hold names that people have typed, which may have nowhere to break. */
-hgroup, .empty, .alert, .stats dd, .pause, .who, .waits strong, .summary, .mark { overflow-wrap: anywhere }
+hgroup, dialog, .empty, .alert, .stats dd, .pause, .who, .waits strong, .summary, .mark { overflow-wrap: anywhere }
 .others .button, .choices button, :is(.setups, .part) .badge { max-width: 100%; height: auto; white-space: normal; overflow-wrap: anywhere }
 
 /* A dialog may be drawn inside a table's cell, and would inherit from that. */

@@ -1,7 +1,7 @@
 // Every name is about as long as it may be, with nowhere to break.
 import test_tabs { css }
 import server/scenarios
-import ./account { joined }
+import ./account { change_name, joined }
 import ./bands
 import ./main { play }
 import ./orders
@@ -15,7 +15,8 @@ import ./songs { SongDetails }
 test "the longest names fit on a phone, on each of a band's screens" with scenarios, test_tabs {
   set_time_limit(2m)
   play(() => {
-    leader = joined("w".repeat(60))  // This is in their email address too, which limits it.
+    (leader, namesake) = (joined("Ann"), joined("Bo"))
+    for person in [copy leader, copy namesake] { change_name(person, "W".repeat(100)) }
     id = leader.send(Server.bands.start("W".repeat(80)))
     show_id = leader.send(Server.shows.add(id, none, show_details("W".repeat(80))))
     for letter in ["M", "O", "W"] {
@@ -27,12 +28,14 @@ test "the longest names fit on a phone, on each of a band's screens" with scenar
     }
 
     code = leader.send(Server.players.invitation_code(id)) else never
+    namesake.send(Server.players.join(id, code))
     player_id = leader.send(Server.players.list(id))[0].id
     tab = leader.open_tab("/")
     tab.resize(360, 800)
     var too_wide = List<Text>()
     for (screen, path) in [
       ("home", Text("/")),
+      ("account", "/account"),
       ("join", "/join/{id}/{code}"),
       ("shows", "/bands/{id}"),
       ("songs", "/bands/{id}/songs"),
@@ -46,5 +49,13 @@ test "the longest names fit on a phone, on each of a band's screens" with scenar
     }
 
     expect too_wide == []
+
+    // A name that's cut short would lose its number.
+    tab.visit("/bands/{id}/shows/{show_id}")
+    expect not tab.overflows_horizontally(css(".lane-name:nth-last-child(2)"))
+    tab.visit("/bands/{id}/players")
+    tab.click("More for {"W".repeat(100)} (2)")
+    tab.click("Remove from the band")
+    expect not tab.overflows_horizontally(css("dialog"))
   })
 }

@@ -5,6 +5,7 @@ import server/scenarios { becomes_true }
 import ./account { change_name, joined }
 import ./bands
 import ./main { play }
+import ./parts
 import ./players
 import ./sample_band { SampleBand, night_owls }
 import ./sample_show { the_cellar }
@@ -39,6 +40,7 @@ test "a second Bo is numbered on each of the band's open screens" with scenarios
     expect sheet.texts(css("h1")) == ["Bo (2)'s sheet"]
       and sheet.texts(css(".others a")) == everyone
     expect roster.texts(css(".players strong")) == everyone
+    expect roster.texts(css(".players .avatar")) == ["A", "B", "B2"]
   })
 }
 
@@ -101,5 +103,35 @@ test "an invitation doesn't tell a stranger that the leader has a namesake" with
     band.ann.send(Server.players.hand_over(band.id, band.player_id("Cy")))
     change_name(band.cy, "Bo")
     expect joined("Di").send(opening).leader_name == "Bo"
+  })
+}
+
+test "the first Bo's two missing parts aren't put down to the second" with scenarios, test_tabs {
+  play(() => {
+    show = the_cellar()
+    band = show.band
+    change_name(band.cy, "Bo")
+    for title in ["Fable", "Gale"] { show.add_new_song(title) }
+    for player in [copy band.ann, copy band.cy] {
+      player.send(Server.parts.fill_in(band.id, show.song_ids(), :sits_out))
+    }
+
+    expect show.open(band.ann).texts(css(".alert span"))
+      == ["Parts are missing from Bo for 2 songs, so these figures may change."]
+  })
+}
+
+test "the player who was picked is removed, even if the numbers shift" with scenarios, test_tabs {
+  play(() => {
+    (band, di) = (night_owls(), joined("Di"))
+    band.admit(di)
+    for person in [copy band.cy, copy di] { change_name(person, "Bo") }
+    tab = band.open(band.ann, "players")
+    tab.click("More for Bo (2)")
+    tab.click("Remove from the band")
+    band.bo.send(Server.players.leave(band.id))
+    expect becomes_true(5s, () => tab.count(css(".players strong")) == 3)
+    tab.click("Remove")
+    expect band.cy.send(Server.bands.mine()) == [] and di.send(Server.bands.mine()).size == 1
   })
 }

@@ -78,7 +78,9 @@ test "missing parts are pointed out, and cause no pause" with test_tabs {
     show.add_new_song("Fable")
     band.bo.send(Server.parts.fill_in(band.id, show.song_ids(), :sits_out))
     (ann, bo) = (show.open(band.ann), show.open(band.bo))
-    expect bo.is_visible("Parts are missing from Ann (1) and Cy (1), so these figures may change.")
+    expect bo.is_visible(
+      "Parts are missing from Ann for 1 song and Cy for 1 song, so these figures may change."
+    )
     expect ann.is_visible("Enter yours") and not bo.is_visible("Enter yours")
     expect bo.texts(css(".gap .pause"))[4] == "Straight in"
   })

@@ -1,4 +1,5 @@
 // Small labels that mean the same on every screen.
+import avatar { Avatar }
 import ../../src/set_lists { ShownChange }
 
 // `number` is the setup's place in its player's list, which gives it the same color everywhere.
@@ -15,3 +16,6 @@ pub view ChangeBadges(change: ShownChange) {
     <SetupBadge name={change.to.name} number={change.to.number}/>
   </span>
 }
+
+// The initials of "Bo (2)" are B2.
+pub view PlayerAvatar(name: Str) { <Avatar name={name.replace(" (", " ")}/> }

@@ -1,5 +1,4 @@
 // A band's players, and the link that the leader invites more with.
-import avatar { Avatar }
 import browser
 import icons { Icon }
 import widgets/dialog
@@ -7,6 +6,7 @@ import widgets/menus
 import widgets/toasts
 import ../../src/bands
 import ../../src/players { ListedPlayer }
+import ./badges { PlayerAvatar }
 import ./band_layout { BandLayout }
 import ./band_settings { LeaderSettings, LeaveCard }
 import ./layout { confirm_loss }
@@ -37,7 +37,7 @@ view PlayersScreen(band_id: Text) at "/bands/{band_id}/players" in BandLayout {
 
 view PlayerRow(player: ListedPlayer, children: view()) {
   <li>
-    <Avatar name={player.name}/>
+    <PlayerAvatar name={player.name}/>
     <div>
       <strong>{player.name}</strong>
       if player.is_me { <span class="muted">" (you)"</span> }

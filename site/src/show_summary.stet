@@ -1,9 +1,9 @@
 // The figures for a whole show.
-import avatar { Avatar }
 import icons { Icon }
 import locale
 import ../../share/clock { as_clock }
 import ../../src/set_lists { PlayerTotals, SetList }
+import ./badges { PlayerAvatar }
 
 pub view Totals(list: SetList, slot_minutes: Int?) {
   live pauses = list.entries.filter(entry => entry.pause > 0)
@@ -42,7 +42,11 @@ pub view Totals(list: SetList, slot_minutes: Int?) {
 
 pub view MissingParts(band_id: Str, players: List<PlayerTotals>) {
   live behind = players.filter(player => player.missing_count > 0)
-  live who = locale.list(@behind.map(player => "{player.name} ({player.missing_count})"))
+
+  // A count in parentheses would read as a player's number.
+  live who = locale.list(@behind.map(player => {
+    "{player.name} for {player.missing_count.with_noun("song", "songs")}"
+  }))
 
   if @behind.is_empty() { return }
   <div class="alert warning">
@@ -61,7 +65,7 @@ pub view WhoWeWaitFor(band_id: Str, show_id: Str, list: SetList) {
     <ul class="list waits">
       for player in list.players.sorted_by(it => -it.silence_caused) {
         <li>
-          <Avatar name={player.name}/>
+          <PlayerAvatar name={player.name}/>
           <div>
             <strong>{player.name}</strong>
             <small>{player.change_count.with_noun("change", "changes")}</small>

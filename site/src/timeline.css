@@ -1,9 +1,10 @@
 .timeline { margin: 1.5rem 0 0; padding: .75rem 1rem; border-radius: calc(var(--radius) * 1.5); background: var(--stage); color: var(--foreground); font-size: .75rem; print-color-adjust: exact }
 .scroller { overflow-x: auto }
 .lanes { display: grid; grid-template-columns: auto 1fr }
-.lane-name { position: sticky; left: 0; z-index: 2; max-width: 7rem; padding-right: .75rem; overflow: hidden; background: var(--stage); font-weight: 600; line-height: 2.125rem; text-overflow: ellipsis; white-space: nowrap }
+/* A name wraps, since cutting it short would lose its number. */
+.lane-name { position: sticky; left: 0; z-index: 2; display: flex; align-items: center; max-width: 7rem; padding: .125rem .75rem .125rem 0; background: var(--stage); font-weight: 600; line-height: 1.2; overflow-wrap: anywhere }
 
-.lane { position: relative; height: 2.125rem }
+.lane { position: relative; min-height: 2.125rem }
 .lane > span { position: absolute; inset-block: .1875rem; overflow: hidden; border-radius: 3px; line-height: 1.75rem; text-indent: .375rem; text-overflow: ellipsis; white-space: nowrap }
 .titles { color: var(--muted-foreground) }
 .playing { background: var(--setup-tint); color: var(--setup-ink); box-shadow: inset 0 0 0 1px color-mix(in srgb, var(--setup-ink) 25%, transparent) }
