@@ -85,8 +85,17 @@ fn without_player(band: Band, player_id: Str) -> Band {
   Band { ..band, player_ids: band.player_ids.filter(id => id != player_id) }
 }
 
-export mutation hand_over(user: User, edit db: State, band_id: Text, player_id: Text) {
+export mutation hand_over(user: User, edit db: State, edit tx: Tx, band_id: Text, player_id: Text) {
+  spec is_enabled = (old tx).members.get(player_id)?.disabled != true
+  spec may_lead = (old db).is_player(player_id, band_id) and is_enabled
+  claim succeeds == ((old db).is_leader(user.id, band_id) and may_lead)
+  claim if succeeds { db.is_leader(player_id, band_id) }
+
   band = access.as_leader(db, user, band_id).band
   if not band.player_ids.has(player_id) { fail calls.invalid("They're no longer in the band.") }
+  if tx.members.get(player_id) is some(member) and member.disabled {
+    fail calls.invalid("Their account is disabled, so they can't lead the band.")
+  }
+
   db.bands.put(band_id, Band { ..band, leader_id: player_id })
 }

@@ -1,8 +1,10 @@
 import calls { Edit }
+import tasks
 import test_tabs { css, open_tab }
 import server/scenarios { becomes_true }
-import ./account { join_by_form, joined }
+import ./account { join_by_form, joined, signed_in }
 import ./main { play }
+import ./people { invited }
 import ./sample_band { night_owls }
 
 with scenarios
@@ -109,5 +111,57 @@ test "replacing the link ends the old one" with test_tabs {
     tab = di.open_tab("/join/{band.id}/{old_code}")
     expect tab.is_visible("This invitation link no longer works. Ask the bandleader for a new one.")
     band.admit(di)
+  })
+}
+
+test "a band isn't handed to a disabled player until they're enabled again" with test_tabs {
+  play(() => {
+    (band, admin) = (night_owls(), signed_in("admin"))
+    (tab, cy_id) = (band.open(band.ann, "players"), band.player_id("Cy"))
+    for is_disabled in [true, false] {
+      admin.send(Server.people.set_disabled(cy_id, is_disabled))
+      tab.click("More for Cy")
+      tab.click("Make bandleader")
+      tab.click("Hand over")
+      if is_disabled {
+        expect tab.is_visible("Their account is disabled, so they can't lead the band.")
+      }
+
+      leaders = band.ann.send(Server.players.list(band.id)).filter(it => it.is_leader)
+      expect leaders.map(it => it.name) == [if is_disabled { "Ann" } else { "Cy" }]
+    }
+  })
+}
+
+test "nobody takes over from a disabled leader, who can hand over once staff enable them" {
+  play(() => {
+    (band, (clerk, _)) = (night_owls(), invited("clerk", :staff))
+    ann_id = band.player_id("Ann")
+    handing_over = Server.players.hand_over(band.id, band.player_id("Bo"))
+    clerk.send(Server.people.set_disabled(ann_id, true))
+    expect band.bo.send(handing_over) fails e and e.kind is :forbidden
+    expect clerk.send(handing_over) fails e and e.kind is :not_found
+    band.cy.send(Server.players.leave(band.id))
+
+    clerk.send(Server.people.set_disabled(ann_id, false))
+    signed_in("ann").send(handing_over)
+    expect band.bo.send(Server.bands.one(band.id)).is_leader
+  })
+}
+
+test "a handover that races with a disabling is saved just if it isn't refused" {
+  set_time_limit(2m)
+  play(() => {
+    band = night_owls()
+    (cy_id, callers) = (band.player_id("Cy"), [copy band.ann, signed_in("admin")])
+    sent = [Server.players.hand_over(band.id, cy_id), Server.people.set_disabled(cy_id, true)]
+    order = each([0, 1], [1, 0])
+    replies = simulate(only: [], () => {
+      tasks.map_index(2, i => callers[order[i]].post_call(sent[order[i]]))
+    })
+
+    refusals = replies.count(reply => reply.contains("Their account is disabled"))
+    expect replies.count(reply => reply.status() == 200) == 2 - refusals
+    expect band.ann.send(Server.bands.one(band.id)).is_leader == (refusals == 1)
   })
 }

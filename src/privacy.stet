@@ -129,5 +129,5 @@ pub fn band_mutations_refuse_outsiders(
     and is_refused(() => players.replace_link(user, edit db, edit tx, band_id))
     and is_refused(() => players.leave(user, edit db, band_id))
     and is_refused(() => players.remove(user, edit db, edit tx, band_id, player_id))
-    and is_refused(() => players.hand_over(user, edit db, band_id, player_id))
+    and is_refused(() => players.hand_over(user, edit db, edit tx, band_id, player_id))
 }

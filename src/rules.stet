@@ -35,6 +35,15 @@ pub State is saved_state.Stored {
     kept_joining = tx.keeps_rule("nobody is put in a band by someone else", joined_freely)
     proved require kept_joining
 
+    // A leader who is disabled later stays the leader, and the others can still come and go.
+    new_leader_is_enabled = bands.all_changes(before.bands, (_, old_band, new_band) => {
+      (some(previous), some(band)) = (old_band, new_band) else return true
+      band.leader_id == previous.leader_id or tx.members.get(band.leader_id)?.disabled != true
+    })
+
+    kept_leader = tx.keeps_rule("no band is handed to a disabled account", new_leader_is_enabled)
+    proved require kept_leader
+
     leader_invites = invitations.all_changes(before.invitations, (band_id, _, _) => {
       before.is_leader(tx.user_id, band_id) or after.is_leader(tx.user_id, band_id)
     })

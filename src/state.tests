@@ -70,6 +70,23 @@ test "nobody is put in a band by someone else" {
   expect is_allowed(user, db => db.bands.put(band_id, with_cy)) == (user == "cy")
 }
 
+test "no band is handed to a disabled account" {
+  (is_disabled, was_leader) = (each(false, true), each(false, true))
+  var tx = saved_state.fake_tx("ann", Moment.epoch())
+  cy = members.add_account(edit tx, "cy", members.no_password(), database).to_member().id
+  if is_disabled {
+    members.disable(edit tx, cy, members.allowed_by_app(), database)
+  }
+
+  // Ann leaves a band that Cy then leads.
+  var before = State {}
+  before.bands.insert("owls", band_of(if was_leader { cy } else { "ann" }, ["ann", cy]))
+  var after = copy before
+  after.bands.put("owls", band_of(cy, [cy]))
+  saved_state.run_rules(before, after, edit tx)
+  expect (tx.broken_rule is none) == (was_leader or not is_disabled)
+}
+
 test "only the leader makes an invitation link" {
   (user, link) = (each("ann", "bo", "mal"), Private("owls", Invitation { code: "abc" }))
   expect is_allowed(user, db => db.invitations.put("owls", link)) == (user == "ann")
