@@ -84,16 +84,29 @@ try {
 
   const details = { name: "The Ballroom", date: "2030-01-01" };
   const show = { band_id, show_id: await leader("shows/add", { band_id, details }) };
+  await leader("suggestions/pin", { ...show, end: "closer", is_pinned: true });
   await fillToLimit(60, (at) => leader("orders/add_song", { ...show, song_id: songs[at] }));
   const copyShow = () => leader("shows/add", { band_id, copy_of: show.show_id, details });
   await inTurn(199, copyShow);
   await assert.rejects(copyShow(), /up to 200 shows/);
 
-  assert.equal((await timed(leader, "set_lists/of_show", show)).silence, 59 * 30);
+  // Everyone takes the same name, which is as long as it may be.
+  const name = "É".repeat(100);
+  await inTurn(20, (number) => players[number]("account/rename", { change: { was: `player${number}`, now: name } }));
+  const listed = await timed(leader, "players/list", { band_id });
+  assert.deepEqual(listed.map((player) => player.name), players.map((_, at) => (at ? `${name} (${at + 1})` : name)));
+
+  const list = await timed(leader, "set_lists/of_show", show);
+  assert.equal(list.silence, 59 * 30);
+  assert.deepEqual(list.entries.map((entry) => entry.song_id), [...songs.slice(1, 60), songs[0]]);
   assert.equal((await timed(leader, "suggestions/for_show", show)).suggestion.saving, 30);
   assert.equal((await timed(leader, "overviews/of_shows", { band_id })).length, 200);
   assert.equal((await timed(leader, "overviews/of_parts", { band_id })).length, 20);
-  await timed(leader, "bands/delete", { seen: await leader("bands/one", { band_id }) });
+
+  const heir = players[1];
+  const player_id = (await heir("players/list", { band_id })).find((player) => player.is_me).id;
+  await timed(leader, "players/hand_over", { band_id, player_id });
+  await timed(heir, "bands/delete", { seen: await heir("bands/one", { band_id }) });
 } finally {
   server.kill();
 }
