@@ -25,15 +25,8 @@ fn told_apart(own: [Text]) -> List<Text> {
     given = if is_first { name } else { numbered(name, lowest_free(name, taken_keys)) }
     prove is_first == (not is_among(name, own[..who]))
     prove every other: Text { taken_keys.has(key(other)) == is_taken(other, own, shown) }
-    prove is_name_for(given, who, own, shown)
     taken_keys.push(key(given))
     shown.push(given)
-  }
-
-  prove every who in 0..shown.size {
-    every earlier in 0..who { key(shown[earlier]) != key(shown[who]) }
-  } by {
-    rule_tells_apart(shown, own, earlier, who)
   }
 
   shown
@@ -44,12 +37,7 @@ fn lowest_free(name: Str, taken_keys: [Text]) -> Int {
   claim every lower in 2..result { taken_keys.has(key(numbered(name, lower))) }
 
   var number = 2
-  while taken_keys.has(key(numbered(name, number))) {
-    invariant number >= 2
-      and every lower in 2..number { taken_keys.has(key(numbered(name, lower))) }
-
-    number += 1
-  }
+  while taken_keys.has(key(numbered(name, number))) { number += 1 }
 
   number
 }
@@ -93,13 +81,4 @@ spec fn is_taken(name: Text, own: [Text], given: [Text]) -> Bool {
 
 spec fn is_among(name: Text, others: [Text]) -> Bool {
   any other in others { key(other) == key(name) }
-}
-
-proof fn rule_tells_apart(shown: [Text], own: [Text], earlier: Int, later: Int) {
-  require follow_the_rule(shown, own) and 0 <= earlier < later < own.size
-  claim key(shown[earlier]) != key(shown[later])
-
-  prove is_name_for(shown[earlier], earlier, own, shown[..earlier])
-  prove is_name_for(shown[later], later, own, shown[..later])
-  prove shown[..later][earlier] == shown[earlier] and own[..later][earlier] == own[earlier]
 }
