@@ -1,7 +1,7 @@
 # Notes
 
 ## Open questions
-None.
+- **Should an invitation show its leader's number, as in "Bo (2)"?** We say no, since it would tell someone who hasn't joined that another player is called Bo, and only a band's players may see that.
 
 ## Rules that always hold
 Who may see and do what:
@@ -40,7 +40,7 @@ The set list:
 - A leader has to hand the band over before leaving it.
 - Anyone can change their own name, to any that isn't blank and has up to 100 characters, even if it's another's. It changes in all of their bands.
 - Of a band's players who have the same name, compared as titles are, the one who joined first is shown plainly. Each later one, in joining order, gets the lowest number from 2 that makes a name which no other current player has or has been given, as in "Bo (2)". The numbers follow the band as it is now, and someone who rejoins is its newest player.
-- Every screen, sheet and confirmation of a band uses those numbered names. The link to "Your account" has the person's own name, and so does an invitation for its leader, since a number would tell a stranger what another player is called.
+- Every screen, sheet and confirmation of a band uses those numbered names. The link to "Your account" has the person's own name, and so does an invitation for its leader.
 - Within a band no two songs have the same title, and no player has two setups with the same name, whatever the capitals.
 - Wherever titles or names are compared, sorted or searched, a run of spaces counts as one. A pair that's already saved stays usable: each can be edited and keep its name, but any new name has to be free.
 - The limits are 30 bands for a person; 20 players, 300 songs and 200 shows for a band; 12 setups for a player; and 60 songs for a set list. A song lasts up to 59:59, and a change up to 900 seconds.

@@ -32,18 +32,30 @@ These stop short of drawing it on the page, and don't say that a player's reques
 
 The first two hold for what the query answers, and for any suggestion at the moment that it's accepted. That a current suggestion is accepted and not refused is only tested.
 
+### A kept opener or closer
+- An added song goes just before a kept closer, or else last, by the list and ticks as they're saved. It never displaces a kept end, except that a lone song which is kept at both ends stays only the opener (src/orders.stet).
+- A copy of a show has the original's ticks (src/shows.stet).
+
+Both are about a request that's accepted. That it is accepted is only tested, as is what the ticks and the box for adding say.
+
+### Players' names
+The list of players, the songs' table and a set list, which the sheets are made from, are each sent the band's current players, and no two under the same name. The first with a name has it plainly, and each later one has the lowest free number from 2 (src/player_names.stet).
+
+Which names count as the same is only tested, and so is how a number is written. Capitals don't count, and a run of spaces counts as one. **Invisible and look-alike characters may still count as different,** so two titles, setups or players can look the same if someone types those.
+
 ### Every mutation, including any that's added later
 These are in src/rules.stet, and are checked on every save as well.
 - Players alone edit their own instruments, change times and parts. Someone else can only remove them along with their song or their band.
 - Only the leader changes a band's name, link, songs, shows and set lists, or removes another player. Nobody is put in a band by someone else.
 - A set list is only reordered by a request that brings the list as it's saved. A mutation that changes one without that has to prove that the songs which stay keep their order (src/running_order.stet).
 - A private row belongs to the band that it's saved under.
+- A band is never handed to a disabled account.
 
 The second lets a mutation add its own caller to any band. It's proved that `players.join` needs the link, but only tests would notice a new way in that didn't.
 
 The third rests on the compiler's check that the server never calls `Seen.of`, except to take the list out of a suggestion that it was sent. Code that set out to forge a `Seen`, by decoding one as a request's is, wouldn't be stopped. That the page sends the list that was on the screen is only tested.
 
-Refusing everything would meet those rules. So it's also proved that a leader's move within the current list is accepted, and that just that move is saved. An Undo that's accepted saves just the list that its request expected.
+Refusing everything would meet those rules. So it's also proved that a leader's move within the current list is accepted, and that just that move is saved. An Undo that's accepted saves just the list that its request expected. A leader's handing over to a player who isn't disabled is accepted, and makes them the leader.
 
 ### Who sees a band
 - Its songs, show details, instruments and link are private rows, and its parts and set lists are in private tables (src/private_tables.stet). Reading any of them takes that band's Reader, and the compiler checks that only two functions make one. It's proved that one lets in just the band's players, and the other just someone with its current link.
@@ -56,7 +68,8 @@ That last proof covers only the exports that it lists. A band's name and players
 - The figures in the lists of shows and songs, what Undo restores, which of two equal moves is suggested, and which song it's said to follow. These are compared with that model too, through drawn edits (src/against_model.tests).
 - That no route at all tells a stranger, an admin, a removed player or a visitor anything of a band, and that a link tells only its name and its leader's. src/secrets.tests changes its parts, set lists, instruments, songs, shows, players and name in one of two worlds, and compares the replies.
 - That Undo waits for the leader's latest change, and that "Fill in the rest" enters only what was shown.
-- The limits, long or repeated names, shows passing at midnight, outdated screens, people acting at once, lost replies, crashes and restarts.
+- That people can change their names, that open screens follow, and that an invitation doesn't give its leader's number.
+- The limits, long or repeated names, stray spaces, shows passing at midnight, outdated screens, people acting at once, lost replies, crashes and restarts.
 
 ## What's only checked at run time
 Every save checks that a set list repeats no song, that parts and set lists refer only to songs and instruments that exist, that a deleted band leaves nothing behind, and that only staff set someone else's name.
@@ -67,6 +80,8 @@ src/ is the server: start with state.stet, rules.stet and access.stet. site/ is 
 The page uses Stet's look, data_table, sortable, combobox, dialog, menus, toasts, tooltips, avatar and icons. It leaves out widgets/tabs, since a band's sections and the players' sheets are links with addresses of their own. The timeline is drawn by hand, as there's no part for charts.
 
 The site's admins and staff look after accounts at /people. Admins give roles, and can demote or disable each other. Staff can invite members and disable them.
+
+Nobody can take a band over. If its leader's account is disabled, staff enable it again at /people, so that the leader can sign in and hand the band over. If that leader is one of the staff, it takes an admin.
 
 ## Putting it online
 Stet's pages are experimental, and `stet doc KNOWN.pages` lists their known bugs.
