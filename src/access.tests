@@ -172,10 +172,14 @@ fn set_up_show(name: Str, leader: TestClient, band_id: Text, song_ids: List<Text
     leader.send(Server.orders.add_song(show_id, band_id, song_id))
   }
 
+  // Taking off a row that isn't there does nothing, so the tests need to see a real one go.
+  leader.send(Server.orders.remove_row(show_id, band_id, song_ids[2]))
+  leader.send(Server.orders.add_song(show_id, band_id, song_ids[2]))
+
   suggested = leader.send(Server.suggestions.for_show(band_id, show_id)).suggestion else never
   leader.send(Server.suggestions.accept(band_id, show_id, Seen.of(suggested)))
   afterward = moved(song_ids, suggested.move.from, suggested.move.to)
   leader.send(Server.orders.undo(show_id, band_id, Seen.of(afterward), song_ids))
-  leader.send(Server.orders.move_song(show_id, band_id, Seen.of(song_ids), suggested.move))
+  leader.send(Server.orders.move_row(show_id, band_id, Seen.of(song_ids), suggested.move))
   leader.send(Server.orders.undo(show_id, band_id, Seen.of(afterward), song_ids))
 }

@@ -16,13 +16,13 @@ import ./suggestions
 // `earlier` is the list before its last change.
 pub data DrawnShow {
   id: Text,
-  song_ids: List<Text> = [],
+  row_ids: List<Text> = [],
   earlier: List<Text> = [],
   pinned: Pinned = Pinned {},
 }
 
-pub fn DrawnShow.change_to(edit self, take song_ids: List<Text>) {
-  @earlier = replace(edit @song_ids, song_ids)
+pub fn DrawnShow.change_to(edit self, take row_ids: List<Text>) {
+  @earlier = replace(edit @row_ids, row_ids)
 }
 
 pub data DrawnBand {
@@ -128,7 +128,7 @@ fn DrawnBand.add_show(edit self, may_keep_ends: Bool) {
   @rng.shuffle(edit song_ids)
   for song_id in song_ids[@rng.below(3)..] {
     @real.ann.send(Server.orders.add_song(show.id, @real.id, song_id))
-    show.change_to(with_song_added(show.song_ids, song_id, show.pinned))
+    show.change_to(with_song_added(show.row_ids, song_id, show.pinned))
   }
 
   @shows.push(show)

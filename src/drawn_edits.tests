@@ -3,7 +3,7 @@ import calls { Edit, Seen }
 import ../share/moves { Move }
 import ./account { change_name }
 import ./drawn_band { DrawnBand, DrawnShow }
-import ./model_band { ModelPlayer, with_song_added, with_song_moved }
+import ./model_band { ModelPlayer, with_song_added, with_row_moved }
 import ./orders
 import ./parts
 import ./players
@@ -100,7 +100,7 @@ fn song_step(edit band: DrawnBand, step: SongStep) {
       _ = band.model.songs.swap_remove(id)
       for edit player in band.model.players { _ = player.parts.swap_remove(id) }
       for edit show in band.shows {
-        if show.song_ids.has(id) { show.change_to(show.song_ids.filter(other => other != id)) }
+        if show.row_ids.has(id) { show.change_to(show.row_ids.filter(other => other != id)) }
       }
     }
   }
@@ -109,35 +109,35 @@ fn song_step(edit band: DrawnBand, step: SongStep) {
 fn show_step(edit band: DrawnBand, step: ShowStep) {
   number = band.rng.below(band.shows.size)
   var show = copy band.shows[number]
-  (ann, band_id, seen) = (copy band.real.ann, copy band.real.id, Seen.of(show.song_ids))
+  (ann, band_id, seen) = (copy band.real.ann, copy band.real.id, Seen.of(show.row_ids))
   match step {
     :add_or_remove => {
       id = any_song(edit band)
-      if show.song_ids.has(id) {
-        ann.send(Server.orders.remove_song(show.id, band_id, id))
-        show.change_to(show.song_ids.filter(other => other != id))
+      if show.row_ids.has(id) {
+        ann.send(Server.orders.remove_row(show.id, band_id, id))
+        show.change_to(show.row_ids.filter(other => other != id))
       } else {
         ann.send(Server.orders.add_song(show.id, band_id, id))
-        show.change_to(with_song_added(show.song_ids, id, show.pinned))
+        show.change_to(with_song_added(show.row_ids, id, show.pinned))
       }
     }
-    :move => if not show.song_ids.is_empty() {
+    :move => if not show.row_ids.is_empty() {
       move = Move { from: band.rng.below(seen.value.size), to: band.rng.below(seen.value.size) }
-      ann.send(Server.orders.move_song(show.id, band_id, seen, move))
-      if move.from != move.to { show.change_to(with_song_moved(show.song_ids, move)) }
+      ann.send(Server.orders.move_row(show.id, band_id, seen, move))
+      if move.from != move.to { show.change_to(with_row_moved(show.row_ids, move)) }
     }
-    :undo => if band.undone(show) != show.song_ids {
+    :undo => if band.undone(show) != show.row_ids {
       ann.send(Server.orders.undo(show.id, band_id, seen, band.undone(show)))
       show.change_to(band.undone(show))
     }
-    :accept => if band.model.best_move(show.song_ids, show.pinned) is some(best) {
+    :accept => if band.model.best_move(show.row_ids, show.pinned) is some(best) {
       ann.send(Server.suggestions.accept(band_id, show.id, Seen.of(best)))
-      show.change_to(with_song_moved(show.song_ids, best.move))
+      show.change_to(with_row_moved(show.row_ids, best.move))
     }
     :pin => show.pinned = band.pin_ends(show.id)
     :make_copy => {
       id = ann.send(Server.shows.add(band_id, show.id, show_details("Gig")))
-      band.shows.push(DrawnShow { ..show, id, earlier: show.song_ids })
+      band.shows.push(DrawnShow { ..show, id, earlier: show.row_ids })
     }
   }
 

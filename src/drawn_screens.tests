@@ -13,13 +13,13 @@ test "the set list names whoever causes each silence, and totals it" (seed: u64)
   set_time_limit(5m)
   play(() => {
     (tab, list) = open_drawn_show(seed)
-    expect tab.texts(css(".song strong")) == list.entries.map(entry => Text(entry.song.title))
+    expect tab.texts(css(".song strong")) == list.entries.map(entry => entry.title)
     expect tab.texts(css(".gap .pause"))
       == list.entries[min(1, list.entries.size)..].map(pause_line)
 
     figures = tab.texts(css(".stats dt + dd"))
     longest = list.entries.map(entry => entry.pause).max() else 0
-    music = list.entries.sum(entry => entry.song.length.seconds)
+    music = list.entries.sum(entry => entry.length.seconds)
     expect figures == [list.silence, longest, music, list.running_time].map(as_clock)
 
     ranked = list.players.sorted_by(player => -player.silence_caused)
@@ -48,7 +48,7 @@ test "each sheet marks each of its player's changes once, where it can begin" (s
 fn open_drawn_show(seed: u64) -> (BrowserTab, SetList) {
   band = DrawnBand(night_owls(), seed)
   show = band.shows[0]
-  (band.real.open(band.real.bo, "shows/{show.id}"), band.model.play_out(show.song_ids))
+  (band.real.open(band.real.bo, "shows/{show.id}"), band.model.play_out(show.row_ids))
 }
 
 fn pause_line(entry: Entry) -> Text {
@@ -67,12 +67,12 @@ fn sheet(list: SetList, who: Size) -> List<Text> {
   for entry in list.entries {
     cue = entry.cues[who]
     if cue.part is :sits_out {
-      sat_out += [Text(entry.song.title), "Sit out for {entry.song.length}"]
+      sat_out += [entry.title, "Sit out for {entry.length}"]
       continue
     }
 
     if cue.change is some(change) {
-      lead = if sat_out.is_empty() { "" } else { "Start now, for “{entry.song.title}”. " }
+      lead = if sat_out.is_empty() { "" } else { "Start now, for “{entry.title}”. " }
       outcome = if cue.causes_pause {
         "and the band waits {as_clock(entry.pause)} for you"
       } else {
@@ -85,9 +85,9 @@ fn sheet(list: SetList, who: Size) -> List<Text> {
 
     if cue.part is :plays(setup) and first_setup.is_empty() { first_setup.push(setup.name) }
     lines.append(replace(edit sat_out, []))
-    lines.push(entry.song.title)
+    lines.push(entry.title)
     lines.push(if cue.part is :plays(setup) { setup.name } else { "Not entered" })
-    free_since = entry.start + entry.song.length.seconds
+    free_since = entry.start + entry.length.seconds
   }
 
   first_setup + lines + sat_out

@@ -47,8 +47,8 @@ test "a song that's added to a short list goes where the box says" with test_tab
   play(() => {
     (show, pinned) = (the_cellar(), Pinned { opener: each(false, true), closer: each(false, true) })
     keep(show, pinned)
-    for id in show.song_ids() {
-      show.band.ann.send(Server.orders.remove_song(show.id, show.band.id, id))
+    for id in show.row_ids() {
+      show.band.ann.send(Server.orders.remove_row(show.id, show.band.id, id))
     }
 
     tab = show.open(show.band.ann)
@@ -72,9 +72,9 @@ test "the ticks outlast the songs that are taken off" {
   play(() => {
     (show, pinned) = (the_cellar(), Pinned { opener: each(false, true), closer: each(false, true) })
     keep(show, pinned)
-    ids = show.song_ids()
+    ids = show.row_ids()
     for id in ids[1..] {
-      show.band.ann.send(Server.orders.remove_song(show.id, show.band.id, id))
+      show.band.ann.send(Server.orders.remove_row(show.id, show.band.id, id))
     }
 
     show.band.ann.send(Server.orders.add_song(show.id, show.band.id, ids[1]))

@@ -108,9 +108,9 @@ fn OnStage.go_through(edit self, entry: Entry, cue: Cue, at: Int) {
   if cue.change is not none { @totals.change_count += 1 }
   if cue.causes_pause { @totals.silence_caused += entry.pause }
   if cue.part is :not_entered { @totals.missing_count += 1 }
-  if @player.parts.get(entry.song_id) is some(:plays(id)) { @holding = id }
+  if @player.parts.get(entry.id) is some(:plays(id)) { @holding = id }
   if cue.part is :sits_out {
-    @free_seconds += entry.song.length.seconds
+    @free_seconds += entry.length.seconds
   } else {
     @free_seconds = 0
     @last_on_stage = at
@@ -120,59 +120,54 @@ fn OnStage.go_through(edit self, entry: Entry, cue: Cue, at: Int) {
 // The set list that `viewer` should be shown for these songs.
 pub fn ModelBand.play_out(
   self,
-  song_ids: [Text],
+  row_ids: [Text],
   viewer: Str = "",
   undo_to: List<Text>? = none,
 ) -> SetList {
   var stage = @present().map(player => OnStage(player, is_me: player.login == viewer))
   var entries = List<Entry>(), clock = 0, silence = 0
-  for at, song_id in song_ids {
-    var cues = stage.map(person => person.cue_for(song_id))
+  for at, id in row_ids {
+    var cues = stage.map(person => person.cue_for(id))
     pause = wait_until_ready(edit stage, edit cues)
-    entry = Entry {
-      song_id,
-      song: @songs.get(song_id) else never,
-      pause,
-      start: clock + pause,
-      cues,
-    }
+    SongDetails { title, length, note } = @songs.get(id) else never
+    entry = Entry { id, title, length, note, pause, start: clock + pause, cues }
 
     for who in 0..stage.size { stage[who].go_through(entry, entry.cues[who], at) }
     silence += pause
-    clock += pause + entry.song.length.seconds
+    clock += pause + entry.length.seconds
     entries.push(entry)
   }
 
   SetList { entries, players: stage.map(it => it.totals), silence, running_time: clock, undo_to }
 }
 
-pub fn with_song_moved(song_ids: [Text], move: Move) -> List<Text> {
-  others = song_ids.filter(id => id != song_ids[move.from])
-  others[..move.to] + [song_ids[move.from]] + others[move.to..]
+pub fn with_row_moved(row_ids: [Text], move: Move) -> List<Text> {
+  others = row_ids.filter(id => id != row_ids[move.from])
+  others[..move.to] + [row_ids[move.from]] + others[move.to..]
 }
 
-pub fn with_song_added(song_ids: [Text], id: Text, pinned: Pinned) -> List<Text> {
-  closer = song_ids.last() else return [id]
-  is_kept_opener = pinned.opener and song_ids.first() == closer
-  if not pinned.closer or is_kept_opener { return song_ids + [id] }
-  song_ids.filter(other => other != closer) + [id, closer]
+pub fn with_song_added(row_ids: [Text], id: Text, pinned: Pinned) -> List<Text> {
+  closer = row_ids.last() else return [id]
+  is_kept_opener = pinned.opener and row_ids.first() == closer
+  if not pinned.closer or is_kept_opener { return row_ids + [id] }
+  row_ids.filter(other => other != closer) + [id, closer]
 }
 
 // Plays the show out again after every move.
-pub fn ModelBand.best_move(self, song_ids: [Text], pinned: Pinned) -> Suggestion? {
-  silence = @play_out(song_ids).silence
+pub fn ModelBand.best_move(self, row_ids: [Text], pinned: Pinned) -> Suggestion? {
+  silence = @play_out(row_ids).silence
   var savers = List<Suggestion>()
-  for from in 0..song_ids.size {
-    for to in 0..song_ids.size {
+  for from in 0..row_ids.size {
+    for to in 0..row_ids.size {
       move = Move { from, to }
-      afterward = with_song_moved(song_ids, move)
-      if pinned.opener and afterward.first() != song_ids.first() { continue }
-      if pinned.closer and afterward.last() != song_ids.last() { continue }
+      afterward = with_row_moved(row_ids, move)
+      if pinned.opener and afterward.first() != row_ids.first() { continue }
+      if pinned.closer and afterward.last() != row_ids.last() { continue }
       list = @play_out(afterward)
       if list.silence >= silence { continue }
-      title = list.entries[to].song.title
-      follows = list.entries[..to].last().map(entry => Text(entry.song.title))
-      savers.push(Suggestion { song_ids, move, saving: silence - list.silence, title, follows })
+      title = list.entries[to].title
+      follows = list.entries[..to].last().map(entry => entry.title)
+      savers.push(Suggestion { row_ids, move, saving: silence - list.silence, title, follows })
     }
   }
 

@@ -25,7 +25,7 @@ export mutation add_song(user: User, edit db: State, show_id: Text, band_id: Tex
 
   leader = access.as_leader(db, user, band_id)
   saved = access.order(db, leader, show_id)
-  current = saved.song_ids
+  current = saved.row_ids
   _ = access.song(db, leader, song_id)
   if current.has(song_id) { return }
   if current.size >= limits.songs_per_show {
@@ -34,22 +34,16 @@ export mutation add_song(user: User, edit db: State, show_id: Text, band_id: Tex
 
   Pinned { opener, closer } = access.show(db, leader, show_id).pinned
   at = current.size - (if goes_before_closer(current.size, opener, closer) { 1 } else { 0 })
-  db.put_order(band_id, show_id, saved.with_song(song_id, at))
+  db.put_order(band_id, show_id, saved.with_row(song_id, at))
 }
 
-export mutation remove_song(
-  user: User,
-  edit db: State,
-  show_id: Text,
-  band_id: Text,
-  song_id: Text,
-) {
+export mutation remove_row(user: User, edit db: State, show_id: Text, band_id: Text, row_id: Text) {
   order = access.order(db, access.as_leader(db, user, band_id), show_id)
-  db.put_order(band_id, show_id, order.without(song_id))
+  db.put_order(band_id, show_id, order.without(row_id))
 }
 
 // `seen` is the list that the leader was looking at.
-export mutation move_song(
+export mutation move_row(
   user: User,
   edit db: State,
   show_id: Text,
@@ -70,10 +64,10 @@ export mutation move_song(
 
 pub fn with_move(saved: RunningOrder, seen: Seen<List<Text>>, move: Move) -> RunningOrder {
   spec fits = move.from < seen.value.size and move.to < seen.value.size
-  claim succeeds == (seen.value == saved.song_ids and fits)
-  claim if succeeds { is_permutation(result.song_ids, saved.song_ids) }
+  claim succeeds == (seen.value == saved.row_ids and fits)
+  claim if succeeds { is_permutation(result.row_ids, saved.row_ids) }
 
-  seen.check_unchanged(saved.song_ids, outdated)
+  seen.check_unchanged(saved.row_ids, outdated)
   if max(move.from, move.to) >= seen.value.size {
     fail calls.invalid("There's no such place in the set list.")
   }
@@ -96,17 +90,17 @@ export mutation undo(
   claim if succeeds { db.has_list(band_id, show_id, undo_to) }
 
   saved = access.order(db, access.as_leader(db, user, band_id), show_id)
-  seen.check_unchanged(saved.song_ids, outdated)
-  song_ids = undone(db, band_id, saved) else fail calls.invalid("There's nothing to undo.")
-  if song_ids != undo_to { fail calls.invalid(outdated) }
-  db.put_order(band_id, show_id, RunningOrder.reordered(seen, song_ids))
+  seen.check_unchanged(saved.row_ids, outdated)
+  row_ids = undone(db, band_id, saved) else fail calls.invalid("There's nothing to undo.")
+  if row_ids != undo_to { fail calls.invalid(outdated) }
+  db.put_order(band_id, show_id, RunningOrder.reordered(seen, row_ids))
 }
 
 // The list as it was before its last change, without any songs that have since been deleted.
 // Returns none if that's no different.
 pub fn undone(db: State, band_id: Str, order: RunningOrder) -> List<Text>? {
   earlier = order.made_from.filter(id => db.songs.has((band_id, id)))
-  if earlier == order.song_ids { none } else { earlier }
+  if earlier == order.row_ids { none } else { earlier }
 }
 
 // ## What's proved

@@ -12,7 +12,7 @@ with scenarios
 
 fn undoing(show: SampleShow) -> ExportCall<()> {
   undo_to = show.set_list().undo_to else []
-  Server.orders.undo(show.id, show.band.id, Seen.of(show.song_ids()), undo_to)
+  Server.orders.undo(show.id, show.band.id, Seen.of(show.row_ids()), undo_to)
 }
 
 test "a reordering is refused once a song has been moved, added or removed" {
@@ -22,7 +22,7 @@ test "a reordering is refused once a song has been moved, added or removed" {
     match each("moved", "added", "removed") {
       "moved" => ann.send(show.moving(4, 3))
       "added" => show.add_new_song("Fable")
-      else => ann.send(Server.orders.remove_song(show.id, show.band.id, show.song_ids()[4]))
+      else => ann.send(Server.orders.remove_row(show.id, show.band.id, show.row_ids()[4]))
     }
 
     before = show.initials()
@@ -35,7 +35,7 @@ fn make_change_elsewhere(show: SampleShow, change: Str) {
   (band_id, ember) = (copy show.band.id, show.band.song("Ember").id)
   show.band.ann.send(match change {
     "move" => show.moving(2, 3)
-    "remove" => Server.orders.remove_song(show.id, band_id, ember)
+    "remove" => Server.orders.remove_row(show.id, band_id, ember)
     "add" => Server.orders.add_song(show.id, band_id, ember)
     else => undoing(show)
   })
@@ -95,7 +95,7 @@ test "a set list takes up to 60 of the band's own songs, once each" {
     expect ann.send(Server.orders.add_song(show.id, band_id, foreign)) fails e
       and e.kind is :not_found
     expect ann.send(show.moving(0, 5)) fails e and e.message.contains("no such place")
-    ann.send(Server.orders.add_song(show.id, band_id, show.song_ids()[0]))
+    ann.send(Server.orders.add_song(show.id, band_id, show.row_ids()[0]))
     expect show.initials() == "ABCDE"
 
     for number in 6..=60 { show.add_new_song("Song {number}") }
@@ -111,7 +111,7 @@ test "only the leader changes a set list" {
       show.moving(0, 1),
       undoing(show),
       Server.orders.add_song(show.id, band.id, band.add_song("Fable")),
-      Server.orders.remove_song(show.id, band.id, show.song_ids()[0]),
+      Server.orders.remove_row(show.id, band.id, show.row_ids()[0]),
     ] {
       expect band.bo.send(call) fails e and e.message == "Only the bandleader can do that."
     }
@@ -267,7 +267,7 @@ test "a late Undo doesn't take off a song that has just been put back" with test
     tab = show.open(ann)
     tab.set_network(:late_request(2s))
     tab.click("Undo")
-    ann.send(Server.orders.remove_song(show.id, show.band.id, show.band.song("Dusk").id))
+    ann.send(Server.orders.remove_row(show.id, show.band.id, show.band.song("Dusk").id))
     ann.send(undoing(show))
     wait(6s)
     expect show.initials() == "BACDE"

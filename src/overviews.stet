@@ -68,7 +68,7 @@ export query coming_up(user: User, db: State, today: time.Date) -> List<ListedSh
 fn listed_shows(db: State, viewer: Viewer, wanted: [(Text, Show)]) -> List<ListedShow> {
   band = load_whole_band(db, viewer)
   wanted.map(((id, show)) => {
-    order = band.in_order(access.order(db, viewer, id).song_ids)
+    order = band.in_order(access.order(db, viewer, id).row_ids)
     slots = timing.schedule(band.players, order)
     ListedShow {
       id,

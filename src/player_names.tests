@@ -113,7 +113,7 @@ test "the first Bo's two missing parts aren't put down to the second" with scena
     change_name(band.cy, "Bo")
     for title in ["Fable", "Gale"] { show.add_new_song(title) }
     for player in [copy band.ann, copy band.cy] {
-      player.send(Server.parts.fill_in(band.id, show.song_ids(), :sits_out))
+      player.send(Server.parts.fill_in(band.id, show.row_ids(), :sits_out))
     }
 
     expect show.open(band.ann).texts(css(".alert span"))

@@ -60,8 +60,8 @@ pub fn order_and_part_mutations_refuse_outsiders(
 
   if db.is_player(user.id, band_id) { return true }
   is_refused(() => orders.add_song(user, edit db, show_id, band_id, song_id))
-    and is_refused(() => orders.remove_song(user, edit db, show_id, band_id, song_id))
-    and is_refused(() => orders.move_song(user, edit db, show_id, band_id, list, move))
+    and is_refused(() => orders.remove_row(user, edit db, show_id, band_id, song_id))
+    and is_refused(() => orders.move_row(user, edit db, show_id, band_id, list, move))
     and is_refused(() => orders.undo(user, edit db, show_id, band_id, list, song_ids))
     and is_refused(() => suggestions.accept(user, edit db, band_id, show_id, suggestion))
     and is_refused(() => parts.set(user, edit db, song_id, band_id, part))

@@ -22,7 +22,7 @@ pub fn State.put_part(edit self, band_id: Str, player_id: Str, song_id: Str, par
 // ## Set lists
 
 pub fn State.order(self, reader: Reader, show_id: Str) -> RunningOrder? {
-  claim if result is some(order) { @has_list(reader.owner, show_id, order.song_ids) }
+  claim if result is some(order) { @has_list(reader.owner, show_id, order.row_ids) }
 
   @orders.get((reader.owner, show_id))
 }
@@ -44,7 +44,7 @@ pub fn State.remove_order(edit self, band_id: Str, show_id: Str) {
 pub fn State.remove_uses_of_song(edit self, band_id: Text, song_id: Text) {
   for key in @parts.all_with_key(it => it.song, (band_id, song_id)).keys() { @parts.remove(key) }
   for (key, order) in @orders.all().under(band_id).to_list() {
-    if order.song_ids.has(song_id) { @orders.put(key, order.without(song_id)) }
+    if order.row_ids.has(song_id) { @orders.put(key, order.without(song_id)) }
   }
 }
 
@@ -59,11 +59,11 @@ pub spec fn State.saved_part(self, band_id: Text, player_id: Text, song_id: Text
   @parts.row((band_id, player_id, song_id))
 }
 
-pub spec fn State.has_list(self, band_id: Text, show_id: Text, song_ids: [Text]) -> Bool {
-  @orders.row((band_id, show_id)) is some(order) and order.song_ids == song_ids
+pub spec fn State.has_list(self, band_id: Text, show_id: Text, row_ids: [Text]) -> Bool {
+  @orders.row((band_id, show_id)) is some(order) and order.row_ids == row_ids
 }
 
 pub spec fn State.saved_list(self, band_id: Text, show_id: Text) -> [Text] {
   order = @orders.row((band_id, show_id)) else return []
-  order.song_ids
+  order.row_ids
 }

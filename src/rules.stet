@@ -69,7 +69,7 @@ pub State is saved_state.Stored {
     // For a reordering, `made_from` is the list that the leader sent (running_order.stet).
     up_to_date = orders.all_changes(before.orders, (_, old_order, new_order) => {
       (some(previous), some(order)) = (old_order, new_order) else return true
-      order == previous or order.made_from == previous.song_ids
+      order == previous or order.made_from == previous.row_ids
     })
 
     kept_up_to_date = tx.keeps_rule("no reordering is made from an outdated list", up_to_date)
@@ -86,8 +86,8 @@ pub State is saved_state.Stored {
 
     own_parts = parts.all_changes(before.parts, (key, _, new_part) => {
       (band_id, player_id, song_id) = key
-      goes_with_song = new_part is none and not songs.has((band_id, song_id))
-      goes_with_song or (player_id == tx.user_id and before.is_player(player_id, band_id))
+      goes_with_row = new_part is none and not songs.has((band_id, song_id))
+      goes_with_row or (player_id == tx.user_id and before.is_player(player_id, band_id))
     })
 
     kept_parts = tx.keeps_rule("players alone edit their own parts", own_parts)
@@ -133,14 +133,14 @@ pub State is saved_state.Stored {
 
     orders_are_real = orders.all_changes(before.orders, (key, _, new_order) => {
       order = new_order else return true
-      order.song_ids.all(song_id => songs.has((key.0, song_id)))
+      order.row_ids.all(song_id => songs.has((key.0, song_id)))
     })
 
     checks.guard_rule("a set list has only the band's songs", orders_are_real)
 
     songs_come_off = songs.all_changes(before.songs, (key, _, song) => {
       song is not none
-        or not orders.all().under(key.0).values().any(order => order.song_ids.has(key.1))
+        or not orders.all().under(key.0).values().any(order => order.row_ids.has(key.1))
     })
 
     checks.guard_rule("a deleted song is on no set list", songs_come_off)

@@ -5,44 +5,43 @@ import calls { Seen }
 import server/store
 
 // `made_from` is the list that the leader changed to get this one.
-pub type RunningOrder { pub readonly song_ids: List<Text>, pub readonly made_from: List<Text> }
-  where Set.of(song_ids).size == song_ids.size
+pub type RunningOrder { pub readonly row_ids: List<Text>, pub readonly made_from: List<Text> }
+  where Set.of(row_ids).size == row_ids.size
 
-pub RunningOrder is store.Row
+pub RunningOrder is store.Row { row_ids as "song_ids" }
 
-// For adding and removing songs, which needn't be done from an up-to-date screen. Each caller has
+// For adding and removing rows, which needn't be done from an up-to-date screen. Each caller has
 // to prove that it reorders nothing.
-pub fn RunningOrder.in_same_order(made_from: List<Text>, song_ids: List<Text>) -> RunningOrder {
-  proved require song_ids.filter(id => made_from.has(id))
-    == made_from.filter(id => song_ids.has(id))
+pub fn RunningOrder.in_same_order(made_from: List<Text>, row_ids: List<Text>) -> RunningOrder {
+  proved require row_ids.filter(id => made_from.has(id)) == made_from.filter(id => row_ids.has(id))
 
-  RunningOrder { song_ids, made_from }
+  RunningOrder { row_ids, made_from }
 }
 
 // For any other change. A claim in main.stet stops the server from making up a `Seen`, so this is
 // the list that the leader sent.
-pub fn RunningOrder.reordered(seen: Seen<List<Text>>, song_ids: List<Text>) -> RunningOrder {
+pub fn RunningOrder.reordered(seen: Seen<List<Text>>, row_ids: List<Text>) -> RunningOrder {
   claim result.made_from == seen.value
 
-  RunningOrder { song_ids, made_from: seen.value }
+  RunningOrder { row_ids, made_from: seen.value }
 }
 
-pub fn RunningOrder.with_song(self, song_id: Text, at: Size) -> RunningOrder {
-  require at <= @song_ids.size and not @song_ids.has(song_id)
-  claim result.song_ids == @song_ids[..at] + [song_id] + @song_ids[at..]
+pub fn RunningOrder.with_row(self, new_id: Text, at: Size) -> RunningOrder {
+  require at <= @row_ids.size and not @row_ids.has(new_id)
+  claim result.row_ids == @row_ids[..at] + [new_id] + @row_ids[at..]
 
-  (earlier, later) = (@song_ids[..at], @song_ids[at..])
-  song_ids = earlier + [song_id] + later
-  prove earlier.filter(id => @song_ids.has(id)) == earlier
-  prove later.filter(id => @song_ids.has(id)) == later
-  prove earlier + later == @song_ids
-  prove song_ids.filter(id => @song_ids.has(id)) == earlier + later
-  prove every id in @song_ids { song_ids.has(id) }
-  prove @song_ids.filter(id => song_ids.has(id)) == @song_ids
-  RunningOrder.in_same_order(@song_ids, song_ids)
+  (earlier, later) = (@row_ids[..at], @row_ids[at..])
+  row_ids = earlier + [new_id] + later
+  prove earlier.filter(id => @row_ids.has(id)) == earlier
+  prove later.filter(id => @row_ids.has(id)) == later
+  prove earlier + later == @row_ids
+  prove row_ids.filter(id => @row_ids.has(id)) == earlier + later
+  prove every id in @row_ids { row_ids.has(id) }
+  prove @row_ids.filter(id => row_ids.has(id)) == @row_ids
+  RunningOrder.in_same_order(@row_ids, row_ids)
 }
 
-pub fn RunningOrder.without(self, song_id: Text) -> RunningOrder {
-  if not @song_ids.has(song_id) { return self }
-  RunningOrder.in_same_order(@song_ids, @song_ids.filter(id => id != song_id))
+pub fn RunningOrder.without(self, row_id: Text) -> RunningOrder {
+  if not @row_ids.has(row_id) { return self }
+  RunningOrder.in_same_order(@row_ids, @row_ids.filter(id => id != row_id))
 }

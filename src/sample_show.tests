@@ -48,7 +48,7 @@ pub fn SampleShow.add_new_song(self, title: Str, length: Str = "3:00") {
 // `choices` has a character for each song, which is a setup's number or a dash for sitting out.
 fn SampleShow.enter(self, player: TestClient, own: [(Str, Int)], choices: Str) {
   ids = own.map(((name, seconds)) => player.send(Server.setups.add(@band.id, name, seconds)))
-  for at, song_id in @song_ids() {
+  for at, song_id in @row_ids() {
     part: parts.Part = if choices[at].to_digit(10) is some(number) {
       :plays(ids[number])
     } else {
@@ -63,16 +63,16 @@ pub fn SampleShow.set_list(self) -> SetList {
   @band.ann.send(Server.set_lists.of_show(@band.id, @id))
 }
 
-pub fn SampleShow.song_ids(self) -> List<Text> { @set_list().entries.map(entry => entry.song_id) }
+pub fn SampleShow.row_ids(self) -> List<Text> { @set_list().entries.map(entry => entry.id) }
 
 // The first letter of each title, as in "ABCDE".
 pub fn SampleShow.initials(self) -> Text {
-  @set_list().entries.map(entry => Text(entry.song.title.first_bytes(1))).join("")
+  @set_list().entries.map(entry => Text(entry.title.first_bytes(1))).join("")
 }
 
 // A move that's made from the list as it is now.
 pub fn SampleShow.moving(self, from: Size, to: Size) -> ExportCall<()> {
-  Server.orders.move_song(@id, @band.id, Seen.of(@song_ids()), Move { from, to })
+  Server.orders.move_row(@id, @band.id, Seen.of(@row_ids()), Move { from, to })
 }
 
 pub fn SampleShow.open(self, person: TestClient) -> BrowserTab {

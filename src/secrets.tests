@@ -21,7 +21,7 @@ import ./set_lists
 // What the band had before the secret, and so still has in just one of the worlds.
 data Known {
   show: SampleShow,
-  song_ids: List<Text>,
+  row_ids: List<Text>,
   band: bands.ListedBand,
   details: shows.ShowDetails,
   song: songs.ListedSong,
@@ -34,7 +34,7 @@ fn Known.of(show: SampleShow) -> Known {
   (ann, id) = (copy show.band.ann, copy show.band.id)
   Known {
     show,
-    song_ids: show.song_ids(),
+    row_ids: show.row_ids(),
     band: ann.send(Server.bands.one(id)),
     details: ann.send(Server.shows.one(id, show.id)),
     song: show.band.song("Anchor"),
@@ -61,17 +61,17 @@ fn Known.change_secrets(self, leaver: TestClient) -> Reply {
   _ = ann.send(Server.setups.add(id, "Kazoo", 1))
   _ = ann.send(Server.shows.add(id, @show.id, show_details("The Barn")))
   @show.add_new_song("Fable")
-  ann.send(Server.parts.fill_in(id, @show.song_ids(), :sits_out))
+  ann.send(Server.parts.fill_in(id, @show.row_ids(), :sits_out))
   leaver.post_call(Server.players.leave(id))
 }
 
 // A right guess mustn't be refused in other words than a wrong one. two_worlds can't make these
 // calls up, since several of their arguments have to agree.
 fn Known.guess(self, outsider: TestClient, band_id: Text) {
-  (seen, show_id) = (Seen.of(@song_ids), copy @show.id)
+  (seen, show_id) = (Seen.of(@row_ids), copy @show.id)
   for call in [
-    Server.orders.move_song(show_id, band_id, seen, Move { from: 0, to: 1 }),
-    Server.orders.undo(show_id, band_id, seen, @song_ids[..4]),
+    Server.orders.move_row(show_id, band_id, seen, Move { from: 0, to: 1 }),
+    Server.orders.undo(show_id, band_id, seen, @row_ids[..4]),
     Server.suggestions.accept(band_id, show_id, Seen.of(@suggestion)),
     Server.parts.set(@song.id, band_id, :plays(@setup.id)),
     Server.setups.delete(band_id, @setup.id, Seen.of(@setup.details.name)),
@@ -88,7 +88,7 @@ fn Known.guess(self, outsider: TestClient, band_id: Text) {
   expect outsider.send(Server.suggestions.for_show(band_id, show_id)) fails _
 
   (song, setup) = (copy @song.details, copy @setup.details)
-  _ = outsider.post_call(Server.parts.fill_in(band_id, @song_ids, :sits_out))
+  _ = outsider.post_call(Server.parts.fill_in(band_id, @row_ids, :sits_out))
   _ = outsider.post_call(Server.songs.add(band_id, song))
   _ = outsider.post_call(Server.songs.update(band_id, @song.id, Edit.of(song, song)))
   _ = outsider.post_call(Server.setups.update(band_id, @setup.id, Edit.of(setup, setup)))

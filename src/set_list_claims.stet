@@ -29,7 +29,7 @@ spec fn explain_the_silence(cues: [Cue], pause: Int) -> Bool {
 
 // ## The clock and the totals
 
-spec fn Entry.end(self) -> Int { @start + @song.length.seconds }
+spec fn Entry.end(self) -> Int { @start + @length.seconds }
 
 // A song starts a pause after the last one ends. A change's time off runs until that pause begins.
 spec fn keeps_time(entries: [Entry], at: Int) -> Bool {
@@ -57,7 +57,7 @@ spec fn PlayerTotals.add_up(self, entries: [Entry], who: Int) -> Bool {
 
 spec fn SetList.adds_up(self) -> Bool {
   @silence == @entries.sum(entry => entry.pause)
-    and @running_time == @silence + @entries.sum(entry => entry.song.length.seconds)
+    and @running_time == @silence + @entries.sum(entry => entry.length.seconds)
     and every who in 0..@players.size { @players[who].add_up(@entries, who) }
 }
 
@@ -65,19 +65,19 @@ spec fn SetList.adds_up(self) -> Bool {
 // These go by ids, and not by the numbered form, so a mistake there can't be in them too.
 
 // Each entry has its song as it's saved, and each cue what that player has saved.
-spec fn show_saved_rows(entries: [Entry], db: State, band_id: Text, song_ids: [Text]) -> Bool {
+spec fn show_saved_rows(entries: [Entry], db: State, band_id: Text, row_ids: [Text]) -> Bool {
   every at in 0..entries.size {
     entry = entries[at]
-    entry.song_id == song_ids[at]
-      and access.saved_song(db, band_id, entry.song_id) is some(song)
-      and (entry.song.title, entry.song.length.seconds) == (song.title, song.seconds)
-      and every cue in entry.cues { cue.is_as_saved(db, band_id, song_ids, at) }
+    entry.id == row_ids[at]
+      and access.saved_song(db, band_id, entry.id) is some(song)
+      and (entry.title, entry.length.seconds) == (song.title, song.seconds)
+      and every cue in entry.cues { cue.is_as_saved(db, band_id, row_ids, at) }
   }
 }
 
 // The cue has a change just if the player has to make one.
-spec fn Cue.is_as_saved(self, db: State, band_id: Text, song_ids: [Text], at: Int) -> Bool {
-  rows = PlayerRows { db, band_id, player_id: @player_id, song_ids }
+spec fn Cue.is_as_saved(self, db: State, band_id: Text, row_ids: [Text], at: Int) -> Bool {
+  rows = PlayerRows { db, band_id, player_id: @player_id, row_ids }
   rows.has_part(at, @part) and match @change {
     some(change) => rows.is_free_after(change.free_after, at) and any last in 0..at {
       rows.must_change(last, at) and rows.has_change(last, at, change)
@@ -87,10 +87,10 @@ spec fn Cue.is_as_saved(self, db: State, band_id: Text, song_ids: [Text], at: In
 }
 
 // What one player has saved for a list of songs.
-data PlayerRows { db: State, band_id: Text, player_id: Text, song_ids: [Text] }
+data PlayerRows { db: State, band_id: Text, player_id: Text, row_ids: [Text] }
 
 spec fn PlayerRows.part(self, at: Int) -> state.Part? {
-  @db.saved_part(@band_id, @player_id, @song_ids[at])
+  @db.saved_part(@band_id, @player_id, @row_ids[at])
 }
 
 spec fn PlayerRows.setup(self, id: Text) -> state.Setup? {
@@ -144,7 +144,7 @@ proof fn ends_after_its_pauses_and_songs(entries: [Entry], count: Int) {
 
   spec played = entries[..count]
   claim entries[count - 1].end()
-    == played.sum(entry => entry.pause) + played.sum(entry => entry.song.length.seconds)
+    == played.sum(entry => entry.pause) + played.sum(entry => entry.length.seconds)
 
   if count > 1 { ends_after_its_pauses_and_songs(entries, count - 1) }
 }
@@ -156,7 +156,7 @@ spec fn PlayerRows.are_numbered_as(
   player: timing.Player,
   order: [timing.Song],
 ) -> Bool {
-  order.size == @song_ids.size
+  order.size == @row_ids.size
     and access.are_saved_setups(@db, @band_id, @player_id, member.setups)
     and member.has_times_of(player)
     and every at in 0..order.size { member.by_id(player.part(order[at])) == @part(at) }
@@ -181,7 +181,7 @@ proof fn numbering_keeps_changes(
 proof fn cue_is_as_saved(
   db: State,
   band_id: Text,
-  song_ids: [Text],
+  row_ids: [Text],
   band: Lineup,
   who: Size,
   order: [timing.Song],
@@ -189,14 +189,14 @@ proof fn cue_is_as_saved(
   at: Size,
 ) {
   require band.is_as_saved(db, band_id) and who < band.members.size
-  require order.size == song_ids.size and at < order.size and at < slots.size
-  require every place in 0..order.size { band.songs.get(song_ids[place]) == order[place] }
+  require order.size == row_ids.size and at < order.size and at < slots.size
+  require every place in 0..order.size { band.songs.get(row_ids[place]) == order[place] }
   claim if cue(band, who, order, slots, at) returns shown {
-    shown.is_as_saved(db, band_id, song_ids, at)
+    shown.is_as_saved(db, band_id, row_ids, at)
   }
 
   (member, player) = (band.members[who], band.players[who])
-  rows = PlayerRows { db, band_id, player_id: member.id, song_ids }
+  rows = PlayerRows { db, band_id, player_id: member.id, row_ids }
   prove rows.are_numbered_as(member, player, order)
   prove every last in 0..at {
     rows.must_change(last, at) == player.must_change(order, last, at)

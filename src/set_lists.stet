@@ -2,11 +2,11 @@
 part set_list_claims
 
 import server/backend { User }
+import ../share/clock { Length }
 import ./access { Viewer }
 import ./lineup { Lineup, Member }
 import ./orders
 import ./player_names
-import ./songs { SongDetails }
 import ./state { State }
 import ./timing { Slot }
 
@@ -35,8 +35,16 @@ pub data Cue {
   causes_pause: Bool,
 }
 
-// `cues` is in the same order as the set list's `players`.
-pub data Entry { key song_id: Text, song: SongDetails, pause: Int, start: Int, cues: List<Cue> }
+// One row of the list. `cues` is in the same order as the set list's `players`.
+pub data Entry {
+  key id: Text,
+  title: Text,
+  length: Length,
+  note: Text,
+  pause: Int,
+  start: Int,
+  cues: List<Cue>,
+}
 
 pub data PlayerTotals {
   key id: Text,
@@ -52,7 +60,7 @@ pub data SetList {
   players: List<PlayerTotals>,
   silence: Int,
   running_time: Int,
-  undo_to: List<Text>?,  // The ids of the songs that Undo would leave, if it has anything to do.
+  undo_to: List<Text>?,  // The ids of the rows that Undo would leave, if it has anything to do.
 }
 
 export query of_show(user: User, db: State, band_id: Text, show_id: Text) -> SetList {
@@ -67,45 +75,44 @@ export query of_show(user: User, db: State, band_id: Text, show_id: Text) -> Set
   }
 
   claim if succeeds {
-    song_ids = result.entries.map(entry => entry.song_id)
-    db.has_list(band_id, show_id, song_ids)
-      and show_saved_rows(result.entries, db, band_id, song_ids)
+    row_ids = result.entries.map(entry => entry.id)
+    db.has_list(band_id, show_id, row_ids) and show_saved_rows(result.entries, db, band_id, row_ids)
   }
 
   viewer = access.as_player(db, user, band_id)
   saved = access.order(db, viewer, show_id)
-  band = lineup.load(db, viewer, saved.song_ids)
-  entries = entries_for(db, viewer, band, saved.song_ids)
+  band = lineup.load(db, viewer, saved.row_ids)
+  entries = entries_for(db, viewer, band, saved.row_ids)
   with_totals(entries, band.members, user.id, undo_to: orders.undone(db, band_id, saved))
 }
 
-fn entries_for(db: State, viewer: Viewer, band: Lineup, song_ids: [Text]) -> List<Entry> {
+fn entries_for(db: State, viewer: Viewer, band: Lineup, row_ids: [Text]) -> List<Entry> {
   proved require band.is_as_saved(db, viewer.band_id)
   claim if succeeds { every_pause_is_right(result) }
   claim if succeeds {
-    have_cues_for(result, band.members) and result.size == song_ids.size
+    have_cues_for(result, band.members) and result.size == row_ids.size
   }
 
-  claim if succeeds { show_saved_rows(result, db, viewer.band_id, song_ids) }
+  claim if succeeds { show_saved_rows(result, db, viewer.band_id, row_ids) }
 
-  order = band.in_order(song_ids)
+  order = band.in_order(row_ids)
   slots = timing.schedule(band.players, order)
   var entries = List<Entry>()
-  for at, song_id in song_ids {
+  for at, id in row_ids {
     invariant entries.size == at
     invariant every done in 0..at { entries[done].end() == slots[done].end }
     invariant every_pause_is_right(entries)
     invariant have_cues_for(entries, band.members)
-    invariant show_saved_rows(entries, db, viewer.band_id, song_ids)
+    invariant show_saved_rows(entries, db, viewer.band_id, row_ids)
 
     Slot { pause, start, .. } = slots[at]
-    song = SongDetails(access.song(db, viewer, song_id))
+    state.Song { title, seconds, note } = access.song(db, viewer, id)
     cues = cues_for(band, order, slots, at)
-    prove every who in 0..cues.size { cues[who].is_as_saved(db, viewer.band_id, song_ids, at) } by {
-      cue_is_as_saved(db, viewer.band_id, song_ids, band, who, order, slots, at)
+    prove every who in 0..cues.size { cues[who].is_as_saved(db, viewer.band_id, row_ids, at) } by {
+      cue_is_as_saved(db, viewer.band_id, row_ids, band, who, order, slots, at)
     }
 
-    entries.push(Entry { song_id, song, pause, start, cues })
+    entries.push(Entry { id, title, length: Length { seconds }, note, pause, start, cues })
   }
 
   entries
@@ -170,7 +177,7 @@ fn with_totals(
     who => totals(entries, who, members[who], is_me: members[who].id == user_id),
   )
   silence = entries.sum(entry => entry.pause)
-  running_time = entries.last().map(last => last.start + last.song.length.seconds) else 0
+  running_time = entries.last().map(last => last.start + last.length.seconds) else 0
   proof if entries.size > 0 { ends_after_its_pauses_and_songs(entries, entries.size) }
   SetList { entries, players, silence, running_time, undo_to }
 }

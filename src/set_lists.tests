@@ -7,6 +7,7 @@ import ./sample_band { song_details }
 import ./sample_show { the_cellar }
 import ./parts
 import ./players
+import ./songs
 
 with scenarios
 
@@ -76,7 +77,7 @@ test "missing parts are pointed out, and cause no pause" with test_tabs {
     show = the_cellar()
     band = show.band
     show.add_new_song("Fable")
-    band.bo.send(Server.parts.fill_in(band.id, show.song_ids(), :sits_out))
+    band.bo.send(Server.parts.fill_in(band.id, show.row_ids(), :sits_out))
     (ann, bo) = (show.open(band.ann), show.open(band.bo))
     expect bo.is_visible(
       "Parts are missing from Ann for 1 song and Cy for 1 song, so these figures may change."

@@ -84,7 +84,7 @@ test "a change that's finished while sitting out is marked, and holds nobody up"
     band = show.band
     for player in [copy band.bo, copy band.cy] { player.send(Server.players.leave(band.id)) }
     for at in [1, 3] {
-      band.ann.send(Server.parts.set(show.song_ids()[at], band.id, :sits_out))
+      band.ann.send(Server.parts.set(show.row_ids()[at], band.id, :sits_out))
     }
 
     tab = show.open(band.ann)
@@ -101,7 +101,7 @@ test "an open sheet stays its player's as others leave and songs come off" {
     tab = show.open(band.cy)
     tab.click("My sheet")
     band.bo.send(Server.players.leave(band.id))
-    band.ann.send(Server.orders.remove_song(show.id, band.id, show.song_ids()[1]))
+    band.ann.send(Server.orders.remove_row(show.id, band.id, show.row_ids()[1]))
     wait(5s)
     expect tab.is_visible("Cy's sheet")
     expect tab.texts(css(".mark b, .mark p"))

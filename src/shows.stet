@@ -37,16 +37,16 @@ export mutation add(
     fail calls.invalid("A band can have up to {limits.shows_per_band} shows. Delete an old one.")
   }
 
-  var song_ids = List<Text>(), pinned = Pinned {}
+  var row_ids = List<Text>(), pinned = Pinned {}
   if copy_of is some(original) {
-    song_ids = access.order(db, leader, original).song_ids
+    row_ids = access.order(db, leader, original).row_ids
     pinned = access.show(db, leader, original).pinned
   }
 
   ShowDetails { name, date, slot_minutes } = details
   id = tx.new_id()
   db.shows.insert((band_id, id), Private(band_id, Show { name, date, slot_minutes, pinned }))
-  db.insert_order(band_id, id, RunningOrder.in_same_order(song_ids, song_ids))
+  db.insert_order(band_id, id, RunningOrder.in_same_order(row_ids, row_ids))
   id
 }
 

@@ -102,7 +102,7 @@ test "songs are sorted and found whatever their spacing" with test_tabs {
     adding = show.open(show.band.ann)
     adding.type("Add a song", "blue{sought}sky")
     adding.press_in("Add a song", "enter")
-    expect show.set_list().entries.last()?.song.length.seconds == 62
+    expect show.set_list().entries.last()?.length.seconds == 62
   })
 }
 

@@ -10,9 +10,9 @@ import ./orders
 import ./state { Pinned, State }
 import ./timing
 
-// `song_ids` is the list that it was worked out for. `follows` is the title that the song would
+// `row_ids` is the list that it was worked out for. `follows` is the title that the song would
 // come after, or none if it would open the show.
-pub data Suggestion { song_ids: List<Text>, move: Move, saving: Int, title: Text, follows: Text? }
+pub data Suggestion { row_ids: List<Text>, move: Move, saving: Int, title: Text, follows: Text? }
 
 pub data Advice { suggestion: Suggestion?, keeps_opener: Bool, keeps_closer: Bool }
 
@@ -22,13 +22,13 @@ fn suggest(db: State, viewer: Viewer, show_id: Str) -> Suggestion? {
     found.is_safe_to_accept(db, viewer.band_id, show_id)
   }
 
-  song_ids = access.order(db, viewer, show_id).song_ids
-  band = lineup.load(db, viewer, song_ids)
+  row_ids = access.order(db, viewer, show_id).row_ids
+  band = lineup.load(db, viewer, row_ids)
   pinned = access.show(db, viewer, show_id).pinned
-  BestMove { move, saving } = try best_move.find(band.players, band.in_order(song_ids), pinned)
-  afterward = moved(song_ids, move.from, move.to)
+  BestMove { move, saving } = try best_move.find(band.players, band.in_order(row_ids), pinned)
+  afterward = moved(row_ids, move.from, move.to)
   Suggestion {
-    song_ids,
+    row_ids,
     move,
     saving,
     title: access.song(db, viewer, afterward[move.to]).title,
@@ -60,12 +60,12 @@ export mutation accept(
   show_id: Text,
   seen: Seen<Suggestion>,
 ) {
-  spec song_ids = seen.value.song_ids
+  spec row_ids = seen.value.row_ids
   spec move = seen.value.move
-  claim if succeeds { (old db).has_list(band_id, show_id, song_ids) }
+  claim if succeeds { (old db).has_list(band_id, show_id, row_ids) }
   claim if succeeds { is_right_for(old db, user, band_id, show_id, seen.value) }
   claim if succeeds {
-    db.has_list(band_id, show_id, moved(song_ids, move.from, move.to))
+    db.has_list(band_id, show_id, moved(row_ids, move.from, move.to))
   }
 
   leader = access.as_leader(db, user, band_id)
@@ -78,9 +78,9 @@ export mutation accept(
 
 // Whoever saw a suggestion saw the list that it was for.
 fn list_seen_in(seen: Seen<Suggestion>) -> Seen<List<Text>> {
-  claim result.value == seen.value.song_ids
+  claim result.value == seen.value.row_ids
 
-  Seen.of(seen.value.song_ids)
+  Seen.of(seen.value.row_ids)
 }
 
 pub type End = opener | closer
@@ -125,8 +125,8 @@ spec fn is_best_for_saved_rows(
 ) -> Bool {
   show = access.saved_show(db, viewer.band_id, show_id) else return false
   access.order(db, viewer, show_id) returns saved
-    and lineup.load(db, viewer, saved.song_ids) returns band
-    and is_best(band.players, band.in_order(saved.song_ids), show.pinned, found)
+    and lineup.load(db, viewer, saved.row_ids) returns band
+    and is_best(band.players, band.in_order(saved.row_ids), show.pinned, found)
 }
 
 spec fn is_best(
@@ -147,11 +147,11 @@ spec fn is_best(
 // a closer that the leader has asked to keep.
 spec fn Suggestion.is_safe_to_accept(self, db: State, band_id: Text, show_id: Text) -> Bool {
   show = access.saved_show(db, band_id, show_id) else return false
-  if max(@move.from, @move.to) >= @song_ids.size { return false }
-  afterward = moved(@song_ids, @move.from, @move.to)
-  db.has_list(band_id, show_id, @song_ids)
-    and access.saved_song(db, band_id, @song_ids[@move.from]) is some(song)
+  if max(@move.from, @move.to) >= @row_ids.size { return false }
+  afterward = moved(@row_ids, @move.from, @move.to)
+  db.has_list(band_id, show_id, @row_ids)
+    and access.saved_song(db, band_id, @row_ids[@move.from]) is some(song)
     and song.title == @title
-    and if show.pinned.opener { afterward.first() == @song_ids.first() }
-    and if show.pinned.closer { afterward.last() == @song_ids.last() }
+    and if show.pinned.opener { afterward.first() == @row_ids.first() }
+    and if show.pinned.closer { afterward.last() == @row_ids.last() }
 }

@@ -58,7 +58,7 @@ test "a suggestion is refused once the order or a part has changed" {
     if each(true, false) {
       band.ann.send(show.moving(2, 3))
     } else {
-      band.bo.send(Server.parts.set(show.song_ids()[0], band.id, :sits_out))
+      band.bo.send(Server.parts.set(show.row_ids()[0], band.id, :sits_out))
     }
 
     before = show.initials()

@@ -39,7 +39,7 @@ test "of a move, an Undo and a suggestion taken at once, exactly one is saved" {
     suggested = ann.send(Server.suggestions.for_show(band_id, show.id)).suggestion else never
     sent = [
       show.moving(2, 0),
-      Server.orders.undo(show.id, band_id, Seen.of(show.song_ids()), show.song_ids()[..4]),
+      Server.orders.undo(show.id, band_id, Seen.of(show.row_ids()), show.row_ids()[..4]),
       Server.suggestions.accept(band_id, show.id, Seen.of(suggested)),
     ]
 
@@ -58,7 +58,7 @@ test "two players edit their parts while the leader moves that song, and nothing
   play(() => {
     show = the_cellar()
     band = show.band
-    sitting_out = Server.parts.set(show.song_ids()[0], band.id, :sits_out)
+    sitting_out = Server.parts.set(show.row_ids()[0], band.id, :sits_out)
     (people, sent) = (
       [copy band.ann, copy band.bo, copy band.cy],
       [show.moving(0, 4), copy sitting_out, sitting_out],
@@ -106,7 +106,7 @@ test "a stranger gets nothing from a band, and nor does the site's admin" {
       outsider.post_call(Server.players.list(id)),
       outsider.post_call(Server.players.invitation_code(id)),
       outsider.post_call(Server.songs.list(id)),
-      outsider.post_call(Server.parts.fill_in(id, show.song_ids(), :sits_out)),
+      outsider.post_call(Server.parts.fill_in(id, show.row_ids(), :sits_out)),
       outsider.post_call(show.moving(0, 1)),
     ] {
       expect reply.status() == 404 and reply.contains("You aren't in that band")

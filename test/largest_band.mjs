@@ -98,7 +98,7 @@ try {
 
   const list = await timed(leader, "set_lists/of_show", show);
   assert.equal(list.silence, 59 * 30);
-  assert.deepEqual(list.entries.map((entry) => entry.song_id), [...songs.slice(1, 60), songs[0]]);
+  assert.deepEqual(list.entries.map((entry) => entry.id), [...songs.slice(1, 60), songs[0]]);
   assert.equal((await timed(leader, "suggestions/for_show", show)).suggestion.saving, 30);
   assert.equal((await timed(leader, "overviews/of_shows", { band_id })).length, 200);
   assert.equal((await timed(leader, "overviews/of_parts", { band_id })).length, 20);

@@ -13,13 +13,13 @@ pub view EntryRow(entry: Entry, number: Int, children: view()) {
     <div class="song">
       <span class="position">"{number}"</span>
       <div class="titled">
-        <strong>{entry.song.title}</strong>
-        <small>{entry.song.note}</small>
+        <strong>{entry.title}</strong>
+        <small>{entry.note}</small>
         if not @sitting_out.is_empty() {
           <small class="sitting-out">"Without {@sitting_out}"</small>
         }
       </div>
-      <span class="length">"{entry.song.length}"</span>
+      <span class="length">"{entry.length}"</span>
       children()
     </div>
   </div>

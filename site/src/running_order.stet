@@ -22,33 +22,33 @@ pub view FixedOrder(list: SetList) {
 pub view EditableOrder(band_id: Str, show_id: Str, list: SetList) {
   // A move shows at once, and the next one is made from the list as it's shown. So if the first is
   // refused, the second is too.
-  live pending = Server.orders.move_song.pending_for(show_id)
+  live pending = Server.orders.move_row.pending_for(show_id)
   live shown_ids = match @pending {
     some(sent) => moved(sent.seen.value, sent.move.from, sent.move.to)
-    none => list.entries.map(entry => entry.song_id)
+    none => list.entries.map(entry => entry.id)
   }
 
-  live shown = @shown_ids.filter_map(id => list.entries.first_where(entry => entry.song_id == id))
+  live shown = @shown_ids.filter_map(id => list.entries.first_where(entry => entry.id == id))
   live decision = calls.deciding_on(@shown_ids)
 
   <Sortable
     class="running-order"
     class.recounting={@pending is not none}
     items={@shown}
-    id={entry => entry.song_id}
-    name={entry => entry.song.title}
+    id={entry => entry.id}
+    name={entry => entry.title}
     label="Set list"
     on.move={
       move = Move { from: value.from.index, to: value.to.index }
-      Server.orders.move_song(show_id, band_id, @decision.seen, move)
+      Server.orders.move_row(show_id, band_id, @decision.seen, move)
     }
   >
     view row(entry) {
-      <EntryRow entry={entry} number={(@shown_ids.find(entry.song_id) else 0) + 1}>
+      <EntryRow entry={entry} number={(@shown_ids.find(entry.id) else 0) + 1}>
         <button
           class="ghost icon small"
-          aria-label="Take {entry.song.title} off the list"
-          on.click={await Server.orders.remove_song(show_id, band_id, entry.song_id)}
+          aria-label="Take {entry.title} off the list"
+          on.click={await Server.orders.remove_row(show_id, band_id, entry.id)}
         >
           <Icon name={icons.x}/>
         </button>
@@ -65,23 +65,23 @@ pub view OrderToolbar(
   repertoire: List<ListedSong>,
 ) {
   var typed = ""
-  live song_ids = list.entries.map(entry => entry.song_id)
-  live decision = calls.deciding_on(@song_ids)
+  live row_ids = list.entries.map(entry => entry.id)
+  live decision = calls.deciding_on(@row_ids)
   live offered = repertoire.filter(song => {
-    not @song_ids.has(song.id)
+    not @row_ids.has(song.id)
       and text_search.contains(single_spaced(song.details.title), single_spaced(@typed))
   })
 
-  live place = if goes_before_closer(@song_ids.size, advice.keeps_opener, advice.keeps_closer) {
+  live place = if goes_before_closer(@row_ids.size, advice.keeps_opener, advice.keeps_closer) {
     "before the closer"
   } else {
     "to the end"
   }
 
   // Until a change is answered, an Undo would be for the one before it.
-  live is_saving = not (Server.orders.move_song.pending.is_empty()
+  live is_saving = not (Server.orders.move_row.pending.is_empty()
     and Server.orders.add_song.pending.is_empty()
-    and Server.orders.remove_song.pending.is_empty()
+    and Server.orders.remove_row.pending.is_empty()
     and Server.suggestions.accept.pending.is_empty())
 
   <div class="order-toolbar">

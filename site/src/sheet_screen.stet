@@ -76,11 +76,11 @@ view Sheet(list: SetList, who: Size, occasion: Str) {
 view SongLine(entry: Entry, cue: Cue, number: Int) {
   <div class="line" class.resting={cue.part is :sits_out}>
     <span class="position">"{number}"</span>
-    <div class="titled"><strong>{entry.song.title}</strong><small>{entry.song.note}</small></div>
+    <div class="titled"><strong>{entry.title}</strong><small>{entry.note}</small></div>
     <span class="part">
       match cue.part {
         :plays(setup) => <SetupBadge name={setup.name} number={setup.number}/>
-        :sits_out => "Sit out for {entry.song.length}"
+        :sits_out => "Sit out for {entry.length}"
         :not_entered => <span class="warning">"Not entered"</span>
       }
     </span>
@@ -96,7 +96,7 @@ view ChangeMark(entry: Entry, cue: Cue, change: ShownChange) {
     <div>
       <b>"Change from {change.from.name} to {change.to.name}"</b>
       <p>
-        if change.time_off > 0 { "Start now, for “{entry.song.title}”. " }
+        if change.time_off > 0 { "Start now, for “{entry.title}”. " }
         "Takes {change.seconds} s, "
         if cue.causes_pause {
           "and the band waits {as_clock(entry.pause)} for you."

@@ -18,7 +18,7 @@ pub view Totals(list: SetList, slot_minutes: Int?) {
     <div>
       <dt>"Longest pause"</dt>
       <dd>{as_clock(@longest?.pause else 0)}</dd>
-      if @longest is some(entry) { <dd>"before {entry.song.title}"</dd> }
+      if @longest is some(entry) { <dd>"before {entry.title}"</dd> }
     </div>
     <div>
       <dt>"Music"</dt>

@@ -33,7 +33,7 @@ pub view SuggestionCard(
             band_id={band_id}
             show_id={show_id}
             end={:opener}
-            song_title={opener.song.title}
+            song_title={opener.title}
             is_pinned={advice.keeps_opener}
             disabled={not is_leader}
           />
@@ -43,7 +43,7 @@ pub view SuggestionCard(
             band_id={band_id}
             show_id={show_id}
             end={:closer}
-            song_title={closer.song.title}
+            song_title={closer.title}
             is_pinned={advice.keeps_closer}
             disabled={not is_leader}
           />

@@ -12,8 +12,8 @@ pub view Timeline(list: SetList) {
         <div class="lane titles">
           <Silences list={list}/>
           for at, entry in list.entries {
-            <SongSpan list={list} entry={entry} title={entry.song.title}>
-              "{at + 1}. {entry.song.title}"
+            <SongSpan list={list} entry={entry} title={entry.title}>
+              "{at + 1}. {entry.title}"
             </SongSpan>
           }
         </div>
@@ -64,13 +64,13 @@ view Silences(list: SetList) {
       start={entry.start - entry.pause}
       seconds={entry.pause}
       class="hush"
-      title="{as_clock(entry.pause)} before {entry.song.title}"
+      title="{as_clock(entry.pause)} before {entry.title}"
     />
   }
 }
 
 view SongSpan(list: SetList, entry: Entry, children: view(), ...Span) {
-  <Span list={list} start={entry.start} seconds={entry.song.length.seconds} ...>children()</Span>
+  <Span list={list} start={entry.start} seconds={entry.length.seconds} ...>children()</Span>
 }
 
 view Span(list: SetList, start: Int, seconds: Int, children: view(), ...span) {
