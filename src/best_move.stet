@@ -2,12 +2,12 @@
 // one can alter pauses far from either of its ends, through the players who are sitting out.
 import ../share/moves { Move, moved }
 import ./state { Pinned }
-import ./timing { Player, Song, silence }
+import ./timing { Player, Row, silence }
 
 pub data BestMove { move: Move, saving: Int }
 
 // Returns none if no move saves anything.
-pub fn find(players: [Player], order: [Song], pinned: Pinned) -> BestMove? {
+pub fn find(players: [Player], order: [Row], pinned: Pinned) -> BestMove? {
   claim if result is some(found) { found.saving > 0 and is_sound(players, order, pinned, found) }
   claim every from in 0..order.size {
     none_saves_more(players, order, pinned, from, order.size, result?.saving else 0)
@@ -53,20 +53,20 @@ fn BestMove.distance(self) -> Int { (@move.from - @move.to).abs() }
 
 // ## What's proved
 
-spec fn is_allowed(order: [Song], pinned: Pinned, from: Size, to: Size) -> Bool {
+spec fn is_allowed(order: [Row], pinned: Pinned, from: Size, to: Size) -> Bool {
   first = if pinned.opener { 1 } else { 0 }
   end = if pinned.closer { order.size - 1 } else { order.size }
   first <= from < end and first <= to < end
 }
 
-spec fn saving_of(players: [Player], order: [Song], from: Size, to: Size) -> Int {
+spec fn saving_of(players: [Player], order: [Row], from: Size, to: Size) -> Int {
   silence(players, order) - silence(players, moved(order, from, to))
 }
 
 // No move from `from` to a place before `end` saves more than `most`.
 pub spec fn none_saves_more(
   players: [Player],
-  order: [Song],
+  order: [Row],
   pinned: Pinned,
   from: Size,
   end: Size,
@@ -78,7 +78,7 @@ pub spec fn none_saves_more(
 }
 
 // Unless it's the placeholder that saves nothing, the move is allowed, and saves what it says.
-pub spec fn is_sound(players: [Player], order: [Song], pinned: Pinned, best: BestMove) -> Bool {
+pub spec fn is_sound(players: [Player], order: [Row], pinned: Pinned, best: BestMove) -> Bool {
   Move { from, to } = best.move
   best.saving == 0
     or (best.saving > 0

@@ -11,7 +11,7 @@ pub data Member { id: Text, name: Text, setups: List<(Text, Setup)> }
 pub data Lineup {
   members: List<Member> = [],
   players: List<timing.Player> = [],
-  songs: Map<Text, timing.Song> = Map(),
+  songs: Map<Text, timing.Row> = Map(),
 }
 
 // Has the band's current players, and their parts in these songs.
@@ -26,11 +26,11 @@ pub fn load(db: State, viewer: Viewer, song_ids: [Text]) -> Lineup {
 
   claim if succeeds { result.is_as_saved(db, viewer.band_id) }
 
-  var songs = Map<Text, timing.Song>()
+  var songs = Map<Text, timing.Row>()
   for number, id in song_ids {
-    invariant every done, song in songs { song.number < number and song_ids[song.number] == done }
+    invariant every done, song in songs { song.song_number is some(earlier) and earlier < number and song_ids[earlier] == done }
 
-    songs[id] = timing.Song { number, seconds: access.song(db, viewer, id).seconds }
+    songs[id] = timing.Row { song_number: number, seconds: access.song(db, viewer, id).seconds }
   }
 
   (ids, names) = (viewer.band.player_ids, player_names.in_band(db, viewer))
@@ -44,7 +44,7 @@ pub fn load(db: State, viewer: Viewer, song_ids: [Text]) -> Lineup {
   Lineup { members, players, songs }
 }
 
-pub fn Lineup.in_order(self, song_ids: [Text]) -> List<timing.Song> {
+pub fn Lineup.in_order(self, song_ids: [Text]) -> List<timing.Row> {
   claim result.size == song_ids.size
   claim every at in 0..song_ids.size { @songs.get(song_ids[at]) == result[at] }
 

@@ -154,7 +154,7 @@ spec fn PlayerRows.are_numbered_as(
   self,
   member: Member,
   player: timing.Player,
-  order: [timing.Song],
+  order: [timing.Row],
 ) -> Bool {
   order.size == @row_ids.size
     and access.are_saved_setups(@db, @band_id, @player_id, member.setups)
@@ -166,7 +166,7 @@ proof fn numbering_keeps_changes(
   rows: PlayerRows,
   member: Member,
   player: timing.Player,
-  order: [timing.Song],
+  order: [timing.Row],
   last: Int,
   at: Int,
 ) {
@@ -184,7 +184,7 @@ proof fn cue_is_as_saved(
   row_ids: [Text],
   band: Lineup,
   who: Size,
-  order: [timing.Song],
+  order: [timing.Row],
   slots: [Slot],
   at: Size,
 ) {

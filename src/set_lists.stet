@@ -118,7 +118,7 @@ fn entries_for(db: State, viewer: Viewer, band: Lineup, row_ids: [Text]) -> List
   entries
 }
 
-fn cues_for(band: Lineup, order: [timing.Song], slots: [Slot], at: Size) -> List<Cue> {
+fn cues_for(band: Lineup, order: [timing.Row], slots: [Slot], at: Size) -> List<Cue> {
   proved require band.players.size == band.members.size and at < order.size and at < slots.size
   proved require timing.pause_is_longest_change(band.players, order, slots, at)
   claim name_the_slowest(result, slots[at].pause)
@@ -128,7 +128,7 @@ fn cues_for(band: Lineup, order: [timing.Song], slots: [Slot], at: Size) -> List
 }
 
 // `who` is the player's place in the lineup, and `at` is the song's in the order.
-fn cue(band: Lineup, who: Size, order: [timing.Song], slots: [Slot], at: Size) -> Cue {
+fn cue(band: Lineup, who: Size, order: [timing.Row], slots: [Slot], at: Size) -> Cue {
   member = band.members[who]
   player = band.players[who]
   unfinished = player.unfinished(order, slots, at)

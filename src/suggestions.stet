@@ -131,7 +131,7 @@ spec fn is_best_for_saved_rows(
 
 spec fn is_best(
   players: [timing.Player],
-  order: [timing.Song],
+  order: [timing.Row],
   pinned: Pinned,
   found: Suggestion?,
 ) -> Bool {

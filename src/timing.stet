@@ -3,7 +3,10 @@
 import ../share/clock { SongSeconds }
 import ./state { ChangeSeconds }
 
-pub data Song { number: Size, seconds: SongSeconds }
+// A song, or else a break, which has no number.
+pub data Row { song_number: Size?, seconds: SongSeconds }
+
+pub fn Row.is_break(self) -> Bool { @song_number is none }
 
 pub type Part = plays(setup: Size) | sits_out | not_entered
 
@@ -12,11 +15,15 @@ pub data Player { parts: List<Part>, change_seconds: List<List<ChangeSeconds>> }
   where change_seconds.all(row => row.size == change_seconds.size)
     and parts.all(part => if part is :plays(setup) { setup < change_seconds.size } else { true })
 
-pub fn Player.part(self, song: Song) -> Part {
+// Everyone sits out a break. That alone makes it time off, with no pause before it.
+pub fn Player.part(self, row: Row) -> Part {
   // The claims below read parts through this, so only its own would notice a mistake in it.
-  claim result == if song.number < @parts.size { @parts[song.number] } else { Part.not_entered }
+  claim result == match row.song_number {
+    some(number) => if number < @parts.size { @parts[number] } else { Part.not_entered }
+    none => Part.sits_out
+  }
 
-  @parts.get(song.number) else :not_entered
+  @parts.get(row.song_number else return :sits_out) else :not_entered
 }
 
 // A change of setup, which can begin when the song at position `free_after` ends.
@@ -24,7 +31,7 @@ pub data Change { from: Size, to: Size, seconds: ChangeSeconds, free_after: Size
 
 // The change that a player has to make for the song at position `at`. Their first setup is ready
 // before the show. Where a part isn't entered, they stay on stage with what they're holding.
-pub fn Player.change_for(self, order: [Song], at: Size) -> Change? {
+pub fn Player.change_for(self, order: [Row], at: Size) -> Change? {
   require at < order.size
   claim if result is some(change) { change.free_after < at and @is_real(order, at, change) }
   claim every last in 0..at {
@@ -33,35 +40,35 @@ pub fn Player.change_for(self, order: [Song], at: Size) -> Change? {
 
   :plays(to) = @part(order[at]) else return none
   earlier = order[..at]
-  last_played = try earlier.find_last_where(song => @part(song) is :plays(_))
+  last_played = try earlier.find_last_where(row => @part(row) is :plays(_))
   :plays(from) = @part(order[last_played]) else never
   if from == to { return none }
 
-  free_after = earlier.find_last_where(song => @part(song) is not :sits_out) else never
+  free_after = earlier.find_last_where(row => @part(row) is not :sits_out) else never
   Change { from, to, seconds: @change_seconds[from][to], free_after }
 }
 
-// When a song is played, counted from the start of the show, and the pause before it.
+// When a row begins and ends, counted from the start of the show, and the pause before it.
 pub data Slot { pause: Int, start: Int, end: Int }
 
-// How long the player has been sitting out when the song before position `at` ends. That includes
-// the pauses before the songs that they sat out.
+// How long the player has been off stage when the row before position `at` ends. That includes any
+// breaks, and the pauses before the songs that they sat out.
 pub fn Change.time_off(self, slots: [Slot], at: Size) -> Int {
   require @free_after < at <= slots.size
 
   slots[at - 1].end - slots[@free_after].end
 }
 
-// How much of their change a player has left when the song before position `at` ends.
-pub fn Player.unfinished(self, order: [Song], slots: [Slot], at: Size) -> Int {
+// How much of their change a player has left when the row before position `at` ends.
+pub fn Player.unfinished(self, order: [Row], slots: [Slot], at: Size) -> Int {
   require at < order.size and at <= slots.size
 
   change = @change_for(order, at) else return 0
   max(0, change.seconds - change.time_off(slots, at))
 }
 
-// Returns a slot for each song.
-pub fn schedule(players: [Player], order: [Song]) -> List<Slot> {
+// Returns a slot for each row.
+pub fn schedule(players: [Player], order: [Row]) -> List<Slot> {
   claim result.size == order.size
   claim every at in 0..order.size { follows_on(order, result, at) }
   claim every at in 0..order.size { pause_is_longest_change(players, order, result, at) }
@@ -72,27 +79,27 @@ pub fn schedule(players: [Player], order: [Song]) -> List<Slot> {
   }
 
   var slots = List<Slot>()
-  for at, song in order {
+  for at, row in order {
     invariant slots.size == at
     invariant every done in 0..at { follows_on(order, slots, done) }
     invariant every done in 0..at { pause_is_longest_change(players, order, slots, done) }
 
     pause = longest_unfinished(players, order, slots, at)
     start = (slots.last()?.end else 0) + pause
-    slots.push(Slot { pause, start, end: start + song.seconds })
+    slots.push(Slot { pause, start, end: start + row.seconds })
   }
 
   slots
 }
 
-fn longest_unfinished(players: [Player], order: [Song], slots: [Slot], at: Size) -> Int {
+fn longest_unfinished(players: [Player], order: [Row], slots: [Slot], at: Size) -> Int {
   require at < order.size and at <= slots.size
 
   players.map(player => player.unfinished(order, slots, at)).max() else 0
 }
 
 // The total of the pauses.
-pub fn silence(players: [Player], order: [Song]) -> Int {
+pub fn silence(players: [Player], order: [Row]) -> Int {
   // The claims about the best move rest on this.
   claim result == schedule(players, order).map(slot => slot.pause).sum()
 
@@ -101,8 +108,8 @@ pub fn silence(players: [Player], order: [Song]) -> Int {
 
 // ## What's proved
 
-// A song starts a pause after the one before it ends, and lasts its length.
-spec fn follows_on(order: [Song], slots: [Slot], at: Int) -> Bool {
+// A row starts a pause after the one before it ends, and lasts its length.
+spec fn follows_on(order: [Row], slots: [Slot], at: Int) -> Bool {
   previous_end = if at == 0 { 0 } else { slots[at - 1].end }
   slots[at].start == previous_end + slots[at].pause
     and slots[at].end == slots[at].start + order[at].seconds
@@ -112,7 +119,7 @@ spec fn follows_on(order: [Song], slots: [Slot], at: Int) -> Bool {
 // much.
 pub spec fn pause_is_longest_change(
   players: [Player],
-  order: [Song],
+  order: [Row],
   slots: [Slot],
   at: Int,
 ) -> Bool {
@@ -122,13 +129,13 @@ pub spec fn pause_is_longest_change(
     and (pause == 0 or any player in players { left_to_do(player, order, slots, at) == pause })
 }
 
-spec fn left_to_do(player: Player, order: [Song], slots: [Slot], at: Int) -> Int {
+spec fn left_to_do(player: Player, order: [Row], slots: [Slot], at: Int) -> Int {
   change = player.change_for(order, at) else return 0
   slots[change.free_after].end + change.seconds - slots[at - 1].end
 }
 
 // The player uses different setups at positions `last` and `at`, and none in between.
-pub spec fn Player.must_change(self, order: [Song], last: Int, at: Int) -> Bool {
+pub spec fn Player.must_change(self, order: [Row], last: Int, at: Int) -> Bool {
   @part(order[last]) is :plays(from)
     and @part(order[at]) is :plays(to)
     and from != to
@@ -136,8 +143,8 @@ pub spec fn Player.must_change(self, order: [Song], last: Int, at: Int) -> Bool 
 }
 
 // The change is one that the player has to make, it takes as long as they said, and their time off
-// is the whole run of songs that they sit out just before it.
-spec fn Player.is_real(self, order: [Song], at: Int, change: Change) -> Bool {
+// is the whole run of breaks, and of songs that they sit out, just before it.
+spec fn Player.is_real(self, order: [Row], at: Int, change: Change) -> Bool {
   @part(order[at]) == :plays(change.to)
     and any last in 0..at {
       @must_change(order, last, at) and @part(order[last]) == :plays(change.from)
@@ -149,7 +156,7 @@ spec fn Player.is_real(self, order: [Song], at: Int, change: Change) -> Bool {
 
 // The harm to rule out is a song that starts while someone is still changing. This says so from the
 // parts and the clock alone, without the code that finds the changes.
-spec fn Player.has_time(self, order: [Song], slots: [Slot], last: Int, at: Int) -> Bool {
+spec fn Player.has_time(self, order: [Row], slots: [Slot], last: Int, at: Int) -> Bool {
   (:plays(from), :plays(to)) = (@part(order[last]), @part(order[at])) else return true
   not @must_change(order, last, at)
     or slots[at].start - slots[last].end >= @change_seconds[from][to]
