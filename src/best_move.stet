@@ -1,5 +1,6 @@
-// Finds the single move that saves the most silence. It times the whole show for each move, since
-// one can alter pauses far from either of its ends, through the players who are sitting out.
+// Finds the single move within a set that saves the most silence. It times the whole show for each
+// move, since one can alter pauses far from either of its ends, through the players who are sitting
+// out and across a short break.
 import ../share/moves { Move, moved }
 import ./state { Pinned }
 import ./timing { Player, Row, silence }
@@ -27,7 +28,8 @@ pub fn find(players: [Player], order: [Row], pinned: Pinned) -> BestMove? {
       invariant is_sound(players, order, pinned, best) and best.saving >= saving_so_far
       invariant none_saves_more(players, order, pinned, from, to, best.saving)
 
-      if is_pinned(pinned, from, order.size) or is_pinned(pinned, to, order.size) { continue }
+      if order[min(from, to)..=max(from, to)].any(row => row.is_break()) { continue }
+      if is_pinned(order, pinned, from) or is_pinned(order, pinned, to) { continue }
       tried = BestMove {
         move: Move { from, to },
         saving: current - silence(players, moved(order, from, to)),
@@ -40,8 +42,10 @@ pub fn find(players: [Player], order: [Row], pinned: Pinned) -> BestMove? {
   if best.saving > 0 { best } else { none }
 }
 
-fn is_pinned(pinned: Pinned, at: Size, song_count: Size) -> Bool {
-  (pinned.opener and at == 0) or (pinned.closer and at == song_count - 1)
+fn is_pinned(order: [Row], pinned: Pinned, at: Size) -> Bool {
+  opens_set = at == 0 or order[at - 1].is_break()
+  closes_set = at == order.size - 1 or order[at + 1].is_break()
+  (pinned.opener and opens_set) or (pinned.closer and closes_set)
 }
 
 // Of two moves that save the same, the shorter disturbs the set less.
@@ -53,10 +57,12 @@ fn BestMove.distance(self) -> Int { (@move.from - @move.to).abs() }
 
 // ## What's proved
 
+// The rows that the move shifts are all songs, and so in one set. If that set's opener is kept, it
+// has another song before them, and if its closer is, another after them.
 spec fn is_allowed(order: [Row], pinned: Pinned, from: Size, to: Size) -> Bool {
-  first = if pinned.opener { 1 } else { 0 }
-  end = if pinned.closer { order.size - 1 } else { order.size }
-  first <= from < end and first <= to < end
+  first = min(from, to) - (if pinned.opener { 1 } else { 0 })
+  last = max(from, to) + (if pinned.closer { 1 } else { 0 })
+  0 <= first and last < order.size and every at in first..=last { not order[at].is_break() }
 }
 
 spec fn saving_of(players: [Player], order: [Row], from: Size, to: Size) -> Int {

@@ -1,10 +1,15 @@
-import ./timing { played_out, random_show, songs_lasting }
+import ../share/clock { SongSeconds }
+import ./timing { played_out, random_show, songs_lasting, with_breaks }
 
 // One player, who takes 30 seconds for any change. `setups` has theirs for each song.
-fn best_for(setups: [Size], pinned: Pinned = Pinned {}) -> BestMove? {
+fn best_for(
+  setups: [Size],
+  pinned: Pinned = Pinned {},
+  breaks: [(Size, SongSeconds)] = [],
+) -> BestMove? {
   parts = setups.map(setup => timing.Part.plays(setup))
   player = Player { parts, change_seconds: [[0, 30], [30, 0]] }
-  find([player], songs_lasting(List.filled(setups.size, 60)), pinned)
+  find([player], with_breaks(songs_lasting(List.filled(setups.size, 60)), breaks), pinned)
 }
 
 fn saves(saving: Int, from: Size, to: Size) -> BestMove {
@@ -23,6 +28,22 @@ test "a pinned opener or closer stays where it is" {
   expect best_for([0, 0, 0, 1, 0], Pinned { closer: true }) == saves(30, from: 3, to: 0)
   expect best_for([0, 1, 0, 0, 0], Pinned { opener: true }) == saves(30, from: 1, to: 4)
   expect best_for([0, 0, 0, 1, 0], Pinned { opener: true, closer: true }) is none
+}
+
+test "no song is moved across a break, and nor is a break moved" {
+  expect best_for([0, 1, 1, 0], breaks: [(2, 600)]) is none
+  expect best_for([0, 0, 1, 1], breaks: [(each(0, 4), 600)]) is none
+}
+
+test "a move counts what it saves after a short break" {
+  expect best_for([0, 1, 0], breaks: [(2, 10)]) == saves(20, from: 0, to: 1)
+}
+
+test "every set's pinned opener or closer stays where it is" {
+  both = Pinned { opener: true, closer: true }
+  expect best_for([0, 1, 0, 1], Pinned { opener: true }, [(1, 600)]) == saves(30, from: 3, to: 4)
+  expect best_for([1, 0, 1, 0], Pinned { closer: true }, [(3, 600)]) == saves(30, from: 0, to: 1)
+  expect best_for([0, 1, 0, 1, 0, 1], both, [(3, 600)]) is none
 }
 
 test "when every move is played out, the best saves what the suggestion says" (seed: u64) {

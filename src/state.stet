@@ -66,7 +66,7 @@ pub PartIndexes is store.Indexes<(Text, Text, Text), Part> {
 
 pub type SlotMinutes = Int where 1 <= it <= 600, "Enter from 1 to 600 minutes, or leave it blank."
 
-// The ends of a set list that no suggestion may disturb.
+// The ends of each of a show's sets that no suggestion may disturb.
 pub data Pinned { opener: Bool = false, closer: Bool = false }
 
 pub data Show {
