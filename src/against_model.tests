@@ -22,8 +22,11 @@ fn expect_agreement(band: DrawnBand, viewer: Str) {
     expect client.send(Server.suggestions.for_show(band_id, show.id)).suggestion
       == band.model.best_move(show.row_ids, show.pinned)
     expect listed[number].lacks_parts == list.players.any(player => player.missing_count > 0)
-    expect listed[number].stretches
-      == list.entries.map(entry => Stretch { pause: entry.pause, music: entry.length.seconds })
+    expect listed[number].stretches == list.entries.map(entry => Stretch {
+      pause: entry.pause,
+      seconds: entry.length.seconds,
+      is_break: entry.is_break,
+    })
   }
 
   everyone = band.model.present().map(player => PlayerParts {

@@ -5,3 +5,4 @@ pub const songs_per_band = 300
 pub const setups_per_player = 12
 pub const shows_per_band = 200
 pub const songs_per_show = 60
+pub const breaks_per_show = 5

@@ -1,6 +1,7 @@
 // Gathers what a band has saved into the numbered form that timing.stet works on.
 import ./access { Viewer }
 import ./player_names
+import ./running_order { RunningOrder }
 import ./state { Setup, State }
 import ./timing
 
@@ -28,7 +29,9 @@ pub fn load(db: State, viewer: Viewer, song_ids: [Text]) -> Lineup {
 
   var songs = Map<Text, timing.Row>()
   for number, id in song_ids {
-    invariant every done, song in songs { song.song_number is some(earlier) and earlier < number and song_ids[earlier] == done }
+    invariant every done, song in songs {
+      song.song_number is some(earlier) and earlier < number and song_ids[earlier] == done
+    }
 
     songs[id] = timing.Row { song_number: number, seconds: access.song(db, viewer, id).seconds }
   }
@@ -44,11 +47,13 @@ pub fn load(db: State, viewer: Viewer, song_ids: [Text]) -> Lineup {
   Lineup { members, players, songs }
 }
 
-pub fn Lineup.in_order(self, song_ids: [Text]) -> List<timing.Row> {
-  claim result.size == song_ids.size
-  claim every at in 0..song_ids.size { @songs.get(song_ids[at]) == result[at] }
+pub fn Lineup.in_order(self, list: RunningOrder) -> List<timing.Row> {
+  claim @has_rows_of(list, result)
 
-  song_ids.map(id => @songs.get(id) else panic("the lineup was loaded without this song"))
+  list.row_ids.map(id => match list.breaks.get(id) {
+    some(found) => timing.Row { song_number: none, seconds: found.seconds }
+    none => @songs.get(id) else panic("the lineup was loaded without this song")
+  })
 }
 
 fn load_player(db: State, viewer: Viewer, member: Member, song_ids: [Text]) -> timing.Player {
@@ -79,7 +84,9 @@ fn change_seconds(setups: [(Text, Setup)]) -> List<List<state.ChangeSeconds>> {
 // Every length, part and change time is the one that the band has saved.
 pub spec fn Lineup.is_as_saved(self, db: State, band_id: Text) -> Bool {
   @players.size == @members.size
-    and every id, song in @songs { access.saved_song(db, band_id, id)?.seconds == song.seconds }
+    and every id, song in @songs {
+      not song.is_break() and access.saved_song(db, band_id, id)?.seconds == song.seconds
+    }
     and every who in 0..@members.size {
       (member, player) = (@members[who], @players[who])
       access.are_saved_setups(db, band_id, member.id, member.setups)
@@ -88,6 +95,16 @@ pub spec fn Lineup.is_as_saved(self, db: State, band_id: Text) -> Bool {
           member.by_id(player.part(song)) == db.saved_part(band_id, member.id, id)
         }
     }
+}
+
+// Each break has its saved length, and every other row is that song.
+pub spec fn Lineup.has_rows_of(self, list: RunningOrder, order: [timing.Row]) -> Bool {
+  order.size == list.row_ids.size and every at in 0..order.size {
+    match list.breaks.get(list.row_ids[at]) {
+      some(saved) => order[at].is_break() and order[at].seconds == saved.seconds
+      none => @songs.get(list.row_ids[at]) == order[at]
+    }
+  }
 }
 
 // The saved part that a numbered one stands for.

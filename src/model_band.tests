@@ -130,7 +130,7 @@ pub fn ModelBand.play_out(
     var cues = stage.map(person => person.cue_for(id))
     pause = wait_until_ready(edit stage, edit cues)
     SongDetails { title, length, note } = @songs.get(id) else never
-    entry = Entry { id, title, length, note, pause, start: clock + pause, cues }
+    entry = Entry { id, is_break: false, title, length, note, pause, start: clock + pause, cues }
 
     for who in 0..stage.size { stage[who].go_through(entry, entry.cues[who], at) }
     silence += pause
@@ -167,7 +167,15 @@ pub fn ModelBand.best_move(self, row_ids: [Text], pinned: Pinned) -> Suggestion?
       if list.silence >= silence { continue }
       title = list.entries[to].title
       follows = list.entries[..to].last().map(entry => entry.title)
-      savers.push(Suggestion { row_ids, move, saving: silence - list.silence, title, follows })
+      savers.push(Suggestion {
+        row_ids,
+        move,
+        saving: silence - list.silence,
+        title,
+        number: to + 1,
+        follows,
+        set_number: none,
+      })
     }
   }
 

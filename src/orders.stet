@@ -28,7 +28,7 @@ export mutation add_song(user: User, edit db: State, show_id: Text, band_id: Tex
   current = saved.row_ids
   _ = access.song(db, leader, song_id)
   if current.has(song_id) { return }
-  if current.size >= limits.songs_per_show {
+  if saved.song_ids().size >= limits.songs_per_show {
     fail calls.invalid("A set list can have up to {limits.songs_per_show} songs.")
   }
 
@@ -73,7 +73,7 @@ pub fn with_move(saved: RunningOrder, seen: Seen<List<Text>>, move: Move) -> Run
   }
 
   if move.from == move.to { return saved }  // Undo should still take back the last real change.
-  RunningOrder.reordered(seen, moved(seen.value, move.from, move.to))
+  RunningOrder.reordered(seen, moved(seen.value, move.from, move.to), saved.breaks)
 }
 
 // A list that has been changed and changed back looks current, but has something else to undo. So
@@ -93,13 +93,13 @@ export mutation undo(
   seen.check_unchanged(saved.row_ids, outdated)
   row_ids = undone(db, band_id, saved) else fail calls.invalid("There's nothing to undo.")
   if row_ids != undo_to { fail calls.invalid(outdated) }
-  db.put_order(band_id, show_id, RunningOrder.reordered(seen, row_ids))
+  db.put_order(band_id, show_id, RunningOrder.reordered(seen, row_ids, saved.breaks))
 }
 
 // The list as it was before its last change, without any songs that have since been deleted.
 // Returns none if that's no different.
 pub fn undone(db: State, band_id: Str, order: RunningOrder) -> List<Text>? {
-  earlier = order.made_from.filter(id => db.songs.has((band_id, id)))
+  earlier = order.made_from.filter(id => order.is_break(id) or db.songs.has((band_id, id)))
   if earlier == order.row_ids { none } else { earlier }
 }
 

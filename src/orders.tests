@@ -10,7 +10,7 @@ import ./shows
 
 with scenarios
 
-fn undoing(show: SampleShow) -> ExportCall<()> {
+pub fn undoing(show: SampleShow) -> ExportCall<()> {
   undo_to = show.set_list().undo_to else []
   Server.orders.undo(show.id, show.band.id, Seen.of(show.row_ids()), undo_to)
 }

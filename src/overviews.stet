@@ -35,8 +35,8 @@ export query of_parts(user: User, db: State, band_id: Text) -> List<PlayerParts>
   everyone
 }
 
-// A song's length, and the pause before it.
-pub data Stretch { pause: Int, music: Int }
+// The length of a song or a break, and the pause before it.
+pub data Stretch { pause: Int, seconds: Int, is_break: Bool }
 
 pub data ListedShow {
   key id: Text,
@@ -68,15 +68,19 @@ export query coming_up(user: User, db: State, today: time.Date) -> List<ListedSh
 fn listed_shows(db: State, viewer: Viewer, wanted: [(Text, Show)]) -> List<ListedShow> {
   band = load_whole_band(db, viewer)
   wanted.map(((id, show)) => {
-    order = band.in_order(access.order(db, viewer, id).row_ids)
+    order = band.in_order(access.order(db, viewer, id))
     slots = timing.schedule(band.players, order)
     ListedShow {
       id,
       band_id: viewer.band_id,
       band_name: viewer.band.name,
       details: ShowDetails(show),
-      stretches: slots.map(slot => Stretch { pause: slot.pause, music: slot.end - slot.start }),
-      lacks_parts: band.players.any(player => order.any(song => player.part(song) is :not_entered)),
+      stretches: List.filled_by(order.size, at => Stretch {
+        pause: slots[at].pause,
+        seconds: order[at].seconds,
+        is_break: order[at].is_break(),
+      }),
+      lacks_parts: band.players.any(player => order.any(row => player.part(row) is :not_entered)),
     }
   })
 }

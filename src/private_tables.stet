@@ -23,6 +23,7 @@ pub fn State.put_part(edit self, band_id: Str, player_id: Str, song_id: Str, par
 
 pub fn State.order(self, reader: Reader, show_id: Str) -> RunningOrder? {
   claim if result is some(order) { @has_list(reader.owner, show_id, order.row_ids) }
+  claim identical(result, @saved_order(reader.owner, show_id))
 
   @orders.get((reader.owner, show_id))
 }
@@ -57,6 +58,10 @@ pub fn State.remove_parts_and_orders(edit self, band_id: Text) {
 
 pub spec fn State.saved_part(self, band_id: Text, player_id: Text, song_id: Text) -> Part? {
   @parts.row((band_id, player_id, song_id))
+}
+
+pub spec fn State.saved_order(self, band_id: Text, show_id: Text) -> RunningOrder? {
+  @orders.row((band_id, show_id))
 }
 
 pub spec fn State.has_list(self, band_id: Text, show_id: Text, row_ids: [Text]) -> Bool {

@@ -4,6 +4,7 @@ import server/http
 import ./account
 import ./account_mail
 import ./bands
+import ./breaks
 import ./orders
 import ./overviews
 import ./parts
@@ -28,6 +29,7 @@ pub fn config() -> http.Config {
 pub fn add(edit router: backend.Router) {
   account.add_routes(edit router)
   bands.add_routes(edit router)
+  breaks.add_routes(edit router)
   orders.add_routes(edit router)
   overviews.add_routes(edit router)
   parts.add_routes(edit router)

@@ -66,10 +66,12 @@ pub State is saved_state.Stored {
     kept_orders = tx.keeps_rule("only the leader changes a set list", leader_orders)
     proved require kept_orders
 
-    // For a reordering, `made_from` is the list that the leader sent (running_order.stet).
+    // For a reordering, `made_from` is the list that the leader sent (running_order.stet). Editing
+    // a break leaves both lists as they were.
     up_to_date = orders.all_changes(before.orders, (_, old_order, new_order) => {
       (some(previous), some(order)) = (old_order, new_order) else return true
-      order == previous or order.made_from == previous.row_ids
+      (order.row_ids == previous.row_ids and order.made_from == previous.made_from)
+        or order.made_from == previous.row_ids
     })
 
     kept_up_to_date = tx.keeps_rule("no reordering is made from an outdated list", up_to_date)
@@ -133,10 +135,10 @@ pub State is saved_state.Stored {
 
     orders_are_real = orders.all_changes(before.orders, (key, _, new_order) => {
       order = new_order else return true
-      order.row_ids.all(song_id => songs.has((key.0, song_id)))
+      order.song_ids().all(song_id => songs.has((key.0, song_id)))
     })
 
-    checks.guard_rule("a set list has only the band's songs", orders_are_real)
+    checks.guard_rule("a set list has only the band's songs and its own breaks", orders_are_real)
 
     songs_come_off = songs.all_changes(before.songs, (key, _, song) => {
       song is not none

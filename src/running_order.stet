@@ -1,29 +1,56 @@
 // A show's saved set list. `State.rules` only lets it be replaced by one that was made from it.
 // That would mean little if a mutation could put what it liked in `made_from`, so
-// `in_same_order` and `reordered` are the only ways to make one.
+// `in_same_order` and `reordered` are the only ways to make one with other rows.
 import calls { Seen }
 import server/store
+import ../share/clock { SongSeconds }
 
-// `made_from` is the list that the leader changed to get this one.
-pub type RunningOrder { pub readonly row_ids: List<Text>, pub readonly made_from: List<Text> }
-  where Set.of(row_ids).size == row_ids.size
+pub type BreakName = Text
+  where not it.is_blank() and it.char_count() <= 30, "Enter a name of up to 30 characters."
+
+pub data Break { name: BreakName, seconds: SongSeconds }
+
+// `made_from` is the list that the leader changed to get this one. `breaks` has those on either
+// list, so that Undo can bring one back, and every other row is a song.
+pub type RunningOrder {
+  pub readonly row_ids: List<Text>,
+  pub readonly made_from: List<Text>,
+  pub readonly breaks: Map<Text, Break> = Map(),
+} where Set.of(row_ids).size == row_ids.size
 
 pub RunningOrder is store.Row { row_ids as "song_ids" }
 
+fn RunningOrder.new(
+  made_from: List<Text>,
+  row_ids: List<Text>,
+  known: Map<Text, Break>,
+) -> RunningOrder {
+  breaks = known.filter((id, _) => row_ids.has(id) or made_from.has(id))
+  RunningOrder { row_ids, made_from, breaks }
+}
+
 // For adding and removing rows, which needn't be done from an up-to-date screen. Each caller has
 // to prove that it reorders nothing.
-pub fn RunningOrder.in_same_order(made_from: List<Text>, row_ids: List<Text>) -> RunningOrder {
+pub fn RunningOrder.in_same_order(
+  made_from: List<Text>,
+  row_ids: List<Text>,
+  breaks: Map<Text, Break>,
+) -> RunningOrder {
   proved require row_ids.filter(id => made_from.has(id)) == made_from.filter(id => row_ids.has(id))
 
-  RunningOrder { row_ids, made_from }
+  RunningOrder(made_from, row_ids, breaks)
 }
 
 // For any other change. A claim in main.stet stops the server from making up a `Seen`, so this is
 // the list that the leader sent.
-pub fn RunningOrder.reordered(seen: Seen<List<Text>>, row_ids: List<Text>) -> RunningOrder {
+pub fn RunningOrder.reordered(
+  seen: Seen<List<Text>>,
+  row_ids: List<Text>,
+  breaks: Map<Text, Break>,
+) -> RunningOrder {
   claim result.made_from == seen.value
 
-  RunningOrder { row_ids, made_from: seen.value }
+  RunningOrder(seen.value, row_ids, breaks)
 }
 
 pub fn RunningOrder.with_row(self, new_id: Text, at: Size) -> RunningOrder {
@@ -38,10 +65,23 @@ pub fn RunningOrder.with_row(self, new_id: Text, at: Size) -> RunningOrder {
   prove row_ids.filter(id => @row_ids.has(id)) == earlier + later
   prove every id in @row_ids { row_ids.has(id) }
   prove @row_ids.filter(id => row_ids.has(id)) == @row_ids
-  RunningOrder.in_same_order(@row_ids, row_ids)
+  RunningOrder.in_same_order(@row_ids, row_ids, @breaks)
 }
 
 pub fn RunningOrder.without(self, row_id: Text) -> RunningOrder {
   if not @row_ids.has(row_id) { return self }
-  RunningOrder.in_same_order(@row_ids, @row_ids.filter(id => id != row_id))
+  RunningOrder.in_same_order(@row_ids, @row_ids.filter(id => id != row_id), @breaks)
 }
+
+// This isn't a change to the list, so it leaves the same thing to undo.
+pub fn RunningOrder.with_break_details(self, id: Text, details: Break) -> RunningOrder {
+  var edited = self
+  edited.breaks[id] = details
+  edited
+}
+
+pub fn RunningOrder.is_break(self, row_id: Str) -> Bool { @breaks.has(row_id) }
+
+pub fn RunningOrder.song_ids(self) -> List<Text> { @row_ids.filter(id => not @is_break(id)) }
+
+pub fn RunningOrder.break_count(self) -> Int { @row_ids.count(id => @is_break(id)) }

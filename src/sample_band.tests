@@ -6,6 +6,7 @@ import ../share/clock { Length }
 import ./songs { SongDetails }
 import ./account { joined }
 import ./bands
+import ./breaks { BreakDetails }
 import ./players
 import ./shows
 
@@ -38,6 +39,10 @@ pub fn SampleBand.open(self, person: TestClient, section: Str) -> BrowserTab {
 
 pub fn song_details(title: Str, length: Str) -> SongDetails {
   SongDetails { title, length: Length.read(length) else never }
+}
+
+pub fn break_details(name: Str, length: Str) -> BreakDetails {
+  BreakDetails { name, length: Length.read(length) else never }
 }
 
 pub fn SampleBand.add_song(self, title: Str, length: Str = "3:00") -> Text {

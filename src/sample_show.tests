@@ -10,9 +10,10 @@ import calls { Edit, ExportCall, Seen }
 import test_tabs { BrowserTab }
 import server/scenarios { TestClient }
 import ../share/moves { Move }
+import ./breaks { BreakDetails }
 import ./orders
 import ./parts
-import ./sample_band { SampleBand, night_owls, show_details }
+import ./sample_band { SampleBand, break_details, night_owls, show_details }
 import ./set_lists { SetList }
 import ./setups
 import ./shows
@@ -41,6 +42,28 @@ pub fn the_cellar() -> SampleShow {
   show
 }
 
+// The same show, with a 10:00 Interval after Bramble. Every change for Cinder fits in that.
+pub fn with_interval() -> SampleShow {
+  show = the_cellar()
+  _ = show.band.ann.send(show.adding_break("Bramble", "Interval", "10:00"))
+  show
+}
+
+pub fn SampleShow.adding_break(self, after: Str, name: Str, length: Str) -> ExportCall<Text> {
+  Server.breaks.add(@id, @band.id, @band.song(after).id, break_details(name, length))
+}
+
+// An edit of the first break.
+pub fn SampleShow.editing_break(self, name: Str, length: Str) -> ExportCall<BreakDetails> {
+  entry = @set_list().entries.first_where(it => it.is_break) else never
+  change = Edit.of(break_details(entry.title, "{entry.length}"), break_details(name, length))
+  Server.breaks.update(@id, @band.id, entry.id, change)
+}
+
+pub fn SampleShow.removing(self, at: Size) -> ExportCall<()> {
+  Server.orders.remove_row(@id, @band.id, @row_ids()[at])
+}
+
 pub fn SampleShow.add_new_song(self, title: Str, length: Str = "3:00") {
   @band.ann.send(Server.orders.add_song(@id, @band.id, @band.add_song(title, length)))
 }
@@ -65,7 +88,7 @@ pub fn SampleShow.set_list(self) -> SetList {
 
 pub fn SampleShow.row_ids(self) -> List<Text> { @set_list().entries.map(entry => entry.id) }
 
-// The first letter of each title, as in "ABCDE".
+// The first letter of each title, as in "ABCDE", or "ABICDE" with the Interval.
 pub fn SampleShow.initials(self) -> Text {
   @set_list().entries.map(entry => Text(entry.title.first_bytes(1))).join("")
 }

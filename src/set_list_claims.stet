@@ -31,7 +31,7 @@ spec fn explain_the_silence(cues: [Cue], pause: Int) -> Bool {
 
 spec fn Entry.end(self) -> Int { @start + @length.seconds }
 
-// A song starts a pause after the last one ends. A change's time off runs until that pause begins.
+// A row starts a pause after the last one ends. A change's time off runs until that pause begins.
 spec fn keeps_time(entries: [Entry], at: Int) -> Bool {
   entry = entries[at]
   pause_begins = if at == 0 { 0 } else { entries[at - 1].end() }
@@ -64,20 +64,29 @@ spec fn SetList.adds_up(self) -> Bool {
 // ## From the saved rows
 // These go by ids, and not by the numbered form, so a mistake there can't be in them too.
 
-// Each entry has its song as it's saved, and each cue what that player has saved.
-spec fn show_saved_rows(entries: [Entry], db: State, band_id: Text, row_ids: [Text]) -> Bool {
+// Each entry has its song or break as it's saved, and each cue what that player has saved.
+spec fn show_saved_rows(entries: [Entry], db: State, band_id: Text, list: RunningOrder) -> Bool {
   every at in 0..entries.size {
     entry = entries[at]
-    entry.id == row_ids[at]
-      and access.saved_song(db, band_id, entry.id) is some(song)
-      and (entry.title, entry.length.seconds) == (song.title, song.seconds)
-      and every cue in entry.cues { cue.is_as_saved(db, band_id, row_ids, at) }
+    entry.id == list.row_ids[at]
+      and entry.is_as_saved(db, band_id, list)
+      and every cue in entry.cues { cue.is_as_saved(db, band_id, list, at) }
   }
 }
 
+spec fn Entry.is_as_saved(self, db: State, band_id: Text, list: RunningOrder) -> Bool {
+  if list.breaks.get(@id) is some(saved) {
+    return @is_break and @title == saved.name and @length.seconds == saved.seconds
+  }
+
+  not @is_break
+    and access.saved_song(db, band_id, @id) is some(song)
+    and (@title, @length.seconds) == (song.title, song.seconds)
+}
+
 // The cue has a change just if the player has to make one.
-spec fn Cue.is_as_saved(self, db: State, band_id: Text, row_ids: [Text], at: Int) -> Bool {
-  rows = PlayerRows { db, band_id, player_id: @player_id, row_ids }
+spec fn Cue.is_as_saved(self, db: State, band_id: Text, list: RunningOrder, at: Int) -> Bool {
+  rows = PlayerRows { db, band_id, player_id: @player_id, list }
   rows.has_part(at, @part) and match @change {
     some(change) => rows.is_free_after(change.free_after, at) and any last in 0..at {
       rows.must_change(last, at) and rows.has_change(last, at, change)
@@ -86,11 +95,13 @@ spec fn Cue.is_as_saved(self, db: State, band_id: Text, row_ids: [Text], at: Int
   }
 }
 
-// What one player has saved for a list of songs.
-data PlayerRows { db: State, band_id: Text, player_id: Text, row_ids: [Text] }
+// What one player has saved for a set list.
+data PlayerRows { db: State, band_id: Text, player_id: Text, list: RunningOrder }
 
+// A break is time off for everyone.
 spec fn PlayerRows.part(self, at: Int) -> state.Part? {
-  @db.saved_part(@band_id, @player_id, @row_ids[at])
+  id = @list.row_ids[at]
+  if @list.breaks.has(id) { some(:sits_out) } else { @db.saved_part(@band_id, @player_id, id) }
 }
 
 spec fn PlayerRows.setup(self, id: Text) -> state.Setup? {
@@ -122,7 +133,7 @@ spec fn PlayerRows.has_change(self, last: Int, at: Int, change: ShownChange) -> 
     and change.seconds == lineup.seconds_asked(from_id, to)
 }
 
-// They're on stage at position `last`, and then sit out every song before `at`.
+// They're on stage at position `last`, and then sit out every song and break before `at`.
 spec fn PlayerRows.is_free_after(self, last: Int, at: Int) -> Bool {
   0 <= last < at
     and @part(last) is not some(:sits_out)
@@ -156,7 +167,7 @@ spec fn PlayerRows.are_numbered_as(
   player: timing.Player,
   order: [timing.Row],
 ) -> Bool {
-  order.size == @row_ids.size
+  order.size == @list.row_ids.size
     and access.are_saved_setups(@db, @band_id, @player_id, member.setups)
     and member.has_times_of(player)
     and every at in 0..order.size { member.by_id(player.part(order[at])) == @part(at) }
@@ -181,7 +192,7 @@ proof fn numbering_keeps_changes(
 proof fn cue_is_as_saved(
   db: State,
   band_id: Text,
-  row_ids: [Text],
+  list: RunningOrder,
   band: Lineup,
   who: Size,
   order: [timing.Row],
@@ -189,14 +200,13 @@ proof fn cue_is_as_saved(
   at: Size,
 ) {
   require band.is_as_saved(db, band_id) and who < band.members.size
-  require order.size == row_ids.size and at < order.size and at < slots.size
-  require every place in 0..order.size { band.songs.get(row_ids[place]) == order[place] }
+  require band.has_rows_of(list, order) and at < order.size and at < slots.size
   claim if cue(band, who, order, slots, at) returns shown {
-    shown.is_as_saved(db, band_id, row_ids, at)
+    shown.is_as_saved(db, band_id, list, at)
   }
 
   (member, player) = (band.members[who], band.players[who])
-  rows = PlayerRows { db, band_id, player_id: member.id, row_ids }
+  rows = PlayerRows { db, band_id, player_id: member.id, list }
   prove rows.are_numbered_as(member, player, order)
   prove every last in 0..at {
     rows.must_change(last, at) == player.must_change(order, last, at)

@@ -7,6 +7,7 @@ import ./access { Viewer }
 import ./lineup { Lineup, Member }
 import ./orders
 import ./player_names
+import ./running_order { Break, RunningOrder }
 import ./state { State }
 import ./timing { Slot }
 
@@ -35,9 +36,11 @@ pub data Cue {
   causes_pause: Bool,
 }
 
-// One row of the list. `cues` is in the same order as the set list's `players`.
+// A song, or a break, which everyone sits out and whose title is its name. `cues` is in the same
+// order as the set list's `players`.
 pub data Entry {
   key id: Text,
+  is_break: Bool,
   title: Text,
   length: Length,
   note: Text,
@@ -59,7 +62,7 @@ pub data SetList {
   entries: List<Entry>,
   players: List<PlayerTotals>,
   silence: Int,
-  running_time: Int,
+  running_time: Int,     // Music, silence and breaks.
   undo_to: List<Text>?,  // The ids of the rows that Undo would leave, if it has anything to do.
 }
 
@@ -75,44 +78,61 @@ export query of_show(user: User, db: State, band_id: Text, show_id: Text) -> Set
   }
 
   claim if succeeds {
-    row_ids = result.entries.map(entry => entry.id)
-    db.has_list(band_id, show_id, row_ids) and show_saved_rows(result.entries, db, band_id, row_ids)
+    db.saved_order(band_id, show_id) is some(list)
+      and result.entries.map(entry => entry.id) == list.row_ids
+      and show_saved_rows(result.entries, db, band_id, list)
   }
 
   viewer = access.as_player(db, user, band_id)
   saved = access.order(db, viewer, show_id)
-  band = lineup.load(db, viewer, saved.row_ids)
-  entries = entries_for(db, viewer, band, saved.row_ids)
+  band = lineup.load(db, viewer, saved.song_ids())
+  entries = entries_for(db, viewer, band, saved)
   with_totals(entries, band.members, user.id, undo_to: orders.undone(db, band_id, saved))
 }
 
-fn entries_for(db: State, viewer: Viewer, band: Lineup, row_ids: [Text]) -> List<Entry> {
+fn entries_for(db: State, viewer: Viewer, band: Lineup, list: RunningOrder) -> List<Entry> {
   proved require band.is_as_saved(db, viewer.band_id)
   claim if succeeds { every_pause_is_right(result) }
   claim if succeeds {
-    have_cues_for(result, band.members) and result.size == row_ids.size
+    have_cues_for(result, band.members) and result.size == list.row_ids.size
   }
 
-  claim if succeeds { show_saved_rows(result, db, viewer.band_id, row_ids) }
+  claim if succeeds { show_saved_rows(result, db, viewer.band_id, list) }
 
-  order = band.in_order(row_ids)
+  order = band.in_order(list)
   slots = timing.schedule(band.players, order)
   var entries = List<Entry>()
-  for at, id in row_ids {
+  for at, id in list.row_ids {
     invariant entries.size == at
     invariant every done in 0..at { entries[done].end() == slots[done].end }
     invariant every_pause_is_right(entries)
     invariant have_cues_for(entries, band.members)
-    invariant show_saved_rows(entries, db, viewer.band_id, row_ids)
+    invariant show_saved_rows(entries, db, viewer.band_id, list)
 
     Slot { pause, start, .. } = slots[at]
-    state.Song { title, seconds, note } = access.song(db, viewer, id)
-    cues = cues_for(band, order, slots, at)
-    prove every who in 0..cues.size { cues[who].is_as_saved(db, viewer.band_id, row_ids, at) } by {
-      cue_is_as_saved(db, viewer.band_id, row_ids, band, who, order, slots, at)
+    (title, seconds, note) = match list.breaks.get(id) {
+      some(Break { name, seconds }) => (Text(name), seconds, Text(""))
+      none => {
+        song = access.song(db, viewer, id)
+        (Text(song.title), song.seconds, Text(song.note))
+      }
     }
 
-    entries.push(Entry { id, title, length: Length { seconds }, note, pause, start, cues })
+    cues = cues_for(band, order, slots, at)
+    prove every who in 0..cues.size { cues[who].is_as_saved(db, viewer.band_id, list, at) } by {
+      cue_is_as_saved(db, viewer.band_id, list, band, who, order, slots, at)
+    }
+
+    entries.push(Entry {
+      id,
+      is_break: list.is_break(id),
+      title,
+      length: Length { seconds },
+      note,
+      pause,
+      start,
+      cues,
+    })
   }
 
   entries

@@ -5,7 +5,7 @@ import server/backend { Tx, User }
 import server/private_rows { Private }
 import ./access
 import ./limits
-import ./running_order { RunningOrder }
+import ./running_order { Break, RunningOrder }
 import ./state { Name, Pinned, Show, SlotMinutes, State }
 
 pub data ShowDetails { name: Name, date: time.Date, slot_minutes: SlotMinutes? = none }
@@ -18,7 +18,7 @@ export query one(user: User, db: State, band_id: Text, id: Text) -> ShowDetails 
   ShowDetails(access.show(db, access.as_player(db, user, band_id), id))
 }
 
-// Returns the new show's id. It starts with the set list and the kept ends of `copy_of`, if any.
+// Returns the new show's id. It starts with the songs, breaks and kept ends of `copy_of`, if any.
 export mutation add(
   user: User,
   edit db: State,
@@ -37,16 +37,18 @@ export mutation add(
     fail calls.invalid("A band can have up to {limits.shows_per_band} shows. Delete an old one.")
   }
 
-  var row_ids = List<Text>(), pinned = Pinned {}
+  var row_ids = List<Text>(), breaks = Map<Text, Break>(), pinned = Pinned {}
   if copy_of is some(original) {
-    row_ids = access.order(db, leader, original).row_ids
+    order = access.order(db, leader, original)
+    row_ids = order.row_ids
+    breaks = order.breaks
     pinned = access.show(db, leader, original).pinned
   }
 
   ShowDetails { name, date, slot_minutes } = details
   id = tx.new_id()
   db.shows.insert((band_id, id), Private(band_id, Show { name, date, slot_minutes, pinned }))
-  db.insert_order(band_id, id, RunningOrder.in_same_order(row_ids, row_ids))
+  db.insert_order(band_id, id, RunningOrder.in_same_order(row_ids, row_ids, breaks))
   id
 }
 

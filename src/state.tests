@@ -29,7 +29,7 @@ pub fn sample_state() -> State {
   }))
 
   sample.parts.insert(("owls", "bo", "dusk"), :plays("banjo"))
-  sample.orders.insert(("owls", "cellar"), RunningOrder.in_same_order([], ["dusk"]))
+  sample.orders.insert(("owls", "cellar"), RunningOrder.in_same_order([], ["dusk"], Map()))
   sample
 }
 
@@ -138,7 +138,7 @@ test "only the leader changes a band's shows" {
 }
 
 fn may_order(user_id: Str, song_ids: List<Text>, made_from: List<Text>) -> Bool {
-  order = RunningOrder.reordered(Seen.of(made_from), song_ids)
+  order = RunningOrder.reordered(Seen.of(made_from), song_ids, Map())
   is_allowed(user_id, db => db.orders.put(("owls", "cellar"), order))
 }
 
@@ -147,6 +147,17 @@ test "a set list is changed only by the leader, from the current list, to the ba
   expect not may_order("bo", [], ["dusk"])
   expect not may_order("ann", [], [])
   expect not may_order("ann", ["dusk", "noon"], ["dusk"])
+}
+
+test "only the leader adds or edits a break, and adding one takes the current list" {
+  (user, tea) = (each("ann", "bo", "mal"), running_order.Break { name: "Tea", seconds: 60 })
+  saved = sample_state().orders.get(("owls", "cellar")) else never
+  edited = saved.with_break_details("tea", tea)
+  order = each(copy edited, edited.with_row("tea", 1))
+  expect is_allowed(user, db => db.orders.put(("owls", "cellar"), order)) == (user == "ann")
+
+  outdated = RunningOrder.reordered(Seen.of([]), ["dusk", "tea"], edited.breaks)
+  expect not is_allowed("ann", db => db.orders.put(("owls", "cellar"), outdated))
 }
 
 test "a deleted band leaves nothing behind" {
@@ -165,7 +176,7 @@ test "only its leader deletes a band, and then from every table" {
     if forgotten != "parts" { _ = db.parts.remove_range(:under("owls")) }
 
     // A list that still had the song would break another rule too.
-    db.orders.put(("owls", "cellar"), RunningOrder.in_same_order(["dusk"], []))
+    db.orders.put(("owls", "cellar"), RunningOrder.in_same_order(["dusk"], [], Map()))
     if forgotten != "orders" { db.orders.remove(("owls", "cellar")) }
   }) == (user == "ann" and forgotten == "nothing")
 }

@@ -10,9 +10,18 @@ import ./orders
 import ./state { Pinned, State }
 import ./timing
 
-// `row_ids` is the list that it was worked out for. `follows` is the title that the song would
-// come after, or none if it would open the show.
-pub data Suggestion { row_ids: List<Text>, move: Move, saving: Int, title: Text, follows: Text? }
+// `row_ids` is the list that it was worked out for. The song would become song `number` of the
+// show, after the one whose title is `follows`, or else at the top of its set. A show without
+// breaks has no `set_number`.
+pub data Suggestion {
+  row_ids: List<Text>,
+  move: Move,
+  saving: Int,
+  title: Text,
+  number: Int,
+  follows: Text?,
+  set_number: Int?,
+}
 
 pub data Advice { suggestion: Suggestion?, keeps_opener: Bool, keeps_closer: Bool }
 
@@ -22,21 +31,24 @@ fn suggest(db: State, viewer: Viewer, show_id: Str) -> Suggestion? {
     found.is_safe_to_accept(db, viewer.band_id, show_id)
   }
 
-  row_ids = access.order(db, viewer, show_id).row_ids
-  band = lineup.load(db, viewer, row_ids)
+  list = access.order(db, viewer, show_id)
+  band = lineup.load(db, viewer, list.song_ids())
   pinned = access.show(db, viewer, show_id).pinned
-  BestMove { move, saving } = try best_move.find(band.players, band.in_order(row_ids), pinned)
-  afterward = moved(row_ids, move.from, move.to)
+  BestMove { move, saving } = try best_move.find(band.players, band.in_order(list), pinned)
+  afterward = moved(list.row_ids, move.from, move.to)
+  breaks_before = list.row_ids[..move.to].count(id => list.is_break(id))
   Suggestion {
-    row_ids,
+    row_ids: list.row_ids,
     move,
     saving,
     title: access.song(db, viewer, afterward[move.to]).title,
-    follows: if move.to == 0 {
+    number: move.to - breaks_before + 1,
+    follows: if move.to == 0 or list.is_break(afterward[move.to - 1]) {
       none
     } else {
       access.song(db, viewer, afterward[move.to - 1]).title
     },
+    set_number: if list.break_count() == 0 { none } else { breaks_before + 1 },
   }
 }
 
@@ -125,8 +137,8 @@ spec fn is_best_for_saved_rows(
 ) -> Bool {
   show = access.saved_show(db, viewer.band_id, show_id) else return false
   access.order(db, viewer, show_id) returns saved
-    and lineup.load(db, viewer, saved.row_ids) returns band
-    and is_best(band.players, band.in_order(saved.row_ids), show.pinned, found)
+    and lineup.load(db, viewer, saved.song_ids()) returns band
+    and is_best(band.players, band.in_order(saved), show.pinned, found)
 }
 
 spec fn is_best(

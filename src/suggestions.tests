@@ -46,7 +46,7 @@ test "the suggestion leaves the opener and the closer alone if it's asked to" wi
   })
 }
 
-fn accepting(show: SampleShow) -> ExportCall<()> {
+pub fn accepting(show: SampleShow) -> ExportCall<()> {
   advice = show.band.ann.send(Server.suggestions.for_show(show.band.id, show.id))
   Server.suggestions.accept(show.band.id, show.id, Seen.of(advice.suggestion else never))
 }

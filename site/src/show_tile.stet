@@ -5,7 +5,7 @@ import ../../src/overviews { ListedShow }
 
 pub view ShowTile(show: ListedShow, names_band: Bool = false) {
   live silence = show.stretches.sum(stretch => stretch.pause)
-  live running_time = show.stretches.sum(stretch => stretch.pause + stretch.music)
+  live running_time = show.stretches.sum(stretch => stretch.pause + stretch.seconds)
 
   <li class="card tile">
     if names_band { <small class="primary">{show.band_name}</small> }
@@ -14,7 +14,7 @@ pub view ShowTile(show: ListedShow, names_band: Bool = false) {
     <div class="strip" aria-hidden="true">
       for at, stretch in show.stretches key at {
         if stretch.pause > 0 { <i class="hush" style.flex-grow="{stretch.pause}"></i> }
-        <i style.flex-grow="{stretch.music}"></i>
+        <i style.flex-grow="{stretch.seconds}"></i>
       }
     </div>
     <p class="row figures">
