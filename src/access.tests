@@ -7,8 +7,9 @@ import ./account { change_name, joined, signed_in }
 import ./main { play }
 import ./people { invited }
 import ./bands
+import ./breaks
 import ./players
-import ./sample_band { show_details, song_details }
+import ./sample_band { break_details, show_details, song_details }
 import ../share/moves { moved }
 import ./songs
 import ./setups
@@ -182,4 +183,10 @@ fn set_up_show(name: Str, leader: TestClient, band_id: Text, song_ids: List<Text
   leader.send(Server.orders.undo(show_id, band_id, Seen.of(afterward), song_ids))
   leader.send(Server.orders.move_row(show_id, band_id, Seen.of(song_ids), suggested.move))
   leader.send(Server.orders.undo(show_id, band_id, Seen.of(afterward), song_ids))
+
+  (tea, raffle) = (break_details("Tea", "0:05"), break_details("{name}'s raffle", "0:10"))
+  break_id = leader.send(Server.breaks.add(show_id, band_id, song_ids[2], tea))
+  _ = leader.send(Server.breaks.update(show_id, band_id, break_id, Edit.of(tea, raffle)))
+  leader.send(Server.orders.remove_row(show_id, band_id, song_ids[0]))
+  leader.send(Server.orders.add_song(show_id, band_id, song_ids[0], :after(break_id)))
 }

@@ -2,11 +2,12 @@
 import tasks
 import test_tabs { BrowserTab, css }
 import server/scenarios { becomes_true }
+import ../share/adding { ChosenSet }
 import ./main { play }
 import ./orders { shown_initials }
 import ./parts
 import ./sample_band { show_details }
-import ./sample_show { SampleShow, the_cellar }
+import ./sample_show { SampleShow, the_cellar, with_interval }
 import ./setups
 import ./shows
 import ./state { Pinned }
@@ -14,7 +15,7 @@ import ./suggestions
 
 with scenarios
 
-fn keep(show: SampleShow, pinned: Pinned) {
+pub fn keep(show: SampleShow, pinned: Pinned) {
   show.band.ann.send(Server.suggestions.pin(show.band.id, show.id, :opener, pinned.opener))
   show.band.ann.send(Server.suggestions.pin(show.band.id, show.id, :closer, pinned.closer))
 }
@@ -28,6 +29,48 @@ test "an added song goes just before a kept closer" {
   })
 }
 
+test "a song goes in the chosen set, before that set's kept closer" {
+  play(() => {
+    (show, closer) = (with_interval(), each(false, true))
+    keep(show, Pinned { closer })
+    (set, last, before_closer) = each(
+      (ChosenSet.first, "ABFICDE", "AFBICDE"),
+      (ChosenSet.after(show.row_ids()[2]), "ABICDEF", "ABICDFE"),
+      (ChosenSet.last, "ABICDEF", "ABICDFE"),
+    )
+    show.band.ann.send(
+      Server.orders.add_song(show.id, show.band.id, show.band.add_song("Fable"), set)
+    )
+    expect show.initials() == (if closer { before_closer } else { last })
+  })
+}
+
+test "an empty set takes a song, and its lone song stays the opener if both ends are kept" {
+  play(() => {
+    show = with_interval()
+    (ann, band) = (copy show.band.ann, copy show.band)
+    middle = ChosenSet.after(ann.send(show.adding_break("Bramble", "Toast", "0:10")))
+    keep(show, Pinned { opener: true, closer: true })
+    for (title, initials) in [
+      ("Fable", "ABTFICDE"), ("Gale", "ABTFGICDE"), ("Haze", "ABTFHGICDE"),
+    ] {
+      ann.send(Server.orders.add_song(show.id, band.id, band.add_song(title), middle))
+      expect show.initials() == initials
+    }
+  })
+}
+
+test "a song isn't added to a set whose break has gone, or that follows a song" {
+  play(() => {
+    show = with_interval()
+    set = ChosenSet.after(show.row_ids()[each(1, 2)])
+    show.band.ann.send(show.removing(2))
+    adding = Server.orders.add_song(show.id, show.band.id, show.band.add_song("Fable"), set)
+    expect show.band.ann.send(adding) fails e and e.message.contains("has been removed")
+    expect show.initials() == "ABCDE"
+  })
+}
+
 test "a copy of a show keeps the ends that the original does" {
   play(() => {
     (show, pinned) = (the_cellar(), Pinned { opener: each(false, true), closer: each(false, true) })
@@ -38,7 +81,7 @@ test "a copy of a show keeps the ends that the original does" {
   })
 }
 
-fn add_on_page(tab: BrowserTab, title: Str) {
+pub fn add_on_page(tab: BrowserTab, title: Str) {
   tab.type("Add a song", title)
   tab.press_in("Add a song", "enter")
 }

@@ -2,7 +2,7 @@
 // page finds a pending call by.
 import calls { Seen }
 import server/backend { User }
-import ../share/adding { goes_before_closer }
+import ../share/adding { ChosenSet, goes_before_closer }
 import ../share/moves { Move, moved }
 import ./access
 import ./limits
@@ -12,28 +12,37 @@ import ./state { Pinned, State }
 const outdated =
   "The set list has changed since you saw it, so nothing was moved. Have another look."
 
-export mutation add_song(user: User, edit db: State, show_id: Text, band_id: Text, song_id: Text) {
-  spec before = (old db).saved_list(band_id, show_id)
+export mutation add_song(
+  user: User,
+  edit db: State,
+  show_id: Text,
+  band_id: Text,
+  song_id: Text,
+  set: ChosenSet = :last,
+) {
+  spec saved_before = (old db).saved_order(band_id, show_id)
   spec pinned = access.saved_show(old db, band_id, show_id)?.pinned else Pinned {}
   claim if succeeds {
-    is_added(song_id, before, db.saved_list(band_id, show_id), pinned)
+    saved_before is some(before)
+      and is_added(song_id, set, before, db.saved_list(band_id, show_id), pinned)
   }
 
   claim if succeeds {
-    keeps_its_ends(before, db.saved_list(band_id, show_id), pinned)
+    saved_before is some(before) and keeps_its_ends(before, db.saved_list(band_id, show_id), pinned)
   }
 
   leader = access.as_leader(db, user, band_id)
   saved = access.order(db, leader, show_id)
-  current = saved.row_ids
   _ = access.song(db, leader, song_id)
-  if current.has(song_id) { return }
+  (start, end) = saved.bounds_of(set)
+    else fail calls.invalid("The break before that set has been removed, so nothing was added.")
+  if saved.row_ids.has(song_id) { return }
   if saved.song_ids().size >= limits.songs_per_show {
     fail calls.invalid("A set list can have up to {limits.songs_per_show} songs.")
   }
 
   Pinned { opener, closer } = access.show(db, leader, show_id).pinned
-  at = current.size - (if goes_before_closer(current.size, opener, closer) { 1 } else { 0 })
+  at = end - (if goes_before_closer(end - start, opener, closer) { 1 } else { 0 })
   db.put_order(band_id, show_id, saved.with_row(song_id, at))
 }
 
@@ -105,17 +114,47 @@ pub fn undone(db: State, band_id: Str, order: RunningOrder) -> List<Text>? {
 
 // ## What's proved
 
-spec fn is_added(song_id: Text, before: [Text], after: [Text], pinned: Pinned) -> Bool {
-  if before.has(song_id) { return after == before }
-  goes_last = not pinned.closer or before.is_empty() or (before.size == 1 and pinned.opener)
-  if goes_last { return after == before + [song_id] }
-  after == before[..before.size - 1] + [song_id, before[before.size - 1]]
+// The rows from `start` until `end` are the whole of the chosen set.
+spec fn is_chosen(set: ChosenSet, list: RunningOrder, start: Int, end: Int) -> Bool {
+  rows = list.row_ids
+  every at in start..end { not list.is_break(rows[at]) }
+    and (start == 0 or list.is_break(rows[start - 1]))
+    and (end == rows.size or list.is_break(rows[end]))
+    and match set {
+      :first => start == 0
+      :after(break_id) => start > 0 and rows[start - 1] == break_id
+      :last => end == rows.size
+    }
 }
 
-// The harm to rule out is losing an end that the leader has asked to keep. A lone song can't stay
-// at both ends, so it stays the opener.
-spec fn keeps_its_ends(before: [Text], after: [Text], pinned: Pinned) -> Bool {
-  if before.is_empty() { return true }
-  if pinned.opener and after.first() != before.first() { return false }
-  not pinned.closer or after.last() == before.last() or (pinned.opener and before.size == 1)
+spec fn is_added(
+  song_id: Text,
+  set: ChosenSet,
+  before: RunningOrder,
+  after: [Text],
+  pinned: Pinned,
+) -> Bool {
+  rows = before.row_ids
+  (start, end) = before.bounds_of(set) else return false
+  if not (start <= end <= rows.size and is_chosen(set, before, start, end)) { return false }
+  if rows.has(song_id) { return after == rows }
+  goes_last = not pinned.closer or start == end or (end - start == 1 and pinned.opener)
+  at = if goes_last { end } else { end - 1 }
+  after == rows[..at] + [song_id] + rows[at..]
+}
+
+// The harm to rule out is losing an end of any set that the leader has asked to keep. A lone song
+// can't stay at both ends, so it stays the opener.
+spec fn keeps_its_ends(before: RunningOrder, after: [Text], pinned: Pinned) -> Bool {
+  rows = before.row_ids
+  every was in 0..rows.size {
+    (opened, closed) = (before.opens_set(rows, was), before.closes_set(rows, was))
+    any now in was..min(was + 2, after.size) {
+      after[now] == rows[was]
+        and if pinned.opener and opened { before.opens_set(after, now) }
+        and if pinned.closer and closed and not (pinned.opener and opened) {
+          before.closes_set(after, now)
+        }
+    }
+  }
 }

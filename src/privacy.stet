@@ -5,6 +5,7 @@ import error
 import server/backend { Tx, User }
 import ../share/moves { Move }
 import ./bands
+import ./breaks
 import ./orders
 import ./overviews
 import ./parts
@@ -66,6 +67,23 @@ pub fn order_and_part_mutations_refuse_outsiders(
     and is_refused(() => suggestions.accept(user, edit db, band_id, show_id, suggestion))
     and is_refused(() => parts.set(user, edit db, song_id, band_id, part))
     and is_refused(() => parts.fill_in(user, edit db, band_id, song_ids, part))
+}
+
+pub fn break_mutations_refuse_outsiders(
+  user: User,
+  edit db: State,
+  edit tx: Tx,
+  band_id: Text,
+  show_id: Text,
+  id: Text,
+  details: breaks.BreakDetails,
+  change: Edit<breaks.BreakDetails>,
+) -> Bool fails nothing {
+  claim result
+
+  if db.is_player(user.id, band_id) { return true }
+  is_refused(() => breaks.add(user, edit db, edit tx, show_id, band_id, id, details))
+    and is_refused(() => breaks.update(user, edit db, show_id, band_id, id, change))
 }
 
 pub fn song_and_setup_mutations_refuse_outsiders(

@@ -3,6 +3,7 @@
 // `in_same_order` and `reordered` are the only ways to make one with other rows.
 import calls { Seen }
 import server/store
+import ../share/adding { ChosenSet }
 import ../share/clock { SongSeconds }
 
 pub type BreakName = Text
@@ -85,3 +86,27 @@ pub fn RunningOrder.is_break(self, row_id: Str) -> Bool { @breaks.has(row_id) }
 pub fn RunningOrder.song_ids(self) -> List<Text> { @row_ids.filter(id => not @is_break(id)) }
 
 pub fn RunningOrder.break_count(self) -> Int { @row_ids.count(id => @is_break(id)) }
+
+// The position of a set's first song, and the one after its last. Returns none if the break that
+// began it is no longer on the list.
+pub fn RunningOrder.bounds_of(self, set: ChosenSet) -> (Size, Size)? {
+  start = match set {
+    :first => 0
+    :after(break_id) => (try @row_ids.find_where(id => id == break_id and @is_break(id))) + 1
+    :last => @row_ids.find_last_where(id => @is_break(id)).map(at => at + 1) else 0
+  }
+
+  song_count = @row_ids[start..].find_where(id => @is_break(id)) else @row_ids.size - start
+  (start, start + song_count)
+}
+
+// ## For claims, which never run
+// `rows` may be this list, or one that's made from it.
+
+pub spec fn RunningOrder.opens_set(self, rows: [Text], at: Int) -> Bool {
+  not @is_break(rows[at]) and (at == 0 or @is_break(rows[at - 1]))
+}
+
+pub spec fn RunningOrder.closes_set(self, rows: [Text], at: Int) -> Bool {
+  not @is_break(rows[at]) and (at == rows.size - 1 or @is_break(rows[at + 1]))
+}

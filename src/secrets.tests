@@ -7,10 +7,11 @@ import ../share/moves { Move }
 import ./account { joined, signed_in }
 import ./main { play }
 import ./bands
+import ./breaks
 import ./orders
 import ./parts
 import ./players
-import ./sample_band { show_details, song_details }
+import ./sample_band { break_details, show_details, song_details }
 import ./sample_show { SampleShow, the_cellar }
 import ./setups
 import ./shows
@@ -28,10 +29,12 @@ data Known {
   setup: setups.ListedSetup,
   suggestion: suggestions.Suggestion,
   bo_id: Text,
+  break_id: Text,
 }
 
 fn Known.of(show: SampleShow) -> Known {
   (ann, id) = (copy show.band.ann, copy show.band.id)
+  break_id = ann.send(show.adding_break("Ember", "Encore", "2:00"))
   Known {
     show,
     row_ids: show.row_ids(),
@@ -41,6 +44,7 @@ fn Known.of(show: SampleShow) -> Known {
     setup: ann.send(Server.setups.mine(id))[0],
     suggestion: ann.send(Server.suggestions.for_show(id, show.id)).suggestion else never,
     bo_id: show.band.player_id("Bo"),
+    break_id,
   }
 }
 
@@ -53,6 +57,7 @@ fn Known.change_secrets(self, leaver: TestClient) -> Reply {
   _ = ann.send(Server.setups.update(id, @setup.id, slower))
   _ = ann.send(Server.songs.update(id, @song.id, retitled))
   _ = ann.send(Server.shows.update(id, @show.id, postponed))
+  _ = ann.send(@show.editing_break("Raffle", "9:00"))
   ann.send(Server.parts.set(@song.id, id, :sits_out))
   ann.send(@show.moving(0, 4))
   ann.send(Server.suggestions.pin(id, @show.id, :opener, true))
@@ -62,6 +67,7 @@ fn Known.change_secrets(self, leaver: TestClient) -> Reply {
   _ = ann.send(Server.shows.add(id, @show.id, show_details("The Barn")))
   @show.add_new_song("Fable")
   ann.send(Server.parts.fill_in(id, @show.row_ids(), :sits_out))
+  _ = ann.send(@show.adding_break("Dusk", "Tea", "5:00"))
   leaver.post_call(Server.players.leave(id))
 }
 
@@ -87,11 +93,13 @@ fn Known.guess(self, outsider: TestClient, band_id: Text) {
   expect outsider.send(Server.shows.one(band_id, show_id)) fails _
   expect outsider.send(Server.suggestions.for_show(band_id, show_id)) fails _
 
-  (song, setup) = (copy @song.details, copy @setup.details)
+  (song, setup, encore) = (copy @song.details, copy @setup.details, break_details("Encore", "2:00"))
   _ = outsider.post_call(Server.parts.fill_in(band_id, @row_ids, :sits_out))
   _ = outsider.post_call(Server.songs.add(band_id, song))
   _ = outsider.post_call(Server.songs.update(band_id, @song.id, Edit.of(song, song)))
   _ = outsider.post_call(Server.setups.update(band_id, @setup.id, Edit.of(setup, setup)))
+  _ = outsider.post_call(Server.breaks.add(show_id, band_id, @song.id, encore))
+  _ = outsider.post_call(Server.breaks.update(show_id, band_id, @break_id, Edit.of(encore, encore)))
   _ = outsider.post_call(Server.shows.add(band_id, show_id, @details))
   _ = outsider.post_call(Server.shows.update(band_id, show_id, Edit.of(@details, @details)))
   _ = outsider.post_call(Server.bands.rename(@band.id, Edit.of(@band.name, @band.name)))
