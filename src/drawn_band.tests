@@ -3,7 +3,8 @@ import calls { Edit }
 import random
 import server/scenarios { TestClient }
 import ../share/clock { Length }
-import ./model_band { ModelBand, ModelPlayer, ModelSetup, with_song_added }
+import ./breaks { BreakDetails }
+import ./model_band { Breaks, ModelBand, ModelPlayer, ModelSetup, with_song_added }
 import ./orders
 import ./parts { Part }
 import ./sample_band { SampleBand, show_details }
@@ -13,11 +14,12 @@ import ./songs { SongDetails }
 import ./state { Pinned }
 import ./suggestions
 
-// `earlier` is the list before its last change.
+// `earlier` is the list before its last change, and `breaks` has every break that it has had.
 pub data DrawnShow {
   id: Text,
   row_ids: List<Text> = [],
   earlier: List<Text> = [],
+  breaks: Breaks = Map(),
   pinned: Pinned = Pinned {},
 }
 
@@ -33,7 +35,8 @@ pub data DrawnBand {
   names_used: Int = 0,
 }
 
-// Gives the band some songs, setups and parts, and two shows.
+// Gives the band some songs, setups and parts, and two shows. The second may have kept ends and
+// breaks.
 pub fn DrawnBand.new(real: SampleBand, seed: u64) -> DrawnBand {
   var band = DrawnBand { real, rng: random.new(seed) }
   for _ in 0..band.rng.below(8) + 2 { band.add_song() }
@@ -46,7 +49,7 @@ pub fn DrawnBand.new(real: SampleBand, seed: u64) -> DrawnBand {
     }
   }
 
-  for may_keep_ends in [false, true] { band.add_show(may_keep_ends) }
+  for is_second in [false, true] { band.add_show(is_second) }
   band
 }
 
@@ -121,20 +124,38 @@ pub fn DrawnBand.pin_ends(edit self, show_id: Str) -> Pinned {
   pinned
 }
 
-fn DrawnBand.add_show(edit self, may_keep_ends: Bool) {
+fn DrawnBand.add_show(edit self, is_second: Bool) {
   var show = DrawnShow { id: @real.ann.send(Server.shows.add(@real.id, none, show_details("Gig"))) }
-  if may_keep_ends { show.pinned = @pin_ends(show.id) }
+  if is_second { show.pinned = @pin_ends(show.id) }
   var song_ids = @model.songs.keys()
   @rng.shuffle(edit song_ids)
   for song_id in song_ids[@rng.below(3)..] {
     @real.ann.send(Server.orders.add_song(show.id, @real.id, song_id))
-    show.change_to(with_song_added(show.row_ids, song_id, show.pinned))
+    show.change_to(with_song_added(show.row_ids, show.breaks, 0, song_id, show.pinned))
+  }
+
+  if is_second {
+    for _ in 0..@pick([0, 1, 1, 2, 3]) { @add_break(edit show) }
   }
 
   @shows.push(show)
 }
 
+// Most are shorter than a change.
+pub fn DrawnBand.new_break(edit self) -> BreakDetails {
+  BreakDetails { name: @new_name(), length: Length { seconds: @pick([1, 5, 9, 10, 20, 600]) } }
+}
+
+pub fn DrawnBand.add_break(edit self, edit show: DrawnShow) {
+  song_ids = show.row_ids.filter(id => not show.breaks.has(id))
+  if song_ids.is_empty() or show.row_ids.size - song_ids.size == 5 { return }
+  (song_id, details) = (@pick(song_ids), @new_break())
+  id = @real.ann.send(Server.breaks.add(show.id, @real.id, song_id, details))
+  show.breaks[id] = details
+  show.change_to(show.row_ids.flat_map(it => if it == song_id { [it, id] } else { [it] }))
+}
+
 // What Undo would make of the show's list.
 pub fn DrawnBand.undone(self, show: DrawnShow) -> List<Text> {
-  show.earlier.filter(id => @model.songs.has(id))
+  show.earlier.filter(id => @model.songs.has(id) or show.breaks.has(id))
 }

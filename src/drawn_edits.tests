@@ -1,7 +1,9 @@
 // Everything that can alter a drawn band's figures, done both on the server and in the model.
 import calls { Edit, Seen }
 import ../share/moves { Move }
+import ../share/adding { ChosenSet }
 import ./account { change_name }
+import ./breaks
 import ./drawn_band { DrawnBand, DrawnShow }
 import ./model_band { ModelPlayer, with_song_added, with_row_moved }
 import ./orders
@@ -13,16 +15,23 @@ import ./shows
 import ./songs { ListedSong }
 import ./suggestions
 
-pub type Step = by_player(PlayerStep) | to_songs(SongStep) | to_show(ShowStep)
+pub type Step =
+  | by_player(PlayerStep)
+  | to_songs(SongStep)
+  | to_show(ShowStep)
+  | to_breaks(BreakStep)
+
 pub type PlayerStep = set_part | fill_in | add_setup | retime_setup | delete_setup | rename | leave
 pub type SongStep = add | update | delete
 pub type ShowStep = add_or_remove | move | undo | accept | pin | make_copy
+pub type BreakStep = add | update | move | remove
 
 pub fn take_step(edit band: DrawnBand, step: Step) {
   match step {
     :by_player(kind) => player_step(edit band, kind)
     :to_songs(kind) => song_step(edit band, kind)
     :to_show(kind) => show_step(edit band, kind)
+    :to_breaks(kind) => break_step(edit band, kind)
   }
 }
 
@@ -117,8 +126,11 @@ fn show_step(edit band: DrawnBand, step: ShowStep) {
         ann.send(Server.orders.remove_row(show.id, band_id, id))
         show.change_to(show.row_ids.filter(other => other != id))
       } else {
-        ann.send(Server.orders.add_song(show.id, band_id, id))
-        show.change_to(with_song_added(show.row_ids, id, show.pinned))
+        sets = [ChosenSet.first] + break_ids(show).map(it => ChosenSet.after(it)) + [ChosenSet.last]
+        chosen = band.rng.below(sets.size)
+        ann.send(Server.orders.add_song(show.id, band_id, id, sets[chosen]))
+        set = min(chosen, break_ids(show).size)
+        show.change_to(with_song_added(show.row_ids, show.breaks, set, id, show.pinned))
       }
     }
     :move => if not show.row_ids.is_empty() {
@@ -130,7 +142,7 @@ fn show_step(edit band: DrawnBand, step: ShowStep) {
       ann.send(Server.orders.undo(show.id, band_id, seen, band.undone(show)))
       show.change_to(band.undone(show))
     }
-    :accept => if band.model.best_move(show.row_ids, show.pinned) is some(best) {
+    :accept => if band.model.best_move(show.row_ids, show.breaks, show.pinned) is some(best) {
       ann.send(Server.suggestions.accept(band_id, show.id, Seen.of(best)))
       show.change_to(with_row_moved(show.row_ids, best.move))
     }
@@ -138,6 +150,38 @@ fn show_step(edit band: DrawnBand, step: ShowStep) {
     :make_copy => {
       id = ann.send(Server.shows.add(band_id, show.id, show_details("Gig")))
       band.shows.push(DrawnShow { ..show, id, earlier: show.row_ids })
+    }
+  }
+
+  band.shows[number] = show
+}
+
+fn break_ids(show: DrawnShow) -> List<Text> { show.row_ids.filter(id => show.breaks.has(id)) }
+
+fn break_step(edit band: DrawnBand, step: BreakStep) {
+  number = band.rng.below(band.shows.size)
+  var show = copy band.shows[number]
+  if step == :add or break_ids(show).is_empty() {
+    band.add_break(edit show)
+    band.shows[number] = show
+    return
+  }
+
+  (ann, band_id, id) = (copy band.real.ann, copy band.real.id, band.pick(break_ids(show)))
+  match step {
+    :update => {
+      edited = band.new_break()
+      _ = ann.send(Server.breaks.update(show.id, band_id, id, Edit.of(show.breaks[id], edited)))
+      show.breaks[id] = edited
+    }
+    :move => {
+      move = Move { from: show.row_ids.find(id) else never, to: band.rng.below(show.row_ids.size) }
+      ann.send(Server.orders.move_row(show.id, band_id, Seen.of(show.row_ids), move))
+      if move.from != move.to { show.change_to(with_row_moved(show.row_ids, move)) }
+    }
+    else => {
+      ann.send(Server.orders.remove_row(show.id, band_id, id))
+      show.change_to(show.row_ids.filter(other => other != id))
     }
   }
 

@@ -48,7 +48,7 @@ test "each sheet marks each of its player's changes once, where it can begin" (s
 fn open_drawn_show(seed: u64) -> (BrowserTab, SetList) {
   band = DrawnBand(night_owls(), seed)
   show = band.shows[0]
-  (band.real.open(band.real.bo, "shows/{show.id}"), band.model.play_out(show.row_ids))
+  (band.real.open(band.real.bo, "shows/{show.id}"), band.model.play_out(show.row_ids, show.breaks))
 }
 
 fn pause_line(entry: Entry) -> Text {

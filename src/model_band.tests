@@ -1,6 +1,7 @@
 // A band as NOTES.md describes it, which plays a show out a second at a time. It shares only types
 // with the server, so don't call the server's helpers from here.
 import ../share/moves { Move }
+import ./breaks { BreakDetails }
 import ./set_lists { Cue, Entry, PlayerTotals, SetList, ShownChange, ShownPart, ShownSetup }
 import ./songs { SongDetails }
 import ./state { Part, Pinned }
@@ -117,16 +118,50 @@ fn OnStage.go_through(edit self, entry: Entry, cue: Cue, at: Int) {
   }
 }
 
-// The set list that `viewer` should be shown for these songs.
+// Nobody has anything to be ready for, and the clock runs for everyone.
+fn OnStage.take_break(edit self, seconds: Int) -> Cue {
+  @free_seconds += seconds
+  Cue {
+    player_id: @player.id,
+    player_name: @player.name,
+    part: :sits_out,
+    change: none,
+    causes_pause: false,
+  }
+}
+
+// A row is a break if `breaks` has its id.
+pub type Breaks = Map<Text, BreakDetails>
+
+// The set list that `viewer` should be shown for these rows.
 pub fn ModelBand.play_out(
   self,
   row_ids: [Text],
+  breaks: Breaks,
   viewer: Str = "",
   undo_to: List<Text>? = none,
 ) -> SetList {
   var stage = @present().map(player => OnStage(player, is_me: player.login == viewer))
   var entries = List<Entry>(), clock = 0, silence = 0
   for at, id in row_ids {
+    if breaks.get(id) is some(BreakDetails { name, length }) {
+      var resting = List<Cue>()
+      for edit person in stage { resting.push(person.take_break(length.seconds)) }
+      entries.push(Entry {
+        id,
+        is_break: true,
+        title: name,
+        length,
+        note: "",
+        pause: 0,
+        start: clock,
+        cues: resting,
+      })
+
+      clock += length.seconds
+      continue
+    }
+
     var cues = stage.map(person => person.cue_for(id))
     pause = wait_until_ready(edit stage, edit cues)
     SongDetails { title, length, note } = @songs.get(id) else never
@@ -146,35 +181,74 @@ pub fn with_row_moved(row_ids: [Text], move: Move) -> List<Text> {
   others[..move.to] + [row_ids[move.from]] + others[move.to..]
 }
 
-pub fn with_song_added(row_ids: [Text], id: Text, pinned: Pinned) -> List<Text> {
-  closer = row_ids.last() else return [id]
-  is_kept_opener = pinned.opener and row_ids.first() == closer
-  if not pinned.closer or is_kept_opener { return row_ids + [id] }
-  row_ids.filter(other => other != closer) + [id, closer]
+// The songs of each set.
+pub fn sets_of(row_ids: [Text], breaks: Breaks) -> List<List<Text>> {
+  var sets: List<List<Text>> = [[]]
+  for id in row_ids {
+    if breaks.has(id) { sets.push([]) } else { sets[sets.size - 1].push(id) }
+  }
+
+  sets
+}
+
+// `set` counts from 0.
+pub fn with_song_added(
+  row_ids: [Text],
+  breaks: Breaks,
+  set: Size,
+  id: Text,
+  pinned: Pinned,
+) -> List<Text> {
+  var sets = sets_of(row_ids, breaks)
+  sets[set] = set_with_song(sets[set], id, pinned)
+  var rows = copy sets[0]
+  for number, break_id in row_ids.filter(it => breaks.has(it)) {
+    rows += [break_id] + sets[number + 1]
+  }
+
+  rows
+}
+
+fn set_with_song(song_ids: [Text], id: Text, pinned: Pinned) -> List<Text> {
+  closer = song_ids.last() else return [id]
+  is_kept_opener = pinned.opener and song_ids.first() == closer
+  if not pinned.closer or is_kept_opener { return song_ids + [id] }
+  song_ids.filter(other => other != closer) + [id, closer]
+}
+
+// Whether a suggestion may turn the one set into the other.
+fn may_become(before: [Text], after: [Text], pinned: Pinned) -> Bool {
+  before.sorted() == after.sorted()
+    and (not pinned.opener or before.first() == after.first())
+    and (not pinned.closer or before.last() == after.last())
 }
 
 // Plays the show out again after every move.
-pub fn ModelBand.best_move(self, row_ids: [Text], pinned: Pinned) -> Suggestion? {
-  silence = @play_out(row_ids).silence
+pub fn ModelBand.best_move(self, row_ids: [Text], breaks: Breaks, pinned: Pinned) -> Suggestion? {
+  (silence, sets) = (@play_out(row_ids, breaks).silence, sets_of(row_ids, breaks))
   var savers = List<Suggestion>()
-  for from in 0..row_ids.size {
+  for from, id in row_ids {
+    if breaks.has(id) { continue }
     for to in 0..row_ids.size {
       move = Move { from, to }
       afterward = with_row_moved(row_ids, move)
-      if pinned.opener and afterward.first() != row_ids.first() { continue }
-      if pinned.closer and afterward.last() != row_ids.last() { continue }
-      list = @play_out(afterward)
-      if list.silence >= silence { continue }
-      title = list.entries[to].title
-      follows = list.entries[..to].last().map(entry => entry.title)
+      new_sets = sets_of(afterward, breaks)
+      if List.filled_by(sets.size, it => may_become(sets[it], new_sets[it], pinned)).has(false) {
+        continue
+      }
+
+      saving = silence - @play_out(afterward, breaks).silence
+      if saving <= 0 { continue }
+      set = new_sets.find_where(songs => songs.has(id)) else never
+      earlier = new_sets[set][..new_sets[set].find(id) else never]
       savers.push(Suggestion {
         row_ids,
         move,
-        saving: silence - list.silence,
-        title,
-        number: to + 1,
-        follows,
-        set_number: none,
+        saving,
+        title: @songs[id].title,
+        number: new_sets[..set].sum(songs => songs.size) + earlier.size + 1,
+        follows: earlier.last().map(other => Text(@songs[other].title)),
+        set_number: if sets.size > 1 { set + 1 } else { none },
       })
     }
   }
