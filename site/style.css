@@ -9,6 +9,10 @@
   /* Red means silence on every screen. */
   --silence: light-dark(#c2261c, #ff8a7a);
   --silence-tint: light-dark(#fdece9, #3a1a17);
+
+  /* Teal means a break. */
+  --break: light-dark(#0f766e, #5eead4);
+  --break-tint: light-dark(#e6f6f3, #12302d);
 }
 .silence { color: var(--silence) }
 
@@ -23,7 +27,9 @@
 .running-order { display: grid; gap: 0; margin: 0; padding: 0; list-style: none }
 .running-order > li { align-items: end; margin: 0; padding: 0; border: 0; background: var(--background) }
 .running-order > li > button { margin-bottom: .625rem }
-.recounting .gap { opacity: .35 }
+.running-order > li:has(.break) { align-items: start }
+.running-order > li:has(.break) > button { margin-top: 1.625rem }
+.recounting :is(.gap, .set-heading small) { opacity: .35 }
 .order-toolbar { display: grid; grid-template-columns: 1fr auto; gap: .5rem }
 .order-toolbar input { width: 100% }
 

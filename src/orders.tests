@@ -131,13 +131,19 @@ test "a copy of a show starts with its set list, and then goes its own way" {
 // ## Through the page
 
 pub fn shown_initials(tab: BrowserTab) -> Text {
-  tab.texts(css(".song strong")).map(title => Text(title.first_bytes(1))).join("")
+  tab.texts(css(".entry strong")).map(title => Text(title.first_bytes(1))).join("")
 }
 
-fn move_down(tab: BrowserTab, title: Str) {
+pub fn move_down(tab: BrowserTab, title: Str) {
   tab.press_in("Move {title}", "space")
   tab.press("down")
   tab.press("space")
+}
+
+pub fn add_break(tab: BrowserTab, after: Str, length: Str) {
+  tab.click("Add a break after {after}")
+  tab.type("Length (m:ss)", length)
+  tab.click("Add break")
 }
 
 test "the leader moves, removes and adds songs, and the pauses follow" with test_tabs {
@@ -289,13 +295,17 @@ test "Undo of a move that's never saved doesn't take a song off instead" with te
   })
 }
 
-type PageChange = move | remove | add | accept
+type PageChange = move | remove | add | add_break | accept
 
 fn make_change(tab: BrowserTab, change: PageChange) {
   match change {
     :move => move_down(tab, "Anchor")
     :remove => tab.click("Take Cinder off the list")
     :accept => tab.click("Make this move")
+    :add_break => {
+      add_break(tab, "Bramble", "10:00")
+      if tab.is_visible("Add break") { tab.press("escape") }
+    }
     :add => {
       tab.type("Add a song", "fab")
       tab.click("Fable (3:00)")
@@ -310,7 +320,7 @@ test "Undo, pressed as soon as it's offered, takes back just the latest change" 
     _ = show.band.add_song("Fable")
     tab = show.open(show.band.ann)
     tab.set_network(each(:late_request(5s), :late_reply(5s), :offline))
-    make_change(tab, each(:move, :remove, :add, :accept))
+    make_change(tab, each(:move, :remove, :add, :add_break, :accept))
     wait(1500ms)
     is_offered = not tab.is_disabled("Undo")
     if is_offered { tab.click("Undo") }

@@ -1,15 +1,60 @@
-// One song of a set list, with the silence before it and the changes that are made for it.
+// One row of a set list. A song has the silence before it and the changes that are made for it, and
+// a break has the heading of the set that it begins.
+import icons { Icon }
 import locale
 import ../../share/clock { as_clock }
 import ../../src/set_lists { Cue, Entry, ShownChange }
 import ./badges { ChangeBadges }
+import ./sets { breaks_in, songs_in }
 
-// `children` are the leader's buttons.
-pub view EntryRow(entry: Entry, number: Int, children: view()) {
+// `shown` is the saved entries with any move that's still being sent. `children` are the leader's
+// buttons.
+pub view EntryRow(entry: Entry, saved: [Entry], shown: [Entry], children: view()) {
+  live above = rows_above(entry, shown)
+
+  if entry.is_break {
+    <div class="entry">
+      <div class="break">
+        <Icon name={icons.coffee}/>
+        <div class="titled"><strong>{entry.title}</strong></div>
+        <span class="length">"{entry.length}"</span>
+        children()
+      </div>
+      <SetHeading shown={shown} index={breaks_in(@above) + 1}/>
+    </div>
+  } else {
+    <SongRow entry={entry} number={songs_in(@above) + 1} earlier={rows_above(entry, saved)}>
+      children()
+    </SongRow>
+  }
+}
+
+fn rows_above(entry: Entry, entries: [Entry]) -> [Entry] {
+  entries[..entries.find_where(other => other.id == entry.id) else 0]
+}
+
+// `index` counts from 0.
+pub view SetHeading(shown: [Entry], index: Size) {
+  if breaks_in(shown) == 0 { return }
+
+  songs = sets.of(shown).get(index)?.songs else return
+  silence = songs.sum(song => song.pause)
+  length = silence + songs.sum(song => song.length.seconds)
+
+  <h2 class="set-heading">
+    "Set {index + 1} "
+    <small>
+      "{songs.size.with_noun("song", "songs")} · {as_clock(silence)} of silence · lasts {as_clock(length)}"
+    </small>
+  </h2>
+}
+
+// `earlier` has the rows before it, in the list that its figures are for.
+view SongRow(entry: Entry, number: Int, earlier: [Entry], children: view()) {
   live sitting_out = names(entry.cues.filter(cue => cue.part is :sits_out))
 
   <div class="entry">
-    if number > 1 { <Gap entry={entry}/> }
+    if number > 1 { <Gap entry={entry} earlier={earlier}/> }
     <div class="song">
       <span class="position">"{number}"</span>
       <div class="titled">
@@ -28,7 +73,7 @@ pub view EntryRow(entry: Entry, number: Int, children: view()) {
 fn names(cues: [Cue]) -> Text { locale.list(cues.map(cue => cue.player_name)) }
 
 // This is one line, which opens to show everyone's changes.
-view Gap(entry: Entry) {
+view Gap(entry: Entry, earlier: [Entry]) {
   live changing = entry.cues.filter(cue => cue.change is not none)
   live slowest_first = @changing.sorted_by(cue => -(cue.change?.unfinished else 0))
 
@@ -49,7 +94,7 @@ view Gap(entry: Entry) {
         <p class="change">
           <span class="who">{cue.player_name}</span>
           <ChangeBadges change={change}/>
-          <span class="takes">{time_taken(change)}</span>
+          <span class="takes">{time_taken(change, earlier[change.free_after + 1..])}</span>
         </p>
       }
     </details>
@@ -67,8 +112,16 @@ view Pause(entry: Entry) {
   </span>
 }
 
-fn time_taken(change: ShownChange) -> Text {
+// `off_stage` has the rows that make up the player's time off.
+fn time_taken(change: ShownChange, off_stage: [Entry]) -> Text {
   if change.time_off == 0 { return "{change.seconds} s" }
-  if change.unfinished == 0 { return "{change.seconds} s, done while sitting out" }
-  "{change.seconds} s, with {change.unfinished} s left after sitting out"
+  the_break = if breaks_in(off_stage) == 1 { "the break" } else { "the breaks" }
+  (during, after) = match (songs_in(off_stage), breaks_in(off_stage)) {
+    (_, 0) => (Text("while sitting out"), Text("sitting out"))
+    (0, _) => ("during {the_break}", Text(the_break))
+    else => ("while sitting out and during {the_break}", "sitting out and {the_break}")
+  }
+
+  if change.unfinished == 0 { return "{change.seconds} s, done {during}" }
+  "{change.seconds} s, with {change.unfinished} s left after {after}"
 }

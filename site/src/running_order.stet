@@ -1,4 +1,4 @@
-// A show's songs in order. The leader can drag them, add and remove them, and undo.
+// A show's songs and breaks in order. The leader can drag them, add and remove them, and undo.
 import calls
 import icons { Icon }
 import text_search
@@ -7,16 +7,23 @@ import widgets/combobox
 import ../../share/adding { goes_before_closer }
 import ../../share/moves { Move, moved }
 import ../../share/names { single_spaced }
+import ../../src/breaks
 import ../../src/orders
-import ../../src/set_lists { SetList }
+import ../../src/set_lists { Entry, SetList }
 import ../../src/songs { ListedSong }
 import ../../src/suggestions { Advice }
-import ./entry_row { EntryRow }
+import ./break_forms { BreakEditor, NewBreakDialog }
+import ./entry_row { EntryRow, SetHeading }
 
 pub view FixedOrder(list: SetList) {
-  <ol class="running-order">
-    for at, entry in list.entries { <li><EntryRow entry={entry} number={at + 1}/></li> }
-  </ol>
+  <div>
+    <SetHeading shown={list.entries} index={0}/>
+    <ol class="running-order">
+      for entry in list.entries {
+        <li><EntryRow entry={entry} saved={list.entries} shown={list.entries}/></li>
+      }
+    </ol>
+  </div>
 }
 
 pub view EditableOrder(band_id: Str, show_id: Str, list: SetList) {
@@ -31,30 +38,66 @@ pub view EditableOrder(band_id: Str, show_id: Str, list: SetList) {
   live shown = @shown_ids.filter_map(id => list.entries.first_where(entry => entry.id == id))
   live decision = calls.deciding_on(@shown_ids)
 
-  <Sortable
-    class="running-order"
-    class.recounting={@pending is not none}
-    items={@shown}
-    id={entry => entry.id}
-    name={entry => entry.title}
-    label="Set list"
-    on.move={
-      move = Move { from: value.from.index, to: value.to.index }
-      Server.orders.move_row(show_id, band_id, @decision.seen, move)
-    }
-  >
-    view row(entry) {
-      <EntryRow entry={entry} number={(@shown_ids.find(entry.id) else 0) + 1}>
-        <button
-          class="ghost icon small"
-          aria-label="Take {entry.title} off the list"
-          on.click={await Server.orders.remove_row(show_id, band_id, entry.id)}
-        >
-          <Icon name={icons.x}/>
-        </button>
-      </EntryRow>
-    }
-  </Sortable>
+  // The dialogs are outside the rows, where a press would begin a drag.
+  var adding_after: Entry? = none
+  var editing: Entry? = none
+
+  <div class.recounting={@pending is not none}>
+    <SetHeading shown={@shown} index={0}/>
+    <Sortable
+      class="running-order"
+      items={@shown}
+      id={entry => entry.id}
+      name={entry => entry.title}
+      label="Set list"
+      on.move={
+        move = Move { from: value.from.index, to: value.to.index }
+        Server.orders.move_row(show_id, band_id, @decision.seen, move)
+      }
+    >
+      view row(entry) {
+        <EntryRow entry={entry} saved={list.entries} shown={@shown}>
+          if entry.is_break {
+            <button
+              class="ghost icon small"
+              aria-label="Edit {entry.title}"
+              on.click={@editing = entry}
+            >
+              <Icon name={icons.pencil}/>
+            </button>
+          } else {
+            <button
+              class="ghost icon small"
+              aria-label="Add a break after {entry.title}"
+              data-tip="Add a break after this song"
+              on.click={@adding_after = entry}
+            >
+              <Icon name={icons.coffee}/>
+            </button>
+          }
+          <button
+            class="ghost icon small"
+            aria-label="Take {entry.title} off the list"
+            on.click={await Server.orders.remove_row(show_id, band_id, entry.id)}
+          >
+            <Icon name={icons.x}/>
+          </button>
+        </EntryRow>
+      }
+    </Sortable>
+  </div>
+  if @adding_after is some(song) {
+    <NewBreakDialog
+      band_id={band_id}
+      show_id={show_id}
+      song={song}
+      on.close={@adding_after = none}
+    />
+  }
+  if @editing is some(opened) {
+    latest = list.entries.first_where(entry => entry.id == opened.id) else opened
+    <BreakEditor band_id={band_id} show_id={show_id} entry={latest} on.close={@editing = none}/>
+  }
 }
 
 pub view OrderToolbar(
@@ -81,6 +124,7 @@ pub view OrderToolbar(
   // Until a change is answered, an Undo would be for the one before it.
   live is_saving = not (Server.orders.move_row.pending.is_empty()
     and Server.orders.add_song.pending.is_empty()
+    and Server.breaks.add.pending.is_empty()
     and Server.orders.remove_row.pending.is_empty()
     and Server.suggestions.accept.pending.is_empty())
 

@@ -10,6 +10,7 @@ import ../../src/shows { ShowDetails }
 import ./band_layout { BandLayout }
 import ./layout { confirm_loss }
 import ./running_order { EditableOrder, FixedOrder, OrderToolbar }
+import ./sets { songs_in }
 import ./show_forms { NewShowDialog, ShowEditor }
 import ./show_summary { MissingParts, Totals, WhoWeWaitFor }
 import ./suggestion_card { SuggestionCard }
@@ -46,7 +47,7 @@ view ShowScreen(band_id: Text, show_id: Text) at "/bands/{band_id}/shows/{show_i
   <Timeline list={@list}/>
   <div class="with-side">
     <div class="stack">
-      if @list.entries.size > 1 {
+      if songs_in(@list.entries) > 1 {
         <SuggestionCard
           band_id={band_id}
           show_id={show_id}
@@ -64,7 +65,7 @@ view ShowScreen(band_id: Text, show_id: Text) at "/bands/{band_id}/shows/{show_i
           repertoire={@repertoire}
         />
       }
-      if @list.entries.is_empty() {
+      if songs_in(@list.entries) == 0 {
         <div class="empty">
           <Icon name={icons.list_music}/>
           <p>"This set list has no songs yet."</p>
@@ -72,10 +73,13 @@ view ShowScreen(band_id: Text, show_id: Text) at "/bands/{band_id}/shows/{show_i
             <a class="button primary" href="/bands/{band_id}/songs">"Add the band's songs"</a>
           }
         </div>
-      } else if @band.is_leader {
-        <EditableOrder band_id={band_id} show_id={show_id} list={@list}/>
-      } else {
-        <FixedOrder list={@list}/>
+      }
+      if not @list.entries.is_empty() {
+        if @band.is_leader {
+          <EditableOrder band_id={band_id} show_id={show_id} list={@list}/>
+        } else {
+          <FixedOrder list={@list}/>
+        }
       }
     </div>
     <aside class="stack"><WhoWeWaitFor band_id={band_id} show_id={show_id} list={@list}/></aside>
