@@ -30,7 +30,9 @@
 .running-order > li:has(.break) { align-items: start }
 .running-order > li:has(.break) > button { margin-top: 1.625rem }
 .recounting :is(.gap, .set-heading small) { opacity: .35 }
-.order-toolbar { display: grid; grid-template-columns: 1fr auto; gap: .5rem }
+.order-toolbar { display: flex; flex-wrap: wrap; gap: .5rem }
+.order-toolbar > div { flex: 1 1 14rem }
+.order-toolbar > select { width: auto }
 .order-toolbar input { width: 100% }
 
 .shell > header > .brand { margin-inline: 0 auto }

@@ -2,14 +2,19 @@
 import calls { Seen }
 import test_tabs { BrowserTab, css }
 import server/scenarios { becomes_true, wait }
+import ./kept_ends { add_on_page, keep }
 import ./main { play }
 import ./orders { add_break, move_down, shown_initials }
 import ./sample_show { the_cellar, with_interval }
 import ./songs
+import ./state { Pinned }
 
 with scenarios, test_tabs
 
 fn headings(tab: BrowserTab) -> List<Text> { tab.texts(css(".set-heading")) }
+
+// The silence, the longest pause, the music, any breaks, and the running time.
+fn figures(tab: BrowserTab) -> List<Text> { tab.texts(css(".stats dt + dd")) }
 
 fn edit_break(tab: BrowserTab, name: Str, field: Str, typed: Str) {
   tab.click("Edit {name}")
@@ -76,8 +81,7 @@ test "a break is renamed and removed, and Undo brings it back as it last was" {
     tab = show.open(show.band.ann)
     edit_break(tab, "Interval", "Name", "Raffle")
     tab.click("Take Raffle off the list")
-    expect headings(tab) == []
-      and tab.texts(css(".stats dt + dd")) == ["1:58", "0:40", "13:40", "15:38"]
+    expect headings(tab) == [] and figures(tab) == ["1:58", "0:40", "13:40", "15:38"]
     tab.click("Undo")
     expect shown_initials(tab) == "ABRCDE"
     expect tab.texts(css(".break strong, .break .length")) == ["Raffle", "10:00"]
@@ -111,7 +115,7 @@ test "a break stays when the songs around it are deleted" {
 
     tab = show.open(if each(true, false) { show.band.ann } else { show.band.bo })
     expect tab.is_visible("This set list has no songs yet.") and shown_initials(tab) == "I"
-    expect headings(tab).size == 2 and tab.texts(css(".stats dt + dd")).last() == "10:00"
+    expect headings(tab).size == 2 and figures(tab).last() == "10:00"
   })
 }
 
@@ -137,5 +141,131 @@ test "a break needs a name of up to 30 characters, and a length from 0:01 to 59:
     tab.type("Length (m:ss)", each("0:01", "59:59"))
     tab.click("Add break")
     expect tab.texts(css(".break strong")) == ["É".repeat(30)]
+  })
+}
+
+// ## Suggestions, kept ends and adding
+
+test "the suggestion stays within a set, though a move across the break would save more" {
+  play(() => {
+    show = with_interval()
+    tab = show.open(show.band.ann)
+    expect tab.is_visible("Move “Anchor” down to number 2, after “Bramble”")
+    expect tab.is_visible("The best single move saves 0:20, and leaves 1:08 of silence.")
+    if each(true, false) {
+      tab.click("Make this move")
+      expect show.initials() == "BAICDE" and show.set_list().silence == 88 - 20
+    } else {
+      show.band.ann.send(show.moving(1, 5))
+      expect show.set_list().silence == 88 - 40
+    }
+  })
+}
+
+test "a move to the top of a set is put as that set's new opener" {
+  play(() => {
+    show = with_interval()
+    tab = show.open(show.band.ann)
+    edit_break(tab, "Interval", "Length (m:ss)", "0:15")
+    expect (figures(tab).first(), figures(tab).last()) == (some("1:43"), some("15:38"))
+    expect tab.is_visible("Open set 2 with “Ember”")
+    expect tab.is_visible("The best single move saves 0:20, and leaves 1:23 of silence.")
+    tab.click("Make this move")
+    expect show.initials() == "ABIECD"
+  })
+}
+
+test "the ticks keep every set's ends, and a song goes in the last set or the chosen one" {
+  play(() => {
+    show = with_interval()
+    show.learn_fable()
+    tab = show.open(show.band.ann)
+    tab.click("Keep the openers (Anchor and Cinder)")
+    tab.click("Keep the closers (Bramble and Ember)")
+    add_on_page(tab, "Fable")
+    expect shown_initials(tab) == "ABICDFE" and figures(tab)[0] == "1:48"
+    expect tab.is_visible("Move “Dusk” down to number 5, after “Fable”")
+    expect tab.is_visible("The best single move saves 0:12, and leaves 1:36 of silence.")
+
+    tab.click("Undo")
+    tab.type("Set to add to", "Set 1")
+    add_on_page(tab, "Fable")
+    expect shown_initials(tab) == "AFBICDE" and figures(tab)[0] == "3:28"
+    expect tab.is_visible("No single move saves any time")
+  })
+}
+
+test "a set that a deleted song has left empty takes the next song, whatever is kept" {
+  play(() => {
+    show = with_interval()
+    show.learn_fable()
+    show.band.ann.send(show.moving(2, 4))
+    show.band.ann.send(Server.songs.delete(show.band.id, Seen.of(show.band.song("Ember"))))
+    tab = show.open(show.band.ann)
+    expect shown_initials(tab) == "ABCDI" and headings(tab)[1].starts_with("Set 2 0 songs")
+    expect (figures(tab).first(), figures(tab).last()) == (some("1:18"), some("21:38"))
+
+    tab.click("Keep the opener (Anchor)")
+    tab.click("Keep the closer (Dusk)")
+    expect tab.attribute("Add a song", "placeholder") == "Add a song to the end…"
+    tab.type("Set to add to", "Set 1")
+    expect tab.attribute("Add a song", "placeholder") == "Add a song before the closer…"
+    tab.type("Set to add to", "Set 2")
+    add_on_page(tab, "Fable")
+    expect shown_initials(tab) == "ABCDIF" and tab.is_checked("Keep the closers (Dusk and Fable)")
+  })
+}
+
+type FromOutdatedScreen = drag | add | add_after_removal
+
+test "a screen that shows a break elsewhere can add to its set, but can't reorder" {
+  set_time_limit(2m)
+  play(() => {
+    show = with_interval()
+    show.learn_fable()
+    (tab, attempt) =
+      (show.open(show.band.ann), each(FromOutdatedScreen.drag, :add, :add_after_removal))
+    phone = show.band.ann.open_tab(tab.address(), browser: "phone")
+    phone.set_network(:offline)
+    move_down(tab, "Interval")
+    expect shown_initials(tab) == "ABCIDE" and figures(tab)[0] == "1:50"
+    if attempt == :add_after_removal { tab.click("Take Interval off the list") }
+
+    expect shown_initials(phone) == "ABICDE"
+    if attempt == :drag {
+      phone.press_in("Move Ember", "space")
+      phone.press("up")
+      phone.press("space")
+    } else {
+      add_on_page(phone, "Fable")
+    }
+
+    phone.set_network(:ok)
+    (initials, notice) = match attempt {
+      :drag => ("ABCIDE", "The set list has changed since you saw it")
+      :add => ("ABCIDEF", "Fable")
+      :add_after_removal => ("ABCDE", "The break before that set has been removed")
+    }
+
+    expect becomes_true(
+      20s,
+      () => shown_initials(phone) == initials and phone.has_text(css("body"), notice),
+    )
+    expect show.initials() == initials
+  })
+}
+
+test "a screen that shows no breaks adds to the last set" {
+  play(() => {
+    show = the_cellar()
+    show.learn_fable()
+    keep(show, Pinned { closer: true })
+    tab = show.open(show.band.ann)
+    expect not tab.is_visible("Set to add to")
+    tab.set_network(:late_request(2s))
+    add_on_page(tab, "Fable")
+    _ = show.band.ann.send(show.adding_break("Bramble", "Interval", "10:00"))
+    wait(6s)
+    expect show.initials() == "ABICDFE"
   })
 }

@@ -5,10 +5,8 @@ import server/scenarios { becomes_true }
 import ../share/adding { ChosenSet }
 import ./main { play }
 import ./orders { shown_initials }
-import ./parts
 import ./sample_band { show_details }
 import ./sample_show { SampleShow, the_cellar, with_interval }
-import ./setups
 import ./shows
 import ./state { Pinned }
 import ./suggestions
@@ -142,16 +140,7 @@ test "the closer stays through an added song, its suggestion and Undo" with test
   play(() => {
     show = the_cellar()
     band = show.band
-    fable = band.add_song("Fable", "3:00")
-    for (player, name) in [
-      (copy band.ann, "Piano"),
-      (copy band.bo, "Tele"),
-      (copy band.cy, "Upright"),
-    ] {
-      setup = player.send(Server.setups.mine(band.id)).first_where(it => it.details.name == name)
-      player.send(Server.parts.set(fable, band.id, :plays(setup?.id else never)))
-    }
-
+    show.learn_fable()
     tab = show.open(band.ann)
     tab.click("Keep the closer (Ember)")
     add_on_page(tab, "Fable")

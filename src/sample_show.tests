@@ -68,6 +68,19 @@ pub fn SampleShow.add_new_song(self, title: Str, length: Str = "3:00") {
   @band.ann.send(Server.orders.add_song(@id, @band.id, @band.add_song(title, length)))
 }
 
+// The band knows Fable, with Ann on Piano, Bo on Tele and Cy on Upright, but it isn't on the list.
+pub fn SampleShow.learn_fable(self) {
+  fable = @band.add_song("Fable", "3:00")
+  for (player, name) in [
+    (copy @band.ann, "Piano"),
+    (copy @band.bo, "Tele"),
+    (copy @band.cy, "Upright"),
+  ] {
+    setup = player.send(Server.setups.mine(@band.id)).first_where(it => it.details.name == name)
+    player.send(Server.parts.set(fable, @band.id, :plays(setup?.id else never)))
+  }
+}
+
 // `choices` has a character for each song, which is a setup's number or a dash for sitting out.
 fn SampleShow.enter(self, player: TestClient, own: [(Str, Int)], choices: Str) {
   ids = own.map(((name, seconds)) => player.send(Server.setups.add(@band.id, name, seconds)))

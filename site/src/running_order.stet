@@ -4,7 +4,7 @@ import icons { Icon }
 import text_search
 import extra/sortable { Sortable }
 import widgets/combobox
-import ../../share/adding { goes_before_closer }
+import ../../share/adding { ChosenSet, goes_before_closer }
 import ../../share/moves { Move, moved }
 import ../../share/names { single_spaced }
 import ../../src/breaks
@@ -14,6 +14,7 @@ import ../../src/songs { ListedSong }
 import ../../src/suggestions { Advice }
 import ./break_forms { BreakEditor, NewBreakDialog }
 import ./entry_row { EntryRow, SetHeading }
+import ./sets
 
 pub view FixedOrder(list: SetList) {
   <div>
@@ -115,7 +116,13 @@ pub view OrderToolbar(
       and text_search.contains(single_spaced(song.details.title), single_spaced(@typed))
   })
 
-  live place = if goes_before_closer(@row_ids.size, advice.keeps_opener, advice.keeps_closer) {
+  // A song goes in the last set, unless the leader has chosen another that's still there.
+  var chosen: ChosenSet? = none
+  live all_sets = sets.of(list.entries)
+  live has_breaks = @all_sets.size > 1
+  live set_index = @all_sets.find_where(set => set.id == @chosen) else @all_sets.size - 1
+  live set = @all_sets[@set_index]
+  live place = if goes_before_closer(@set.songs.size, advice.keeps_opener, advice.keeps_closer) {
     "before the closer"
   } else {
     "to the end"
@@ -140,12 +147,26 @@ pub view OrderToolbar(
         on.input={@typed = value}
         on.pick={
           @typed = ""
-          Server.orders.add_song(show_id, band_id, value.id)
+          Server.orders.add_song(
+            show_id,
+            band_id,
+            value.id,
+            if @has_breaks { @set.id } else { :last },
+          )
         }
       >
         view row(song) { "{song.details.title} ({song.details.length})" }
       </combobox.Combobox>
     </div>
+    if @has_breaks {
+      <select
+        aria-label="Set to add to"
+        value={@set_index}
+        on.change={@chosen = @all_sets.get(value)?.id}
+      >
+        for index in 0..@all_sets.size { <option value="{index}">"Set {index + 1}"</option> }
+      </select>
+    }
     <button
       class="ghost"
       disabled={@is_saving or list.undo_to is none}

@@ -1,9 +1,11 @@
 // The single move that saves the most time.
 import calls
 import icons { Icon }
+import locale
 import ../../share/clock { as_clock }
 import ../../src/set_lists { SetList }
 import ../../src/suggestions { Advice, End, Suggestion }
+import ./sets
 
 pub view SuggestionCard(
   band_id: Str,
@@ -12,6 +14,9 @@ pub view SuggestionCard(
   list: SetList,
   is_leader: Bool,
 ) {
+  live all_sets = sets.of(list.entries)
+  live has_breaks = @all_sets.size > 1
+
   <div class="suggestion">
     <Icon name={if advice.suggestion is none { icons.check } else { icons.lightbulb }}/>
     <div class="titled">
@@ -22,32 +27,34 @@ pub view SuggestionCard(
         </p>
       } else if list.silence == 0 {
         <strong>"No silences"</strong>
-        <p>"Every song can start as soon as the last one ends."</p>
+        <p>
+          "Every song can start as soon as the last {if @has_breaks { "song or break" } else { "one" }} ends."
+        </p>
       } else {
         <strong>"No single move saves any time"</strong>
-        <p>"It would take several moves, a quicker change, or sitting a song out."</p>
+        if @has_breaks {
+          <p>"Only moves within a set are suggested."</p>
+        } else {
+          <p>"It would take several moves, a quicker change, or sitting a song out."</p>
+        }
       }
       <div class="row pins">
-        if list.entries.first() is some(opener) {
-          <Pin
-            band_id={band_id}
-            show_id={show_id}
-            end={:opener}
-            song_title={opener.title}
-            is_pinned={advice.keeps_opener}
-            disabled={not is_leader}
-          />
-        }
-        if list.entries.last() is some(closer) {
-          <Pin
-            band_id={band_id}
-            show_id={show_id}
-            end={:closer}
-            song_title={closer.title}
-            is_pinned={advice.keeps_closer}
-            disabled={not is_leader}
-          />
-        }
+        <Pin
+          band_id={band_id}
+          show_id={show_id}
+          end={:opener}
+          titles={@all_sets.filter_map(set => set.songs.first()?.title)}
+          is_pinned={advice.keeps_opener}
+          disabled={not is_leader}
+        />
+        <Pin
+          band_id={band_id}
+          show_id={show_id}
+          end={:closer}
+          titles={@all_sets.filter_map(set => set.songs.last()?.title)}
+          is_pinned={advice.keeps_closer}
+          disabled={not is_leader}
+        />
       </div>
     </div>
     if is_leader and advice.suggestion is some(suggestion) {
@@ -57,9 +64,13 @@ pub view SuggestionCard(
 }
 
 fn instruction(suggestion: Suggestion) -> Text {
-  before = suggestion.follows else return "Open with “{suggestion.title}”"
+  before = suggestion.follows else {
+    set_number = suggestion.set_number else return "Open with “{suggestion.title}”"
+    return "Open set {set_number} with “{suggestion.title}”"
+  }
+
   direction = if suggestion.move.to < suggestion.move.from { "up" } else { "down" }
-  "Move “{suggestion.title}” {direction} to number {suggestion.move.to + 1}, after “{before}”"
+  "Move “{suggestion.title}” {direction} to number {suggestion.number}, after “{before}”"
 }
 
 view AcceptButton(band_id: Str, show_id: Str, suggestion: Suggestion) {
@@ -73,7 +84,15 @@ view AcceptButton(band_id: Str, show_id: Str, suggestion: Suggestion) {
   </button>
 }
 
-view Pin(band_id: Str, show_id: Str, end: End, song_title: Str, is_pinned: Bool, disabled: Bool) {
+// `titles` has the song at that end of each set that has any.
+view Pin(
+  band_id: Str,
+  show_id: Str,
+  end: End,
+  titles: List<Text>,
+  is_pinned: Bool,
+  disabled: Bool,
+) {
   live sent = Server.suggestions.pin.pending.last_where(call => call.args.end == end)
 
   <label>
@@ -83,6 +102,6 @@ view Pin(band_id: Str, show_id: Str, end: End, song_title: Str, is_pinned: Bool,
       checked={@sent?.args.is_pinned else is_pinned}
       on.change={Server.suggestions.pin(band_id, show_id, end, checked)}
     />
-    "Keep the {end.name} ({song_title})"
+    "Keep the {end.name}{if titles.size > 1 { "s" } else { "" }} ({locale.list(titles)})"
   </label>
 }
