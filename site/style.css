@@ -13,6 +13,7 @@
   /* Teal means a break. */
   --break: light-dark(#0f766e, #5eead4);
   --break-tint: light-dark(#e6f6f3, #12302d);
+  --break-stripes: repeating-linear-gradient(135deg, #0f766e 0 4px, #115e59 4px 8px);
 }
 .silence { color: var(--silence) }
 
@@ -83,6 +84,7 @@ dialog { text-align: start; white-space: normal }
 .strip { display: flex; gap: 1px; height: 1.25rem; margin-block: .25rem; overflow: hidden; border-radius: 4px; background: var(--secondary) }
 .strip i { background: color-mix(in srgb, var(--primary) 40%, var(--card)) }
 .strip .hush { background: var(--silence) }
+.strip .rest { min-width: 2px; background: var(--break-stripes) }
 
 .row-buttons { display: flex; justify-content: end }
 .row-buttons > button { margin-inline: 0 }

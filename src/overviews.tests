@@ -3,7 +3,7 @@ import test_tabs { css, open_blank_tab }
 import server/scenarios { move_clock, wait }
 import ./main { play }
 import ./sample_band { night_owls, show_details }
-import ./sample_show { the_cellar }
+import ./sample_show { SampleShow, the_cellar, with_interval }
 import ./bands
 
 with scenarios, test_tabs
@@ -35,6 +35,26 @@ test "the list of shows gives each one's own length and silence" {
     expect tab.texts(css(".figures > *")) == [
       "6 songs · 18:08", "1:28 of silence", "Parts missing", "5 songs · 15:38", "1:58 of silence",
     ]
+  })
+}
+
+test "each list of shows counts a show's breaks, and compares it with its slot" {
+  play(() => {
+    show = with_interval()
+    band = show.band
+    details = shows.ShowDetails { ..show_details("The Attic", "2027-04-01"), slot_minutes: 30 }
+    second = SampleShow { ..show, id: band.ann.send(Server.shows.add(band.id, show.id, details)) }
+    _ = band.ann.send(second.editing_break("Interval", "5:00"))
+    tab = band.bo.open_tab(if each(true, false) { "/" } else { "/bands/{band.id}" })
+    expect tab.texts(css(".figures > *")) == [
+      "5 songs · 25:08", "1:28 of silence", "10:00 of breaks", "10:08 over the 15-minute slot",
+      "5 songs · 20:08", "1:28 of silence", "5:00 of breaks", "9:52 left of the 30-minute slot",
+    ]
+
+    // The Interval is drawn as a twelfth of the 908 seconds on stage.
+    widths = tab.bounding_boxes(css(".tile:first-child :is(.hush, .rest)")).map(box => box.width)
+    expect widths.map(width => (width / widths[0] * 40.0).round()) == [40.0, 75.0, 8.0, 40.0]
+    expect tab.count(css(".tile:first-child .rest")) == 1
   })
 }
 

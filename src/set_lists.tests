@@ -4,7 +4,7 @@ import test_tabs { BrowserTab, css }
 import server/scenarios { becomes_true }
 import ./main { play }
 import ./sample_band { song_details }
-import ./sample_show { the_cellar }
+import ./sample_show { the_cellar, with_interval }
 import ./parts
 import ./players
 import ./songs
@@ -59,6 +59,19 @@ test "the totals add up, for the show and for each player" with test_tabs {
   })
 }
 
+test "the breaks have their own total, and count toward the slot" with test_tabs {
+  play(() => {
+    show = with_interval()
+    expect show.open(show.band.bo).texts(css(".stats dd")) == [
+      "1:28", "in 3 pauses",
+      "0:40", "before Bramble",
+      "13:40", "in 5 songs",
+      "10:00", "in 1 break",
+      "25:08", "10:08 over the 15-minute slot",
+    ]
+  })
+}
+
 test "a longer song covers a change, and everyone's screen follows" with test_tabs {
   play(() => {
     show = the_cellar()
@@ -100,14 +113,17 @@ test "someone who has left isn't waited for, until they rejoin" with test_tabs {
 }
 
 // Measures what's drawn in Cy's lane, and gives the second at which each span starts and ends.
-fn drawn_for_cy(tab: BrowserTab, kind: Str) -> List<(Int, Int)> {
+fn drawn_for_cy(tab: BrowserTab, kind: Str, drawn_seconds: F64 = 938.0) -> List<(Int, Int)> {
   lane = tab.bounding_box(css(".lane:last-child"))
   tab.bounding_boxes(css(".lane:last-child .{kind}")).map(box => {
-    (second_at((box.x - lane.x) / lane.width), second_at((box.x + box.width - lane.x) / lane.width))
+    (
+      second_at((box.x - lane.x) / lane.width, drawn_seconds),
+      second_at((box.x + box.width - lane.x) / lane.width, drawn_seconds),
+    )
   })
 }
 
-fn second_at(fraction: F64) -> Int { (fraction * 938.0).round().to_int() else never }
+fn second_at(fraction: F64, whole: F64) -> Int { (fraction * whole).round().to_int() else never }
 
 test "the timeline draws the songs, silences and changes to scale" with test_tabs {
   play(() => {
@@ -118,6 +134,22 @@ test "the timeline draws the songs, silences and changes to scale" with test_tab
     expect drawn_for_cy(tab, "out") == [(220, 270)]
     expect drawn_for_cy(tab, "changing") == [(180, 300)]
     expect drawn_for_cy(tab, "hush") == [(180, 220), (270, 300), (540, 548), (698, 738)]
+  })
+}
+
+// The music and silence come to 908 seconds, so the Interval is drawn as 75. Cy's change ends 30
+// seconds into it, which is drawn as 4.
+test "the timeline shortens a long break, and doesn't draw it as a silence" with test_tabs {
+  play(() => {
+    show = with_interval()
+    tab = show.open(show.band.cy)
+    expect tab.texts(css(".titles > :not(.hush)"))
+      == ["Interval", "1. Anchor", "2. Bramble", "3. Cinder", "4. Dusk", "5. Ember"]
+    expect drawn_for_cy(tab, "playing", 983.0) == [(0, 180), (345, 585), (593, 743), (783, 983)]
+    expect drawn_for_cy(tab, "out", 983.0) == [(220, 270)]
+    expect drawn_for_cy(tab, "rest", 983.0) == [(270, 345)]
+    expect drawn_for_cy(tab, "changing", 983.0) == [(180, 274)]
+    expect drawn_for_cy(tab, "hush", 983.0) == [(180, 220), (585, 593), (743, 783)]
   })
 }
 

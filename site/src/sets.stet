@@ -21,4 +21,8 @@ pub fn of(entries: [Entry]) -> List<ShownSet> {
 
 pub fn breaks_in(entries: [Entry]) -> Size { entries.count(entry => entry.is_break) }
 
+pub fn break_seconds(entries: [Entry]) -> Int {
+  entries.sum(entry => if entry.is_break { entry.length.seconds } else { 0 })
+}
+
 pub fn songs_in(entries: [Entry]) -> Size { entries.count(entry => not entry.is_break) }

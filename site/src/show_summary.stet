@@ -4,6 +4,7 @@ import locale
 import ../../share/clock { as_clock }
 import ../../src/set_lists { PlayerTotals, SetList }
 import ./badges { PlayerAvatar }
+import ./sets { break_seconds, breaks_in, songs_in }
 
 pub view Totals(list: SetList, slot_minutes: Int?) {
   live pauses = list.entries.filter(entry => entry.pause > 0)
@@ -22,22 +23,31 @@ pub view Totals(list: SetList, slot_minutes: Int?) {
     </div>
     <div>
       <dt>"Music"</dt>
-      <dd>{as_clock(list.running_time - list.silence)}</dd>
-      <dd>"in {list.entries.size.with_noun("song", "songs")}"</dd>
+      <dd>{as_clock(list.running_time - list.silence - break_seconds(list.entries))}</dd>
+      <dd>"in {songs_in(list.entries).with_noun("song", "songs")}"</dd>
     </div>
+    if breaks_in(list.entries) > 0 {
+      <div>
+        <dt>"Breaks"</dt>
+        <dd>{as_clock(break_seconds(list.entries))}</dd>
+        <dd>"in {breaks_in(list.entries).with_noun("break", "breaks")}"</dd>
+      </div>
+    }
     <div>
       <dt>"Running time"</dt>
       <dd>{as_clock(list.running_time)}</dd>
       if slot_minutes is some(minutes) {
-        spare = minutes * 60 - list.running_time
-        if spare < 0 {
-          <dd class="danger">"{as_clock(-spare)} over the {minutes}-minute slot"</dd>
-        } else {
-          <dd>"{as_clock(spare)} left of the {minutes}-minute slot"</dd>
-        }
+        <dd class.danger={list.running_time > minutes * 60}>
+          {against_slot(list.running_time, minutes)}
+        </dd>
       }
     </div>
   </dl>
+}
+
+pub fn against_slot(running_time: Int, minutes: Int) -> Text {
+  spare = minutes * 60 - running_time
+  "{as_clock(spare.abs())} {if spare < 0 { "over" } else { "left of" }} the {minutes}-minute slot"
 }
 
 pub view MissingParts(band_id: Str, players: List<PlayerTotals>) {

@@ -1,11 +1,16 @@
-// A show in a list of them, with its silences in miniature.
+// A show in a list of them, with its silences and breaks in miniature.
 import locale
 import ../../share/clock { as_clock }
 import ../../src/overviews { ListedShow }
+import ./scale { drawn_break }
+import ./show_summary { against_slot }
 
 pub view ShowTile(show: ListedShow, names_band: Bool = false) {
   live silence = show.stretches.sum(stretch => stretch.pause)
   live running_time = show.stretches.sum(stretch => stretch.pause + stretch.seconds)
+  live break_time =
+    show.stretches.sum(stretch => if stretch.is_break { stretch.seconds } else { 0 })
+  live song_count = show.stretches.count(stretch => not stretch.is_break)
 
   <li class="card tile">
     if names_band { <small class="primary">{show.band_name}</small> }
@@ -14,12 +19,27 @@ pub view ShowTile(show: ListedShow, names_band: Bool = false) {
     <div class="strip" aria-hidden="true">
       for at, stretch in show.stretches key at {
         if stretch.pause > 0 { <i class="hush" style.flex-grow="{stretch.pause}"></i> }
-        <i style.flex-grow="{stretch.seconds}"></i>
+        if stretch.is_break {
+          <i
+            class="rest"
+            style.flex-grow="{drawn_break(stretch.seconds, @running_time - @break_time)}"
+          ></i>
+        } else {
+          <i style.flex-grow="{stretch.seconds}"></i>
+        }
       }
     </div>
     <p class="row figures">
-      <span>"{show.stretches.size.with_noun("song", "songs")} · {as_clock(@running_time)}"</span>
+      <span>"{@song_count.with_noun("song", "songs")} · {as_clock(@running_time)}"</span>
       if @silence > 0 { <b class="silence">"{as_clock(@silence)} of silence"</b> }
+      if @break_time > 0 {
+        <span>"{as_clock(@break_time)} of breaks"</span>
+        if show.details.slot_minutes is some(minutes) {
+          <span class.danger={@running_time > minutes * 60}>
+            {against_slot(@running_time, minutes)}
+          </span>
+        }
+      }
       if show.lacks_parts { <span class="badge warning">"Parts missing"</span> }
     </p>
   </li>

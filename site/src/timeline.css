@@ -11,11 +11,13 @@
 .unknown { color: var(--warning); font-style: italic }
 .out { border: 1px dashed var(--input) }
 .hush { background: #e5484d }
+.rest { background: var(--break-stripes); color: var(--foreground) }
 .changing { background: var(--foreground) }
 .lane > .hush { inset-block: 0; min-width: 1px; border-radius: 0 }
+.lane > .rest { inset-block: 0; min-width: 2px; border-radius: 0; line-height: 2.125rem }
 .lane > .changing { inset-block: calc(50% - 2px); z-index: 1 }
 
-figcaption { display: flex; justify-content: end; gap: 1.25rem; margin-top: .625rem; color: var(--muted-foreground); font-size: inherit }
+figcaption { display: flex; flex-wrap: wrap; justify-content: end; gap: .25rem 1.25rem; margin-top: .625rem; color: var(--muted-foreground); font-size: inherit }
 figcaption span { display: flex; align-items: center; gap: .375rem }
 i { width: 1rem; height: .75rem; border-radius: 2px }
 i.changing { height: 4px }

@@ -1,30 +1,39 @@
-// The whole show drawn to scale, with a lane for each player and the silences across them all.
+// The whole show drawn to scale, with a lane for each player and the silences and breaks across
+// them all.
 import ../../share/clock { as_clock }
 import ../../src/set_lists { Entry, SetList }
 import ./badges { hue }
+import ./scale { Scale }
+import ./sets { breaks_in }
 
 pub view Timeline(list: SetList) {
+  live scale = Scale(list)
+  live songs = list.entries.filter(entry => not entry.is_break)
+
   if list.entries.is_empty() { return }
   <figure class="timeline dark">
     <div class="scroller" tabindex="0" role="img" aria-label="Timeline of the set list below">
       <div class="lanes" style.min-width="{list.entries.size * 4 + 6}rem">
         <span class="lane-name"></span>
         <div class="lane titles">
-          <Silences list={list}/>
-          for at, entry in list.entries {
-            <SongSpan list={list} entry={entry} title={entry.title}>
+          <Gaps list={list} scale={@scale} names_breaks={true}/>
+          for at, entry in @songs {
+            <RowSpan scale={@scale} entry={entry} title={entry.title}>
               "{at + 1}. {entry.title}"
-            </SongSpan>
+            </RowSpan>
           }
         </div>
         for who, player in list.players {
           <span class="lane-name">{player.name}</span>
-          <Lane list={list} who={who}/>
+          <Lane list={list} scale={@scale} who={who}/>
         }
       </div>
     </div>
     <figcaption>
       <span><i class="hush"></i>"Silence"</span>
+      if breaks_in(list.entries) > 0 {
+        <span><i class="rest"></i>"Break (shortened if long)"</span>
+      }
       <span><i class="changing"></i>"Changing"</span>
       <span><i class="out"></i>"Sitting out"</span>
     </figcaption>
@@ -32,35 +41,40 @@ pub view Timeline(list: SetList) {
 }
 
 // `who` is the player's place among the set list's players.
-view Lane(list: SetList, who: Size) {
+view Lane(list: SetList, scale: Scale, who: Size) {
   <div class="lane">
-    <Silences list={list}/>
-    for entry in list.entries {
+    <Gaps list={list} scale={scale}/>
+    for entry in list.entries if not entry.is_break {
       cue = entry.cues.get(who) else continue
       match cue.part {
-        :plays(setup) => <SongSpan
-          list={list}
+        :plays(setup) => <RowSpan
+          scale={scale}
           entry={entry}
           class="playing hue-{hue(setup.number)}"
           title={setup.name}
         >
           {setup.name}
-        </SongSpan>
-        :sits_out => <SongSpan list={list} entry={entry} class="out"/>
-        :not_entered => <SongSpan list={list} entry={entry} class="unknown">"Not entered"</SongSpan>
+        </RowSpan>
+        :sits_out => <RowSpan scale={scale} entry={entry} class="out"/>
+        :not_entered => <RowSpan scale={scale} entry={entry} class="unknown">"Not entered"</RowSpan>
       }
       if cue.change is some(change) {
         begins = entry.start - entry.pause - change.time_off
-        <Span list={list} start={begins} seconds={change.seconds} class="changing"/>
+        <Span scale={scale} start={begins} seconds={change.seconds} class="changing"/>
       }
     }
   </div>
 }
 
-view Silences(list: SetList) {
+view Gaps(list: SetList, scale: Scale, names_breaks: Bool = false) {
+  for entry in list.entries if entry.is_break {
+    <RowSpan scale={scale} entry={entry} class="rest" title="{entry.title}, {entry.length}">
+      if names_breaks { {entry.title} }
+    </RowSpan>
+  }
   for entry in list.entries if entry.pause > 0 {
     <Span
-      list={list}
+      scale={scale}
       start={entry.start - entry.pause}
       seconds={entry.pause}
       class="hush"
@@ -69,16 +83,16 @@ view Silences(list: SetList) {
   }
 }
 
-view SongSpan(list: SetList, entry: Entry, children: view(), ...Span) {
-  <Span list={list} start={entry.start} seconds={entry.length.seconds} ...>children()</Span>
+view RowSpan(scale: Scale, entry: Entry, children: view(), ...Span) {
+  <Span scale={scale} start={entry.start} seconds={entry.length.seconds} ...>children()</Span>
 }
 
-view Span(list: SetList, start: Int, seconds: Int, children: view(), ...span) {
-  <span style.left="{percent(start, list)}%" style.width="{percent(seconds, list)}%" ...>
+view Span(scale: Scale, start: Int, seconds: Int, children: view(), ...span) {
+  <span
+    style.left="{scale.percent(0, start)}%"
+    style.width="{scale.percent(start, start + seconds)}%"
+    ...
+  >
     children()
   </span>
-}
-
-fn percent(seconds: Int, list: SetList) -> F64 {
-  (F64(seconds) * 10_000.0 / F64(list.running_time)).round() / 100.0
 }
