@@ -3,11 +3,12 @@ import test_tabs { css }
 import server/scenarios
 import ./account { change_name, joined }
 import ./bands
+import ./breaks
 import ./main { play }
 import ./orders
 import ./parts
 import ./players
-import ./sample_band { show_details, song_details }
+import ./sample_band { break_details, show_details, song_details }
 import ./setups
 import ./shows
 import ./songs { SongDetails }
@@ -15,7 +16,7 @@ import ./songs { SongDetails }
 test "the longest names fit on a phone, on each of a band's screens" with scenarios, test_tabs {
   set_time_limit(2m)
   play(() => {
-    (leader, namesake) = (joined("Ann"), joined("Bo"))
+    (leader, namesake, has_breaks) = (joined("Ann"), joined("Bo"), each(false, true))
     for person in [copy leader, copy namesake] { change_name(person, "W".repeat(100)) }
     id = leader.send(Server.bands.start("W".repeat(80)))
     show_id = leader.send(Server.shows.add(id, none, show_details("W".repeat(80))))
@@ -24,6 +25,12 @@ test "the longest names fit on a phone, on each of a band's screens" with scenar
       song_id = leader.send(Server.songs.add(id, song))
       setup_id = leader.send(Server.setups.add(id, letter.repeat(30), 900))
       leader.send(Server.orders.add_song(show_id, id, song_id))
+      if has_breaks {
+        _ = leader.send(
+          Server.breaks.add(show_id, id, song_id, break_details(letter.repeat(30), "0:01"))
+        )
+      }
+
       if letter != "O" { leader.send(Server.parts.set(song_id, id, :plays(setup_id))) }
     }
 

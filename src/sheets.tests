@@ -2,7 +2,7 @@
 import test_tabs { css }
 import server/scenarios { wait }
 import ./main { play }
-import ./sample_show { the_cellar }
+import ./sample_show { the_cellar, with_interval }
 import ./players
 import ./parts
 import ./orders
@@ -106,5 +106,44 @@ test "an open sheet stays its player's as others leave and songs come off" {
     expect tab.is_visible("Cy's sheet")
     expect tab.texts(css(".mark b, .mark p"))
       == ["Change from Bass to Upright", "Takes 120 s, and the band waits 2:00 for you."]
+  })
+}
+
+test "a change that can begin when a break does is marked there" {
+  play(() => {
+    show = with_interval()
+    tab = show.open(show.band.bo)
+    tab.click("My sheet")
+    expect tab.texts(css(".summary"))
+      == ["Start with Tele · 4 changes", "Start set 1 with Tele", "Start set 2 with Tele"]
+    expect tab.texts(css(".line:not(.interval) .position")) == ["1", "2", "3", "4", "5"]
+    expect tab.texts(css("li:nth-child(3) :is(strong, .part, .mark b, .mark p, h2)")) == [
+      "Interval",
+      "Break for 10:00",
+      "Change from Banjo to Tele",
+      "Start now, for “Cinder”. Takes 20 s, with 9:40 to spare.",
+      "Set 2",
+    ]
+  })
+}
+
+test "a change that can begin before a break stays marked there" {
+  play(() => {
+    show = with_interval()
+    tab = show.open(show.band.cy)
+    tab.click("My sheet")
+    expect tab.is_visible("Start set 2 with Upright")
+    expect tab.texts(css(".line strong, .mark b"))
+      == ["Anchor", "Change from Bass to Upright", "Bramble", "Interval", "Cinder", "Dusk", "Ember"]
+  })
+}
+
+test "a set that a player sits out has no setup to start with" {
+  play(() => {
+    show = with_interval()
+    show.band.ann.send(show.moving(2, 4))
+    tab = show.open(show.band.ann)
+    tab.click("My sheet")
+    expect tab.texts(css(".set-start > *")) == ["Set 1", "Start set 1 with Piano", "Set 2"]
   })
 }

@@ -4,26 +4,32 @@ import ../../src/set_lists { Entry, ShownChange }
 // `needed_at` is the position of the song that the change is for.
 pub data Mark { key needed_at: Size, change: ShownChange }
 
-// Returns the marks that follow each song. `who` is the player's place in each entry's cues.
+// Returns the marks that follow each row. `who` is the player's place in each entry's cues.
 pub fn marks(entries: [Entry], who: Size) -> List<List<Mark>> {
-  // set_lists.of_show is proved to meet both of these.
+  // set_lists.of_show is proved to meet these.
   require entries.all(entry => who < entry.cues.size)
   require every at in 0..entries.size {
-    if entries[at].cues[who].change is some(change) { 0 <= change.free_after < at }
+    if entries[at].cues[who].change is some(change) {
+      0 <= change.free_after < at and not entries[at].is_break
+    }
   }
 
   claim result.size == entries.size
-  claim marks_each_change_once(entries, who, result)
-  claim marks_nothing_else(entries, who, result)
+  claim marks_each_change_once(entries, entries.size, who, result)
+  claim marks_nothing_else(entries, entries.size, who, result)
 
   var placed = List.filled(entries.size, List<Mark>())
   for needed_at, entry in entries {
     invariant placed.size == entries.size
-    invariant marks_each_change_once(entries[..needed_at], who, placed)
-    invariant marks_nothing_else(entries[..needed_at], who, placed)
+    invariant marks_each_change_once(entries, needed_at, who, placed)
+    invariant marks_nothing_else(entries, needed_at, who, placed)
 
     change = entry.cues[who].change else continue
-    placed[change.free_after].push(Mark { needed_at, change })
+    next = change.free_after + 1
+    placed[if entries[next].is_break { next } else { change.free_after }].push(Mark {
+      needed_at,
+      change,
+    })
   }
 
   placed
@@ -31,13 +37,28 @@ pub fn marks(entries: [Entry], who: Size) -> List<List<Mark>> {
 
 // ## What's proved
 
-// Each change has one mark where it can begin, and none anywhere else.
-spec fn marks_each_change_once(entries: [Entry], who: Size, placed: [List<Mark>]) -> Bool {
-  every at in 0..entries.size {
+// A song's marks are for changes that can begin when it ends, and a break's for those that can
+// begin when it does. If a change could be either, it's the break's.
+spec fn is_place_for(entries: [Entry], change: ShownChange, line: Int) -> Bool {
+  if entries[change.free_after + 1].is_break {
+    line - 1 == change.free_after
+  } else {
+    line == change.free_after
+  }
+}
+
+// Each change for a row before `end` has one mark where it can begin, and none anywhere else.
+spec fn marks_each_change_once(
+  entries: [Entry],
+  end: Size,
+  who: Size,
+  placed: [List<Mark>],
+) -> Bool {
+  every at in 0..end {
     if entries[at].cues[who].change is some(change) {
       every line in 0..placed.size {
         placed[line].count(mark => mark.needed_at == at)
-          == if line == change.free_after { 1 } else { 0 }
+          == if is_place_for(entries, change, line) { 1 } else { 0 }
       }
     }
   }
@@ -45,11 +66,10 @@ spec fn marks_each_change_once(entries: [Entry], who: Size, placed: [List<Mark>]
 
 // The harms to rule out are a mark for a change that isn't this player's, and one that comes too
 // late.
-spec fn marks_nothing_else(entries: [Entry], who: Size, placed: [List<Mark>]) -> Bool {
+spec fn marks_nothing_else(entries: [Entry], end: Size, who: Size, placed: [List<Mark>]) -> Bool {
   every line in 0..placed.size {
     every mark in placed[line] {
-      line < mark.needed_at < entries.size
-        and entries[mark.needed_at].cues[who].change == mark.change
+      line < mark.needed_at < end and entries[mark.needed_at].cues[who].change == mark.change
     }
   }
 }

@@ -6,7 +6,7 @@
 header { display: flex; flex-wrap: wrap; align-items: end; justify-content: space-between; gap: .5rem 1rem; padding-bottom: .75rem; border-bottom: 2px solid var(--foreground) }
 ol { margin: 0; padding: 0; list-style: none }
 li { margin: 0; break-inside: avoid }
-li:not(:has(.mark)) { border-bottom: 1px solid var(--border) }
+li:not(:has(.mark, .set-start)) { border-bottom: 1px solid var(--border) }
 p { margin: 0 }
 
 .line { display: flex; align-items: center; gap: 1rem; padding-block: .625rem }
@@ -17,6 +17,11 @@ p { margin: 0 }
 .part :global(.badge) { height: auto; padding: .25rem .625rem; font-size: 1rem; white-space: normal }
 .resting { color: var(--muted-foreground); font-style: italic }
 .resting strong { font-weight: 400 }
+
+.interval, .interval .position { color: var(--break) }
+.set-start { display: flex; flex-wrap: wrap; align-items: baseline; justify-content: space-between; gap: 0 1rem; padding-block: 1rem .375rem; border-bottom: 2px solid var(--foreground); break-after: avoid }
+.set-start h2 { margin: 0; font-size: 1.125rem }
+li:has(.set-start) { break-after: avoid }
 
 .mark { display: flex; align-items: center; gap: .75rem; margin-inline-start: 2.75rem; padding: .5rem .75rem; border: 1.5px dashed var(--muted-foreground); border-radius: var(--radius) }
 .holds-up { border: 2px solid var(--silence); background: var(--silence-tint); color: var(--silence) }

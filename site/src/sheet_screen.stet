@@ -3,10 +3,11 @@
 import icons { Icon }
 import locale
 import ../../share/clock { as_clock }
-import ../../src/set_lists { Cue, Entry, SetList, ShownChange }
+import ../../src/set_lists { Cue, Entry, SetList, ShownChange, ShownSetup }
 import ../../src/shows
 import ./badges { SetupBadge }
 import ./band_layout { BandLayout }
+import ./sets { breaks_in, songs_in }
 import ./sheet_marks
 import ./show_summary { MissingParts }
 
@@ -48,29 +49,64 @@ view SheetScreen(
 view Sheet(list: SetList, who: Size, occasion: Str) {
   live player = list.players[who]
   live marks = sheet_marks.marks(list.entries, who)
-  live first_part =
-    list.entries.map(entry => entry.cues[who].part).first_where(part => part is :plays(_))
+  live all_sets = sets.of(list.entries)
 
   <article class="stage-sheet">
     <header>
       <hgroup><h1>"{@player.name}'s sheet"</h1><p>{occasion}</p></hgroup>
       <p class="summary">
-        if @first_part is some(:plays(setup)) { "Start with " <b>{setup.name}</b> " · " }
+        if first_setup(list.entries, who) is some(setup) { "Start with " <b>{setup.name}</b> " · " }
         {@player.change_count.with_noun("change", "changes")}
       </p>
     </header>
+    if @all_sets.size > 1 {
+      <SetStart number={1} setup={first_setup(@all_sets[0].songs, who)}/>
+    }
     <ol>
       for at, entry in list.entries {
         <li>
-          <SongLine entry={entry} cue={entry.cues[who]} number={at + 1}/>
+          if entry.is_break {
+            <BreakLine entry={entry}/>
+          } else {
+            <SongLine entry={entry} cue={entry.cues[who]} number={songs_in(list.entries[..=at])}/>
+          }
           for mark in @marks[at] {
             later = list.entries[mark.needed_at]
             <ChangeMark entry={later} cue={later.cues[who]} change={mark.change}/>
+          }
+          if entry.is_break {
+            index = breaks_in(list.entries[..=at])
+            <SetStart number={index + 1} setup={first_setup(@all_sets[index].songs, who)}/>
           }
         </li>
       }
     </ol>
   </article>
+}
+
+fn first_setup(entries: [Entry], who: Size) -> ShownSetup? {
+  for entry in entries {
+    if entry.cues[who].part is :plays(setup) { return setup }
+  }
+
+  none
+}
+
+view SetStart(number: Int, setup: ShownSetup?) {
+  <div class="set-start">
+    <h2>"Set {number}"</h2>
+    if setup is some(first) {
+      <p class="summary">"Start set {number} with " <b>{first.name}</b></p>
+    }
+  </div>
+}
+
+view BreakLine(entry: Entry) {
+  <div class="line interval">
+    <span class="position"><Icon name={icons.coffee}/></span>
+    <div class="titled"><strong>{entry.title}</strong></div>
+    <span class="part">"Break for {entry.length}"</span>
+  </div>
 }
 
 view SongLine(entry: Entry, cue: Cue, number: Int) {
