@@ -30,9 +30,11 @@
 .running-order > li > button { margin-bottom: .625rem }
 .running-order > li:has(.break) { align-items: start }
 .running-order > li:has(.break) > button { margin-top: 1.625rem }
+.editable-order > .set-heading { padding-inline-start: 2.25rem }
 .recounting :is(.gap, .set-heading small) { opacity: .35 }
 .order-toolbar { display: flex; flex-wrap: wrap; gap: .5rem }
-.order-toolbar > div { flex: 1 1 14rem }
+.order-toolbar > div { flex: 1 }
+.order-toolbar:has(> select) > div { flex-basis: 19rem }
 .order-toolbar > select { width: auto }
 .order-toolbar input { width: 100% }
 

@@ -55,7 +55,7 @@ test "a short break leaves a silence, and a second beside it leaves an empty set
   play(() => {
     show = with_interval()
     tab = show.open(show.band.ann)
-    edit_break(tab, "Interval", "Length (m:ss)", "0:15")
+    edit_break(tab, "Interval", "Length (0:01 to 59:59)", "0:15")
     expect tab.texts(css(".gap .pause"))[1] == "0:15 silence, waiting for Cy"
     expect headings(tab)[1] == "Set 2 3 songs · 1:03 of silence · lasts 10:53"
     tab.click(css(".running-order > :nth-child(4) summary"))
@@ -132,13 +132,13 @@ test "a break needs a name of up to 30 characters, and a length from 0:01 to 59:
       ("É".repeat(31), "1:00"),
     ] {
       tab.type("Name", name)
-      tab.type("Length (m:ss)", length)
+      tab.type("Length (0:01 to 59:59)", length)
       tab.click("Add break")
       expect tab.count(css("[aria-invalid=true]")) == 1 and show.initials() == "ABCDE"
     }
 
     tab.type("Name", "É".repeat(30))
-    tab.type("Length (m:ss)", each("0:01", "59:59"))
+    tab.type("Length (0:01 to 59:59)", each("0:01", "59:59"))
     tab.click("Add break")
     expect tab.texts(css(".break strong")) == ["É".repeat(30)]
   })
@@ -166,7 +166,7 @@ test "a move to the top of a set is put as that set's new opener" {
   play(() => {
     show = with_interval()
     tab = show.open(show.band.ann)
-    edit_break(tab, "Interval", "Length (m:ss)", "0:15")
+    edit_break(tab, "Interval", "Length (0:01 to 59:59)", "0:15")
     expect (figures(tab).first(), figures(tab).last()) == (some("1:43"), some("15:38"))
     expect tab.is_visible("Open set 2 with “Ember”")
     expect tab.is_visible("The best single move saves 0:20, and leaves 1:23 of silence.")

@@ -142,7 +142,7 @@ pub fn move_down(tab: BrowserTab, title: Str) {
 
 pub fn add_break(tab: BrowserTab, after: Str, length: Str) {
   tab.click("Add a break after {after}")
-  tab.type("Length (m:ss)", length)
+  tab.type("Length (0:01 to 59:59)", length)
   tab.click("Add break")
 }
 

@@ -6,7 +6,7 @@ import server/two_worlds
 import ./account { joined, signed_in }
 import ./main { play }
 import ./sample_band { song_details }
-import ./sample_show { the_cellar }
+import ./sample_show { the_cellar, with_interval }
 import ./parts
 import ./set_lists
 import ./suggestions
@@ -53,6 +53,29 @@ test "of a move, an Undo and a suggestion taken at once, exactly one is saved" {
   })
 }
 
+test "of a break and a song that are dragged at once, exactly one is moved" {
+  set_time_limit(2m)
+  play(() => {
+    show = with_interval()
+    moves = [show.moving(2, 3), show.moving(5, 0)]
+    replies = simulate(only: [], () => tasks.map_index(2, i => show.band.ann.post_call(moves[i])))
+    expect replies.count(reply => reply.status() == 200) == 1
+    expect show.initials() == (if replies[0].status() == 200 { "ABCIDE" } else { "EABICD" })
+  })
+}
+
+test "of two breaks that are added at once, only one can be the fifth" {
+  set_time_limit(2m)
+  play(() => {
+    show = with_interval()
+    (ann, adding) = (copy show.band.ann, show.adding_break("Dusk", "Tea", "1:00"))
+    for _ in 2..=4 { _ = ann.send(adding) }
+    replies = simulate(only: [], () => tasks.map_index(2, _ => ann.post_call(adding)))
+    expect replies.count(reply => reply.contains("up to 5 breaks")) == 1
+    expect show.initials() == "ABICDTTTTE"
+  })
+}
+
 test "two players edit their parts while the leader moves that song, and nothing is lost" {
   set_time_limit(2m)
   play(() => {
@@ -90,6 +113,18 @@ test "after a restart the set list is the same, and an outdated move is still re
     start([])
     expect show.band.ann.send(late) fails e and e.code == "changed_elsewhere"
     expect show.set_list() == before
+  })
+}
+
+test "after a restart, Undo still brings back a removed break" {
+  play(() => {
+    show = with_interval()
+    before = show.set_list().entries
+    show.band.ann.send(show.removing(2))
+    kill()
+    start([])
+    show.band.ann.send(orders.undoing(show))
+    expect show.set_list().entries == before
   })
 }
 

@@ -103,6 +103,28 @@ try {
   assert.equal((await timed(leader, "overviews/of_shows", { band_id })).length, 200);
   assert.equal((await timed(leader, "overviews/of_parts", { band_id })).length, 20);
 
+  // Five breaks go in each show. The first four are at the very end, which leaves the most moves to try.
+  const rest = { name: "É".repeat(30), length: "59:59" };
+  const addBreak = (show_id, at) => leader("breaks/add", { band_id, show_id, song_id: songs[at], details: rest });
+  const breaks = await fillToLimit(5, (number) => addBreak(show.show_id, number < 4 ? 0 : 1));
+  for (const { id } of await leader("overviews/of_shows", { band_id })) {
+    if (id !== show.show_id) await inTurn(5, (number) => addBreak(id, number * 10));
+  }
+
+  const change = { was: rest, now: { ...rest, length: "0:10" } };
+  await timed(leader, "breaks/update", { ...show, id: breaks[4], change });
+  await timed(leader, "orders/remove_row", { ...show, row_id: songs[30] });
+  await timed(leader, "orders/add_song", { ...show, song_id: songs[30], set: { after: breaks[4] } });
+  const inSets = await timed(leader, "set_lists/of_show", show);
+  assert.equal(inSets.entries.length, 65);
+  assert.equal(inSets.silence, 59 * 30 - 10);
+  assert.equal(inSets.running_time, 60 * 180 + inSets.silence + 4 * 3599 + 10);
+  const { suggestion } = await timed(leader, "suggestions/for_show", show);
+  assert.equal(suggestion.set_number, 2);
+  await timed(leader, "suggestions/accept", { ...show, seen: suggestion });
+  const tiles = await timed(leader, "overviews/of_shows", { band_id });
+  assert.ok(tiles.every((tile) => tile.stretches.filter((stretch) => stretch.is_break).length === 5));
+
   const heir = players[1];
   const player_id = (await heir("players/list", { band_id })).find((player) => player.is_me).id;
   await timed(leader, "players/hand_over", { band_id, player_id });

@@ -52,9 +52,9 @@ pub view BreakEditor(band_id: Str, show_id: Str, entry: Entry, on.close) {
 view BreakFields(edit details: Draft<BreakDetails>) {
   <Field label="Name" value={edit @details.name} required autocomplete="off"/>
   <Field
-    label="Length (m:ss)"
+    label="Length (0:01 to 59:59)"
     value={edit @details.length}
-    placeholder="0:01 to 59:59"
+    placeholder="15:00"
     required
     autocomplete="off"
   />

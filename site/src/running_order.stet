@@ -43,7 +43,7 @@ pub view EditableOrder(band_id: Str, show_id: Str, list: SetList) {
   var adding_after: Entry? = none
   var editing: Entry? = none
 
-  <div class.recounting={@pending is not none}>
+  <div class="editable-order" class.recounting={@pending is not none}>
     <SetHeading shown={@shown} index={0}/>
     <Sortable
       class="running-order"
