@@ -21,6 +21,14 @@ export mutation add(
   song_id: Text,
   details: BreakDetails,
 ) -> Text {
+  spec before = (old db).saved_list(band_id, show_id)
+  claim if succeeds {
+    before.find(song_id) is some(at)
+      and db.has_list(band_id, show_id, before[..=at] + [result] + before[at + 1..])
+  }
+
+  claim if succeeds { has_break(db, band_id, show_id, result, details) }
+
   saved = access.order(db, access.as_leader(db, user, band_id), show_id)
   song_at = saved.row_ids.find_where(id => id == song_id and not saved.is_break(id))
     else fail calls.invalid("That song is no longer on the set list, so no break was added.")
@@ -45,6 +53,16 @@ export mutation update(
   id: Text,
   change: Edit<BreakDetails>,
 ) -> BreakDetails {
+  claim if succeeds { has_break(db, band_id, show_id, id, result) }
+
+  // It isn't a change to the list, so no screen is outdated and Undo does what it would have.
+  claim if succeeds {
+    (old db).saved_order(band_id, show_id) is some(before)
+      and db.saved_order(band_id, show_id) is some(after)
+      and after.row_ids == before.row_ids
+      and after.made_from == before.made_from
+  }
+
   saved = access.order(db, access.as_leader(db, user, band_id), show_id)
   if not (saved.row_ids.has(id) and saved.is_break(id)) {
     fail calls.not_found("That break is no longer on the set list.")
@@ -54,4 +72,19 @@ export mutation update(
   details = change.over(BreakDetails { name, length: Length { seconds } })
   db.put_order(band_id, show_id, saved.with_break_details(id, details.to_save()))
   details
+}
+
+// ## What's proved
+
+spec fn has_break(
+  db: State,
+  band_id: Text,
+  show_id: Text,
+  id: Text,
+  details: BreakDetails,
+) -> Bool {
+  db.saved_order(band_id, show_id) is some(list)
+    and list.breaks.get(id) is some(saved)
+    and saved.name == details.name
+    and saved.seconds == details.length.seconds
 }

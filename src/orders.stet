@@ -31,6 +31,8 @@ export mutation add_song(
     saved_before is some(before) and keeps_its_ends(before, db.saved_list(band_id, show_id), pinned)
   }
 
+  claim if succeeds { db.keeps_breaks_of(saved_before, band_id, show_id) }
+
   leader = access.as_leader(db, user, band_id)
   saved = access.order(db, leader, show_id)
   _ = access.song(db, leader, song_id)
@@ -67,6 +69,10 @@ export mutation move_row(
     db.has_list(band_id, show_id, moved(seen.value, move.from, move.to))
   }
 
+  claim if succeeds {
+    db.keeps_breaks_of((old db).saved_order(band_id, show_id), band_id, show_id)
+  }
+
   saved = access.order(db, access.as_leader(db, user, band_id), show_id)
   db.put_order(band_id, show_id, with_move(saved, seen, move))
 }
@@ -75,6 +81,8 @@ pub fn with_move(saved: RunningOrder, seen: Seen<List<Text>>, move: Move) -> Run
   spec fits = move.from < seen.value.size and move.to < seen.value.size
   claim succeeds == (seen.value == saved.row_ids and fits)
   claim if succeeds { is_permutation(result.row_ids, saved.row_ids) }
+  claim if succeeds { result.row_ids == moved(seen.value, move.from, move.to) }
+  claim if succeeds { result.has_breaks_from(saved.breaks) }
 
   seen.check_unchanged(saved.row_ids, outdated)
   if max(move.from, move.to) >= seen.value.size {
@@ -97,6 +105,9 @@ export mutation undo(
 ) {
   claim if succeeds { (old db).has_list(band_id, show_id, seen.value) }
   claim if succeeds { db.has_list(band_id, show_id, undo_to) }
+  claim if succeeds {
+    db.keeps_breaks_of((old db).saved_order(band_id, show_id), band_id, show_id)
+  }
 
   saved = access.order(db, access.as_leader(db, user, band_id), show_id)
   seen.check_unchanged(saved.row_ids, outdated)

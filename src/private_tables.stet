@@ -72,3 +72,13 @@ pub spec fn State.saved_list(self, band_id: Text, show_id: Text) -> [Text] {
   order = @orders.row((band_id, show_id)) else return []
   order.row_ids
 }
+
+pub spec fn State.keeps_breaks_of(
+  self,
+  earlier: RunningOrder?,
+  band_id: Text,
+  show_id: Text,
+) -> Bool {
+  (some(before), some(after)) = (earlier, @saved_order(band_id, show_id)) else return false
+  after.has_breaks_from(before.breaks)
+}

@@ -26,6 +26,10 @@ fn RunningOrder.new(
   row_ids: List<Text>,
   known: Map<Text, Break>,
 ) -> RunningOrder {
+  claim result.row_ids == row_ids
+    and result.made_from == made_from
+    and result.has_breaks_from(known)
+
   breaks = known.filter((id, _) => row_ids.has(id) or made_from.has(id))
   RunningOrder { row_ids, made_from, breaks }
 }
@@ -57,6 +61,7 @@ pub fn RunningOrder.reordered(
 pub fn RunningOrder.with_row(self, new_id: Text, at: Size) -> RunningOrder {
   require at <= @row_ids.size and not @row_ids.has(new_id)
   claim result.row_ids == @row_ids[..at] + [new_id] + @row_ids[at..]
+  claim result.has_breaks_from(@breaks) and result.breaks.get(new_id) == @breaks.get(new_id)
 
   (earlier, later) = (@row_ids[..at], @row_ids[at..])
   row_ids = earlier + [new_id] + later
@@ -101,8 +106,13 @@ pub fn RunningOrder.bounds_of(self, set: ChosenSet) -> (Size, Size)? {
 }
 
 // ## For claims, which never run
-// `rows` may be this list, or one that's made from it.
 
+// Each row is a break just if `known` has it, and with the same name and length.
+pub spec fn RunningOrder.has_breaks_from(self, known: Map<Text, Break>) -> Bool {
+  every id in @row_ids { @breaks.get(id) == known.get(id) }
+}
+
+// In these two, `rows` may be this list or one that's made from it.
 pub spec fn RunningOrder.opens_set(self, rows: [Text], at: Int) -> Bool {
   not @is_break(rows[at]) and (at == 0 or @is_break(rows[at - 1]))
 }

@@ -27,6 +27,15 @@ spec fn explain_the_silence(cues: [Cue], pause: Int) -> Bool {
   pause >= 0 and (pause > 0) == any cue in cues { cue.causes_pause }
 }
 
+// Another is a silence, a change or blame that's put down to a break.
+spec fn breaks_blame_nobody(entries: [Entry]) -> Bool {
+  every entry in entries {
+    if entry.is_break {
+      entry.pause == 0 and every cue in entry.cues { cue.change is none and not cue.causes_pause }
+    }
+  }
+}
+
 // ## The clock and the totals
 
 spec fn Entry.end(self) -> Int { @start + @length.seconds }

@@ -69,6 +69,7 @@ pub data SetList {
 export query of_show(user: User, db: State, band_id: Text, show_id: Text) -> SetList {
   claim if succeeds { every_pause_is_right(result.entries) }
   claim if succeeds { result.adds_up() }
+  claim if succeeds { breaks_blame_nobody(result.entries) }
   claim if succeeds {
     db.bands.row(band_id)?.player_ids == result.players.map(player => player.id)
   }

@@ -32,6 +32,11 @@ export mutation add(
       == access.saved_show(old db, band_id, original)?.pinned
   }
 
+  claim if succeeds and copy_of is some(original) {
+    db.has_list(band_id, result, (old db).saved_list(band_id, original))
+      and db.keeps_breaks_of((old db).saved_order(band_id, original), band_id, result)
+  }
+
   leader = access.as_leader(db, user, band_id)
   if db.shows.count_under(band_id) >= limits.shows_per_band {
     fail calls.invalid("A band can have up to {limits.shows_per_band} shows. Delete an old one.")

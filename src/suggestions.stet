@@ -80,6 +80,10 @@ export mutation accept(
     db.has_list(band_id, show_id, moved(row_ids, move.from, move.to))
   }
 
+  claim if succeeds {
+    db.keeps_breaks_of((old db).saved_order(band_id, show_id), band_id, show_id)
+  }
+
   leader = access.as_leader(db, user, band_id)
   outdated =
     "The set list or someone's parts have changed since that was suggested, so nothing was moved."
@@ -155,15 +159,20 @@ spec fn is_best(
     }
 }
 
-// The harms to rule out are moving another song than the one that's named, and losing an opener or
-// a closer that the leader has asked to keep.
+// The harms to rule out are moving another song than the one that's named, moving a break or taking
+// a song past one, and losing any set's opener or closer that the leader has asked to keep.
 spec fn Suggestion.is_safe_to_accept(self, db: State, band_id: Text, show_id: Text) -> Bool {
   show = access.saved_show(db, band_id, show_id) else return false
+  list = db.saved_order(band_id, show_id) else return false
   if max(@move.from, @move.to) >= @row_ids.size { return false }
   afterward = moved(@row_ids, @move.from, @move.to)
-  db.has_list(band_id, show_id, @row_ids)
+  list.row_ids == @row_ids
     and access.saved_song(db, band_id, @row_ids[@move.from]) is some(song)
     and song.title == @title
-    and if show.pinned.opener { afterward.first() == @row_ids.first() }
-    and if show.pinned.closer { afterward.last() == @row_ids.last() }
+    and every at in 0..@row_ids.size {
+      stays = afterward[at] == @row_ids[at]
+      if list.is_break(@row_ids[at]) { stays and (@move.from < at) == (@move.to < at) }
+        and if show.pinned.opener and list.opens_set(@row_ids, at) { stays }
+        and if show.pinned.closer and list.closes_set(@row_ids, at) { stays }
+    }
 }
