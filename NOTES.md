@@ -35,7 +35,7 @@ The set list:
 - A break is a row of the list. It's added straight after a song, ahead of any break that's there, and can then be dragged anywhere. Its name isn't blank, is "Interval" to begin with, and needn't be unique.
 - Breaks divide a show into Set 1, Set 2 and so on, and songs are numbered straight through. A set may be empty, even the first or the last, and its breaks still take their time. A show without breaks has no set headings.
 - The running time is music, silence and breaks. A set's length is its songs and the silences before them, including what's left of a change after the break that begins it.
-- The timeline and the lists of shows draw a break to scale, but no wider than a twelfth of the show's music and silence.
+- The timeline and the lists of shows draw a break to scale, but no wider than the average song with its silence, nor than a twelfth of all the music and silence.
 - A sheet marks a change at a break if it can begin just as that break does, and otherwise after the player's last song on stage. It gives the first setup that they've entered in each set.
 - Undo takes back the last change to a set list, and a second Undo puts it back. It isn't offered until that change has been saved or has failed, and it doesn't bring back a song that has been deleted. Moving a row to where it already is doesn't count as a change, and nor does editing a break. A break that Undo brings back has its latest name and length, and can't be edited while it's off the list.
 - Adding or removing a song or a break isn't a reordering, so it can be done from an outdated list. It goes by the list and the ticks as they're saved. Adding is refused if the song that a break was to follow, or the break that began the chosen set, is no longer on the list. From a screen that shows no breaks, a song goes in the last set.

@@ -28,8 +28,8 @@
 .running-order { display: grid; gap: 0; margin: 0; padding: 0; list-style: none }
 .running-order > li { align-items: end; margin: 0; padding: 0; border: 0; background: var(--background) }
 .running-order > li > button { margin-bottom: .625rem }
-.running-order > li:has(.break) { align-items: start }
-.running-order > li:has(.break) > button { margin-top: 1.625rem }
+.running-order > li:has(> .entry > .break) { align-items: start }
+.running-order > li:has(> .entry > .break) > button { margin-top: 1.625rem }
 .editable-order > .set-heading { padding-inline-start: 2.25rem }
 .recounting :is(.gap, .set-heading small) { opacity: .35 }
 .order-toolbar { display: flex; flex-wrap: wrap; gap: .5rem }

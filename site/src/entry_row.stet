@@ -5,12 +5,13 @@ import locale
 import ../../share/clock { as_clock }
 import ../../src/set_lists { Cue, Entry, ShownChange }
 import ./badges { ChangeBadges }
-import ./sets { breaks_in, songs_in }
+import ./sets { break_seconds, breaks_in, songs_in }
 
-// `shown` is the saved entries with any move that's still being sent. `children` are the leader's
+// `shown` is the whole list, with any move that's still being sent. `children` are the leader's
 // buttons.
-pub view EntryRow(entry: Entry, saved: [Entry], shown: [Entry], children: view()) {
-  live above = rows_above(entry, shown)
+pub view EntryRow(entry: Entry, shown: [Entry], children: view()) {
+  live above = shown[..shown.find_where(other => other.id == entry.id) else 0]
+  live breaks = shown.filter(other => other.is_break)
 
   if entry.is_break {
     <div class="entry">
@@ -23,14 +24,8 @@ pub view EntryRow(entry: Entry, saved: [Entry], shown: [Entry], children: view()
       <SetHeading shown={shown} index={breaks_in(@above) + 1}/>
     </div>
   } else {
-    <SongRow entry={entry} number={songs_in(@above) + 1} earlier={rows_above(entry, saved)}>
-      children()
-    </SongRow>
+    <SongRow entry={entry} number={songs_in(@above) + 1} breaks={@breaks}>children()</SongRow>
   }
-}
-
-fn rows_above(entry: Entry, entries: [Entry]) -> [Entry] {
-  entries[..entries.find_where(other => other.id == entry.id) else 0]
 }
 
 // `index` counts from 0.
@@ -49,12 +44,11 @@ pub view SetHeading(shown: [Entry], index: Size) {
   </h2>
 }
 
-// `earlier` has the rows before it, in the list that its figures are for.
-view SongRow(entry: Entry, number: Int, earlier: [Entry], children: view()) {
+view SongRow(entry: Entry, number: Int, breaks: [Entry], children: view()) {
   live sitting_out = names(entry.cues.filter(cue => cue.part is :sits_out))
 
   <div class="entry">
-    if number > 1 { <Gap entry={entry} earlier={earlier}/> }
+    if number > 1 { <Gap entry={entry} breaks={breaks}/> }
     <div class="song">
       <span class="position">"{number}"</span>
       <div class="titled">
@@ -73,7 +67,7 @@ view SongRow(entry: Entry, number: Int, earlier: [Entry], children: view()) {
 fn names(cues: [Cue]) -> Text { locale.list(cues.map(cue => cue.player_name)) }
 
 // This is one line, which opens to show everyone's changes.
-view Gap(entry: Entry, earlier: [Entry]) {
+view Gap(entry: Entry, breaks: [Entry]) {
   live changing = entry.cues.filter(cue => cue.change is not none)
   live slowest_first = @changing.sorted_by(cue => -(cue.change?.unfinished else 0))
 
@@ -94,7 +88,7 @@ view Gap(entry: Entry, earlier: [Entry]) {
         <p class="change">
           <span class="who">{cue.player_name}</span>
           <ChangeBadges change={change}/>
-          <span class="takes">{time_taken(change, earlier[change.free_after + 1..])}</span>
+          <span class="takes">{time_taken(change, entry, breaks)}</span>
         </p>
       }
     </details>
@@ -112,14 +106,18 @@ view Pause(entry: Entry) {
   </span>
 }
 
-// `off_stage` has the rows that make up the player's time off.
-fn time_taken(change: ShownChange, off_stage: [Entry]) -> Text {
+// `entry` is the song that the change is for.
+fn time_taken(change: ShownChange, entry: Entry, breaks: [Entry]) -> Text {
   if change.time_off == 0 { return "{change.seconds} s" }
-  the_break = if breaks_in(off_stage) == 1 { "the break" } else { "the breaks" }
-  (during, after) = match (songs_in(off_stage), breaks_in(off_stage)) {
-    (_, 0) => (Text("while sitting out"), Text("sitting out"))
-    (0, _) => ("during {the_break}", Text(the_break))
-    else => ("while sitting out and during {the_break}", "sitting out and {the_break}")
+  free_from = entry.start - entry.pause - change.time_off
+  taken = breaks.filter(it => free_from <= it.start < entry.start)
+  the_break = if taken.size == 1 { "the break" } else { "the breaks" }
+  (during, after) = if taken.is_empty() {
+    (Text("while sitting out"), Text("sitting out"))
+  } else if break_seconds(taken) == change.time_off {
+    ("during {the_break}", Text(the_break))
+  } else {
+    ("while sitting out and during {the_break}", "sitting out and {the_break}")
   }
 
   if change.unfinished == 0 { return "{change.seconds} s, done {during}" }

@@ -21,7 +21,7 @@ pub view FixedOrder(list: SetList) {
     <SetHeading shown={list.entries} index={0}/>
     <ol class="running-order">
       for entry in list.entries {
-        <li><EntryRow entry={entry} saved={list.entries} shown={list.entries}/></li>
+        <li><EntryRow entry={entry} shown={list.entries}/></li>
       }
     </ol>
   </div>
@@ -57,7 +57,7 @@ pub view EditableOrder(band_id: Str, show_id: Str, list: SetList) {
       }
     >
       view row(entry) {
-        <EntryRow entry={entry} saved={list.entries} shown={@shown}>
+        <EntryRow entry={entry} shown={@shown}>
           if entry.is_break {
             <button
               class="ghost icon small"

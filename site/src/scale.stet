@@ -1,13 +1,17 @@
 // How wide things are drawn. Everything is to scale, except that a long break is cut short so that
 // it doesn't squash the songs.
 import ../../src/set_lists { Entry, SetList }
-import ./sets { break_seconds }
+import ./sets { break_seconds, songs_in }
 
-// `on_stage` is the show's music and silence.
-pub fn drawn_break(seconds: Int, on_stage: Int) -> Int { min(seconds, max(1, on_stage / 12)) }
+// `on_stage` is the show's music and silence. A break gets no more room than the average song, and
+// less if there are few songs.
+pub fn drawn_break(seconds: Int, on_stage: Int, song_count: Int) -> Int {
+  min(seconds, max(1, on_stage / max(12, song_count)))
+}
 
-expect [1, 75, 76, 3599].map(seconds => drawn_break(seconds, on_stage: 908)) == [1, 75, 75, 75]
-expect drawn_break(600, on_stage: 0) == 1
+expect [1, 75, 76, 3599].map(seconds => drawn_break(seconds, 908, song_count: 5)) == [1, 75, 75, 75]
+expect drawn_break(3599, on_stage: 60 * 180, song_count: 60) == 180
+expect drawn_break(600, on_stage: 0, song_count: 0) == 1
 
 // Places the seconds of a show along its timeline.
 pub type Scale { breaks: List<DrawnBreak>, running_time: Int }
@@ -19,7 +23,7 @@ pub fn Scale.new(list: SetList) -> Scale {
   breaks = list.entries.filter(entry => entry.is_break).map(entry => DrawnBreak {
     start: entry.start,
     seconds: entry.length.seconds,
-    drawn: drawn_break(entry.length.seconds, on_stage),
+    drawn: drawn_break(entry.length.seconds, on_stage, songs_in(list.entries)),
   })
 
   Scale { breaks, running_time: list.running_time }

@@ -22,7 +22,7 @@ pub view ShowTile(show: ListedShow, names_band: Bool = false) {
         if stretch.is_break {
           <i
             class="rest"
-            style.flex-grow="{drawn_break(stretch.seconds, @running_time - @break_time)}"
+            style.flex-grow="{drawn_break(stretch.seconds, @running_time - @break_time, @song_count)}"
           ></i>
         } else {
           <i style.flex-grow="{stretch.seconds}"></i>
