@@ -129,6 +129,25 @@ test "a show takes five breaks besides its 60 songs" {
   })
 }
 
+test "the server refuses a name or a length that the form wouldn't send" {
+  play(() => {
+    show = the_cellar()
+    (name, length, status) = each(
+      (Text("Tea"), "0:00", 400),
+      (Text("Tea"), "60:00", 400),
+      (Text(" "), "1:00", 400),
+      ("É".repeat(31), "1:00", 400),
+      ("É".repeat(30), "59:59", 200),
+    )
+    ids =
+      "\"show_id\":\"{show.id}\",\"band_id\":\"{show.band.id}\",\"song_id\":\"{show.row_ids()[0]}\""
+    body = "\{{ids},\"details\":\{\"name\":\"{name}\",\"length\":\"{length}\"}}"
+    ann = show.band.ann.with_header("idempotency-key", "first-break")
+    expect ann.post("/_calls/breaks/add", body).status() == status
+    expect show.row_ids().size == (if status == 200 { 6 } else { 5 })
+  })
+}
+
 test "only the leader adds, edits, moves or removes a break" {
   play(() => {
     show = with_interval()
