@@ -1,7 +1,7 @@
 # Notes
 
 ## Open questions
-- **Should the lists of shows compare every show with its slot?** They do so only for a show with breaks. The ticket asks for the comparison there, but also says that a show without breaks keeps its figures and wording, and those had none.
+- **Should two songs be able to trade places from a screen that has fallen behind?** For now that's refused. The ticket says that a swap works from such a screen, but a trade is a reordering, and SPEC.md says that a reordering made from an outdated list is refused. Every other swap works from there.
 
 ## Rules that always hold
 Who may see and do what:
@@ -18,8 +18,9 @@ The set list:
 - A break is time off for everyone. It isn't silence, and nobody is blamed for it.
 - A player whose part hasn't been entered is on stage with the setup that they already hold. That needs no change and gives them no time off.
 - No song starts before everyone who plays it has had the time that they asked for.
-- A reordering made from an outdated list is refused. A list is outdated when its songs, its breaks or their order differ from what's saved, but not for a break's name or length. A suggested move is also outdated if it's no longer the best one, or saves a different time than was shown, and an Undo if it would now give a different list than when it was pressed.
+- A reordering made from an outdated list is refused, and that includes a swap in which two songs trade places. A list is outdated when its songs, its breaks or their order differ from what's saved, but not for a break's name or length. A suggested move is also outdated if it's no longer the best one, or saves a different time than was shown, and an Undo if it would now give a different list than when it was pressed.
 - A move never loses or repeats a song or a break. A set list has only the band's songs and its own breaks, each at most once.
+- A swap puts the chosen song just where the old one was, and moves no third song and no break. Only the leader can swap, and a refused swap changes nothing, not even what Undo would do.
 - Neither adding a song nor taking a suggestion ever displaces a set's kept opener or closer. The one exception is a set's lone song that's kept at both ends, which stays the opener when another is added.
 - A suggestion never takes a song out of its set, and never moves a break. It saves just what it says, of the whole show's silence, and no other such move saves more. If none saves anything, none is suggested.
 
@@ -30,14 +31,17 @@ The set list:
 - "Fill in the rest" enters only the songs that the player's screen showed as missing. One that the leader has added since is still to enter.
 - If several players tie for the longest unfinished change, each is named, and the pause counts toward each one's total.
 - A move takes one song to another place. Of moves that save the same, the shortest is suggested, and then the one whose song comes first.
-- The leader can keep every set's opener, or every set's closer, in place. They may still drag or remove any song, and a tick then keeps whichever song is at that end. Each tick names its songs, and they're shown once the list has two songs. A copy of a show starts with the original's ticks, and has its own copy of each break.
+- The leader can keep every set's opener, or every set's closer, in place. They may still drag, swap or remove any song, and a tick then keeps whichever song is at that end. Each tick names its songs, and they're shown once the list has two songs. A copy of a show starts with the original's ticks, and has its own copy of each break.
 - A song is added to the set that the leader chooses, which is the last to begin with. While closers are kept, it goes just before that set's, and the box for adding says so. It then goes last in the set only if that's empty, or if its one song is also the kept opener.
+- "Swap for…" offers every other song of the band, with its length and any number that it has on this list, and is searched as the box for adding is. If the chosen song is on the list, the two trade places, even across sets. Otherwise the old one comes off the list, and stays among the band's songs with its parts. A full list can have a swap, and a break can't be swapped.
+- A swap goes by the list as it's saved, which also decides whether it's a trade. So a song that's off the saved list can be swapped in from an outdated one. A swap is refused, with the reason, if the old song is no longer on the list, or the chosen one has been deleted.
 - A break is a row of the list. It's added straight after a song, ahead of any break that's there, and can then be dragged anywhere. Its name isn't blank, is "Interval" to begin with, and needn't be unique.
 - Breaks divide a show into Set 1, Set 2 and so on, and songs are numbered straight through. A set may be empty, even the first or the last, and its breaks still take their time. A show without breaks has no set headings.
 - The running time is music, silence and breaks. A set's length is its songs and the silences before them, including what's left of a change after the break that begins it.
+- The lists of shows compare every show that has a slot with it, with breaks or without.
 - The timeline and the lists of shows draw a break to scale, but no wider than the average song with its silence, nor than a twelfth of all the music and silence.
 - A sheet marks a change at a break if it can begin just as that break does, and otherwise after the player's last song on stage. It gives the first setup that they've entered in each set.
-- Undo takes back the last change to a set list, and a second Undo puts it back. It isn't offered until that change has been saved or has failed, and it doesn't bring back a song that has been deleted. Moving a row to where it already is doesn't count as a change, and nor does editing a break. A break that Undo brings back has its latest name and length, and can't be edited while it's off the list.
+- Undo takes back the last change to a set list, and a second Undo puts it back. It isn't offered until that change has been saved or has failed, and it doesn't bring back a song that has been deleted. A swap is one change, and if its old song has since been deleted, Undo just takes the chosen one off. Moving a row to where it already is doesn't count as a change, and nor does swapping a song for itself or editing a break. A break that Undo brings back has its latest name and length, and can't be edited while it's off the list.
 - Adding or removing a song or a break isn't a reordering, so it can be done from an outdated list. It goes by the list and the ticks as they're saved. Adding is refused if the song that a break was to follow, or the break that began the chosen set, is no longer on the list. From a screen that shows no breaks, a song goes in the last set.
 - Deleting a song takes it off every set list, including those of past shows, and leaves those lists with nothing to undo. A setup can't be deleted while a part uses it.
 - Parts belong to the song, so every show uses the current ones. A show whose date has passed is listed apart, and can still be edited or copied.
