@@ -33,8 +33,26 @@ test "the list of shows gives each one's own length and silence" {
     widths = tab.bounding_boxes(css(".tile:last-child .hush")).map(box => box.width)
     expect widths.map(width => (width / widths[0] * 40.0).round()) == [40.0, 30.0, 8.0, 40.0]
     expect tab.texts(css(".figures > *")) == [
-      "6 songs · 18:08", "1:28 of silence", "Parts missing", "5 songs · 15:38", "1:58 of silence",
+      "6 songs · 18:08", "1:28 of silence", "3:08 over the 15-minute slot", "Parts missing",
+      "5 songs · 15:38", "1:58 of silence",
     ]
+  })
+}
+
+test "each list of shows compares a show without breaks with its slot, until that's cleared" {
+  play(() => {
+    show = the_cellar()
+    tab = show.band.bo.open_tab(if each(true, false) { "/" } else { "/bands/{show.band.id}" })
+    expect tab.texts(css(".figures > *"))
+      == ["5 songs · 15:38", "1:58 of silence", "0:38 over the 15-minute slot"]
+
+    ann = show.open(show.band.ann)
+    ann.click("More for this show")
+    ann.click("Edit details")
+    ann.type("Minutes on stage (optional)", "")
+    ann.click("Save")
+    wait(5s)
+    expect tab.texts(css(".figures > *")) == ["5 songs · 15:38", "1:58 of silence"]
   })
 }
 

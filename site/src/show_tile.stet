@@ -32,13 +32,11 @@ pub view ShowTile(show: ListedShow, names_band: Bool = false) {
     <p class="row figures">
       <span>"{@song_count.with_noun("song", "songs")} · {as_clock(@running_time)}"</span>
       if @silence > 0 { <b class="silence">"{as_clock(@silence)} of silence"</b> }
-      if @break_time > 0 {
-        <span>"{as_clock(@break_time)} of breaks"</span>
-        if show.details.slot_minutes is some(minutes) {
-          <span class.danger={@running_time > minutes * 60}>
-            {against_slot(@running_time, minutes)}
-          </span>
-        }
+      if @break_time > 0 { <span>"{as_clock(@break_time)} of breaks"</span> }
+      if show.details.slot_minutes is some(minutes) {
+        <span class.danger={@running_time > minutes * 60}>
+          {against_slot(@running_time, minutes)}
+        </span>
       }
       if show.lacks_parts { <span class="badge warning">"Parts missing"</span> }
     </p>
