@@ -183,6 +183,9 @@ fn set_up_show(name: Str, leader: TestClient, band_id: Text, song_ids: List<Text
   leader.send(Server.orders.undo(show_id, band_id, Seen.of(afterward), song_ids))
   leader.send(Server.orders.move_row(show_id, band_id, Seen.of(song_ids), suggested.move))
   leader.send(Server.orders.undo(show_id, band_id, Seen.of(afterward), song_ids))
+  leader.send(
+    Server.orders.swap_song(show_id, band_id, Seen.of(song_ids), song_ids[0], song_ids[1])
+  )
 
   (tea, raffle) = (break_details("Tea", "0:05"), break_details("{name}'s raffle", "0:10"))
   break_id = leader.send(Server.breaks.add(show_id, band_id, song_ids[2], tea))

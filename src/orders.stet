@@ -93,6 +93,45 @@ pub fn with_move(saved: RunningOrder, seen: Seen<List<Text>>, move: Move) -> Run
   RunningOrder.reordered(seen, moved(seen.value, move.from, move.to), saved.breaks)
 }
 
+// Puts the chosen song in the old one's place, wherever that now is. If it's on the list already,
+// the two trade places. Only that is a reordering, so only then does `seen` have to be up to date.
+export mutation swap_song(
+  user: User,
+  edit db: State,
+  show_id: Text,
+  band_id: Text,
+  seen: Seen<List<Text>>,
+  old_id: Text,
+  chosen_id: Text,
+) {
+  leader = access.as_leader(db, user, band_id)
+  saved = access.order(db, leader, show_id)
+  if saved.is_break(old_id) or saved.is_break(chosen_id) {
+    fail calls.invalid("A break can't be swapped.")
+  }
+
+  at = saved.row_ids.find(old_id)
+    else fail calls.invalid("That song is no longer on the set list, so nothing was swapped.")
+  _ = access.song(db, leader, chosen_id) catch _ {
+    fail calls.not_found("The song that you chose has been deleted, so nothing was swapped.")
+  }
+
+  if chosen_id == old_id { return }  // Undo should still take back the last real change.
+  swapped = match saved.row_ids.find(chosen_id) {
+    some(chosen_at) => with_trade(saved, seen, at, chosen_at)
+    none => saved.with_row_replaced(chosen_id, at)
+  }
+
+  db.put_order(band_id, show_id, swapped)
+}
+
+fn with_trade(saved: RunningOrder, seen: Seen<List<Text>>, one: Size, other: Size) -> RunningOrder {
+  seen.check_unchanged(saved.row_ids, outdated)
+  var row_ids = copy saved.row_ids
+  row_ids.swap(one, other)
+  RunningOrder.reordered(seen, row_ids, saved.breaks)
+}
+
 // A list that has been changed and changed back looks current, but has something else to undo. So
 // the leader also sends `undo_to`, the list that they expect to get.
 export mutation undo(

@@ -51,6 +51,7 @@ pub fn order_and_part_mutations_refuse_outsiders(
   band_id: Text,
   show_id: Text,
   song_id: Text,
+  chosen_id: Text,
   list: Seen<List<Text>>,
   song_ids: List<Text>,
   move: Move,
@@ -63,6 +64,9 @@ pub fn order_and_part_mutations_refuse_outsiders(
   is_refused(() => orders.add_song(user, edit db, show_id, band_id, song_id))
     and is_refused(() => orders.remove_row(user, edit db, show_id, band_id, song_id))
     and is_refused(() => orders.move_row(user, edit db, show_id, band_id, list, move))
+    and is_refused(
+      () => orders.swap_song(user, edit db, show_id, band_id, list, song_id, chosen_id)
+    )
     and is_refused(() => orders.undo(user, edit db, show_id, band_id, list, song_ids))
     and is_refused(() => suggestions.accept(user, edit db, band_id, show_id, suggestion))
     and is_refused(() => parts.set(user, edit db, song_id, band_id, part))

@@ -34,8 +34,8 @@ fn RunningOrder.new(
   RunningOrder { row_ids, made_from, breaks }
 }
 
-// For adding and removing rows, which needn't be done from an up-to-date screen. Each caller has
-// to prove that it reorders nothing.
+// For adding, removing and replacing rows, which needn't be done from an up-to-date screen. Each
+// caller has to prove that it reorders nothing.
 pub fn RunningOrder.in_same_order(
   made_from: List<Text>,
   row_ids: List<Text>,
@@ -72,6 +72,13 @@ pub fn RunningOrder.with_row(self, new_id: Text, at: Size) -> RunningOrder {
   prove every id in @row_ids { row_ids.has(id) }
   prove @row_ids.filter(id => row_ids.has(id)) == @row_ids
   RunningOrder.in_same_order(@row_ids, row_ids, @breaks)
+}
+
+pub fn RunningOrder.with_row_replaced(self, new_id: Text, at: Size) -> RunningOrder {
+  require at < @row_ids.size and not @row_ids.has(new_id)
+
+  (earlier, later) = (@row_ids[..at], @row_ids[at + 1..])
+  RunningOrder.in_same_order(@row_ids, earlier + [new_id] + later, @breaks)
 }
 
 pub fn RunningOrder.without(self, row_id: Text) -> RunningOrder {

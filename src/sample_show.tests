@@ -111,6 +111,12 @@ pub fn SampleShow.moving(self, from: Size, to: Size) -> ExportCall<()> {
   Server.orders.move_row(@id, @band.id, Seen.of(@row_ids()), Move { from, to })
 }
 
+// A swap that's made from the list as it is now.
+pub fn SampleShow.swapping(self, title: Str, chosen: Str) -> ExportCall<()> {
+  (old_id, chosen_id) = (@band.song(title).id, @band.song(chosen).id)
+  Server.orders.swap_song(@id, @band.id, Seen.of(@row_ids()), old_id, chosen_id)
+}
+
 pub fn SampleShow.open(self, person: TestClient) -> BrowserTab {
   person.open_tab("/bands/{@band.id}/shows/{@id}")
 }

@@ -78,6 +78,7 @@ fn Known.guess(self, outsider: TestClient, band_id: Text) {
   for call in [
     Server.orders.move_row(show_id, band_id, seen, Move { from: 0, to: 1 }),
     Server.orders.undo(show_id, band_id, seen, @row_ids[..4]),
+    Server.orders.swap_song(show_id, band_id, seen, @row_ids[0], @row_ids[1]),
     Server.suggestions.accept(band_id, show_id, Seen.of(@suggestion)),
     Server.parts.set(@song.id, band_id, :plays(@setup.id)),
     Server.setups.delete(band_id, @setup.id, Seen.of(@setup.details.name)),
