@@ -5,7 +5,7 @@ import ../share/adding { ChosenSet }
 import ./account { change_name }
 import ./breaks
 import ./drawn_band { DrawnBand, DrawnShow }
-import ./model_band { ModelPlayer, with_song_added, with_row_moved }
+import ./model_band { ModelPlayer, with_row_moved, with_song_added, with_song_swapped }
 import ./orders
 import ./parts
 import ./players
@@ -23,7 +23,7 @@ pub type Step =
 
 pub type PlayerStep = set_part | fill_in | add_setup | retime_setup | delete_setup | rename | leave
 pub type SongStep = add | update | delete
-pub type ShowStep = add_or_remove | move | undo | accept | pin | make_copy
+pub type ShowStep = add_or_remove | move | swap | undo | accept | pin | make_copy
 pub type BreakStep = add | update | move | remove
 
 pub fn take_step(edit band: DrawnBand, step: Step) {
@@ -137,6 +137,12 @@ fn show_step(edit band: DrawnBand, step: ShowStep) {
       move = Move { from: band.rng.below(seen.value.size), to: band.rng.below(seen.value.size) }
       ann.send(Server.orders.move_row(show.id, band_id, seen, move))
       if move.from != move.to { show.change_to(with_row_moved(show.row_ids, move)) }
+    }
+    :swap => if show.row_ids.size > break_ids(show).size {
+      old_id = band.pick(show.row_ids.filter(id => not show.breaks.has(id)))
+      chosen_id = any_song(edit band)
+      ann.send(Server.orders.swap_song(show.id, band_id, seen, old_id, chosen_id))
+      if chosen_id != old_id { show.change_to(with_song_swapped(show.row_ids, old_id, chosen_id)) }
     }
     :undo => if band.undone(show) != show.row_ids {
       ann.send(Server.orders.undo(show.id, band_id, seen, band.undone(show)))

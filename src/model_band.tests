@@ -181,6 +181,10 @@ pub fn with_row_moved(row_ids: [Text], move: Move) -> List<Text> {
   others[..move.to] + [row_ids[move.from]] + others[move.to..]
 }
 
+pub fn with_song_swapped(row_ids: [Text], old_id: Text, chosen_id: Text) -> List<Text> {
+  row_ids.map(id => if id == old_id { chosen_id } else if id == chosen_id { old_id } else { id })
+}
+
 // The songs of each set.
 pub fn sets_of(row_ids: [Text], breaks: Breaks) -> List<List<Text>> {
   var sets: List<List<Text>> = [[]]

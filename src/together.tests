@@ -64,6 +64,31 @@ test "of a break and a song that are dragged at once, exactly one is moved" {
   })
 }
 
+test "of two swaps made at once for the same song, one is saved and the other refused" {
+  set_time_limit(2m)
+  play(() => {
+    show = the_cellar()
+    show.learn_fable()
+    swaps = [show.swapping("Anchor", "Fable"), show.swapping("Dusk", "Fable")]
+    replies = simulate(only: [], () => tasks.map_index(2, i => show.band.ann.post_call(swaps[i])))
+    expect replies.count(reply => reply.contains("changed since")) == 1
+    expect show.initials() == (if replies[0].status() == 200 { "FBCDE" } else { "ABCFE" })
+  })
+}
+
+test "a song that's swapped in as it's deleted doesn't stay on the list" {
+  set_time_limit(2m)
+  play(() => {
+    show = the_cellar()
+    show.learn_fable()
+    deleting = Server.songs.delete(show.band.id, Seen.of(show.band.song("Fable")))
+    sent = [show.swapping("Dusk", "Fable"), deleting]
+    replies = simulate(only: [], () => tasks.map_index(2, i => show.band.ann.post_call(sent[i])))
+    is_refused = replies[0].contains("you chose has been deleted")
+    expect show.initials() == (if is_refused { "ABCDE" } else { "ABCE" })
+  })
+}
+
 test "of two breaks that are added at once, only one can be the fifth" {
   set_time_limit(2m)
   play(() => {
@@ -113,6 +138,19 @@ test "after a restart the set list is the same, and an outdated move is still re
     start([])
     expect show.band.ann.send(late) fails e and e.code == "changed_elsewhere"
     expect show.set_list() == before
+  })
+}
+
+test "after a restart, Undo still takes back a swap" {
+  play(() => {
+    show = the_cellar()
+    show.learn_fable()
+    show.band.ann.send(show.swapping("Dusk", "Fable"))
+    kill()
+    start([])
+    expect show.initials() == "ABCFE"
+    show.band.ann.send(orders.undoing(show))
+    expect show.initials() == "ABCDE"
   })
 }
 
