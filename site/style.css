@@ -38,6 +38,14 @@
 .order-toolbar > select { width: auto }
 .order-toolbar input { width: 100% }
 
+/* At the top, it holds still as a search shortens its list, and is clear of a phone's keyboard. */
+.swap { margin-top: 8vh }
+.swap input { width: 100% }
+.swap [role=listbox] { max-height: 50dvh; overflow-y: auto }
+.swap [role=option] { padding-block: .25rem; white-space: normal }
+.swap .titled { flex: 1 }
+.swap .badge { flex: none }
+
 .shell > header > .brand { margin-inline: 0 auto }
 main.narrow:has(.welcome) { max-width: 72rem }
 .sign-in { width: 100%; max-width: 24rem; margin-inline: auto }

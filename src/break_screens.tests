@@ -11,10 +11,10 @@ import ./state { Pinned }
 
 with scenarios, test_tabs
 
-fn headings(tab: BrowserTab) -> List<Text> { tab.texts(css(".set-heading")) }
+pub fn headings(tab: BrowserTab) -> List<Text> { tab.texts(css(".set-heading")) }
 
 // The silence, the longest pause, the music, any breaks, and the running time.
-fn figures(tab: BrowserTab) -> List<Text> { tab.texts(css(".stats dt + dd")) }
+pub fn figures(tab: BrowserTab) -> List<Text> { tab.texts(css(".stats dt + dd")) }
 
 fn edit_break(tab: BrowserTab, name: Str, field: Str, typed: Str) {
   tab.click("Edit {name}")

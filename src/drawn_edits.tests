@@ -142,7 +142,9 @@ fn show_step(edit band: DrawnBand, step: ShowStep) {
       old_id = band.pick(show.row_ids.filter(id => not show.breaks.has(id)))
       chosen_id = any_song(edit band)
       ann.send(Server.orders.swap_song(show.id, band_id, seen, old_id, chosen_id))
-      if chosen_id != old_id { show.change_to(with_song_swapped(show.row_ids, old_id, chosen_id)) }
+      if chosen_id != old_id {
+        show.change_to(with_song_swapped(show.row_ids, old_id, chosen_id))
+      }
     }
     :undo => if band.undone(show) != show.row_ids {
       ann.send(Server.orders.undo(show.id, band_id, seen, band.undone(show)))

@@ -60,6 +60,10 @@ test "the longest names fit on a phone, on each of a band's screens" with scenar
     // A name that's cut short would lose its number.
     tab.visit("/bands/{id}/shows/{show_id}")
     expect not tab.overflows_horizontally(css(".lane-name:nth-last-child(2)"))
+    tab.click("Swap for… ({"M".repeat(80)})")
+    expect not tab.overflows_horizontally(css("dialog"))
+    expect not tab.overflows_horizontally(css("dialog [role=listbox]"))
+    tab.click("Cancel")
     tab.visit("/bands/{id}/players")
     tab.click("More for {"W".repeat(100)} (2)")
     tab.click("Remove from the band")

@@ -140,6 +140,12 @@ pub fn move_down(tab: BrowserTab, title: Str) {
   tab.press("space")
 }
 
+pub fn swap_on_page(tab: BrowserTab, title: Str, chosen: Str) {
+  tab.click("Swap for… ({title})")
+  tab.type("Song to swap for", chosen)
+  tab.press_in("Song to swap for", "enter")
+}
+
 pub fn add_break(tab: BrowserTab, after: Str, length: Str) {
   tab.click("Add a break after {after}")
   tab.type("Length (0:01 to 59:59)", length)
@@ -295,13 +301,14 @@ test "Undo of a move that's never saved doesn't take a song off instead" with te
   })
 }
 
-type PageChange = move | remove | add | add_break | accept
+type PageChange = move | remove | add | add_break | accept | swap
 
 fn make_change(tab: BrowserTab, change: PageChange) {
   match change {
     :move => move_down(tab, "Anchor")
     :remove => tab.click("Take Cinder off the list")
     :accept => tab.click("Make this move")
+    :swap => swap_on_page(tab, "Dusk", "Fable")
     :add_break => {
       add_break(tab, "Bramble", "10:00")
       if tab.is_visible("Add break") { tab.press("escape") }
@@ -320,7 +327,7 @@ test "Undo, pressed as soon as it's offered, takes back just the latest change" 
     _ = show.band.add_song("Fable")
     tab = show.open(show.band.ann)
     tab.set_network(each(:late_request(5s), :late_reply(5s), :offline))
-    make_change(tab, each(:move, :remove, :add, :add_break, :accept))
+    make_change(tab, each(:move, :remove, :add, :add_break, :accept, :swap))
     wait(1500ms)
     is_offered = not tab.is_disabled("Undo")
     if is_offered { tab.click("Undo") }

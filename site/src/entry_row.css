@@ -24,4 +24,10 @@ summary { display: flex; align-items: center; gap: .75rem; min-height: 0; margin
 
 @media (max-width: 40rem) {
   .song, .break { gap: .5rem; padding-inline: .5rem }
+
+  /* The leader's buttons go under the title, which has the first line to itself. */
+  .song:has(> :global(button)) { display: grid; grid-template-columns: 1.75rem 1fr repeat(3, auto); gap: 0 }
+  .song:has(> :global(button)) .position { grid-row: span 2; justify-self: start }
+  .song:has(> :global(button)) .titled { grid-column: 2 / -1 }
+  .song > :global(button:not(.icon)) { padding-inline: .5rem }
 }

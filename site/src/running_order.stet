@@ -1,12 +1,10 @@
-// A show's songs and breaks in order. The leader can drag them, add and remove them, and undo.
+// A show's songs and breaks in order. The leader can drag, add, swap and remove them, and undo.
 import calls
 import icons { Icon }
-import text_search
 import extra/sortable { Sortable }
 import widgets/combobox
 import ../../share/adding { ChosenSet, goes_before_closer }
 import ../../share/moves { Move, moved }
-import ../../share/names { single_spaced }
 import ../../src/breaks
 import ../../src/orders
 import ../../src/set_lists { Entry, SetList }
@@ -15,6 +13,8 @@ import ../../src/suggestions { Advice }
 import ./break_forms { BreakEditor, NewBreakDialog }
 import ./entry_row { EntryRow, SetHeading }
 import ./sets
+import ./song_search
+import ./swap_dialog { SwapDialog }
 
 pub view FixedOrder(list: SetList) {
   <div>
@@ -27,7 +27,7 @@ pub view FixedOrder(list: SetList) {
   </div>
 }
 
-pub view EditableOrder(band_id: Str, show_id: Str, list: SetList) {
+pub view EditableOrder(band_id: Str, show_id: Str, list: SetList, repertoire: List<ListedSong>) {
   // A move shows at once, and the next one is made from the list as it's shown. So if the first is
   // refused, the second is too.
   live pending = Server.orders.move_row.pending_for(show_id)
@@ -42,6 +42,7 @@ pub view EditableOrder(band_id: Str, show_id: Str, list: SetList) {
   // The dialogs are outside the rows, where a press would begin a drag.
   var adding_after: Entry? = none
   var editing: Entry? = none
+  var swapping: Entry? = none
 
   <div class="editable-order" class.recounting={@pending is not none}>
     <SetHeading shown={@shown} index={0}/>
@@ -67,6 +68,13 @@ pub view EditableOrder(band_id: Str, show_id: Str, list: SetList) {
               <Icon name={icons.pencil}/>
             </button>
           } else {
+            <button
+              class="ghost small"
+              aria-label="Swap for… ({entry.title})"
+              on.click={@swapping = entry}
+            >
+              "Swap for…"
+            </button>
             <button
               class="ghost icon small"
               aria-label="Add a break after {entry.title}"
@@ -99,6 +107,16 @@ pub view EditableOrder(band_id: Str, show_id: Str, list: SetList) {
     latest = list.entries.first_where(entry => entry.id == opened.id) else opened
     <BreakEditor band_id={band_id} show_id={show_id} entry={latest} on.close={@editing = none}/>
   }
+  if @swapping is some(song) {
+    <SwapDialog
+      band_id={band_id}
+      show_id={show_id}
+      song={song}
+      shown={@shown}
+      repertoire={repertoire}
+      on.close={@swapping = none}
+    />
+  }
 }
 
 pub view OrderToolbar(
@@ -111,10 +129,8 @@ pub view OrderToolbar(
   var typed = ""
   live row_ids = list.entries.map(entry => entry.id)
   live decision = calls.deciding_on(@row_ids)
-  live offered = repertoire.filter(song => {
-    not @row_ids.has(song.id)
-      and text_search.contains(single_spaced(song.details.title), single_spaced(@typed))
-  })
+  live offered =
+    repertoire.filter(song => not @row_ids.has(song.id) and song_search.matches(song, @typed))
 
   // A song goes in the last set, unless the leader has chosen another that's still there.
   var chosen: ChosenSet? = none
@@ -131,6 +147,7 @@ pub view OrderToolbar(
   // Until a change is answered, an Undo would be for the one before it.
   live is_saving = not (Server.orders.move_row.pending.is_empty()
     and Server.orders.add_song.pending.is_empty()
+    and Server.orders.swap_song.pending.is_empty()
     and Server.breaks.add.pending.is_empty()
     and Server.orders.remove_row.pending.is_empty()
     and Server.suggestions.accept.pending.is_empty())

@@ -76,7 +76,7 @@ view ShowScreen(band_id: Text, show_id: Text) at "/bands/{band_id}/shows/{show_i
       }
       if not @list.entries.is_empty() {
         if @band.is_leader {
-          <EditableOrder band_id={band_id} show_id={show_id} list={@list}/>
+          <EditableOrder band_id={band_id} show_id={show_id} list={@list} repertoire={@repertoire}/>
         } else {
           <FixedOrder list={@list}/>
         }
