@@ -104,6 +104,30 @@ export mutation swap_song(
   old_id: Text,
   chosen_id: Text,
 ) {
+  spec saved_before = (old db).saved_order(band_id, show_id)
+  claim succeeds
+    == ((old db).is_leader(user.id, band_id)
+      and (old db).songs.row((band_id, chosen_id)) is not none
+      and saved_before is some(before)
+      and can_swap(before, seen.value, old_id, chosen_id))
+
+  claim if fails { identical(db, old db) }
+  claim if succeeds {
+    saved_before is some(before)
+      and is_swapped(before.row_ids, db.saved_list(band_id, show_id), old_id, chosen_id)
+  }
+
+  claim if succeeds {
+    saved_before is some(before) and keeps_its_sets(before, db.saved_order(band_id, show_id))
+  }
+
+  claim if succeeds { db.keeps_breaks_of(saved_before, band_id, show_id) }
+
+  // It's one change, so Undo goes back to the whole list as it was.
+  claim if succeeds and chosen_id != old_id {
+    db.saved_order(band_id, show_id)?.made_from == saved_before?.row_ids
+  }
+
   leader = access.as_leader(db, user, band_id)
   saved = access.order(db, leader, show_id)
   if saved.is_break(old_id) or saved.is_break(chosen_id) {
@@ -122,6 +146,9 @@ export mutation swap_song(
     none => saved.with_row_replaced(chosen_id, at)
   }
 
+  prove is_swapped(saved.row_ids, swapped.row_ids, old_id, chosen_id)
+  prove swapped.has_breaks_from(saved.breaks)
+  prove keeps_its_sets(saved, swapped)
   db.put_order(band_id, show_id, swapped)
 }
 
@@ -206,5 +233,30 @@ spec fn keeps_its_ends(before: RunningOrder, after: [Text], pinned: Pinned) -> B
           before.closes_set(after, now)
         }
     }
+  }
+}
+
+// `seen` only matters if the two would trade places.
+spec fn can_swap(list: RunningOrder, seen: [Text], old_id: Text, chosen_id: Text) -> Bool {
+  is_trade = chosen_id != old_id and list.row_ids.has(chosen_id)
+  list.row_ids.has(old_id)
+    and not list.is_break(old_id)
+    and not list.is_break(chosen_id)
+    and if is_trade { seen == list.row_ids }
+}
+
+spec fn is_swapped(before: [Text], after: [Text], old_id: Text, chosen_id: Text) -> Bool {
+  after.size == before.size and every at in 0..before.size {
+    was = before[at]
+    after[at] == (if was == old_id { chosen_id } else if was == chosen_id { old_id } else { was })
+  }
+}
+
+// The harm to rule out is a set that gains or loses a song, or a break that shifts.
+spec fn keeps_its_sets(before: RunningOrder, saved_after: RunningOrder?) -> Bool {
+  after = saved_after else return false
+  after.row_ids.size == before.row_ids.size and every at in 0..before.row_ids.size {
+    (was, now) = (before.row_ids[at], after.row_ids[at])
+    if before.is_break(was) or after.is_break(now) { now == was }
   }
 }

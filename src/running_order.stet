@@ -76,9 +76,19 @@ pub fn RunningOrder.with_row(self, new_id: Text, at: Size) -> RunningOrder {
 
 pub fn RunningOrder.with_row_replaced(self, new_id: Text, at: Size) -> RunningOrder {
   require at < @row_ids.size and not @row_ids.has(new_id)
+  claim result.row_ids == @row_ids[..at] + [new_id] + @row_ids[at + 1..]
 
   (earlier, later) = (@row_ids[..at], @row_ids[at + 1..])
-  RunningOrder.in_same_order(@row_ids, earlier + [new_id] + later, @breaks)
+  row_ids = earlier + [new_id] + later
+  prove earlier.filter(id => @row_ids.has(id)) == earlier
+  prove later.filter(id => @row_ids.has(id)) == later
+  prove row_ids.filter(id => @row_ids.has(id)) == earlier + later
+  prove earlier.filter(id => row_ids.has(id)) == earlier
+  prove later.filter(id => row_ids.has(id)) == later
+  prove not row_ids.has(@row_ids[at])
+  prove earlier + [@row_ids[at]] + later == @row_ids
+  prove @row_ids.filter(id => row_ids.has(id)) == earlier + later
+  RunningOrder.in_same_order(@row_ids, row_ids, @breaks)
 }
 
 pub fn RunningOrder.without(self, row_id: Text) -> RunningOrder {
