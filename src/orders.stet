@@ -153,6 +153,8 @@ export mutation swap_song(
 }
 
 fn with_trade(saved: RunningOrder, seen: Seen<List<Text>>, one: Size, other: Size) -> RunningOrder {
+  claim if succeeds { result.has_breaks_from(saved.breaks) }
+
   seen.check_unchanged(saved.row_ids, outdated)
   var row_ids = copy saved.row_ids
   row_ids.swap(one, other)

@@ -23,7 +23,6 @@ fn told_apart(own: [Text]) -> List<Text> {
 
     is_first = not own_keys[..who].has(own_keys[who])
     given = if is_first { name } else { numbered(name, lowest_free(name, taken_keys)) }
-    prove is_first == (not is_among(name, own[..who]))
     prove every other: Text { taken_keys.has(key(other)) == is_taken(other, own, shown) }
     taken_keys.push(key(given))
     shown.push(given)

@@ -192,10 +192,6 @@ proof fn numbering_keeps_changes(
 ) {
   require rows.are_numbered_as(member, player, order) and 0 <= last < at < order.size
   claim rows.must_change(last, at) == player.must_change(order, last, at)
-
-  prove every between in last + 1..at {
-    (rows.part(between) is some(:plays(_))) == (player.part(order[between]) is :plays(_))
-  }
 }
 
 proof fn cue_is_as_saved(

@@ -21,6 +21,8 @@ pub fn marks(entries: [Entry], who: Size) -> List<List<Mark>> {
   var placed = List.filled(entries.size, List<Mark>())
   for needed_at, entry in entries {
     invariant placed.size == entries.size
+
+    // Both claims hold of the entries so far.
     invariant marks_each_change_once(entries, needed_at, who, placed)
     invariant marks_nothing_else(entries, needed_at, who, placed)
 
