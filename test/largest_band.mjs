@@ -125,6 +125,13 @@ try {
   const tiles = await timed(leader, "overviews/of_shows", { band_id });
   assert.ok(tiles.every((tile) => tile.stretches.filter((stretch) => stretch.is_break).length === 5));
 
+  // On the full list, two songs trade places across a break, and then a third is replaced.
+  const rowIds = async () => (await leader("set_lists/of_show", show)).entries.map((entry) => entry.id);
+  const seen = await rowIds();
+  await timed(leader, "orders/swap_song", { ...show, seen, old_id: seen[0], chosen_id: seen[60] });
+  await timed(leader, "orders/swap_song", { ...show, seen, old_id: seen[3], chosen_id: songs[299] });
+  assert.deepEqual(await rowIds(), seen.with(0, seen[60]).with(60, seen[0]).with(3, songs[299]));
+
   const heir = players[1];
   const player_id = (await heir("players/list", { band_id })).find((player) => player.is_me).id;
   await timed(leader, "players/hand_over", { band_id, player_id });
