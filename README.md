@@ -1,6 +1,6 @@
 # Set List Without Silences
 
-A band's set list that works out the pause between songs. The bandleader orders the songs, and can divide them into sets with breaks. Each player says what they play on each song, or that they sit it out, and how long their changes take. The app shows the silence before every song and who causes it, draws the show as a timeline, and suggests the single move within a set that saves the most time. Each player gets a sheet to print, with every change marked. NOTES.md has the rules.
+A band's set list that works out the pause between songs. The bandleader orders the songs, and can divide them into sets with breaks. Each player says what they play on each song, or that they sit it out, and how long their changes take. The app shows the silence before every song and who causes it, draws the show as a timeline, and suggests the single move within a set that saves the most time. The leader can swap any song for another in one step. Each player gets a sheet to print, with every change marked. NOTES.md has the rules.
 
 ## Starting it
 It's written in Stet, and needs Node 22.15 or later.
@@ -37,6 +37,14 @@ The first two hold for what the query answers, and for any suggestion at the mom
 - A copy of a show has the original's ticks (src/shows.stet).
 
 Both are about a request that's accepted. That it is accepted is only tested, as is what the ticks and the box for adding say.
+
+### A swap
+These are in src/orders.stet.
+- The chosen song goes just where the old one was on the saved list. If it was on that list too, the old one goes where it was. Every other song and break stays in its place, and each break keeps its name and length.
+- A swap is accepted just when the leader sends it, the old song is on the saved list, the chosen one is among the band's songs, neither is a break and, if the two would trade places, the request brings the list as it's saved. A refused swap changes nothing.
+- The list from before the swap is saved as the one for Undo to go back to, unless a song was swapped for itself.
+
+What "Swap for…" offers, that the page sends the songs that were picked, the reason that's given for a refusal, and Undo itself are only tested.
 
 ### Breaks
 - A break is added straight after the song that was asked for, which has to be on the saved list, and with the name and length that were sent (src/breaks.stet).
@@ -75,6 +83,7 @@ That last proof covers only the exports that it lists. A band's name and players
 - What the page draws and says. The set list, its sets' headings, the totals and every sheet are read for bands that are drawn at random, and compared with a model that plays the show out a second at a time (src/model_band.tests). The timeline and the suggestion's card are compared with one show that was worked out by hand (src/sample_show.tests).
 - The figures in the lists of shows and songs, what Undo restores, which of two equal moves is suggested, and the place that it's said to go to. These are compared with that model too, through drawn edits (src/against_model.tests).
 - That no route at all tells a stranger, an admin, a removed player or a visitor anything of a band, and that a link tells only its name and its leader's. src/secrets.tests changes its parts, set lists, breaks, instruments, songs, shows, players and name in one of two worlds, and compares the replies.
+- That the lists of shows compare each show with its slot.
 - That Undo waits for the leader's latest change, and that "Fill in the rest" enters only what was shown.
 - That people can change their names, that open screens follow, and that an invitation doesn't give its leader's number.
 - The limits, long or repeated names, stray spaces, shows passing at midnight, outdated screens, people acting at once, lost replies, crashes and restarts.
