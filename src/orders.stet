@@ -153,6 +153,11 @@ export mutation swap_song(
 }
 
 fn with_trade(saved: RunningOrder, seen: Seen<List<Text>>, one: Size, other: Size) -> RunningOrder {
+  require one < saved.row_ids.size and other < saved.row_ids.size
+  claim if succeeds {
+    is_swapped(saved.row_ids, result.row_ids, saved.row_ids[one], saved.row_ids[other])
+  }
+
   claim if succeeds { result.has_breaks_from(saved.breaks) }
 
   seen.check_unchanged(saved.row_ids, outdated)
