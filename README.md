@@ -12,72 +12,80 @@ It's written in Stet, and needs Node 22.15 or later.
 Create an account with the code that's printed, start a band, and send its link to your players. A server from `stet build` starts with no settings, but nobody can sign up until it has the mail settings below, or SMTP=log to print the mail.
 
 ## What's proved
-The proofs are about calls that return. They take it on trust that Stet's store and sign-in work as they say.
+Three gaps apply throughout:
+- **The figures are proved from what's saved.** That a song's length, a part, a change time or a tick is saved as it was entered is only tested.
+- **The proofs are about the server,** apart from a sheet's marks. What the page sends, draws and says is only tested.
+- **A rule says what happens if a request is accepted.** That it is accepted is only tested, unless the rule says when.
+
+The proofs also take it on trust that Stet's store and sign-in work as they say, and don't cover a call that crashes or never ends.
 
 ### A show's set list
-This goes from the saved rows to the reply, whatever the band has saved (src/set_list_claims.stet).
-- It has the saved songs and breaks in their saved order, and each current player's saved part in each song.
-- It has every change that a player has to make and no other, each taking as long as they said.
+These are in src/set_list_claims.stet.
+- It has the saved songs and breaks in their saved order, and each current player's part in each song.
+- It has every change that a player has to make and no other, each with the time that they've saved for it. A first setup needs no change. A player whose part is missing counts as on stage with what they already hold, so the real pause may differ.
 - Each pause equals the longest unfinished change, after counting breaks and time spent sitting out. So no song starts before each player has had the time that they asked for.
-- Every silence names someone, and just those whose unfinished change is the longest. Nobody is named where there's no silence, and a break has no silence or blame of its own.
-- The show's silence adds up, and its running time is music, silence and breaks. Each player's changes, missing parts and silence caused add up too.
-- The page's list of marks for a sheet has each of its player's changes exactly once, where it can begin, and nothing else. One that can begin when a break does is at that break (site/src/sheet_marks.stet).
+- Every silence names just the players whose unfinished change is the longest. Nobody is named where there's no silence, and a break has no silence or blame of its own.
+- The show's silence is the sum of its pauses, and its running time is music, silence and breaks. Each player's totals of changes, missing parts and silence caused match the list.
+- A sheet has one mark for each of its player's changes, where it can begin, and no other marks. A change that can begin when a break does is marked at that break (site/src/sheet_marks.stet).
 
-These stop short of drawing it on the page, and don't say that a player's request is answered and not refused. The page works out each set's figures and the breaks' total, which are only tested.
+Each set's figures, the totals of music and of breaks, and the setup that a sheet says to start with are only tested.
 
 ### The suggested move
-- For the saved list and parts, it saves what it says, of the whole show's silence. No other move of one song within its set saves more, apart from any that would disturb an opener or a closer that's being kept. If any such move saves time, one is suggested (src/best_move.stet, src/suggestions.stet).
-- It names the song that it moves, and never moves a break or takes a song past one. It leaves every set's kept opener or closer in place.
-- A move keeps every song and break, and leaves the others in order (share/moves.stet).
+These are in src/best_move.stet and src/suggestions.stet. They hold when a move is suggested, and again when the leader takes it.
+- It cuts the whole show's silence by just what it says.
+- No other move of one song within its set saves more, unless it would disturb a kept opener or closer. If any such move saves time, one is suggested.
+- It moves the song that it names, and never moves a break or takes a song past one. Every set's kept opener or closer stays in place.
 
-The first two hold for what the query answers, and for any suggestion at the moment that it's accepted. That a current suggestion is accepted and not refused is only tested.
+### Adding, moving and undoing
+These are in src/orders.stet, share/moves.stet and src/shows.stet.
+- An added song goes in the set that was asked for, just before its kept closer or else last. It isn't added if the break that began that set has gone, and a song that's already on the list stays where it is.
+- Adding never displaces a kept opener or closer, except that a set's lone song which is kept at both ends stays only the opener.
+- The leader's move within an up-to-date list is accepted. It puts the song or break where they asked, and keeps all the others in order.
+- An Undo saves just the list that its request expected. That this is the list from before the last change is only tested.
+- A copy of a show has the original's songs, breaks and kept ends.
 
-### A kept opener or closer
-- An added song goes in the set that was asked for, just before its kept closer or else last, by the list and ticks as they're saved. It isn't added if the break that began that set has gone. It never displaces any set's kept end, except that a lone song which is kept at both ends stays only the opener (src/orders.stet).
-- A copy of a show has the original's ticks (src/shows.stet).
-
-Both are about a request that's accepted. That it is accepted is only tested, as is what the ticks and the box for adding say.
+Taking a song or a break off a list is only tested, and so is what deleting a song does to the lists.
 
 ### A swap
 These are in src/orders.stet.
-- The chosen song goes just where the old one was on the saved list. If it was on that list too, the old one goes where it was. Every other song and break stays in its place, and each break keeps its name and length.
-- A swap is accepted just when the leader sends it, the old song is on the saved list, the chosen one is among the band's songs, neither is a break and, if the two would trade places, the request brings the list as it's saved. A refused swap changes nothing.
-- The list from before the swap is saved as the one for Undo to go back to, unless a song was swapped for itself.
+- The chosen song goes just where the old one was on the saved list. If it was on that list too, the old one goes where it was. Every other song and break stays in its place.
+- A swap is accepted just when the leader sends it, the old song is on the saved list, the chosen one is among the band's songs, and neither is a break. If the two would trade places, it also has to be made from an up-to-date list.
+- A refused swap changes nothing.
+- The list from before the swap is saved for Undo to go back to, unless a song was swapped for itself.
 
-What "Swap for…" offers, that the page sends the songs that were picked, the reason that's given for a refusal, and Undo itself are only tested.
+That the old song stays among the band's songs with its parts is only tested, as is the reason that's given for a refusal.
 
 ### Breaks
-- A break is added straight after the song that was asked for, which has to be on the saved list, and with the name and length that were sent (src/breaks.stet).
-- Editing one saves what the reply says, and changes neither the list nor the one that Undo goes back to.
-- Moving a row, adding a song, taking a suggestion or an Undo leaves each break that's then on the list with its latest name and length (src/orders.stet, src/suggestions.stet).
-- A copy of a show has the original's songs and breaks (src/shows.stet).
+These are in src/breaks.stet, src/orders.stet and src/suggestions.stet.
+- A break is added straight after the song that was asked for, with the name and length that were sent. That song has to be on the saved list.
+- Editing a break changes neither the list's order nor the one that Undo goes back to. That it saves the name and length that were typed is only tested.
+- After a move, a swap, an added song, a suggestion or an Undo, each break on the list still has its latest name and length.
 
-These too are about a request that's accepted. Removing a break, keeping a removed one for Undo, and the limit of five are only tested.
+That a removed break is kept for Undo is only tested, and so is the limit of five.
 
 ### Players' names
-The list of players, the songs' table and a set list, which the sheets are made from, are each sent the band's current players, and no two under the same name. The first with a name has it plainly, and each later one has the lowest free number from 2 (src/player_names.stet).
+The list of players, the songs' table, a set list and its sheets each have the band's current players, and no two under the same name. Of players who share a name, the first to join has it plainly, and each later one has the lowest free number from 2 (src/player_names.stet).
 
-Which names count as the same is only tested, and so is how a number is written. Capitals don't count, and a run of spaces counts as one. **Invisible and look-alike characters may still count as different,** so two titles, setups or players can look the same if someone types those.
+Which names count as the same is only tested, and so is how a number is written. Capitals don't count, and a run of spaces counts as one. **Invisible and look-alike characters can count as different,** so two titles, setups or players can look the same if someone types those.
 
-### Every mutation, including any that's added later
-These are in src/rules.stet, and are checked on every save as well.
+### Who may change what
+These hold for every kind of change, including any that's added later, and are checked on every save as well (src/rules.stet).
 - Players alone edit their own instruments, change times and parts. Someone else can only remove them along with their song or their band.
-- Only the leader changes a band's name, link, songs, shows, set lists and breaks, or removes another player. Nobody is put in a band by someone else.
-- A set list is only reordered by a request that brings the list as it's saved, with the same songs and breaks in the same places. A mutation that changes one without that has to prove that the rows which stay keep their order (src/running_order.stet).
-- A private row belongs to the band that it's saved under.
+- Only the leader changes a band's name, link, songs, shows, set lists and breaks, or removes another player.
+- Nobody is put in a band by someone else.
+- A reordering made from an outdated list is never saved. Other changes, such as adding or removing a song, may be made from one, but never reorder the songs and breaks that stay (src/running_order.stet).
+- A band's songs, shows, instruments and link are never saved as another band's.
 - A band is never handed to a disabled account.
 
-The second lets a mutation add its own caller to any band. It's proved that `players.join` needs the link, but only tests would notice a new way in that didn't.
+It's also proved that joining takes the band's current link, and that the leader can hand over to any player who isn't disabled (src/players.stet).
 
-The third rests on the compiler's check that the server never calls `Seen.of`, except to take the list out of a suggestion that it was sent. Code that set out to forge a `Seen`, by decoding one as a request's is, wouldn't be stopped. That the page sends the list that was on the screen is only tested.
-
-Refusing everything would meet those rules. So it's also proved that a leader's move within the current list is accepted, and that just that move is saved. An Undo that's accepted saves just the list that its request expected. A leader's handing over to a player who isn't disabled is accepted, and makes them the leader.
+Code that's added later could get around two of these. Only tests would notice a new way to join without the link. And though the compiler stops the server from passing off the saved list as the one that the leader saw (src/main.stet), it wouldn't stop code that set out to forge one.
 
 ### Who sees a band
-- Its songs, show details, instruments and link are private rows, and its parts, set lists and breaks are in private tables (src/private_tables.stet). Reading any of them takes that band's Reader, and the compiler checks that only two functions make one. It's proved that one lets in just the band's players, and the other just someone with its current link.
-- Someone who isn't a player gets one and the same refusal, whatever is saved, from each query and mutation that takes a band without its link (src/privacy.stet).
+- Only two functions can open a band's songs, shows, set lists, breaks, instruments, parts and link. One lets in just its players. The other checks an invitation link, and accepts just the current one (src/access.stet).
+- Someone who isn't a player gets one and the same refusal, whatever the band has saved, from every request about it other than opening its link or joining by it (src/privacy.stet).
 
-That last proof covers only the exports that it lists. A band's name and players need no Reader, and nor do the ids and counts of its songs, shows and instruments, so only tests would notice a new query that gave those away. Nothing checks how long a reply takes.
+That proof of refusal lists today's requests, so a new one has to be added to it. Otherwise only tests would notice if it gave away a band's name, its players, or the ids and counts of its songs, shows and instruments. Nothing checks what could be learned from how long a reply takes.
 
 ## What's only tested
 - What the page draws and says. The set list, its sets' headings, the totals and every sheet are read for bands that are drawn at random, and compared with a model that plays the show out a second at a time (src/model_band.tests). The timeline and the suggestion's card are compared with one show that was worked out by hand (src/sample_show.tests).
