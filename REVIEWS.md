@@ -20,3 +20,31 @@ None of these breaks a written rule, but each could hurt someone. Cases start fr
 5. **A player can look just like another.** Players who named themselves "Bo" with a zero-width space, or with a Cyrillic "о", were listed beside Bo with no number. The leader could remove the wrong one, or hand the band to them. Titles can be doubled in the same way, and a lone U+200E passes for a name that isn't blank.
 6. **"No single move saves any time" doesn't mention the ticks.** With just Anchor, Bramble and Cinder, and both ends kept, the card adds "It would take several moves, a quicker change, or sitting a song out." Clearing the ticks would do too, since one move then saves 0:35.
 7. **A band whose leader is disabled can't be changed** until staff let that person back in, as README.md says. If they were disabled for abuse, the others can only start a new band and enter everything again.
+
+## 2027-01-08, again, of a00c9e8
+**One small bug was found,** in how right-to-left names are shown. I saw no lost data, no wrongly worked figure and no leak. Cases start from the sample show.
+
+### The bug
+**A right-to-left name scrambles the words and numbers that follow it.**
+- **Input:** Bo renames Tele to "عود", and opens his sheet in Chromium. A Hebrew name does the same.
+- **Right answer:** the top of the sheet reads, from left to right: "Start with", the instrument, a dot and "4 changes". That's the order for any other name.
+- **What it did:** it reads "Start with 4", a dot, the instrument and "changes", on the screen and in print. The marks below it are right.
+- **It can reach other people's text.** Bo ends his own name with U+202E, and Ann adds 12 songs that nobody has entered. Her warning about missing parts then runs backward from his name to its end, so that Cy's "12 songs" reads "sgnos 21".
+
+### What I tried
+I left the pauses, suggestions and swaps to the model in the review above, and drove the built server and Chromium where it hadn't been.
+- **Saved data:** an upgrade from b1906d5, which had no breaks, with an old tab still open; going back to that build; a second server on the same folder; a linked folder; and the journal cut short, altered or removed. The upgrade kept the list, its silence, the tick and Undo. The old build and the damaged journals refused to start.
+- **Accounts:** joining from a band's link, a reset link used twice, being disabled with a screen open, a second person on the same browser, and 1,204 accounts at /people.
+- **Timing:** a late part or tick followed by another press, a swap that's unanswered when the leader reloads or leaves, a sheet that's offline for 40 seconds, and double taps from 120 to 450 ms apart.
+- **Forms:** seconds such as "1,5", "0:30" and "٣٠"; short and long years; a setup's editor while other setups come and go; and the set to add to while breaks come and go.
+- **Other input:** empty, huge and other bands' ids; curly quotes, "#" and "ß" in searches; and time zones from UTC−11 to UTC+14.
+- **A 40-song show:** a drag while scrolling, scrolling by touch, a 320-pixel phone, and its sheet as a four-page PDF.
+- **Load:** with 20 players who sit out 58 of 60 songs, a suggestion took 0.03 s. The query for 1,200 coming shows took 0.13 s.
+
+### For the owner to decide
+These follow the written rules. The seven points above are still open.
+
+8. **A sheet can contradict itself while a part is missing.** Ann adds an Interval after Bramble, and opens set 2 with a new song, Gale. Cy's sheet says "Start set 2 with Upright", and then, after Gale, "Change from Bass to Upright". It does warn that parts are missing.
+9. **Typing a song's whole title and pressing Enter can pick another song.** The band knows "A Fable" and "Fable". Ann types "Fable" in "Swap for…" or the box for adding, presses Enter, and gets "A Fable", which is listed first. Undo takes it back.
+10. **"Fill in the rest" can't be taken back, and doesn't ask.** Bo has 12 songs to enter, and picks "Sit them out" by mistake. All 12 are saved, and nothing says which they were. A part can't be set back to "Not entered", so the band gets no warning either.
+11. **A printed set list has only the start of its timeline.** In Chromium's print styles, at a page's width, the timeline of a 40-song show stops at song 9. Sheets aren't affected.
