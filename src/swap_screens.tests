@@ -126,6 +126,47 @@ test "a phone that still shows a removed song can swap another, but not that one
   })
 }
 
+test "a trade with a song that has since come off is refused, until the phone has caught up" {
+  play(() => {
+    show = cellar_with_fable()
+    (phone, laptop) = (lagging_phone(show), show.open(show.band.ann))
+    laptop.click("Take Ember off the list")
+    before = show.set_list()
+    phone.click("Swap for… (Dusk)")
+    phone.click("Ember (3:20) Number 5")
+    phone.set_network(:ok)
+    expect becomes_true(20s, () => phone.has_text(css("body"), "has changed since you saw it"))
+    expect show.initials() == "ABCD" and figures(laptop)[0] == "1:18"
+    expect show.set_list() == before and before.undo_to?.last() == show.band.song("Ember").id
+
+    expect becomes_true(20s, () => shown_initials(phone) == "ABCD")
+    swap_on_page(phone, "Dusk", "Ember")
+    expect show.initials() == "ABCE"
+  })
+}
+
+test "from an outdated phone, a swap that's no trade works, and a deleted song is the first reason" {
+  set_time_limit(2m)
+  play(() => {
+    show = cellar_with_fable()
+    (band, phone) = (copy show.band, lagging_phone(show))
+    adding_fable = Server.orders.add_song(show.id, band.id, band.song("Fable").id)
+    deleting_ember = Server.songs.delete(band.id, Seen.of(band.song("Ember")))
+    (meanwhile, chosen, initials, notice) = each(
+      (show.removing(4), "Fable", "ABCF", "1:18"),
+      (adding_fable, "Fable", "ABCDEF", "The set list has changed since you saw it"),
+      (deleting_ember, "Ember", "ABCD", "The song that you chose has been deleted"),
+    )
+    band.ann.send(meanwhile)
+    swap_and_reconnect(phone, "Dusk", chosen)
+    expect becomes_true(
+      20s,
+      () => shown_initials(phone) == initials and phone.has_text(css("body"), notice),
+    )
+    expect show.initials() == initials
+  })
+}
+
 test "a phone that still offers a deleted song is told so, and nothing changes" {
   play(() => {
     show = cellar_with_fable()
