@@ -123,6 +123,11 @@ export mutation swap_song(
 
   claim if succeeds { db.keeps_breaks_of(saved_before, band_id, show_id) }
 
+  // Another harm is losing a song to what looked like two songs changing places.
+  claim if seen.value.has(chosen_id) {
+    every id in (old db).saved_list(band_id, show_id) { db.saved_list(band_id, show_id).has(id) }
+  }
+
   // It's one change, so Undo goes back to the whole list as it was.
   claim if succeeds and chosen_id != old_id {
     db.saved_order(band_id, show_id)?.made_from == saved_before?.row_ids
