@@ -1,7 +1,7 @@
 # Notes
 
 ## Open questions
-- **Should two songs be able to trade places from a screen that has fallen behind?** For now that's refused. The ticket says that a swap works from such a screen, but a trade is a reordering, and SPEC.md says that a reordering made from an outdated list is refused. Every other swap works from there.
+None.
 
 ## Rules that always hold
 Who may see and do what:
@@ -21,6 +21,7 @@ The set list:
 - A reordering made from an outdated list is refused, and that includes a swap in which two songs trade places. A list is outdated when its songs, its breaks or their order differ from what's saved, but not for a break's name or length. A suggested move is also outdated if it's no longer the best one, or saves a different time than was shown, and an Undo if it would now give a different list than when it was pressed.
 - A move never loses or repeats a song or a break. A set list has only the band's songs and its own breaks, each at most once.
 - A swap puts the chosen song just where the old one was, and moves no third song and no break. Only the leader can swap, and a refused swap changes nothing, not even what Undo would do.
+- A swap that the leader's screen showed as a trade never takes a song off the list.
 - Neither adding a song nor taking a suggestion ever displaces a set's kept opener or closer. The one exception is a set's lone song that's kept at both ends, which stays the opener when another is added.
 - A suggestion never takes a song out of its set, and never moves a break. It saves just what it says, of the whole show's silence, and no other such move saves more. If none saves anything, none is suggested.
 
@@ -34,7 +35,7 @@ The set list:
 - The leader can keep every set's opener, or every set's closer, in place. They may still drag, swap or remove any song, and a tick then keeps whichever song is at that end. Each tick names its songs, and they're shown once the list has two songs. A copy of a show starts with the original's ticks, and has its own copy of each break.
 - A song is added to the set that the leader chooses, which is the last to begin with. While closers are kept, it goes just before that set's, and the box for adding says so. It then goes last in the set only if that's empty, or if its one song is also the kept opener.
 - "Swap for…" offers every other song of the band, with its length and any number that it has on this list, and is searched as the box for adding is. If the chosen song is on the list, the two trade places, even across sets. Otherwise the old one comes off the list, and stays among the band's songs with its parts. A full list can have a swap, and a break can't be swapped.
-- A swap goes by the list as it's saved, which also decides whether it's a trade. So a song that's off the saved list can be swapped in from an outdated one. A swap is refused, with the reason, if the old song is no longer on the list, or the chosen one has been deleted.
+- A swap counts as a trade if the chosen song is on the list, either as the leader's screen showed it or as it's saved. Any other swap works from an outdated list, and goes by the saved one. A swap is refused, with the reason, if the old song is no longer on the list, or the chosen one has been deleted. Those reasons come before an outdated list.
 - A break is a row of the list. It's added straight after a song, ahead of any break that's there, and can then be dragged anywhere. Its name isn't blank, is "Interval" to begin with, and needn't be unique.
 - Breaks divide a show into Set 1, Set 2 and so on, and songs are numbered straight through. A set may be empty, even the first or the last, and its breaks still take their time. A show without breaks has no set headings.
 - The running time is music, silence and breaks. A set's length is its songs and the silences before them, including what's left of a change after the break that begins it.

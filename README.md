@@ -49,7 +49,8 @@ Taking a song or a break off a list is only tested, and so is what deleting a so
 ### A swap
 These are in src/orders.stet.
 - The chosen song goes just where the old one was on the saved list. If it was on that list too, the old one goes where it was. Every other song and break stays in its place.
-- A swap is accepted just when the leader sends it, the old song is on the saved list, the chosen one is among the band's songs, and neither is a break. If the two would trade places, it also has to be made from an up-to-date list.
+- A swap is accepted just when the leader sends it, the old song is on the saved list, the chosen one is among the band's songs, and neither is a break. If the chosen song is another that's on the list, as it's saved or as the request says the leader saw it, the swap is a trade, and also has to be made from an up-to-date list.
+- If the list that the leader saw has the chosen song, no song comes off.
 - A refused swap changes nothing.
 - The list from before the swap is saved for Undo to go back to, unless a song was swapped for itself.
 

@@ -94,7 +94,8 @@ pub fn with_move(saved: RunningOrder, seen: Seen<List<Text>>, move: Move) -> Run
 }
 
 // Puts the chosen song in the old one's place, wherever that now is. If it's on the list already,
-// the two trade places. Only that is a reordering, so only then does `seen` have to be up to date.
+// as that's saved or as it was seen, the swap is a trade of places. Only that is a reordering, so
+// only then does `seen` have to be up to date.
 export mutation swap_song(
   user: User,
   edit db: State,
@@ -146,6 +147,7 @@ export mutation swap_song(
   }
 
   if chosen_id == old_id { return }  // Undo should still take back the last real change.
+  if seen.value.has(chosen_id) { seen.check_unchanged(saved.row_ids, outdated) }
   swapped = match saved.row_ids.find(chosen_id) {
     some(chosen_at) => with_trade(saved, seen, at, chosen_at)
     none => saved.with_row_replaced(chosen_id, at)
@@ -248,9 +250,9 @@ spec fn keeps_its_ends(before: RunningOrder, after: [Text], pinned: Pinned) -> B
   }
 }
 
-// `seen` only matters if the two would trade places.
+// `seen` only has to be up to date for a trade.
 spec fn can_swap(list: RunningOrder, seen: [Text], old_id: Text, chosen_id: Text) -> Bool {
-  is_trade = chosen_id != old_id and list.row_ids.has(chosen_id)
+  is_trade = chosen_id != old_id and (list.row_ids.has(chosen_id) or seen.has(chosen_id))
   list.row_ids.has(old_id)
     and not list.is_break(old_id)
     and not list.is_break(chosen_id)

@@ -36,15 +36,10 @@ test "a swap that reorders nothing goes by the saved list, whatever the screen h
     show = the_cellar()
     show.learn_fable()
     ann = copy show.band.ann
-    (for_fable, for_anchor) = (show.swapping("Dusk", "Fable"), show.swapping("Ember", "Anchor"))
+    for_fable = show.swapping("Dusk", "Fable")
     ann.send(show.moving(3, 1))
     ann.send(for_fable)
     expect show.initials() == "AFBCE"
-
-    // The screen took this for a trade.
-    ann.send(show.removing(0))
-    ann.send(for_anchor)
-    expect show.initials() == "FBCA"
   })
 }
 
@@ -56,7 +51,9 @@ test "a trade is a reordering, so it's refused from an outdated list" {
     (chosen, meanwhile) = each(
       ("Anchor", show.moving(2, 3)),
       ("Anchor", show.removing(1)),
-      // The screen didn't take this for a trade.
+      // Only the screen takes this for a trade.
+      ("Anchor", show.removing(0)),
+      // Only the saved list makes this one.
       ("Fable", show.swapping("Anchor", "Fable")),
     )
     late = show.swapping("Dusk", chosen)
