@@ -26,3 +26,29 @@ test "a whole title is listed first, for Enter to pick" {
     expect tab.texts(css(".song strong"))[3..] == ["Dusk", "Ember", "Fable"]
   })
 }
+
+// Every title of one or two of these words, so that each is part of others at either end, or
+// differs from one only by an accent.
+fn crowded_titles() -> List<Text> {
+  words: List<Text> = ["oh", "olé", "ole"]
+  words + words.flat_map(first => words.map(second => "{first} {second}"))
+}
+
+test "any song's whole title puts it first, and the others keep their order" {
+  set_time_limit(2m)
+  play(() => {
+    show = the_cellar()
+    for title in crowded_titles() { _ = show.band.add_song(title) }
+    (tab, box) = (show.open(show.band.ann), each("Add a song", "Song to swap for"))
+    if box == "Song to swap for" { tab.click("Swap for… (Dusk)") }
+    tab.type(box, "o")
+    everything = tab.texts(css("[role=option]"))
+    for title in crowded_titles() {
+      // It's typed with other capitals and spaces, and with each accent as a separate character.
+      tab.type(box, " {title}".replace("é", "e\u{301}").replace(" ", "  ").upper_ascii())
+      whole = "{title} (3:00)"
+      found = everything.filter(offer => offer.replace("é", "e").contains(title.replace("é", "e")))
+      expect tab.texts(css("[role=option]")) == [whole] + found.filter(offer => offer != whole)
+    }
+  })
+}
