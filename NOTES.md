@@ -35,6 +35,7 @@ The set list:
 - The leader can keep every set's opener, or every set's closer, in place. They may still drag, swap or remove any song, and a tick then keeps whichever song is at that end. Each tick names its songs, and they're shown once the list has two songs. A copy of a show starts with the original's ticks, and has its own copy of each break.
 - A song is added to the set that the leader chooses, which is the last to begin with. While closers are kept, it goes just before that set's, and the box for adding says so. It then goes last in the set only if that's empty, or if its one song is also the kept opener.
 - "Swap for…" offers every other song of the band, with its length and any number that it has on this list, and is searched as the box for adding is. If the chosen song is on the list, the two trade places, even across sets. Otherwise the old one comes off the list, and stays among the band's songs with its parts. A full list can have a swap, and a break can't be swapped.
+- In both boxes, an offered song whose whole title is what was typed, compared as titles are, is listed first, for Enter to pick. The others keep their order.
 - A swap counts as a trade if the chosen song is on the list, either as the leader's screen showed it or as it's saved. Any other swap works from an outdated list, and goes by the saved one. A swap is refused, with the reason, if the old song is no longer on the list, or the chosen one has been deleted. Those reasons come before an outdated list.
 - A break is a row of the list. It's added straight after a song, ahead of any break that's there, and can then be dragged anywhere. Its name isn't blank, is "Interval" to begin with, and needn't be unique.
 - Breaks divide a show into Set 1, Set 2 and so on, and songs are numbered straight through. A set may be empty, even the first or the last, and its breaks still take their time. A show without breaks has no set headings.

@@ -92,6 +92,7 @@ That proof of refusal lists today's requests, so a new one has to be added to it
 - What the page draws and says. The set list, its sets' headings, the totals and every sheet are read for bands that are drawn at random, and compared with a model that plays the show out a second at a time (src/model_band.tests). The timeline and the suggestion's card are compared with one show that was worked out by hand (src/sample_show.tests).
 - The figures in the lists of shows and songs, what Undo restores, which of two equal moves is suggested, and the place that it's said to go to. These are compared with that model too, through drawn edits (src/against_model.tests).
 - That no route at all tells a stranger, an admin, a removed player or a visitor anything of a band, and that a link tells only its name and its leader's. src/secrets.tests changes its parts, set lists, breaks, instruments, songs, shows, players and name in one of two worlds, and compares the replies.
+- Which songs a search offers, and that a whole title comes first.
 - That the lists of shows compare each show with its slot.
 - That Undo waits for the leader's latest change, and that "Fill in the rest" enters only what was shown.
 - That people can change their names, that open screens follow, and that an invitation doesn't give its leader's number.

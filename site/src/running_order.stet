@@ -130,7 +130,7 @@ pub view OrderToolbar(
   live row_ids = list.entries.map(entry => entry.id)
   live decision = calls.deciding_on(@row_ids)
   live offered =
-    repertoire.filter(song => not @row_ids.has(song.id) and song_search.matches(song, @typed))
+    song_search.matching(repertoire.filter(song => not @row_ids.has(song.id)), @typed)
 
   // A song goes in the last set, unless the leader has chosen another that's still there.
   var chosen: ChosenSet? = none

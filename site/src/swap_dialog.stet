@@ -17,7 +17,7 @@ pub view SwapDialog(
   on.close,
 ) {
   var typed = ""
-  live offered = repertoire.filter(it => it.id != song.id and song_search.matches(it, @typed))
+  live offered = song_search.matching(repertoire.filter(it => it.id != song.id), @typed)
   live numbered = shown.filter(entry => not entry.is_break)
 
   <dialog.Dialog class="swap" aria-label="Swap a song" on.close={on.close()}>
