@@ -1,11 +1,12 @@
 // sample_show.tests shows how these figures were worked out.
-import test_tabs { css }
+import test_tabs { BrowserTab, css }
 import server/scenarios { wait }
 import ./main { play }
-import ./sample_show { the_cellar, with_interval }
+import ./sample_show { SampleShow, the_cellar, with_interval }
 import ./players
 import ./parts
 import ./orders
+import ./setups
 
 with scenarios, test_tabs
 
@@ -145,5 +146,63 @@ test "a set that a player sits out has no setup to start with" {
     tab = show.open(show.band.ann)
     tab.click("My sheet")
     expect tab.texts(css(".set-start > *")) == ["Set 1", "Start set 1 with Piano", "Set 2"]
+  })
+}
+
+// Nobody has entered Gale. `initials` gives the order of the rows, as in "ABIGCDE".
+fn with_gale(initials: Str) -> SampleShow {
+  show = with_interval()
+  show.add_new_song("Gale")
+  for to, initial in initials.bytes {
+    show.band.ann.send(show.moving(show.initials().find(initial) else never, to))
+  }
+
+  show
+}
+
+fn set_starts(tab: BrowserTab, player: Str) -> List<Text> {
+  tab.click(css(".others a", text: player))
+  tab.texts(css(".set-start p"))
+}
+
+test "a set that opens with a missing part starts with the setup that's already held" {
+  play(() => {
+    show = with_gale("ABIGCDE")
+    (band, tab) = (copy show.band, show.open(show.band.cy))
+    expect tab.texts(css(".stats dd"))[0] == "3:28"
+    tab.click("My sheet")
+    expect set_starts(tab, "Ann")[1] == "Start set 2 with Piano"
+    expect set_starts(tab, "Bo")[1] == "Start set 2 with Banjo"
+    expect set_starts(tab, "Cy")[1] == "Start set 2 with Bass"
+    expect tab.texts(css(".line strong, .mark b"))[3..5] == ["Gale", "Change from Bass to Upright"]
+
+    upright = copy band.cy.send(Server.setups.mine(band.id))[1]
+    band.cy.send(Server.parts.set(band.song("Gale").id, band.id, :plays(upright.id)))
+    wait(5s)
+    expect set_starts(tab, "Cy")[1] == "Start set 2 with Upright"
+    expect tab.texts(css(".line strong, .mark b"))[..2] == ["Anchor", "Change from Bass to Upright"]
+  })
+}
+
+test "a set's start goes by the first song on stage, and by the first setup if none is held" {
+  play(() => {
+    (initials, player, first, second) = each(
+      ("AIBGCDE", "Cy", "Bass", "Bass"),
+      ("AIBGCDE", "Bo", "Tele", "Banjo"),
+      ("GABICDE", "Cy", "Bass", "Upright"),
+    )
+    show = with_gale(initials)
+    tab = show.open(show.band.cy)
+    tab.click("My sheet")
+    expect set_starts(tab, player) == ["Start set 1 with {first}", "Start set 2 with {second}"]
+  })
+}
+
+test "a set in which no setup has been entered names none, even if one is held" {
+  play(() => {
+    show = with_gale("ABCDEIG")
+    tab = show.open(show.band.cy)
+    tab.click("My sheet")
+    expect set_starts(tab, "Cy") == ["Start set 1 with Bass"]
   })
 }
