@@ -1,5 +1,5 @@
-// Where each of a player's changes is marked on their sheet.
-import ../../src/set_lists { Entry, ShownChange }
+// Where each of a player's changes is marked on their sheet, and what it tells them to start with.
+import ../../src/set_lists { Entry, ShownChange, ShownSetup }
 
 // `needed_at` is the position of the song that the change is for.
 pub data Mark { key needed_at: Size, change: ShownChange }
@@ -36,6 +36,17 @@ pub fn marks(entries: [Entry], who: Size) -> List<List<Mark>> {
 
   placed
 }
+
+pub fn first_setup(entries: [Entry], who: Size) -> ShownSetup? {
+  for entry in entries {
+    if entry.cues[who].part is :plays(setup) { return setup }
+  }
+
+  none
+}
+
+// The setup to have in hand for the player's first song on stage in a set.
+pub fn start_of_set(songs: [Entry], who: Size) -> ShownSetup? { first_setup(songs, who) }
 
 // ## What's proved
 

@@ -8,7 +8,7 @@ import ../../src/shows
 import ./badges { SetupBadge }
 import ./band_layout { BandLayout }
 import ./sets { breaks_in, songs_in }
-import ./sheet_marks
+import ./sheet_marks { first_setup, start_of_set }
 import ./show_summary { MissingParts }
 
 view SheetScreen(
@@ -60,7 +60,7 @@ view Sheet(list: SetList, who: Size, occasion: Str) {
       </p>
     </header>
     if @all_sets.size > 1 {
-      <SetStart number={1} setup={first_setup(@all_sets[0].songs, who)}/>
+      <SetStart number={1} setup={start_of_set(@all_sets[0].songs, who)}/>
     }
     <ol>
       for at, entry in list.entries {
@@ -76,20 +76,12 @@ view Sheet(list: SetList, who: Size, occasion: Str) {
           }
           if entry.is_break {
             index = breaks_in(list.entries[..=at])
-            <SetStart number={index + 1} setup={first_setup(@all_sets[index].songs, who)}/>
+            <SetStart number={index + 1} setup={start_of_set(@all_sets[index].songs, who)}/>
           }
         </li>
       }
     </ol>
   </article>
-}
-
-fn first_setup(entries: [Entry], who: Size) -> ShownSetup? {
-  for entry in entries {
-    if entry.cues[who].part is :plays(setup) { return setup }
-  }
-
-  none
 }
 
 view SetStart(number: Int, setup: ShownSetup?) {
