@@ -17,6 +17,7 @@ The set list:
 - A pause equals the longest unfinished change among the players, after counting breaks and any time they've spent sitting out. The pauses count toward that time, since a player is free from the end of the last song that they played.
 - A break is time off for everyone. It isn't silence, and nobody is blamed for it.
 - A player whose part hasn't been entered is on stage with the setup that they already hold. That needs no change and gives them no time off.
+- The setup that a sheet says to start a set with agrees with its marks.
 - No song starts before everyone who plays it has had the time that they asked for.
 - A reordering made from an outdated list is refused, and that includes a swap in which two songs trade places. A list is outdated when its songs, its breaks or their order differ from what's saved, but not for a break's name or length. A suggested move is also outdated if it's no longer the best one, or saves a different time than was shown, and an Undo if it would now give a different list than when it was pressed.
 - A move never loses or repeats a song or a break. A set list has only the band's songs and its own breaks, each at most once.
@@ -42,7 +43,8 @@ The set list:
 - The running time is music, silence and breaks. A set's length is its songs and the silences before them, including what's left of a change after the break that begins it.
 - The lists of shows compare every show that has a slot with it, with breaks or without.
 - The timeline and the lists of shows draw a break to scale, but no wider than the average song with its silence, nor than a twelfth of all the music and silence.
-- A sheet marks a change at a break if it can begin just as that break does, and otherwise after the player's last song on stage. It gives the first setup that they've entered in each set.
+- A sheet marks a change at a break if it can begin just as that break does, and otherwise after the player's last song on stage.
+- A sheet starts each set with the setup for the player's first song on stage in it. If that part is missing, it names the setup that they already hold, or their first setup if they've used none yet. A set in which they've entered no setup names none.
 - Undo takes back the last change to a set list, and a second Undo puts it back. It isn't offered until that change has been saved or has failed, and it doesn't bring back a song that has been deleted. A swap is one change, and if its old song has since been deleted, Undo just takes the chosen one off. Moving a row to where it already is doesn't count as a change, and nor does swapping a song for itself or editing a break. A break that Undo brings back has its latest name and length, and can't be edited while it's off the list.
 - Adding or removing a song or a break isn't a reordering, so it can be done from an outdated list. It goes by the list and the ticks as they're saved. Adding is refused if the song that a break was to follow, or the break that began the chosen set, is no longer on the list. From a screen that shows no breaks, a song goes in the last set.
 - Deleting a song takes it off every set list, including those of past shows, and leaves those lists with nothing to undo. A setup can't be deleted while a part uses it.

@@ -28,7 +28,7 @@ These are in src/set_list_claims.stet.
 - The show's silence is the sum of its pauses, and its running time is music, silence and breaks. Each player's totals of changes, missing parts and silence caused match the list.
 - A sheet has one mark for each of its player's changes, where it can begin, and no other marks. A change that can begin when a break does is marked at that break (site/src/sheet_marks.stet).
 
-Each set's figures, the totals of music and of breaks, and the setup that a sheet says to start with are only tested.
+Each set's figures, the totals of music and of breaks, and the setup that a sheet says to start with are only tested. For drawn sheets, each set's start is compared with what a player who follows the marks would be holding (site/src/sheet_marks.tests).
 
 ### The suggested move
 These are in src/best_move.stet and src/suggestions.stet. They hold when a move is suggested, and again when the leader takes it.

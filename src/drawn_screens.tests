@@ -92,10 +92,15 @@ fn headings(list: SetList) -> List<Text> {
 fn first_setups(list: SetList, who: Size) -> List<Text> {
   sets = sets_in(list)
   ([copy list.entries] + (if sets.size > 1 { sets } else { [] })).filter_map(rows => {
-    :plays(setup) =
-      try rows.map(row => row.cues[who].part).first_where(part => part is :plays(_)) else never
-    setup.name
+    first_entered = try setups_used(rows, who).first()
+    opener = rows.first_where(row => row.cues[who].part is not :sits_out) else never
+    held = setups_used(list.entries.filter(row => row.start <= opener.start), who).last()
+    held else first_entered
   })
+}
+
+fn setups_used(rows: [Entry], who: Size) -> List<Text> {
+  rows.filter_map(row => if row.cues[who].part is :plays(setup) { some(setup.name) } else { none })
 }
 
 // A mark goes back above the songs that are sat out just before the one that it's for. If a break

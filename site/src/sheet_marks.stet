@@ -46,7 +46,14 @@ pub fn first_setup(entries: [Entry], who: Size) -> ShownSetup? {
 }
 
 // The setup to have in hand for the player's first song on stage in a set.
-pub fn start_of_set(songs: [Entry], who: Size) -> ShownSetup? { first_setup(songs, who) }
+pub fn start_of_set(songs: [Entry], who: Size) -> ShownSetup? {
+  on_stage = songs.map(song => song.cues[who]).filter(cue => cue.part is not :sits_out)
+  first_entered = try on_stage.find_where(cue => cue.part is :plays(_))
+
+  // A change for that song can't begin until those with missing parts are over.
+  if first_entered > 0 and on_stage[first_entered].change is some(change) { return change.from }
+  first_setup(songs, who)
+}
 
 // ## What's proved
 
