@@ -2,46 +2,7 @@
 // Starts the built server, fills one band to every limit, and checks that its
 // screens' queries still give the right answers. It prints how long each takes.
 import assert from "node:assert/strict";
-import { spawn } from "node:child_process";
-import { setTimeout as sleep } from "node:timers/promises";
-
-const server = spawn(process.env.PROGRAM, { env: { ...process.env, SMTP: "log" }, timeout: 300_000 });
-let log = "";
-for (const stream of [server.stdout, server.stderr]) stream.on("data", (text) => (log += text));
-
-async function waitFor(what, find) {
-  for (let tries = 0; tries < 1200; tries++) {
-    const found = await find();
-    if (found) return found;
-    await sleep(50);
-  }
-  throw new Error(`Gave up waiting for ${what}:\n${log.slice(-2000)}`);
-}
-
-function client() {
-  let cookie = "";
-  return async (name, args) => {
-    const reply = await fetch(`${process.env.URL}/_calls/${name}`, {
-      method: "POST",
-      headers: { "content-type": "application/json", "idempotency-key": crypto.randomUUID(), cookie },
-      body: JSON.stringify(args),
-    });
-    if (!reply.ok) throw new Error(`${name}: ${await reply.text()}`);
-    cookie = reply.headers.get("set-cookie")?.split(";")[0] ?? cookie;
-    return reply.json();
-  };
-}
-
-// With SMTP=log, the server prints each code that it would have mailed.
-async function signUp(name) {
-  const call = client();
-  const account = { name, email: `${name}@example.com`, password: "a-long-password" };
-  const since = log.length;
-  await call("account/join", account);
-  const [, code] = await waitFor("a code", () => log.slice(since).match(/mail: +(\w{4}-\w{4}-\w{4})/));
-  await call("account/join", { ...account, code });
-  return call;
-}
+import { server, signUp, started } from "./helpers/server.mjs";
 
 async function inTurn(count, make) {
   const results = [];
@@ -63,7 +24,7 @@ async function timed(call, name, args) {
 }
 
 try {
-  await waitFor("the server", () => fetch(`${process.env.URL}/healthz`).catch(() => null));
+  await started();
   const players = await inTurn(20, (number) => signUp(`player${number}`));
   const [leader] = players;
   const band_id = await leader("bands/start", { name: "Big Band" });
