@@ -1,0 +1,121 @@
+#!/usr/bin/env node
+// Gives things names that run from right to left or hide a change of direction, and checks where
+// Chromium draws each letter.
+import assert from "node:assert/strict";
+import { writeFileSync } from "node:fs";
+import { openTab } from "./helpers/chromium.mjs";
+import { server, signIn, signUp, started } from "./helpers/server.mjs";
+
+// This runs in the page. It gives each line of text in the matching elements, as its visible
+// characters in the order that they were written, each with its distance from the left.
+function drawnLines(selector) {
+  const lines = new Map();
+  for (const element of document.querySelectorAll(selector)) {
+    const texts = document.createTreeWalker(element, NodeFilter.SHOW_TEXT);
+    for (let text; (text = texts.nextNode()); ) {
+      let block = text.parentElement;
+      while (["inline", "contents"].includes(getComputedStyle(block).display)) block = block.parentElement;
+      if (!lines.has(block)) lines.set(block, []);
+      for (const { 0: letter, index } of text.data.matchAll(/[^\p{Default_Ignorable_Code_Point}\p{Cc}]/gu)) {
+        const range = new Range();
+        range.setStart(text, index);
+        range.setEnd(text, index + letter.length);
+        const { x, width, top, bottom } = range.getBoundingClientRect();
+        if (width === 0) continue;
+        const middle = (top + bottom) / 2;
+        if (!(middle < lines.get(block).at(-1)?.bottom)) lines.get(block).push({ bottom, letters: [] });
+        lines.get(block).at(-1).letters.push({ letter, x: x + width / 2 });
+      }
+    }
+  }
+  return [...lines.values()].flat().map((line) => line.letters);
+}
+
+const spell = (letters) => letters.map((it) => it.letter).join("");
+const fromTheLeft = (letters) => spell(letters.toSorted((a, b) => a.x - b.x));
+const backward = (text) => [...text].reverse().join("");
+
+async function read(selector) {
+  await tab.shows(selector);
+  return (await tab.run(drawnLines, selector)).map(fromTheLeft);
+}
+
+async function rename(person, now) {
+  await person("account/rename", { change: { was: await person("account/my_name", {}), now } });
+}
+
+// The sample show of src/sample_show.tests, with every name passed through `named`.
+async function theCellar(named = (name) => name) {
+  const band_id = await ann("bands/start", { name: named("Night Owls") });
+  const code = await ann("players/invitation_code", { band_id });
+  const details = { name: named("The Cellar"), date: "2099-03-05" };
+  const show_id = await ann("shows/add", { band_id, details });
+  async function addSong(title, length) {
+    const song_id = await ann("songs/add", { band_id, details: { title: named(title), length, note: named("Slow") } });
+    await ann("orders/add_song", { band_id, show_id, song_id });
+    return song_id;
+  }
+
+  const songs = [];
+  for (const [title, length] of Object.entries({ Anchor: "3:00", Bramble: "0:50", Cinder: "4:00", Dusk: "2:30", Ember: "3:20" })) {
+    songs.push(await addSong(title, length));
+  }
+
+  for (const [player, name, own, choices] of [
+    [ann, "Ann", { Piano: 8, Organ: 10 }, "0010-"],
+    [bo, "Bo", { Tele: 20, Banjo: 40, "Drop D": 35 }, "01021"],
+    [cy, "Cy", { Bass: 15, Upright: 120 }, "0-111"],
+  ]) {
+    await rename(player, named(name));
+    await player("players/join", { band_id, code });
+    const ids = [];
+    for (const [setup, seconds] of Object.entries(own)) ids.push(await player("setups/add", { band_id, name: named(setup), seconds }));
+    for (const [at, song_id] of songs.entries()) {
+      await player("parts/set", { band_id, song_id, part: choices[at] === "-" ? "sits_out" : { plays: ids[choices[at]] } });
+    }
+  }
+
+  const show = `/bands/${band_id}/shows/${show_id}`;
+  const sheets = (await ann("players/list", { band_id })).map((player) => `${show}/sheets/${player.id}`);
+  return { band_id, show_id, code, songs, addSong, show, sheets };
+}
+
+async function checkTheSampleShow() {
+  const { band_id, addSong, show, sheets } = await theCellar();
+  const [tele] = await bo("setups/mine", { band_id });
+  await bo("setups/update", { band_id, id: tele.id, change: { was: tele.details, now: { ...tele.details, name: "عود" } } });
+  const [, bramble] = await ann("songs/list", { band_id });
+  await ann("songs/update", { band_id, id: bramble.id, change: { was: bramble.details, now: { ...bramble.details, title: "הבה נגילה" } } });
+
+  await tab.visit(sheets[1]);
+  for (const media of ["print", "screen"]) {
+    await tab.setMedia(media);
+    assert.deepEqual(await read("header .summary"), [`Start with ${backward("عود")} · 4 changes`]);
+  }
+
+  await tab.visit(show);
+  await tab.click("[aria-label='Swap for… (Anchor)']");
+  assert.equal((await read("dialog [role=option] .titled")).at(-1), `${backward("הבה נגילה")} (0:50)`);
+
+  await rename(bo, "Bo\u202e");
+  for (let number = 1; number <= 12; number++) await addSong(`Song ${number}`, "3:00");
+  await tab.visit(show);
+  assert.deepEqual(await read(".alert span"), [
+    "Parts are missing from Ann for 12 songs, Bo for 12 songs, and Cy for 12 songs, so these figures may change.",
+  ]);
+}
+
+let tab, ann, bo, cy;
+try {
+  await started();
+  [ann, bo, cy] = [await signUp("Ann"), await signUp("Bo"), await signUp("Cy")];
+  tab = await openTab();
+  await signIn(tab, "Ann");
+  await checkTheSampleShow();
+} catch (error) {
+  if (tab || error.code !== "ENOENT" || !process.env.SKIP_FILE) throw error;
+  writeFileSync(process.env.SKIP_FILE, "Chromium wasn't found.");
+} finally {
+  server.kill();
+  await tab?.close();
+}
