@@ -105,12 +105,97 @@ async function checkTheSampleShow() {
   ]);
 }
 
-let tab, ann, bo, cy;
+// Writes a name's letters in Hebrew ones.
+const inHebrew = (name) => name.toLowerCase().replace(/[a-z]/g, (it) => String.fromCharCode(it.charCodeAt(0) - 97 + 0x5d0));
+
+const oddNames = [
+  inHebrew,
+  (name) => `${name} ٣٠`,
+  (name) => `\u202e${name}\u202e`,  // overrides
+  (name) => `${name}!\u202b\u2067\u2067`,  // an embedding and isolates that are left open
+  (name) => `\u2069${inHebrew(name)}\u2069\u202c`,  // the ends of ones that weren't opened
+  (name) => `\u2029\u0085\u001c${inHebrew(name)}`,  // the ends of paragraphs
+  (name) => `\u200f${name}!\u061c`,  // invisible right-to-left characters
+  (name) => ["\u202d", ...inHebrew(name)].join("\u200e\u3164"),  // invisible left-to-right ones
+];
+
+// Hebrew words read from right to left, and everything else in the line from left to right.
+function assertUsualOrder(letters, where) {
+  const drawn = fromTheLeft(letters).trim();
+  const expected = spell(letters).replace(/[א-ת]+( +[א-ת]+)*/g, backward).trim();
+  assert.equal(drawn, expected, `At ${where}, "${expected}" is drawn as "${drawn}".`);
+}
+
+// This runs in the page. It opens all that's folded, and writes out the text that the browser or a
+// tooltip would show.
+function unfold() {
+  for (const details of document.querySelectorAll("details")) details.open = true;
+  const tips = [...document.querySelectorAll("[title], [data-tip]")].map((it) => it.title || it.dataset.tip);
+  for (const tip of new Set([document.title, ...tips])) {
+    document.body.append(Object.assign(document.createElement("p"), { textContent: tip }));
+  }
+}
+
+// A step is something to click, or a field and what to type in it. The last is only waited for.
+async function check(path, ...steps) {
+  await tab.visit(path);
+  for (const step of steps.slice(0, -1)) await (Array.isArray(step) ? tab.type(...step) : tab.click(step));
+  await tab.shows(steps.at(-1) ?? "h1");
+  await tab.run(unfold);
+  for (const line of await tab.run(drawnLines, "body")) assertUsualOrder(line, `${path} ${steps}`);
+}
+
+async function checkEveryKindOfName() {
+  for (const named of oddNames) {
+    const { show, sheets, addSong } = await theCellar(named);
+    await addSong("Gale", "3:00");
+    await rename(cy, named("Bo"));
+    for (const path of [show, sheets[2]]) await check(path);
+  }
+}
+
+async function checkEveryScreen() {
+  const named = (name) => `\u202e${name}-${inHebrew(name)}`;
+  const { band_id, show_id, code, songs, addSong, show, sheets } = await theCellar(named);
+  await addSong("Gale", "3:00");
+  await ann("breaks/add", { band_id, show_id, song_id: songs[3], details: { name: named("Interval"), length: "0:05" } });
+  await rename(cy, named("Bo"));
+  const [piano, organ] = await ann("setups/mine", { band_id });
+  const now = { ...organ.details, origins: [{ id: piano.id, seconds: 9 }] };
+  await ann("setups/update", { band_id, id: organ.id, change: { was: organ.details, now } });
+
+  const [band, item] = [`/bands/${band_id}`, (number) => `[role=menuitem]:nth-child(${number})`];
+  for (const path of ["/account", band, ...sheets]) await check(path);
+  await check("/", ".strip");
+  await check(show, "[aria-label^='Swap for']", "dialog [role=option]");
+  await check(show, "[aria-label^='Add a break']", "dialog h2");
+  await check(show, "[aria-label='More for this show']", item(3), "dialog");
+  await check(`${band}/songs`, "[aria-label^=Delete]", "dialog");
+  await check(`${band}/songs`, ["#new-title", named("Dusk")], ["[placeholder='3:45']", "1:00"], "form .primary", ".form-error");
+  await check(`${band}/parts`, ".status + * button, .status + button", item(1));
+  await check(`${band}/parts`, "[aria-label^=Edit]", "dialog h2");
+  await check(`${band}/parts`, "[aria-label^=Delete]", "#notices *");
+  await check(`${band}/parts`, ["[name=name]", named("Piano")], ["[name=seconds]", "5"], "form .primary", ".form-error");
+  await check(`${band}/players`, "form .ghost", "dialog");
+  for (const number of [1, 2]) await check(`${band}/players`, "li:last-child [aria-label^=More]", item(number), "dialog");
+  await ann("orders/remove_row", { band_id, show_id, row_id: songs[0] });
+  await check(show, ["[aria-label='Add a song']", " "], "[role=option]");
+
+  await tab.signInAs(admin);
+  for (const path of ["/people", `/join/${band_id}/${code}`]) await check(path);
+  await tab.signInAs(bo);
+  await check(`${band}/players`, "aside button", "dialog");
+  await tab.signInAs(ann);
+}
+
+let tab, admin, ann, bo, cy;
 try {
   await started();
-  [ann, bo, cy] = [await signUp("Ann"), await signUp("Bo"), await signUp("Cy")];
+  [admin, ann, bo, cy] = [await signIn("Admin"), await signUp("Ann"), await signUp("Bo"), await signUp("Cy")];
   tab = await openTab();
-  await signIn(tab, "Ann");
+  await tab.signInAs(ann);
+  await checkEveryScreen();
+  await checkEveryKindOfName();
   await checkTheSampleShow();
 } catch (error) {
   if (tab || error.code !== "ENOENT" || !process.env.SKIP_FILE) throw error;

@@ -1,15 +1,11 @@
 // Drives one tab of Chromium. A scene's tab can't say where each letter is drawn, and this can.
 import { spawn } from "node:child_process";
 import { once } from "node:events";
-import { mkdtempSync, rmSync } from "node:fs";
-import { tmpdir } from "node:os";
-import { join } from "node:path";
 import { waitFor } from "./server.mjs";
 
 export async function openTab() {
-  const profile = mkdtempSync(join(tmpdir(), "chromium-"));
   const flags = ["--headless", "--no-sandbox", "--remote-debugging-pipe", "--window-size=1400,1000"];
-  const browser = spawn(process.env.CHROME_PATH ?? "chromium", [...flags, `--user-data-dir=${profile}`], {
+  const browser = spawn(process.env.CHROME_PATH ?? "chromium", [...flags, "--user-data-dir=chromium"], {
     stdio: ["ignore", "ignore", "ignore", "pipe", "pipe"],
     timeout: 300_000,
   });
@@ -21,8 +17,15 @@ export async function openTab() {
   browser.stdio[4].setEncoding("utf8").on("data", (text) => {
     const messages = (unread + text).split("\0");
     unread = messages.pop();
-    for (const message of messages.map((it) => JSON.parse(it))) waiting[message.id]?.(message);
+    for (const message of messages.map((it) => JSON.parse(it))) (waiting[message.id] ?? hear)(message);
   });
+
+  // The server draws a screen first. Once its script has taken over, it begins to follow changes.
+  const takenOver = new Set();
+  function hear({ method, params }) {
+    if (method === "Network.requestWillBeSent" && params.request.url.endsWith("/_calls/live")) takenOver.add(params.loaderId);
+    if (method === "Page.javascriptDialogOpening") send("Page.handleJavaScriptDialog", { accept: true });
+  }
 
   async function send(method, params = {}) {
     const { result, error } = await new Promise((answer) => {
@@ -34,6 +37,7 @@ export async function openTab() {
 
   const { targetId } = await send("Target.createTarget", { url: "about:blank" });
   ({ sessionId } = await send("Target.attachToTarget", { targetId, flatten: true }));
+  for (const events of ["Page", "Network"]) await send(`${events}.enable`);
 
   // Calls a function in the page, where it can use only its arguments.
   async function run(code, ...args) {
@@ -43,30 +47,40 @@ export async function openTab() {
     return result.value;
   }
 
-  const has = (selector) => run((it) => document.querySelector(it)?.checkVisibility(), selector);
-  const shows = (selector) => waitFor(selector, () => has(selector));
+  // Waits until something matches and is visible, and returns where its middle is.
+  const shows = (selector) => waitFor(selector, () => run((selector) => {
+    const element = [...document.querySelectorAll(selector)].find((it) => it.checkVisibility());
+    if (!element) return null;
+    element.scrollIntoView({ block: "nearest", behavior: "instant" });
+    const { x, y, width, height } = element.getBoundingClientRect();
+    return { x: x + width / 2, y: y + height / 2 };
+  }, selector));
+
+  async function click(selector) {
+    const press = { ...(await shows(selector)), button: "left", clickCount: 1 };
+    for (const type of ["mousePressed", "mouseReleased"]) await send("Input.dispatchMouseEvent", { type, ...press });
+  }
 
   return {
     run,
     shows,
+    click,
     setMedia: (media) => send("Emulation.setEmulatedMedia", { media }),
     async visit(path) {
-      await send("Page.navigate", { url: process.env.URL + path });
-      await waitFor(path, () => run((it) => location.pathname === it && document.readyState === "complete", path));
+      const { loaderId } = await send("Page.navigate", { url: process.env.URL + path });
+      await waitFor(path, () => takenOver.has(loaderId));
     },
-    async click(selector) {
-      await shows(selector);
-      await run((it) => document.querySelector(it).click(), selector);
+    async signInAs(person) {
+      const [name, value] = person.cookie.split("=");
+      await send("Network.setCookie", { url: process.env.URL, name, value });
     },
     async type(selector, text) {
-      await shows(selector);
-      await run((it) => document.querySelector(it).focus(), selector);
+      await click(selector);
       await send("Input.insertText", { text });
     },
     async close() {
-      browser.kill();
+      send("Browser.close");
       await once(browser, "close");
-      rmSync(profile, { recursive: true, force: true, maxRetries: 10 });
     },
   };
 }

@@ -2,7 +2,10 @@
 import { spawn } from "node:child_process";
 import { setTimeout as sleep } from "node:timers/promises";
 
-export const server = spawn(process.env.PROGRAM, { env: { ...process.env, SMTP: "log" }, timeout: 300_000 });
+const login = (name) => ({ email: `${name.toLowerCase()}@example.com`, password: "a-long-password" });
+
+const settings = { SMTP: "log", ADMIN_EMAIL: login("Admin").email, ADMIN_PASSWORD: login("Admin").password };
+export const server = spawn(process.env.PROGRAM, { env: { ...process.env, ...settings }, timeout: 300_000 });
 let log = "";
 for (const stream of [server.stdout, server.stderr]) stream.on("data", (text) => (log += text));
 
@@ -18,20 +21,18 @@ export async function waitFor(what, find) {
 export const started = () => waitFor("the server", () => fetch(`${process.env.URL}/healthz`).catch(() => null));
 
 function client() {
-  let cookie = "";
-  return async (name, args) => {
+  const call = async (name, args) => {
     const reply = await fetch(`${process.env.URL}/_calls/${name}`, {
       method: "POST",
-      headers: { "content-type": "application/json", "idempotency-key": crypto.randomUUID(), cookie },
+      headers: { "content-type": "application/json", "idempotency-key": crypto.randomUUID(), cookie: call.cookie },
       body: JSON.stringify(args),
     });
     if (!reply.ok) throw new Error(`${name}: ${await reply.text()}`);
-    cookie = reply.headers.get("set-cookie")?.split(";")[0] ?? cookie;
+    call.cookie = reply.headers.get("set-cookie")?.split(";")[0] ?? call.cookie;
     return reply.json();
   };
+  return Object.assign(call, { cookie: "" });
 }
-
-const login = (name) => ({ email: `${name.toLowerCase()}@example.com`, password: "a-long-password" });
 
 // With SMTP=log, the server prints each code that it would have mailed.
 export async function signUp(name) {
@@ -44,10 +45,8 @@ export async function signUp(name) {
   return call;
 }
 
-export async function signIn(tab, name) {
-  await tab.visit("/healthz");
-  const headers = { "content-type": "application/json", "idempotency-key": crypto.randomUUID() };
-  const request = { method: "POST", headers, body: JSON.stringify(login(name)) };
-  const status = await tab.run(async (it) => (await fetch("/_calls/account/sign_in", it)).status, request);
-  if (status !== 200) throw new Error(`${name} couldn't sign in: ${status}`);
+export async function signIn(name) {
+  const call = client();
+  await call("account/sign_in", login(name));
+  return call;
 }
