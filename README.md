@@ -92,6 +92,7 @@ That proof of refusal lists today's requests, so a new one has to be added to it
 - What the page draws and says. The set list, its sets' headings, the totals and every sheet are read for bands that are drawn at random, and compared with a model that plays the show out a second at a time (src/model_band.tests). The timeline and the suggestion's card are compared with one show that was worked out by hand (src/sample_show.tests).
 - The figures in the lists of shows and songs, what Undo restores, which of two equal moves is suggested, and the place that it's said to go to. These are compared with that model too, through drawn edits (src/against_model.tests).
 - That no route at all tells a stranger, an admin, a removed player or a visitor anything of a band, and that a link tells only its name and its leader's. src/secrets.tests changes its parts, set lists, breaks, instruments, songs, shows, players and name in one of two worlds, and compares the replies.
+- That no name, title or note reorders the text around it. test/reading_order.mjs checks where Chromium draws each letter on the screens that show one, and in their dialogs and messages. No other browser is tried.
 - Which songs a search offers, and that a whole title comes first.
 - That the lists of shows compare each show with its slot.
 - That Undo waits for the leader's latest change, and that "Fill in the rest" enters only what was shown.
@@ -104,7 +105,7 @@ Every save checks that a set list repeats no song, that parts and set lists refe
 ## Finding your way
 src/ is the server: start with state.stet, rules.stet and access.stet. site/ is the page, which starts in site/src/app.stet, and share/ is what both use. After changing a saved type, run `stet accept`.
 
-The page uses Stet's look, data_table, sortable, combobox, dialog, menus, toasts, tooltips, avatar and icons. It leaves out widgets/tabs, since a band's sections and the players' sheets are links with addresses of their own. The timeline is drawn by hand, as there's no part for charts.
+The page uses Stet's look, data_table, sortable, combobox, dialog, menus, toasts, tooltips, notices, avatar and icons. It leaves out widgets/tabs, since a band's sections and the players' sheets are links with addresses of their own. The timeline is drawn by hand, as there's no part for charts.
 
 The site's admins and staff look after accounts at /people. Admins give roles, and can demote or disable each other. Staff can invite members and disable them.
 

@@ -56,6 +56,8 @@ main.narrow:has(.welcome) { max-width: 72rem }
 .sign-in-again::backdrop { background: var(--background) }
 fieldset[name=code] { display: contents }
 
+.floating-notices { position: fixed; inset: auto 1rem 1rem; z-index: 10; max-width: 36rem; margin-inline: auto; white-space: pre-line }
+
 .list > li { align-items: center }
 .short-form { max-width: 32rem }
 
@@ -87,6 +89,9 @@ fieldset[name=code] { display: contents }
 hgroup, dialog, .empty, .alert, .stats dd, .pause, .who, .waits strong, .summary, .mark { overflow-wrap: anywhere }
 .others .button, .choices button, :is(.setups, .part) .badge { max-width: 100%; height: auto; white-space: normal; overflow-wrap: anywhere }
 
+/* An initial and a player's number, which stays on the right even after a Hebrew letter. */
+.avatar.numbered { unicode-bidi: bidi-override }
+
 /* A dialog may be drawn inside a table's cell, and would inherit from that. */
 dialog { text-align: start; white-space: normal }
 
@@ -100,5 +105,5 @@ dialog { text-align: start; white-space: normal }
 .row-buttons > button { margin-inline: 0 }
 
 @media print {
-  .shell > header, .sheet-tools, .order-toolbar, main :is(button, .button) { display: none }
+  .shell > header, .floating-notices, .sheet-tools, .order-toolbar, main :is(button, .button) { display: none }
 }

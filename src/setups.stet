@@ -2,6 +2,7 @@
 import calls { Edit, Seen }
 import server/backend { Tx, User }
 import server/private_rows { Private }
+import ../share/direction { isolated }
 import ../share/names
 import ./access { Viewer }
 import ./limits
@@ -71,7 +72,7 @@ fn save(edit db: State, viewer: Viewer, id: Str, details: SetupDetails) {
   for (other_id, other) in own {
     if other_id == id { continue }
     if not keeps_name and names.key(other.name) == names.key(details.name) {
-      fail calls.invalid("You already have one called {other.name}.")
+      fail calls.invalid("You already have one called {isolated(other.name)}.")
     }
 
     if details.origins.first_where(origin => origin.id == other_id)?.seconds is some(seconds) {
@@ -97,7 +98,7 @@ export mutation delete(
   uses = access.count_own_parts_using(db, viewer, id)
   if uses > 0 {
     songs = uses.with_noun("song", "songs")
-    fail calls.invalid("You play {name} on {songs}. Pick something else there first.")
+    fail calls.invalid("You play {isolated(name)} on {songs}. Pick something else there first.")
   }
 
   db.setups.remove((band_id, user.id, id))

@@ -3,6 +3,7 @@ import calls { Edit, Seen }
 import server/backend { Tx, User }
 import server/private_rows { Private }
 import ../share/clock { Length }
+import ../share/direction { isolated }
 import ../share/names
 import ./access { Viewer }
 import ./limits
@@ -60,7 +61,7 @@ fn save(edit db: State, leader: Viewer, id: Str, details: SongDetails) {
   title_key = names.key(title)
   for (other_id, other) in repertoire {
     if other_id != id and not keeps_title and names.key(other.title) == title_key {
-      fail calls.invalid("The band already has a song called {other.title}.")
+      fail calls.invalid("The band already has a song called {isolated(other.title)}.")
     }
   }
 

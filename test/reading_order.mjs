@@ -100,29 +100,31 @@ async function checkTheSampleShow() {
   await rename(bo, "Bo\u202e");
   for (let number = 1; number <= 12; number++) await addSong(`Song ${number}`, "3:00");
   await tab.visit(show);
-  assert.deepEqual(await read(".alert span"), [
+  assert.equal(
+    (await read(".alert span")).join(" "),
     "Parts are missing from Ann for 12 songs, Bo for 12 songs, and Cy for 12 songs, so these figures may change.",
-  ]);
+  );
 }
 
 // Writes a name's letters in Hebrew ones.
 const inHebrew = (name) => name.toLowerCase().replace(/[a-z]/g, (it) => String.fromCharCode(it.charCodeAt(0) - 97 + 0x5d0));
 
 const oddNames = [
-  inHebrew,
+  (name) => ` ${inHebrew(name)} `,
   (name) => `${name} ٣٠`,
   (name) => `\u202e${name}\u202e`,  // overrides
   (name) => `${name}!\u202b\u2067\u2067`,  // an embedding and isolates that are left open
   (name) => `\u2069${inHebrew(name)}\u2069\u202c`,  // the ends of ones that weren't opened
-  (name) => `\u2029\u0085\u001c${inHebrew(name)}`,  // the ends of paragraphs
+  (name) => `א\u2029ב\u0085ג\u001c${inHebrew(name)}`,  // the ends of paragraphs
   (name) => `\u200f${name}!\u061c`,  // invisible right-to-left characters
   (name) => ["\u202d", ...inHebrew(name)].join("\u200e\u3164"),  // invisible left-to-right ones
 ];
 
-// Hebrew words read from right to left, and everything else in the line from left to right.
+// Hebrew words read from right to left, and everything else in the line from left to right. A control
+// character in such a word is shown as U+FFFD.
 function assertUsualOrder(letters, where) {
   const drawn = fromTheLeft(letters).trim();
-  const expected = spell(letters).replace(/[א-ת]+( +[א-ת]+)*/g, backward).trim();
+  const expected = spell(letters).replace(/[א-ת]+([ \ufffd]+[א-ת]+)*/g, backward).trim();
   assert.equal(drawn, expected, `At ${where}, "${expected}" is drawn as "${drawn}".`);
 }
 
@@ -136,10 +138,14 @@ function unfold() {
   }
 }
 
-// A step is something to click, or a field and what to type in it. The last is only waited for.
+// A step is something to click, a field and what to type in it, or a function. The last is only
+// waited for.
 async function check(path, ...steps) {
   await tab.visit(path);
-  for (const step of steps.slice(0, -1)) await (Array.isArray(step) ? tab.type(...step) : tab.click(step));
+  for (const step of steps.slice(0, -1)) {
+    await (Array.isArray(step) ? tab.type(...step) : typeof step === "function" ? step() : tab.click(step));
+  }
+
   await tab.shows(steps.at(-1) ?? "h1");
   await tab.run(unfold);
   for (const line of await tab.run(drawnLines, "body")) assertUsualOrder(line, `${path} ${steps}`);
@@ -158,7 +164,8 @@ async function checkEveryScreen() {
   const named = (name) => `\u202e${name}-${inHebrew(name)}`;
   const { band_id, show_id, code, songs, addSong, show, sheets } = await theCellar(named);
   await addSong("Gale", "3:00");
-  await ann("breaks/add", { band_id, show_id, song_id: songs[3], details: { name: named("Interval"), length: "0:05" } });
+  const interval = { name: named("Interval"), length: "0:05" };
+  const break_id = await ann("breaks/add", { band_id, show_id, song_id: songs[3], details: interval });
   await rename(cy, named("Bo"));
   const [piano, organ] = await ann("setups/mine", { band_id });
   const now = { ...organ.details, origins: [{ id: piano.id, seconds: 9 }] };
@@ -180,6 +187,28 @@ async function checkEveryScreen() {
   for (const number of [1, 2]) await check(`${band}/players`, "li:last-child [aria-label^=More]", item(number), "dialog");
   await ann("orders/remove_row", { band_id, show_id, row_id: songs[0] });
   await check(show, ["[aria-label='Add a song']", " "], "[role=option]");
+
+  // Each name is changed elsewhere while it's being edited, and the form quotes the new one.
+  const theirs = named("Theirs");
+  const change = (was, field) => ({ change: { was, now: field ? { ...was, [field]: theirs } : theirs } });
+  const [anchor] = await ann("songs/list", { band_id });
+  const [setup] = await ann("setups/mine", { band_id });
+  const details = await ann("shows/one", { band_id, id: show_id });
+  for (const [path, opening, call, args] of [
+    ["/account", [], "account/rename", change(named("Ann"))],
+    [`${band}/players`, [], "bands/rename", change(named("Night Owls"))],
+    [`${band}/songs`, ["[aria-label^=Edit]"], "songs/update", { id: anchor.id, ...change(anchor.details, "title") }],
+    [`${band}/parts`, ["[aria-label^=Edit]"], "setups/update", { id: setup.id, ...change(setup.details, "name") }],
+    [show, ["[aria-label^=Edit]"], "breaks/update", { show_id, id: break_id, ...change(interval, "name") }],
+    [show, ["[aria-label='More for this show']", item(1)], "shows/update", { id: show_id, ...change(details, "name") }],
+  ]) {
+    const form = opening.length > 0 ? "dialog form" : "main form";
+    const meanwhile = () => ann(call, call === "account/rename" ? args : { band_id, ...args });
+    await check(path, ...opening, [`${form} input`, "!"], meanwhile, `${form} button:not([type=button])`, `${form} [role=alert] button`);
+  }
+
+  // What was typed in that last dialog is quoted on coming back.
+  await check(show, ".floating-notices");
 
   await tab.signInAs(admin);
   for (const path of ["/people", `/join/${band_id}/${code}`]) await check(path);

@@ -3,6 +3,7 @@ import editing { Draft }
 import widgets/toasts
 import ../../src/account { UserName }
 import ./layout { Field, Shell }
+import ./quoting_notices { QuotingNotices }
 
 view AccountScreen() at "/account" in Shell {
   live is_staff = await Server.account.is_staff()
@@ -59,6 +60,7 @@ view NameForm(name: UserName) {
     }
   >
     <Field label="Name" value={edit @draft} required autocomplete="name"/>
+    <QuotingNotices/>
     <button class="primary">"Change name"</button>
   </form>
 }

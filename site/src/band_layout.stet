@@ -1,6 +1,7 @@
 // Goes around a band's screens, with its name and the links between them.
 import icons { Icon }
 import router
+import ../../share/direction { isolated }
 import ../../src/bands
 import ./layout { Shell }
 import ../../src/parts
@@ -11,7 +12,7 @@ pub view BandLayout(band_id: Text, children: view()) at "/bands/{band_id}" in Sh
   live section = router.segments().get(2) else "shows"
 
   <div class="band-bar">
-    <strong>{@band.name}</strong>
+    <strong>{isolated(@band.name)}</strong>
     <nav aria-label="Band">
       <a href="/bands/{band_id}" aria-current={if @section == "shows" { "page" }}>
         <Icon name={icons.list_music}/>

@@ -2,9 +2,11 @@
 import calls
 import editing { Draft }
 import router
+import ../../share/direction { isolated }
 import ../../src/bands { ListedBand }
 import ../../src/players
 import ./layout { confirm_loss, Field }
+import ./quoting_notices { QuotingNotices }
 
 pub view LeaderSettings(band: ListedBand) {
   var draft = Draft.of(band.name)
@@ -14,7 +16,7 @@ pub view LeaderSettings(band: ListedBand) {
     skip if running
 
     detail = "Its songs, its shows and everyone's parts will be deleted for good."
-    if await confirm_loss("Delete {band.name}?", detail, "Delete") {
+    if await confirm_loss("Delete {isolated(band.name)}?", detail, "Delete") {
       await Server.bands.delete(@decision.seen)
       router.push("/")
     }
@@ -27,6 +29,7 @@ pub view LeaderSettings(band: ListedBand) {
     on.submit={await Server.bands.rename(band.id, form)}
   >
     <Field label="Band name" value={edit @draft} required/>
+    <QuotingNotices/>
     <div class="row">
       <button>"Rename"</button>
       <button type="button" class="ghost end" on.click={delete()}>"Delete the band"</button>
@@ -40,7 +43,7 @@ pub view LeaveCard(band: ListedBand) {
     <button
       on.click={
         detail = "You'll need an invitation link to come back."
-        if await confirm_loss("Leave {band.name}?", detail, "Leave") {
+        if await confirm_loss("Leave {isolated(band.name)}?", detail, "Leave") {
           await Server.players.leave(band.id)
           router.push("/")
         }

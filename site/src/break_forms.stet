@@ -1,9 +1,11 @@
 // The dialogs that add a break and edit one.
 import editing { Draft }
 import widgets/dialog
+import ../../share/direction { isolated }
 import ../../src/breaks { BreakDetails }
 import ../../src/set_lists { Entry }
 import ./layout { Field }
+import ./quoting_notices { QuotingNotices }
 
 pub view NewBreakDialog(band_id: Str, show_id: Str, song: Entry, on.close) {
   var draft = Draft<BreakDetails>.blank().preset((edit new) => new.name.set("Interval"))
@@ -17,7 +19,7 @@ pub view NewBreakDialog(band_id: Str, show_id: Str, song: Entry, on.close) {
         on.close()
       }
     >
-      <h2>"Add a break after “{song.title}”"</h2>
+      <h2>"Add a break after “{isolated(song.title)}”"</h2>
       <BreakFields details={edit @draft}/>
       <footer>
         <button type="button" on.click={on.close()}>"Cancel"</button>
@@ -41,6 +43,7 @@ pub view BreakEditor(band_id: Str, show_id: Str, entry: Entry, on.close) {
     >
       <h2>"Edit the break"</h2>
       <BreakFields details={edit @draft}/>
+      <QuotingNotices/>
       <footer>
         <button type="button" on.click={on.close()}>"Cancel"</button>
         <button class="primary">"Save"</button>

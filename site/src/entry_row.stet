@@ -3,6 +3,7 @@
 import icons { Icon }
 import locale
 import ../../share/clock { as_clock }
+import ../../share/direction { isolated, isolated_player }
 import ../../src/set_lists { Cue, Entry, ShownChange }
 import ./badges { ChangeBadges }
 import ./sets { break_seconds, breaks_in, songs_in }
@@ -17,7 +18,7 @@ pub view EntryRow(entry: Entry, shown: [Entry], children: view()) {
     <div class="entry">
       <div class="break">
         <Icon name={icons.coffee}/>
-        <div class="titled"><strong>{entry.title}</strong></div>
+        <div class="titled"><strong>{isolated(entry.title)}</strong></div>
         <span class="length">"{entry.length}"</span>
         children()
       </div>
@@ -52,8 +53,8 @@ view SongRow(entry: Entry, number: Int, breaks: [Entry], children: view()) {
     <div class="song">
       <span class="position">"{number}"</span>
       <div class="titled">
-        <strong>{entry.title}</strong>
-        <small>{entry.note}</small>
+        <strong>{isolated(entry.title)}</strong>
+        <small>{isolated(entry.note)}</small>
         if not @sitting_out.is_empty() {
           <small class="sitting-out">"Without {@sitting_out}"</small>
         }
@@ -64,7 +65,9 @@ view SongRow(entry: Entry, number: Int, breaks: [Entry], children: view()) {
   </div>
 }
 
-fn names(cues: [Cue]) -> Text { locale.list(cues.map(cue => cue.player_name)) }
+fn names(cues: [Cue]) -> Text {
+  locale.list(cues.map(cue => isolated_player(cue.player_name)))
+}
 
 // This is one line, which opens to show everyone's changes.
 view Gap(entry: Entry, breaks: [Entry]) {
@@ -86,7 +89,7 @@ view Gap(entry: Entry, breaks: [Entry]) {
       for cue in @slowest_first {
         change = cue.change else continue
         <p class="change">
-          <span class="who">{cue.player_name}</span>
+          <span class="who">{isolated_player(cue.player_name)}</span>
           <ChangeBadges change={change}/>
           <span class="takes">{time_taken(change, entry, breaks)}</span>
         </p>

@@ -1,6 +1,7 @@
 // The first screen has a person's bands and their coming shows, and a form to start another band.
 import icons { Icon }
 import router
+import ../../share/direction { isolated }
 import ../../src/bands { ListedBand }
 import ./layout { Shell }
 import ./show_tile { ShowTile }
@@ -50,7 +51,7 @@ view HomeScreen() at "/" in Shell {
 
 view BandTile(band: ListedBand) {
   <li class="card tile">
-    <h2><a href="/bands/{band.id}">{band.name}</a></h2>
+    <h2><a href="/bands/{band.id}">{isolated(band.name)}</a></h2>
     <p class="row muted">
       {band.player_count.with_noun("player", "players")}
       if band.is_leader { <span class="badge primary">"You lead"</span> }

@@ -4,7 +4,9 @@ import icons { Icon }
 import widgets/dialog
 import widgets/toasts
 import widgets/tooltips
+import ../../share/direction { isolated, without_hidden_direction }
 import ../../src/account
+import ./quoting_notices { QuotingNotices }
 import ./sign_in { SignInAgain }
 
 // Goes around every screen.
@@ -15,6 +17,7 @@ pub view Layout(children: view()) {
   // An invisible screen keeps its typing and its scroll position.
   <div class.signed-out={Server.session_ended}>children()</div>
   <dialog.ConfirmDialog/>
+  <QuotingNotices status/>
   <toasts.ToastList/>
   <tooltips.Tooltips/>
 
@@ -43,8 +46,8 @@ pub view Shell(children: view()) in Layout {
       <Brand/>
       <div class="row end">
         <a class="button ghost" href="/account" aria-label="Your account">
-          <Avatar name={@name}/>
-          <span class="wide-only">{@name}</span>
+          <Avatar name={without_hidden_direction(@name)}/>
+          <span class="wide-only">{isolated(@name)}</span>
         </a>
         <button class="ghost" on.click={Server.sign_out("/")}>"Sign out"</button>
       </div>

@@ -1,5 +1,6 @@
 // Where a player says what they play on each song, and how long their changes take.
 import widgets/menus
+import ../../share/direction { isolated }
 import ../../src/parts { OwnPart, Part }
 import ../../src/setups { ListedSetup }
 import ./badges { hue }
@@ -45,7 +46,7 @@ view FillIn(band_id: Str, own: List<ListedSetup>, missing: List<Text>) {
       view label() { "Fill in the rest…" }
       for setup in own {
         <menus.MenuItem on.click={Server.parts.fill_in(band_id, missing, :plays(setup.id))}>
-          "With {setup.details.name}"
+          "With {isolated(setup.details.name)}"
         </menus.MenuItem>
       }
       <menus.MenuItem on.click={Server.parts.fill_in(band_id, missing, :sits_out)}>
@@ -64,7 +65,9 @@ view PartRow(band_id: Str, row: OwnPart, own: List<ListedSetup>) {
   }
 
   <li class.missing={@chosen is none}>
-    <div class="titled"><strong>{row.song.title}</strong><small>{row.song.note}</small></div>
+    <div class="titled">
+      <strong>{isolated(row.song.title)}</strong><small>{isolated(row.song.note)}</small>
+    </div>
     <div class="choices" role="group" aria-label={row.song.title}>
       for number, setup in own {
         is_chosen = @chosen == some(Part.plays(setup.id))
@@ -74,7 +77,7 @@ view PartRow(band_id: Str, row: OwnPart, own: List<ListedSetup>) {
           aria-pressed={is_chosen}
           on.click={Server.parts.set(row.song_id, band_id, :plays(setup.id))}
         >
-          {setup.details.name}
+          {isolated(setup.details.name)}
         </button>
       }
       <button

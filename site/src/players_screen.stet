@@ -4,6 +4,7 @@ import icons { Icon }
 import widgets/dialog
 import widgets/menus
 import widgets/toasts
+import ../../share/direction { isolated_player }
 import ../../src/bands
 import ../../src/players { ListedPlayer }
 import ./badges { PlayerAvatar }
@@ -39,7 +40,7 @@ view PlayerRow(player: ListedPlayer, children: view()) {
   <li>
     <PlayerAvatar name={player.name}/>
     <div>
-      <strong>{player.name}</strong>
+      <strong>{isolated_player(player.name)}</strong>
       if player.is_me { <span class="muted">" (you)"</span> }
     </div>
     if player.is_leader { <span class="badge primary">"Bandleader"</span> }
@@ -52,7 +53,11 @@ view PlayerMenu(band_id: Str, player: ListedPlayer) {
     skip if running
 
     detail = "You'll stay on as a player, and only they can give it back."
-    if await dialog.confirm("Make {player.name} the bandleader?", detail, accept: "Hand over") {
+    if await dialog.confirm(
+      "Make {isolated_player(player.name)} the bandleader?",
+      detail,
+      accept: "Hand over",
+    ) {
       await Server.players.hand_over(band_id, player.id)
     }
   }
@@ -61,7 +66,7 @@ view PlayerMenu(band_id: Str, player: ListedPlayer) {
     skip if running
 
     detail = "Their changes will stop counting, and the invitation link will be replaced."
-    if await confirm_loss("Remove {player.name}?", detail, "Remove") {
+    if await confirm_loss("Remove {isolated_player(player.name)}?", detail, "Remove") {
       await Server.players.remove(band_id, player.id)
     }
   }

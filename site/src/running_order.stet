@@ -4,6 +4,7 @@ import icons { Icon }
 import extra/sortable { Sortable }
 import widgets/combobox
 import ../../share/adding { ChosenSet, goes_before_closer }
+import ../../share/direction { isolated }
 import ../../share/moves { Move, moved }
 import ../../src/breaks
 import ../../src/orders
@@ -129,8 +130,7 @@ pub view OrderToolbar(
   var typed = ""
   live row_ids = list.entries.map(entry => entry.id)
   live decision = calls.deciding_on(@row_ids)
-  live offered =
-    song_search.matching(repertoire.filter(song => not @row_ids.has(song.id)), @typed)
+  live offered = song_search.matching(repertoire.filter(song => not @row_ids.has(song.id)), @typed)
 
   // A song goes in the last set, unless the leader has chosen another that's still there.
   var chosen: ChosenSet? = none
@@ -172,7 +172,7 @@ pub view OrderToolbar(
           )
         }
       >
-        view row(song) { "{song.details.title} ({song.details.length})" }
+        view row(song) { "{isolated(song.details.title)} ({song.details.length})" }
       </combobox.Combobox>
     </div>
     if @has_breaks {

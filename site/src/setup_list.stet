@@ -3,9 +3,11 @@ import calls
 import editing { Draft }
 import icons { Icon }
 import widgets/dialog
+import ../../share/direction { isolated }
 import ../../src/setups { ListedSetup }
 import ./badges { SetupBadge }
 import ./layout { Field }
+import ./quoting_notices { QuotingNotices }
 
 pub view SetupList(band_id: Str, own: List<ListedSetup>) {
   <div class="card stack">
@@ -42,7 +44,7 @@ pub view SetupList(band_id: Str, own: List<ListedSetup>) {
 }
 
 fn name_of(own: [ListedSetup], id: Str) -> Text {
-  own.first_where(setup => setup.id == id)?.details.name else ""
+  isolated(own.first_where(setup => setup.id == id)?.details.name else "")
 }
 
 view SetupRow(band_id: Str, setup: ListedSetup, own: List<ListedSetup>) {
@@ -88,7 +90,7 @@ view SetupEditor(band_id: Str, setup: ListedSetup, own: List<ListedSetup>, on.cl
         on.close()
       }
     >
-      <h2>{setup.details.name}</h2>
+      <h2>{isolated(setup.details.name)}</h2>
       <Field label="Name" value={edit @draft.name} required autocomplete="off"/>
       <Field
         label="Usual seconds to change to it"
@@ -109,6 +111,7 @@ view SetupEditor(band_id: Str, setup: ListedSetup, own: List<ListedSetup>, on.cl
           placeholder={@draft.seconds.text()}
         />
       }
+      <QuotingNotices/>
       <footer>
         <button type="button" on.click={on.close()}>"Cancel"</button>
         <button class="primary">"Save"</button>

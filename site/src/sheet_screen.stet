@@ -3,6 +3,7 @@
 import icons { Icon }
 import locale
 import ../../share/clock { as_clock }
+import ../../share/direction { isolated, isolated_player }
 import ../../src/set_lists { Cue, Entry, SetList, ShownChange, ShownSetup }
 import ../../src/shows
 import ./badges { SetupBadge }
@@ -30,7 +31,7 @@ view SheetScreen(
           href="/bands/{band_id}/shows/{show_id}/sheets/{player.id}"
           aria-current={if player.id == player_id { "page" }}
         >
-          {player.name}
+          {isolated_player(player.name)}
         </a>
       }
     </div>
@@ -38,8 +39,14 @@ view SheetScreen(
   </nav>
   if @list.players.find_where(player => player.id == player_id) is some(who) {
     <MissingParts band_id={band_id} players={@list.players}/>
-    <title>"{@list.players[who].name}'s sheet for {@details.name}"</title>
-    <Sheet list={@list} who={who} occasion="{@details.name} · {locale.date(@details.date, :long)}"/>
+    <title>
+      "{isolated_player(@list.players[who].name)}'s sheet for {isolated(@details.name)}"
+    </title>
+    <Sheet
+      list={@list}
+      who={who}
+      occasion="{isolated(@details.name)} · {locale.date(@details.date, :long)}"
+    />
   } else {
     <p class="empty">"That player is no longer in the band."</p>
   }
@@ -53,9 +60,11 @@ view Sheet(list: SetList, who: Size, occasion: Str) {
 
   <article class="stage-sheet">
     <header>
-      <hgroup><h1>"{@player.name}'s sheet"</h1><p>{occasion}</p></hgroup>
+      <hgroup><h1>"{isolated_player(@player.name)}'s sheet"</h1><p>{occasion}</p></hgroup>
       <p class="summary">
-        if first_setup(list.entries, who) is some(setup) { "Start with " <b>{setup.name}</b> " · " }
+        if first_setup(list.entries, who) is some(setup) {
+          "Start with " <b>{isolated(setup.name)}</b> " · "
+        }
         {@player.change_count.with_noun("change", "changes")}
       </p>
     </header>
@@ -88,7 +97,7 @@ view SetStart(number: Int, setup: ShownSetup?) {
   <div class="set-start">
     <h2>"Set {number}"</h2>
     if setup is some(first) {
-      <p class="summary">"Start set {number} with " <b>{first.name}</b></p>
+      <p class="summary">"Start set {number} with " <b>{isolated(first.name)}</b></p>
     }
   </div>
 }
@@ -96,7 +105,7 @@ view SetStart(number: Int, setup: ShownSetup?) {
 view BreakLine(entry: Entry) {
   <div class="line interval">
     <span class="position"><Icon name={icons.coffee}/></span>
-    <div class="titled"><strong>{entry.title}</strong></div>
+    <div class="titled"><strong>{isolated(entry.title)}</strong></div>
     <span class="part">"Break for {entry.length}"</span>
   </div>
 }
@@ -104,7 +113,9 @@ view BreakLine(entry: Entry) {
 view SongLine(entry: Entry, cue: Cue, number: Int) {
   <div class="line" class.resting={cue.part is :sits_out}>
     <span class="position">"{number}"</span>
-    <div class="titled"><strong>{entry.title}</strong><small>{entry.note}</small></div>
+    <div class="titled">
+      <strong>{isolated(entry.title)}</strong><small>{isolated(entry.note)}</small>
+    </div>
     <span class="part">
       match cue.part {
         :plays(setup) => <SetupBadge name={setup.name} number={setup.number}/>
@@ -122,9 +133,9 @@ view ChangeMark(entry: Entry, cue: Cue, change: ShownChange) {
   <div class="mark" class.holds-up={cue.causes_pause}>
     <Icon name={icons.repeat_2}/>
     <div>
-      <b>"Change from {change.from.name} to {change.to.name}"</b>
+      <b>"Change from {isolated(change.from.name)} to {isolated(change.to.name)}"</b>
       <p>
-        if change.time_off > 0 { "Start now, for “{entry.title}”. " }
+        if change.time_off > 0 { "Start now, for “{isolated(entry.title)}”. " }
         "Takes {change.seconds} s, "
         if cue.causes_pause {
           "and the band waits {as_clock(entry.pause)} for you."

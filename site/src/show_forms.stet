@@ -4,6 +4,7 @@ import router
 import widgets/dialog
 import ../../src/shows { ShowDetails }
 import ./layout { Field }
+import ./quoting_notices { QuotingNotices }
 
 pub view NewShowDialog(band_id: Str, copy_of: Text? = none, on.close) {
   var draft = Draft<ShowDetails>.blank()
@@ -44,6 +45,7 @@ pub view ShowEditor(band_id: Str, show_id: Str, details: ShowDetails, on.close) 
     >
       <h2>"Edit the show"</h2>
       <ShowFields show={edit @draft}/>
+      <QuotingNotices/>
       <footer>
         <button type="button" on.click={on.close()}>"Cancel"</button>
         <button class="primary">"Save"</button>

@@ -4,6 +4,7 @@ import icons { Icon }
 import locale
 import router
 import widgets/menus
+import ../../share/direction { isolated }
 import ../../src/bands
 import ../../src/set_lists
 import ../../src/shows { ShowDetails }
@@ -25,10 +26,10 @@ view ShowScreen(band_id: Text, show_id: Text) at "/bands/{band_id}/shows/{show_i
   live advice = await Server.suggestions.for_show(band_id, show_id)
   live repertoire = await Server.songs.list(band_id)
 
-  <title>{@details.name}</title>
+  <title>{isolated(@details.name)}</title>
   <header>
     <hgroup>
-      <h1>{@details.name}</h1>
+      <h1>{isolated(@details.name)}</h1>
       <p>{locale.date(@details.date, :full)}</p>
     </hgroup>
     <div class="row">
@@ -94,7 +95,11 @@ view ShowMenu(band_id: Str, show_id: Str, details: ShowDetails) {
   action delete() {
     skip if running
 
-    if await confirm_loss("Delete {details.name}?", "The songs and parts will stay.", "Delete") {
+    if await confirm_loss(
+      "Delete {isolated(details.name)}?",
+      "The songs and parts will stay.",
+      "Delete",
+    ) {
       await Server.shows.delete(band_id, show_id, @decision.seen)
       router.push("/bands/{band_id}")
     }

@@ -2,6 +2,7 @@
 import icons { Icon }
 import locale
 import ../../share/clock { as_clock }
+import ../../share/direction { isolated, isolated_player }
 import ../../src/set_lists { PlayerTotals, SetList }
 import ./badges { PlayerAvatar }
 import ./sets { break_seconds, breaks_in, songs_in }
@@ -19,7 +20,7 @@ pub view Totals(list: SetList, slot_minutes: Int?) {
     <div>
       <dt>"Longest pause"</dt>
       <dd>{as_clock(@longest?.pause else 0)}</dd>
-      if @longest is some(entry) { <dd>"before {entry.title}"</dd> }
+      if @longest is some(entry) { <dd>"before {isolated(entry.title)}"</dd> }
     </div>
     <div>
       <dt>"Music"</dt>
@@ -55,7 +56,7 @@ pub view MissingParts(band_id: Str, players: List<PlayerTotals>) {
 
   // A count in parentheses would read as a player's number.
   live who = locale.list(@behind.map(player => {
-    "{player.name} for {player.missing_count.with_noun("song", "songs")}"
+    "{isolated_player(player.name)} for {player.missing_count.with_noun("song", "songs")}"
   }))
 
   if @behind.is_empty() { return }
@@ -77,7 +78,7 @@ pub view WhoWeWaitFor(band_id: Str, show_id: Str, list: SetList) {
         <li>
           <PlayerAvatar name={player.name}/>
           <div>
-            <strong>{player.name}</strong>
+            <strong>{isolated_player(player.name)}</strong>
             <small>{player.change_count.with_noun("change", "changes")}</small>
           </div>
           <b class="number" class.silence={player.silence_caused > 0}>
@@ -87,7 +88,7 @@ pub view WhoWeWaitFor(band_id: Str, show_id: Str, list: SetList) {
             class="button ghost icon small"
             href="/bands/{band_id}/shows/{show_id}/sheets/{player.id}"
             aria-label="{player.name}'s sheet"
-            data-tip="{player.name}'s sheet"
+            data-tip="{isolated_player(player.name)}'s sheet"
           >
             <Icon name={icons.file_music}/>
           </a>

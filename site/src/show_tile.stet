@@ -1,6 +1,7 @@
 // A show in a list of them, with its silences and breaks in miniature.
 import locale
 import ../../share/clock { as_clock }
+import ../../share/direction { isolated }
 import ../../src/overviews { ListedShow }
 import ./scale { drawn_break }
 import ./show_summary { against_slot }
@@ -13,8 +14,8 @@ pub view ShowTile(show: ListedShow, names_band: Bool = false) {
   live song_count = show.stretches.count(stretch => not stretch.is_break)
 
   <li class="card tile">
-    if names_band { <small class="primary">{show.band_name}</small> }
-    <h3><a href="/bands/{show.band_id}/shows/{show.id}">{show.details.name}</a></h3>
+    if names_band { <small class="primary">{isolated(show.band_name)}</small> }
+    <h3><a href="/bands/{show.band_id}/shows/{show.id}">{isolated(show.details.name)}</a></h3>
     <p class="muted">{locale.date(show.details.date, :full)}</p>
     <div class="strip" aria-hidden="true">
       for at, stretch in show.stretches key at {

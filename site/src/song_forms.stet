@@ -3,6 +3,7 @@ import editing { Draft }
 import widgets/dialog
 import ../../src/songs { ListedSong, SongDetails }
 import ./layout { Field }
+import ./quoting_notices { QuotingNotices }
 
 pub view NewSongForm(band_id: Str) {
   var draft = Draft<SongDetails>.blank()
@@ -36,6 +37,7 @@ pub view SongEditor(band_id: Str, song: ListedSong, on.close) {
     >
       <h2>"Edit song"</h2>
       <SongFields song={edit @draft} title_id="edited-title"/>
+      <QuotingNotices/>
       <footer>
         <button type="button" on.click={on.close()}>"Cancel"</button>
         <button class="primary">"Save"</button>

@@ -4,6 +4,7 @@ import fields
 import icons { Icon }
 import extra/data_table
 import ../../share/clock { as_clock }
+import ../../share/direction { isolated, isolated_player }
 import ../../share/names { single_spaced }
 import ../../src/bands
 import ../../src/overviews { PlayerParts }
@@ -30,7 +31,7 @@ fn columns(players: [PlayerParts], is_leader: Bool) -> List<data_table.Column> {
     data_table.column("seconds", "Length", searchable: false),
   ]
   for player in players {
-    all.push(data_table.column(player.id, player.name, has_data: false))
+    all.push(data_table.column(player.id, isolated_player(player.name), has_data: false))
   }
 
   if is_leader { all.push(data_table.actions_column("Actions", width: 96)) }
@@ -62,7 +63,9 @@ view SongsScreen(band_id: Text) at "/bands/{band_id}/songs" in BandLayout {
     view cell(row, field) {
       song = @repertoire.first_where(it => it.id == row.id) else return
       match field {
-        "title" => <div class="titled"><strong>{row.title}</strong><small>{row.note}</small></div>
+        "title" => <div class="titled">
+          <strong>{isolated(row.title)}</strong><small>{isolated(row.note)}</small>
+        </div>
         "seconds" => "{as_clock(row.seconds)}"
         "actions" => <div class="row-buttons"><SongButtons band_id={band_id} song={song}/></div>
         else => <PartCell part={@players.first_where(it => it.id == field)?.parts.get(row.id)}/>
@@ -93,7 +96,7 @@ view SongButtons(band_id: Str, song: ListedSong) {
     aria-label="Delete {@title}"
     on.click={
       detail = "It will come off every set list, and everyone's part in it will be deleted."
-      if await confirm_loss("Delete {@title}?", detail, "Delete") {
+      if await confirm_loss("Delete {isolated(@title)}?", detail, "Delete") {
         await Server.songs.delete(band_id, @decision.seen)
       }
     }

@@ -3,6 +3,7 @@ import calls
 import icons { Icon }
 import locale
 import ../../share/clock { as_clock }
+import ../../share/direction { isolated }
 import ../../src/set_lists { SetList }
 import ../../src/suggestions { Advice, End, Suggestion }
 import ./sets
@@ -64,13 +65,14 @@ pub view SuggestionCard(
 }
 
 fn instruction(suggestion: Suggestion) -> Text {
+  title = isolated(suggestion.title)
   before = suggestion.follows else {
-    set_number = suggestion.set_number else return "Open with “{suggestion.title}”"
-    return "Open set {set_number} with “{suggestion.title}”"
+    set_number = suggestion.set_number else return "Open with “{title}”"
+    return "Open set {set_number} with “{title}”"
   }
 
   direction = if suggestion.move.to < suggestion.move.from { "up" } else { "down" }
-  "Move “{suggestion.title}” {direction} to number {suggestion.number}, after “{before}”"
+  "Move “{title}” {direction} to number {suggestion.number}, after “{isolated(before)}”"
 }
 
 view AcceptButton(band_id: Str, show_id: Str, suggestion: Suggestion) {
@@ -102,6 +104,6 @@ view Pin(
       checked={@sent?.args.is_pinned else is_pinned}
       on.change={Server.suggestions.pin(band_id, show_id, end, checked)}
     />
-    "Keep the {end.name}{if titles.size > 1 { "s" } else { "" }} ({locale.list(titles)})"
+    "Keep the {end.name}{if titles.size > 1 { "s" } else { "" }} ({locale.list(titles.map(title => isolated(title)))})"
   </label>
 }

@@ -2,6 +2,7 @@
 import calls { Seen }
 import widgets/combobox
 import widgets/dialog
+import ../../share/direction { isolated }
 import ../../src/orders
 import ../../src/set_lists { Entry }
 import ../../src/songs { ListedSong }
@@ -21,7 +22,7 @@ pub view SwapDialog(
   live numbered = shown.filter(entry => not entry.is_break)
 
   <dialog.Dialog class="swap" aria-label="Swap a song" on.close={on.close()}>
-    <h2>"Swap “{song.title}” for…"</h2>
+    <h2>"Swap “{isolated(song.title)}” for…"</h2>
     <combobox.Combobox
       aria-label="Song to swap for"
       placeholder="Search the band's songs…"
@@ -39,7 +40,7 @@ pub view SwapDialog(
       }
     >
       view row(other) {
-        <span class="titled">"{other.details.title} ({other.details.length})"</span>
+        <span class="titled">"{isolated(other.details.title)} ({other.details.length})"</span>
         if @numbered.find_where(entry => entry.id == other.id) is some(at) {
           " " <span class="badge">"Number {at + 1}"</span>
         }

@@ -1,6 +1,7 @@
 // The whole show drawn to scale, with a lane for each player and the silences and breaks across
 // them all.
 import ../../share/clock { as_clock }
+import ../../share/direction { isolated, isolated_player }
 import ../../src/set_lists { Entry, SetList }
 import ./badges { hue }
 import ./scale { Scale }
@@ -18,13 +19,13 @@ pub view Timeline(list: SetList) {
         <div class="lane titles">
           <Gaps list={list} scale={@scale} names_breaks={true}/>
           for at, entry in @songs {
-            <RowSpan scale={@scale} entry={entry} title={entry.title}>
-              "{at + 1}. {entry.title}"
+            <RowSpan scale={@scale} entry={entry} title={isolated(entry.title)}>
+              "{at + 1}. {isolated(entry.title)}"
             </RowSpan>
           }
         </div>
         for who, player in list.players {
-          <span class="lane-name">{player.name}</span>
+          <span class="lane-name">{isolated_player(player.name)}</span>
           <Lane list={list} scale={@scale} who={who}/>
         }
       </div>
@@ -51,9 +52,9 @@ view Lane(list: SetList, scale: Scale, who: Size) {
           scale={scale}
           entry={entry}
           class="playing hue-{hue(setup.number)}"
-          title={setup.name}
+          title={isolated(setup.name)}
         >
-          {setup.name}
+          {isolated(setup.name)}
         </RowSpan>
         :sits_out => <RowSpan scale={scale} entry={entry} class="out"/>
         :not_entered => <RowSpan scale={scale} entry={entry} class="unknown">"Not entered"</RowSpan>
@@ -68,8 +69,13 @@ view Lane(list: SetList, scale: Scale, who: Size) {
 
 view Gaps(list: SetList, scale: Scale, names_breaks: Bool = false) {
   for entry in list.entries if entry.is_break {
-    <RowSpan scale={scale} entry={entry} class="rest" title="{entry.title}, {entry.length}">
-      if names_breaks { {entry.title} }
+    <RowSpan
+      scale={scale}
+      entry={entry}
+      class="rest"
+      title="{isolated(entry.title)}, {entry.length}"
+    >
+      if names_breaks { {isolated(entry.title)} }
     </RowSpan>
   }
   for entry in list.entries if entry.pause > 0 {
@@ -78,7 +84,7 @@ view Gaps(list: SetList, scale: Scale, names_breaks: Bool = false) {
       start={entry.start - entry.pause}
       seconds={entry.pause}
       class="hush"
-      title="{as_clock(entry.pause)} before {entry.title}"
+      title="{as_clock(entry.pause)} before {isolated(entry.title)}"
     />
   }
 }

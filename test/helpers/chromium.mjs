@@ -47,13 +47,15 @@ export async function openTab() {
     return result.value;
   }
 
-  // Waits until something matches and is visible, and returns where its middle is.
-  const shows = (selector) => waitFor(selector, () => run((selector) => {
+  // Waits until something matches, is visible and holds still, and returns where its middle is.
+  const shows = (selector) => waitFor(selector, () => run(async (selector) => {
     const element = [...document.querySelectorAll(selector)].find((it) => it.checkVisibility());
     if (!element) return null;
-    element.scrollIntoView({ block: "nearest", behavior: "instant" });
+    element.scrollIntoView({ block: "center", behavior: "instant" });
+    const first = element.getBoundingClientRect();
+    for (const _ of [1, 2]) await new Promise(requestAnimationFrame);
     const { x, y, width, height } = element.getBoundingClientRect();
-    return { x: x + width / 2, y: y + height / 2 };
+    return x === first.x && y === first.y && { x: x + width / 2, y: y + height / 2 };
   }, selector));
 
   async function click(selector) {
