@@ -104,6 +104,13 @@ async function checkTheSampleShow() {
     (await read(".alert span")).join(" "),
     "Parts are missing from Ann for 12 songs, Bo for 12 songs, and Cy for 12 songs, so these figures may change.",
   );
+
+  await rename(bo, "Bo");
+  for (const name of ["Bo\u200b", "Bo\u202e", "B\u00ado"]) {
+    await rename(cy, name);
+    await tab.visit(`/bands/${band_id}/players`);
+    assert.deepEqual(await read(".players strong"), ["Ann", "Bo", "Bo (2)"]);
+  }
 }
 
 // Writes a name's letters in Hebrew ones.
