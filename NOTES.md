@@ -11,6 +11,7 @@ Who may see and do what:
 - A band has one leader, who is one of its players. Only the leader changes the band, its songs, its shows, their order and their breaks, or removes another player.
 - A band is never handed to a disabled account, and nobody can take one over, even if its leader is disabled.
 - No two players of a band are shown under the same name.
+- No new name or title passes for another by invisible characters.
 - No name, title or note reorders the words, numbers or other names around it, on any screen or in print.
 - Players alone edit their own instruments, change times and parts. Not even the leader can, though a part goes when its song is deleted, and everything goes with the band.
 
@@ -58,5 +59,6 @@ The set list:
 - Every screen, sheet and confirmation of a band uses those numbered names. The link to "Your account" has the person's own name, and so does an invitation for its leader, since a number would tell a stranger what another player is called.
 - A name, title or note reads in the direction of its first letter, so Arabic and Hebrew read from right to left. A player's number stays on the right of their name. Hidden characters that have or set a direction have no effect outside the field where they're typed.
 - Within a band no two songs have the same title, and no player has two setups with the same name, whatever the capitals.
-- Wherever titles or names are compared, sorted or searched, a run of spaces counts as one. A pair that's already saved stays usable: each can be edited and keep its name, but any new name has to be free.
+- Wherever titles or names are compared, sorted or searched, a run of spaces counts as one, and the characters that Unicode calls default-ignorable don't count. A name with only those and spaces is blank. Text is saved as it was typed.
+- A pair of names that's already saved stays usable, and so does a blank one: each can be edited and keep its name, but any new name has to be free and not blank.
 - The limits are 30 bands for a person; 20 players, 300 songs and 200 shows for a band; 12 setups for a player; and 60 songs and 5 breaks for a set list. A break's name has up to 30 characters. A song or a break lasts from 0:01 to 59:59, and a change up to 900 seconds.

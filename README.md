@@ -67,7 +67,7 @@ That a removed break is kept for Undo is only tested, and so is the limit of fiv
 ### Players' names
 The list of players, the songs' table, a set list and its sheets each have the band's current players, and no two under the same name. Of players who share a name, the first to join has it plainly, and each later one has the lowest free number from 2 (src/player_names.stet).
 
-Which names count as the same is only tested, and so is how a number is written. Capitals don't count, and a run of spaces counts as one. **Invisible and look-alike characters can count as different,** so two titles, setups or players can look the same if someone types those.
+Which names count as the same is only tested, and so is how a number is written. Capitals don't count, nor do the invisible characters that Unicode calls default-ignorable, and a run of spaces counts as one. **Look-alike characters count as different,** so two titles, setups or players can look the same if one has, say, a Cyrillic "о" for a Latin "o". Titles or setups that were saved before invisible characters stopped counting can look the same too, until one is renamed.
 
 ### Who may change what
 These hold for every kind of change, including any that's added later, and are checked on every save as well (src/rules.stet).
@@ -97,7 +97,7 @@ That proof of refusal lists today's requests, so a new one has to be added to it
 - That the lists of shows compare each show with its slot.
 - That Undo waits for the leader's latest change, and that "Fill in the rest" enters only what was shown.
 - That people can change their names, that open screens follow, and that an invitation doesn't give its leader's number.
-- The limits, long or repeated names, stray spaces, shows passing at midnight, outdated screens, people acting at once, lost replies, crashes and restarts.
+- The limits, long, blank or repeated names, stray spaces, invisible characters, shows passing at midnight, outdated screens, people acting at once, lost replies, crashes and restarts.
 
 ## What's only checked at run time
 Every save checks that a set list repeats no song, that parts and set lists refer only to songs, breaks and instruments that exist, that a deleted band leaves nothing behind, and that only staff set someone else's name.
@@ -105,7 +105,7 @@ Every save checks that a set list repeats no song, that parts and set lists refe
 ## Finding your way
 src/ is the server: start with state.stet, rules.stet and access.stet. site/ is the page, which starts in site/src/app.stet, and share/ is what both use. After changing a saved type, run `stet accept`.
 
-The page uses Stet's look, data_table, sortable, combobox, dialog, menus, toasts, tooltips, notices, avatar and icons. It leaves out widgets/tabs, since a band's sections and the players' sheets are links with addresses of their own. The timeline is drawn by hand, as there's no part for charts.
+The page uses Stet's look, data_table, sortable, combobox, dialog, menus, toasts, tooltips, notices, avatar and icons. The songs' table has its own search box, since data_table's can only show the text that's searched for, which has no invisible characters. The page leaves out widgets/tabs, since a band's sections and the players' sheets are links with addresses of their own. The timeline is drawn by hand, as there's no part for charts.
 
 The site's admins and staff look after accounts at /people. Admins give roles, and can demote or disable each other. Staff can invite members and disable them.
 

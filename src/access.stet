@@ -4,7 +4,7 @@ import calls
 import extra/text_order
 import server/backend { User }
 import server/private_rows { Private, Reader }
-import ../share/names { single_spaced }
+import ../share/names { plain }
 import ./running_order { RunningOrder }
 import ./state { Band, Part, Setup, Show, Song, State }
 
@@ -80,7 +80,7 @@ pub fn band_by_link(db: State, band_id: Str, code: Str) -> Band {
 pub fn repertoire(db: State, viewer: Viewer) -> List<(Text, Song)> {
   var found =
     db.songs.all().under(viewer.band_id).map(row => (row.key().1, viewer.open(row.value())))
-  text_order.sort_by(edit found, ((_, song)) => single_spaced(song.title))
+  text_order.sort_by(edit found, ((_, song)) => plain(song.title))
   found
 }
 

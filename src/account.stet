@@ -3,6 +3,7 @@ import calls { Edit }
 import server/backend { Password, Session, User }
 import ../share/joining { anyone_may_join }
 import ./account_mail
+import ./new_names { check_not_blank }
 import ./roles { Role }
 import ./state { database, State }
 
@@ -15,7 +16,9 @@ export query my_name(user: User, db: State) -> UserName {
 }
 
 export mutation rename(user: User, edit db: State, change: Edit<UserName>) -> UserName {
-  name = change.over(my_name(user, db))
+  saved = my_name(user, db)
+  name = change.over(saved)
+  check_not_blank(name, 100, was: saved)
   db.names.put(user.id, name)
   name
 }
@@ -36,6 +39,7 @@ export mutation join(
 ) by anyone {
   safe to repeat
 
+  check_not_blank(name, 100)
   if not anyone_may_join { fail calls.forbidden("You need an invitation to join.") }
   account_mail.check_can_send()
   backend.sign_up_with_code(edit session, email, password, code, database, (draft, user) => {

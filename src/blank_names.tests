@@ -35,8 +35,8 @@ fn name_everything(show: SampleShow, name: Str) -> List<Reply> {
     }))),
     ann.post_call(Server.songs.add(band_id, song_details(name, "3:00"))),
     ann.post_call(Server.songs.update(band_id, dusk.id, retitled)),
-    ann.post_call(Server.setups.add(band_id, name, 5)),
     ann.post_call(Server.setups.update(band_id, piano.id, renamed)),
+    ann.post_call(Server.setups.add(band_id, name, 5)),
     ann.post_call(show.editing_break(name, "5:00")),
     ann.post_call(Server.breaks.add(show.id, band_id, dusk.id, break_details(name, "5:00"))),
   ]

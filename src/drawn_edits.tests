@@ -72,7 +72,7 @@ fn player_step(edit band: DrawnBand, step: PlayerStep) {
     }
     :delete_setup => if not player.setups.is_empty() { delete_first_setup(edit band, who) }
     :rename => {
-      name = band.pick(["Ann", "Bo", "bo", "CY", "Bo (2)", "bo  (2)"])
+      name = band.pick(["Ann", "Bo", "bo", "CY", "Bo (2)", "bo  (2)", "Bo\u{200b}", "B\u{ad}o (2)"])
       change_name(client, name)
       band.model.players[who].name = name
     }

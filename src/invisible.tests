@@ -5,14 +5,18 @@ import server/backend
 import server/private_rows { Private }
 import server/scenarios
 import ./account { change_name }
+import ./bands
+import ./breaks
 import ./main { play }
 import ./orders
 import ./players
-import ./sample_band { night_owls, song_details }
+import ./running_order { Break, RunningOrder }
+import ./sample_band { break_details, night_owls, show_details, song_details }
 import ./sample_show { the_cellar }
-import ./setups
+import ./setups { SetupDetails }
+import ./shows
 import ./songs
-import ./state { Song, sample_state }
+import ./state { Setup, Show, Song, sample_state }
 
 with scenarios
 
@@ -51,9 +55,11 @@ test "each form refuses a lone U+200E as blank" with test_tabs {
     for (path, opener, field, other, typed, limit) in [
       (Text("/account"), "", "Name", "", "", 100),
       ("/", "", "Band name", "", "", 80),
+      ("{band}/players", "", "Band name", "", "", 80),
       (band, "New show", "Venue or occasion", "Date", "2027-04-01", 80),
       ("{band}/songs", "", "Title", "Length (m:ss)", "3:00", 80),
       ("{band}/parts", "", "Instrument or tuning", "Seconds to change to it", "5", 30),
+      ("{band}/parts", "Edit Piano", "Name", "", "", 30),
       (at_show, "Add a break after Dusk", "Name", "Length (0:01 to 59:59)", "9:00", 30),
     ] {
       tab.visit(path)
@@ -61,7 +67,7 @@ test "each form refuses a lone U+200E as blank" with test_tabs {
       if other != "" { tab.type(other, typed) }
       tab.type(field, "\u{200e}")
       tab.press_in(field, "enter")
-      expect tab.texts(css(".field-error")) == ["Enter a name of up to {limit} characters."]
+      expect tab.has_text(css("form [role=alert]"), "Enter a name of up to {limit} characters.")
     }
   })
 }
@@ -110,4 +116,33 @@ test "songs that were saved with invisible characters can still be edited or del
   ) fails CallError(e) and e.message.contains("already")
   songs.delete(ann, edit db, "owls", Seen.of(songs.ListedSong { id, details: edited }))
   expect songs.list(ann, db, "owls").size == 3
+}
+
+test "anything else that was saved with a blank name can be edited and keep it" {
+  (ann, name) = (backend.fake_user("ann"), "\u{200e}")
+  var db = sample_state()
+  db.names.put("ann", name)
+  _ = db.bands.update("owls", band => { band.name = name })
+  (gig, moved) = (show_details(name), show_details(name, "2027-04-01"))
+  db.shows.put(("owls", "cellar"), Private("owls", Show {
+    name,
+    date: gig.date,
+    slot_minutes: none,
+  }))
+
+  db.setups.insert(("owls", "ann", "uke"), Private("owls", Setup { name, seconds: 5 }))
+  order = RunningOrder.in_same_order(
+    [],
+    ["rest"],
+    Map.of([0], _ => (Text("rest"), Break { name, seconds: 60 })),
+  )
+  db.put_order("owls", "cellar", order)
+
+  expect account.rename(ann, edit db, Edit.of(name, name)) == name
+  expect bands.rename(ann, edit db, "owls", Edit.of(name, name)) == name
+  expect shows.update(ann, edit db, "owls", "cellar", Edit.of(gig, moved)) == moved
+  slower = Edit.of(SetupDetails { name, seconds: 5 }, SetupDetails { name, seconds: 9 })
+  expect setups.update(ann, edit db, "owls", "uke", slower).seconds == 9
+  longer = Edit.of(break_details(name, "1:00"), break_details(name, "2:00"))
+  expect breaks.update(ann, edit db, "cellar", "owls", "rest", longer).length.seconds == 120
 }

@@ -40,7 +40,13 @@ pub fn ModelBand.present(self) -> List<ModelPlayer> {
 }
 
 fn has_name(players: [ModelPlayer], name: Str) -> Bool {
-  players.any(it => it.name.lower_ascii().words().list() == name.lower_ascii().words().list())
+  players.any(it => words_seen(it.name) == words_seen(name))
+}
+
+// These are the only invisible characters that drawn names have.
+fn words_seen(name: Str) -> List<Text> {
+  seen = name.replace("\u{200b}", "").replace("\u{ad}", "").lower_ascii()
+  seen.words().list().map(word => Text(word))
 }
 
 fn ModelPlayer.shown_setup(self, id: Str) -> ShownSetup {

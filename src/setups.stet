@@ -6,6 +6,7 @@ import ../share/direction { isolated }
 import ../share/names
 import ./access { Viewer }
 import ./limits
+import ./new_names { check_not_blank }
 import ./state { ChangeSeconds, Setup, SetupName, State }
 
 // Another of the player's setups. If `seconds` is none, a change from it takes the usual time.
@@ -67,8 +68,9 @@ fn save(edit db: State, viewer: Viewer, id: Str, details: SetupDetails) {
   var setup = Setup { name: details.name, seconds: details.seconds }
   own = access.setups_of(db, viewer, viewer.id)
 
-  // Older rows may have the same name, apart from its spacing. Each can keep the one that it has.
+  // Older rows may have the same name, or a blank one. Each can keep the one that it has.
   keeps_name = own.any(((saved_id, saved)) => saved_id == id and saved.name == details.name)
+  if not keeps_name { check_not_blank(details.name, 30) }
   for (other_id, other) in own {
     if other_id == id { continue }
     if not keeps_name and names.key(other.name) == names.key(details.name) {

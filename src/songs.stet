@@ -7,6 +7,7 @@ import ../share/direction { isolated }
 import ../share/names
 import ./access { Viewer }
 import ./limits
+import ./new_names { check_not_blank }
 import ./state { Name, Note, Song, State }
 
 pub data SongDetails { title: Name, length: Length, note: Note = "" }
@@ -56,8 +57,9 @@ fn save(edit db: State, leader: Viewer, id: Str, details: SongDetails) {
   SongDetails { title, length, note } = details
   repertoire = access.repertoire(db, leader)
 
-  // Older rows may have the same title, apart from its spacing. Each can keep the one that it has.
+  // Older rows may have the same title, or a blank one. Each can keep the one that it has.
   keeps_title = repertoire.any(((saved_id, saved)) => saved_id == id and saved.title == title)
+  if not keeps_title { check_not_blank(title, 80, field: "title") }
   title_key = names.key(title)
   for (other_id, other) in repertoire {
     if other_id != id and not keeps_title and names.key(other.title) == title_key {

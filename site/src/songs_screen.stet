@@ -5,7 +5,7 @@ import icons { Icon }
 import extra/data_table
 import ../../share/clock { as_clock }
 import ../../share/direction { isolated, isolated_player }
-import ../../share/names { single_spaced }
+import ../../share/names { plain, single_spaced }
 import ../../src/bands
 import ../../src/overviews { PlayerParts }
 import ../../src/set_lists { ShownPart }
@@ -15,14 +15,15 @@ import ./band_layout { BandLayout }
 import ./layout { confirm_loss }
 import ./song_forms { NewSongForm, SongEditor }
 
+// What the table sorts and searches.
 data SongRow { title: Text, seconds: Int, note: Text, id: Text }
 
 SongRow is fields.Fields
 
 fn SongRow.new(song: ListedSong) -> SongRow {
   details = song.details
-  title = single_spaced(details.title)
-  SongRow { title, seconds: details.length.seconds, note: details.note, id: song.id }
+  (title, note) = (plain(details.title), plain(details.note))
+  SongRow { title, seconds: details.length.seconds, note, id: song.id }
 }
 
 fn columns(players: [PlayerParts], is_leader: Bool) -> List<data_table.Column> {
@@ -43,7 +44,16 @@ view SongsScreen(band_id: Text) at "/bands/{band_id}/songs" in BandLayout {
   live repertoire = await Server.songs.list(band_id)
   live players = await Server.overviews.of_parts(band_id)
   live rows = @repertoire.map(song => SongRow(song))
-  live table = data_table.table(@rows, row => row.id, columns(@players, @band.is_leader))
+
+  // The box keeps what was typed, and the table searches for its plain form.
+  var query = data_table.Query {}
+  live table = data_table.table(
+    @rows,
+    row => row.id,
+    columns(@players, @band.is_leader),
+    data_table.Query { ..@query, search: plain(@query.search) },
+    on.query: @query = value,
+  )
 
   <title>"Songs"</title>
   <header>
@@ -51,7 +61,15 @@ view SongsScreen(band_id: Text) at "/bands/{band_id}/songs" in BandLayout {
       <h1>"Songs"</h1>
       <p>"A song's length is time to change for whoever sits it out."</p>
     </hgroup>
-    <div><data_table.Search table={@table} label="Search songs"/></div>
+    <div>
+      <input
+        type="search"
+        aria-label="Search songs"
+        placeholder="Search songs"
+        value={@query.search}
+        on.input={@query = @query.with_search(value)}
+      />
+    </div>
   </header>
   if @band.is_leader { <NewSongForm band_id={band_id}/> }
   <data_table.Table
@@ -64,7 +82,7 @@ view SongsScreen(band_id: Text) at "/bands/{band_id}/songs" in BandLayout {
       song = @repertoire.first_where(it => it.id == row.id) else return
       match field {
         "title" => <div class="titled">
-          <strong>{isolated(row.title)}</strong><small>{isolated(row.note)}</small>
+          <strong>{isolated(single_spaced(song.details.title))}</strong><small>{isolated(song.details.note)}</small>
         </div>
         "seconds" => "{as_clock(row.seconds)}"
         "actions" => <div class="row-buttons"><SongButtons band_id={band_id} song={song}/></div>
