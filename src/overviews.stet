@@ -32,6 +32,7 @@ export query of_parts(user: User, db: State, band_id: Text) -> List<PlayerParts>
     everyone.push(PlayerParts { id: member.id, name: member.name, parts })
   }
 
+  prove everyone.map(player => player.name) == band.members.map(member => member.name)
   everyone
 }
 

@@ -77,7 +77,7 @@ pub fn RunningOrder.with_row(self, new_id: Text, at: Size) -> RunningOrder {
 pub fn RunningOrder.with_row_replaced(self, new_id: Text, at: Size) -> RunningOrder {
   require at < @row_ids.size and not @row_ids.has(new_id)
   claim result.row_ids == @row_ids.map(id => if id == @row_ids[at] { new_id } else { id })
-  claim result.has_breaks_from(@breaks)
+  claim result.has_breaks_from(@breaks) and result.made_from == @row_ids
 
   (earlier, later) = (@row_ids[..at], @row_ids[at + 1..])
   row_ids = earlier + [new_id] + later
