@@ -48,3 +48,6 @@ These follow the written rules. The seven points above are still open.
 9. **Typing a song's whole title and pressing Enter can pick another song.** The band knows "A Fable" and "Fable". Ann types "Fable" in "Swap for…" or the box for adding, presses Enter, and gets "A Fable", which is listed first. Undo takes it back.
 10. **"Fill in the rest" can't be taken back, and doesn't ask.** Bo has 12 songs to enter, and picks "Sit them out" by mistake. All 12 are saved, and nothing says which they were. A part can't be set back to "Not entered", so the band gets no warning either.
 11. **A printed set list has only the start of its timeline.** In Chromium's print styles, at a page's width, the timeline of a 40-song show stops at song 9. Sheets aren't affected.
+
+## Since those reviews
+The right-to-left bug and points 2, 8 and 9 have been fixed. So has point 5, apart from look-alike letters, which README.md gives as a limit. The owner has settled point 1: a trade is refused from an outdated list.
