@@ -36,11 +36,11 @@ pub fn without_hidden_direction(typed: Str) -> Text {
   kept
 }
 
-table hides_a_direction(c: Char) -> Bool {
-  '\u{61c}' or '\u{200e}' or '\u{200f}' => true                 // marks
-  '\u{202a}'..='\u{202e}' or '\u{2066}'..='\u{2069}' => true    // embeddings, overrides, isolates
-  '\u{115f}' or '\u{1160}' or '\u{3164}' or '\u{ffa0}' => true  // fillers, which count as letters
-  else                                  => false
+fn hides_a_direction(c: Char) -> Bool {
+  is_mark = c is '\u{61c}' | '\u{200e}' | '\u{200f}'
+  is_override_or_the_like = c is '\u{202a}'..='\u{202e}' | '\u{2066}'..='\u{2069}'
+  is_invisible_letter = c is '\u{115f}' | '\u{1160}' | '\u{3164}' | '\u{ffa0}'
+  is_mark or is_override_or_the_like or is_invisible_letter
 }
 
 // The ranges that Unicode keeps for right-to-left scripts.

@@ -165,7 +165,9 @@ fn with_trade(saved: RunningOrder, seen: Seen<List<Text>>, one: Size, other: Siz
     is_swapped(saved.row_ids, result.row_ids, saved.row_ids[one], saved.row_ids[other])
   }
 
-  claim if succeeds { result.has_breaks_from(saved.breaks) and result.made_from == saved.row_ids }
+  claim if succeeds {
+    result.has_breaks_from(saved.breaks) and result.made_from == saved.row_ids
+  }
 
   seen.check_unchanged(saved.row_ids, outdated)
   var row_ids = copy saved.row_ids

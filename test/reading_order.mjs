@@ -186,7 +186,7 @@ async function checkEveryScreen() {
   await check(show, "[aria-label='More for this show']", item(3), "dialog");
   await check(`${band}/songs`, "[aria-label^=Delete]", "dialog");
   await check(`${band}/songs`, ["#new-title", named("Dusk")], ["[placeholder='3:45']", "1:00"], "form .primary", ".form-error");
-  await check(`${band}/parts`, ".status + * button, .status + button", item(1));
+  await check(`${band}/parts`, "button.small.end", item(1));
   await check(`${band}/parts`, "[aria-label^=Edit]", "dialog h2");
   await check(`${band}/parts`, "[aria-label^=Delete]", "#notices *");
   await check(`${band}/parts`, ["[name=name]", named("Piano")], ["[name=seconds]", "5"], "form .primary", ".form-error");

@@ -82,7 +82,8 @@ view SongsScreen(band_id: Text) at "/bands/{band_id}/songs" in BandLayout {
       song = @repertoire.first_where(it => it.id == row.id) else return
       match field {
         "title" => <div class="titled">
-          <strong>{isolated(single_spaced(song.details.title))}</strong><small>{isolated(song.details.note)}</small>
+          <strong>{isolated(single_spaced(song.details.title))}</strong>
+          <small>{isolated(song.details.note)}</small>
         </div>
         "seconds" => "{as_clock(row.seconds)}"
         "actions" => <div class="row-buttons"><SongButtons band_id={band_id} song={song}/></div>
