@@ -11,6 +11,12 @@ It's written in Stet, and needs Node 22.15 or later.
 
 Create an account with the code that's printed, start a band, and send its link to your players. A server from `stet build` starts with no settings, but nobody can sign up until it has the mail settings below, or SMTP=log to print the mail.
 
+## What it doesn't do
+- "Fill in the rest" doesn't ask first, and a part can't be set back to "Not entered".
+- A printed set list has only the start of a long show's timeline.
+- "No single move saves any time" counts only the moves that the ticks allow, so clearing one may bring a suggestion.
+- Deleting a song can change or end Undo. The lists that had the song are left with nothing to undo, and Undo never brings it back to another. So if a swap's old song has been deleted, Undo just takes the chosen one off.
+
 ## What's proved
 Three gaps apply throughout:
 - **The figures are proved from what's saved.** That a song's length, a part, a change time or a tick is saved as it was entered is only tested.
