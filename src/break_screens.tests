@@ -1,26 +1,14 @@
 // What the screens make of breaks. sample_show.tests shows how the pauses were worked out.
-import calls { Seen }
 import test_tabs { BrowserTab, css }
 import server/scenarios { becomes_true, wait }
-import ./kept_ends { add_on_page, keep }
 import ./main { play }
-import ./orders { add_break, move_down, shown_initials }
-import ./sample_show { the_cellar, with_interval }
-import ./songs
+import ./sample_show {
+  add_break, add_on_page, edit_break, figures, headings, move_down, shown_initials, the_cellar,
+  with_interval,
+}
 import ./state { Pinned }
 
 with scenarios, test_tabs
-
-pub fn headings(tab: BrowserTab) -> List<Text> { tab.texts(css(".set-heading")) }
-
-// The silence, the longest pause, the music, any breaks, and the running time.
-pub fn figures(tab: BrowserTab) -> List<Text> { tab.texts(css(".stats dt + dd")) }
-
-fn edit_break(tab: BrowserTab, name: Str, field: Str, typed: Str) {
-  tab.click("Edit {name}")
-  tab.type(field, typed)
-  tab.click("Save")
-}
 
 test "the leader adds a break, and a player sees the two sets appear" {
   play(() => {
@@ -110,7 +98,7 @@ test "a break stays when the songs around it are deleted" {
   play(() => {
     show = with_interval()
     for title in ["Anchor", "Bramble", "Cinder", "Dusk", "Ember"] {
-      show.band.ann.send(Server.songs.delete(show.band.id, Seen.of(show.band.song(title))))
+      show.band.ann.send(show.band.deleting_song(title))
     }
 
     tab = show.open(if each(true, false) { show.band.ann } else { show.band.bo })
@@ -200,7 +188,7 @@ test "a set that a deleted song has left empty takes the next song, whatever is 
     show = with_interval()
     show.learn_fable()
     show.band.ann.send(show.moving(2, 4))
-    show.band.ann.send(Server.songs.delete(show.band.id, Seen.of(show.band.song("Ember"))))
+    show.band.ann.send(show.band.deleting_song("Ember"))
     tab = show.open(show.band.ann)
     expect shown_initials(tab) == "ABCDI" and headings(tab)[1].starts_with("Set 2 0 songs")
     expect (figures(tab).first(), figures(tab).last()) == (some("1:18"), some("21:38"))
@@ -225,8 +213,7 @@ test "a screen that shows a break elsewhere can add to its set, but can't reorde
     show.learn_fable()
     (tab, attempt) =
       (show.open(show.band.ann), each(FromOutdatedScreen.drag, :add, :add_after_removal))
-    phone = show.band.ann.open_tab(tab.address(), browser: "phone")
-    phone.set_network(:offline)
+    phone = show.lagging_phone()
     move_down(tab, "Interval")
     expect shown_initials(tab) == "ABCIDE" and figures(tab)[0] == "1:50"
     if attempt == :add_after_removal { tab.click("Take Interval off the list") }
@@ -259,7 +246,7 @@ test "a screen that shows no breaks adds to the last set" {
   play(() => {
     show = the_cellar()
     show.learn_fable()
-    keep(show, Pinned { closer: true })
+    show.keep(Pinned { closer: true })
     tab = show.open(show.band.ann)
     expect not tab.is_visible("Set to add to")
     tab.set_network(:late_request(2s))

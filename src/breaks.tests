@@ -1,11 +1,9 @@
 // sample_show.tests shows how the pauses were worked out.
 import server/scenarios
 import ./main { play }
-import ./orders { undoing }
 import ./sample_band { show_details }
 import ./sample_show { SampleShow, the_cellar, with_interval }
 import ./shows
-import ./suggestions { accepting }
 
 with scenarios
 
@@ -26,7 +24,7 @@ test "a break is time off for everyone, and counts toward the running time" {
 test "what a short break leaves of a change is a silence, and the suggestion is outdated" {
   play(() => {
     show = with_interval()
-    (ann, late) = (copy show.band.ann, accepting(show))
+    (ann, late) = (copy show.band.ann, show.accepting())
     _ = ann.send(show.editing_break("Interval", "0:15"))
     expect pauses(show) == [0, 40, 0, 15, 8, 40]
     expect show.set_list().entries[3].cues.map(cue => cue.causes_pause) == [false, false, true]
@@ -40,7 +38,7 @@ test "what a short break leaves of a change is a silence, and the suggestion is 
 test "a reordering is refused once a break has been moved, added, removed or replaced" {
   play(() => {
     show = with_interval()
-    (ann, late) = (copy show.band.ann, each(show.moving(5, 4), undoing(show), accepting(show)))
+    (ann, late) = (copy show.band.ann, each(show.moving(5, 4), show.undoing(), show.accepting()))
     change = each("moved", "added", "removed", "replaced")
     if change == "moved" { ann.send(show.moving(2, 3)) }
     if change is "removed" | "replaced" { ann.send(show.removing(2)) }
@@ -55,7 +53,7 @@ test "a reordering is refused once a break has been moved, added, removed or rep
 test "editing a break doesn't outdate the list, or change what Undo does" {
   play(() => {
     show = with_interval()
-    (ann, move, undo) = (copy show.band.ann, show.moving(5, 4), undoing(show))
+    (ann, move, undo) = (copy show.band.ann, show.moving(5, 4), show.undoing())
     _ = ann.send(show.editing_break("Raffle", "5:00"))
     if each(true, false) {
       ann.send(move)
@@ -63,7 +61,7 @@ test "editing a break doesn't outdate the list, or change what Undo does" {
     } else {
       ann.send(undo)
       expect show.initials() == "ABCDE"
-      ann.send(undoing(show))
+      ann.send(show.undoing())
       expect show.initials() == "ABRCDE" and show.set_list().running_time == 20 * 60 + 8
     }
   })
@@ -96,7 +94,7 @@ test "an edit of a break is refused once it has been removed, or edited elsewher
     current = show.editing_break("Tea", "1:00")
     ann.send(show.removing(2))
     expect ann.send(current) fails e and e.message == "That break is no longer on the set list."
-    ann.send(undoing(show))
+    ann.send(show.undoing())
     expect show.initials() == "ABRCDE"
   })
 }

@@ -8,11 +8,9 @@ import ./account { change_name }
 import ./bands
 import ./breaks
 import ./main { play }
-import ./orders
-import ./players
 import ./running_order { Break, RunningOrder }
 import ./sample_band { break_details, night_owls, show_details, song_details }
-import ./sample_show { the_cellar }
+import ./sample_show { swap_on_page, the_cellar }
 import ./setups { SetupDetails }
 import ./shows
 import ./songs
@@ -89,7 +87,7 @@ test "every search finds a song, whichever of the two has an invisible character
     tab.type("Add a song", sought)
     tab.press_in("Add a song", "enter")
     expect show.set_list().entries.last()?.length.seconds == 62
-    orders.swap_on_page(tab, "Anchor", sought)
+    swap_on_page(tab, "Anchor", sought)
     expect show.set_list().entries.first()?.length.seconds == 62
   })
 }

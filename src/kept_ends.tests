@@ -4,24 +4,18 @@ import test_tabs { BrowserTab, css }
 import server/scenarios { becomes_true }
 import ../share/adding { ChosenSet }
 import ./main { play }
-import ./orders { shown_initials }
 import ./sample_band { show_details }
-import ./sample_show { SampleShow, the_cellar, with_interval }
+import ./sample_show { SampleShow, add_on_page, shown_initials, the_cellar, with_interval }
 import ./shows
 import ./state { Pinned }
 import ./suggestions
 
 with scenarios
 
-pub fn keep(show: SampleShow, pinned: Pinned) {
-  show.band.ann.send(Server.suggestions.pin(show.band.id, show.id, :opener, pinned.opener))
-  show.band.ann.send(Server.suggestions.pin(show.band.id, show.id, :closer, pinned.closer))
-}
-
 test "an added song goes just before a kept closer" {
   play(() => {
     show = the_cellar()
-    keep(show, Pinned { closer: true })
+    show.keep(Pinned { closer: true })
     show.add_new_song("Fable")
     expect show.initials() == "ABCDFE"
   })
@@ -30,15 +24,13 @@ test "an added song goes just before a kept closer" {
 test "a song goes in the chosen set, before that set's kept closer" {
   play(() => {
     (show, closer) = (with_interval(), each(false, true))
-    keep(show, Pinned { closer })
+    show.keep(Pinned { closer })
     (set, last, before_closer) = each(
       (ChosenSet.first, "ABFICDE", "AFBICDE"),
       (ChosenSet.after(show.row_ids()[2]), "ABICDEF", "ABICDFE"),
       (ChosenSet.last, "ABICDEF", "ABICDFE"),
     )
-    show.band.ann.send(
-      Server.orders.add_song(show.id, show.band.id, show.band.add_song("Fable"), set)
-    )
+    show.band.ann.send(show.adding(show.band.add_song("Fable"), set))
     expect show.initials() == (if closer { before_closer } else { last })
   })
 }
@@ -48,11 +40,11 @@ test "an empty set takes a song, and its lone song stays the opener if both ends
     show = with_interval()
     (ann, band) = (copy show.band.ann, copy show.band)
     middle = ChosenSet.after(ann.send(show.adding_break("Bramble", "Toast", "0:10")))
-    keep(show, Pinned { opener: true, closer: true })
+    show.keep(Pinned { opener: true, closer: true })
     for (title, initials) in [
       ("Fable", "ABTFICDE"), ("Gale", "ABTFGICDE"), ("Haze", "ABTFHGICDE"),
     ] {
-      ann.send(Server.orders.add_song(show.id, band.id, band.add_song(title), middle))
+      ann.send(show.adding(band.add_song(title), middle))
       expect show.initials() == initials
     }
   })
@@ -63,7 +55,7 @@ test "a song isn't added to a set whose break has gone, or that follows a song" 
     show = with_interval()
     set = ChosenSet.after(show.row_ids()[each(1, 2)])
     show.band.ann.send(show.removing(2))
-    adding = Server.orders.add_song(show.id, show.band.id, show.band.add_song("Fable"), set)
+    adding = show.adding(show.band.add_song("Fable"), set)
     expect show.band.ann.send(adding) fails e and e.message.contains("has been removed")
     expect show.initials() == "ABCDE"
   })
@@ -72,26 +64,18 @@ test "a song isn't added to a set whose break has gone, or that follows a song" 
 test "a copy of a show keeps the ends that the original does" {
   play(() => {
     (show, pinned) = (the_cellar(), Pinned { opener: each(false, true), closer: each(false, true) })
-    keep(show, pinned)
+    show.keep(pinned)
     id = show.band.ann.send(Server.shows.add(show.band.id, show.id, show_details("The Attic")))
     advice = show.band.ann.send(Server.suggestions.for_show(show.band.id, id))
     expect Pinned { opener: advice.keeps_opener, closer: advice.keeps_closer } == pinned
   })
 }
 
-pub fn add_on_page(tab: BrowserTab, title: Str) {
-  tab.type("Add a song", title)
-  tab.press_in("Add a song", "enter")
-}
-
 test "a song that's added to a short list goes where the box says" with test_tabs {
   play(() => {
     (show, pinned) = (the_cellar(), Pinned { opener: each(false, true), closer: each(false, true) })
-    keep(show, pinned)
-    for id in show.row_ids() {
-      show.band.ann.send(Server.orders.remove_row(show.id, show.band.id, id))
-    }
-
+    show.keep(pinned)
+    for _ in 0..5 { show.band.ann.send(show.removing(0)) }
     tab = show.open(show.band.ann)
     lists = match (pinned.opener, pinned.closer) {
       (_, false) => ["A", "AB", "ABC"]
@@ -112,13 +96,10 @@ test "a song that's added to a short list goes where the box says" with test_tab
 test "the ticks outlast the songs that are taken off" {
   play(() => {
     (show, pinned) = (the_cellar(), Pinned { opener: each(false, true), closer: each(false, true) })
-    keep(show, pinned)
+    show.keep(pinned)
     ids = show.row_ids()
-    for id in ids[1..] {
-      show.band.ann.send(Server.orders.remove_row(show.id, show.band.id, id))
-    }
-
-    show.band.ann.send(Server.orders.add_song(show.id, show.band.id, ids[1]))
+    for _ in ids[1..] { show.band.ann.send(show.removing(1)) }
+    show.band.ann.send(show.adding(ids[1]))
     expect show.initials() == (if pinned == Pinned { closer: true } { "BA" } else { "AB" })
   })
 }
@@ -128,8 +109,8 @@ test "two songs that are added at once both go before the closer" {
   play(() => {
     show = the_cellar()
     band = show.band
-    keep(show, Pinned { closer: true })
-    sent = ["Fable", "Gale"].map(it => Server.orders.add_song(show.id, band.id, band.add_song(it)))
+    show.keep(Pinned { closer: true })
+    sent = ["Fable", "Gale"].map(it => show.adding(band.add_song(it)))
     _ = simulate(only: [], () => tasks.map_index(2, i => band.ann.post_call(sent[i])))
     expect show.initials() is "ABCDFGE" | "ABCDGFE"
   })
@@ -159,8 +140,7 @@ test "a tick keeps whichever song is at its end, even for an outdated screen" wi
     show = the_cellar()
     _ = show.band.add_song("Fable")
     tab = show.open(show.band.ann)
-    phone = show.band.ann.open_tab(tab.address(), browser: "phone")
-    phone.set_network(:offline)
+    phone = show.lagging_phone()
     tab.click("Keep the closer (Ember)")
     tab.press_in("Move Ember", "space")
     for _ in 0..4 { tab.press("up") }
@@ -179,7 +159,7 @@ test "a tick keeps whichever song is at its end, even for an outdated screen" wi
 test "a copy's ticks can be cleared, and the original's stay" with test_tabs {
   play(() => {
     show = the_cellar()
-    keep(show, Pinned { opener: true, closer: true })
+    show.keep(Pinned { opener: true, closer: true })
     (tab, ticks) =
       (show.open(show.band.ann), ["Keep the opener (Anchor)", "Keep the closer (Ember)"])
     tab.click("More for this show")

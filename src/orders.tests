@@ -3,26 +3,21 @@ import test_tabs { BrowserTab, css }
 import server/scenarios { wait }
 import ./main { play }
 import ./sample_band { show_details, song_details }
-import ./sample_show { SampleShow, the_cellar }
+import ./sample_show { SampleShow, add_break, move_down, shown_initials, swap_on_page, the_cellar }
 import ./songs
 import ./bands
 import ./shows
 
 with scenarios
 
-pub fn undoing(show: SampleShow) -> ExportCall<()> {
-  undo_to = show.set_list().undo_to else []
-  Server.orders.undo(show.id, show.band.id, Seen.of(show.row_ids()), undo_to)
-}
-
 test "a reordering is refused once a song has been moved, added or removed" {
   play(() => {
     show = the_cellar()
-    (ann, late) = (copy show.band.ann, each(show.moving(0, 2), undoing(show)))
+    (ann, late) = (copy show.band.ann, each(show.moving(0, 2), show.undoing()))
     match each("moved", "added", "removed") {
       "moved" => ann.send(show.moving(4, 3))
       "added" => show.add_new_song("Fable")
-      else => ann.send(Server.orders.remove_row(show.id, show.band.id, show.row_ids()[4]))
+      else => ann.send(show.removing(4))
     }
 
     before = show.initials()
@@ -32,12 +27,12 @@ test "a reordering is refused once a song has been moved, added or removed" {
 }
 
 fn make_change_elsewhere(show: SampleShow, change: Str) {
-  (band_id, ember) = (copy show.band.id, show.band.song("Ember").id)
+  ember = show.band.song("Ember").id
   show.band.ann.send(match change {
     "move" => show.moving(2, 3)
-    "remove" => Server.orders.remove_row(show.id, band_id, ember)
-    "add" => Server.orders.add_song(show.id, band_id, ember)
-    else => undoing(show)
+    "remove" => Server.orders.remove_row(show.id, show.band.id, ember)
+    "add" => show.adding(ember)
+    else => show.undoing()
   })
 }
 
@@ -46,7 +41,7 @@ test "whatever overtakes an Undo, it does what it would have done, or else nothi
   play(() => {
     show = the_cellar()
     show.band.ann.send(show.moving(0, 1))
-    late = undoing(show)
+    late = show.undoing()
     for _ in 0..2 {
       make_change_elsewhere(show, each("move", "remove", "add", "undo"))
     }
@@ -67,12 +62,12 @@ test "undo takes back the last change, but doesn't bring back a deleted song" {
     band = show.band
     band.ann.send(show.moving(0, 2))
     expect show.initials() == "BCADE"
-    band.ann.send(undoing(show))
+    band.ann.send(show.undoing())
     expect show.initials() == "ABCDE"
 
-    band.ann.send(Server.songs.delete(band.id, Seen.of(band.song("Cinder"))))
+    band.ann.send(band.deleting_song("Cinder"))
     expect show.initials() == "ABDE" and show.set_list().undo_to is none
-    expect band.ann.send(undoing(show)) fails e and e.message == "There's nothing to undo."
+    expect band.ann.send(show.undoing()) fails e and e.message == "There's nothing to undo."
   })
 }
 
@@ -81,7 +76,7 @@ test "moving a song to where it is leaves the last change to be undone" {
     show = the_cellar()
     show.band.ann.send(show.moving(0, 2))
     show.band.ann.send(show.moving(1, 1))
-    show.band.ann.send(undoing(show))
+    show.band.ann.send(show.undoing())
     expect show.initials() == "ABCDE"
   })
 }
@@ -92,10 +87,9 @@ test "a set list takes up to 60 of the band's own songs, once each" {
     (ann, band_id) = (copy show.band.ann, copy show.band.id)
     other_band = ann.send(Server.bands.start("Side Project"))
     foreign = ann.send(Server.songs.add(other_band, song_details("Zephyr", "1:00")))
-    expect ann.send(Server.orders.add_song(show.id, band_id, foreign)) fails e
-      and e.kind is :not_found
+    expect ann.send(show.adding(foreign)) fails e and e.kind is :not_found
     expect ann.send(show.moving(0, 5)) fails e and e.message.contains("no such place")
-    ann.send(Server.orders.add_song(show.id, band_id, show.row_ids()[0]))
+    ann.send(show.adding(show.row_ids()[0]))
     expect show.initials() == "ABCDE"
 
     for number in 6..=60 { show.add_new_song("Song {number}") }
@@ -109,9 +103,9 @@ test "only the leader changes a set list" {
     band = show.band
     for call in [
       show.moving(0, 1),
-      undoing(show),
-      Server.orders.add_song(show.id, band.id, band.add_song("Fable")),
-      Server.orders.remove_row(show.id, band.id, show.row_ids()[0]),
+      show.undoing(),
+      show.adding(band.add_song("Fable")),
+      show.removing(0),
     ] {
       expect band.bo.send(call) fails e and e.message == "Only the bandleader can do that."
     }
@@ -129,28 +123,6 @@ test "a copy of a show starts with its set list, and then goes its own way" {
 }
 
 // ## Through the page
-
-pub fn shown_initials(tab: BrowserTab) -> Text {
-  tab.texts(css(".entry strong")).map(title => Text(title.first_bytes(1))).join("")
-}
-
-pub fn move_down(tab: BrowserTab, title: Str) {
-  tab.press_in("Move {title}", "space")
-  tab.press("down")
-  tab.press("space")
-}
-
-pub fn swap_on_page(tab: BrowserTab, title: Str, chosen: Str) {
-  tab.click("Swap for… ({title})")
-  tab.type("Song to swap for", chosen)
-  tab.press_in("Song to swap for", "enter")
-}
-
-pub fn add_break(tab: BrowserTab, after: Str, length: Str) {
-  tab.click("Add a break after {after}")
-  tab.type("Length (0:01 to 59:59)", length)
-  tab.click("Add break")
-}
 
 test "the leader moves, removes and adds songs, and the pauses follow" with test_tabs {
   play(() => {
@@ -279,8 +251,8 @@ test "a late Undo doesn't take off a song that has just been put back" with test
     tab = show.open(ann)
     tab.set_network(:late_request(2s))
     tab.click("Undo")
-    ann.send(Server.orders.remove_row(show.id, show.band.id, show.band.song("Dusk").id))
-    ann.send(undoing(show))
+    ann.send(show.removing(3))
+    ann.send(show.undoing())
     wait(6s)
     expect show.initials() == "BACDE"
   })

@@ -110,7 +110,7 @@ test "nobody plays someone else's setup, and one that's in use can't be deleted"
       and e.message == "You play Banjo on 1 song. Pick something else there first."
 
     // The part goes with its song.
-    band.ann.send(Server.songs.delete(band.id, Seen.of(band.song("Anchor"))))
+    band.ann.send(band.deleting_song("Anchor"))
     expect band.bo.send(playing) fails e and e.message == "That song has been deleted."
     band.bo.send(deleting)
   })

@@ -1,4 +1,5 @@
 // The band that the scenes share.
+import calls { ExportCall, Seen }
 import test_tabs { BrowserTab }
 import time
 import server/scenarios { TestClient }
@@ -51,6 +52,10 @@ pub fn SampleBand.add_song(self, title: Str, length: Str = "3:00") -> Text {
 
 pub fn SampleBand.song(self, title: Str) -> songs.ListedSong {
   @ann.send(Server.songs.list(@id)).first_where(it => it.details.title == title) else never
+}
+
+pub fn SampleBand.deleting_song(self, title: Str) -> ExportCall<()> {
+  Server.songs.delete(@id, Seen.of(@song(title)))
 }
 
 pub fn show_details(name: Str, date: Str = "2027-03-05") -> shows.ShowDetails {

@@ -1,4 +1,5 @@
-// The show that the scenes share. Its figures were worked out by hand:
+// The show that the scenes share, and their ways to read it and change it, on the server and on its
+// screen. Its figures were worked out by hand:
 //
 //     Song           Ann           Bo              Cy                 Pause before it
 //     Anchor  3:00   Piano         Tele            Bass
@@ -7,8 +8,9 @@
 //     Dusk    2:30   Piano (8 s)   Drop D (8 s)    Upright            8, for Ann and Bo
 //     Ember   3:20   sits out      Banjo (40 s)    Upright            40, for Bo
 import calls { Edit, ExportCall, Seen }
-import test_tabs { BrowserTab }
+import test_tabs { BrowserTab, css }
 import server/scenarios { TestClient }
+import ../share/adding { ChosenSet }
 import ../share/moves { Move }
 import ./breaks { BreakDetails }
 import ./orders
@@ -17,6 +19,8 @@ import ./sample_band { SampleBand, break_details, night_owls, show_details }
 import ./set_lists { SetList }
 import ./setups
 import ./shows
+import ./state { Pinned }
+import ./suggestions
 
 pub data SampleShow { id: Text, band: SampleBand }
 
@@ -49,23 +53,8 @@ pub fn with_interval() -> SampleShow {
   show
 }
 
-pub fn SampleShow.adding_break(self, after: Str, name: Str, length: Str) -> ExportCall<Text> {
-  Server.breaks.add(@id, @band.id, @band.song(after).id, break_details(name, length))
-}
-
-// An edit of the first break.
-pub fn SampleShow.editing_break(self, name: Str, length: Str) -> ExportCall<BreakDetails> {
-  entry = @set_list().entries.first_where(it => it.is_break) else never
-  change = Edit.of(break_details(entry.title, "{entry.length}"), break_details(name, length))
-  Server.breaks.update(@id, @band.id, entry.id, change)
-}
-
-pub fn SampleShow.removing(self, at: Size) -> ExportCall<()> {
-  Server.orders.remove_row(@id, @band.id, @row_ids()[at])
-}
-
 pub fn SampleShow.add_new_song(self, title: Str, length: Str = "3:00") {
-  @band.ann.send(Server.orders.add_song(@id, @band.id, @band.add_song(title, length)))
+  @band.ann.send(@adding(@band.add_song(title, length)))
 }
 
 // The band knows Fable, with Ann on Piano, Bo on Tele and Cy on Upright, but it isn't on the list.
@@ -95,6 +84,13 @@ fn SampleShow.enter(self, player: TestClient, own: [(Str, Int)], choices: Str) {
   }
 }
 
+pub fn SampleShow.keep(self, pinned: Pinned) {
+  @band.ann.send(Server.suggestions.pin(@band.id, @id, :opener, pinned.opener))
+  @band.ann.send(Server.suggestions.pin(@band.id, @id, :closer, pinned.closer))
+}
+
+// ## What's saved
+
 pub fn SampleShow.set_list(self) -> SetList {
   @band.ann.send(Server.set_lists.of_show(@band.id, @id))
 }
@@ -106,17 +102,97 @@ pub fn SampleShow.initials(self) -> Text {
   @set_list().entries.map(entry => Text(entry.title.first_bytes(1))).join("")
 }
 
-// A move that's made from the list as it is now.
+// ## Calls for a scene to send
+// Each is made from the list as it is now, so one that's sent later comes from an outdated screen.
+
+pub fn SampleShow.adding(self, song_id: Str, set: ChosenSet = :last) -> ExportCall<()> {
+  Server.orders.add_song(@id, @band.id, song_id, set)
+}
+
+pub fn SampleShow.removing(self, at: Size) -> ExportCall<()> {
+  Server.orders.remove_row(@id, @band.id, @row_ids()[at])
+}
+
 pub fn SampleShow.moving(self, from: Size, to: Size) -> ExportCall<()> {
   Server.orders.move_row(@id, @band.id, Seen.of(@row_ids()), Move { from, to })
 }
 
-// A swap that's made from the list as it is now.
 pub fn SampleShow.swapping(self, title: Str, chosen: Str) -> ExportCall<()> {
   (old_id, chosen_id) = (@band.song(title).id, @band.song(chosen).id)
   Server.orders.swap_song(@id, @band.id, Seen.of(@row_ids()), old_id, chosen_id)
 }
 
+pub fn SampleShow.undoing(self) -> ExportCall<()> {
+  undo_to = @set_list().undo_to else []
+  Server.orders.undo(@id, @band.id, Seen.of(@row_ids()), undo_to)
+}
+
+pub fn SampleShow.accepting(self) -> ExportCall<()> {
+  advice = @band.ann.send(Server.suggestions.for_show(@band.id, @id))
+  Server.suggestions.accept(@band.id, @id, Seen.of(advice.suggestion else never))
+}
+
+pub fn SampleShow.adding_break(self, after: Str, name: Str, length: Str) -> ExportCall<Text> {
+  Server.breaks.add(@id, @band.id, @band.song(after).id, break_details(name, length))
+}
+
+// An edit of the first break.
+pub fn SampleShow.editing_break(self, name: Str, length: Str) -> ExportCall<BreakDetails> {
+  entry = @set_list().entries.first_where(it => it.is_break) else never
+  change = Edit.of(break_details(entry.title, "{entry.length}"), break_details(name, length))
+  Server.breaks.update(@id, @band.id, entry.id, change)
+}
+
+// ## On the show's screen
+
 pub fn SampleShow.open(self, person: TestClient) -> BrowserTab {
   person.open_tab("/bands/{@band.id}/shows/{@id}")
+}
+
+// The leader's phone, which hears of no change until its network is set to :ok.
+pub fn SampleShow.lagging_phone(self) -> BrowserTab {
+  phone = @band.ann.open_tab("/bands/{@band.id}/shows/{@id}", browser: "phone")
+  phone.set_network(:offline)
+  phone
+}
+
+pub fn shown_initials(tab: BrowserTab) -> Text {
+  tab.texts(css(".entry strong")).map(title => Text(title.first_bytes(1))).join("")
+}
+
+pub fn headings(tab: BrowserTab) -> List<Text> { tab.texts(css(".set-heading")) }
+
+// The silence, the longest pause, the music, any breaks, and the running time.
+pub fn figures(tab: BrowserTab) -> List<Text> { tab.texts(css(".stats dt + dd")) }
+
+// The songs that "Swap for…" offers.
+pub fn offers(tab: BrowserTab) -> List<Text> { tab.texts(css("dialog [role=option]")) }
+
+pub fn add_on_page(tab: BrowserTab, title: Str) {
+  tab.type("Add a song", title)
+  tab.press_in("Add a song", "enter")
+}
+
+pub fn move_down(tab: BrowserTab, title: Str) {
+  tab.press_in("Move {title}", "space")
+  tab.press("down")
+  tab.press("space")
+}
+
+pub fn swap_on_page(tab: BrowserTab, title: Str, chosen: Str) {
+  tab.click("Swap for… ({title})")
+  tab.type("Song to swap for", chosen)
+  tab.press_in("Song to swap for", "enter")
+}
+
+pub fn add_break(tab: BrowserTab, after: Str, length: Str) {
+  tab.click("Add a break after {after}")
+  tab.type("Length (0:01 to 59:59)", length)
+  tab.click("Add break")
+}
+
+pub fn edit_break(tab: BrowserTab, name: Str, field: Str, typed: Str) {
+  tab.click("Edit {name}")
+  tab.type(field, typed)
+  tab.click("Save")
 }

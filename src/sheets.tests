@@ -5,7 +5,6 @@ import ./main { play }
 import ./sample_show { SampleShow, the_cellar, with_interval }
 import ./players
 import ./parts
-import ./orders
 import ./setups
 
 with scenarios, test_tabs
@@ -102,7 +101,7 @@ test "an open sheet stays its player's as others leave and songs come off" {
     tab = show.open(band.cy)
     tab.click("My sheet")
     band.bo.send(Server.players.leave(band.id))
-    band.ann.send(Server.orders.remove_row(show.id, band.id, show.row_ids()[1]))
+    band.ann.send(show.removing(1))
     wait(5s)
     expect tab.is_visible("Cy's sheet")
     expect tab.texts(css(".mark b, .mark p"))

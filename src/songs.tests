@@ -55,7 +55,6 @@ test "a player reads the songs, but can't change them" with test_tabs {
     expect band.bo.send(Server.songs.add(band.id, other)) fails e and e.kind is :forbidden
     expect band.bo.send(Server.songs.update(band.id, id, Edit.of(zephyr.details, other))) fails e
       and e.kind is :forbidden
-    expect band.bo.send(Server.songs.delete(band.id, Seen.of(zephyr))) fails e
-      and e.kind is :forbidden
+    expect band.bo.send(band.deleting_song("Zephyr")) fails e and e.kind is :forbidden
   })
 }

@@ -5,9 +5,8 @@ import server/backend
 import server/private_rows { Private }
 import server/scenarios { Reply }
 import ./main { play }
-import ./orders
 import ./sample_band { SampleBand, night_owls, song_details }
-import ./sample_show { the_cellar }
+import ./sample_show { swap_on_page, the_cellar }
 import ./setups { SetupDetails }
 import ./songs
 import ./state { Setup, Song, sample_state }
@@ -104,7 +103,7 @@ test "songs are sorted and found whatever their spacing" with test_tabs {
     adding.type("Add a song", "blue{sought}sky")
     adding.press_in("Add a song", "enter")
     expect show.set_list().entries.last()?.length.seconds == 62
-    orders.swap_on_page(adding, "Anchor", "blue{sought}sky")
+    swap_on_page(adding, "Anchor", "blue{sought}sky")
     expect show.set_list().entries.first()?.length.seconds == 62
   })
 }

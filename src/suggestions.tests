@@ -46,15 +46,10 @@ test "the suggestion leaves the opener and the closer alone if it's asked to" wi
   })
 }
 
-pub fn accepting(show: SampleShow) -> ExportCall<()> {
-  advice = show.band.ann.send(Server.suggestions.for_show(show.band.id, show.id))
-  Server.suggestions.accept(show.band.id, show.id, Seen.of(advice.suggestion else never))
-}
-
 test "a suggestion is refused once the order or a part has changed" {
   play(() => {
     show = the_cellar()
-    (band, late) = (copy show.band, accepting(show))
+    (band, late) = (copy show.band, show.accepting())
     if each(true, false) {
       band.ann.send(show.moving(2, 3))
     } else {
@@ -73,7 +68,7 @@ test "a player sees the suggestion, but can't act on it" with test_tabs {
     (bo, tab) = (copy show.band.bo, show.open(show.band.bo))
     expect tab.is_visible("Move “Anchor” down to number 5, after “Ember”")
     expect not tab.is_visible("Make this move") and tab.is_disabled("Keep the opener (Anchor)")
-    expect bo.send(accepting(show)) fails e and e.kind is :forbidden
+    expect bo.send(show.accepting()) fails e and e.kind is :forbidden
     expect bo.send(Server.suggestions.pin(show.band.id, show.id, :opener, true)) fails e
       and e.kind is :forbidden
   })

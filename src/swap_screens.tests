@@ -1,28 +1,18 @@
 // Swapping a song through the page. sample_show.tests shows how the pauses were worked out.
-import calls { Seen }
 import test_tabs { BrowserTab, css }
 import server/scenarios { becomes_true, wait }
-import ./break_screens { figures, headings }
 import ./main { play }
-import ./orders { add_break, move_down, shown_initials, swap_on_page }
-import ./sample_show { SampleShow, the_cellar }
-import ./songs
+import ./sample_show {
+  SampleShow, add_break, figures, headings, move_down, offers, shown_initials, swap_on_page,
+  the_cellar,
+}
 
 with scenarios, test_tabs
-
-fn offers(tab: BrowserTab) -> List<Text> { tab.texts(css("dialog [role=option]")) }
 
 fn cellar_with_fable() -> SampleShow {
   show = the_cellar()
   show.learn_fable()
   show
-}
-
-// It hears of no change until its network is set to :ok.
-fn lagging_phone(show: SampleShow) -> BrowserTab {
-  phone = show.band.ann.open_tab("/bands/{show.band.id}/shows/{show.id}", browser: "phone")
-  phone.set_network(:offline)
-  phone
 }
 
 // The swap is made before the phone can catch up.
@@ -109,7 +99,7 @@ test "a phone that still shows a removed song can swap another, but not that one
   set_time_limit(2m)
   play(() => {
     show = cellar_with_fable()
-    phone = lagging_phone(show)
+    phone = show.lagging_phone()
     show.open(show.band.ann).click("Take Bramble off the list")
     (title, chosen, initials, notice) = each(
       ("Bramble", "Fable", "ACDE", "That song is no longer on the set list"),
@@ -129,7 +119,7 @@ test "a phone that still shows a removed song can swap another, but not that one
 test "a trade with a song that has since come off is refused, until the phone has caught up" {
   play(() => {
     show = cellar_with_fable()
-    (phone, laptop) = (lagging_phone(show), show.open(show.band.ann))
+    (phone, laptop) = (show.lagging_phone(), show.open(show.band.ann))
     laptop.click("Take Ember off the list")
     before = show.set_list()
     phone.click("Swap for… (Dusk)")
@@ -149,9 +139,9 @@ test "from an outdated phone, a swap that's no trade works, and a deleted song i
   set_time_limit(2m)
   play(() => {
     show = cellar_with_fable()
-    (band, phone) = (copy show.band, lagging_phone(show))
-    adding_fable = Server.orders.add_song(show.id, band.id, band.song("Fable").id)
-    deleting_ember = Server.songs.delete(band.id, Seen.of(band.song("Ember")))
+    (band, phone) = (copy show.band, show.lagging_phone())
+    adding_fable = show.adding(band.song("Fable").id)
+    deleting_ember = band.deleting_song("Ember")
     (meanwhile, chosen, initials, notice) = each(
       (show.removing(4), "Fable", "ABCF", "1:18"),
       (adding_fable, "Fable", "ABCDEF", "The set list has changed since you saw it"),
@@ -170,8 +160,8 @@ test "from an outdated phone, a swap that's no trade works, and a deleted song i
 test "a phone that still offers a deleted song is told so, and nothing changes" {
   play(() => {
     show = cellar_with_fable()
-    (phone, before) = (lagging_phone(show), show.set_list())
-    show.band.ann.send(Server.songs.delete(show.band.id, Seen.of(show.band.song("Fable"))))
+    (phone, before) = (show.lagging_phone(), show.set_list())
+    show.band.ann.send(show.band.deleting_song("Fable"))
     swap_and_reconnect(phone, "Dusk", "Fable")
     expect becomes_true(20s, () => phone.has_text(css("body"), "you chose has been deleted"))
     expect show.set_list() == before

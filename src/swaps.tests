@@ -3,10 +3,10 @@ import calls { Seen }
 import server/scenarios
 import ./bands
 import ./main { play }
-import ./orders { undoing }
 import ./sample_band { song_details }
 import ./sample_show { the_cellar, with_interval }
 import ./songs
+import ./orders
 
 with scenarios
 
@@ -25,7 +25,7 @@ test "a song takes another's place or trades with it, and one Undo takes that ba
     ] {
       ann.send(show.swapping(title, chosen))
       expect show.initials() == initials
-      ann.send(undoing(show))
+      ann.send(show.undoing())
       expect show.set_list().entries == before
     }
   })
@@ -72,7 +72,7 @@ test "a refused swap gives its reason, and leaves the list and its Undo as they 
     other_band = ann.send(Server.bands.start("Side Project"))
     foreign = ann.send(Server.songs.add(other_band, song_details("Zephyr", "1:00")))
     (fable, deleted) = (band.add_song("Fable"), band.add_song("Ghost"))
-    ann.send(Server.songs.delete(band.id, Seen.of(band.song("Ghost"))))
+    ann.send(band.deleting_song("Ghost"))
     ann.send(show.removing(1))
     before = show.set_list()
     for (sender, old_id, chosen_id, reason) in [
@@ -99,7 +99,7 @@ test "swapping a song for itself leaves the last change to be undone" {
     show = the_cellar()
     show.band.ann.send(show.moving(0, 2))
     show.band.ann.send(show.swapping("Dusk", "Dusk"))
-    show.band.ann.send(undoing(show))
+    show.band.ann.send(show.undoing())
     expect show.initials() == "ABCDE"
   })
 }
@@ -109,8 +109,8 @@ test "once a swap's old song has been deleted, Undo just takes the chosen one of
     show = the_cellar()
     show.learn_fable()
     show.band.ann.send(show.swapping("Dusk", "Fable"))
-    show.band.ann.send(Server.songs.delete(show.band.id, Seen.of(show.band.song("Dusk"))))
-    show.band.ann.send(undoing(show))
+    show.band.ann.send(show.band.deleting_song("Dusk"))
+    show.band.ann.send(show.undoing())
     expect show.initials() == "ABCE"
   })
 }

@@ -14,7 +14,6 @@ import ./overviews
 import ./players
 import ./songs
 import ./bands
-import ./orders
 
 with scenarios
 
@@ -35,13 +34,7 @@ test "of a move, an Undo and a suggestion taken at once, exactly one is saved" {
   set_time_limit(2m)
   play(() => {
     show = the_cellar()
-    (ann, band_id) = (copy show.band.ann, copy show.band.id)
-    suggested = ann.send(Server.suggestions.for_show(band_id, show.id)).suggestion else never
-    sent = [
-      show.moving(2, 0),
-      Server.orders.undo(show.id, band_id, Seen.of(show.row_ids()), show.row_ids()[..4]),
-      Server.suggestions.accept(band_id, show.id, Seen.of(suggested)),
-    ]
+    (ann, sent) = (copy show.band.ann, [show.moving(2, 0), show.undoing(), show.accepting()])
 
     // A simulation this long tries few orders, so each call has a turn at starting first.
     first = each(0..3)
@@ -81,7 +74,7 @@ test "a song that's swapped in as it's deleted doesn't stay on the list" {
   play(() => {
     show = the_cellar()
     show.learn_fable()
-    deleting = Server.songs.delete(show.band.id, Seen.of(show.band.song("Fable")))
+    deleting = show.band.deleting_song("Fable")
     sent = [show.swapping("Dusk", "Fable"), deleting]
     replies = simulate(only: [], () => tasks.map_index(2, i => show.band.ann.post_call(sent[i])))
     is_refused = replies[0].contains("you chose has been deleted")
@@ -149,7 +142,7 @@ test "after a restart, Undo still takes back a swap" {
     kill()
     start([])
     expect show.initials() == "ABCFE"
-    show.band.ann.send(orders.undoing(show))
+    show.band.ann.send(show.undoing())
     expect show.initials() == "ABCDE"
   })
 }
@@ -161,7 +154,7 @@ test "after a restart, Undo still brings back a removed break" {
     show.band.ann.send(show.removing(2))
     kill()
     start([])
-    show.band.ann.send(orders.undoing(show))
+    show.band.ann.send(show.undoing())
     expect show.set_list().entries == before
   })
 }
