@@ -44,6 +44,22 @@ test "a second Bo is numbered on each of the band's open screens" with scenarios
   })
 }
 
+test "an invisible character doesn't let Cy pass for Bo, and a Cyrillic letter still counts"
+    with scenarios, test_tabs {
+  play(() => {
+    band = night_owls()
+    (typed, shown) = each(
+      ("Bo\u{200b}", "Bo\u{200b} (2)"),
+      ("Bo\u{202e}", "Bo (2)"),
+      ("B\u{ad}o", "B\u{ad}o (2)"),
+      ("B\u{43e}", "B\u{43e}"),
+    )
+    change_name(band.cy, typed)
+    expect band.open(band.ann, "players").texts(css(".players strong")) == ["Ann", "Bo", shown]
+    expect band.cy.send(Server.account.my_name()) == typed
+  })
+}
+
 test "the leader is asked about the right Bo, who is plain in another band"
     with scenarios, test_tabs {
   play(() => {
