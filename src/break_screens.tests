@@ -1,5 +1,5 @@
 // What the screens make of breaks. sample_show.tests shows how the pauses were worked out.
-import test_tabs { BrowserTab, css }
+import test_tabs { css }
 import server/scenarios { becomes_true, wait }
 import ./main { play }
 import ./sample_show {

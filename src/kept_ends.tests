@@ -1,11 +1,11 @@
 // What "Keep the opener" and "Keep the closer" do as songs are added, and as a show is copied.
 import tasks
-import test_tabs { BrowserTab, css }
+import test_tabs { css }
 import server/scenarios { becomes_true }
 import ../share/adding { ChosenSet }
 import ./main { play }
 import ./sample_band { show_details }
-import ./sample_show { SampleShow, add_on_page, shown_initials, the_cellar, with_interval }
+import ./sample_show { add_on_page, shown_initials, the_cellar, with_interval }
 import ./shows
 import ./state { Pinned }
 import ./suggestions

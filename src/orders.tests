@@ -1,4 +1,4 @@
-import calls { ExportCall }
+import calls
 import test_tabs { BrowserTab, css }
 import server/scenarios { wait }
 import ./main { play }

@@ -1,5 +1,5 @@
-// Everything that a band keeps to itself is changed in one of two worlds. A test fails if anything
-// that an outsider is sent then differs, even a refusal.
+// What outsiders can learn of a band. Most of these tests change a secret in one of two worlds, and
+// fail if anything that an outsider is sent then differs, even a refusal.
 import calls { Edit, Seen }
 import server/scenarios { Reply, TestClient, anonymous }
 import server/two_worlds
@@ -9,6 +9,7 @@ import ./main { play }
 import ./bands
 import ./breaks
 import ./orders
+import ./overviews
 import ./parts
 import ./players
 import ./sample_band { break_details, show_details, song_details }
@@ -18,6 +19,52 @@ import ./shows
 import ./songs
 import ./suggestions
 import ./set_lists
+
+with scenarios
+
+test "a stranger gets nothing from a band, and nor does the site's admin" {
+  play(() => {
+    show = the_cellar()
+    (id, outsider) =
+      (copy show.band.id, if each(true, false) { joined("Mal") } else { signed_in("admin") })
+    for reply in [
+      outsider.post_call(Server.set_lists.of_show(id, show.id)),
+      outsider.post_call(Server.suggestions.for_show(id, show.id)),
+      outsider.post_call(Server.overviews.of_parts(id)),
+      outsider.post_call(Server.overviews.of_shows(id)),
+      outsider.post_call(Server.players.list(id)),
+      outsider.post_call(Server.players.invitation_code(id)),
+      outsider.post_call(Server.songs.list(id)),
+      outsider.post_call(Server.parts.fill_in(id, show.row_ids(), :sits_out)),
+      outsider.post_call(show.moving(0, 1)),
+    ] {
+      expect reply.status() == 404 and reply.contains("You aren't in that band")
+    }
+  })
+}
+
+test "nothing that a stranger calls tells them what a band plays" {
+  set_time_limit(5m)
+  two_worlds.run(play, worlds => {
+    (ann, mal) = (joined("Ann"), joined("Mal"))
+    band_id = ann.send(Server.bands.start("Night Owls"))
+    (anchor, zephyr) = (song_details("Anchor", "3:00"), song_details("Zephyr", "4:10"))
+    _ = worlds.secretly_either(
+      owner: ann,
+      outsiders: [copy mal, anonymous()],
+      () => ann.post_call(Server.songs.add(band_id, anchor)),
+      () => ann.post_call(Server.songs.add(band_id, zephyr)),
+    )
+
+    // A right guess mustn't be refused in other words than a wrong one.
+    guess = songs.ListedSong { id: ann.send(Server.songs.list(band_id))[0].id, details: anchor }
+    _ = mal.post_call(Server.songs.add(band_id, anchor))
+    _ = mal.post_call(Server.songs.update(band_id, guess.id, Edit.of(anchor, anchor)))
+    _ = mal.post_call(Server.songs.delete(band_id, Seen.of(guess)))
+  })
+}
+
+// ## Everything that a band keeps to itself
 
 // What the band had before the secret, and so still has in just one of the worlds.
 data Known {
@@ -106,7 +153,7 @@ fn Known.guess(self, outsider: TestClient, band_id: Text) {
   _ = outsider.post_call(Server.bands.rename(@band.id, Edit.of(@band.name, @band.name)))
 }
 
-test "a stranger, an admin or a removed player can't tell what a band has changed" with scenarios {
+test "a stranger, an admin or a removed player can't tell what a band has changed" {
   set_time_limit(10m)
   two_worlds.run(play, worlds => {
     (show, di, mal) = (the_cellar(), joined("Di"), joined("Mal"))
@@ -133,7 +180,7 @@ test "a stranger, an admin or a removed player can't tell what a band has change
   })
 }
 
-test "a link tells someone who hasn't joined no more than its two names" with scenarios {
+test "a link tells someone who hasn't joined no more than its two names" {
   set_time_limit(10m)
   two_worlds.run(
     play,

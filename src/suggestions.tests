@@ -3,11 +3,11 @@
 //     BCDEA  20 +  8 + 40 + 20 = 88
 //     ABECD  40 + 30 + 20 +  8 = 98
 //     EABCD  20 + 40 + 30 +  8 = 98
-import calls { ExportCall }
+import calls
 import test_tabs { css }
 import server/scenarios
 import ./main { play }
-import ./sample_show { SampleShow, the_cellar }
+import ./sample_show { the_cellar }
 import ./parts
 
 with scenarios

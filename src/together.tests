@@ -1,19 +1,10 @@
-// What happens between people: several acting at once, a stranger, and a server that crashes.
-import calls { Seen }
+// What happens when several people act at once, or the server crashes.
+import calls
 import tasks
-import server/scenarios { anonymous, kill, start }
-import server/two_worlds
-import ./account { joined, signed_in }
+import server/scenarios { kill, start }
 import ./main { play }
-import ./sample_band { song_details }
 import ./sample_show { the_cellar, with_interval }
 import ./parts
-import ./set_lists
-import ./suggestions
-import ./overviews
-import ./players
-import ./songs
-import ./bands
 
 with scenarios
 
@@ -156,47 +147,5 @@ test "after a restart, Undo still brings back a removed break" {
     start([])
     show.band.ann.send(show.undoing())
     expect show.set_list().entries == before
-  })
-}
-
-test "a stranger gets nothing from a band, and nor does the site's admin" {
-  play(() => {
-    show = the_cellar()
-    (id, outsider) =
-      (copy show.band.id, if each(true, false) { joined("Mal") } else { signed_in("admin") })
-    for reply in [
-      outsider.post_call(Server.set_lists.of_show(id, show.id)),
-      outsider.post_call(Server.suggestions.for_show(id, show.id)),
-      outsider.post_call(Server.overviews.of_parts(id)),
-      outsider.post_call(Server.overviews.of_shows(id)),
-      outsider.post_call(Server.players.list(id)),
-      outsider.post_call(Server.players.invitation_code(id)),
-      outsider.post_call(Server.songs.list(id)),
-      outsider.post_call(Server.parts.fill_in(id, show.row_ids(), :sits_out)),
-      outsider.post_call(show.moving(0, 1)),
-    ] {
-      expect reply.status() == 404 and reply.contains("You aren't in that band")
-    }
-  })
-}
-
-test "nothing that a stranger calls tells them what a band plays" {
-  set_time_limit(5m)
-  two_worlds.run(play, worlds => {
-    (ann, mal) = (joined("Ann"), joined("Mal"))
-    band_id = ann.send(Server.bands.start("Night Owls"))
-    (anchor, zephyr) = (song_details("Anchor", "3:00"), song_details("Zephyr", "4:10"))
-    _ = worlds.secretly_either(
-      owner: ann,
-      outsiders: [copy mal, anonymous()],
-      () => ann.post_call(Server.songs.add(band_id, anchor)),
-      () => ann.post_call(Server.songs.add(band_id, zephyr)),
-    )
-
-    // A right guess mustn't be refused in other words than a wrong one.
-    guess = songs.ListedSong { id: ann.send(Server.songs.list(band_id))[0].id, details: anchor }
-    _ = mal.post_call(Server.songs.add(band_id, anchor))
-    _ = mal.post_call(Server.songs.update(band_id, guess.id, calls.Edit.of(anchor, anchor)))
-    _ = mal.post_call(Server.songs.delete(band_id, Seen.of(guess)))
   })
 }
