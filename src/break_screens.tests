@@ -3,8 +3,8 @@ import test_tabs { css }
 import server/scenarios { becomes_true, wait }
 import ./main { play }
 import ./sample_show {
-  add_break, add_on_page, edit_break, figures, headings, move_down, shown_initials, the_cellar,
-  with_interval,
+  add_break, add_on_page, edit_break, figures, headings, move_down, offers, shown_initials,
+  the_cellar, with_interval,
 }
 import ./state { Pinned }
 
@@ -43,10 +43,13 @@ test "a short break leaves a silence, and a second beside it leaves an empty set
   play(() => {
     show = with_interval()
     tab = show.open(show.band.ann)
+    tab.click(css(".running-order > :nth-child(4) summary"))
+    expect tab.texts(css("[open] .takes"))[2]
+      == "120 s, done while sitting out and during the break"
+
     edit_break(tab, "Interval", "Length (0:01 to 59:59)", "0:15")
     expect tab.texts(css(".gap .pause"))[1] == "0:15 silence, waiting for Cy"
     expect headings(tab)[1] == "Set 2 3 songs · 1:03 of silence · lasts 10:53"
-    tab.click(css(".running-order > :nth-child(4) summary"))
     expect tab.texts(css("[open] .takes")) == [
       "120 s, with 15 s left after sitting out and the break",
       "20 s, with 5 s left after the break",
@@ -54,6 +57,12 @@ test "a short break leaves a silence, and a second beside it leaves an empty set
     ]
 
     add_break(tab, "Bramble", "0:10")
+    expect tab.texts(css("[open] .takes")) == [
+      "120 s, with 5 s left after sitting out and the breaks",
+      "10 s, done during the breaks",
+      "20 s, done during the breaks",
+    ]
+
     expect tab.texts(css(".break .length")) == ["0:10", "0:15"]
     expect tab.texts(css(".gap .pause"))[1] == "0:05 silence, waiting for Cy"
     expect headings(tab)[1..] == [
@@ -91,6 +100,39 @@ test "a song or a break that's dragged shows at once in its new set, and can be 
     tab.click("Undo")
     wait(20s)
     expect shown_initials(tab) == "ABICDE"
+  })
+}
+
+test "with a break at the top, set 1 is empty, and every screen numbers the songs alike" {
+  play(() => {
+    show = with_interval()
+    tab = show.open(show.band.ann)
+    tab.press_in("Move Interval", "space")
+    for key in ["up", "up", "space"] { tab.press(key) }
+    expect shown_initials(tab) == "IABCDE" and figures(tab).last() == "25:38"
+    expect headings(tab) == [
+      "Set 1 0 songs · 0:00 of silence · lasts 0:00",
+      "Set 2 5 songs · 1:58 of silence · lasts 15:38",
+    ]
+
+    expect tab.is_visible("Keep the opener (Anchor)")
+    expect tab.is_visible("Move “Anchor” down to number 5, after “Ember”")
+    expect tab.is_visible("The best single move saves 0:30, and leaves 1:28 of silence.")
+    expect tab.texts(css(".position")) == ["1", "2", "3", "4", "5"]
+    expect tab.texts(css(".titles > :not(.hush)"))
+      == ["Interval", "1. Anchor", "2. Bramble", "3. Cinder", "4. Dusk", "5. Ember"]
+    tab.click("Swap for… (Dusk)")
+    expect offers(tab) == [
+      "Anchor (3:00) Number 1",
+      "Bramble (0:50) Number 2",
+      "Cinder (4:00) Number 3",
+      "Ember (3:20) Number 5",
+    ]
+
+    tab.click("Cancel")
+    tab.click("Bo's sheet")
+    expect tab.texts(css(".line:not(.interval) .position")) == ["1", "2", "3", "4", "5"]
+    expect tab.texts(css(".set-start > *")) == ["Set 1", "Set 2", "Start set 2 with Tele"]
   })
 }
 
@@ -180,6 +222,21 @@ test "the ticks keep every set's ends, and a song goes in the last set or the ch
     add_on_page(tab, "Fable")
     expect shown_initials(tab) == "AFBICDE" and figures(tab)[0] == "3:28"
     expect tab.is_visible("No single move saves any time")
+  })
+}
+
+test "with breaks, the card says why it has no move to suggest" {
+  play(() => {
+    show = with_interval()
+    show.keep(Pinned { opener: true, closer: true })
+    (tab, card) = (show.open(show.band.ann), css(".suggestion :is(strong, p)"))
+    expect tab.texts(card)
+      == ["No single move saves any time", "Only moves within a set are suggested."]
+
+    for title in ["Anchor", "Cinder", "Dusk"] { add_break(tab, title, "10:00") }
+    expect figures(tab).last() == "53:40"
+    expect tab.texts(card)
+      == ["No silences", "Every song can start as soon as the last song or break ends."]
   })
 }
 

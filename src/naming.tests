@@ -1,6 +1,6 @@
 // Which names and titles are accepted. song_search.tests has how they're sorted and found, and
 // player_names.tests how players who share one are told apart.
-import calls { CallError, Edit, Seen }
+import calls { CallError, Edit, ExportCall, Seen }
 import test_tabs { css }
 import server/backend
 import server/private_rows { Private }
@@ -15,10 +15,32 @@ import ./sample_band { SampleBand, break_details, night_owls, show_details, song
 import ./sample_show { SampleShow, the_cellar, with_interval }
 import ./setups { SetupDetails }
 import ./shows { ShowDetails }
-import ./songs
+import ./songs { SongDetails }
 import ./state { Setup, Show, Song, sample_state }
 
 with scenarios
+
+// ## A name isn't too long
+
+test "a title has up to 80 characters and a note up to 120, however many bytes" with test_tabs {
+  play(() => {
+    band = night_owls()
+    tab = band.open(band.ann, "songs")
+    tab.type("Length (m:ss)", "3:00")
+    for (title_size, note_size, refusal) in [
+      (81, 120, "Enter a name of up to 80 characters."),
+      (80, 121, "Keep this to 120 characters."),
+      (80, 120, ""),
+    ] {
+      tab.type("Title", "é".repeat(title_size))
+      tab.type("Note", "é".repeat(note_size))
+      tab.click("Add song")
+      expect tab.texts(css(".field-error")).join(" ") == refusal
+    }
+
+    expect tab.texts(css("td strong, td small")) == ["é".repeat(80), "é".repeat(120)]
+  })
+}
 
 // ## A new name isn't blank
 
@@ -129,6 +151,33 @@ test "an invisible character doesn't make a second song or setup" {
   })
 }
 
+test "a name can change its own capitals, but not take another's" {
+  play(() => {
+    band = the_cellar().band
+    _ = band.ann.send(retitling(band, "Anchor", "ANCHOR"))
+    expect band.ann.send(retitling(band, "Bramble", "anchor")) fails e
+      and e.message == "The band already has a song called ANCHOR."
+    _ = band.bo.send(renaming_setup(band, "Tele", "TELE"))
+    expect band.bo.send(renaming_setup(band, "Banjo", "tele")) fails e
+      and e.message == "You already have one called TELE."
+    _ = band.cy.send(Server.setups.add(band.id, "Tele", 20))
+  })
+}
+
+fn retitling(band: SampleBand, from: Str, to: Str) -> ExportCall<SongDetails> {
+  song = band.song(from)
+  change = Edit.of(song.details, SongDetails { ..song.details, title: to })
+  Server.songs.update(band.id, song.id, change)
+}
+
+// The setup is one of Bo's.
+fn renaming_setup(band: SampleBand, from: Str, to: Str) -> ExportCall<SetupDetails> {
+  own = band.bo.send(Server.setups.mine(band.id))
+  setup = own.first_where(it => it.details.name == from) else never
+  change = Edit.of(setup.details, SetupDetails { ..setup.details, name: to })
+  Server.setups.update(band.id, setup.id, change)
+}
+
 table Spaces | text: Str {
   absent     | ""
   one        | " "
@@ -173,14 +222,7 @@ fn add_song_and_setup(band: SampleBand, name: Str) -> List<Reply> {
 }
 
 fn rename_both(band: SampleBand, from: Str, to: Str) -> List<Reply> {
-  (song, own) = (band.song(from), band.bo.send(Server.setups.mine(band.id)))
-  setup = own.first_where(it => it.details.name == from) else never
-  retitled = Edit.of(song.details, song_details(to, "3:00"))
-  renamed = Edit.of(setup.details, SetupDetails { ..setup.details, name: to })
-  [
-    band.ann.post_call(Server.songs.update(band.id, song.id, retitled)),
-    band.bo.post_call(Server.setups.update(band.id, setup.id, renamed)),
-  ]
+  [band.ann.post_call(retitling(band, from, to)), band.bo.post_call(renaming_setup(band, from, to))]
 }
 
 // ## A name that's already saved can be kept

@@ -1,10 +1,12 @@
 // sample_show.tests shows how these figures were worked out.
+import calls { Edit }
 import test_tabs { css, open_blank_tab }
 import server/scenarios { move_clock, wait }
 import ./main { play }
-import ./sample_band { night_owls, show_details }
+import ./sample_band { night_owls, show_details, song_details }
 import ./sample_show { SampleShow, the_cellar, with_interval }
 import ./bands
+import ./songs
 
 with scenarios, test_tabs
 
@@ -73,6 +75,24 @@ test "each list of shows counts a show's breaks, and compares it with its slot" 
     widths = tab.bounding_boxes(css(".tile:first-child :is(.hush, .rest)")).map(box => box.width)
     expect widths.map(width => (width / widths[0] * 40.0).round()) == [40.0, 75.0, 8.0, 40.0]
     expect tab.count(css(".tile:first-child .rest")) == 1
+  })
+}
+
+test "every screen agrees that a show just fills its slot, or is a second over" {
+  play(() => {
+    show = the_cellar()
+    (band, cinder) = (copy show.band, show.band.song("Cinder"))
+    (length, verdict, is_red) = each(
+      ("3:22", "0:00 left of the 15-minute slot", false),
+      ("3:23", "0:01 over the 15-minute slot", true),
+    )
+    shorter = Edit.of(cinder.details, song_details("Cinder", length))
+    _ = band.ann.send(Server.songs.update(band.id, cinder.id, shorter))
+    tab = show.open(band.ann)
+    for path in [tab.address(), "/bands/{band.id}", "/"] {
+      tab.visit(path)
+      expect tab.is_visible(verdict) and tab.is_visible(css(".danger", text: verdict)) == is_red
+    }
   })
 }
 

@@ -2,6 +2,7 @@ import test_tabs { css }
 import server/scenarios
 import ./main { play }
 import ./sample_band { night_owls, show_details }
+import ./sample_show { the_cellar }
 import ./set_lists
 
 with scenarios
@@ -26,6 +27,21 @@ test "the leader adds, edits and deletes a show" with test_tabs {
     tab.click("Delete show")
     tab.click("Delete")
     expect tab.is_visible("No shows are coming up.")
+  })
+}
+
+test "a slot lasts from 1 to 600 minutes" with test_tabs {
+  play(() => {
+    show = the_cellar()
+    tab = show.open(show.band.ann)
+    tab.click("More for this show")
+    tab.click("Edit details")
+    tab.type("Minutes on stage (optional)", each("0", "601"))
+    tab.click("Save")
+    expect tab.is_visible("Enter from 1 to 600 minutes, or leave it blank.")
+    tab.type("Minutes on stage (optional)", "600")
+    tab.click("Save")
+    expect tab.is_visible("9:44:22 left of the 600-minute slot")
   })
 }
 

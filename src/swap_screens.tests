@@ -3,8 +3,8 @@ import test_tabs { BrowserTab, css }
 import server/scenarios { becomes_true, wait }
 import ./main { play }
 import ./sample_show {
-  SampleShow, add_break, figures, headings, move_down, offers, shown_initials, swap_on_page,
-  the_cellar,
+  SampleShow, add_break, edit_break, figures, headings, move_down, offers, shown_initials,
+  swap_on_page, the_cellar, with_interval,
 }
 
 with scenarios, test_tabs
@@ -154,6 +154,22 @@ test "from an outdated phone, a swap that's no trade works, and a deleted song i
       () => shown_initials(phone) == initials and phone.has_text(css("body"), notice),
     )
     expect show.initials() == initials
+  })
+}
+
+test "a phone that hasn't heard of a break's edit can trade, and Undo keeps that edit" {
+  play(() => {
+    show = with_interval()
+    (phone, laptop) = (show.lagging_phone(), show.open(show.band.ann))
+    edit_break(laptop, "Interval", "Length (0:01 to 59:59)", "5:00")
+    edit_break(laptop, "Interval", "Name", "Raffle")
+    expect shown_initials(phone) == "ABICDE"
+    swap_and_reconnect(phone, "Dusk", "Anchor")
+    expect becomes_true(20s, () => shown_initials(phone) == "DBRCAE")
+    expect (figures(phone).first(), figures(phone).last()) == (some("2:55"), some("21:35"))
+
+    phone.click("Undo")
+    expect shown_initials(phone) == "ABRCDE" and phone.texts(css(".break .length")) == ["5:00"]
   })
 }
 
