@@ -3,11 +3,11 @@ import calls { Edit }
 import server/backend { Password, Session, User }
 import ../share/joining { anyone_may_join }
 import ./account_mail
-import ./new_names { check_not_blank }
+import ./naming
 import ./roles { Role }
 import ./state { database, State }
 
-pub type UserName = state.UserName
+pub type UserName = naming.UserName
 
 pub fn name_of(db: State, user_id: Str) -> Text { db.names.get(user_id) else "" }
 
@@ -18,7 +18,7 @@ export query my_name(user: User, db: State) -> UserName {
 export mutation rename(user: User, edit db: State, change: Edit<UserName>) -> UserName {
   saved = my_name(user, db)
   name = change.over(saved)
-  check_not_blank(name, 100, was: saved)
+  naming.check(name, was: saved)
   db.names.put(user.id, name)
   name
 }
@@ -39,7 +39,7 @@ export mutation join(
 ) by anyone {
   safe to repeat
 
-  check_not_blank(name, 100)
+  naming.check(name)
   if not anyone_may_join { fail calls.forbidden("You need an invitation to join.") }
   account_mail.check_can_send()
   backend.sign_up_with_code(edit session, email, password, code, database, (draft, user) => {

@@ -4,10 +4,10 @@ import server/backend { Tx, User }
 import server/private_rows { Private }
 import ./access
 import ./limits
-import ./new_names { check_not_blank }
+import ./naming
 import ./state { Band, Invitation, State }
 
-pub type Name = state.Name
+pub type Name = naming.Name
 
 pub data ListedBand { key id: Text, name: Name, player_count: Int, is_leader: Bool }
 
@@ -30,7 +30,7 @@ export query one(user: User, db: State, band_id: Text) -> ListedBand {
 
 // Returns the new band's id.
 export mutation start(user: User, edit db: State, edit tx: Tx, name: Name) -> Text {
-  check_not_blank(name, 80)
+  naming.check(name)
   check_room_for_band(db, user)
   id = tx.new_id()
   db.bands.insert(id, Band { name, leader_id: user.id, player_ids: [user.id] })
@@ -41,7 +41,7 @@ export mutation start(user: User, edit db: State, edit tx: Tx, name: Name) -> Te
 export mutation rename(user: User, edit db: State, band_id: Text, change: Edit<Name>) -> Name {
   band = access.as_leader(db, user, band_id).band
   name = change.over(band.name)
-  check_not_blank(name, 80, was: band.name)
+  naming.check(name, was: band.name)
   db.bands.put(band_id, Band { ..band, name })
   name
 }

@@ -4,11 +4,11 @@ import server/backend { Tx, User }
 import ../share/clock { Length }
 import ./access
 import ./limits
-import ./new_names { check_not_blank }
-import ./running_order { Break, BreakName }
+import ./naming { ShortName }
+import ./running_order { Break }
 import ./state { State }
 
-pub data BreakDetails { name: BreakName, length: Length }
+pub data BreakDetails { name: ShortName, length: Length }
 
 fn BreakDetails.to_save(self) -> Break { Break { name: @name, seconds: @length.seconds } }
 
@@ -31,7 +31,7 @@ export mutation add(
   claim if succeeds { has_break(db, band_id, show_id, result, details) }
 
   saved = access.order(db, access.as_leader(db, user, band_id), show_id)
-  check_not_blank(details.name, 30)
+  naming.check(details.name)
   song_at = saved.row_ids.find_where(id => id == song_id and not saved.is_break(id))
     else fail calls.invalid("That song is no longer on the set list, so no break was added.")
   if saved.break_count() >= limits.breaks_per_show {
@@ -72,7 +72,7 @@ export mutation update(
 
   Break { name, seconds } = saved.breaks[id]
   details = change.over(BreakDetails { name, length: Length { seconds } })
-  check_not_blank(details.name, 30, was: name)
+  naming.check(details.name, was: name)
   db.put_order(band_id, show_id, saved.with_break_details(id, details.to_save()))
   details
 }

@@ -121,7 +121,11 @@ test "a new name is refused as blank just if none of it can be seen" (padding: P
 
     // The types of names already refuse these, so a test can't make such a call.
     unseen = if name.is_blank() { name + "\u{61c}" } else { name }
-    for reply in name_everything(show, unseen) { expect reply.contains("Enter a name of up to") }
+    limits = [100, 100, 100, 80, 80, 80, 80, 80, 80, 30, 30, 30, 30]
+    for at, reply in name_everything(show, unseen) {
+      expect reply.contains("Enter a name of up to {limits[at]} characters.")
+    }
+
     expect show.initials() == "ABICDE"
     expect name_everything(show, "{unseen}x").filter(reply => reply.status() != 200) == []
   })

@@ -10,7 +10,7 @@ import server/password_reset
 import ./account
 import ./account { UserName }
 import ./account_mail
-import ./new_names { check_not_blank }
+import ./naming
 import ./roles
 import ./roles { Role }
 import ./state { database, State }
@@ -54,7 +54,7 @@ export query list(staff: Staff) -> List<Person> {
 // Checking the mail settings needs a port, which a transaction can't use. So this returns `After`,
 // and Invitation's `save` is the transaction.
 export mutation invite(_: Staff, name: UserName, email: Text, role: Role) -> After<Invitation, ()> {
-  check_not_blank(name, 100)
+  naming.check(name)
   account_mail.check_can_send()
   After(Invitation { name, email, role })
 }

@@ -6,6 +6,7 @@ import server/backend { Tx, User }
 import ../share/moves { Move }
 import ./bands
 import ./breaks
+import ./naming
 import ./orders
 import ./overviews
 import ./parts
@@ -98,7 +99,7 @@ pub fn song_and_setup_mutations_refuse_outsiders(
   id: Text,
   song: Seen<songs.ListedSong>,
   song_change: Edit<songs.SongDetails>,
-  setup_name: Seen<state.SetupName>,
+  setup_name: Seen<naming.ShortName>,
   seconds: state.ChangeSeconds,
   setup_change: Edit<setups.SetupDetails>,
 ) -> Bool fails nothing {

@@ -5,11 +5,9 @@ import calls { Seen }
 import server/store
 import ../share/adding { ChosenSet }
 import ../share/clock { SongSeconds }
+import ./naming { ShortName }
 
-pub type BreakName = Text
-  where not it.is_blank() and it.char_count() <= 30, "Enter a name of up to 30 characters."
-
-pub data Break { name: BreakName, seconds: SongSeconds }
+pub data Break { name: ShortName, seconds: SongSeconds }
 
 // `made_from` is the list that the leader changed to get this one. `breaks` has those on either
 // list, so that Undo can bring one back, and every other row is a song.

@@ -3,16 +3,15 @@ import calls { Edit, Seen }
 import server/backend { Tx, User }
 import server/private_rows { Private }
 import ../share/direction { isolated }
-import ../share/names
 import ./access { Viewer }
 import ./limits
-import ./new_names { check_not_blank }
-import ./state { ChangeSeconds, Setup, SetupName, State }
+import ./naming { ShortName, Taken }
+import ./state { ChangeSeconds, Setup, State }
 
 // Another of the player's setups. If `seconds` is none, a change from it takes the usual time.
 pub data Origin { key id: Text, seconds: ChangeSeconds? }
 
-pub data SetupDetails { name: SetupName, seconds: ChangeSeconds, origins: List<Origin> = [] }
+pub data SetupDetails { name: ShortName, seconds: ChangeSeconds, origins: List<Origin> = [] }
 pub data ListedSetup { key id: Text, details: SetupDetails }
 
 fn listed(db: State, viewer: Viewer) -> List<ListedSetup> {
@@ -39,7 +38,7 @@ export mutation add(
   edit db: State,
   edit tx: Tx,
   band_id: Text,
-  name: SetupName,
+  name: ShortName,
   seconds: ChangeSeconds,
 ) -> Text {
   viewer = access.as_player(db, user, band_id)
@@ -60,23 +59,22 @@ export mutation update(
   change: Edit<SetupDetails>,
 ) -> SetupDetails {
   viewer = access.as_player(db, user, band_id)
-  save(edit db, viewer, id, change.over(find(db, viewer, id).details))
+  saved = find(db, viewer, id).details
+  save(edit db, viewer, id, change.over(saved), was: saved.name)
   find(db, viewer, id).details
 }
 
-fn save(edit db: State, viewer: Viewer, id: Str, details: SetupDetails) {
+fn save(edit db: State, viewer: Viewer, id: Str, details: SetupDetails, was: Str? = none) {
+  others = access.setups_of(db, viewer, viewer.id).filter(row => row.0 != id)
+  taken = Taken {
+    others: others.map(row => Text(row.1.name)),
+    lead_in: "You already have one called",
+  }
+
+  naming.check(details.name, was: was, taken: taken)
+
   var setup = Setup { name: details.name, seconds: details.seconds }
-  own = access.setups_of(db, viewer, viewer.id)
-
-  // Older rows may have the same name, or a blank one. Each can keep the one that it has.
-  keeps_name = own.any(((saved_id, saved)) => saved_id == id and saved.name == details.name)
-  if not keeps_name { check_not_blank(details.name, 30) }
-  for (other_id, other) in own {
-    if other_id == id { continue }
-    if not keeps_name and names.key(other.name) == names.key(details.name) {
-      fail calls.invalid("You already have one called {isolated(other.name)}.")
-    }
-
+  for (other_id, _) in others {
     if details.origins.first_where(origin => origin.id == other_id)?.seconds is some(seconds) {
       setup.exceptions[other_id] = seconds
     }
@@ -92,7 +90,7 @@ export mutation delete(
   edit db: State,
   band_id: Text,
   id: Text,
-  seen_name: Seen<SetupName>,
+  seen_name: Seen<ShortName>,
 ) {
   viewer = access.as_player(db, user, band_id)
   name = find(db, viewer, id).details.name

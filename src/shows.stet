@@ -5,9 +5,9 @@ import server/backend { Tx, User }
 import server/private_rows { Private }
 import ./access
 import ./limits
-import ./new_names { check_not_blank }
+import ./naming { Name }
 import ./running_order { Break, RunningOrder }
-import ./state { Name, Pinned, Show, SlotMinutes, State }
+import ./state { Pinned, Show, SlotMinutes, State }
 
 pub data ShowDetails { name: Name, date: time.Date, slot_minutes: SlotMinutes? = none }
 
@@ -39,7 +39,7 @@ export mutation add(
   }
 
   leader = access.as_leader(db, user, band_id)
-  check_not_blank(details.name, 80)
+  naming.check(details.name)
   if db.shows.count_under(band_id) >= limits.shows_per_band {
     fail calls.invalid("A band can have up to {limits.shows_per_band} shows. Delete an old one.")
   }
@@ -68,7 +68,7 @@ export mutation update(
 ) -> ShowDetails {
   saved = access.show(db, access.as_leader(db, user, band_id), id)
   ShowDetails { name, date, slot_minutes } = change.over(ShowDetails(saved))
-  check_not_blank(name, 80, was: saved.name)
+  naming.check(name, was: saved.name)
   edited = Show { ..saved, name, date, slot_minutes }
   db.shows.put((band_id, id), Private(band_id, edited))
   ShowDetails(edited)

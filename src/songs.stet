@@ -3,12 +3,10 @@ import calls { Edit, Seen }
 import server/backend { Tx, User }
 import server/private_rows { Private }
 import ../share/clock { Length }
-import ../share/direction { isolated }
-import ../share/names
 import ./access { Viewer }
 import ./limits
-import ./new_names { check_not_blank }
-import ./state { Name, Note, Song, State }
+import ./naming { Name, Taken }
+import ./state { Note, Song, State }
 
 pub data SongDetails { title: Name, length: Length, note: Note = "" }
 pub data ListedSong { key id: Text, details: SongDetails }
@@ -48,25 +46,17 @@ export mutation update(
   change: Edit<SongDetails>,
 ) -> SongDetails {
   leader = access.as_leader(db, user, band_id)
-  details = change.over(SongDetails(access.song(db, leader, id)))
-  save(edit db, leader, id, details)
+  saved = access.song(db, leader, id)
+  details = change.over(SongDetails(saved))
+  save(edit db, leader, id, details, was: saved.title)
   details
 }
 
-fn save(edit db: State, leader: Viewer, id: Str, details: SongDetails) {
+fn save(edit db: State, leader: Viewer, id: Str, details: SongDetails, was: Str? = none) {
   SongDetails { title, length, note } = details
-  repertoire = access.repertoire(db, leader)
-
-  // Older rows may have the same title, or a blank one. Each can keep the one that it has.
-  keeps_title = repertoire.any(((saved_id, saved)) => saved_id == id and saved.title == title)
-  if not keeps_title { check_not_blank(title, 80, field: "title") }
-  title_key = names.key(title)
-  for (other_id, other) in repertoire {
-    if other_id != id and not keeps_title and names.key(other.title) == title_key {
-      fail calls.invalid("The band already has a song called {isolated(other.title)}.")
-    }
-  }
-
+  others = access.repertoire(db, leader).filter(row => row.0 != id).map(row => Text(row.1.title))
+  taken = Taken { others, lead_in: "The band already has a song called" }
+  naming.check(title, was: was, taken: taken, field: "title")
   song = Song { title, seconds: length.seconds, note }
   db.songs.put((leader.band_id, id), Private(leader.band_id, song))
 }

@@ -9,16 +9,11 @@ import server/private_rows { Private, Reader }
 import server/saved_state
 import server/store
 import ../share/clock { SongSeconds }
+import ./naming { Name, ShortName, UserName }
 import ./roles { Role }
 import ./running_order { RunningOrder }
 
 // A form shows the message that follows each `where`.
-pub type UserName = Text
-  where not it.is_blank() and it.char_count() <= 100, "Enter a name of up to 100 characters."
-
-pub type Name = Text
-  where not it.is_blank() and it.char_count() <= 80, "Enter a name of up to 80 characters."
-
 pub type Note = Text where it.char_count() <= 120, "Keep this to 120 characters."
 
 // The players are in the order that they joined.
@@ -38,15 +33,12 @@ pub data Invitation { code: Text }
 
 pub data Song { title: Name, seconds: SongSeconds, note: Note }
 
-pub type SetupName = Text
-  where not it.is_blank() and it.char_count() <= 30, "Enter a name of up to 30 characters."
-
 pub type ChangeSeconds = Int where 0 <= it <= 900, "Enter from 0 to 900 seconds."
 
 // An instrument or a tuning. `seconds` is how long its player takes to change to it, unless
 // `exceptions` has a time under the id of the setup that they're coming from.
 pub data Setup {
-  name: SetupName,
+  name: ShortName,
   seconds: ChangeSeconds,
   exceptions: Map<Text, ChangeSeconds> = Map(),
 }
