@@ -2,18 +2,16 @@
 // a break has the heading of the set that it begins.
 import icons { Icon }
 import locale
+import ../../share/adding { ChosenSet }
 import ../../share/clock { as_clock }
 import ../../share/direction { isolated, isolated_player }
 import ../../src/set_lists { Cue, Entry, ShownChange }
 import ./badges { ChangeBadges }
-import ./sets { break_seconds, breaks_in, songs_in }
+import ./sets { Sets, ShownSet, total_length }
 
-// `shown` is the whole list, with any move that's still being sent. `children` are the leader's
-// buttons.
-pub view EntryRow(entry: Entry, shown: [Entry], children: view()) {
-  live above = shown[..shown.find_where(other => other.id == entry.id) else 0]
-  live breaks = shown.filter(other => other.is_break)
-
+// `sets` is of the list as it's shown, with any move that's still being sent. `children` are the
+// leader's buttons.
+pub view EntryRow(entry: Entry, sets: Sets, children: view()) {
   if entry.is_break {
     <div class="entry">
       <div class="break">
@@ -22,23 +20,20 @@ pub view EntryRow(entry: Entry, shown: [Entry], children: view()) {
         <span class="length">"{entry.length}"</span>
         children()
       </div>
-      <SetHeading shown={shown} index={breaks_in(@above) + 1}/>
+      <SetHeading sets={sets} which={:after(entry.id)}/>
     </div>
-  } else {
-    <SongRow entry={entry} number={songs_in(@above) + 1} breaks={@breaks}>children()</SongRow>
+  } else if sets.number_of(entry.id) is some(number) {
+    <SongRow entry={entry} number={number} breaks={sets.breaks}>children()</SongRow>
   }
 }
 
-// `index` counts from 0.
-pub view SetHeading(shown: [Entry], index: Size) {
-  if breaks_in(shown) == 0 { return }
-
-  songs = sets.of(shown).get(index)?.songs else return
+pub view SetHeading(sets: Sets, which: ChosenSet) {
+  ShownSet { number, songs, .. } = sets.headed(which) else return
   silence = songs.sum(song => song.pause)
-  length = silence + songs.sum(song => song.length.seconds)
+  length = silence + total_length(songs)
 
   <h2 class="set-heading">
-    "Set {index + 1} "
+    "Set {number} "
     <small>
       "{songs.size.with_noun("song", "songs")} · {as_clock(silence)} of silence · lasts {as_clock(length)}"
     </small>
@@ -117,7 +112,7 @@ fn time_taken(change: ShownChange, entry: Entry, breaks: [Entry]) -> Text {
   the_break = if taken.size == 1 { "the break" } else { "the breaks" }
   (during, after) = if taken.is_empty() {
     (Text("while sitting out"), Text("sitting out"))
-  } else if break_seconds(taken) == change.time_off {
+  } else if total_length(taken) == change.time_off {
     ("during {the_break}", Text(the_break))
   } else {
     ("while sitting out and during {the_break}", "sitting out and {the_break}")

@@ -13,16 +13,18 @@ import ../../src/songs { ListedSong }
 import ../../src/suggestions { Advice }
 import ./break_forms { BreakEditor, NewBreakDialog }
 import ./entry_row { EntryRow, SetHeading }
-import ./sets
+import ./sets { Sets }
 import ./song_search
 import ./swap_dialog { SwapDialog }
 
 pub view FixedOrder(list: SetList) {
+  live sets = Sets(list.entries)
+
   <div>
-    <SetHeading shown={list.entries} index={0}/>
+    <SetHeading sets={@sets} which={:first}/>
     <ol class="running-order">
       for entry in list.entries {
-        <li><EntryRow entry={entry} shown={list.entries}/></li>
+        <li><EntryRow entry={entry} sets={@sets}/></li>
       }
     </ol>
   </div>
@@ -38,6 +40,7 @@ pub view EditableOrder(band_id: Str, show_id: Str, list: SetList, repertoire: Li
   }
 
   live shown = @shown_ids.filter_map(id => list.entries.first_where(entry => entry.id == id))
+  live sets = Sets(@shown)
   live decision = calls.deciding_on(@shown_ids)
 
   // The dialogs are outside the rows, where a press would begin a drag.
@@ -46,7 +49,7 @@ pub view EditableOrder(band_id: Str, show_id: Str, list: SetList, repertoire: Li
   var swapping: Entry? = none
 
   <div class="editable-order" class.recounting={@pending is not none}>
-    <SetHeading shown={@shown} index={0}/>
+    <SetHeading sets={@sets} which={:first}/>
     <Sortable
       class="running-order"
       items={@shown}
@@ -59,7 +62,7 @@ pub view EditableOrder(band_id: Str, show_id: Str, list: SetList, repertoire: Li
       }
     >
       view row(entry) {
-        <EntryRow entry={entry} shown={@shown}>
+        <EntryRow entry={entry} sets={@sets}>
           if entry.is_break {
             <button
               class="ghost icon small"
@@ -134,10 +137,9 @@ pub view OrderToolbar(
 
   // A song goes in the last set, unless the leader has chosen another that's still there.
   var chosen: ChosenSet? = none
-  live all_sets = sets.of(list.entries)
-  live has_breaks = @all_sets.size > 1
-  live set_index = @all_sets.find_where(set => set.id == @chosen) else @all_sets.size - 1
-  live set = @all_sets[@set_index]
+  live sets = Sets(list.entries)
+  live set_index = @sets.all.find_where(set => set.id == @chosen) else @sets.all.size - 1
+  live set = @sets.all[@set_index]
   live place = if goes_before_closer(@set.songs.size, advice.keeps_opener, advice.keeps_closer) {
     "before the closer"
   } else {
@@ -168,20 +170,20 @@ pub view OrderToolbar(
             show_id,
             band_id,
             value.id,
-            if @has_breaks { @set.id } else { :last },
+            if @sets.has_breaks() { @set.id } else { :last },
           )
         }
       >
         view row(song) { "{isolated(song.details.title)} ({song.details.length})" }
       </combobox.Combobox>
     </div>
-    if @has_breaks {
+    if @sets.has_breaks() {
       <select
         aria-label="Set to add to"
         value={@set_index}
-        on.change={@chosen = @all_sets.get(value)?.id}
+        on.change={@chosen = @sets.all.get(value)?.id}
       >
-        for index in 0..@all_sets.size { <option value="{index}">"Set {index + 1}"</option> }
+        for index, it in @sets.all key index { <option value="{index}">"Set {it.number}"</option> }
       </select>
     }
     <button

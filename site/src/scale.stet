@@ -1,7 +1,6 @@
 // How wide things are drawn. Everything is to scale, except that a long break is cut short so that
 // it doesn't squash the songs.
-import ../../src/set_lists { Entry, SetList }
-import ./sets { break_seconds, songs_in }
+import ./sets { Sets, total_length }
 
 // `on_stage` is the show's music and silence. A break gets no more room than the average song, and
 // less if there are few songs.
@@ -18,15 +17,15 @@ pub type Scale { breaks: List<DrawnBreak>, running_time: Int }
 
 data DrawnBreak { start: Int, seconds: Int, drawn: Int }
 
-pub fn Scale.new(list: SetList) -> Scale {
-  on_stage = list.running_time - break_seconds(list.entries)
-  breaks = list.entries.filter(entry => entry.is_break).map(entry => DrawnBreak {
+pub fn Scale.new(sets: Sets, running_time: Int) -> Scale {
+  on_stage = running_time - total_length(sets.breaks)
+  breaks = sets.breaks.map(entry => DrawnBreak {
     start: entry.start,
     seconds: entry.length.seconds,
-    drawn: drawn_break(entry.length.seconds, on_stage, songs_in(list.entries)),
+    drawn: drawn_break(entry.length.seconds, on_stage, sets.song_count()),
   })
 
-  Scale { breaks, running_time: list.running_time }
+  Scale { breaks, running_time }
 }
 
 // The width of what happens between these two seconds, as a percentage of the whole show's.

@@ -1,28 +1,46 @@
-// The sets that a list's breaks divide it into.
+// The sets that a list's breaks divide it into, and its songs' numbers. Every screen gets those
+// from here, so that they agree.
 import ../../share/adding { ChosenSet }
 import ../../src/set_lists { Entry }
 
 // `id` is how the server is told of this set.
-pub data ShownSet { id: ChosenSet, songs: List<Entry> = [] }
+pub data ShownSet { id: ChosenSet, number: Int, songs: List<Entry> = [] }
 
 // A list without breaks is one set.
-pub fn of(entries: [Entry]) -> List<ShownSet> {
-  var sets: List<ShownSet> = [ShownSet { id: :first }]
+pub type Sets {
+  pub readonly all: List<ShownSet>,
+  pub readonly breaks: List<Entry>,
+  song_numbers: Map<Text, Int>,
+}
+
+pub fn Sets.new(entries: [Entry]) -> Sets {
+  var all: List<ShownSet> = [ShownSet { id: :first, number: 1 }]
+  var breaks = List<Entry>(), song_numbers = Map<Text, Int>()
   for entry in entries {
     if entry.is_break {
-      sets.push(ShownSet { id: :after(entry.id) })
+      breaks.push(entry)
+      all.push(ShownSet { id: :after(entry.id), number: all.size + 1 })
     } else {
-      sets[sets.size - 1].songs.push(entry)
+      all[all.size - 1].songs.push(entry)
+      song_numbers[entry.id] = song_numbers.size + 1
     }
   }
 
-  sets
+  Sets { all, breaks, song_numbers }
 }
 
-pub fn breaks_in(entries: [Entry]) -> Size { entries.count(entry => entry.is_break) }
+pub fn Sets.has_breaks(self) -> Bool { not @breaks.is_empty() }
 
-pub fn break_seconds(entries: [Entry]) -> Int {
-  entries.sum(entry => if entry.is_break { entry.length.seconds } else { 0 })
+pub fn Sets.song_count(self) -> Size { @song_numbers.size }
+
+// Songs are numbered from 1, straight through the breaks. Returns none if it isn't a song of this
+// list.
+pub fn Sets.number_of(self, id: Str) -> Int? { @song_numbers.get(id) }
+
+// The set to put a heading on. Returns none if it has gone, or if the list has no breaks.
+pub fn Sets.headed(self, id: ChosenSet) -> read ShownSet? {
+  if @has_breaks() { @all.first_where(set => set.id == id) } else { none }
 }
 
-pub fn songs_in(entries: [Entry]) -> Size { entries.count(entry => not entry.is_break) }
+// This leaves out the pauses.
+pub fn total_length(entries: [Entry]) -> Int { entries.sum(entry => entry.length.seconds) }

@@ -1,6 +1,6 @@
 import ../../share/clock { Length }
 import ../../src/set_lists { Cue, ShownPart }
-import ./sets
+import ./sets { Sets }
 
 type Row = plays_bass | plays_banjo | plays_fiddle | sits_out | not_entered | interval
 
@@ -48,7 +48,7 @@ test "whoever follows their marks begins each set with the setup that it names" 
     for mark in placed[at] { in_hand = mark.change.to }
   }
 
-  for set in sets.of(entries) {
+  for set in Sets(entries).all {
     on_stage = set.songs.filter(song => song.cues[0].part is not :sits_out)
     has_entered = on_stage.any(song => song.cues[0].part is :plays(_))
     expect start_of_set(set.songs, 0)

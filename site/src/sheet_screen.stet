@@ -2,13 +2,14 @@
 // can begin it, which may be some songs before they need it.
 import icons { Icon }
 import locale
+import ../../share/adding { ChosenSet }
 import ../../share/clock { as_clock }
 import ../../share/direction { isolated, isolated_player }
-import ../../src/set_lists { Cue, Entry, SetList, ShownChange, ShownSetup }
+import ../../src/set_lists { Cue, Entry, SetList, ShownChange }
 import ../../src/shows
 import ./badges { SetupBadge }
 import ./band_layout { BandLayout }
-import ./sets { breaks_in, songs_in }
+import ./sets { Sets, ShownSet }
 import ./sheet_marks { first_setup, start_of_set }
 import ./show_summary { MissingParts }
 
@@ -56,7 +57,7 @@ view SheetScreen(
 view Sheet(list: SetList, who: Size, occasion: Str) {
   live player = list.players[who]
   live marks = sheet_marks.marks(list.entries, who)
-  live all_sets = sets.of(list.entries)
+  live sets = Sets(list.entries)
 
   <article class="stage-sheet">
     <header>
@@ -68,24 +69,21 @@ view Sheet(list: SetList, who: Size, occasion: Str) {
         {@player.change_count.with_noun("change", "changes")}
       </p>
     </header>
-    if @all_sets.size > 1 {
-      <SetStart number={1} setup={start_of_set(@all_sets[0].songs, who)}/>
-    }
+    <SetStart sets={@sets} which={:first} who={who}/>
     <ol>
       for at, entry in list.entries {
         <li>
-          if entry.is_break {
-            <BreakLine entry={entry}/>
+          if @sets.number_of(entry.id) is some(number) {
+            <SongLine entry={entry} cue={entry.cues[who]} number={number}/>
           } else {
-            <SongLine entry={entry} cue={entry.cues[who]} number={songs_in(list.entries[..=at])}/>
+            <BreakLine entry={entry}/>
           }
           for mark in @marks[at] {
             later = list.entries[mark.needed_at]
             <ChangeMark entry={later} cue={later.cues[who]} change={mark.change}/>
           }
           if entry.is_break {
-            index = breaks_in(list.entries[..=at])
-            <SetStart number={index + 1} setup={start_of_set(@all_sets[index].songs, who)}/>
+            <SetStart sets={@sets} which={:after(entry.id)} who={who}/>
           }
         </li>
       }
@@ -93,10 +91,12 @@ view Sheet(list: SetList, who: Size, occasion: Str) {
   </article>
 }
 
-view SetStart(number: Int, setup: ShownSetup?) {
+view SetStart(sets: Sets, which: ChosenSet, who: Size) {
+  ShownSet { number, songs, .. } = sets.headed(which) else return
+
   <div class="set-start">
     <h2>"Set {number}"</h2>
-    if setup is some(first) {
+    if start_of_set(songs, who) is some(first) {
       <p class="summary">"Start set {number} with " <b>{isolated(first.name)}</b></p>
     }
   </div>

@@ -11,7 +11,7 @@ import ../../src/shows { ShowDetails }
 import ./band_layout { BandLayout }
 import ./layout { confirm_loss }
 import ./running_order { EditableOrder, FixedOrder, OrderToolbar }
-import ./sets { songs_in }
+import ./sets { Sets }
 import ./show_forms { NewShowDialog, ShowEditor }
 import ./show_summary { MissingParts, Totals, WhoWeWaitFor }
 import ./suggestion_card { SuggestionCard }
@@ -25,6 +25,7 @@ view ShowScreen(band_id: Text, show_id: Text) at "/bands/{band_id}/shows/{show_i
   live list = await Server.set_lists.of_show(band_id, show_id)
   live advice = await Server.suggestions.for_show(band_id, show_id)
   live repertoire = await Server.songs.list(band_id)
+  live song_count = Sets(@list.entries).song_count()
 
   <title>{isolated(@details.name)}</title>
   <header>
@@ -48,7 +49,7 @@ view ShowScreen(band_id: Text, show_id: Text) at "/bands/{band_id}/shows/{show_i
   <Timeline list={@list}/>
   <div class="with-side">
     <div class="stack">
-      if songs_in(@list.entries) > 1 {
+      if @song_count > 1 {
         <SuggestionCard
           band_id={band_id}
           show_id={show_id}
@@ -66,7 +67,7 @@ view ShowScreen(band_id: Text, show_id: Text) at "/bands/{band_id}/shows/{show_i
           repertoire={@repertoire}
         />
       }
-      if songs_in(@list.entries) == 0 {
+      if @song_count == 0 {
         <div class="empty">
           <Icon name={icons.list_music}/>
           <p>"This set list has no songs yet."</p>

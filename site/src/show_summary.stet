@@ -5,9 +5,11 @@ import ../../share/clock { as_clock }
 import ../../share/direction { isolated, isolated_player }
 import ../../src/set_lists { PlayerTotals, SetList }
 import ./badges { PlayerAvatar }
-import ./sets { break_seconds, breaks_in, songs_in }
+import ./sets { Sets, total_length }
 
 pub view Totals(list: SetList, slot_minutes: Int?) {
+  live sets = Sets(list.entries)
+  live break_time = total_length(@sets.breaks)
   live pauses = list.entries.filter(entry => entry.pause > 0)
   live longest = @pauses.max_by(entry => entry.pause)
 
@@ -24,14 +26,14 @@ pub view Totals(list: SetList, slot_minutes: Int?) {
     </div>
     <div>
       <dt>"Music"</dt>
-      <dd>{as_clock(list.running_time - list.silence - break_seconds(list.entries))}</dd>
-      <dd>"in {songs_in(list.entries).with_noun("song", "songs")}"</dd>
+      <dd>{as_clock(list.running_time - list.silence - @break_time)}</dd>
+      <dd>"in {@sets.song_count().with_noun("song", "songs")}"</dd>
     </div>
-    if breaks_in(list.entries) > 0 {
+    if @sets.has_breaks() {
       <div>
         <dt>"Breaks"</dt>
-        <dd>{as_clock(break_seconds(list.entries))}</dd>
-        <dd>"in {breaks_in(list.entries).with_noun("break", "breaks")}"</dd>
+        <dd>{as_clock(@break_time)}</dd>
+        <dd>"in {@sets.breaks.size.with_noun("break", "breaks")}"</dd>
       </div>
     }
     <div>

@@ -6,7 +6,7 @@ import ../../share/clock { as_clock }
 import ../../share/direction { isolated }
 import ../../src/set_lists { SetList }
 import ../../src/suggestions { Advice, End, Suggestion }
-import ./sets
+import ./sets { Sets }
 
 pub view SuggestionCard(
   band_id: Str,
@@ -15,8 +15,7 @@ pub view SuggestionCard(
   list: SetList,
   is_leader: Bool,
 ) {
-  live all_sets = sets.of(list.entries)
-  live has_breaks = @all_sets.size > 1
+  live sets = Sets(list.entries)
 
   <div class="suggestion">
     <Icon name={if advice.suggestion is none { icons.check } else { icons.lightbulb }}/>
@@ -29,11 +28,11 @@ pub view SuggestionCard(
       } else if list.silence == 0 {
         <strong>"No silences"</strong>
         <p>
-          "Every song can start as soon as the last {if @has_breaks { "song or break" } else { "one" }} ends."
+          "Every song can start as soon as the last {if @sets.has_breaks() { "song or break" } else { "one" }} ends."
         </p>
       } else {
         <strong>"No single move saves any time"</strong>
-        if @has_breaks {
+        if @sets.has_breaks() {
           <p>"Only moves within a set are suggested."</p>
         } else {
           <p>"It would take several moves, a quicker change, or sitting a song out."</p>
@@ -44,7 +43,7 @@ pub view SuggestionCard(
           band_id={band_id}
           show_id={show_id}
           end={:opener}
-          titles={@all_sets.filter_map(set => set.songs.first()?.title)}
+          titles={@sets.all.filter_map(set => set.songs.first()?.title)}
           is_pinned={advice.keeps_opener}
           disabled={not is_leader}
         />
@@ -52,7 +51,7 @@ pub view SuggestionCard(
           band_id={band_id}
           show_id={show_id}
           end={:closer}
-          titles={@all_sets.filter_map(set => set.songs.last()?.title)}
+          titles={@sets.all.filter_map(set => set.songs.last()?.title)}
           is_pinned={advice.keeps_closer}
           disabled={not is_leader}
         />

@@ -6,6 +6,7 @@ import ../../share/direction { isolated }
 import ../../src/orders
 import ../../src/set_lists { Entry }
 import ../../src/songs { ListedSong }
+import ./sets { Sets }
 import ./song_search
 
 // `shown` is the whole list, with any move that's still being sent.
@@ -19,7 +20,7 @@ pub view SwapDialog(
 ) {
   var typed = ""
   live offered = song_search.matching(repertoire.filter(it => it.id != song.id), @typed)
-  live numbered = shown.filter(entry => not entry.is_break)
+  live sets = Sets(shown)
 
   <dialog.Dialog class="swap" aria-label="Swap a song" on.close={on.close()}>
     <h2>"Swap “{isolated(song.title)}” for…"</h2>
@@ -41,8 +42,8 @@ pub view SwapDialog(
     >
       view row(other) {
         <span class="titled">"{isolated(other.details.title)} ({other.details.length})"</span>
-        if @numbered.find_where(entry => entry.id == other.id) is some(at) {
-          " " <span class="badge">"Number {at + 1}"</span>
+        if @sets.number_of(other.id) is some(number) {
+          " " <span class="badge">"Number {number}"</span>
         }
       }
     </combobox.Combobox>

@@ -5,11 +5,11 @@ import ../../share/direction { isolated, isolated_player }
 import ../../src/set_lists { Entry, SetList }
 import ./badges { hue }
 import ./scale { Scale }
-import ./sets { breaks_in }
+import ./sets { Sets }
 
 pub view Timeline(list: SetList) {
-  live scale = Scale(list)
-  live songs = list.entries.filter(entry => not entry.is_break)
+  live sets = Sets(list.entries)
+  live scale = Scale(@sets, list.running_time)
 
   if list.entries.is_empty() { return }
   <figure class="timeline dark">
@@ -18,9 +18,10 @@ pub view Timeline(list: SetList) {
         <span class="lane-name"></span>
         <div class="lane titles">
           <Gaps list={list} scale={@scale} names_breaks={true}/>
-          for at, entry in @songs {
+          for entry in list.entries {
+            number = @sets.number_of(entry.id) else continue
             <RowSpan scale={@scale} entry={entry} title={isolated(entry.title)}>
-              "{at + 1}. {isolated(entry.title)}"
+              "{number}. {isolated(entry.title)}"
             </RowSpan>
           }
         </div>
@@ -32,7 +33,7 @@ pub view Timeline(list: SetList) {
     </div>
     <figcaption>
       <span><i class="hush"></i>"Silence"</span>
-      if breaks_in(list.entries) > 0 {
+      if @sets.has_breaks() {
         <span><i class="rest"></i>"Break (shortened if long)"</span>
       }
       <span><i class="changing"></i>"Changing"</span>
