@@ -5,8 +5,9 @@ import locale
 import ../../share/adding { ChosenSet }
 import ../../share/clock { as_clock }
 import ../../share/direction { isolated, isolated_player }
-import ../../src/set_lists { Cue, Entry, ShownChange }
+import ../../src/set_lists { Cue, Entry }
 import ./badges { ChangeBadges }
+import ./changes { time_taken }
 import ./sets { Sets, ShownSet, total_length }
 
 // `sets` is of the list as it's shown, with any move that's still being sent. `children` are the
@@ -102,22 +103,4 @@ view Pause(entry: Entry) {
       "Straight in"
     }
   </span>
-}
-
-// `entry` is the song that the change is for.
-fn time_taken(change: ShownChange, entry: Entry, breaks: [Entry]) -> Text {
-  if change.time_off == 0 { return "{change.seconds} s" }
-  free_from = entry.start - entry.pause - change.time_off
-  taken = breaks.filter(it => free_from <= it.start < entry.start)
-  the_break = if taken.size == 1 { "the break" } else { "the breaks" }
-  (during, after) = if taken.is_empty() {
-    (Text("while sitting out"), Text("sitting out"))
-  } else if total_length(taken) == change.time_off {
-    ("during {the_break}", Text(the_break))
-  } else {
-    ("while sitting out and during {the_break}", "sitting out and {the_break}")
-  }
-
-  if change.unfinished == 0 { return "{change.seconds} s, done {during}" }
-  "{change.seconds} s, with {change.unfinished} s left after {after}"
 }

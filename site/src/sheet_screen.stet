@@ -9,6 +9,7 @@ import ../../src/set_lists { Cue, Entry, SetList, ShownChange }
 import ../../src/shows
 import ./badges { SetupBadge }
 import ./band_layout { BandLayout }
+import ./changes { time_to_spare }
 import ./sets { Sets, ShownSet }
 import ./sheet_marks { first_setup, start_of_set }
 import ./show_summary { MissingParts }
@@ -128,8 +129,6 @@ view SongLine(entry: Entry, cue: Cue, number: Int) {
 
 // `entry` is the song that the change is for.
 view ChangeMark(entry: Entry, cue: Cue, change: ShownChange) {
-  live spare = change.time_off + entry.pause - change.seconds
-
   <div class="mark" class.holds-up={cue.causes_pause}>
     <Icon name={icons.repeat_2}/>
     <div>
@@ -140,7 +139,7 @@ view ChangeMark(entry: Entry, cue: Cue, change: ShownChange) {
         if cue.causes_pause {
           "and the band waits {as_clock(entry.pause)} for you."
         } else {
-          "with {as_clock(@spare)} to spare."
+          "with {as_clock(time_to_spare(change, entry))} to spare."
         }
       </p>
     </div>

@@ -6,6 +6,7 @@ import ../../share/direction { isolated, isolated_player }
 import ../../src/set_lists { PlayerTotals, SetList }
 import ./badges { PlayerAvatar }
 import ./sets { Sets, total_length }
+import ./slot { against_slot }
 
 pub view Totals(list: SetList, slot_minutes: Int?) {
   live sets = Sets(list.entries)
@@ -40,17 +41,11 @@ pub view Totals(list: SetList, slot_minutes: Int?) {
       <dt>"Running time"</dt>
       <dd>{as_clock(list.running_time)}</dd>
       if slot_minutes is some(minutes) {
-        <dd class.danger={list.running_time > minutes * 60}>
-          {against_slot(list.running_time, minutes)}
-        </dd>
+        fit = against_slot(list.running_time, minutes)
+        <dd class.danger={fit.is_over}>{fit.text}</dd>
       }
     </div>
   </dl>
-}
-
-pub fn against_slot(running_time: Int, minutes: Int) -> Text {
-  spare = minutes * 60 - running_time
-  "{as_clock(spare.abs())} {if spare < 0 { "over" } else { "left of" }} the {minutes}-minute slot"
 }
 
 pub view MissingParts(band_id: Str, players: List<PlayerTotals>) {

@@ -4,7 +4,7 @@ import ../../share/clock { as_clock }
 import ../../share/direction { isolated }
 import ../../src/overviews { ListedShow }
 import ./scale { drawn_break }
-import ./show_summary { against_slot }
+import ./slot { against_slot }
 
 pub view ShowTile(show: ListedShow, names_band: Bool = false) {
   live silence = show.stretches.sum(stretch => stretch.pause)
@@ -35,9 +35,8 @@ pub view ShowTile(show: ListedShow, names_band: Bool = false) {
       if @silence > 0 { <b class="silence">"{as_clock(@silence)} of silence"</b> }
       if @break_time > 0 { <span>"{as_clock(@break_time)} of breaks"</span> }
       if show.details.slot_minutes is some(minutes) {
-        <span class.danger={@running_time > minutes * 60}>
-          {against_slot(@running_time, minutes)}
-        </span>
+        fit = against_slot(@running_time, minutes)
+        <span class.danger={fit.is_over}>{fit.text}</span>
       }
       if show.lacks_parts { <span class="badge warning">"Parts missing"</span> }
     </p>

@@ -4,6 +4,7 @@ import ../../share/clock { as_clock }
 import ../../share/direction { isolated, isolated_player }
 import ../../src/set_lists { Entry, SetList }
 import ./badges { hue }
+import ./changes { change_begins }
 import ./scale { Scale }
 import ./sets { Sets }
 
@@ -61,7 +62,7 @@ view Lane(list: SetList, scale: Scale, who: Size) {
         :not_entered => <RowSpan scale={scale} entry={entry} class="unknown">"Not entered"</RowSpan>
       }
       if cue.change is some(change) {
-        begins = entry.start - entry.pause - change.time_off
+        begins = change_begins(change, entry)
         <Span scale={scale} start={begins} seconds={change.seconds} class="changing"/>
       }
     }
