@@ -3,7 +3,8 @@
 import notices { Notice, Notices }
 import ../../share/direction { isolated }
 
-// Put one in each form that edits a saved name. The layout has the one for `status`.
+// Each form that edits a saved name needs one, and FormDialog has its own. The layout has the one
+// for `status`.
 pub view QuotingNotices(status: Bool = false) {
   <Notices status={status} class={if status { "alert floating-notices" } else { "form-error" }}>
     view show(notice) {

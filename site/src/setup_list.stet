@@ -2,12 +2,11 @@
 import calls
 import editing { Draft }
 import icons { Icon }
-import widgets/dialog
 import ../../share/direction { isolated }
 import ../../src/setups { ListedSetup }
 import ./badges { SetupBadge }
+import ./form_dialog { FormDialog }
 import ./layout { Field }
-import ./quoting_notices { QuotingNotices }
 
 pub view SetupList(band_id: Str, own: List<ListedSetup>) {
   <div class="card stack">
@@ -81,41 +80,36 @@ view SetupRow(band_id: Str, setup: ListedSetup, own: List<ListedSetup>) {
 view SetupEditor(band_id: Str, setup: ListedSetup, own: List<ListedSetup>, on.close) {
   var draft = Draft.of(setup.details)
 
-  <dialog.Dialog aria-label="Edit instrument or tuning" on.close={on.close()}>
-    <form
-      edits={edit @draft}
-      key={setup.id}
-      on.submit={
-        await Server.setups.update(band_id, setup.id, form)
-        on.close()
-      }
-    >
-      <h2>{isolated(setup.details.name)}</h2>
-      <Field label="Name" value={edit @draft.name} required autocomplete="off"/>
+  <FormDialog
+    label="Edit instrument or tuning"
+    heading={isolated(setup.details.name)}
+    edits={edit @draft}
+    key={setup.id}
+    on.submit={
+      await Server.setups.update(band_id, setup.id, form)
+      on.close()
+    }
+    on.close={on.close()}
+  >
+    <Field label="Name" value={edit @draft.name} required autocomplete="off"/>
+    <Field
+      label="Usual seconds to change to it"
+      value={edit @draft.seconds}
+      inputmode="numeric"
+      required
+    />
+    if own.size > 1 {
+      <p class="muted">
+        "Some changes are quicker or slower than that, such as retuning the guitar that you're holding. Leave the rest blank."
+      </p>
+    }
+    for i, origin in @draft.origins {
       <Field
-        label="Usual seconds to change to it"
-        value={edit @draft.seconds}
+        label="Seconds from {name_of(own, origin.id.text())}"
+        value={edit @draft.origins[i].seconds}
         inputmode="numeric"
-        required
+        placeholder={@draft.seconds.text()}
       />
-      if own.size > 1 {
-        <p class="muted">
-          "Some changes are quicker or slower than that, such as retuning the guitar that you're holding. Leave the rest blank."
-        </p>
-      }
-      for i, origin in @draft.origins {
-        <Field
-          label="Seconds from {name_of(own, origin.id.text())}"
-          value={edit @draft.origins[i].seconds}
-          inputmode="numeric"
-          placeholder={@draft.seconds.text()}
-        />
-      }
-      <QuotingNotices/>
-      <footer>
-        <button type="button" on.click={on.close()}>"Cancel"</button>
-        <button class="primary">"Save"</button>
-      </footer>
-    </form>
-  </dialog.Dialog>
+    }
+  </FormDialog>
 }

@@ -1,9 +1,8 @@
 // The forms that add a song and edit one.
 import editing { Draft }
-import widgets/dialog
 import ../../src/songs { ListedSong, SongDetails }
+import ./form_dialog { FormDialog }
 import ./layout { Field }
-import ./quoting_notices { QuotingNotices }
 
 pub view NewSongForm(band_id: Str) {
   var draft = Draft<SongDetails>.blank()
@@ -26,24 +25,18 @@ pub view NewSongForm(band_id: Str) {
 pub view SongEditor(band_id: Str, song: ListedSong, on.close) {
   var draft = Draft.of(song.details)
 
-  <dialog.Dialog aria-label="Edit song" on.close={on.close()}>
-    <form
-      edits={edit @draft}
-      key={song.id}
-      on.submit={
-        await Server.songs.update(band_id, song.id, form)
-        on.close()
-      }
-    >
-      <h2>"Edit song"</h2>
-      <SongFields song={edit @draft} title_id="edited-title"/>
-      <QuotingNotices/>
-      <footer>
-        <button type="button" on.click={on.close()}>"Cancel"</button>
-        <button class="primary">"Save"</button>
-      </footer>
-    </form>
-  </dialog.Dialog>
+  <FormDialog
+    label="Edit song"
+    edits={edit @draft}
+    key={song.id}
+    on.submit={
+      await Server.songs.update(band_id, song.id, form)
+      on.close()
+    }
+    on.close={on.close()}
+  >
+    <SongFields song={edit @draft} title_id="edited-title"/>
+  </FormDialog>
 }
 
 view SongFields(edit song: Draft<SongDetails>, title_id: HtmlName) {
