@@ -14,6 +14,8 @@ import server/http
 import server/private_rows
 import server/saved_state
 import ./access
+import ./breaks
+import ./orders
 import ./people
 import ./privacy  // so that its claims are proved
 import ./routes
@@ -25,6 +27,21 @@ claim never uses private_rows.read_as except [access.as_player, access.band_by_l
 
 // What someone saw can only come from their request, and never from what's saved.
 claim never uses calls.Seen.of except [suggestions.list_seen_in]
+
+// The page's Undo has to wait for each kind of change that it could take back. So before you list
+// another here, add it to `is_saving` in site/src/undo_button.stet, and to `PageChange` in
+// orders.tests.
+claim never uses state.State.put_order except [
+  breaks.add,
+  orders.add_song,
+  orders.move_row,
+  orders.remove_row,
+  orders.swap_song,
+  suggestions.accept,
+  // Undo needn't wait for itself, or for an edit of a break, which leaves the same thing to undo.
+  orders.undo,
+  breaks.update,
+]
 
 fn main() {
   system.private_file_modes()  // so that this machine's other users can't read what it saves

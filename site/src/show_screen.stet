@@ -8,14 +8,17 @@ import ../../share/direction { isolated }
 import ../../src/bands
 import ../../src/set_lists
 import ../../src/shows { ShowDetails }
+import ./add_song_box { AddSongBox }
 import ./band_layout { BandLayout }
+import ./editable_order { EditableOrder }
+import ./fixed_order { FixedOrder }
 import ./layout { confirm_loss }
-import ./running_order { EditableOrder, FixedOrder, OrderToolbar }
 import ./sets { Sets }
 import ./show_forms { NewShowDialog, ShowEditor }
 import ./show_summary { MissingParts, Totals, WhoWeWaitFor }
 import ./suggestion_card { SuggestionCard }
 import ./timeline { Timeline }
+import ./undo_button { UndoButton }
 import ../../src/songs
 import ../../src/suggestions
 
@@ -59,13 +62,16 @@ view ShowScreen(band_id: Text, show_id: Text) at "/bands/{band_id}/shows/{show_i
         />
       }
       if @band.is_leader {
-        <OrderToolbar
-          band_id={band_id}
-          show_id={show_id}
-          list={@list}
-          advice={@advice}
-          repertoire={@repertoire}
-        />
+        <div class="order-toolbar">
+          <AddSongBox
+            band_id={band_id}
+            show_id={show_id}
+            list={@list}
+            advice={@advice}
+            repertoire={@repertoire}
+          />
+          <UndoButton band_id={band_id} show_id={show_id} list={@list}/>
+        </div>
       }
       if @song_count == 0 {
         <div class="empty">
