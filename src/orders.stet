@@ -93,9 +93,8 @@ pub fn with_move(saved: RunningOrder, seen: Seen<List<Text>>, move: Move) -> Run
   RunningOrder.reordered(seen, moved(seen.value, move.from, move.to), saved.breaks)
 }
 
-// Puts the chosen song in the old one's place, wherever that now is. If it's on the list already,
-// as that's saved or as it was seen, the swap is a trade of places. Only that is a reordering, so
-// only then does `seen` have to be up to date.
+// Puts the chosen song in the old one's place, wherever that now is. `seen` is the list that the
+// leader was looking at.
 export mutation swap_song(
   user: User,
   edit db: State,
@@ -147,10 +146,10 @@ export mutation swap_song(
   }
 
   if chosen_id == old_id { return }  // Undo should still take back the last real change.
-  if seen.value.has(chosen_id) { seen.check_unchanged(saved.row_ids, outdated) }
-  swapped = match saved.row_ids.find(chosen_id) {
-    some(chosen_at) => with_trade(saved, seen, at, chosen_at)
-    none => saved.with_row_replaced(chosen_id, at)
+  swapped = if is_trade(saved, seen.value, chosen_id) {
+    with_trade(saved, seen, at, chosen_id)
+  } else {
+    saved.with_row_replaced(chosen_id, at)
   }
 
   prove is_swapped(saved.row_ids, swapped.row_ids, old_id, chosen_id)
@@ -159,10 +158,21 @@ export mutation swap_song(
   db.put_order(band_id, show_id, swapped)
 }
 
-fn with_trade(saved: RunningOrder, seen: Seen<List<Text>>, one: Size, other: Size) -> RunningOrder {
-  require one < saved.row_ids.size and other < saved.row_ids.size
+// A trade is a swap for another song that's on the list, as it's saved or as it was seen. Only that
+// is a reordering, so any other swap works from an outdated list.
+fn is_trade(saved: RunningOrder, seen: [Text], chosen_id: Text) -> Bool {
+  saved.row_ids.has(chosen_id) or seen.has(chosen_id)
+}
+
+fn with_trade(
+  saved: RunningOrder,
+  seen: Seen<List<Text>>,
+  at: Size,
+  chosen_id: Text,
+) -> RunningOrder {
+  require at < saved.row_ids.size and is_trade(saved, seen.value, chosen_id)
   claim if succeeds {
-    is_swapped(saved.row_ids, result.row_ids, saved.row_ids[one], saved.row_ids[other])
+    is_swapped(saved.row_ids, result.row_ids, saved.row_ids[at], chosen_id)
   }
 
   claim if succeeds {
@@ -170,8 +180,9 @@ fn with_trade(saved: RunningOrder, seen: Seen<List<Text>>, one: Size, other: Siz
   }
 
   seen.check_unchanged(saved.row_ids, outdated)
+  chosen_at = saved.row_ids.find(chosen_id) else never  // What was seen is what's saved.
   var row_ids = copy saved.row_ids
-  row_ids.swap(one, other)
+  row_ids.swap(at, chosen_at)
   RunningOrder.reordered(seen, row_ids, saved.breaks)
 }
 
