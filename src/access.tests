@@ -170,26 +170,26 @@ fn set_up_parts(name: Str, leader: TestClient, band_id: Text) -> List<Text> {
 fn set_up_show(name: Str, leader: TestClient, band_id: Text, song_ids: List<Text>) {
   show_id = leader.send(Server.shows.add(band_id, none, show_details("Club {name}")))
   for song_id in song_ids {
-    leader.send(Server.orders.add_song(show_id, band_id, song_id))
+    leader.send(Server.orders.add_song(band_id, show_id, song_id))
   }
 
   // Taking off a row that isn't there does nothing, so the tests need to see a real one go.
-  leader.send(Server.orders.remove_row(show_id, band_id, song_ids[2]))
-  leader.send(Server.orders.add_song(show_id, band_id, song_ids[2]))
+  leader.send(Server.orders.remove_row(band_id, show_id, song_ids[2]))
+  leader.send(Server.orders.add_song(band_id, show_id, song_ids[2]))
 
   suggested = leader.send(Server.suggestions.for_show(band_id, show_id)).suggestion else never
   leader.send(Server.suggestions.accept(band_id, show_id, Seen.of(suggested)))
   afterward = moved(song_ids, suggested.move.from, suggested.move.to)
-  leader.send(Server.orders.undo(show_id, band_id, Seen.of(afterward), song_ids))
-  leader.send(Server.orders.move_row(show_id, band_id, Seen.of(song_ids), suggested.move))
-  leader.send(Server.orders.undo(show_id, band_id, Seen.of(afterward), song_ids))
+  leader.send(Server.orders.undo(band_id, show_id, Seen.of(afterward), song_ids))
+  leader.send(Server.orders.move_row(band_id, show_id, Seen.of(song_ids), suggested.move))
+  leader.send(Server.orders.undo(band_id, show_id, Seen.of(afterward), song_ids))
   leader.send(
-    Server.orders.swap_song(show_id, band_id, Seen.of(song_ids), song_ids[0], song_ids[1])
+    Server.orders.swap_song(band_id, show_id, Seen.of(song_ids), song_ids[0], song_ids[1])
   )
 
   (tea, raffle) = (break_details("Tea", "0:05"), break_details("{name}'s raffle", "0:10"))
-  break_id = leader.send(Server.breaks.add(show_id, band_id, song_ids[2], tea))
-  _ = leader.send(Server.breaks.update(show_id, band_id, break_id, Edit.of(tea, raffle)))
-  leader.send(Server.orders.remove_row(show_id, band_id, song_ids[0]))
-  leader.send(Server.orders.add_song(show_id, band_id, song_ids[0], :after(break_id)))
+  break_id = leader.send(Server.breaks.add(band_id, show_id, song_ids[2], tea))
+  _ = leader.send(Server.breaks.update(band_id, show_id, break_id, Edit.of(tea, raffle)))
+  leader.send(Server.orders.remove_row(band_id, show_id, song_ids[0]))
+  leader.send(Server.orders.add_song(band_id, show_id, song_ids[0], :after(break_id)))
 }

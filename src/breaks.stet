@@ -17,8 +17,8 @@ export mutation add(
   user: User,
   edit db: State,
   edit tx: Tx,
-  show_id: Text,
   band_id: Text,
+  show_id: Text,
   song_id: Text,
   details: BreakDetails,
 ) -> Text {
@@ -50,8 +50,8 @@ export mutation add(
 export mutation update(
   user: User,
   edit db: State,
-  show_id: Text,
   band_id: Text,
+  show_id: Text,
   id: Text,
   change: Edit<BreakDetails>,
 ) -> BreakDetails {

@@ -77,7 +77,7 @@ test "a break follows its song to where it's saved, and is refused if that has g
 
     ann.send(show.removing(4))
     after_break =
-      Server.breaks.add(show.id, show.band.id, id, sample_band.break_details("Tea", "1:00"))
+      Server.breaks.add(show.band.id, show.id, id, sample_band.break_details("Tea", "1:00"))
     expect ann.send(each(late, after_break)) fails e
       and e.message.contains("no longer on the set list")
     expect show.initials() == "ACDEI"

@@ -130,7 +130,7 @@ fn DrawnBand.add_show(edit self, is_second: Bool) {
   var song_ids = @model.songs.keys()
   @rng.shuffle(edit song_ids)
   for song_id in song_ids[@rng.below(3)..] {
-    @real.ann.send(Server.orders.add_song(show.id, @real.id, song_id))
+    @real.ann.send(Server.orders.add_song(@real.id, show.id, song_id))
     show.change_to(with_song_added(show.row_ids, show.breaks, 0, song_id, show.pinned))
   }
 
@@ -150,7 +150,7 @@ pub fn DrawnBand.add_break(edit self, edit show: DrawnShow) {
   song_ids = show.row_ids.filter(id => not show.breaks.has(id))
   if song_ids.is_empty() or show.row_ids.size - song_ids.size == 5 { return }
   (song_id, details) = (@pick(song_ids), @new_break())
-  id = @real.ann.send(Server.breaks.add(show.id, @real.id, song_id, details))
+  id = @real.ann.send(Server.breaks.add(@real.id, show.id, song_id, details))
   show.breaks[id] = details
   show.change_to(show.row_ids.flat_map(it => if it == song_id { [it, id] } else { [it] }))
 }

@@ -123,31 +123,31 @@ fn show_step(edit band: DrawnBand, step: ShowStep) {
     :add_or_remove => {
       id = any_song(edit band)
       if show.row_ids.has(id) {
-        ann.send(Server.orders.remove_row(show.id, band_id, id))
+        ann.send(Server.orders.remove_row(band_id, show.id, id))
         show.change_to(show.row_ids.filter(other => other != id))
       } else {
         sets = [ChosenSet.first] + break_ids(show).map(it => ChosenSet.after(it)) + [ChosenSet.last]
         chosen = band.rng.below(sets.size)
-        ann.send(Server.orders.add_song(show.id, band_id, id, sets[chosen]))
+        ann.send(Server.orders.add_song(band_id, show.id, id, sets[chosen]))
         set = min(chosen, break_ids(show).size)
         show.change_to(with_song_added(show.row_ids, show.breaks, set, id, show.pinned))
       }
     }
     :move => if not show.row_ids.is_empty() {
       move = Move { from: band.rng.below(seen.value.size), to: band.rng.below(seen.value.size) }
-      ann.send(Server.orders.move_row(show.id, band_id, seen, move))
+      ann.send(Server.orders.move_row(band_id, show.id, seen, move))
       if move.from != move.to { show.change_to(with_row_moved(show.row_ids, move)) }
     }
     :swap => if show.row_ids.size > break_ids(show).size {
       old_id = band.pick(show.row_ids.filter(id => not show.breaks.has(id)))
       chosen_id = any_song(edit band)
-      ann.send(Server.orders.swap_song(show.id, band_id, seen, old_id, chosen_id))
+      ann.send(Server.orders.swap_song(band_id, show.id, seen, old_id, chosen_id))
       if chosen_id != old_id {
         show.change_to(with_song_swapped(show.row_ids, old_id, chosen_id))
       }
     }
     :undo => if band.undone(show) != show.row_ids {
-      ann.send(Server.orders.undo(show.id, band_id, seen, band.undone(show)))
+      ann.send(Server.orders.undo(band_id, show.id, seen, band.undone(show)))
       show.change_to(band.undone(show))
     }
     :accept => if band.model.best_move(show.row_ids, show.breaks, show.pinned) is some(best) {
@@ -179,16 +179,16 @@ fn break_step(edit band: DrawnBand, step: BreakStep) {
   match step {
     :update => {
       edited = band.new_break()
-      _ = ann.send(Server.breaks.update(show.id, band_id, id, Edit.of(show.breaks[id], edited)))
+      _ = ann.send(Server.breaks.update(band_id, show.id, id, Edit.of(show.breaks[id], edited)))
       show.breaks[id] = edited
     }
     :move => {
       move = Move { from: show.row_ids.find(id) else never, to: band.rng.below(show.row_ids.size) }
-      ann.send(Server.orders.move_row(show.id, band_id, Seen.of(show.row_ids), move))
+      ann.send(Server.orders.move_row(band_id, show.id, Seen.of(show.row_ids), move))
       if move.from != move.to { show.change_to(with_row_moved(show.row_ids, move)) }
     }
     else => {
-      ann.send(Server.orders.remove_row(show.id, band_id, id))
+      ann.send(Server.orders.remove_row(band_id, show.id, id))
       show.change_to(show.row_ids.filter(other => other != id))
     }
   }

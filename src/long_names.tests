@@ -24,10 +24,10 @@ test "the longest names fit on a phone, on each of a band's screens" with scenar
       song = SongDetails { ..song_details(letter.repeat(80), "3:00"), note: letter.repeat(120) }
       song_id = leader.send(Server.songs.add(id, song))
       setup_id = leader.send(Server.setups.add(id, letter.repeat(30), 900))
-      leader.send(Server.orders.add_song(show_id, id, song_id))
+      leader.send(Server.orders.add_song(id, show_id, song_id))
       if has_breaks {
         _ = leader.send(
-          Server.breaks.add(show_id, id, song_id, break_details(letter.repeat(30), "0:01"))
+          Server.breaks.add(id, show_id, song_id, break_details(letter.repeat(30), "0:01"))
         )
       }
 

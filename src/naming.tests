@@ -95,7 +95,7 @@ fn name_everything(show: SampleShow, name: Str) -> List<Reply> {
     ann.post_call(Server.setups.update(band_id, piano.id, renamed)),
     ann.post_call(Server.setups.add(band_id, name, 5)),
     ann.post_call(show.editing_break(name, "5:00")),
-    ann.post_call(Server.breaks.add(show.id, band_id, dusk.id, break_details(name, "5:00"))),
+    ann.post_call(Server.breaks.add(band_id, show.id, dusk.id, break_details(name, "5:00"))),
   ]
 }
 
@@ -311,5 +311,5 @@ test "anything else that was saved with a blank name can be edited and keep it" 
   slower = Edit.of(SetupDetails { name, seconds: 5 }, SetupDetails { name, seconds: 9 })
   expect setups.update(ann, edit db, "owls", "uke", slower).seconds == 9
   longer = Edit.of(break_details(name, "1:00"), break_details(name, "2:00"))
-  expect breaks.update(ann, edit db, "cellar", "owls", "rest", longer).length.seconds == 120
+  expect breaks.update(ann, edit db, "owls", "cellar", "rest", longer).length.seconds == 120
 }

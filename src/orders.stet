@@ -1,5 +1,4 @@
-// The leader's changes to a set list. The show comes first in each export, since that's what the
-// page finds a pending call by.
+// The leader's changes to a set list.
 import calls { Seen }
 import server/backend { User }
 import ../share/adding { ChosenSet, goes_before_closer }
@@ -15,8 +14,8 @@ const outdated =
 export mutation add_song(
   user: User,
   edit db: State,
-  show_id: Text,
   band_id: Text,
+  show_id: Text,
   song_id: Text,
   set: ChosenSet = :last,
 ) {
@@ -48,7 +47,7 @@ export mutation add_song(
   db.put_order(band_id, show_id, saved.with_row(song_id, at))
 }
 
-export mutation remove_row(user: User, edit db: State, show_id: Text, band_id: Text, row_id: Text) {
+export mutation remove_row(user: User, edit db: State, band_id: Text, show_id: Text, row_id: Text) {
   order = access.order(db, access.as_leader(db, user, band_id), show_id)
   db.put_order(band_id, show_id, order.without(row_id))
 }
@@ -57,8 +56,8 @@ export mutation remove_row(user: User, edit db: State, show_id: Text, band_id: T
 export mutation move_row(
   user: User,
   edit db: State,
-  show_id: Text,
   band_id: Text,
+  show_id: Text,
   seen: Seen<List<Text>>,
   move: Move,
 ) {
@@ -98,8 +97,8 @@ pub fn with_move(saved: RunningOrder, seen: Seen<List<Text>>, move: Move) -> Run
 export mutation swap_song(
   user: User,
   edit db: State,
-  show_id: Text,
   band_id: Text,
+  show_id: Text,
   seen: Seen<List<Text>>,
   old_id: Text,
   chosen_id: Text,
@@ -191,8 +190,8 @@ fn with_trade(
 export mutation undo(
   user: User,
   edit db: State,
-  show_id: Text,
   band_id: Text,
+  show_id: Text,
   seen: Seen<List<Text>>,
   undo_to: List<Text>,
 ) {

@@ -30,7 +30,7 @@ fn make_change_elsewhere(show: SampleShow, change: Str) {
   ember = show.band.song("Ember").id
   show.band.ann.send(match change {
     "move" => show.moving(2, 3)
-    "remove" => Server.orders.remove_row(show.id, show.band.id, ember)
+    "remove" => Server.orders.remove_row(show.band.id, show.id, ember)
     "add" => show.adding(ember)
     else => show.undoing()
   })

@@ -62,13 +62,13 @@ pub fn order_and_part_mutations_refuse_outsiders(
   claim result
 
   if db.is_player(user.id, band_id) { return true }
-  is_refused(() => orders.add_song(user, edit db, show_id, band_id, song_id))
-    and is_refused(() => orders.remove_row(user, edit db, show_id, band_id, song_id))
-    and is_refused(() => orders.move_row(user, edit db, show_id, band_id, list, move))
+  is_refused(() => orders.add_song(user, edit db, band_id, show_id, song_id))
+    and is_refused(() => orders.remove_row(user, edit db, band_id, show_id, song_id))
+    and is_refused(() => orders.move_row(user, edit db, band_id, show_id, list, move))
     and is_refused(
-      () => orders.swap_song(user, edit db, show_id, band_id, list, song_id, chosen_id)
+      () => orders.swap_song(user, edit db, band_id, show_id, list, song_id, chosen_id)
     )
-    and is_refused(() => orders.undo(user, edit db, show_id, band_id, list, song_ids))
+    and is_refused(() => orders.undo(user, edit db, band_id, show_id, list, song_ids))
     and is_refused(() => suggestions.accept(user, edit db, band_id, show_id, suggestion))
     and is_refused(() => parts.set(user, edit db, song_id, band_id, part))
     and is_refused(() => parts.fill_in(user, edit db, band_id, song_ids, part))
@@ -87,8 +87,8 @@ pub fn break_mutations_refuse_outsiders(
   claim result
 
   if db.is_player(user.id, band_id) { return true }
-  is_refused(() => breaks.add(user, edit db, edit tx, show_id, band_id, id, details))
-    and is_refused(() => breaks.update(user, edit db, show_id, band_id, id, change))
+  is_refused(() => breaks.add(user, edit db, edit tx, band_id, show_id, id, details))
+    and is_refused(() => breaks.update(user, edit db, band_id, show_id, id, change))
 }
 
 pub fn song_and_setup_mutations_refuse_outsiders(

@@ -106,25 +106,25 @@ pub fn SampleShow.initials(self) -> Text {
 // Each is made from the list as it is now, so one that's sent later comes from an outdated screen.
 
 pub fn SampleShow.adding(self, song_id: Str, set: ChosenSet = :last) -> ExportCall<()> {
-  Server.orders.add_song(@id, @band.id, song_id, set)
+  Server.orders.add_song(@band.id, @id, song_id, set)
 }
 
 pub fn SampleShow.removing(self, at: Size) -> ExportCall<()> {
-  Server.orders.remove_row(@id, @band.id, @row_ids()[at])
+  Server.orders.remove_row(@band.id, @id, @row_ids()[at])
 }
 
 pub fn SampleShow.moving(self, from: Size, to: Size) -> ExportCall<()> {
-  Server.orders.move_row(@id, @band.id, Seen.of(@row_ids()), Move { from, to })
+  Server.orders.move_row(@band.id, @id, Seen.of(@row_ids()), Move { from, to })
 }
 
 pub fn SampleShow.swapping(self, title: Str, chosen: Str) -> ExportCall<()> {
   (old_id, chosen_id) = (@band.song(title).id, @band.song(chosen).id)
-  Server.orders.swap_song(@id, @band.id, Seen.of(@row_ids()), old_id, chosen_id)
+  Server.orders.swap_song(@band.id, @id, Seen.of(@row_ids()), old_id, chosen_id)
 }
 
 pub fn SampleShow.undoing(self) -> ExportCall<()> {
   undo_to = @set_list().undo_to else []
-  Server.orders.undo(@id, @band.id, Seen.of(@row_ids()), undo_to)
+  Server.orders.undo(@band.id, @id, Seen.of(@row_ids()), undo_to)
 }
 
 pub fn SampleShow.accepting(self) -> ExportCall<()> {
@@ -133,14 +133,14 @@ pub fn SampleShow.accepting(self) -> ExportCall<()> {
 }
 
 pub fn SampleShow.adding_break(self, after: Str, name: Str, length: Str) -> ExportCall<Text> {
-  Server.breaks.add(@id, @band.id, @band.song(after).id, break_details(name, length))
+  Server.breaks.add(@band.id, @id, @band.song(after).id, break_details(name, length))
 }
 
 // An edit of the first break.
 pub fn SampleShow.editing_break(self, name: Str, length: Str) -> ExportCall<BreakDetails> {
   entry = @set_list().entries.first_where(it => it.is_break) else never
   change = Edit.of(break_details(entry.title, "{entry.length}"), break_details(name, length))
-  Server.breaks.update(@id, @band.id, entry.id, change)
+  Server.breaks.update(@band.id, @id, entry.id, change)
 }
 
 // ## On the show's screen

@@ -123,9 +123,9 @@ fn Known.change_secrets(self, leaver: TestClient) -> Reply {
 fn Known.guess(self, outsider: TestClient, band_id: Text) {
   (seen, show_id) = (Seen.of(@row_ids), copy @show.id)
   for call in [
-    Server.orders.move_row(show_id, band_id, seen, Move { from: 0, to: 1 }),
-    Server.orders.undo(show_id, band_id, seen, @row_ids[..4]),
-    Server.orders.swap_song(show_id, band_id, seen, @row_ids[0], @row_ids[1]),
+    Server.orders.move_row(band_id, show_id, seen, Move { from: 0, to: 1 }),
+    Server.orders.undo(band_id, show_id, seen, @row_ids[..4]),
+    Server.orders.swap_song(band_id, show_id, seen, @row_ids[0], @row_ids[1]),
     Server.suggestions.accept(band_id, show_id, Seen.of(@suggestion)),
     Server.parts.set(@song.id, band_id, :plays(@setup.id)),
     Server.setups.delete(band_id, @setup.id, Seen.of(@setup.details.name)),
@@ -146,8 +146,8 @@ fn Known.guess(self, outsider: TestClient, band_id: Text) {
   _ = outsider.post_call(Server.songs.add(band_id, song))
   _ = outsider.post_call(Server.songs.update(band_id, @song.id, Edit.of(song, song)))
   _ = outsider.post_call(Server.setups.update(band_id, @setup.id, Edit.of(setup, setup)))
-  _ = outsider.post_call(Server.breaks.add(show_id, band_id, @song.id, encore))
-  _ = outsider.post_call(Server.breaks.update(show_id, band_id, @break_id, Edit.of(encore, encore)))
+  _ = outsider.post_call(Server.breaks.add(band_id, show_id, @song.id, encore))
+  _ = outsider.post_call(Server.breaks.update(band_id, show_id, @break_id, Edit.of(encore, encore)))
   _ = outsider.post_call(Server.shows.add(band_id, show_id, @details))
   _ = outsider.post_call(Server.shows.update(band_id, show_id, Edit.of(@details, @details)))
   _ = outsider.post_call(Server.bands.rename(@band.id, Edit.of(@band.name, @band.name)))

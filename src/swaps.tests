@@ -86,7 +86,7 @@ test "a refused swap gives its reason, and leaves the list and its Undo as they 
       (band.bo, dusk, anchor, "Only the bandleader"),
     ] {
       for list in [copy seen, show.row_ids()] {
-        swap = Server.orders.swap_song(show.id, band.id, Seen.of(list), old_id, chosen_id)
+        swap = Server.orders.swap_song(band.id, show.id, Seen.of(list), old_id, chosen_id)
         expect sender.send(swap) fails e and e.message.contains(reason)
         expect show.set_list() == before
       }

@@ -43,8 +43,8 @@ pub view AddSongBox(
       on.pick={
         @typed = ""
         Server.orders.add_song(
-          show_id,
           band_id,
+          show_id,
           value.id,
           if @sets.has_breaks() { @set.id } else { :last },
         )

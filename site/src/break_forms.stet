@@ -16,7 +16,7 @@ pub view NewBreakDialog(band_id: Str, show_id: Str, song: Entry, on.close) {
     edits={edit @draft}
     key={song.id}
     on.submit={
-      _ = await Server.breaks.add(show_id, band_id, song.id, form)
+      _ = await Server.breaks.add(band_id, show_id, song.id, form)
       on.close()
     }
     on.close={on.close()}
@@ -33,7 +33,7 @@ pub view BreakEditor(band_id: Str, show_id: Str, entry: Entry, on.close) {
     edits={edit @draft}
     key={entry.id}
     on.submit={
-      await Server.breaks.update(show_id, band_id, entry.id, form)
+      await Server.breaks.update(band_id, show_id, entry.id, form)
       on.close()
     }
     on.close={on.close()}

@@ -12,7 +12,8 @@ import ./sets { Sets }
 pub view EditableOrder(band_id: Str, show_id: Str, list: SetList, repertoire: List<ListedSong>) {
   // A move shows at once, and the next one is made from the list as it's shown. So if the first is
   // refused, the second is too.
-  live pending = Server.orders.move_row.pending_for(show_id)
+  live pending =
+    Server.orders.move_row.pending.last_where(call => call.args.show_id == show_id)?.args
   live shown_ids = match @pending {
     some(sent) => moved(sent.seen.value, sent.move.from, sent.move.to)
     none => list.entries.map(entry => entry.id)
@@ -35,7 +36,7 @@ pub view EditableOrder(band_id: Str, show_id: Str, list: SetList, repertoire: Li
       label="Set list"
       on.move={
         move = Move { from: value.from.index, to: value.to.index }
-        Server.orders.move_row(show_id, band_id, @decision.seen, move)
+        Server.orders.move_row(band_id, show_id, @decision.seen, move)
       }
     >
       view row(entry) {

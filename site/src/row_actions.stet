@@ -38,7 +38,7 @@ pub view RowButtons(band_id: Str, show_id: Str, entry: Entry, on.open: OpenDialo
   <button
     class="ghost icon small"
     aria-label="Take {entry.title} off the list"
-    on.click={await Server.orders.remove_row(show_id, band_id, entry.id)}
+    on.click={await Server.orders.remove_row(band_id, show_id, entry.id)}
   >
     <Icon name={icons.x}/>
   </button>

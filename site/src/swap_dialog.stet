@@ -36,7 +36,7 @@ pub view SwapDialog(
       on.pick={
         // allow(unchecked-edit): `deciding_on` would stop every swap after a change to the list.
         seen = Seen.of(shown.map(entry => entry.id))
-        Server.orders.swap_song(show_id, band_id, seen, song.id, value.id)
+        Server.orders.swap_song(band_id, show_id, seen, song.id, value.id)
         on.close()
       }
     >

@@ -24,7 +24,7 @@ pub view UndoButton(band_id: Str, show_id: Str, list: SetList) {
     disabled={@is_saving or list.undo_to is none}
     on.click={
       undo_to = list.undo_to else return
-      await Server.orders.undo(show_id, band_id, @decision.seen, undo_to)
+      await Server.orders.undo(band_id, show_id, @decision.seen, undo_to)
     }
   >
     <Icon name={icons.undo_2}/>
