@@ -20,7 +20,7 @@ fn expect_agreement(band: DrawnBand, viewer: Str) {
     list = band.model.play_out(show.row_ids, show.breaks, viewer, undo_to)
     expect client.send(Server.set_lists.of_show(band_id, show.id)) == list
     expect client.send(Server.suggestions.for_show(band_id, show.id)).suggestion
-      == band.model.best_move(show.row_ids, show.breaks, show.pinned)
+      == band.model.best_move(show.row_ids, show.breaks, show.kept)
     expect listed[number].lacks_parts == list.players.any(player => player.missing_count > 0)
     expect listed[number].stretches == list.entries.map(entry => Stretch {
       pause: entry.pause,

@@ -1,12 +1,12 @@
 // What the screens make of breaks. sample_show.tests shows how the pauses were worked out.
 import test_tabs { css }
 import server/scenarios { becomes_true, wait }
+import ../share/kept_ends { KeptEnds }
 import ./main { play }
 import ./sample_show {
   add_break, add_on_page, edit_break, figures, headings, move_down, offers, shown_initials,
   the_cellar, with_interval,
 }
-import ./state { Pinned }
 
 with scenarios, test_tabs
 
@@ -228,7 +228,7 @@ test "the ticks keep every set's ends, and a song goes in the last set or the ch
 test "with breaks, the card says why it has no move to suggest" {
   play(() => {
     show = with_interval()
-    show.keep(Pinned { opener: true, closer: true })
+    show.keep(KeptEnds { opener: true, closer: true })
     (tab, card) = (show.open(show.band.ann), css(".suggestion :is(strong, p)"))
     expect tab.texts(card)
       == ["No single move saves any time", "Only moves within a set are suggested."]
@@ -303,7 +303,7 @@ test "a screen that shows no breaks adds to the last set" {
   play(() => {
     show = the_cellar()
     show.learn_fable()
-    show.keep(Pinned { closer: true })
+    show.keep(KeptEnds { closer: true })
     tab = show.open(show.band.ann)
     expect not tab.is_visible("Set to add to")
     tab.set_network(:late_request(2s))

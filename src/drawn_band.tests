@@ -3,6 +3,7 @@ import calls { Edit }
 import random
 import server/scenarios { TestClient }
 import ../share/clock { Length }
+import ../share/kept_ends { KeptEnds }
 import ./breaks { BreakDetails }
 import ./model_band { Breaks, ModelBand, ModelPlayer, ModelSetup, with_song_added }
 import ./orders
@@ -11,7 +12,6 @@ import ./sample_band { SampleBand, show_details }
 import ./setups
 import ./shows
 import ./songs { SongDetails }
-import ./state { Pinned }
 import ./suggestions
 
 // `earlier` is the list before its last change, and `breaks` has every break that it has had.
@@ -20,7 +20,7 @@ pub data DrawnShow {
   row_ids: List<Text> = [],
   earlier: List<Text> = [],
   breaks: Breaks = Map(),
-  pinned: Pinned = Pinned {},
+  kept: KeptEnds = KeptEnds {},
 }
 
 pub fn DrawnShow.change_to(edit self, take row_ids: List<Text>) {
@@ -117,21 +117,21 @@ pub fn DrawnBand.set_part(edit self, who: Size, song_id: Str) {
   @model.players[who].parts[song_id] = part
 }
 
-pub fn DrawnBand.pin_ends(edit self, show_id: Str) -> Pinned {
-  pinned = Pinned { opener: @pick([true, false]), closer: @pick([true, false]) }
-  @real.ann.send(Server.suggestions.pin(@real.id, show_id, :opener, pinned.opener))
-  @real.ann.send(Server.suggestions.pin(@real.id, show_id, :closer, pinned.closer))
-  pinned
+pub fn DrawnBand.keep_ends(edit self, show_id: Str) -> KeptEnds {
+  kept = KeptEnds { opener: @pick([true, false]), closer: @pick([true, false]) }
+  @real.ann.send(Server.suggestions.keep_end(@real.id, show_id, :opener, kept.opener))
+  @real.ann.send(Server.suggestions.keep_end(@real.id, show_id, :closer, kept.closer))
+  kept
 }
 
 fn DrawnBand.add_show(edit self, is_second: Bool) {
   var show = DrawnShow { id: @real.ann.send(Server.shows.add(@real.id, none, show_details("Gig"))) }
-  if is_second { show.pinned = @pin_ends(show.id) }
+  if is_second { show.kept = @keep_ends(show.id) }
   var song_ids = @model.songs.keys()
   @rng.shuffle(edit song_ids)
   for song_id in song_ids[@rng.below(3)..] {
     @real.ann.send(Server.orders.add_song(@real.id, show.id, song_id))
-    show.change_to(with_song_added(show.row_ids, show.breaks, 0, song_id, show.pinned))
+    show.change_to(with_song_added(show.row_ids, show.breaks, 0, song_id, show.kept))
   }
 
   if is_second {

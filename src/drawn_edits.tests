@@ -23,7 +23,7 @@ pub type Step =
 
 pub type PlayerStep = set_part | fill_in | add_setup | retime_setup | delete_setup | rename | leave
 pub type SongStep = add | update | delete
-pub type ShowStep = add_or_remove | move | swap | undo | accept | pin | make_copy
+pub type ShowStep = add_or_remove | move | swap | undo | accept | keep_ends | make_copy
 pub type BreakStep = add | update | move | remove
 
 pub fn take_step(edit band: DrawnBand, step: Step) {
@@ -130,7 +130,7 @@ fn show_step(edit band: DrawnBand, step: ShowStep) {
         chosen = band.rng.below(sets.size)
         ann.send(Server.orders.add_song(band_id, show.id, id, sets[chosen]))
         set = min(chosen, break_ids(show).size)
-        show.change_to(with_song_added(show.row_ids, show.breaks, set, id, show.pinned))
+        show.change_to(with_song_added(show.row_ids, show.breaks, set, id, show.kept))
       }
     }
     :move => if not show.row_ids.is_empty() {
@@ -150,11 +150,11 @@ fn show_step(edit band: DrawnBand, step: ShowStep) {
       ann.send(Server.orders.undo(band_id, show.id, seen, band.undone(show)))
       show.change_to(band.undone(show))
     }
-    :accept => if band.model.best_move(show.row_ids, show.breaks, show.pinned) is some(best) {
+    :accept => if band.model.best_move(show.row_ids, show.breaks, show.kept) is some(best) {
       ann.send(Server.suggestions.accept(band_id, show.id, Seen.of(best)))
       show.change_to(with_row_moved(show.row_ids, best.move))
     }
-    :pin => show.pinned = band.pin_ends(show.id)
+    :keep_ends => show.kept = band.keep_ends(show.id)
     :make_copy => {
       id = ann.send(Server.shows.add(band_id, show.id, show_details("Gig")))
       band.shows.push(DrawnShow { ..show, id, earlier: show.row_ids })

@@ -3,11 +3,11 @@ import tasks
 import test_tabs { css }
 import server/scenarios { becomes_true }
 import ../share/adding { ChosenSet }
+import ../share/kept_ends { KeptEnds }
 import ./main { play }
 import ./sample_band { show_details }
 import ./sample_show { add_on_page, shown_initials, the_cellar, with_interval }
 import ./shows
-import ./state { Pinned }
 import ./suggestions
 
 with scenarios
@@ -15,7 +15,7 @@ with scenarios
 test "an added song goes just before a kept closer" {
   play(() => {
     show = the_cellar()
-    show.keep(Pinned { closer: true })
+    show.keep(KeptEnds { closer: true })
     show.add_new_song("Fable")
     expect show.initials() == "ABCDFE"
   })
@@ -24,7 +24,7 @@ test "an added song goes just before a kept closer" {
 test "a song goes in the chosen set, before that set's kept closer" {
   play(() => {
     (show, closer) = (with_interval(), each(false, true))
-    show.keep(Pinned { closer })
+    show.keep(KeptEnds { closer })
     (set, last, before_closer) = each(
       (ChosenSet.first, "ABFICDE", "AFBICDE"),
       (ChosenSet.after(show.row_ids()[2]), "ABICDEF", "ABICDFE"),
@@ -40,7 +40,7 @@ test "an empty set takes a song, and its lone song stays the opener if both ends
     show = with_interval()
     (ann, band) = (copy show.band.ann, copy show.band)
     middle = ChosenSet.after(ann.send(show.adding_break("Bramble", "Toast", "0:10")))
-    show.keep(Pinned { opener: true, closer: true })
+    show.keep(KeptEnds { opener: true, closer: true })
     for (title, initials) in [
       ("Fable", "ABTFICDE"), ("Gale", "ABTFGICDE"), ("Haze", "ABTFHGICDE"),
     ] {
@@ -63,21 +63,21 @@ test "a song isn't added to a set whose break has gone, or that follows a song" 
 
 test "a copy of a show keeps the ends that the original does" {
   play(() => {
-    (show, pinned) = (the_cellar(), Pinned { opener: each(false, true), closer: each(false, true) })
-    show.keep(pinned)
+    (show, kept) = (the_cellar(), KeptEnds { opener: each(false, true), closer: each(false, true) })
+    show.keep(kept)
     id = show.band.ann.send(Server.shows.add(show.band.id, show.id, show_details("The Attic")))
     advice = show.band.ann.send(Server.suggestions.for_show(show.band.id, id))
-    expect Pinned { opener: advice.keeps_opener, closer: advice.keeps_closer } == pinned
+    expect advice.kept == kept
   })
 }
 
 test "a song that's added to a short list goes where the box says" with test_tabs {
   play(() => {
-    (show, pinned) = (the_cellar(), Pinned { opener: each(false, true), closer: each(false, true) })
-    show.keep(pinned)
+    (show, kept) = (the_cellar(), KeptEnds { opener: each(false, true), closer: each(false, true) })
+    show.keep(kept)
     for _ in 0..5 { show.band.ann.send(show.removing(0)) }
     tab = show.open(show.band.ann)
-    lists = match (pinned.opener, pinned.closer) {
+    lists = match (kept.opener, kept.closer) {
       (_, false) => ["A", "AB", "ABC"]
       (false, true) => ["A", "BA", "BCA"]
       (true, true) => ["A", "AB", "ACB"]
@@ -95,12 +95,12 @@ test "a song that's added to a short list goes where the box says" with test_tab
 
 test "the ticks outlast the songs that are taken off" {
   play(() => {
-    (show, pinned) = (the_cellar(), Pinned { opener: each(false, true), closer: each(false, true) })
-    show.keep(pinned)
+    (show, kept) = (the_cellar(), KeptEnds { opener: each(false, true), closer: each(false, true) })
+    show.keep(kept)
     ids = show.row_ids()
     for _ in ids[1..] { show.band.ann.send(show.removing(1)) }
     show.band.ann.send(show.adding(ids[1]))
-    expect show.initials() == (if pinned == Pinned { closer: true } { "BA" } else { "AB" })
+    expect show.initials() == (if kept == KeptEnds { closer: true } { "BA" } else { "AB" })
   })
 }
 
@@ -109,7 +109,7 @@ test "two songs that are added at once both go before the closer" {
   play(() => {
     show = the_cellar()
     band = show.band
-    show.keep(Pinned { closer: true })
+    show.keep(KeptEnds { closer: true })
     sent = ["Fable", "Gale"].map(it => show.adding(band.add_song(it)))
     _ = simulate(only: [], () => tasks.map_index(2, i => band.ann.post_call(sent[i])))
     expect show.initials() is "ABCDFGE" | "ABCDGFE"
@@ -159,7 +159,7 @@ test "a tick keeps whichever song is at its end, even for an outdated screen" wi
 test "a copy's ticks can be cleared, and the original's stay" with test_tabs {
   play(() => {
     show = the_cellar()
-    show.keep(Pinned { opener: true, closer: true })
+    show.keep(KeptEnds { opener: true, closer: true })
     (tab, ticks) =
       (show.open(show.band.ann), ["Keep the opener (Anchor)", "Keep the closer (Ember)"])
     tab.click("More for this show")

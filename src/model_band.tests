@@ -1,10 +1,11 @@
 // A band as NOTES.md describes it, which plays a show out a second at a time. It shares only types
 // with the server, so don't call the server's helpers from here.
+import ../share/kept_ends { KeptEnds }
 import ../share/moves { Move }
 import ./breaks { BreakDetails }
 import ./set_lists { Cue, Entry, PlayerTotals, SetList, ShownChange, ShownPart, ShownSetup }
 import ./songs { SongDetails }
-import ./state { Part, Pinned }
+import ./state { Part }
 import ./suggestions { Suggestion }
 
 // `seconds_from` goes by the id of the setup that's being put down.
@@ -207,10 +208,10 @@ pub fn with_song_added(
   breaks: Breaks,
   set: Size,
   id: Text,
-  pinned: Pinned,
+  kept: KeptEnds,
 ) -> List<Text> {
   var sets = sets_of(row_ids, breaks)
-  sets[set] = set_with_song(sets[set], id, pinned)
+  sets[set] = set_with_song(sets[set], id, kept)
   var rows = copy sets[0]
   for number, break_id in row_ids.filter(it => breaks.has(it)) {
     rows += [break_id] + sets[number + 1]
@@ -219,22 +220,22 @@ pub fn with_song_added(
   rows
 }
 
-fn set_with_song(song_ids: [Text], id: Text, pinned: Pinned) -> List<Text> {
+fn set_with_song(song_ids: [Text], id: Text, kept: KeptEnds) -> List<Text> {
   closer = song_ids.last() else return [id]
-  is_kept_opener = pinned.opener and song_ids.first() == closer
-  if not pinned.closer or is_kept_opener { return song_ids + [id] }
+  is_kept_opener = kept.opener and song_ids.first() == closer
+  if not kept.closer or is_kept_opener { return song_ids + [id] }
   song_ids.filter(other => other != closer) + [id, closer]
 }
 
 // Whether a suggestion may turn the one set into the other.
-fn may_become(before: [Text], after: [Text], pinned: Pinned) -> Bool {
+fn may_become(before: [Text], after: [Text], kept: KeptEnds) -> Bool {
   before.sorted() == after.sorted()
-    and (not pinned.opener or before.first() == after.first())
-    and (not pinned.closer or before.last() == after.last())
+    and (not kept.opener or before.first() == after.first())
+    and (not kept.closer or before.last() == after.last())
 }
 
 // Plays the show out again after every move.
-pub fn ModelBand.best_move(self, row_ids: [Text], breaks: Breaks, pinned: Pinned) -> Suggestion? {
+pub fn ModelBand.best_move(self, row_ids: [Text], breaks: Breaks, kept: KeptEnds) -> Suggestion? {
   (silence, sets) = (@play_out(row_ids, breaks).silence, sets_of(row_ids, breaks))
   var savers = List<Suggestion>()
   for from, id in row_ids {
@@ -243,7 +244,7 @@ pub fn ModelBand.best_move(self, row_ids: [Text], breaks: Breaks, pinned: Pinned
       move = Move { from, to }
       afterward = with_row_moved(row_ids, move)
       new_sets = sets_of(afterward, breaks)
-      if List.filled_by(sets.size, it => may_become(sets[it], new_sets[it], pinned)).has(false) {
+      if List.filled_by(sets.size, it => may_become(sets[it], new_sets[it], kept)).has(false) {
         continue
       }
 

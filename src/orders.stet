@@ -2,11 +2,12 @@
 import calls { Seen }
 import server/backend { User }
 import ../share/adding { ChosenSet, goes_before_closer }
+import ../share/kept_ends { KeptEnds }
 import ../share/moves { Move, moved }
 import ./access
 import ./limits
 import ./running_order { RunningOrder }
-import ./state { Pinned, State }
+import ./state { State }
 
 const outdated =
   "The set list has changed since you saw it, so nothing was moved. Have another look."
@@ -20,14 +21,15 @@ export mutation add_song(
   set: ChosenSet = :last,
 ) {
   spec saved_before = (old db).saved_order(band_id, show_id)
-  spec pinned = access.saved_show(old db, band_id, show_id)?.pinned else Pinned {}
+  spec kept_before = access.saved_show(old db, band_id, show_id)?.kept else KeptEnds {}
   claim if succeeds {
     saved_before is some(before)
-      and is_added(song_id, set, before, db.saved_list(band_id, show_id), pinned)
+      and is_added(song_id, set, before, db.saved_list(band_id, show_id), kept_before)
   }
 
   claim if succeeds {
-    saved_before is some(before) and keeps_its_ends(before, db.saved_list(band_id, show_id), pinned)
+    saved_before is some(before)
+      and keeps_its_ends(before, db.saved_list(band_id, show_id), kept_before)
   }
 
   claim if succeeds { db.keeps_breaks_of(saved_before, band_id, show_id) }
@@ -42,8 +44,8 @@ export mutation add_song(
     fail calls.invalid("A set list can have up to {limits.songs_per_show} songs.")
   }
 
-  Pinned { opener, closer } = access.show(db, leader, show_id).pinned
-  at = end - (if goes_before_closer(end - start, opener, closer) { 1 } else { 0 })
+  kept = access.show(db, leader, show_id).kept
+  at = end - (if goes_before_closer(end - start, kept) { 1 } else { 0 })
   db.put_order(band_id, show_id, saved.with_row(song_id, at))
 }
 
@@ -235,27 +237,27 @@ spec fn is_added(
   set: ChosenSet,
   before: RunningOrder,
   after: [Text],
-  pinned: Pinned,
+  kept: KeptEnds,
 ) -> Bool {
   rows = before.row_ids
   (start, end) = before.bounds_of(set) else return false
   if not (start <= end <= rows.size and is_chosen(set, before, start, end)) { return false }
   if rows.has(song_id) { return after == rows }
-  goes_last = not pinned.closer or start == end or (end - start == 1 and pinned.opener)
+  goes_last = not kept.closer or start == end or (end - start == 1 and kept.opener)
   at = if goes_last { end } else { end - 1 }
   after == rows[..at] + [song_id] + rows[at..]
 }
 
 // The harm to rule out is losing an end of any set that the leader has asked to keep. A lone song
 // can't stay at both ends, so it stays the opener.
-spec fn keeps_its_ends(before: RunningOrder, after: [Text], pinned: Pinned) -> Bool {
+spec fn keeps_its_ends(before: RunningOrder, after: [Text], kept: KeptEnds) -> Bool {
   rows = before.row_ids
   every was in 0..rows.size {
     (opened, closed) = (before.opens_set(rows, was), before.closes_set(rows, was))
     any now in was..min(was + 2, after.size) {
       after[now] == rows[was]
-        and if pinned.opener and opened { before.opens_set(after, now) }
-        and if pinned.closer and closed and not (pinned.opener and opened) {
+        and if kept.opener and opened { before.opens_set(after, now) }
+        and if kept.closer and closed and not (kept.opener and opened) {
           before.closes_set(after, now)
         }
     }

@@ -124,7 +124,7 @@ pub fn show_mutations_refuse_outsiders(
   show: Seen<shows.ShowDetails>,
   change: Edit<shows.ShowDetails>,
   end: suggestions.End,
-  is_pinned: Bool,
+  is_kept: Bool,
 ) -> Bool fails nothing {
   claim result
 
@@ -132,7 +132,7 @@ pub fn show_mutations_refuse_outsiders(
   is_refused(() => shows.add(user, edit db, edit tx, band_id, copy_of, show.value))
     and is_refused(() => shows.update(user, edit db, band_id, id, change))
     and is_refused(() => shows.delete(user, edit db, band_id, id, show))
-    and is_refused(() => suggestions.pin(user, edit db, band_id, id, end, is_pinned))
+    and is_refused(() => suggestions.keep_end(user, edit db, band_id, id, end, is_kept))
 }
 
 pub fn band_mutations_refuse_outsiders(

@@ -11,6 +11,7 @@ import calls { Edit, ExportCall, Seen }
 import test_tabs { BrowserTab, css }
 import server/scenarios { TestClient }
 import ../share/adding { ChosenSet }
+import ../share/kept_ends { KeptEnds }
 import ../share/moves { Move }
 import ./breaks { BreakDetails }
 import ./orders
@@ -19,7 +20,6 @@ import ./sample_band { SampleBand, break_details, night_owls, show_details }
 import ./set_lists { SetList }
 import ./setups
 import ./shows
-import ./state { Pinned }
 import ./suggestions
 
 pub data SampleShow { id: Text, band: SampleBand }
@@ -84,9 +84,9 @@ fn SampleShow.enter(self, player: TestClient, own: [(Str, Int)], choices: Str) {
   }
 }
 
-pub fn SampleShow.keep(self, pinned: Pinned) {
-  @band.ann.send(Server.suggestions.pin(@band.id, @id, :opener, pinned.opener))
-  @band.ann.send(Server.suggestions.pin(@band.id, @id, :closer, pinned.closer))
+pub fn SampleShow.keep(self, kept: KeptEnds) {
+  @band.ann.send(Server.suggestions.keep_end(@band.id, @id, :opener, kept.opener))
+  @band.ann.send(Server.suggestions.keep_end(@band.id, @id, :closer, kept.closer))
 }
 
 // ## What's saved

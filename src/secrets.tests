@@ -107,7 +107,7 @@ fn Known.change_secrets(self, leaver: TestClient) -> Reply {
   _ = ann.send(@show.editing_break("Raffle", "9:00"))
   ann.send(Server.parts.set(@song.id, id, :sits_out))
   ann.send(@show.moving(0, 4))
-  ann.send(Server.suggestions.pin(id, @show.id, :opener, true))
+  ann.send(Server.suggestions.keep_end(id, @show.id, :opener, true))
 
   // A count can leak too, so each table gets another row.
   _ = ann.send(Server.setups.add(id, "Kazoo", 1))

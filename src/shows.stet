@@ -3,11 +3,12 @@ import calls { Edit, Seen }
 import time
 import server/backend { Tx, User }
 import server/private_rows { Private }
+import ../share/kept_ends { KeptEnds }
 import ./access
 import ./limits
 import ./naming { Name }
 import ./running_order { Break, RunningOrder }
-import ./state { Pinned, Show, SlotMinutes, State }
+import ./state { Show, SlotMinutes, State }
 
 pub data ShowDetails { name: Name, date: time.Date, slot_minutes: SlotMinutes? = none }
 
@@ -29,8 +30,8 @@ export mutation add(
   details: ShowDetails,
 ) -> Text {
   claim if succeeds and copy_of is some(original) {
-    access.saved_show(db, band_id, result)?.pinned
-      == access.saved_show(old db, band_id, original)?.pinned
+    access.saved_show(db, band_id, result)?.kept
+      == access.saved_show(old db, band_id, original)?.kept
   }
 
   claim if succeeds and copy_of is some(original) {
@@ -44,17 +45,17 @@ export mutation add(
     fail calls.invalid("A band can have up to {limits.shows_per_band} shows. Delete an old one.")
   }
 
-  var row_ids = List<Text>(), breaks = Map<Text, Break>(), pinned = Pinned {}
+  var row_ids = List<Text>(), breaks = Map<Text, Break>(), kept = KeptEnds {}
   if copy_of is some(original) {
     order = access.order(db, leader, original)
     row_ids = order.row_ids
     breaks = order.breaks
-    pinned = access.show(db, leader, original).pinned
+    kept = access.show(db, leader, original).kept
   }
 
   ShowDetails { name, date, slot_minutes } = details
   id = tx.new_id()
-  db.shows.insert((band_id, id), Private(band_id, Show { name, date, slot_minutes, pinned }))
+  db.shows.insert((band_id, id), Private(band_id, Show { name, date, slot_minutes, kept }))
   db.insert_order(band_id, id, RunningOrder.in_same_order(row_ids, row_ids, breaks))
   id
 }

@@ -9,6 +9,7 @@ import server/private_rows { Private, Reader }
 import server/saved_state
 import server/store
 import ../share/clock { SongSeconds }
+import ../share/kept_ends { KeptEnds }
 import ./naming { Name, ShortName, UserName }
 import ./roles { Role }
 import ./running_order { RunningOrder }
@@ -58,15 +59,14 @@ pub PartIndexes is store.Indexes<(Text, Text, Text), Part> {
 
 pub type SlotMinutes = Int where 1 <= it <= 600, "Enter from 1 to 600 minutes, or leave it blank."
 
-// The ends of each of a show's sets that no suggestion may disturb.
-pub data Pinned { opener: Bool = false, closer: Bool = false }
-
 pub data Show {
   name: Name,
   date: time.Date,
   slot_minutes: SlotMinutes?,
-  pinned: Pinned = Pinned {},
+  kept: KeptEnds = KeptEnds {},
 }
+
+pub Show is store.Row { kept as "pinned" }
 
 // A private row's owner is its band, and so is the first part of every key after `bands`.
 pub type State {

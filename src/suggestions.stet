@@ -2,12 +2,13 @@
 import calls { Seen }
 import server/backend { User }
 import server/private_rows { Private }
+import ../share/kept_ends { KeptEnds }
 import ../share/moves { Move, moved }
 import ./access { Viewer }
 import ./best_move { BestMove }
 import ./lineup
 import ./orders
-import ./state { Pinned, State }
+import ./state { State }
 import ./timing
 
 // `row_ids` is the list that it was worked out for. The song would become song `number` of the
@@ -23,7 +24,7 @@ pub data Suggestion {
   set_number: Int?,
 }
 
-pub data Advice { suggestion: Suggestion?, keeps_opener: Bool, keeps_closer: Bool }
+pub data Advice { suggestion: Suggestion?, kept: KeptEnds }
 
 fn suggest(db: State, viewer: Viewer, show_id: Str) -> Suggestion? {
   claim if succeeds { is_best_for_saved_rows(db, viewer, show_id, result) }
@@ -33,8 +34,8 @@ fn suggest(db: State, viewer: Viewer, show_id: Str) -> Suggestion? {
 
   list = access.order(db, viewer, show_id)
   band = lineup.load(db, viewer, list.song_ids())
-  pinned = access.show(db, viewer, show_id).pinned
-  BestMove { move, saving } = try best_move.find(band.players, band.in_order(list), pinned)
+  kept = access.show(db, viewer, show_id).kept
+  BestMove { move, saving } = try best_move.find(band.players, band.in_order(list), kept)
   afterward = moved(list.row_ids, move.from, move.to)
   breaks_before = list.row_ids[..move.to].count(id => list.is_break(id))
   Suggestion {
@@ -56,12 +57,8 @@ export query for_show(user: User, db: State, band_id: Text, show_id: Text) -> Ad
   claim if succeeds { is_right_for(db, user, band_id, show_id, result.suggestion) }
 
   viewer = access.as_player(db, user, band_id)
-  pinned = access.show(db, viewer, show_id).pinned
-  Advice {
-    suggestion: suggest(db, viewer, show_id),
-    keeps_opener: pinned.opener,
-    keeps_closer: pinned.closer,
-  }
+  kept = access.show(db, viewer, show_id).kept
+  Advice { suggestion: suggest(db, viewer, show_id), kept }
 }
 
 // A player's edit can spoil a suggestion without touching the order, so it's worked out again.
@@ -101,18 +98,18 @@ fn list_seen_in(seen: Seen<Suggestion>) -> Seen<List<Text>> {
 
 pub type End = opener | closer
 
-export mutation pin(
+export mutation keep_end(
   user: User,
   edit db: State,
   band_id: Text,
   show_id: Text,
   end: End,
-  is_pinned: Bool,
+  is_kept: Bool,
 ) {
   var show = access.show(db, access.as_leader(db, user, band_id), show_id)
   match end {
-    :opener => show.pinned.opener = is_pinned
-    :closer => show.pinned.closer = is_pinned
+    :opener => show.kept.opener = is_kept
+    :closer => show.kept.closer = is_kept
   }
 
   db.shows.put((band_id, show_id), Private(band_id, show))
@@ -142,20 +139,20 @@ spec fn is_best_for_saved_rows(
   show = access.saved_show(db, viewer.band_id, show_id) else return false
   access.order(db, viewer, show_id) returns saved
     and lineup.load(db, viewer, saved.song_ids()) returns band
-    and is_best(band.players, band.in_order(saved), show.pinned, found)
+    and is_best(band.players, band.in_order(saved), show.kept, found)
 }
 
 spec fn is_best(
   players: [timing.Player],
   order: [timing.Row],
-  pinned: Pinned,
+  kept: KeptEnds,
   found: Suggestion?,
 ) -> Bool {
   every from in 0..order.size {
-    best_move.none_saves_more(players, order, pinned, from, order.size, found?.saving else 0)
+    best_move.none_saves_more(players, order, kept, from, order.size, found?.saving else 0)
   }
     and if found is some(Suggestion { move, saving, .. }) {
-      saving > 0 and best_move.is_sound(players, order, pinned, BestMove { move, saving })
+      saving > 0 and best_move.is_sound(players, order, kept, BestMove { move, saving })
     }
 }
 
@@ -172,7 +169,7 @@ spec fn Suggestion.is_safe_to_accept(self, db: State, band_id: Text, show_id: Te
     and every at in 0..@row_ids.size {
       stays = afterward[at] == @row_ids[at]
       if list.is_break(@row_ids[at]) { stays and (@move.from < at) == (@move.to < at) }
-        and if show.pinned.opener and list.opens_set(@row_ids, at) { stays }
-        and if show.pinned.closer and list.closes_set(@row_ids, at) { stays }
+        and if show.kept.opener and list.opens_set(@row_ids, at) { stays }
+        and if show.kept.closer and list.closes_set(@row_ids, at) { stays }
     }
 }

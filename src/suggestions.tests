@@ -69,7 +69,7 @@ test "a player sees the suggestion, but can't act on it" with test_tabs {
     expect tab.is_visible("Move “Anchor” down to number 5, after “Ember”")
     expect not tab.is_visible("Make this move") and tab.is_disabled("Keep the opener (Anchor)")
     expect bo.send(show.accepting()) fails e and e.kind is :forbidden
-    expect bo.send(Server.suggestions.pin(show.band.id, show.id, :opener, true)) fails e
+    expect bo.send(Server.suggestions.keep_end(show.band.id, show.id, :opener, true)) fails e
       and e.kind is :forbidden
   })
 }

@@ -45,7 +45,7 @@ try {
 
   const details = { name: "The Ballroom", date: "2030-01-01" };
   const show = { band_id, show_id: await leader("shows/add", { band_id, details }) };
-  await leader("suggestions/pin", { ...show, end: "closer", is_pinned: true });
+  await leader("suggestions/keep_end", { ...show, end: "closer", is_kept: true });
   await fillToLimit(60, (at) => leader("orders/add_song", { ...show, song_id: songs[at] }));
   const copyShow = () => leader("shows/add", { band_id, copy_of: show.show_id, details });
   await inTurn(199, copyShow);

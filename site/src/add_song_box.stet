@@ -2,10 +2,10 @@
 import widgets/combobox
 import ../../share/adding { ChosenSet, goes_before_closer }
 import ../../share/direction { isolated }
+import ../../share/kept_ends { KeptEnds }
 import ../../src/orders
 import ../../src/set_lists { SetList }
 import ../../src/songs { ListedSong }
-import ../../src/suggestions { Advice }
 import ./sets { Sets }
 import ./song_search
 
@@ -13,7 +13,7 @@ pub view AddSongBox(
   band_id: Str,
   show_id: Str,
   list: SetList,
-  advice: Advice,
+  kept: KeptEnds,
   repertoire: List<ListedSong>,
 ) {
   var typed = ""
@@ -25,7 +25,7 @@ pub view AddSongBox(
   live sets = Sets(list.entries)
   live set_index = @sets.all.find_where(set => set.id == @chosen) else @sets.all.size - 1
   live set = @sets.all[@set_index]
-  live place = if goes_before_closer(@set.songs.size, advice.keeps_opener, advice.keeps_closer) {
+  live place = if goes_before_closer(@set.songs.size, kept) {
     "before the closer"
   } else {
     "to the end"

@@ -67,7 +67,7 @@ view ShowScreen(band_id: Text, show_id: Text) at "/bands/{band_id}/shows/{show_i
             band_id={band_id}
             show_id={show_id}
             list={@list}
-            advice={@advice}
+            kept={@advice.kept}
             repertoire={@repertoire}
           />
           <UndoButton band_id={band_id} show_id={show_id} list={@list}/>

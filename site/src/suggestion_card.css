@@ -3,7 +3,7 @@
 .titled { flex: 1 1 14rem; gap: .125rem }
 strong { font-size: 1.0625rem }
 p { margin: 0 }
-.pins { gap: .25rem 1.25rem; margin-top: .5rem; font-size: .875rem }
+.ticks { gap: .25rem 1.25rem; margin-top: .5rem; font-size: .875rem }
 
 @media print {
   .suggestion { display: none }

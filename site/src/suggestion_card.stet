@@ -38,21 +38,21 @@ pub view SuggestionCard(
           <p>"It would take several moves, a quicker change, or sitting a song out."</p>
         }
       }
-      <div class="row pins">
-        <Pin
+      <div class="row ticks">
+        <KeepTick
           band_id={band_id}
           show_id={show_id}
           end={:opener}
           titles={@sets.all.filter_map(set => set.songs.first()?.title)}
-          is_pinned={advice.keeps_opener}
+          is_kept={advice.kept.opener}
           disabled={not is_leader}
         />
-        <Pin
+        <KeepTick
           band_id={band_id}
           show_id={show_id}
           end={:closer}
           titles={@sets.all.filter_map(set => set.songs.last()?.title)}
-          is_pinned={advice.keeps_closer}
+          is_kept={advice.kept.closer}
           disabled={not is_leader}
         />
       </div>
@@ -86,22 +86,22 @@ view AcceptButton(band_id: Str, show_id: Str, suggestion: Suggestion) {
 }
 
 // `titles` has the song at that end of each set that has any.
-view Pin(
+view KeepTick(
   band_id: Str,
   show_id: Str,
   end: End,
   titles: List<Text>,
-  is_pinned: Bool,
+  is_kept: Bool,
   disabled: Bool,
 ) {
-  live sent = Server.suggestions.pin.pending.last_where(call => call.args.end == end)
+  live sent = Server.suggestions.keep_end.pending.last_where(call => call.args.end == end)
 
   <label>
     <input
       type="checkbox"
       disabled={disabled}
-      checked={@sent?.args.is_pinned else is_pinned}
-      on.change={Server.suggestions.pin(band_id, show_id, end, checked)}
+      checked={@sent?.args.is_kept else is_kept}
+      on.change={Server.suggestions.keep_end(band_id, show_id, end, checked)}
     />
     "Keep the {end.name}{if titles.size > 1 { "s" } else { "" }} ({locale.list(titles.map(title => isolated(title)))})"
   </label>
