@@ -10,10 +10,11 @@ pub fn as_clock(seconds: Int) -> Text {
 expect [0, 35, 225, 3599, 3600, 3730].map(as_clock)
   == ["0:00", "0:35", "3:45", "59:59", "1:00:00", "1:02:10"]
 
-pub type SongSeconds = Int where 1 <= it < 3600
+pub type LengthSeconds = Int where 1 <= it < 3600
 
-// A song's length. A bare number is refused, since "4" could mean minutes or seconds.
-pub data Length { seconds: SongSeconds }
+// How long a song or a break lasts. A bare number is refused, since "4" could mean minutes or
+// seconds.
+pub data Length { seconds: LengthSeconds }
 
 pub Length is Shown {
   fn text(self) -> Text { as_clock(@seconds) }
@@ -27,7 +28,7 @@ pub Length is FromText {
     if before.size > 2 or after.size != 2 { return none }
     (minutes, seconds) = (try before.parse_digits(10), try after.parse_digits(10))
     if seconds >= 60 { return none }
-    Length { seconds: try SongSeconds.of(minutes * 60 + seconds) }
+    Length { seconds: try LengthSeconds.of(minutes * 60 + seconds) }
   }
 }
 

@@ -1,6 +1,7 @@
-// Moving one song. The page does it to show a move at once, and the server does it to save it.
+// Moving one row of a set list, which may be a song or a break. The page does it to show a move at
+// once, and the server does it to save it.
 
-// The song at position `from` is taken out, and put back so that it's at position `to`.
+// The row at position `from` is taken out, and put back so that it's at position `to`.
 pub data Move { from: Size, to: Size }
 
 pub fn moved<T: Copy + Owned + Equal>(items: [T], from: Size, to: Size) -> List<T> {

@@ -1,11 +1,11 @@
-import ../share/clock { SongSeconds }
+import ../share/clock { LengthSeconds }
 import ./timing { played_out, random_show, songs_lasting, with_breaks }
 
 // One player, who takes 30 seconds for any change. `setups` has theirs for each song.
 fn best_for(
   setups: [Size],
   kept: KeptEnds = KeptEnds {},
-  breaks: [(Size, SongSeconds)] = [],
+  breaks: [(Size, LengthSeconds)] = [],
 ) -> BestMove? {
   parts = setups.map(setup => timing.Part.plays(setup))
   player = Player { parts, change_seconds: [[0, 30], [30, 0]] }

@@ -70,14 +70,14 @@ fn listed_shows(db: State, viewer: Viewer, wanted: [(Text, Show)]) -> List<Liste
   band = load_whole_band(db, viewer)
   wanted.map(((id, show)) => {
     order = band.in_order(access.order(db, viewer, id))
-    slots = timing.schedule(band.players, order)
+    times = timing.schedule(band.players, order)
     ListedShow {
       id,
       band_id: viewer.band_id,
       band_name: viewer.band.name,
       details: ShowDetails(show),
       stretches: List.filled_by(order.size, at => Stretch {
-        pause: slots[at].pause,
+        pause: times[at].pause,
         seconds: order[at].seconds,
         is_break: order[at].is_break(),
       }),

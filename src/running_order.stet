@@ -4,10 +4,10 @@
 import calls { Seen }
 import server/store
 import ../share/adding { ChosenSet }
-import ../share/clock { SongSeconds }
+import ../share/clock { LengthSeconds }
 import ./naming { ShortName }
 
-pub data Break { name: ShortName, seconds: SongSeconds }
+pub data Break { name: ShortName, seconds: LengthSeconds }
 
 // `made_from` is the list that the leader changed to get this one. `breaks` has those on either
 // list, so that Undo can bring one back, and every other row is a song.

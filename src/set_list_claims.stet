@@ -159,14 +159,14 @@ spec fn have_cues_for(entries: [Entry], members: [Member]) -> Bool {
   }
 }
 
-proof fn ends_after_its_pauses_and_songs(entries: [Entry], count: Int) {
+proof fn ends_after_its_pauses_and_rows(entries: [Entry], count: Int) {
   require every_pause_is_right(entries) and 1 <= count <= entries.size
 
   spec played = entries[..count]
   claim entries[count - 1].end()
     == played.sum(entry => entry.pause) + played.sum(entry => entry.length.seconds)
 
-  if count > 1 { ends_after_its_pauses_and_songs(entries, count - 1) }
+  if count > 1 { ends_after_its_pauses_and_rows(entries, count - 1) }
 }
 
 // The member and the player are the numbered form of these rows.
@@ -201,12 +201,12 @@ proof fn cue_is_as_saved(
   band: Lineup,
   who: Size,
   order: [timing.Row],
-  slots: [Slot],
+  times: [RowTimes],
   at: Size,
 ) {
   require band.is_as_saved(db, band_id) and who < band.members.size
-  require band.has_rows_of(list, order) and at < order.size and at < slots.size
-  claim if cue(band, who, order, slots, at) returns shown {
+  require band.has_rows_of(list, order) and at < order.size and at < times.size
+  claim if cue(band, who, order, times, at) returns shown {
     shown.is_as_saved(db, band_id, list, at)
   }
 

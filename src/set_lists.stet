@@ -9,7 +9,7 @@ import ./orders
 import ./player_names
 import ./running_order { Break, RunningOrder }
 import ./state { State }
-import ./timing { Slot }
+import ./timing { RowTimes }
 
 // `number` is the setup's place in its player's list.
 pub data ShownSetup { name: Text, number: Int }
@@ -27,7 +27,7 @@ pub data ShownChange {
   unfinished: Int,
 }
 
-// What one player does in one song, and the change that they make for it.
+// What one player does in one song or break, and the change that they make for it.
 pub data Cue {
   key player_id: Text,
   player_name: Text,
@@ -101,16 +101,16 @@ fn entries_for(db: State, viewer: Viewer, band: Lineup, list: RunningOrder) -> L
   claim if succeeds { show_saved_rows(result, db, viewer.band_id, list) }
 
   order = band.in_order(list)
-  slots = timing.schedule(band.players, order)
+  times = timing.schedule(band.players, order)
   var entries = List<Entry>()
   for at, id in list.row_ids {
     invariant entries.size == at
-    invariant every done in 0..at { entries[done].end() == slots[done].end }
+    invariant every done in 0..at { entries[done].end() == times[done].end }
     invariant every_pause_is_right(entries)
     invariant have_cues_for(entries, band.members)
     invariant show_saved_rows(entries, db, viewer.band_id, list)
 
-    Slot { pause, start, .. } = slots[at]
+    RowTimes { pause, start, .. } = times[at]
     (title, seconds, note) = match list.breaks.get(id) {
       some(Break { name, seconds }) => (Text(name), seconds, Text(""))
       none => {
@@ -119,9 +119,9 @@ fn entries_for(db: State, viewer: Viewer, band: Lineup, list: RunningOrder) -> L
       }
     }
 
-    cues = cues_for(band, order, slots, at)
+    cues = cues_for(band, order, times, at)
     prove every who in 0..cues.size { cues[who].is_as_saved(db, viewer.band_id, list, at) } by {
-      cue_is_as_saved(db, viewer.band_id, list, band, who, order, slots, at)
+      cue_is_as_saved(db, viewer.band_id, list, band, who, order, times, at)
     }
 
     entries.push(Entry {
@@ -139,20 +139,20 @@ fn entries_for(db: State, viewer: Viewer, band: Lineup, list: RunningOrder) -> L
   entries
 }
 
-fn cues_for(band: Lineup, order: [timing.Row], slots: [Slot], at: Size) -> List<Cue> {
-  proved require band.players.size == band.members.size and at < order.size and at < slots.size
-  proved require timing.pause_is_longest_change(band.players, order, slots, at)
-  claim name_the_slowest(result, slots[at].pause)
-  claim explain_the_silence(result, slots[at].pause)
+fn cues_for(band: Lineup, order: [timing.Row], times: [RowTimes], at: Size) -> List<Cue> {
+  proved require band.players.size == band.members.size and at < order.size and at < times.size
+  proved require timing.pause_is_longest_change(band.players, order, times, at)
+  claim name_the_slowest(result, times[at].pause)
+  claim explain_the_silence(result, times[at].pause)
 
-  List.filled_by(band.members.size, who => cue(band, who, order, slots, at))
+  List.filled_by(band.members.size, who => cue(band, who, order, times, at))
 }
 
-// `who` is the player's place in the lineup, and `at` is the song's in the order.
-fn cue(band: Lineup, who: Size, order: [timing.Row], slots: [Slot], at: Size) -> Cue {
+// `who` is the player's place in the lineup, and `at` is the row's in the order.
+fn cue(band: Lineup, who: Size, order: [timing.Row], times: [RowTimes], at: Size) -> Cue {
   member = band.members[who]
   player = band.players[who]
-  unfinished = player.unfinished(order, slots, at)
+  unfinished = player.unfinished(order, times, at)
   Cue {
     player_id: member.id,
     player_name: member.name,
@@ -162,10 +162,10 @@ fn cue(band: Lineup, who: Size, order: [timing.Row], slots: [Slot], at: Size) ->
       to: shown_setup(member, change.to),
       seconds: change.seconds,
       free_after: change.free_after,
-      time_off: change.time_off(slots, at),
+      time_off: change.time_off(times, at),
       unfinished,
     }),
-    causes_pause: unfinished > 0 and unfinished == slots[at].pause,
+    causes_pause: unfinished > 0 and unfinished == times[at].pause,
   }
 }
 
@@ -199,7 +199,7 @@ fn with_totals(
   )
   silence = entries.sum(entry => entry.pause)
   running_time = entries.last().map(last => last.start + last.length.seconds) else 0
-  proof if entries.size > 0 { ends_after_its_pauses_and_songs(entries, entries.size) }
+  proof if entries.size > 0 { ends_after_its_pauses_and_rows(entries, entries.size) }
   SetList { entries, players, silence, running_time, undo_to }
 }
 

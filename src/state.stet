@@ -8,7 +8,7 @@ import server/members
 import server/private_rows { Private, Reader }
 import server/saved_state
 import server/store
-import ../share/clock { SongSeconds }
+import ../share/clock { LengthSeconds }
 import ../share/kept_ends { KeptEnds }
 import ./naming { Name, ShortName, UserName }
 import ./roles { Role }
@@ -32,7 +32,7 @@ pub BandIndexes is store.Indexes<Text, Band> {
 // Whoever has the code may join the band.
 pub data Invitation { code: Text }
 
-pub data Song { title: Name, seconds: SongSeconds, note: Note }
+pub data Song { title: Name, seconds: LengthSeconds, note: Note }
 
 pub type ChangeSeconds = Int where 0 <= it <= 900, "Enter from 0 to 900 seconds."
 

@@ -1,10 +1,10 @@
 // Works out the pause before each song. This knows nothing of the store, so songs and setups go by
 // number. All times are in seconds.
-import ../share/clock { SongSeconds }
+import ../share/clock { LengthSeconds }
 import ./state { ChangeSeconds }
 
 // A song, or else a break, which has no number.
-pub data Row { song_number: Size?, seconds: SongSeconds }
+pub data Row { song_number: Size?, seconds: LengthSeconds }
 
 pub fn Row.is_break(self) -> Bool { @song_number is none }
 
@@ -49,26 +49,26 @@ pub fn Player.change_for(self, order: [Row], at: Size) -> Change? {
 }
 
 // When a row begins and ends, counted from the start of the show, and the pause before it.
-pub data Slot { pause: Int, start: Int, end: Int }
+pub data RowTimes { pause: Int, start: Int, end: Int }
 
 // How long the player has been off stage when the row before position `at` ends. That includes any
 // breaks, and the pauses before the songs that they sat out.
-pub fn Change.time_off(self, slots: [Slot], at: Size) -> Int {
-  require @free_after < at <= slots.size
+pub fn Change.time_off(self, times: [RowTimes], at: Size) -> Int {
+  require @free_after < at <= times.size
 
-  slots[at - 1].end - slots[@free_after].end
+  times[at - 1].end - times[@free_after].end
 }
 
 // How much of their change a player has left when the row before position `at` ends.
-pub fn Player.unfinished(self, order: [Row], slots: [Slot], at: Size) -> Int {
-  require at < order.size and at <= slots.size
+pub fn Player.unfinished(self, order: [Row], times: [RowTimes], at: Size) -> Int {
+  require at < order.size and at <= times.size
 
   change = @change_for(order, at) else return 0
-  max(0, change.seconds - change.time_off(slots, at))
+  max(0, change.seconds - change.time_off(times, at))
 }
 
-// Returns a slot for each row.
-pub fn schedule(players: [Player], order: [Row]) -> List<Slot> {
+// Returns the times of each row.
+pub fn schedule(players: [Player], order: [Row]) -> List<RowTimes> {
   claim result.size == order.size
   claim every at in 0..order.size { follows_on(order, result, at) }
   claim every at in 0..order.size { pause_is_longest_change(players, order, result, at) }
@@ -78,41 +78,41 @@ pub fn schedule(players: [Player], order: [Row]) -> List<Slot> {
     }
   }
 
-  var slots = List<Slot>()
+  var times = List<RowTimes>()
   for at, row in order {
-    invariant slots.size == at
-    invariant every done in 0..at { follows_on(order, slots, done) }
-    invariant every done in 0..at { pause_is_longest_change(players, order, slots, done) }
+    invariant times.size == at
+    invariant every done in 0..at { follows_on(order, times, done) }
+    invariant every done in 0..at { pause_is_longest_change(players, order, times, done) }
 
-    pause = longest_unfinished(players, order, slots, at)
-    start = (slots.last()?.end else 0) + pause
-    slots.push(Slot { pause, start, end: start + row.seconds })
+    pause = longest_unfinished(players, order, times, at)
+    start = (times.last()?.end else 0) + pause
+    times.push(RowTimes { pause, start, end: start + row.seconds })
   }
 
-  slots
+  times
 }
 
-fn longest_unfinished(players: [Player], order: [Row], slots: [Slot], at: Size) -> Int {
-  require at < order.size and at <= slots.size
+fn longest_unfinished(players: [Player], order: [Row], times: [RowTimes], at: Size) -> Int {
+  require at < order.size and at <= times.size
 
-  players.map(player => player.unfinished(order, slots, at)).max() else 0
+  players.map(player => player.unfinished(order, times, at)).max() else 0
 }
 
 // The total of the pauses.
 pub fn silence(players: [Player], order: [Row]) -> Int {
   // The claims about the best move rest on this.
-  claim result == schedule(players, order).map(slot => slot.pause).sum()
+  claim result == schedule(players, order).map(it => it.pause).sum()
 
-  schedule(players, order).sum(slot => slot.pause)
+  schedule(players, order).sum(it => it.pause)
 }
 
 // ## What's proved
 
 // A row starts a pause after the one before it ends, and lasts its length.
-spec fn follows_on(order: [Row], slots: [Slot], at: Int) -> Bool {
-  previous_end = if at == 0 { 0 } else { slots[at - 1].end }
-  slots[at].start == previous_end + slots[at].pause
-    and slots[at].end == slots[at].start + order[at].seconds
+spec fn follows_on(order: [Row], times: [RowTimes], at: Int) -> Bool {
+  previous_end = if at == 0 { 0 } else { times[at - 1].end }
+  times[at].start == previous_end + times[at].pause
+    and times[at].end == times[at].start + order[at].seconds
 }
 
 // Nobody has more of a change left than the pause, and unless that's 0, someone has exactly as
@@ -120,18 +120,18 @@ spec fn follows_on(order: [Row], slots: [Slot], at: Int) -> Bool {
 pub spec fn pause_is_longest_change(
   players: [Player],
   order: [Row],
-  slots: [Slot],
+  times: [RowTimes],
   at: Int,
 ) -> Bool {
-  pause = slots[at].pause
+  pause = times[at].pause
   pause >= 0
-    and every player in players { left_to_do(player, order, slots, at) <= pause }
-    and (pause == 0 or any player in players { left_to_do(player, order, slots, at) == pause })
+    and every player in players { left_to_do(player, order, times, at) <= pause }
+    and (pause == 0 or any player in players { left_to_do(player, order, times, at) == pause })
 }
 
-spec fn left_to_do(player: Player, order: [Row], slots: [Slot], at: Int) -> Int {
+spec fn left_to_do(player: Player, order: [Row], times: [RowTimes], at: Int) -> Int {
   change = player.change_for(order, at) else return 0
-  slots[change.free_after].end + change.seconds - slots[at - 1].end
+  times[change.free_after].end + change.seconds - times[at - 1].end
 }
 
 // The player uses different setups at positions `last` and `at`, and none in between.
@@ -156,8 +156,8 @@ spec fn Player.is_real(self, order: [Row], at: Int, change: Change) -> Bool {
 
 // The harm to rule out is a song that starts while someone is still changing. This says so from the
 // parts and the clock alone, without the code that finds the changes.
-spec fn Player.has_time(self, order: [Row], slots: [Slot], last: Int, at: Int) -> Bool {
+spec fn Player.has_time(self, order: [Row], times: [RowTimes], last: Int, at: Int) -> Bool {
   (:plays(from), :plays(to)) = (@part(order[last]), @part(order[at])) else return true
   not @must_change(order, last, at)
-    or slots[at].start - slots[last].end >= @change_seconds[from][to]
+    or times[at].start - times[last].end >= @change_seconds[from][to]
 }

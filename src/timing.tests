@@ -7,12 +7,12 @@ fn player(parts: List<Part>, to_banjo: ChangeSeconds, to_guitar: ChangeSeconds =
   Player { parts, change_seconds: [[0, to_banjo], [to_guitar, 0]] }
 }
 
-pub fn songs_lasting(lengths: [SongSeconds]) -> List<Row> {
+pub fn songs_lasting(lengths: [LengthSeconds]) -> List<Row> {
   List.filled_by(lengths.size, number => Row { song_number: number, seconds: lengths[number] })
 }
 
-fn pauses(players: [Player], lengths: [SongSeconds]) -> List<Int> {
-  schedule(players, songs_lasting(lengths)).map(slot => slot.pause)
+fn pauses(players: [Player], lengths: [LengthSeconds]) -> List<Int> {
+  schedule(players, songs_lasting(lengths)).map(it => it.pause)
 }
 
 test "changes overlap, so a pause is the longest and not their sum" {
@@ -48,16 +48,16 @@ test "a part that isn't entered gives no time off" {
 }
 
 // Each of `breaks` is a position among the rows, and a length.
-pub fn with_breaks(songs: [Row], breaks: [(Size, SongSeconds)]) -> List<Row> {
+pub fn with_breaks(songs: [Row], breaks: [(Size, LengthSeconds)]) -> List<Row> {
   var order: List<Row> = copy songs
   for (at, seconds) in breaks { order.insert(at, Row { song_number: none, seconds }) }
   order
 }
 
 // Every song lasts a minute.
-fn pauses_around(one: Player, breaks: [(Size, SongSeconds)]) -> List<Int> {
+fn pauses_around(one: Player, breaks: [(Size, LengthSeconds)]) -> List<Int> {
   order = with_breaks(songs_lasting(List.filled(one.parts.size, 60)), breaks)
-  schedule([one], order).map(slot => slot.pause)
+  schedule([one], order).map(it => it.pause)
 }
 
 test "what's left of a change after a break is a pause before the next song" {
@@ -145,5 +145,5 @@ pub fn played_out(players: [Player], order: [Row]) -> List<Int> {
 
 test "the pauses are those of a band that waits until everyone is ready" (seed: u64, count: Few) {
   (players, order) = random_show(seed, count, break_count: each(0, 1, 3))
-  expect schedule(players, order).map(slot => slot.pause) == played_out(players, order)
+  expect schedule(players, order).map(it => it.pause) == played_out(players, order)
 }
