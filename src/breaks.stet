@@ -39,11 +39,10 @@ export mutation add(
   }
 
   id = tx.new_id()
-  db.put_order(
-    band_id,
-    show_id,
-    saved.with_break_details(id, details.to_save()).with_row(id, song_at + 1),
-  )
+  added = saved.with_break_details(id, details.to_save()).with_row(id, song_at + 1)
+  prove saved.row_ids.find(song_id) == song_at
+  prove added.row_ids == saved.row_ids[..=song_at] + [id] + saved.row_ids[song_at + 1..]
+  db.put_order(band_id, show_id, added)
   id
 }
 
